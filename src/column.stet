@@ -1,0 +1,88 @@
+// A flat array of numbers that takes few bits for each, and still reads any of them at once.
+//
+// The numbers are stored in blocks of 64. A block keeps its smallest number, and for each number
+// the excess over that, in as many bits as the largest excess needs. So running totals, which are
+// large but close together, cost about as little as small numbers do.
+import bytes { Bytes }
+
+const block_size = 64
+const max_width = 32
+
+// Spare bytes at the end, so that even the last number can be read with a single 64-bit load.
+const padding = 8
+
+pub type Column {
+  pub readonly size: Size,
+  bases: List<u32>,
+
+  // Where each block starts in `bits`, in units of 8 bytes, and then where the last one ends. A
+  // block takes one unit for each bit of its width, so these give the widths too.
+  offsets: List<u32>,
+  bits: List<u8>,
+} where is_well_formed(size, bases, offsets, bits)
+
+pub Column is Bytes
+
+fn is_well_formed(size: Size, bases: [u32], offsets: [u32], bits: [u8]) -> Bool {
+  if bases.size != size.ceil_div(block_size) or offsets.size != bases.size + 1 { return false }
+  for block in 0..bases.size {
+    if not (0 <= Int(offsets[block + 1]) - offsets[block] <= max_width) { return false }
+  }
+
+  bits.size == 8 * Int(offsets[bases.size]) + padding
+}
+
+pub fn Column.of(numbers: [u32]) -> Column {
+  tested claim result.list() == numbers
+
+  var bases = List<u32>(), offsets: List<u32> = [0], bits = List<u8>()
+  for block in numbers.chunks(block_size) {
+    var base = u32.max_value(), top = u32(0)
+    for number in block {
+      base = min(base, number)
+      top = max(top, number)
+    }
+
+    pack(block, base, u64(top - base).bit_width(), edit bits)
+    bases.push(base)
+    offsets.push(u32(bits.size / 8))
+  }
+
+  bits.grow_by(padding, 0)
+  Column { size: numbers.size, bases, offsets, bits }
+}
+
+// Appends a block, lowest bit first. A short one is filled up with zeros.
+fn pack(block: [u32], base: u32, width: Int, edit bits: List<u8>) {
+  end = bits.size + 8 * width
+  var pending = u64(0), pending_bits = 0
+  for number in block {
+    pending |= u64(number - base) << pending_bits
+    pending_bits += width
+    if pending_bits >= 32 {
+      bits.put_le32(u32.wrap(pending))
+      pending >>= 32
+      pending_bits -= 32
+    }
+  }
+
+  if pending_bits > 0 { bits.put_le32(u32(pending)) }
+  bits.grow_to(end, 0)
+}
+
+pub fn Column.at(self, index: Int) -> u32 {
+  require 0 <= index < @size
+
+  block = index / block_size
+  offset = Int(@offsets[block])
+  width = @offsets[block + 1] - offset
+  first_bit = 64 * offset + index % block_size * width
+  excess = (@bits.load_le64(first_bit / 8) >> (first_bit % 8)) & ((u64(1) << width) - 1)
+
+  // The sum wraps so that any bits at all, as in a forged file, stand for some number.
+  @bases[block] +% u32(excess)
+}
+
+pub fn Column.list(self) -> List<u32> { List.filled_by(@size, index => @at(index)) }
+
+pub fn Column.byte_size(self) -> Int { 4 * (@bases.size + @offsets.size) + @bits.size }

@@ -1,0 +1,35 @@
+import bytes
+
+test "a column gives back the numbers that it was made of" (numbers: List<u32>) {
+  expect Column.of(numbers).list() == numbers
+}
+
+// Generated lists seldom end just at a block's edge, or need one particular width.
+test "every width, at the edges of a block" {
+  for width in 0..=max_width {
+    for size in [1, 2, 63, 64, 65, 128, 200] {
+      spread = (1 << width) - 1
+      base = Int(u32.max_value()) - spread
+      numbers = List.filled_by(size, i => u32(base + spread * (i % 4) / 3))
+      expect Column.of(numbers).list() == numbers
+    }
+  }
+}
+
+test "large running totals take about a byte each" {
+  totals = List.filled_by(6400, i => u32(4_000_000_000 + 2 * i))
+  expect Column.of(totals).byte_size() <= 6400 + 16
+}
+
+test "a column reads back from its bytes" (numbers: List<u32>) {
+  expect bytes.try_decode<Column>(bytes.encode(Column.of(numbers)))?.list() == numbers
+}
+
+test "parts that don't fit together aren't a column" {
+  expect is_well_formed(3, [0], [0, 1], List.filled(16, u8(0)))
+  expect not is_well_formed(65, [0], [0, 1], List.filled(16, u8(0)))
+  expect not is_well_formed(3, [0], [0], List.filled(8, u8(0)))
+  expect not is_well_formed(3, [0], [1, 0], List.filled(8, u8(0)))
+  expect not is_well_formed(3, [0], [0, 33], List.filled(272, u8(0)))
+  expect not is_well_formed(3, [0], [0, 1], List.filled(15, u8(0)))
+}
