@@ -85,4 +85,17 @@ pub fn Column.at(self, index: Int) -> u32 {
 
 pub fn Column.list(self) -> List<u32> { List.filled_by(@size, index => @at(index)) }
 
+// Whether the numbers cut 0..total into pieces that aren't empty: they rise from 0 to `total`.
+pub fn Column.cuts(self, total: Int) -> Bool {
+  if @size == 0 or @at(0) != 0 { return false }
+  var previous = u32(0)
+  for index in 1..@size {
+    number = @at(index)
+    if number <= previous { return false }
+    previous = number
+  }
+
+  previous == total
+}
+
 pub fn Column.byte_size(self) -> Int { 4 * (@bases.size + @offsets.size) + @bits.size }

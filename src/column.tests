@@ -33,3 +33,11 @@ test "parts that don't fit together aren't a column" {
   expect not is_well_formed(3, [0], [0, 33], List.filled(272, u8(0)))
   expect not is_well_formed(3, [0], [0, 1], List.filled(15, u8(0)))
 }
+
+test "cuts rise from 0 to the total" {
+  expect Column.of([0]).cuts(0) and Column.of([0, 2, 5]).cuts(5)
+  expect not Column.of([]).cuts(0)
+  expect not Column.of([1, 5]).cuts(5)
+  expect not Column.of([0, 2, 2, 5]).cuts(5)
+  expect not Column.of([0, 2, 4]).cuts(5)
+}
