@@ -1,0 +1,73 @@
+import random
+
+// With only three words, phrases often repeat. The fourth is never in the text.
+type Word = u32 where it < 3
+type AnyWord = u32 where it <= 3
+type Words = List<Word> where it.size > 0
+
+// The plain version: every word that comes straight after the context.
+fn scan_followers(text: [u32], context: [u32]) -> List<u32> {
+  var followers = List<u32>()
+  for at in context.size..text.size {
+    if text[..at].ends_with(context) { followers.push(text[at]) }
+  }
+
+  followers.sorted()
+}
+
+fn scan_count(text: [u32], phrase: [u32]) -> Int {
+  var count = 0
+  for end in 0..=text.size { count += Int(text[..end].ends_with(phrase)) }
+  count
+}
+
+fn expect_same_as_scan(trie: Trie, text: [u32], history: [u32]) {
+  expect trie.count(history) == scan_count(text, history)
+
+  var length = min(history.size, 12)
+  while scan_followers(text, history.last_items(length)).is_empty() { length -= 1 }
+  context = trie.longest_context(history)
+  expect context.length == length
+  expect List.filled_by(context.count, occurrence => trie.follower(context, occurrence)).sorted()
+    == scan_followers(text, history.last_items(length))
+}
+
+// This visits every node, and goes past the last level.
+fn expect_every_phrase_same_as_scan(text: [u32], word_limit: u32) {
+  trie = Trie.of(text, word_limit)
+  for end in 0..=text.size {
+    for length in 0..=min(end, 14) { expect_same_as_scan(trie, text, text[end - length..end]) }
+  }
+}
+
+test "counts and followers, worked by hand" {
+  trie = Trie.of([0, 1, 0, 1, 2, 0, 1], 3)
+  expect trie.count([0, 1]) == 3 and trie.count([1, 0]) == 1 and trie.count([2, 1]) == 0
+
+  // Nothing follows the last 2 0 1, so that backs off to the two earlier 0 1.
+  context = trie.longest_context([2, 0, 1])
+  expect (context.length, context.count) == (2, 2)
+  expect [trie.follower(context, 0), trie.follower(context, 1)].sorted() == [0, 2]
+}
+
+test "every phrase of a text has the count and followers that a plain scan finds" (words: Words) {
+  expect_every_phrase_same_as_scan(words.map(word => u32(word)), 3)
+}
+
+test "so does any other phrase" (words: Words, history: List<AnyWord>) {
+  text = words.map(word => u32(word))
+  expect_same_as_scan(Trie.of(text, 3), text, history.map(word => u32(word)))
+}
+
+test "texts that repeat themselves past the last level" {
+  expect_every_phrase_same_as_scan([0], 1)
+  expect_every_phrase_same_as_scan(List.filled(70, u32(0)), 1)
+  verse = List.filled_by(20, i => u32(i))
+  expect_every_phrase_same_as_scan(verse + [7] + verse + verse[3..] + verse[..15], 20)
+}
+
+test "a text whose columns have many blocks, and whose word numbers are lopsided" {
+  var rng = random.new(7)
+  text = List.filled_by(300, _ => u32(1 << rng.below(1 + rng.below(31))))
+  expect_every_phrase_same_as_scan(text, u32.max_value())
+}
