@@ -83,7 +83,19 @@ pub fn Column.at(self, index: Int) -> u32 {
   @bases[block] +% u32(excess)
 }
 
-pub fn Column.list(self) -> List<u32> { List.filled_by(@size, index => @at(index)) }
+pub fn Column.list(self) -> List<u32> {
+  claim result.size == @size
+
+  List.filled_by(@size, index => @at(index))
+}
+
+pub fn Column.is_below(self, limit: Int) -> Bool {
+  for index in 0..@size {
+    if @at(index) >= limit { return false }
+  }
+
+  true
+}
 
 // Whether the numbers cut 0..total into pieces that aren't empty: they rise from 0 to `total`.
 pub fn Column.cuts(self, total: Int) -> Bool {

@@ -17,11 +17,11 @@ import ./search
 pub const max_depth = 12
 
 pub type Trie {
-  word_limit: u32,  // every word's number is below this
+  pub readonly word_limit: u32,  // every word's number is below this
   text: Column,
   positions: Column,  // each index of `text`, sorted by the words before it, latest first
   levels: List<Level>,
-}
+} where is_well_formed(word_limit, text, positions, levels)
 
 pub Trie is Bytes
 
@@ -170,4 +170,38 @@ fn Trie.matching_before(self, position: Int, words: [u32]) -> Int {
 
 fn Level.children_of(self, parent: Int) -> (Int, Int) {
   (@first_child.at(parent), @first_child.at(parent + 1))
+}
+
+// Whether every walk stays inside the columns, and ends at a context with followers. This is what
+// makes a trie from a file safe to use. It doesn't say that the counts are the text's.
+fn is_well_formed(word_limit: u32, text: Column, positions: Column, levels: [Level]) -> Bool {
+  if not (0 < text.size <= u32.max_value()) or positions.size != text.size { return false }
+  if not text.is_below(word_limit) or not positions.is_below(text.size) { return false }
+
+  var parent_totals: List<u32> = [0, u32(text.size)]
+  for level in levels {
+    if level.counts_before.size != level.words.size + 1 { return false }
+    totals = level.counts_before.list()
+    if not divides_counts(parent_totals, level.first_child.list(), totals) { return false }
+    parent_totals = totals
+  }
+
+  true
+}
+
+// Whether each child has a count, and no parent's children have more between them than it does.
+fn divides_counts(parent_totals: [u32], first_child: [u32], totals: [u32]) -> Bool {
+  if first_child.size != parent_totals.size { return false }
+  for child in 1..totals.size {
+    if totals[child] <= totals[child - 1] { return false }
+  }
+
+  for parent in 1..parent_totals.size {
+    (from, to) = (first_child[parent - 1], first_child[parent])
+    if not (from <= to < totals.size) { return false }
+    count = Int(parent_totals[parent]) - parent_totals[parent - 1]
+    if Int(totals[to]) - totals[from] > count { return false }
+  }
+
+  true
 }

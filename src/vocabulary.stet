@@ -14,7 +14,7 @@ pub const max_text_bytes = (1 << 32) - 1
 pub type Vocabulary {
   letters: List<u8>,
   starts: Column,  // where each word starts in `letters`, and then where the last one ends
-} where starts.cuts(letters.size) and letters.size <= max_text_bytes
+} where 0 < starts.size <= max_text_bytes and starts.cuts(letters.size)
 
 pub Vocabulary is Bytes
 
