@@ -3,15 +3,21 @@ import cli
 import io
 import system
 import ./model { Model }
+import ./sample
 import ./vocabulary
+
+const sample_words = 200_000
+const sample_seed = 1
 
 // Preaches invented sermons from a back-off word model.
 type Command =
   | learn(texts: Texts, Learn)             // count the texts' word sequences, and save the model
+  | sample(Sample)                         // print a made-up body of preaching to learn from
   | count(model: cli.File, phrase: Words)  // print how often a phrase occurs in a model's text
 
 Command is cli.Cli
 
+type Positive = Int where it >= 1
 type Texts = List<cli.FileOrDash> where it.size > 0
 type Words = List<Text> where it.size > 0
 
@@ -20,6 +26,11 @@ data Learn {
 }
 
 Learn is cli.Cli { out as "-o --out MODEL" }
+
+data Sample {
+  words: Positive = sample_words,  // print whole sermons until there are this many words
+  seed: u64 = sample_seed,         // another seed makes up another text
+}
 
 type Refusal { message: Text }
 
@@ -71,6 +82,7 @@ fn learn(texts: [cli.FileOrDash], out: Path) {
 fn run(command: Command) {
   match command {
     :learn(texts, options) => learn(texts, options.out.path())
+    :sample(options) => io.with_stdout(add => sample.write(options.words, options.seed, add))
     :count(file, phrase) => Console.print("{load(file).count(phrase.join(" "))}")
   }
 }

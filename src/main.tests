@@ -69,3 +69,12 @@ test "two commands at once act as if one ran after the other" (
     check_concurrent(first.arguments, second.arguments)
   })
 }
+
+test "the sample can be learned from" with scenarios {
+  with_texts(() => {
+    text = run_command("sample --words 1000 --seed 5").stdout
+    expect text.bytes == sample.text(1000, 5)
+    expect run_command("learn - -o model", input: text) == CommandResult {}
+    expect run_command("count model Amen.").stdout == "{text.count("Amen.")}\n"
+  })
+}
