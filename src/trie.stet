@@ -111,6 +111,8 @@ fn sort_by_earlier_word(edit positions: [u32], text: [u32], distance: Int, edit 
 
 pub fn Trie.text_size(self) -> Size { @text.size }
 
+pub fn Trie.word_at(self, position: Int) -> u32 { @text.at(position) }
+
 // Returns the longest ending of `history`, of up to `max_depth` words, that's a context in the
 // text.
 pub fn Trie.longest_context(self, history: [u32]) -> Context {

@@ -1,0 +1,92 @@
+import ./sample
+
+table Word | text: Str {
+  woe      | "woe"
+  unto     | "unto"
+  you      | "you"
+  amen     | "Amen."
+}
+
+type Words = List<Word> where it.size > 0
+type WholeMemory = Int where 0 <= it <= 12
+
+fn spelled(from: Model, plan: Plan, seed: u64) -> List<Text> {
+  preach(from, plan, seed, 0).words.map(word => from.vocabulary.spelling(word).utf8_lossy())
+}
+
+// The plain version: every word that comes straight after the context.
+fn scan_followers(text: [Text], context: [Text]) -> List<Text> {
+  var followers = List<Text>()
+  for at in context.size..text.size {
+    if text[..at].ends_with(context) { followers.push(text[at]) }
+  }
+
+  followers
+}
+
+test "each word follows the longest context that a plain scan finds" (
+  words: Words,
+  memory: WholeMemory,
+  seed: u64,
+) {
+  text = words.map(word => copy word.text)
+  learned = model.learn(text.join(" "))
+  plan = Plan { memory: F64(memory), word_count: 30 }
+  said = spelled(learned, plan, seed)
+
+  var back_offs = 0
+  for at in 1..said.size {
+    var length = min(at, memory)
+    while scan_followers(text, said[at - length..at]).is_empty() { length -= 1 }
+    expect scan_followers(text, said[at - length..at]).has(said[at])
+    back_offs += Int(length < min(at, memory))
+  }
+
+  expect preach(learned, plan, seed, 0).back_offs == back_offs
+}
+
+test "a word follows a context as often as it does in the text" {
+  learned = model.learn("O woe O woe O joy O woe O")
+  said = spelled(learned, Plan { memory: 1.0, word_count: 8000 }, 1)
+  expect 2900 <= said.count(word => word == "woe") <= 3175  // Three in four of 4,050.
+}
+
+test "a memory between two numbers is a mix of them" {
+  var rng = random.new(1)
+  lengths = List.filled_by(4000, _ => words_to_remember(2.25, edit rng))
+  expect lengths.all(length => length is 2 | 3)
+  expect 900 <= lengths.count(length => length == 3) <= 1100
+}
+
+test "a sermon is whole sentences, and as long as was asked" (seed: u64) {
+  learned = model.learn("Woe unto you all. Weep and howl! Who shall stand?")
+  said = spelled(learned, Plan { memory: 1.0, word_count: 20 }, seed)
+  expect ["Woe", "Weep", "Who"].has(said[0])
+  expect said[19..].find_where(word => ["all.", "howl!", "stand?"].has(word)) == said.size - 20
+}
+
+test "a text with no sentences still gives a sermon that ends" {
+  expect spelled(model.learn("woe"), Plan { memory: 12.0, word_count: 5 }, 1).size == 105
+}
+
+test "a reloaded model preaches the same sermon" (memory: Memory, seed: u64) {
+  learned = model.learn(sample.text(300, 1))
+  plan = Plan { memory, word_count: 50 }
+  expect spelled(model.load(model.save(learned)), plan, seed) == spelled(learned, plan, seed)
+}
+
+test "other seeds, and a seed's other sermons, differ" {
+  learned = model.learn(sample.text(300, 1))
+  plan = Plan { memory: 1.0, word_count: 50 }
+  expect preach(learned, plan, 1, 0) != preach(learned, plan, 2, 0)
+  expect preach(learned, plan, 1, 0) != preach(learned, plan, 1, 1)
+}
+
+test ends_sentence {
+  "Amen."    => true
+  "thou?\")" => true
+  "Repent!”" => true
+  "saying,"  => false
+  "3.16"     => false
+  "\""       => false
+}
