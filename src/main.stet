@@ -2,7 +2,9 @@
 import cli
 import io
 import system
+import ./book
 import ./model { Model }
+import ./preacher { Memory, Plan }
 import ./sample
 import ./vocabulary
 
@@ -11,6 +13,7 @@ const sample_seed = 1
 
 // Preaches invented sermons from a back-off word model.
 type Command =
+  | preach(Preach)                         // preach from a model, a text or the made-up sample
   | learn(texts: Texts, Learn)             // count the texts' word sequences, and save the model
   | sample(Sample)                         // print a made-up body of preaching to learn from
   | count(model: cli.File, phrase: Words)  // print how often a phrase occurs in a model's text
@@ -20,6 +23,26 @@ Command is cli.Cli
 type Positive = Int where it >= 1
 type Texts = List<cli.FileOrDash> where it.size > 0
 type Words = List<Text> where it.size > 0
+
+data Preach {
+  model: cli.File?,             // preach from this saved model
+  texts: List<cli.FileOrDash>,  // or learn these texts first
+  memory: Memory = 2.0,         // how many words to remember, from 0 (word salad) to 12 (quotation)
+  words: Positive = 250,        // the least number of words in a sermon
+  sermons: Positive = 1,        // how many sermons to preach
+  seed: u64?,                   // the same seed gives the same sermons
+  quiet: Bool,                  // leave out the summary on standard error
+} where model is none or texts.is_empty(), "give --model or a text, but not both"
+
+Preach is cli.Cli {
+  model as "--model MODEL"
+  texts as "TEXT"
+  memory as "-m --memory"
+  words as "-w --words"
+  sermons as "-n --sermons"
+  seed as "-s --seed"
+  quiet as "-q --quiet"
+}
 
 data Learn {
   out: cli.File,  // where to save the model
@@ -31,6 +54,8 @@ data Sample {
   words: Positive = sample_words,  // print whole sermons until there are this many words
   seed: u64 = sample_seed,         // another seed makes up another text
 }
+
+Sample is cli.Cli { words as "-w --words", seed as "-s --seed" }
 
 type Refusal { message: Text }
 
@@ -79,8 +104,28 @@ fn learn(texts: [cli.FileOrDash], out: Path) {
   io.save_or_print(out, add => add(file))
 }
 
+fn model_for(options: Preach) -> Model {
+  if options.model is some(file) { return load(file) }
+  if options.texts.is_empty() { return learn_from(sample.text(sample_words, sample_seed)) }
+  learn_from(read_texts(options.texts, none))
+}
+
+fn preach(options: Preach) {
+  source = model_for(options)
+  request = book.Request {
+    plan: Plan { memory: options.memory, word_count: options.words },
+    sermon_count: options.sermons,
+    seed: options.seed else u64(Random.below(1_000_000_000)),
+  }
+
+  var tally = book.Tally {}
+  io.with_stdout(add => { tally = book.write(source, request, add) })
+  if not options.quiet { io.print_error(tally.summary(request.seed)) }
+}
+
 fn run(command: Command) {
   match command {
+    :preach(options) => preach(options)
     :learn(texts, options) => learn(texts, options.out.path())
     :sample(options) => io.with_stdout(add => sample.write(options.words, options.seed, add))
     :count(file, phrase) => Console.print("{load(file).count(phrase.join(" "))}")

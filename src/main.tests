@@ -78,3 +78,44 @@ test "the sample can be learned from" with scenarios {
     expect run_command("count model Amen.").stdout == "{text.count("Amen.")}\n"
   })
 }
+
+test "a sermon and its summary" with scenarios {
+  with_texts(() => {
+    expect run_command("preach - --words 4 --seed 9", input: "Be good now.") == CommandResult {
+      stdout: "Be good now. good now.\n\nAmen.\n",
+      stderr: "5 words, 2 by backing off; seed 9\n",
+    }
+
+    expect run_command("preach - -n 2 -w 1 -q", input: "Be good now.") == CommandResult {
+      stdout: "SERMON 1\n\nBe good now.\n\nAmen.\n\n\nSERMON 2\n\nBe good now.\n\nAmen.\n",
+    }
+  })
+}
+
+test "a saved model preaches the sermons that its text does" (seed: u64) with scenarios {
+  with_texts(() => {
+    expect run_command("learn woes blessings -o model") == CommandResult {}
+    options = "--memory 1.5 --words 40 --sermons 2 --seed {seed}"
+    direct = run_command("preach woes blessings {options}")
+    expect direct.exit_code == 0
+    expect run_command("preach --model model {options}") == direct
+  })
+}
+
+test "the summary gives a seed that repeats the sermon" with scenarios {
+  with_texts(() => {
+    first = run_command("preach woes")
+    seed = first.stderr.words().last() else panic("there's a summary")
+    expect run_command("preach woes --seed {seed}") == first
+    expect run_command("preach woes").stdout != first.stdout
+  })
+}
+
+test "options that are out of range or at odds are refused" with scenarios {
+  with_texts(() => {
+    for options in ["-m 12.5", "-m -1", "-m nan", "-w 0", "-n 0", "-s -1", "--model woes"] {
+      result = run_command("preach woes {options}")
+      expect result.exit_code == 2 and result.stdout == ""
+    }
+  })
+}
