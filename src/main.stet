@@ -31,6 +31,7 @@ data Preach {
   words: Positive = 250,        // the least number of words in a sermon
   sermons: Positive = 1,        // how many sermons to preach
   seed: u64?,                   // the same seed gives the same sermons
+  mark: Bool,                   // put « and » around quoted passages
   quiet: Bool,                  // leave out the summary on standard error
 } where model is none or texts.is_empty(), "give --model or a text, but not both"
 
@@ -116,6 +117,7 @@ fn preach(options: Preach) {
     plan: Plan { memory: options.memory, word_count: options.words },
     sermon_count: options.sermons,
     seed: options.seed else u64(Random.below(1_000_000_000)),
+    marks_quotes: options.mark,
   }
 
   var tally = book.Tally {}

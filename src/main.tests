@@ -83,7 +83,7 @@ test "a sermon and its summary" with scenarios {
   with_texts(() => {
     expect run_command("preach - --words 4 --seed 9", input: "Be good now.") == CommandResult {
       stdout: "Be good now. good now.\n\nAmen.\n",
-      stderr: "5 words, 2 by backing off; seed 9\n",
+      stderr: "5 words, 0 quoted (0%), 2 by backing off; seed 9\n",
     }
 
     expect run_command("preach - -n 2 -w 1 -q", input: "Be good now.") == CommandResult {
@@ -117,5 +117,17 @@ test "options that are out of range or at odds are refused" with scenarios {
       result = run_command("preach woes {options}")
       expect result.exit_code == 2 and result.stdout == ""
     }
+  })
+}
+
+test "quoted passages are counted, and marked on request" with scenarios {
+  with_texts(() => {
+    verse = "Man is born unto trouble as sparks fly upward."
+    expect run_command("preach - --words 9 --seed 1 --mark", input: verse) == CommandResult {
+      stdout: "«{verse}»\n\nAmen.\n",
+      stderr: "9 words, 9 quoted (100%), 0 by backing off; seed 1\n",
+    }
+
+    expect run_command("preach - --words 9", input: verse).stdout == "{verse}\n\nAmen.\n"
   })
 }

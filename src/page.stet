@@ -8,17 +8,22 @@ const paragraph_words = 70
 
 pub type Page { text: List<u8>, column: Int, words_in_paragraph: Int }
 
+// Whether a word is the first of a quoted passage, or the last.
+pub data Marks { opens: Bool = false, closes: Bool = false }
+
 pub fn Page.new() -> Page { Page { text: [], column: 0, words_in_paragraph: 0 } }
 
-pub fn Page.add(edit self, word: [u8]) {
-  width = word.count(byte => not is_utf8_continuation(byte))
+pub fn Page.add(edit self, word: [u8], marks: Marks = Marks {}) {
+  width = word.count(byte => not is_utf8_continuation(byte)) + Int(marks.opens) + Int(marks.closes)
   if @words_in_paragraph > 0 {
     fits = @column + 1 + width <= line_width
     @text.push(if fits { ' ' } else { '\n' })
     @column = if fits { @column + 1 } else { 0 }
   }
 
+  if marks.opens { @text.extend("«") }
   @text.extend(word)
+  if marks.closes { @text.extend("»") }
   @column += width
   @words_in_paragraph += 1
   if @words_in_paragraph >= paragraph_words and preacher.ends_sentence(word) { @end_paragraph() }

@@ -17,3 +17,10 @@ test "a long paragraph ends with its sentence" {
   text = laid_out("Lo. {"woe ".repeat(70)}indeed. Lo.")
   expect text.split_bytes("\n\n").map(paragraph => paragraph.words().count()) == [72, 1, 1]
 }
+
+test "marks take room on the line" {
+  var page = Page.new()
+  page.add("x".repeat(68), Marks { opens: true })
+  page.add("ye", Marks { closes: true })
+  expect page.finish() == "«{"x".repeat(68)}\nye»\n\nAmen.\n".bytes
+}

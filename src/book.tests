@@ -1,0 +1,31 @@
+import ./model
+import ./sample
+
+fn written(source: Model, plan: Plan) -> (Text, Tally) {
+  var text = List<u8>()
+  request = Request { plan, sermon_count: 3, seed: 1, marks_quotes: true }
+  tally = write(source, request, piece => text.extend(piece))
+  (text.utf8_lossy(), tally)
+}
+
+test "the dial runs from word salad to quotation" {
+  source = model.learn(sample.text(5000, 1))
+  shares = [0.0, 1.0, 2.0, 3.0, 12.0].map(memory => {
+    (_, tally) = written(source, Plan { memory, word_count: 400 })
+    100 * tally.quoted / tally.words
+  })
+
+  expect shares.is_sorted() and shares[0] == 0 and shares[4] >= 99
+}
+
+test "the words between the marks are as many as the tally says" {
+  (text, tally) = written(model.learn(sample.text(5000, 1)), Plan { memory: 1.5, word_count: 200 })
+  passages = text.split_text("«")[1..].map(rest => copy rest.cut_text("»").0)
+  expect passages.size > 3 and text.count("»") == passages.size
+  expect passages.sum(passage => passage.words().count()) == tally.quoted
+}
+
+test "a summary rounds its share down" {
+  expect Tally { words: 2000, quoted: 1999, back_offs: 3 }.summary(7)
+    == "2,000 words, 1,999 quoted (99%), 3 by backing off; seed 7"
+}
