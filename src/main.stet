@@ -8,6 +8,8 @@ import ./preacher { Memory, Plan }
 import ./sample
 import ./vocabulary
 
+const steady_memory = 2.0
+const drift_memory = 5.0  // By here, nearly every word is quoted.
 const sample_words = 200_000
 const sample_seed = 1
 
@@ -25,14 +27,15 @@ type Texts = List<cli.FileOrDash> where it.size > 0
 type Words = List<Text> where it.size > 0
 
 data Preach {
-  model: cli.File?,             // preach from this saved model
+  model: cli.File?,  // preach from this saved model
   texts: List<cli.FileOrDash>,  // or learn these texts first
-  memory: Memory = 2.0,         // how many words to remember, from 0 (word salad) to 12 (quotation)
-  words: Positive = 250,        // the least number of words in a sermon
-  sermons: Positive = 1,        // how many sermons to preach
-  seed: u64?,                   // the same seed gives the same sermons
-  mark: Bool,                   // put « and » around quoted passages
-  quiet: Bool,                  // leave out the summary on standard error
+  memory: Memory?,  // words to remember, from 0 (word salad) to 12 (quotation) (2 by default)
+  drift: Bool,  // lengthen the memory through each sermon, from 0 to --memory, or else to 5
+  words: Positive = 250,  // the least number of words in a sermon
+  sermons: Positive = 1,  // how many sermons to preach
+  seed: u64?,  // the same seed gives the same sermons
+  mark: Bool,  // put « and » around quoted passages
+  quiet: Bool,  // leave out the summary on standard error
 } where model is none or texts.is_empty(), "give --model or a text, but not both"
 
 Preach is cli.Cli {
@@ -113,8 +116,14 @@ fn model_for(options: Preach) -> Model {
 
 fn preach(options: Preach) {
   source = model_for(options)
+  plan = Plan {
+    memory: options.memory else if options.drift { drift_memory } else { steady_memory },
+    word_count: options.words,
+    drifts: options.drift,
+  }
+
   request = book.Request {
-    plan: Plan { memory: options.memory, word_count: options.words },
+    plan,
     sermon_count: options.sermons,
     seed: options.seed else u64(Random.below(1_000_000_000)),
     marks_quotes: options.mark,

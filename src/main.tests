@@ -131,3 +131,13 @@ test "quoted passages are counted, and marked on request" with scenarios {
     expect run_command("preach - --words 9", input: verse).stdout == "{verse}\n\nAmen.\n"
   })
 }
+
+test "a drifting sermon starts as gibberish and ends in quotation" with scenarios {
+  with_texts(() => {
+    result =
+      run_command("preach - --drift --words 600 --mark --seed 1", input: sample.text(3000, 1))
+    words = result.stdout.words().list()
+    expect not words[..100].any(word => word.contains("«"))
+    expect result.stdout.ends_with("»\n\nAmen.\n")
+  })
+}

@@ -10,7 +10,11 @@ import ./trie
 // How many words to remember. At 2.25, it's 3 for a quarter of the words, and 2 for the rest.
 pub type Memory = F64 where 0.0 <= it <= F64(trie.max_depth), "has to be from 0 to 12"
 
-pub data Plan { memory: Memory, word_count: Int }
+pub data Plan {
+  memory: Memory,
+  word_count: Int where it >= 1,
+  drifts: Bool = false,  // the memory grows from nothing over the course of the sermon
+}
 
 pub data Sermon {
   words: List<u32>,
@@ -26,7 +30,7 @@ pub fn preach(model: Model, plan: Plan, seed: u64, index: Int) -> Sermon uses no
   var rng = random.stream(seed, index)
   var words: List<u32> = [first_word(model, edit rng)], back_offs = 0
   while not is_finished(model, words, plan.word_count) {
-    remembered = words.last_items(words_to_remember(plan.memory, edit rng))
+    remembered = words.last_items(words_to_remember(plan.memory_after(words.size), edit rng))
     context = model.trie.longest_context(remembered)
     back_offs += Int(context.length < remembered.size)
     words.push(model.trie.follower(context, rng.below(context.count)))
@@ -41,6 +45,11 @@ pub proof fn reloaded_preaches_the_same(original: Model, plan: Plan, seed: u64, 
     == preach(original, plan, seed, index)
 
   model.reloads(original)
+}
+
+fn Plan.memory_after(self, words_said: Int) -> F64 {
+  if not @drifts or words_said >= @word_count { return @memory }
+  @memory * (F64(words_said) / F64(@word_count))
 }
 
 fn words_to_remember(memory: F64, edit rng: random.Rng) -> Int {

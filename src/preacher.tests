@@ -90,3 +90,9 @@ test ends_sentence {
   "3.16"     => false
   "\""       => false
 }
+
+test "a drifting memory grows evenly, and then stays" {
+  plan = Plan { memory: 6.0, word_count: 100, drifts: true }
+  expect [0, 25, 50, 100, 150].map(said => plan.memory_after(said)) == [0.0, 1.5, 3.0, 6.0, 6.0]
+  expect Plan { ..plan, drifts: false }.memory_after(25) == 6.0
+}
