@@ -10,6 +10,7 @@ pub data Tally { words: Int = 0, quoted: Int = 0, back_offs: Int = 0 }
 
 // Passes `add` one sermon at a time. If there are several, each has a heading.
 pub fn write<E>(model: Model, request: Request, add: fn([u8]) fails E) -> Tally {
+  opening = request.plan.opening.words().list()
   var tally = Tally {}
   for index in 0..request.sermon_count {
     sermon = preacher.preach(model, request.plan, request.seed, index)
@@ -21,7 +22,7 @@ pub fn write<E>(model: Model, request: Request, add: fn([u8]) fails E) -> Tally 
     var page = Page.new()
     for at, word in sermon.words {
       marks = if request.marks_quotes { marks_at(is_quoted, at) } else { Marks {} }
-      page.add(model.vocabulary.spelling(word), marks)
+      page.add(if at < opening.size { opening[at] } else { model.vocabulary.spelling(word) }, marks)
     }
 
     if index > 0 { add("\n\n") }

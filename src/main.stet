@@ -33,6 +33,7 @@ data Preach {
   drift: Bool,  // lengthen the memory through each sermon, from 0 to --memory, or else to 5
   words: Positive = 250,  // the least number of words in a sermon
   sermons: Positive = 1,  // how many sermons to preach
+  opening: Text?,  // begin each sermon with these words
   seed: u64?,  // the same seed gives the same sermons
   mark: Bool,  // put « and » around quoted passages
   quiet: Bool,  // leave out the summary on standard error
@@ -44,6 +45,7 @@ Preach is cli.Cli {
   memory as "-m --memory"
   words as "-w --words"
   sermons as "-n --sermons"
+  opening as "--opening WORDS"
   seed as "-s --seed"
   quiet as "-q --quiet"
 }
@@ -119,6 +121,7 @@ fn preach(options: Preach) {
   plan = Plan {
     memory: options.memory else if options.drift { drift_memory } else { steady_memory },
     word_count: options.words,
+    opening: system.raw_name_bytes(options.opening else ""),
     drifts: options.drift,
   }
 
@@ -139,7 +142,10 @@ fn run(command: Command) {
     :preach(options) => preach(options)
     :learn(texts, options) => learn(texts, options.out.path())
     :sample(options) => io.with_stdout(add => sample.write(options.words, options.seed, add))
-    :count(file, phrase) => Console.print("{load(file).count(phrase.join(" "))}")
+    :count(file, words) => {
+      phrase = system.raw_name_bytes(words.join(" "))
+      Console.print("{load(file).count(phrase)}")
+    }
   }
 }
 

@@ -141,3 +141,17 @@ test "a drifting sermon starts as gibberish and ends in quotation" with scenario
     expect result.stdout.ends_with("»\n\nAmen.\n")
   })
 }
+
+test "a sermon carries on from its opening, backing off past words that the text lacks"
+    with scenarios {
+  with_texts(() => {
+    expect run_command("preach woes -m 3 -w 1 -s 1 --opening 'Cheesemakers unto the'")
+      == CommandResult {
+        stdout: "Cheesemakers unto the world.\n\nAmen.\n",
+        stderr: "4 words, 0 quoted (0%), 1 by backing off; seed 1\n",
+      }
+
+    expect run_command("preach woes --opening 'Good grief.'").stdout.starts_with("Good grief. ")
+    expect run_command("preach woes -s 1 --opening ' '") == run_command("preach woes -s 1")
+  })
+}

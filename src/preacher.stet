@@ -13,7 +13,8 @@ pub type Memory = F64 where 0.0 <= it <= F64(trie.max_depth), "has to be from 0 
 pub data Plan {
   memory: Memory,
   word_count: Int where it >= 1,
-  drifts: Bool = false,  // the memory grows from nothing over the course of the sermon
+  opening: List<u8> = [],  // words to carry on from, which needn't be in the text
+  drifts: Bool = false,    // the memory grows from nothing over the course of the sermon
 }
 
 pub data Sermon {
@@ -24,13 +25,16 @@ pub data Sermon {
 // How far to look for a sentence's start or end, since a text needn't have any.
 const longest_sentence = 100
 
-// Returns one of a seed's sermons. It starts where a sentence does, and runs on past the planned
-// number of words to finish its last.
+// Returns one of a seed's sermons. It starts with the opening, or else where a sentence does, and
+// draws the planned number of words, and then any more that it needs to finish its sentence.
 pub fn preach(model: Model, plan: Plan, seed: u64, index: Int) -> Sermon uses nothing {
   var rng = random.stream(seed, index)
-  var words: List<u32> = [first_word(model, edit rng)], back_offs = 0
-  while not is_finished(model, words, plan.word_count) {
-    remembered = words.last_items(words_to_remember(plan.memory_after(words.size), edit rng))
+  var words = model.numbers(plan.opening), back_offs = 0
+  given = words.size
+  if given == 0 { words.push(first_word(model, edit rng)) }
+  while not is_finished(model, words[given..], plan.word_count) {
+    memory = plan.memory_after(words.size - given)
+    remembered = words.last_items(words_to_remember(memory, edit rng))
     context = model.trie.longest_context(remembered)
     back_offs += Int(context.length < remembered.size)
     words.push(model.trie.follower(context, rng.below(context.count)))

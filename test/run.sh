@@ -17,3 +17,9 @@ grep -q overwrite err
 if "$PROGRAM" learn - -o woes < woes 2> err; then exit 1; fi
 grep -q overwrite err
 cmp woes original
+
+# A text needn't be UTF-8, and nor need the words that are looked up in it.
+printf 'Caf\351 society is vanity.' | "$PROGRAM" learn - -o latin
+word=$(printf 'Caf\351')
+test "$("$PROGRAM" count latin "$word")" = 1
+test "$("$PROGRAM" preach --model latin -q -w 1 --opening "$word" | head -1)" = "$word society is vanity."
