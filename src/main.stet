@@ -3,6 +3,7 @@ import cli
 import io
 import system
 import ./book
+import ./inspection
 import ./model { Model }
 import ./preacher { Memory, Plan }
 import ./sample
@@ -15,10 +16,11 @@ const sample_seed = 1
 
 // Preaches invented sermons from a back-off word model.
 type Command =
-  | preach(Preach)                         // preach from a model, a text or the made-up sample
-  | learn(texts: Texts, Learn)             // count the texts' word sequences, and save the model
-  | sample(Sample)                         // print a made-up body of preaching to learn from
+  | preach(Preach)  // preach from a model, a text or the made-up sample
+  | learn(texts: Texts, Learn)  // count the texts' word sequences, and save the model
+  | sample(Sample)  // print a made-up body of preaching to learn from
   | count(model: cli.File, phrase: Words)  // print how often a phrase occurs in a model's text
+  | inspect(model: cli.File)  // show a model's levels, and how quickly they're searched
 
 Command is cli.Cli
 
@@ -142,6 +144,7 @@ fn run(command: Command) {
     :preach(options) => preach(options)
     :learn(texts, options) => learn(texts, options.out.path())
     :sample(options) => io.with_stdout(add => sample.write(options.words, options.seed, add))
+    :inspect(file) => io.with_stdout(add => add(inspection.report(load(file))))
     :count(file, words) => {
       phrase = system.raw_name_bytes(words.join(" "))
       Console.print("{load(file).count(phrase)}")

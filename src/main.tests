@@ -155,3 +155,16 @@ test "a sermon carries on from its opening, backing off past words that the text
     expect run_command("preach woes -s 1 --opening ' '") == run_command("preach woes -s 1")
   })
 }
+
+test "inspect lists a model's levels" with scenarios {
+  with_texts(() => {
+    expect run_command("learn - -o model", input: "woe woe woe") == CommandResult {}
+    expect run_command("inspect model").stdout == """
+      3 words, 1 different
+      length  contexts  bytes  mean probes  most probes
+           1         1     84         1.00            1
+           2         1     76         1.00            1
+
+      """
+  })
+}

@@ -38,6 +38,7 @@ test "a model that's cut short, extended or has any bit flipped is refused" {
 
 // Walks to every context of the verse, and spells all that follows it.
 fn use_all_of(model: Model) {
+  _ = model.trie.summarize()
   numbers = model.numbers(verse)
   for end in 0..=numbers.size {
     expect model.trie.count(numbers[..end]) >= 0

@@ -207,3 +207,33 @@ fn divides_counts(parent_totals: [u32], first_child: [u32], totals: [u32]) -> Bo
 
   true
 }
+
+pub data LevelSummary {
+  nodes: Int,
+  byte_size: Int,
+  searches: Int,  // one for each occurrence in the text of a context on this level
+  probes: Int,    // how many those searches take in all
+  most_probes: Int,
+}
+
+// Measures each level, by searching for every one of its nodes.
+pub fn Trie.summarize(self) -> List<LevelSummary> {
+  @levels.map(level => level.summarize(@word_limit))
+}
+
+fn Level.summarize(self, word_limit: u32) -> LevelSummary {
+  var searches = 0, probes = 0, most_probes = 0
+  for parent in 0..@first_child.size - 1 {
+    (from, to) = @children_of(parent)
+    for node in from..to {
+      count = Int(@counts_before.at(node + 1) - @counts_before.at(node))
+      outcome = search.find(@words, from, to, @words.at(node), word_limit)
+      searches += count
+      probes += count * outcome.probes
+      most_probes = max(most_probes, outcome.probes)
+    }
+  }
+
+  byte_size = @first_child.byte_size() + @words.byte_size() + @counts_before.byte_size()
+  LevelSummary { nodes: @words.size, byte_size, searches, probes, most_probes }
+}

@@ -71,3 +71,10 @@ test "a text whose columns have many blocks, and whose word numbers are lopsided
   text = List.filled_by(300, _ => u32(1 << rng.below(1 + rng.below(31))))
   expect_every_phrase_same_as_scan(text, u32.max_value())
 }
+
+test "a level has each context whose shorter form repeats, and no other" {
+  levels = Trie.of([0, 1, 0, 1, 2, 0, 1], 3).summarize()
+
+  // These are 0, 1 and 2; then 1 0, 2 0 and 0 1; and then 1 0 1.
+  expect levels.map(level => (level.nodes, level.searches)) == [(3, 6), (3, 4), (1, 1)]
+}

@@ -61,5 +61,3 @@ pub fn Vocabulary.number(self, word: [u8]) -> u32 {
 
   @word_count()
 }
-
-pub fn Vocabulary.byte_size(self) -> Int { @letters.size + @starts.byte_size() }
