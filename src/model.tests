@@ -1,3 +1,5 @@
+import ./sample
+
 const verse =
   "To every thing there is a season, a time to be born, and a time to die; a time to plant"
 
@@ -64,4 +66,16 @@ test "a forged model with the right checksum is either refused or safe to use" {
       use_all_of(model)
     }
   }
+}
+
+test "every phrase of up to 13 words in a longer text has the count that a plain scan finds" {
+  text = sample.text(3000, 1)
+  words = text.words().map(word => word.utf8_lossy())
+  var counts = Map<Text, Int>()
+  for end in 1..=words.size {
+    for length in 1..=min(end, 13) { counts.increment(words[end - length..end].join(" ")) }
+  }
+
+  model = learn(text)
+  for phrase, count in counts { expect model.count(phrase) == count }
 }

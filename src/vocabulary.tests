@@ -23,3 +23,7 @@ test "words that come first in the text and the alphabet are still spread evenly
     expect 70 <= numbers[..400].count(number => number / 1000 == quarter) <= 130
   }
 }
+
+test "the hash is the one that saved models were numbered by" {
+  expect hash("a") == 0xd24e_c4f1_a98c_6e5b
+}

@@ -23,3 +23,8 @@ printf 'Caf\351 society is vanity.' | "$PROGRAM" learn - -o latin
 word=$(printf 'Caf\351')
 test "$("$PROGRAM" count latin "$word")" = 1
 test "$("$PROGRAM" preach --model latin -q -w 1 --opening "$word" | head -1)" = "$word society is vanity."
+
+# With no text, it preaches from the sample.
+"$PROGRAM" sample > sample
+"$PROGRAM" preach sample --seed 1 --quiet > expected
+"$PROGRAM" preach --seed 1 --quiet | cmp - expected

@@ -1,0 +1,45 @@
+#!/bin/sh
+# Learns three million words and preaches a book from them. Each step takes about a second, so
+# the time limits only catch work that grows too fast.
+set -eu
+
+# Counts a phrase in the file `text`, by a plain scan.
+scan() {
+  awk -v phrase="$1" '
+    BEGIN { n = split(phrase, wanted, " ") }
+    {
+      for (i = 1; i <= NF; i++) {
+        recent[++seen % n] = $i
+        for (k = 0; k < n && recent[(seen - k) % n] == wanted[n - k]; k++) {}
+        if (k == n) count++
+      }
+    }
+    END { print count + 0 }' text
+}
+
+"$PROGRAM" sample --words 3000000 > text
+timeout 30 "$PROGRAM" learn text -o model
+test "$(wc -c < model)" -lt 36000000  # That's 12 bytes a word.
+
+for phrase in the 'Amen.' 'of the' 'the the' 'Woe unto you, tenors and' \
+  'There is one among us tonight who has buried the' \
+  'and I name no names, but it is my own aunt.' \
+  'Life itself, brothers and sisters, is very like the end of the'; do
+  test "$("$PROGRAM" count model "$phrase")" = "$(scan "$phrase")"
+done
+
+# On every level, a search takes under four probes on average.
+"$PROGRAM" inspect model | awk 'NR > 2 && $4 >= 4 { slow = 1 } END { exit slow || NR != 14 }'
+
+book='--sermons 100 --words 2000 --drift --memory 12 --mark --seed 7'
+timeout 15 "$PROGRAM" preach --model model $book > reloaded 2> reloaded.summary
+timeout 45 "$PROGRAM" preach text $book > direct 2> direct.summary
+cmp reloaded direct
+cmp reloaded.summary direct.summary
+test "$(wc -w < reloaded)" -gt 200000
+
+# The most lopsided text there is: one word, over and over.
+awk 'BEGIN { for (i = 0; i < 3000000; i++) print "woe" }' > text
+timeout 30 "$PROGRAM" learn text -o model
+test "$("$PROGRAM" count model woe woe woe)" = 2999998
+timeout 15 "$PROGRAM" preach --model model $book > reloaded 2> reloaded.summary
