@@ -26,6 +26,7 @@ pub fn find(keys: Column, from: Size, to: Size, key: u32, key_limit: u32) -> Out
   // Whatever the keys are, it takes at most 6 probes more than a binary search might.
   claim result.probes <= 6 + (to - from).bit_width()
   claim terminates
+  claim never panics
 
   if key >= key_limit { return Outcome { index: none, probes: 0 } }
 
