@@ -15,3 +15,19 @@
    it does in the text.
 5. What's reported as quoted is in the text, and no quotation goes unreported.
 6. Saving never costs me my text or leaves half a model, and a damaged model is refused.
+
+## Other rules
+- A word is whatever lies between ASCII spaces, with its capitals and punctuation. A text needn't be
+  UTF-8, and its bytes are printed as they are. A byte-order mark at the start of a file is dropped.
+- Several texts are joined in order, so a phrase can run from one into the next.
+- The texts need at least one word, and have to come to less than 4 GiB, since counts have 32 bits.
+- `count` includes occurrences that overlap.
+- A memory of 2.25 means 3 words for a quarter of the draws, and 2 for the rest.
+- A sermon starts where a sentence of the text does, unless it has an opening. It draws `--words`
+  words, and up to 100 more to finish its sentence, which ends with `.`, `!` or `?`.
+- An opening isn't counted toward `--words`, but is in the summary. The headings and the closing
+  "Amen." are in neither.
+- Lines have up to 72 characters, unless one word is longer. A paragraph ends with the sentence that
+  takes it to 70 words. Sermons have headings only if there are several.
+- Without `--seed`, a seed is chosen at random, and the summary gives it.
+- The summary's percentage is rounded down, so 100% means every word.
