@@ -38,6 +38,13 @@ cmp reloaded direct
 cmp reloaded.summary direct.summary
 test "$(wc -w < reloaded)" -gt 200000
 
+# A seed's books stay the same from one release to the next, and so do their summaries.
+checksum() { "$PROGRAM" preach --model model -n 100 -w 2000 --mark --seed 7 "$@" 2>&1 | cksum; }
+test "$(checksum --memory 0)" = '392050907 1124208'
+test "$(checksum --memory 1)" = '3477619524 1124009'
+test "$(checksum --memory 2.5)" = '3573838485 1150714'
+test "$(checksum --memory 12 --drift)" = '3520134260 1127230'
+
 # The most lopsided text there is: one word, over and over.
 awk 'BEGIN { for (i = 0; i < 3000000; i++) print "woe" }' > text
 timeout 30 "$PROGRAM" learn text -o model
