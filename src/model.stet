@@ -1,6 +1,7 @@
 // A word model, and the file that it's saved as: a signature, the model's bytes, and their CRC-32.
 import bytes { Bytes }
 import crc
+import ./numbering
 import ./trie { Trie }
 import ./vocabulary { Vocabulary }
 
@@ -21,9 +22,9 @@ pub table Problem | message: Str {
 
 pub fn learn(text: [u8]) -> Model {
   if text.size > vocabulary.max_text_bytes { fail Problem.too_long }
-  (words, numbers) = vocabulary.number_words(text)
-  if numbers.is_empty() { fail Problem.no_words }
-  Model { trie: Trie.of(numbers, words.word_count()), vocabulary: words }
+  (words, numbers) = vocabulary.join(numbering.number_in_parts(text, 4, 0))
+  if numbers.size() == 0 { fail Problem.no_words }
+  Model { trie: Trie.of(numbers.list(), words.word_count()), vocabulary: words }
 }
 
 pub fn Model.numbers(self, phrase: [u8]) -> List<u32> {

@@ -1,3 +1,44 @@
+import ./numbering
+
+fn number_words(text: [u8], part_count: Int = 3) -> (Vocabulary, List<u32>) {
+  (vocabulary, numbers) = join(numbering.number_in_parts(text, part_count, 0))
+  (vocabulary, numbers.list())
+}
+
+// The plain version: the different words, in the order that they're numbered.
+fn plain_words(text: [u8]) -> List<List<u8>> {
+  Set.of(text.words().map(word => copy word)).keys().sorted_by(word => (hash(word), word[..]))
+}
+
+fn expect_plain_words(text: [u8], part_count: Int) {
+  (vocabulary, numbers) = number_words(text, part_count)
+  expect List.filled_by(vocabulary.word_count(), number => copy vocabulary.spelling(u32(number)))
+    == plain_words(text)
+  expect numbers.map(number => vocabulary.spelling(number)) == text.words().list()
+}
+
+test "words are in the order of their hashes, however many parts there were" (
+  words: List<u8>,
+  part_count: u8,
+) {
+  expect_plain_words(words.map(word => "{word % 40}").join(" "), Int(part_count % 9) + 1)
+}
+
+test "so are words whose hashes have the same first half" {
+  expect (hash("w159405") >> 32) == (hash("w161923") >> 32)
+  expect_plain_words("w159405 woe w161923", 1)
+  expect_plain_words("w161923 woe w159405", 1)
+}
+
+test "the numbers can be read from anywhere, even past those that 16 bits can hold" {
+  text = List.filled_by(67_000, i => "{if i % 100 == 0 { 0 } else { i }}").join(" ")
+  (vocabulary, numbers) = join(numbering.number_in_parts(text, 1, 0))
+  var some_numbers = [u32(0); 3]
+  numbers.read(66_899, edit some_numbers)
+  expect some_numbers.map(number => vocabulary.spelling(number).utf8_lossy())
+    == ["66899", "0", "66901"]
+}
+
 test "the numbers spell the text's words again" (text: List<u8>) {
   (vocabulary, numbers) = number_words(text)
   expect numbers.map(number => vocabulary.spelling(number)) == text.words().list()

@@ -1,0 +1,55 @@
+// The plain version.
+fn plain_numbers(text: [u8]) -> List<u32> {
+  var seen = Map<List<u8>, u32>()
+  text.words().map(word => seen.get_or_insert(word, u32(seen.size)))
+}
+
+fn numbered(text: [u8], piece_size: Int, seed: u64) -> Part {
+  var numberer = Numberer.new(seed)
+  for piece in text.chunks(piece_size) { numberer.add(piece) }
+  numberer.finish()
+}
+
+fn expect_plain_numbers(text: [u8], piece_size: Int, seed: u64) {
+  part = numbered(text, piece_size, seed)
+  numbers = part.runs.flat_map(run => run.list())
+  expect numbers == plain_numbers(text)
+  expect numbers.map(number => part.words.spelling(number)) == text.words().list()
+}
+
+// With so few bytes, words often repeat, or differ only in their last byte or in their size.
+table Bytes | text: Str {
+  nul       | "\0"
+  letter    | "a"
+  eleven    | "aaaaaaaaaaa"
+  space     | " "
+  newline   | "\r\n"
+}
+
+test "words have the plain numbers, wherever the pieces cut them" (
+  parts: List<Bytes>,
+  piece_size: u8,
+  seed: u64,
+) {
+  expect_plain_numbers(parts.map(part => copy part.text).join(""), Int(piece_size) + 1, seed)
+}
+
+test "every byte is a space or a letter, as it is for `words`" {
+  for byte in 0..256 { expect_plain_numbers(['a', u8(byte), 'b'], 3, 0) }
+}
+
+test "a word that's longer than a block, among the shortest words there are" {
+  long = "x".repeat(2 * block_bytes + 1)
+  expect_plain_numbers("a {long} {"a ".repeat(block_bytes)}{long}y {long}", 1 << 20, 0)
+}
+
+test "more different words than 16 bits can number" {
+  words = List.filled_by(66_000, i => "{i}").join(" ")
+  expect_plain_numbers("{words} 65534 65535 7 65536 65999", 1 << 20, 1)
+}
+
+test "a lexicon takes in another's words" {
+  (first, second) = (numbered("woe unto you", 9, 1), numbered("you shall weep unto", 9, 2))
+  (words, numbers) = first.words.joined(second.words)
+  expect words.letters == "woe unto you shall weep ".bytes and numbers == [2, 3, 4, 1]
+}
