@@ -1,0 +1,93 @@
+// A text of word numbers, packed into pages that can be made, saved and checked separately.
+//
+// A word is stored as its code, which is its number plus one. The code 0 stands for the nothing
+// before the text, so every position has a context of any length, and the text's start sorts first.
+//
+// A later word has higher bits, so one load of the bits before a position gives a key: several
+// words of its context, with the latest on top. Keys then compare as contexts do, latest word
+// first.
+import ./packed { Width }
+
+// Each page begins with this many words from before it, so that no key spans two pages.
+pub const lead = 64
+
+pub type PageBits = Int where 6 <= it <= 16
+
+pub data Layout {
+  size: Int where 0 < it <= u32.max_value(),
+  word_limit: u32 where 0 < it < u32.max_value(),  // every word's number is below this
+  page_bits: PageBits,                             // a page has 2 to the power of this many words
+}
+
+// There's room for one code more, which any word that the text lacks can have.
+pub fn Layout.width(self) -> Width { (u64(@word_limit) + 1).bit_width() }
+
+// The last page may be empty, so that even the text's end has one.
+pub fn Layout.page_count(self) -> Int { (@size >> @page_bits) + 1 }
+
+pub fn Layout.page_start(self, page: Int) -> Int { min(page << @page_bits, @size) }
+
+fn Layout.page_size(self, page: Int) -> Size { @page_start(page + 1) - @page_start(page) }
+
+// Returns a page's codes, after those of its lead. `read` gives the numbers from a position on.
+pub fn Layout.codes(self, page: Int, read: fn(Int, edit [u32])) -> List<u32> {
+  var codes = List.filled(lead + @page_size(page), u32(0))
+  before_text = if page == 0 { lead } else { 0 }
+  read(@page_start(page) - lead + before_text, edit codes[before_text..])
+  for edit code in codes[before_text..] { code += 1 }
+  codes
+}
+
+pub fn Layout.pack(self, codes: [u32]) -> List<u8> {
+  var bytes = List.filled(packed.byte_size(codes.size, @width()), u8(0))
+  packed.write(codes, @width(), edit bytes)
+  bytes
+}
+
+// Whether the bytes are as long as that page, and all its own words are in the vocabulary.
+pub fn Layout.is_page(self, page: Int, bytes: [u8]) -> Bool {
+  (size, width) = (@page_size(page), @width())
+  bytes.size == packed.byte_size(lead + size, width)
+    and packed.all_within(bytes[lead / 8 * width..], width, size, 1, Int(@word_limit) + 1)
+}
+
+pub type Pages {
+  pub readonly size: Size,
+  pub readonly width: Width,
+  page_bits: PageBits,
+  pages: List<[u8]>,
+}
+
+pub fn Pages.new(layout: Layout, take pages: List<[u8]>) -> Pages {
+  Pages { size: layout.size, width: layout.width(), page_bits: layout.page_bits, pages }
+}
+
+// How many whole words a key has. Any bits below those are to be ignored.
+pub fn Pages.key_words(self) -> Int { 57 / @width }
+
+inline fn Pages.index_in_page(self, position: u32) -> Int {
+  lead + (Int(position) & ((1 << @page_bits) - 1))
+}
+
+pub inline fn Pages.code_at(self, position: u32) -> u32 {
+  packed.at(@pages[position >> @page_bits], @width, @index_in_page(position))
+}
+
+// The code of the word that's `depth` words before the last of a position's context.
+pub inline fn Pages.code_before(self, position: u32, depth: u8) -> u32 {
+  packed.at(@pages[position >> @page_bits], @width, @index_in_page(position) - 1 - depth)
+}
+
+// The key of a position's context, without its latest `depth` words.
+pub inline fn Pages.key_before(self, position: u32, depth: u8) -> u64 {
+  end_bit = (@index_in_page(position) - depth) * @width
+  @pages[position >> @page_bits].load_le64((end_bit - 57) >> 3) <<% (-end_bit & 7)
+}
+
+// Starts to fetch the words around that depth of a position's context.
+pub inline fn Pages.prefetch(self, position: u32, depth: u8) {
+  at = ((@index_in_page(position) - depth) * @width) >> 3
+  page = @pages[position >> @page_bits]
+  page.prefetch(at - 7)
+  page.prefetch(at + 7)
+}
