@@ -1,0 +1,275 @@
+// One shard of the trie, as the bytes that it's saved in: all the contexts that end in some words.
+//
+// Its nodes are in flat arrays, level after level, and within a level by parent and then by word.
+// The first level has a node for each word. Below that, a common context has a node to itself,
+// while rare siblings share a *leaf*, which has the first one's word. A node doesn't list the words
+// that follow it. It has a stretch of the sorted positions, as long as its count.
+//
+// A leaf has no children. Its contexts, and all their longer forms, are told apart by how many
+// words each of its positions shares with the one before.
+import masks
+import ./interpolation
+import ./packed
+import ./pages { Pages }
+import ./sorting { Shape, Sorted, max_depth }
+
+// The most positions in a leaf. With the one after, their half-bytes fit in a vector.
+pub const leaf_size = 62
+
+// The bytes start with the numbers of positions and of nodes, and end with room for any vector.
+const header_size = 8
+const padding = 64
+
+// The arrays each run on to the end of the bytes, so that a vector can be read at any item.
+pub type Shard {
+  pub readonly size: u32,  // how many positions it has
+  word_count: u32,         // how many nodes are on the first level
+  position_bytes: PositionBytes,
+  words: [u8],  // each node's earliest word, as a code
+  links: [u8],  // each node's first rank and first child, and then where the last ones end
+  positions: [u8],
+  shared: [u8],  // half a byte for each rank, as in `Sorted.shared`
+}
+
+type PositionBytes = Int where 3 <= it <= 4
+
+// A node has the ranks in first..end, and its children are the nodes in from..to.
+pub data Node { first: u32, end: u32, from: u32, to: u32 }
+
+pub inline fn Node.count(self) -> Int { Int(@end) - @first }
+
+pub inline fn Node.is_leaf(self) -> Bool { @count() <= leaf_size }
+
+// Where each array starts, and where the last one ends.
+data Offsets { links: Int, positions: Int, shared: Int, end: Int }
+
+fn Offsets.of(size: u32, node_count: u32, position_bytes: PositionBytes) -> Offsets {
+  links = header_size + 4 * Int(node_count)
+  positions = links + 8 * (Int(node_count) + 1)
+  shared = positions + position_bytes * Int(size)
+  Offsets { links, positions, shared, end: shared + Int(size) / 2 + padding }
+}
+
+fn position_bytes(shape: Shape) -> PositionBytes {
+  if shape.text.size <= 1 << 24 { 3 } else { 4 }
+}
+
+pub fn encode(shape: Shape, index: Int, sorted: Sorted, text: Pages) -> List<u8> {
+  encode_as(position_bytes(shape), shape.first_code(index), sorted, text)
+}
+
+simd fn encode_as(
+  position_bytes: PositionBytes,
+  first_code: Int,
+  sorted: Sorted,
+  text: Pages,
+) -> List<u8> {
+  (nodes, words) = grow(first_code, sorted, text)
+  size = u32(sorted.size())
+  offsets = Offsets.of(size, u32(nodes.size), position_bytes)
+  var bytes = List.filled(offsets.end, u8(0))
+  bytes.store_le32(0, size)
+  bytes.store_le32(4, u32(nodes.size))
+  for index, node in nodes {
+    bytes.store_le32(header_size + 4 * index, words[index])
+    bytes.store_le32(offsets.links + 8 * index, node.first)
+    bytes.store_le32(offsets.links + 8 * index + 4, node.from)
+  }
+
+  bytes.store_le32(offsets.positions - 8, size)
+  bytes.store_le32(offsets.positions - 4, u32(nodes.size))
+  for rank in 0..sorted.size() {
+    bytes.store_le32(offsets.positions + position_bytes * rank, sorted.position(rank))
+  }
+
+  pairs = sorted.shared[..sorted.size() + 2]
+  for index, edit byte in bytes[offsets.shared..offsets.shared + pairs.size / 2] {
+    byte = pairs[2 * index] | (pairs[2 * index + 1] <<% 4)
+  }
+
+  bytes
+}
+
+// Returns the nodes and their words, level by level.
+inline fn grow(first_code: Int, sorted: Sorted, text: Pages) -> (List<Node>, List<u32>) {
+  starts = sorted.word_starts
+  var nodes = List.filled_by(starts.size - 1, word => {
+    Node { first: starts[word], end: starts[word + 1], from: 0, to: 0 }
+  })
+
+  var words = List.filled_by(nodes.size, word => u32(first_code + word)), level_start = 0
+  for depth in 1..=max_depth {
+    level_end = nodes.size
+    for index in level_start..level_end {
+      parent = nodes[index]
+      nodes[index].from = u32(nodes.size)
+      if parent.is_leaf() or depth == max_depth { continue }
+      var first = parent.first
+      while first < parent.end {
+        end = u32(child_end(sorted.shared, first, parent.end, u8(depth)))
+        nodes.push(Node { first, end, from: 0, to: 0 })
+        text.prefetch(sorted.position(first), u8(depth))
+        first = end
+      }
+    }
+
+    for child in nodes[level_end..] {
+      words.push(text.code_before(sorted.position(child.first), u8(depth)))
+    }
+
+    level_start = level_end
+  }
+
+  (nodes, words)
+}
+
+// Takes as many whole siblings as fit in a leaf, or else the one common context that's at `first`.
+inline fn child_end(shared: [u8], first: Int, parent_end: Int, depth: u8) -> Int {
+  if parent_end - first <= leaf_size { return parent_end }
+  var at = first + 1, breaks = breaks_at(shared, at, depth)
+  in_reach = breaks & ((u64(1) << leaf_size) - 1)
+  if in_reach != 0 { return first + in_reach.bit_width() }
+  while breaks == 0 {
+    at += 64
+    breaks = breaks_at(shared, at, depth)
+  }
+
+  at + masks.first_set_bit(breaks)
+}
+
+// Which of 64 ranks start a context of more than `depth` words.
+inline fn breaks_at(shared: [u8], rank: Int, depth: u8) -> u64 {
+  block = shared[rank..rank + 64]
+  masks.bitmask_x64(k => block[k] <= depth)
+}
+
+// Whether every walk stays inside the arrays and the text. This is what makes a shard from a file
+// safe to use. It doesn't say that the counts are the text's.
+pub fn is_shard(shape: Shape, index: Int, bytes: [u8]) -> Bool {
+  if bytes.size < header_size { return false }
+  (size, node_count) = (bytes.load_le32(0), bytes.load_le32(4))
+  offsets = Offsets.of(size, node_count, position_bytes(shape))
+  bytes.size == offsets.end
+    and node_count >= shape.first_code(index + 1) - shape.first_code(index)
+    and are_links(bytes[offsets.links..offsets.positions], size, node_count)
+    and packed.all_within(
+      bytes[offsets.positions..],
+      8 * position_bytes(shape),
+      size,
+      0,
+      shape.text.size,
+    )
+}
+
+simd fn are_links(links: [u8], size: u32, node_count: u32) -> Bool {
+  var faults = u64(0)
+  for node in 0..links.size / 8 - 1 {
+    (link, next) = (links.load_le64(8 * node), links.load_le64(8 * node + 8))
+    faults |= u64((link & 0xffff_ffff) > size) | u64((link >> 32) > (next >> 32))
+  }
+
+  faults == 0 and links.le32(links.size - 8) == size and links.le32(links.size - 4) == node_count
+}
+
+// The bytes have to have come from `encode`, or have passed `is_shard`.
+pub fn Shard.new(shape: Shape, index: Int, bytes: [u8]) -> Shard {
+  word_count = shape.first_code(index + 1) - shape.first_code(index)
+  Shard.of(bytes, u32(word_count), position_bytes(shape))
+}
+
+fn Shard.of(bytes: [u8], word_count: u32, position_bytes: PositionBytes) -> Shard {
+  size = bytes.load_le32(0)
+  offsets = Offsets.of(size, bytes.load_le32(4), position_bytes)
+  Shard {
+    size,
+    word_count,
+    position_bytes,
+    words: bytes[header_size..],
+    links: bytes[offsets.links..],
+    positions: bytes[offsets.positions..],
+    shared: bytes[offsets.shared..],
+  }
+}
+
+// The shard's part of the empty context. Its children are found by their index, with no search.
+pub inline fn Shard.root(self) -> Node { Node { first: 0, end: @size, from: 0, to: @word_count } }
+
+// A child ends where the next one starts, and the last where its parent ends.
+pub inline fn Shard.child(self, parent: Node, index: u32) -> Node {
+  links = @links[8 * Int(index)..8 * Int(index) + 16]
+  next_first = links.load_le32(8)
+  Node {
+    first: links.load_le32(0),
+    end: if Int(index) + 1 == parent.to { parent.end } else { next_first },
+    from: links.load_le32(4),
+    to: links.load_le32(12),
+  }
+}
+
+pub inline fn Shard.word(self, node: u32) -> u32 { interpolation.key_at(@words, node) }
+
+// Finds the child after the last one whose word is at most `code`.
+pub inline fn Shard.search(
+  self,
+  parent: Node,
+  code: u32,
+  code_limit: u32,
+) -> interpolation.Outcome {
+  interpolation.find(@words, parent.from, parent.to, code, code_limit)
+}
+
+pub inline fn Shard.position(self, rank: u32) -> u32 {
+  @positions.load_le32(@position_bytes * Int(rank))
+    & (u32.max_value() >> (32 - 8 * @position_bytes))
+}
+
+pub fn Shard.shared(self, rank: Int) -> u8 { (@shared[rank / 2] >> (4 * (rank % 2))) & 15 }
+
+// Narrows a leaf to the ranks that share `length` words with this one.
+pub inline fn Shard.around(self, leaf: Node, rank: u32, length: u8) -> Node {
+  require leaf.is_leaf(), leaf.first <= rank < leaf.end
+
+  base = leaf.first & ~1
+  pairs = @shared[base / 2..Int(base) / 2 + 32]
+  var shared = [u8(0); 64]
+  for k in 0..32 {
+    shared.store_le16(2 * k, (u16(pairs[k]) | (u16(pairs[k]) << 4)) & 0x0f0f)
+  }
+
+  breaks = masks.bitmask_x64(k => shared[k] < length)
+    | (u64(1) << (leaf.first - base))
+    | (u64(1) << (leaf.end - base))
+  up_to_rank = (u64(2) << (rank - base)) - 1
+  Node {
+    first: base + u32((breaks & up_to_rank).bit_width() - 1),
+    end: base + u32(masks.first_set_bit(breaks & ~up_to_rank)),
+    from: 0,
+    to: 0,
+  }
+}
+
+// Looks through a leaf for a position, by its first two bytes, 60 bytes at a time.
+pub inline fn Shard.rank_of(self, leaf: Node, position: u32) -> u32? {
+  (step, starts) = if @position_bytes == 3 {
+    (20, u64(0x0249_2492_4924_9249))
+  } else {
+    (15, u64(0x0111_1111_1111_1111))
+  }
+
+  var first: Int = leaf.first
+  while first < leaf.end {
+    block = @positions[@position_bytes * first..@position_bytes * first + 64]
+    var matches = starts
+      & masks.bitmask_x64(k => block[k] == u8.wrap(position))
+      & (masks.bitmask_x64(k => block[k] == u8.wrap(position >> 8)) >> 1)
+    while matches != 0 {
+      rank = first + (starts & (matches - 1) & ~matches).count_ones()
+      if rank < leaf.end and @position(u32(rank)) == position { return u32(rank) }
+      matches = masks.clear_first_set_bit(matches)
+    }
+
+    first += step
+  }
+
+  none
+}
