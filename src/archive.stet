@@ -14,7 +14,7 @@ pub const header = signature + "\u{2}"
 // The index's size and checksum.
 const footer_size = 8
 
-pub type Damaged {}
+pub data Damaged {}
 
 // A section's slot says which part of the model it is.
 pub data Entry { slot: Size, size: Size, checksum: u32 }

@@ -9,7 +9,8 @@ fn written(source: Model, plan: Plan) -> (Text, Tally) {
 }
 
 test "the dial runs from word salad to quotation" {
-  source = model.learn(sample.text(5000, 1))
+  image = model.learn(sample.text(5000, 1))
+  source = image.model()
   shares = [0.0, 1.0, 2.0, 3.0, 12.0].map(memory => {
     (_, tally) = written(source, Plan { memory, word_count: 400 })
     100 * tally.quoted / tally.words
@@ -19,7 +20,8 @@ test "the dial runs from word salad to quotation" {
 }
 
 test "the words between the marks are as many as the tally says" {
-  (text, tally) = written(model.learn(sample.text(5000, 1)), Plan { memory: 1.5, word_count: 200 })
+  (text, tally) =
+    written(model.learn(sample.text(5000, 1)).model(), Plan { memory: 1.5, word_count: 200 })
   passages = text.split_text("«")[1..].map(rest => copy rest.cut_text("»").0)
   expect passages.size > 3 and text.count("»") == passages.size
   expect passages.sum(passage => passage.words().count()) == tally.quoted

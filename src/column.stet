@@ -1,4 +1,4 @@
-// A flat array of numbers that takes few bits for each, and still reads any of them at once.
+// A flat array of numbers, as the first format stored them.
 //
 // The numbers are stored in blocks of 64. A block keeps its smallest number, and for each number
 // the excess over that, in as many bits as the largest excess needs. So running totals, which are
@@ -30,44 +30,6 @@ fn is_well_formed(size: Size, bases: [u32], offsets: [u32], bits: [u8]) -> Bool 
   }
 
   bits.size == 8 * Int(offsets[bases.size]) + padding
-}
-
-pub fn Column.of(numbers: [u32]) -> Column {
-  tested claim result.list() == numbers
-
-  var bases = List<u32>(), offsets: List<u32> = [0], bits = List<u8>()
-  for block in numbers.chunks(block_size) {
-    var base = u32.max_value(), top = u32(0)
-    for number in block {
-      base = min(base, number)
-      top = max(top, number)
-    }
-
-    pack(block, base, u64(top - base).bit_width(), edit bits)
-    bases.push(base)
-    offsets.push(u32(bits.size / 8))
-  }
-
-  bits.grow_by(padding, 0)
-  Column { size: numbers.size, bases, offsets, bits }
-}
-
-// Appends a block, lowest bit first. A short one is filled up with zeros.
-fn pack(block: [u32], base: u32, width: Int, edit bits: List<u8>) {
-  end = bits.size + 8 * width
-  var pending = u64(0), pending_bits = 0
-  for number in block {
-    pending |= u64(number - base) << pending_bits
-    pending_bits += width
-    if pending_bits >= 32 {
-      bits.put_le32(u32.wrap(pending))
-      pending >>= 32
-      pending_bits -= 32
-    }
-  }
-
-  if pending_bits > 0 { bits.put_le32(u32(pending)) }
-  bits.grow_to(end, 0)
 }
 
 pub fn Column.at(self, index: Int) -> u32 {
@@ -109,5 +71,3 @@ pub fn Column.cuts(self, total: Int) -> Bool {
 
   previous == total
 }
-
-pub fn Column.byte_size(self) -> Int { 4 * (@bases.size + @offsets.size) + @bits.size }

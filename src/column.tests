@@ -1,5 +1,44 @@
 import bytes
 
+// How the first release wrote a column.
+fn Column.of(numbers: [u32]) -> Column {
+  var bases = List<u32>(), offsets: List<u32> = [0], bits = List<u8>()
+  for block in numbers.chunks(block_size) {
+    var base = u32.max_value(), top = u32(0)
+    for number in block {
+      base = min(base, number)
+      top = max(top, number)
+    }
+
+    pack(block, base, u64(top - base).bit_width(), edit bits)
+    bases.push(base)
+    offsets.push(u32(bits.size / 8))
+  }
+
+  bits.grow_by(padding, 0)
+  Column { size: numbers.size, bases, offsets, bits }
+}
+
+// Appends a block, lowest bit first. A short one is filled up with zeros.
+fn pack(block: [u32], base: u32, width: Int, edit bits: List<u8>) {
+  end = bits.size + 8 * width
+  var pending = u64(0), pending_bits = 0
+  for number in block {
+    pending |= u64(number - base) << pending_bits
+    pending_bits += width
+    if pending_bits >= 32 {
+      bits.put_le32(u32.wrap(pending))
+      pending >>= 32
+      pending_bits -= 32
+    }
+  }
+
+  if pending_bits > 0 { bits.put_le32(u32(pending)) }
+  bits.grow_to(end, 0)
+}
+
+fn Column.byte_size(self) -> Int { 4 * (@bases.size + @offsets.size) + @bits.size }
+
 test "a column gives back the numbers that it was made of" (numbers: List<u32>) {
   expect Column.of(numbers).list() == numbers
 }

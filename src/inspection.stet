@@ -13,7 +13,7 @@ pub fn report(model: Model) -> Text {
 
     rows.push([
       "{index + 1}",
-      level.nodes.with_commas(),
+      level.contexts.with_commas(),
       level.byte_size.with_commas(),
       mean,
       "{level.most_probes}",

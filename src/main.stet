@@ -4,7 +4,7 @@ import io
 import system
 import ./book
 import ./inspection
-import ./model { Model }
+import ./model { Image }
 import ./preacher { Memory, Plan }
 import ./sample
 import ./vocabulary
@@ -96,11 +96,11 @@ fn read_texts(texts: [cli.FileOrDash], output: io.Stat?) -> List<u8> {
   joined
 }
 
-fn learn_from(text: [u8]) -> Model {
+fn learn_from(text: [u8]) -> Image {
   model.learn(text) catch problem { fail Refusal { message: problem.message } }
 }
 
-fn load(file: cli.File) -> Model {
+fn load(file: cli.File) -> Image {
   contents = io.read(file.path())
   model.load(contents) catch problem {
     fail Refusal { message: "{file.text()}: {problem.message}" }
@@ -108,11 +108,11 @@ fn load(file: cli.File) -> Model {
 }
 
 fn learn(texts: [cli.FileOrDash], out: Path) {
-  file = model.save(learn_from(read_texts(texts, io.stat(out))))
-  io.save_or_print(out, add => add(file))
+  image = learn_from(read_texts(texts, io.stat(out)))
+  io.save_or_print(out, add => image.save(add))
 }
 
-fn model_for(options: Preach) -> Model {
+fn model_for(options: Preach) -> Image {
   if options.model is some(file) { return load(file) }
   if options.texts.is_empty() { return learn_from(sample.text(sample_words, sample_seed)) }
   learn_from(read_texts(options.texts, none))
@@ -135,7 +135,7 @@ fn preach(options: Preach) {
   }
 
   var tally = book.Tally {}
-  io.with_stdout(add => { tally = book.write(source, request, add) })
+  io.with_stdout(add => { tally = book.write(source.model(), request, add) })
   if not options.quiet { io.print_error(tally.summary(request.seed)) }
 }
 
@@ -144,10 +144,10 @@ fn run(command: Command) {
     :preach(options) => preach(options)
     :learn(texts, options) => learn(texts, options.out.path())
     :sample(options) => io.with_stdout(add => sample.write(options.words, options.seed, add))
-    :inspect(file) => io.with_stdout(add => add(inspection.report(load(file))))
+    :inspect(file) => io.with_stdout(add => add(inspection.report(load(file).model())))
     :count(file, words) => {
       phrase = system.raw_name_bytes(words.join(" "))
-      Console.print("{load(file).count(phrase)}")
+      Console.print("{load(file).model().count(phrase)}")
     }
   }
 }

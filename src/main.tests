@@ -162,8 +162,8 @@ test "inspect lists a model's levels" with scenarios {
     expect run_command("inspect model").stdout == """
       3 words, 1 different
       length  contexts  bytes  mean probes  most probes
-           1         1     84         1.00            1
-           2         1     76         1.00            1
+           1         1     24         1.00            1
+           2         1      0            -            0
 
       """
   })

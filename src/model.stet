@@ -1,17 +1,20 @@
-// A word model, and the file that it's saved as: a signature, the model's bytes, and their CRC-32.
-import bytes { Bytes }
-import crc
-import ./numbering
+// A word model, and the sections of bytes that it's made of, both in memory and in its file.
+import parallel
+import ./archive { Damaged, Entry, Index, Stretch }
+import ./first_format
+import ./numbering { Part }
+import ./shard
+import ./sorting { Dealt, Shape }
 import ./trie { Trie }
 import ./vocabulary { Vocabulary }
 
-const signature = "sermon model\n"
-const checksum_size = 4
-
 pub data Model { vocabulary: Vocabulary, trie: Trie }
-  where trie.word_limit == vocabulary.word_count()
 
-Model is Bytes { is_saved = true }
+pub fn Model.numbers(self, phrase: [u8]) -> List<u32> {
+  phrase.words().map(word => @vocabulary.number(word))
+}
+
+pub fn Model.count(self, phrase: [u8]) -> Int { @trie.count(@numbers(phrase)) }
 
 pub table Problem | message: Str {
   no_words        | "the text has no words"
@@ -20,43 +23,131 @@ pub table Problem | message: Str {
   damaged         | "the model is damaged"
 }
 
-pub fn learn(text: [u8]) -> Model {
-  if text.size > vocabulary.max_text_bytes { fail Problem.too_long }
-  (words, numbers) = vocabulary.join(numbering.number_in_parts(text, 4, 0))
+// Owns a model's sections. The vocabulary has the first slot, the text's pages the next, and then
+// come the trie's shards.
+pub type Image { shape: Shape, lists: List<List<u8>>, places: List<Place> }
+
+data Place { list: Int, from: Int, to: Int }
+
+fn first_shard_slot(shape: Shape) -> Int { 1 + shape.text.page_count() }
+
+fn Image.sections(self) -> List<[u8]> {
+  @places.map(place => @lists[place.list][place.from..place.to])
+}
+
+pub fn Image.model(self) -> Model {
+  sections = @sections()
+  first_shard = first_shard_slot(@shape)
+  Model {
+    vocabulary: Vocabulary.new(@shape.text.word_limit, sections[0]),
+    trie: Trie.new(@shape, sections[1..first_shard].list(), sections[first_shard..].list()),
+  }
+}
+
+// A model whose shards are still to be sorted.
+pub type Draft { vocabulary: List<u8>, dealt: Dealt }
+
+pub fn Draft.of(take parts: List<Part>) -> Draft {
+  (words, numbers) = vocabulary.join(parts)
   if numbers.size() == 0 { fail Problem.no_words }
-  Model { trie: Trie.of(numbers.list(), words.word_count()), vocabulary: words }
+  shape = Shape.of(numbers.size(), numbers.word_limit)
+  Draft {
+    vocabulary: words,
+    dealt: sorting.deal(shape, (from, edit into) => numbers.read(from, edit into)),
+  }
 }
 
-pub fn Model.numbers(self, phrase: [u8]) -> List<u32> {
-  phrase.words().map(word => @vocabulary.number(word))
+fn Draft.shard(self, index: Int) -> List<u8> {
+  shard.encode(@dealt.shape, index, @dealt.sort(index), @dealt.text())
 }
 
-pub fn Model.count(self, phrase: [u8]) -> Int { @trie.count(@numbers(phrase)) }
-
-pub fn save(model: Model) -> List<u8> { seal(bytes.encode(model)) }
-
-pub fn load(file: [u8]) -> Model {
-  claim never panics
-
-  bytes.try_decode<Model>(unseal(file)) else fail Problem.damaged
+pub fn Draft.finish(take self) -> Image {
+  shape = @dealt.shape
+  shards = parallel.filled_by(shape.shard_count(), index => @shard(index))
+  var lists: List<List<u8>> = [take @vocabulary]
+  lists.append((take @dealt).into_pages())
+  lists.append(shards)
+  places = List.filled_by(lists.size, list => Place { list, from: 0, to: lists[list].size })
+  Image { shape, lists, places }
 }
 
-// Any model that's saved can be loaded, and is then the very same model.
-pub proof fn reloads(model: Model) { claim identical(load(save(model)), model) }
-
-fn seal(body: [u8]) -> List<u8> {
-  claim unseal(result) == body
-
-  var file = copy signature.bytes
-  file.extend(body)
-  file.put_le32(crc.crc32(0, body))
-  file
+pub fn learn(text: [u8]) -> Image {
+  if text.size > vocabulary.max_text_bytes { fail Problem.too_long }
+  Draft.of(numbering.number_in_parts(text, 4, 0)).finish()
 }
 
-fn unseal(file: [u8]) -> [u8] {
-  rest = file.strip_prefix(signature) else fail Problem.not_a_model
-  if rest.size < checksum_size { fail Problem.damaged }
-  body = rest[..rest.size - checksum_size]
-  if crc.crc32(0, body) != rest.load_le32(body.size) { fail Problem.damaged }
-  body
+pub fn Image.save<E>(self, add: fn([u8]) fails E) {
+  var index = Index { shape: @shape, entries: [] }
+  add(archive.header)
+  for slot, section in @sections() {
+    add(section)
+    index.entries.push(Entry.of(slot, section))
+  }
+
+  add(index.trailer())
+}
+
+pub fn load(file: [u8]) -> Image {
+  rest = file.strip_prefix(archive.signature) else fail Problem.not_a_model
+  {
+    if not file.starts_with(archive.header) { return upgrade(first_format.load(rest)) }
+    index =
+      archive.read_index(file.size, (at, edit into) => into.copy_from(file[at..][..into.size]))
+    stretches = index.stretches(1)
+    Image.of(index, stretches, stretches.map(stretch => {
+      read_stretch(index.shape, stretch, (at, edit into) => into.copy_from(file[at..][..into.size]))
+    }))
+  } catch Damaged(_) {
+    fail Problem.damaged
+  }
+}
+
+// Sections that have been read and checked.
+pub type Checked { sections: List<u8> }
+
+pub fn read_stretch<E>(shape: Shape, stretch: Stretch, read: fn(Int, edit [u8]) fails E) -> Checked
+    fails E | Damaged {
+  Checked { sections: stretch.read(read, (slot, section) => is_sound(shape, slot, section)) }
+}
+
+fn is_sound(shape: Shape, slot: Size, section: [u8]) -> Bool {
+  index = slot - first_shard_slot(shape)
+  if slot == 0 {
+    return vocabulary.is_vocabulary(shape.text.word_limit, section)
+  }
+
+  if index < 0 { return shape.text.is_page(slot - 1, section) }
+  index < shape.shard_count() and shard.is_shard(shape, index, section)
+}
+
+// Takes what was read for each of the index's stretches.
+pub fn Image.of(index: Index, stretches: [Stretch], take checked: List<Checked>) -> Image {
+  first_shard = first_shard_slot(index.shape)
+  if index.entries.size != first_shard + index.shape.shard_count() { fail Damaged {} }
+  var places = List.filled(index.entries.size, Place { list: 0, from: 0, to: 0 })
+  for list, stretch in stretches {
+    var from = 0
+    for entry in stretch.entries {
+      places[entry.slot] = Place { list, from, to: from + entry.size }
+      from += entry.size
+    }
+  }
+
+  var image = Image { shape: index.shape, lists: [], places }
+  for each in take checked { image.lists.push(take each.sections) }
+  if image.sections()[first_shard..].sum(bytes => Int(shard.size_of(bytes)))
+      != index.shape.text.size {
+    fail Damaged {}
+  }
+
+  image
+}
+
+fn upgrade(old_model: first_format.Model) -> Image {
+  (words, text) = (old_model.vocabulary, old_model.trie.text)
+  dealt = sorting.deal(Shape.of(text.size, words.word_count()), (from, edit into) => {
+    for index, edit number in into { number = text.at(from + index) }
+  })
+
+  Draft { vocabulary: vocabulary.encode(words.starts.list(), words.letters), dealt }.finish()
 }

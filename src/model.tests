@@ -1,10 +1,21 @@
+import crc
 import ./sample
 
 const verse =
   "To every thing there is a season, a time to be born, and a time to die; a time to plant"
 
+// The verse's model, as the first release saved it.
+const first_file: [u8] = embed "first_format.model"
+
+fn save(image: Image) -> List<u8> {
+  var file = List<u8>()
+  image.save(piece => file.extend(piece))
+  file
+}
+
 test "a model counts phrases" {
-  model = learn(verse)
+  image = learn(verse)
+  model = image.model()
   expect model.count("a") == 4 and model.count("a  time\nto") == 3
   expect model.count(verse) == 1
   expect model.count("time a") == 0 and model.count("a time to juggle") == 0
@@ -12,12 +23,17 @@ test "a model counts phrases" {
 
 test "a text needs a word" {
   expect learn(" \n") fails Problem.no_words
-  expect learn("Amen").count("Amen") == 1
+  expect learn("Amen").model().count("Amen") == 1
 }
 
 test "a saved model loads as it was" (text: List<u8>) {
-  model = learn(concat([text, " ", verse]))
-  expect load(save(model)) == model
+  image = learn(concat([text, " ", verse]))
+  loaded = load(save(image))
+  expect loaded.shape == image.shape and loaded.sections() == image.sections()
+}
+
+test "a model that the first release saved loads as its text would be learned now" {
+  expect load(first_file) == learn(verse)
 }
 
 test "other files are refused" {
@@ -26,9 +42,9 @@ test "other files are refused" {
 }
 
 test "a model that's cut short, extended or has any bit flipped is refused" {
-  file = save(learn(verse))
+  file = each(save(learn(verse)), first_file.list())
   expect load(file + [0]) fails Problem.damaged
-  for at in signature.size..file.size {
+  for at in archive.signature.size..file.size {
     expect load(file[..at]) fails Problem.damaged
     for bit in 0..8 {
       var flipped = copy file
@@ -38,10 +54,10 @@ test "a model that's cut short, extended or has any bit flipped is refused" {
   }
 }
 
-// Walks to every context of the verse, and spells all that follows it.
-fn use_all_of(model: Model) {
+// Walks to every context of a phrase, and spells all that follows it.
+fn use_all_of(model: Model, phrase: Str) {
   _ = model.trie.summarize()
-  numbers = model.numbers(verse)
+  numbers = model.numbers(phrase)
   for end in 0..=numbers.size {
     expect model.trie.count(numbers[..end]) >= 0
     context = model.trie.longest_context(numbers[..end])
@@ -52,20 +68,56 @@ fn use_all_of(model: Model) {
   }
 }
 
-test "a forged model with the right checksum is either refused or safe to use" {
-  body = bytes.encode(learn(verse))
-  for at in 0..body.size {
-    for bit in 0..8 {
-      var forged = copy body
-      forged[at] ^= u8(1) << bit
-      model = load(seal(forged)) catch problem {
-        expect problem == :damaged
-        continue
-      }
-
-      use_all_of(model)
-    }
+fn expect_refused_or_safe(file: [u8], phrase: Str) {
+  image = load(file) catch problem {
+    expect problem == :damaged
+    return
   }
+
+  use_all_of(image.model(), phrase)
+}
+
+fn for_each_flip(bytes: [u8], check: fn([u8])) {
+  var forged = copy bytes
+  for bit in 0..8 * bytes.size {
+    forged[bit / 8] ^= u8(1) << (bit % 8)
+    check(forged)
+    forged[bit / 8] ^= u8(1) << (bit % 8)
+  }
+}
+
+test "a forged model with the right checksums is either refused or safe to use" {
+  set_time_limit(120s)
+
+  // The second has contexts that are too common for a leaf.
+  (text, phrase) = each((copy verse, copy verse), ("woe ".repeat(66) + "to you", "to woe woe woe"))
+  image = learn(text)
+  lists = copy image.lists
+  for slot, section in lists {
+    for_each_flip(section, forged => {
+      var changed = copy image
+      changed.lists[slot] = copy forged
+      expect_refused_or_safe(save(changed), phrase)
+    })
+  }
+}
+
+test "so is one with a forged index" {
+  file = save(learn(verse))
+  (end, size) = (file.size - 8, file.load_le32(file.size - 8))
+  for_each_flip(file[end - size..end], forged => {
+    checksum = crc.crc32(0, forged).le_bytes()
+    expect_refused_or_safe(concat([file[..end - size], forged, size.le_bytes(), checksum]), verse)
+  })
+}
+
+test "and one in the first format" {
+  set_time_limit(120s)
+
+  for_each_flip(first_file[archive.signature.size..first_file.size - 4], forged => {
+    file = concat([archive.signature, forged, crc.crc32(0, forged).le_bytes()])
+    expect_refused_or_safe(file, verse)
+  })
 }
 
 test "every phrase of up to 13 words in a longer text has the count that a plain scan finds" {
@@ -76,6 +128,7 @@ test "every phrase of up to 13 words in a longer text has the count that a plain
     for length in 1..=min(end, 13) { counts.increment(words[end - length..end].join(" ")) }
   }
 
-  model = learn(text)
+  image = learn(text)
+  model = image.model()
   for phrase, count in counts { expect model.count(phrase) == count }
 }

@@ -5,10 +5,10 @@
 // text, all equally likely, and say the word that's there.
 import random
 import ./model { Model }
-import ./trie
+import ./sorting
 
 // How many words to remember. At 2.25, it's 3 for a quarter of the words, and 2 for the rest.
-pub type Memory = F64 where 0.0 <= it <= F64(trie.max_depth), "has to be from 0 to 12"
+pub type Memory = F64 where 0.0 <= it <= F64(sorting.max_depth), "has to be from 0 to 12"
 
 pub data Plan {
   memory: Memory,
@@ -41,14 +41,6 @@ pub fn preach(model: Model, plan: Plan, seed: u64, index: Int) -> Sermon uses no
   }
 
   Sermon { words, back_offs }
-}
-
-// Saving and loading a model changes none of its sermons.
-pub proof fn reloaded_preaches_the_same(original: Model, plan: Plan, seed: u64, index: Int) {
-  claim preach(model.load(model.save(original)), plan, seed, index)
-    == preach(original, plan, seed, index)
-
-  model.reloads(original)
 }
 
 fn Plan.memory_after(self, words_said: Int) -> F64 {

@@ -30,7 +30,8 @@ test "each word follows the longest context that a plain scan finds" (
   seed: u64,
 ) {
   text = words.map(word => copy word.text)
-  learned = model.learn(text.join(" "))
+  image = model.learn(text.join(" "))
+  learned = image.model()
   plan = Plan { memory: F64(memory), word_count: 30 }
   said = spelled(learned, plan, seed)
 
@@ -46,7 +47,8 @@ test "each word follows the longest context that a plain scan finds" (
 }
 
 test "a word follows a context as often as it does in the text" {
-  learned = model.learn("O woe O woe O joy O woe O")
+  image = model.learn("O woe O woe O joy O woe O")
+  learned = image.model()
   said = spelled(learned, Plan { memory: 1.0, word_count: 8000 }, 1)
   expect 2900 <= said.count(word => word == "woe") <= 3175  // Three in four of 4,050.
 }
@@ -59,24 +61,29 @@ test "a memory between two numbers is a mix of them" {
 }
 
 test "a sermon is whole sentences, and as long as was asked" (seed: u64) {
-  learned = model.learn("Woe unto you all. Weep and howl! Who shall stand?")
+  image = model.learn("Woe unto you all. Weep and howl! Who shall stand?")
+  learned = image.model()
   said = spelled(learned, Plan { memory: 1.0, word_count: 20 }, seed)
   expect ["Woe", "Weep", "Who"].has(said[0])
   expect said[19..].find_where(word => ["all.", "howl!", "stand?"].has(word)) == said.size - 20
 }
 
 test "a text with no sentences still gives a sermon that ends" {
-  expect spelled(model.learn("woe"), Plan { memory: 12.0, word_count: 5 }, 1).size == 105
+  expect spelled(model.learn("woe").model(), Plan { memory: 12.0, word_count: 5 }, 1).size == 105
 }
 
 test "a reloaded model preaches the same sermon" (memory: Memory, seed: u64) {
-  learned = model.learn(sample.text(300, 1))
+  image = model.learn(sample.text(300, 1))
+  learned = image.model()
   plan = Plan { memory, word_count: 50 }
-  expect spelled(model.load(model.save(learned)), plan, seed) == spelled(learned, plan, seed)
+  var file = List<u8>()
+  image.save(piece => file.extend(piece))
+  expect spelled(model.load(file).model(), plan, seed) == spelled(learned, plan, seed)
 }
 
 test "other seeds, and a seed's other sermons, differ" {
-  learned = model.learn(sample.text(300, 1))
+  image = model.learn(sample.text(300, 1))
+  learned = image.model()
   plan = Plan { memory: 1.0, word_count: 50 }
   expect preach(learned, plan, 1, 0) != preach(learned, plan, 2, 0)
   expect preach(learned, plan, 1, 0) != preach(learned, plan, 1, 1)

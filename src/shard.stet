@@ -16,6 +16,9 @@ import ./sorting { Shape, Sorted, max_depth }
 // The most positions in a leaf. With the one after, their half-bytes fit in a vector.
 pub const leaf_size = 62
 
+// A word, a first rank and a first child.
+pub const node_bytes = 12
+
 // The bytes start with the numbers of positions and of nodes, and end with room for any vector.
 const header_size = 8
 const padding = 64
@@ -170,6 +173,9 @@ simd fn are_links(links: [u8], size: u32, node_count: u32) -> Bool {
 
   faults == 0 and links.le32(links.size - 8) == size and links.le32(links.size - 4) == node_count
 }
+
+// How many positions there are in bytes that have passed `is_shard`.
+pub fn size_of(bytes: [u8]) -> u32 { bytes.load_le32(0) }
 
 // The bytes have to have come from `encode`, or have passed `is_shard`.
 pub fn Shard.new(shape: Shape, index: Int, bytes: [u8]) -> Shard {

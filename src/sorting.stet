@@ -19,6 +19,16 @@ pub type ShardBits = Int where 0 <= it <= 32
 // A shard has the contexts whose latest word has one of 2 ^ `shard_bits` codes in a row.
 pub data Shape { text: Layout, shard_bits: ShardBits }
 
+// Shards of about this many positions are sorted within the cache.
+const shard_size = 32_768
+const max_shards = 256
+
+pub fn Shape.of(size: Int, word_limit: u32) -> Shape {
+  wanted = (size / shard_size).clamp(1, max_shards)
+  shard_bits = (Int(word_limit) / wanted).bit_width()
+  Shape { text: Layout { size, word_limit, page_bits: 16 }, shard_bits }
+}
+
 pub fn Shape.shard_count(self) -> Int { (Int(@text.word_limit) >> @shard_bits) + 1 }
 
 pub fn Shape.first_code(self, shard: Int) -> Int {
@@ -93,6 +103,8 @@ fn running_totals(counts: [u32]) -> List<u32> {
 }
 
 pub fn Dealt.text(self) -> Pages { Pages.new(@shape.text, @pages.map(page => page[..])) }
+
+pub fn Dealt.into_pages(take self) -> List<List<u8>> { take @pages }
 
 pub fn Dealt.shard_size(self, shard: Int) -> Int {
   @hands.sum(hand => Int(hand.starts[shard + 1] - hand.starts[shard]))

@@ -1,147 +1,137 @@
 // Counts every context in a text of word numbers. A context is a run of words that another follows.
 //
 // Contexts are stored latest word first, so a node's children add one earlier word to it, and a
-// single walk from the root passes every shorter context on its way to the longest. Level k holds
-// the contexts of k + 1 words in flat columns, sorted by parent and then by word.
+// single walk from the root passes every shorter context on its way to the longest. The text's
+// positions are sorted by the words before them, which puts each context's followers in one
+// stretch.
 //
-// The nodes don't list the words that follow them. Instead the text's positions are sorted by the
-// words before them, which puts each context's followers in one stretch, as long as its count.
-//
-// A context that occurs once has no children, since the text itself has all its longer forms.
-import bytes { Bytes }
-import sorted/numbers
-import ./column { Column }
-import ./search
+// The trie is cut into shards by the latest word. shard.stet describes their levels and leaves.
+import ./pages { Pages }
+import ./shard { Node, Shard, node_bytes }
+import ./sorting { Shape, ShardBits, max_depth }
 
-// The most words in a context.
-pub const max_depth = 12
-
+// It's read in place from the bytes that it's saved as.
 pub type Trie {
   pub readonly word_limit: u32,  // every word's number is below this
-  text: Column,
-  positions: Column,  // each index of `text`, sorted by the words before it, latest first
-  levels: List<Level>,
-} where is_well_formed(word_limit, text, positions, levels)
-
-pub Trie is Bytes
-
-data Level {
-  first_child: Column,    // where each node of the level above has its children here, and the end
-  words: Column,          // each node's earliest word
-  counts_before: Column,  // the running total of the nodes' counts, from 0
+  text: Pages,
+  shard_bits: ShardBits,
+  shards: List<Shard>,
+  shard_starts: List<Int>,  // how many positions the earlier shards have
 }
 
-// A context of `length` words, whose followers are at positions[first..first + count].
-pub type Context { pub readonly length: Int, pub readonly count: Int, first: Int }
+// A context of `length` words, whose followers are at a shard's ranks first..first + count. The
+// empty context has those of all the shards.
+pub type Context { pub readonly length: u8, pub readonly count: u32, shard: u32, first: u32 }
 
-// A node's part of the positions, while the trie is built.
-data Stretch { first: u32, count: u32 }
-
-pub fn Trie.of(text: [u32], word_limit: u32) -> Trie {
-  require 0 < text.size <= u32.max_value()
-
-  var positions = List.filled_by(text.size, index => u32(index)), levels = List<Level>()
-  var nodes: List<Stretch> = [Stretch { first: 0, count: u32(text.size) }]
-  while levels.size < max_depth and nodes.any(node => node.count > 1) {
-    (level, children) = split(nodes, text, levels.size + 1, edit positions)
-    levels.push(level)
-    nodes = children
+pub fn Trie.new(shape: Shape, take pages: List<[u8]>, take shard_bytes: List<[u8]>) -> Trie {
+  shards = List.filled_by(shard_bytes.size, index => Shard.new(shape, index, shard_bytes[index]))
+  var shard_starts: List<Int> = [0]
+  for index, each in shards { shard_starts.push(shard_starts[index] + each.size) }
+  text = Pages.new(shape.text, pages)
+  Trie {
+    word_limit: shape.text.word_limit,
+    text,
+    shard_bits: shape.shard_bits,
+    shards,
+    shard_starts,
   }
-
-  Trie { word_limit, text: Column.of(text), positions: Column.of(positions), levels }
-}
-
-// Makes the level of contexts of `length` words, by splitting each parent by one earlier word.
-fn split(
-  parents: [Stretch],
-  text: [u32],
-  length: Int,
-  edit positions: [u32],
-) -> (Level, List<Stretch>) {
-  var first_child: List<u32> = [0], words = List<u32>(), counts_before: List<u32> = [0]
-  var children = List<Stretch>(), keys = List<u64>(), total = u32(0)
-  for parent in parents {
-    if parent.count > 1 {
-      end = parent.first + parent.count
-      sort_by_earlier_word(edit positions[parent.first..end], text, length, edit keys)
-
-      // Each run of keys with the same word is a child.
-      var first = end - u32(keys.size), count = u32(0)
-      for index, key in keys {
-        count += 1
-        if index + 1 < keys.size and (keys[index + 1] >> 32) == (key >> 32) { continue }
-        children.push(Stretch { first, count })
-        words.push(u32(key >> 32))
-        total += count
-        counts_before.push(total)
-        (first, count) = (first + count, 0)
-      }
-    }
-
-    first_child.push(u32(words.size))
-  }
-
-  level = Level {
-    first_child: Column.of(first_child),
-    words: Column.of(words),
-    counts_before: Column.of(counts_before),
-  }
-
-  (level, children)
-}
-
-// Sorts the positions by the word that's `distance` before each, and leaves `keys` with that word
-// in the high half and the position in the low. A position that's too near the start of the text
-// has no such word, so it goes first and gets no key.
-fn sort_by_earlier_word(edit positions: [u32], text: [u32], distance: Int, edit keys: List<u64>) {
-  keys.clear()
-  for position in positions {
-    if position >= distance {
-      keys.push((u64(text[position - distance]) << 32) | u64(position))
-    }
-  }
-
-  numbers.sort_u64s(edit keys)
-
-  // The positions all have `distance - 1` words before them, so only that one can lack a key.
-  keyless = positions.size - keys.size
-  if keyless > 0 { positions[0] = u32(distance - 1) }
-  for index, key in keys { positions[keyless + index] = u32.wrap(key) }
 }
 
 pub fn Trie.text_size(self) -> Size { @text.size }
 
-pub fn Trie.word_at(self, position: Int) -> u32 { @text.at(position) }
+pub inline fn Trie.word_at(self, position: Int) -> u32 { @text.code_at(u32(position)) - 1 }
+
+// Every word that the text lacks has the same code, which is this one.
+inline fn Trie.code_limit(self) -> u32 { @word_limit + 1 }
+
+inline fn Trie.code_of(self, word: u32) -> u32 { min(word, @word_limit) + 1 }
+
+// A walk has come to `node`, a context of `depth` words, and is about to look at its child `next`.
+data Walk { shard: u32, depth: u8, node: Node, next: u32 }
+
+inline fn Trie.start_walk(self, code: u32) -> Walk {
+  shard = Int(code) >> @shard_bits
+  next = u32(code - (shard << @shard_bits))
+  Walk { shard: u32(shard), depth: 0, node: @shards[shard].root(), next }
+}
+
+// Chooses the child that would have this word. Returns false if none would.
+inline fn Trie.choose_child(self, edit walk: Walk, code: u32) -> Bool {
+  if code >= @code_limit() { return false }
+  boundary = @shards[walk.shard].search(walk.node, code, @code_limit()).boundary
+  if boundary == walk.node.from { return false }
+  walk.next = u32(boundary - 1)
+  true
+}
+
+inline fn Walk.context(self, node: Node, length: u8) -> Context {
+  Context { length, count: node.end - node.first, shard: @shard, first: node.first }
+}
+
+inline fn Trie.empty_context(self) -> Context {
+  Context { length: 0, count: u32(@text.size), shard: 0, first: 0 }
+}
 
 // Returns the longest ending of `history`, of up to `max_depth` words, that's a context in the
 // text.
-pub fn Trie.longest_context(self, history: [u32]) -> Context {
+pub simd fn Trie.longest_context(self, history: [u32]) -> Context {
   recent = history.last_items(max_depth)
-  var context = Context { length: 0, count: @text.size, first: 0 }, node = 0
-  for level in @levels.first_items(recent.size) {
-    if context.count == 1 { break }
-    (from, to) = level.children_of(node)
-    word = recent[recent.size - 1 - context.length]
-    node = search.find(level.words, from, to, word, @word_limit).index else return context
+  var context = @empty_context()
+  if recent.is_empty() or recent[recent.size - 1] >= @word_limit { return context }
+  var code = @code_of(recent[recent.size - 1]), walk = @start_walk(code)
+  shard = @shards[walk.shard]
+  loop {
+    child = shard.child(walk.node, walk.next)
+    if child.count() <= 0 { return context }
+    if child.is_leaf() {
+      (rank, length) = @closest(shard, child, recent)
+      if length <= walk.depth { return context }
+      return walk.context(shard.around(child, rank, length), length)
+    }
 
-    // A keyless position may come before the children, so measure from the parent's end.
-    before = Int(level.counts_before.at(node))
-    context = Context {
-      length: context.length + 1,
-      count: level.counts_before.at(node + 1) - before,
-      first: context.first + context.count - (level.counts_before.at(to) - before),
+    if shard.word(walk.next) != code { return context }
+    (walk.node, walk.depth) = (child, walk.depth + 1)
+    context = walk.context(child, walk.depth)
+    if walk.depth == recent.size { return context }
+    code = @code_of(recent[recent.size - 1 - walk.depth])
+    if not @choose_child(edit walk, code) { return context }
+  }
+}
+
+// Returns the rank in a leaf whose context matches the most of `recent`, and how many words do.
+fn Trie.closest(self, shard: Shard, leaf: Node, recent: [u32]) -> (u32, u8) {
+  var low = leaf.first, high = leaf.end, best = (leaf.first, u8(0))
+  while low < high {
+    middle = low + (high - low) / 2
+    position = shard.position(middle)
+    length = u8(@matching_before(position, recent))
+    if length == recent.size { return (middle, length) }
+    if length > best.1 { best = (middle, length) }
+    if @text.code_before(position, length) < @code_of(recent[recent.size - 1 - length]) {
+      low = middle + 1
+    } else {
+      high = middle
     }
   }
 
-  if context.count > 1 { return context }
-  Context { ..context, length: @matching_before(@positions.at(context.first), recent) }
+  best
 }
 
-// Returns the word after one of the context's occurrences, which are numbered from 0.
-pub fn Trie.follower(self, context: Context, occurrence: Int) -> u32 {
+// Returns where one of the context's occurrences ends. They're numbered from 0.
+pub fn Trie.position(self, context: Context, occurrence: Int) -> u32 {
   require 0 <= occurrence < context.count
 
-  @text.at(@positions.at(context.first + occurrence))
+  if context.length > 0 {
+    return @shards[context.shard].position(u32(context.first + occurrence))
+  }
+
+  shard = @shard_starts.partition_point(start => start <= occurrence) - 1
+  @shards[shard].position(u32(occurrence - @shard_starts[shard]))
+}
+
+// Returns the word after one of the context's occurrences.
+pub fn Trie.follower(self, context: Context, occurrence: Int) -> u32 {
+  @word_at(@position(context, occurrence))
 }
 
 // How many times the phrase occurs in the text. Occurrences may overlap.
@@ -153,8 +143,8 @@ pub fn Trie.count(self, phrase: [u32]) -> Int {
   if context.length < max_depth { return at_end }
 
   var count = at_end
-  for index in context.first..context.first + context.count {
-    count += Int(@matching_before(@positions.at(index), phrase) == phrase.size)
+  for occurrence in 0..context.count {
+    count += Int(@matching_before(@position(context, occurrence), phrase) == phrase.size)
   }
 
   count
@@ -164,76 +154,59 @@ pub fn Trie.count(self, phrase: [u32]) -> Int {
 fn Trie.matching_before(self, position: Int, words: [u32]) -> Int {
   most = min(position, words.size)
   for length in 0..most {
-    if @text.at(position - 1 - length) != words[words.size - 1 - length] { return length }
+    if @word_at(position - 1 - length) != words[words.size - 1 - length] { return length }
   }
 
   most
 }
 
-fn Level.children_of(self, parent: Int) -> (Int, Int) {
-  (@first_child.at(parent), @first_child.at(parent + 1))
-}
-
-// Whether every walk stays inside the columns, and ends at a context with followers. This is what
-// makes a trie from a file safe to use. It doesn't say that the counts are the text's.
-fn is_well_formed(word_limit: u32, text: Column, positions: Column, levels: [Level]) -> Bool {
-  if not (0 < text.size <= u32.max_value()) or positions.size != text.size { return false }
-  if not text.is_below(word_limit) or not positions.is_below(text.size) { return false }
-
-  var parent_totals: List<u32> = [0, u32(text.size)]
-  for level in levels {
-    if level.counts_before.size != level.words.size + 1 { return false }
-    totals = level.counts_before.list()
-    if not divides_counts(parent_totals, level.first_child.list(), totals) { return false }
-    parent_totals = totals
-  }
-
-  true
-}
-
-// Whether each child has a count, and no parent's children have more between them than it does.
-fn divides_counts(parent_totals: [u32], first_child: [u32], totals: [u32]) -> Bool {
-  if first_child.size != parent_totals.size { return false }
-  for child in 1..totals.size {
-    if totals[child] <= totals[child - 1] { return false }
-  }
-
-  for parent in 1..parent_totals.size {
-    (from, to) = (first_child[parent - 1], first_child[parent])
-    if not (from <= to < totals.size) { return false }
-    count = Int(parent_totals[parent]) - parent_totals[parent - 1]
-    if Int(totals[to]) - totals[from] > count { return false }
-  }
-
-  true
-}
-
 pub data LevelSummary {
-  nodes: Int,
-  byte_size: Int,
-  searches: Int,  // one for each occurrence in the text of a context on this level
-  probes: Int,    // how many those searches take in all
-  most_probes: Int,
+  contexts: Int = 0,  // those whose shorter form repeats, whether they have a node or share a leaf
+  byte_size: Int = 0,
+  searches: Int = 0,  // one for each occurrence in the text of a context with a node on this level
+  probes: Int = 0,    // how many those searches take in all
+  most_probes: Int = 0,
 }
 
 // Measures each level, by searching for every one of its nodes.
 pub fn Trie.summarize(self) -> List<LevelSummary> {
-  @levels.map(level => level.summarize(@word_limit))
-}
+  var levels = List.filled(max_depth, LevelSummary {}), depth = Int(@text.size > 1)
+  for each in @shards {
+    for rank in 0..each.size {
+      // A context starts here for each length that isn't shared with the rank before.
+      (before, after) = (Int(each.shared(rank)), Int(each.shared(rank + 1)))
+      longest = min(max(before, after) + 1, max_depth)
+      for length in before + 1..=min(longest, each.position(rank)) {
+        levels[length - 1].contexts += 1
+      }
 
-fn Level.summarize(self, word_limit: u32) -> LevelSummary {
-  var searches = 0, probes = 0, most_probes = 0
-  for parent in 0..@first_child.size - 1 {
-    (from, to) = @children_of(parent)
-    for node in from..to {
-      count = Int(@counts_before.at(node + 1) - @counts_before.at(node))
-      outcome = search.find(@words, from, to, @words.at(node), word_limit)
-      searches += count
-      probes += count * outcome.probes
-      most_probes = max(most_probes, outcome.probes)
+      if longest > 1 { depth = max(depth, longest) }
     }
+
+    @measure_children(each, each.root(), edit levels)
   }
 
-  byte_size = @first_child.byte_size() + @words.byte_size() + @counts_before.byte_size()
-  LevelSummary { nodes: @words.size, byte_size, searches, probes, most_probes }
+  levels.truncate(depth)
+  levels
+}
+
+fn Trie.measure_children(self, shard: Shard, parent: Node, edit levels: [LevelSummary]) {
+  var first = parent.first
+  for index in parent.from..parent.to {
+    child = shard.child(parent, index)
+    if child.first < first or child.end > parent.end { return }  // It's forged.
+    first = max(child.first, child.end)
+    probes = if levels.size == max_depth {
+      1
+    } else {
+      shard.search(parent, min(shard.word(index), @word_limit), @code_limit()).probes
+    }
+
+    edit level = levels[0]
+    level.byte_size += node_bytes
+    level.searches += first - child.first
+    level.probes += (first - child.first) * probes
+    level.most_probes = max(level.most_probes, probes)
+    if not child.is_leaf() and levels.size > 1 { @measure_children(shard, child, edit levels[1..]) }
+  }
 }

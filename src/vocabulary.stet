@@ -4,34 +4,65 @@
 // Words are numbered in the order of their hashes. That order has nothing to do with how common a
 // word is or how it's spelled, so the words that precede any context have numbers that are spread
 // evenly, as interpolation search needs.
-import bytes { Bytes }
 import parallel
 import xxh
 import sorted/numbers { sort_u64s }
-import ./column { Column }
 import ./numbering { Lexicon, Numberer, Part, Run }
 
 // Offsets in a text, and so its word numbers and counts, are stored in 32 bits.
 pub const max_text_bytes = (1 << 32) - 1
 
-pub type Vocabulary {
-  letters: List<u8>,
-  starts: Column,  // where each word starts in `letters`, and then where the last one ends
-} where 0 < starts.size <= max_text_bytes and starts.cuts(letters.size)
+// Spare bytes after the last word, so that any word can be read with one vector.
+pub const padding = 16
 
-pub Vocabulary is Bytes
+// It's read in place from the bytes that it's saved as, which are these two in a row.
+pub type Vocabulary {
+  starts: [u8],  // where each word starts in `letters`, and then where the last ends, in 32 bits
+  letters: [u8],
+}
+
+pub fn encode(starts: [u32], letters: [u8]) -> List<u8> {
+  var bytes = List<u8>()
+  bytes.reserve_exact(4 * starts.size + letters.size + padding)
+  bytes.put_le32s(starts, start => start)
+  bytes.extend(letters)
+  bytes.grow_by(padding, 0)
+  bytes
+}
+
+// Whether the bytes have this many words, none of them empty.
+pub simd fn is_vocabulary(word_count: u32, bytes: [u8]) -> Bool {
+  letters_at = 4 * (Int(word_count) + 1)
+  if bytes.size < letters_at + padding { return false }
+  var faults = u32(0)
+  for word in 0..Int(word_count) {
+    faults |= u32(bytes.load_le32(4 * word) >= bytes.load_le32(4 * word + 4))
+  }
+
+  faults == 0
+    and bytes.load_le32(0) == 0
+    and bytes.load_le32(letters_at - 4) == bytes.size - letters_at - padding
+}
+
+// The bytes have to have come from `encode`, or have passed `is_vocabulary`.
+pub fn Vocabulary.new(word_count: u32, bytes: [u8]) -> Vocabulary {
+  letters_at = 4 * (Int(word_count) + 1)
+  Vocabulary { starts: bytes[..letters_at], letters: bytes[letters_at..] }
+}
 
 // A text as word numbers. Its runs keep their parts' own numbers until they're read.
 pub type Numbers {
+  pub readonly word_limit: u32,  // every number is below this
   runs: List<Run>,
   run_starts: List<Int>,        // where each run starts in the text, and then where the last ends
   run_parts: List<Int>,         // which part each run is from
   renumbered: List<List<u32>>,  // for each part, what its numbers stand for
 }
 
-// Returns the vocabulary of a text that was numbered in parts, and the text as word numbers.
-pub fn join(take parts: List<Part>) -> (Vocabulary, Numbers) {
-  var numbers = Numbers { runs: [], run_starts: [0], run_parts: [], renumbered: [] }
+// Returns the encoded vocabulary of a text that was numbered in parts, and the text as word
+// numbers.
+pub fn join(take parts: List<Part>) -> (List<u8>, Numbers) {
+  var numbers = Numbers { word_limit: 0, runs: [], run_starts: [0], run_parts: [], renumbered: [] }
   var whole: Lexicon? = none
   for index, part in take parts {
     Part { words, runs } = take part
@@ -53,8 +84,9 @@ pub fn join(take parts: List<Part>) -> (Vocabulary, Numbers) {
 
   words = whole else Numberer.new(0).finish().words
   order = hash_order(words)
+  numbers.word_limit = u32(order.size)
   (vocabulary, _) = parallel.both_complete(
-    () => Vocabulary.of(words, order),
+    () => encode_in_order(words, order),
     () => {
       var places = List.filled(order.size, u32(0))
       for place, number in order { places[number] = u32(place) }
@@ -89,14 +121,14 @@ fn hash_order(words: Lexicon) -> List<u32> {
   order
 }
 
-fn Vocabulary.of(words: Lexicon, order: [u32]) -> Vocabulary {
+fn encode_in_order(words: Lexicon, order: [u32]) -> List<u8> {
   var letters = List<u8>(), starts: List<u32> = [0]
   for number in order {
     letters.extend(words.spelling(number))
     starts.push(u32(letters.size))
   }
 
-  Vocabulary { letters, starts: Column.of(starts) }
+  encode(starts, letters)
 }
 
 pub fn Numbers.size(self) -> Int { @run_starts[@runs.size] }
@@ -114,19 +146,13 @@ pub fn Numbers.read(self, from: Int, edit into: [u32]) {
   }
 }
 
-pub fn Numbers.list(self) -> List<u32> {
-  var numbers = List.filled(@size(), u32(0))
-  numbers.parallel_chunks(1 << 16, (from, edit chunk) => @read(from, edit chunk))
-  numbers
-}
-
 // Saved models depend on this, so it can't change.
 fn hash(word: [u8]) -> u64 { xxh.xxh64(word) }
 
-pub fn Vocabulary.word_count(self) -> u32 { u32(@starts.size - 1) }
+pub fn Vocabulary.word_count(self) -> u32 { u32(@starts.size / 4 - 1) }
 
 pub fn Vocabulary.spelling(self, number: u32) -> [u8] {
-  @letters[@starts.at(number)..@starts.at(Int(number) + 1)]
+  @letters[@starts.load_le32(4 * Int(number))..@starts.load_le32(4 * Int(number) + 4)]
 }
 
 // Every word that the text lacks has the number `word_count()`, which matches nothing in the text.

@@ -1,8 +1,15 @@
 import ./numbering
 
-fn number_words(text: [u8], part_count: Int = 3) -> (Vocabulary, List<u32>) {
-  (vocabulary, numbers) = join(numbering.number_in_parts(text, part_count, 0))
-  (vocabulary, numbers.list())
+type Encoded { word_count: u32, bytes: List<u8> }
+
+fn Encoded.open(self) -> Vocabulary { Vocabulary.new(@word_count, @bytes) }
+
+fn number_words(text: [u8], part_count: Int = 3) -> (Encoded, List<u32>) {
+  (bytes, numbers) = join(numbering.number_in_parts(text, part_count, 0))
+  expect is_vocabulary(numbers.word_limit, bytes)
+  var list = List.filled(numbers.size(), u32(0))
+  numbers.read(0, edit list)
+  (Encoded { word_count: numbers.word_limit, bytes }, list)
 }
 
 // The plain version: the different words, in the order that they're numbered.
@@ -11,7 +18,8 @@ fn plain_words(text: [u8]) -> List<List<u8>> {
 }
 
 fn expect_plain_words(text: [u8], part_count: Int) {
-  (vocabulary, numbers) = number_words(text, part_count)
+  (encoded, numbers) = number_words(text, part_count)
+  vocabulary = encoded.open()
   expect List.filled_by(vocabulary.word_count(), number => copy vocabulary.spelling(u32(number)))
     == plain_words(text)
   expect numbers.map(number => vocabulary.spelling(number)) == text.words().list()
@@ -32,7 +40,8 @@ test "so are words whose hashes have the same first half" {
 
 test "the numbers can be read from anywhere, even past those that 16 bits can hold" {
   text = List.filled_by(67_000, i => "{if i % 100 == 0 { 0 } else { i }}").join(" ")
-  (vocabulary, numbers) = join(numbering.number_in_parts(text, 1, 0))
+  (bytes, numbers) = join(numbering.number_in_parts(text, 1, 0))
+  vocabulary = Vocabulary.new(numbers.word_limit, bytes)
   var some_numbers = [u32(0); 3]
   numbers.read(66_899, edit some_numbers)
   expect some_numbers.map(number => vocabulary.spelling(number).utf8_lossy())
@@ -40,19 +49,22 @@ test "the numbers can be read from anywhere, even past those that 16 bits can ho
 }
 
 test "the numbers spell the text's words again" (text: List<u8>) {
-  (vocabulary, numbers) = number_words(text)
+  (encoded, numbers) = number_words(text)
+  vocabulary = encoded.open()
   expect numbers.map(number => vocabulary.spelling(number)) == text.words().list()
   expect text.words().map(word => vocabulary.number(word)) == numbers
 }
 
 test "capitals and punctuation are part of a word, and spaces aren't" {
-  (vocabulary, numbers) = number_words("  Amen amen,\r\n\tamen Amen\n")
+  (encoded, numbers) = number_words("  Amen amen,\r\n\tamen Amen\n")
+  vocabulary = encoded.open()
   expect vocabulary.word_count() == 3
   expect numbers.size == 4 and numbers[0] == numbers[3]
 }
 
 test "a word that the text lacks has a number of its own" {
-  (vocabulary, _) = number_words("woe unto you")
+  (encoded, _) = number_words("woe unto you")
+  vocabulary = encoded.open()
   expect vocabulary.number("weal") == 3
   expect vocabulary.number("") == 3
 }

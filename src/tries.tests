@@ -1,0 +1,16 @@
+// Builds a trie straight from word numbers, with small pages and several shards.
+import ./pages { Layout }
+import ./shard
+import ./sorting { Shape }
+import ./trie { Trie }
+
+pub fn with_trie(text: [u32], word_limit: u32, check: fn(Trie)) {
+  shard_bits = max(word_limit.bit_width() - 2, 0)
+  shape = Shape { text: Layout { size: text.size, word_limit, page_bits: 6 }, shard_bits }
+  dealt = sorting.deal(shape, (from, edit into) => into.copy_from(text[from..][..into.size]))
+  shards = List.filled_by(shape.shard_count(), index => {
+    shard.encode(shape, index, dealt.sort(index), dealt.text())
+  })
+
+  check(Trie.new(shape, dealt.pages.map(page => page[..]), shards.map(each => each[..])))
+}
