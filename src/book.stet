@@ -1,4 +1,6 @@
 // Turns a request for sermons into their text, and a tally of how they were made.
+import parallel
+import ./lanes { max_lanes }
 import ./model { Model }
 import ./page { Marks, Page }
 import ./preacher { Plan }
@@ -8,12 +10,40 @@ pub data Request { plan: Plan, sermon_count: Int, seed: u64, marks_quotes: Bool 
 
 pub data Tally { words: Int = 0, quoted: Int = 0, back_offs: Int = 0 }
 
-// Passes `add` one sermon at a time. If there are several, each has a heading.
-pub fn write<E>(model: Model, request: Request, add: fn([u8]) fails E) -> Tally {
+// About how many words a core draws before they're written out.
+const batch_words = 1 << 18
+
+// Passes `add` the text in pieces. If there are several sermons, each has a heading.
+pub fn write<E>(model: Model, request: Request, core_count: Int, add: fn([u8]) fails E) -> Tally {
+  require core_count > 0
+
+  most_lanes = (batch_words / request.plan.word_count).clamp(1, max_lanes)
+  var tally = Tally {}, first = 0
+  while first < request.sermon_count {
+    count = min(request.sermon_count - first, core_count * most_lanes)
+    batches = min(count, core_count)
+    pieces = parallel.filled_by(batches, batch => {
+      (from, to) = (count * batch / batches, count * (batch + 1) / batches)
+      write_batch(model, request, first + from, to - from)
+    })
+
+    for (text, counted) in pieces {
+      add(text)
+      tally.words += counted.words
+      tally.quoted += counted.quoted
+      tally.back_offs += counted.back_offs
+    }
+
+    first += count
+  }
+
+  tally
+}
+
+fn write_batch(model: Model, request: Request, first: Int, count: Int) -> (List<u8>, Tally) {
   opening = request.plan.opening.words().list()
-  var tally = Tally {}
-  for index in 0..request.sermon_count {
-    sermon = preacher.preach(model, request.plan, request.seed, index)
+  var text = List<u8>(), tally = Tally {}
+  for id, sermon in preacher.preach(model, request.plan, request.seed, first, count) {
     is_quoted = quotation.find(model.trie, sermon.words)
     tally.quoted += is_quoted.count(each => each)
     tally.words += sermon.words.size
@@ -25,12 +55,13 @@ pub fn write<E>(model: Model, request: Request, add: fn([u8]) fails E) -> Tally 
       page.add(if at < opening.size { opening[at] } else { model.vocabulary.spelling(word) }, marks)
     }
 
-    if index > 0 { add("\n\n") }
-    if request.sermon_count > 1 { add("SERMON {index + 1}\n\n") }
-    add(page.finish())
+    index = first + id
+    if index > 0 { text.extend("\n\n") }
+    if request.sermon_count > 1 { text.extend("SERMON {index + 1}\n\n") }
+    text.extend(page.finish())
   }
 
-  tally
+  (text, tally)
 }
 
 fn marks_at(is_quoted: [Bool], at: Int) -> Marks {

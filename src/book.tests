@@ -1,10 +1,10 @@
 import ./model
 import ./sample
 
-fn written(source: Model, plan: Plan) -> (Text, Tally) {
+fn written(source: Model, plan: Plan, sermon_count: Int = 3, core_count: Int = 2) -> (Text, Tally) {
   var text = List<u8>()
-  request = Request { plan, sermon_count: 3, seed: 1, marks_quotes: true }
-  tally = write(source, request, piece => text.extend(piece))
+  request = Request { plan, sermon_count, seed: 1, marks_quotes: true }
+  tally = write(source, request, core_count, piece => text.extend(piece))
   (text.utf8_lossy(), tally)
 }
 
@@ -30,4 +30,10 @@ test "the words between the marks are as many as the tally says" {
 test "a summary rounds its share down" {
   expect Tally { words: 2000, quoted: 1999, back_offs: 3 }.summary(7)
     == "2,000 words, 1,999 quoted (99%), 3 by backing off; seed 7"
+}
+
+test "a book is the same on any number of cores" {
+  image = model.learn(sample.text(500, 1))
+  plan = Plan { memory: 2.0, word_count: 9 }
+  expect written(image.model(), plan, 140, each(2, 3, 200)) == written(image.model(), plan, 140, 1)
 }

@@ -1,5 +1,6 @@
 // The command line. Only this module touches files and streams.
 import cli
+import cores
 import io
 import system
 import ./book
@@ -135,7 +136,10 @@ fn preach(options: Preach) {
   }
 
   var tally = book.Tally {}
-  io.with_stdout(add => { tally = book.write(source.model(), request, add) })
+  io.with_stdout(add => {
+    tally = book.write(source.model(), request, cores.count(), add)
+  })
+
   if not options.quiet { io.print_error(tally.summary(request.seed)) }
 }
 

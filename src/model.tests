@@ -1,5 +1,6 @@
 import crc
 import ./sample
+import ./tries { followers }
 
 const verse =
   "To every thing there is a season, a time to be born, and a time to die; a time to plant"
@@ -62,9 +63,7 @@ fn use_all_of(model: Model, phrase: Str) {
     expect model.trie.count(numbers[..end]) >= 0
     context = model.trie.longest_context(numbers[..end])
     expect context.count > 0
-    for occurrence in 0..context.count {
-      expect model.vocabulary.spelling(model.trie.follower(context, occurrence)).size > 0
-    }
+    for word in followers(model.trie, context) { expect model.vocabulary.spelling(word).size > 0 }
   }
 }
 

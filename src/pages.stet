@@ -15,8 +15,8 @@ pub type PageBits = Int where 6 <= it <= 16
 
 pub data Layout {
   size: Int where 0 < it <= u32.max_value(),
-  word_limit: u32 where 0 < it < u32.max_value(),  // every word's number is below this
-  page_bits: PageBits,                             // a page has 2 to the power of this many words
+  word_limit: u32 where 0 < it < u32.max_value() - 1,  // every word's number is below this
+  page_bits: PageBits,  // a page has 2 to the power of this many words
 }
 
 // There's room for one code more, which any word that the text lacks can have.

@@ -1,4 +1,4 @@
-type WordLimit = u32 where 0 < it < u32.max_value()
+type WordLimit = u32 where 0 < it < u32.max_value() - 1
 
 fn page_bytes(layout: Layout, text: [u32]) -> List<List<u8>> {
   List.filled_by(layout.page_count(), page => {

@@ -3,9 +3,12 @@
 // The back-off rule: take the last words preached, as many as the memory allows, and drop the
 // earliest until the text has them with some word after. Then choose one of those places in the
 // text, all equally likely, and say the word that's there.
+import hint
 import random
+import ./lanes { Queue, max_lanes }
 import ./model { Model }
 import ./sorting
+import ./trie { Context, Occurrence, Trie, Walk }
 
 // How many words to remember. At 2.25, it's 3 for a quarter of the words, and 2 for the rest.
 pub type Memory = F64 where 0.0 <= it <= F64(sorting.max_depth), "has to be from 0 to 12"
@@ -25,22 +28,120 @@ pub data Sermon {
 // How far to look for a sentence's start or end, since a text needn't have any.
 const longest_sentence = 100
 
-// Returns one of a seed's sermons. It starts with the opening, or else where a sentence does, and
-// draws the planned number of words, and then any more that it needs to finish its sentence.
-pub fn preach(model: Model, plan: Plan, seed: u64, index: Int) -> Sermon uses nothing {
-  var rng = random.stream(seed, index)
-  var words = model.numbers(plan.opening), back_offs = 0
-  given = words.size
-  if given == 0 { words.push(first_word(model, edit rng)) }
-  while not is_finished(model, words[given..], plan.word_count) {
-    memory = plan.memory_after(words.size - given)
-    remembered = words.last_items(words_to_remember(memory, edit rng))
-    context = model.trie.longest_context(remembered)
-    back_offs += Int(context.length < remembered.size)
-    words.push(model.trie.follower(context, rng.below(context.count)))
+// A sermon that's being drawn.
+type Lane {
+  rng: random.Rng,
+  words: List<u32>,
+  back_offs: Int = 0,
+  length: u8 = 0,  // how many words it's remembering for this draw
+
+  // The text has the sermon's last `known` words just before `position`.
+  position: u32 = 0,
+  known: u8 = 0,
+  walk: Walk = Walk.idle(),
+  occurrence: Occurrence = Occurrence.idle(),
+}
+
+// Which lanes are waiting for each kind of step.
+type Queues { walking: Queue, in_leaf: Queue, locating: Queue, reading: Queue }
+
+// Returns `count` of a seed's sermons, from number `first` on. Each starts with the opening, or
+// else where a sentence does, and draws the planned number of words, and then any more that it
+// needs to finish its sentence.
+pub simd fn preach(model: Model, plan: Plan, seed: u64, first: Int, count: Int) -> List<Sermon>
+    uses nothing {
+  require 0 <= count <= max_lanes
+
+  trie = model.trie
+  opening = model.numbers(plan.opening)
+  var lanes =
+    List.filled_by(count, id => Lane { rng: random.stream(seed, first + id), words: opening })
+  var queues = Queues { walking: Queue(), in_leaf: Queue(), locating: Queue(), reading: Queue() }
+  for id, edit lane in lanes {
+    lane.words.reserve(min(plan.word_count, 1 << 20) + longest_sentence)
+    if opening.is_empty() {
+      lane.position = first_position(model, edit lane.rng)
+      queues.reading.push(u8(id))
+    } else {
+      lane.start_draw(u8(id), trie, plan.memory_after(0), edit queues)
+    }
   }
 
-  Sermon { words, back_offs }
+  var unfinished = count
+  while unfinished > 0 {
+    (walking, in_leaf) = (queues.walking.take_all(), queues.in_leaf.take_all())
+    (locating, reading) = (queues.locating.take_all(), queues.reading.take_all())
+    for id in walking.items() { lanes[id].step(id, trie, edit queues) }
+    for id in in_leaf.items() {
+      edit lane = lanes[id]
+      context = trie.context_in_leaf(lane.walk, lane.position, lane.length) else lane.back_off(trie)
+      lane.choose(context, trie)
+      lane.position = trie.position(lane.occurrence)
+      queues.reading.push(id)
+    }
+
+    for id in locating.items() {
+      lanes[id].position = trie.position(lanes[id].occurrence)
+      queues.reading.push(id)
+    }
+
+    for id in reading.items() {
+      edit lane = lanes[id]
+      lane.words.push(trie.word_at(lane.position))
+      (lane.position, lane.known) = (lane.position + 1, lane.known + 1)
+      said = lane.words[opening.size..]
+      if is_finished(model, said, plan.word_count) {
+        unfinished -= 1
+      } else {
+        lane.start_draw(id, trie, plan.memory_after(said.size), edit queues)
+      }
+    }
+  }
+
+  var sermons = List<Sermon>()
+  for lane in take lanes {
+    sermons.push(Sermon { back_offs: lane.back_offs, words: take lane.words })
+  }
+
+  sermons
+}
+
+// The last draw nearly always left the lane at a place in the text that has all it remembers.
+inline fn Lane.start_draw(edit self, id: u8, trie: Trie, memory: F64, edit queues: Queues) {
+  @length = u8(min(words_to_remember(memory, edit @rng), @words.size))
+  if 0 < @length <= @known and @position < trie.text_size() {
+    @walk = trie.start_walk(@words[@words.size - 1])
+    queues.walking.push(id)
+  } else {
+    @choose(if @length == 0 { trie.empty_context() } else { @back_off(trie) }, trie)
+    queues.locating.push(id)
+  }
+}
+
+inline fn Lane.step(edit self, id: u8, trie: Trie, edit queues: Queues) {
+  step = trie.step(edit @walk)
+  if step == :leaf {
+    queues.in_leaf.push(id)
+  } else if step == :common and @walk.depth < @length {
+    trie.aim(edit @walk, @words[@words.size - 1 - @walk.depth])
+    queues.walking.push(id)
+  } else {
+    @choose(if step == :common { @walk.common_context() } else { @back_off(trie) }, trie)
+    queues.locating.push(id)
+  }
+}
+
+// Finds the context from the words alone.
+fn Lane.back_off(edit self, trie: Trie) -> Context {
+  hint.no_inline()
+  context = trie.longest_context(@words.last_items(@length))
+  @back_offs += Int(context.length < @length)
+  context
+}
+
+inline fn Lane.choose(edit self, context: Context, trie: Trie) {
+  @occurrence = trie.occurrence(context, @rng.below(context.count))
+  @known = context.length
 }
 
 fn Plan.memory_after(self, words_said: Int) -> F64 {
@@ -48,13 +149,13 @@ fn Plan.memory_after(self, words_said: Int) -> F64 {
   @memory * (F64(words_said) / F64(@word_count))
 }
 
-fn words_to_remember(memory: F64, edit rng: random.Rng) -> Int {
+inline fn words_to_remember(memory: F64, edit rng: random.Rng) -> Int {
   whole = memory.floor().to_int() else panic("a memory is in range")
   whole + Int(rng.chance(memory - F64(whole)))
 }
 
 // Opens the text anywhere, and goes back to the start of that sentence.
-fn first_word(model: Model, edit rng: random.Rng) -> u32 {
+fn first_position(model: Model, edit rng: random.Rng) -> u32 {
   var position = rng.below(model.trie.text_size())
   earliest = max(position - longest_sentence, 0)
   while position > earliest {
@@ -62,10 +163,10 @@ fn first_word(model: Model, edit rng: random.Rng) -> u32 {
     position -= 1
   }
 
-  model.trie.word_at(position)
+  u32(position)
 }
 
-fn is_finished(model: Model, words: [u32], word_count: Int) -> Bool {
+inline fn is_finished(model: Model, words: [u32], word_count: Int) -> Bool {
   if words.size < word_count { return false }
   words.size - word_count >= longest_sentence
     or ends_sentence(model.vocabulary.spelling(words[words.size - 1]))

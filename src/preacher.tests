@@ -1,4 +1,29 @@
 import ./sample
+import ./tries { followers }
+
+fn preach_one(model: Model, plan: Plan, seed: u64, index: Int) -> Sermon {
+  preach(model, plan, seed, index, 1)[0]
+}
+
+// The plain version, which finds each context from the words alone.
+fn plain_preach(model: Model, plan: Plan, seed: u64, index: Int) -> Sermon {
+  var rng = random.stream(seed, index)
+  var words = model.numbers(plan.opening), back_offs = 0
+  given = words.size
+  if given == 0 {
+    words.push(model.trie.word_at(first_position(model, edit rng)))
+  }
+
+  while not is_finished(model, words[given..], plan.word_count) {
+    memory = plan.memory_after(words.size - given)
+    remembered = words.last_items(words_to_remember(memory, edit rng))
+    context = model.trie.longest_context(remembered)
+    back_offs += Int(context.length < remembered.size)
+    words.push(followers(model.trie, context)[rng.below(context.count)])
+  }
+
+  Sermon { words, back_offs }
+}
 
 table Word | text: Str {
   woe      | "woe"
@@ -11,7 +36,7 @@ type Words = List<Word> where it.size > 0
 type WholeMemory = Int where 0 <= it <= 12
 
 fn spelled(from: Model, plan: Plan, seed: u64) -> List<Text> {
-  preach(from, plan, seed, 0).words.map(word => from.vocabulary.spelling(word).utf8_lossy())
+  preach_one(from, plan, seed, 0).words.map(word => from.vocabulary.spelling(word).utf8_lossy())
 }
 
 // The plain version: every word that comes straight after the context.
@@ -43,7 +68,7 @@ test "each word follows the longest context that a plain scan finds" (
     back_offs += Int(length < min(at, memory))
   }
 
-  expect preach(learned, plan, seed, 0).back_offs == back_offs
+  expect preach_one(learned, plan, seed, 0).back_offs == back_offs
 }
 
 test "a word follows a context as often as it does in the text" {
@@ -85,8 +110,8 @@ test "other seeds, and a seed's other sermons, differ" {
   image = model.learn(sample.text(300, 1))
   learned = image.model()
   plan = Plan { memory: 1.0, word_count: 50 }
-  expect preach(learned, plan, 1, 0) != preach(learned, plan, 2, 0)
-  expect preach(learned, plan, 1, 0) != preach(learned, plan, 1, 1)
+  expect preach_one(learned, plan, 1, 0) != preach_one(learned, plan, 2, 0)
+  expect preach_one(learned, plan, 1, 0) != preach_one(learned, plan, 1, 1)
 }
 
 test ends_sentence {
@@ -102,4 +127,29 @@ test "a drifting memory grows evenly, and then stays" {
   plan = Plan { memory: 6.0, word_count: 100, drifts: true }
   expect [0, 25, 50, 100, 150].map(said => plan.memory_after(said)) == [0.0, 1.5, 3.0, 6.0, 6.0]
   expect Plan { ..plan, drifts: false }.memory_after(25) == 6.0
+}
+
+test "sermons that are drawn side by side are the plain ones" (
+  memory: Memory,
+  drifts: Bool,
+  has_opening: Bool,
+  seed: u64,
+) {
+  var rng = random.new(seed)
+  words = List.filled_by(1 + rng.below(600), _ => {
+    if rng.chance(0.8) { "woe" } else { "{rng.below(9)}." }
+  })
+
+  image = model.learn(words.join(" "))
+  opening = if has_opening { "3. weal woe" } else { "" }
+  plan = Plan { memory, drifts, opening: opening.bytes.list(), word_count: 1 + rng.below(30) }
+  expect preach(image.model(), plan, seed, 5, 3)
+    == List.filled_by(3, id => plain_preach(image.model(), plan, seed, 5 + id))
+}
+
+test "so are those from the sample, in every lane" {
+  image = model.learn(sample.text(3000, 1))
+  plan = Plan { memory: each(1.0, 2.5, 12.0), word_count: 30 }
+  expect preach(image.model(), plan, 1, 0, max_lanes)
+    == List.filled_by(max_lanes, id => plain_preach(image.model(), plan, 1, id))
 }

@@ -224,6 +224,32 @@ pub inline fn Shard.search(
   interpolation.find(@words, parent.from, parent.to, code, code_limit)
 }
 
+// These start to fetch what `child`, `search`, `position` and the search of a leaf will read.
+pub inline fn Shard.prefetch_child(self, index: u32) {
+  @links.prefetch(8 * Int(index))
+  @links.prefetch(8 * Int(index) + 15)
+}
+
+pub inline fn Shard.prefetch_search(self, parent: Node, code: u32, code_limit: u32) {
+  guess = parent.from + interpolation.interpolate(code, code_limit, parent.to - parent.from)
+  (low, high) = (max(guess - 8, parent.from), min(guess + 8, parent.to))
+  @words.prefetch(4 * low)
+  @words.prefetch(4 * high)
+  @links.prefetch(8 * guess - 24)
+  @links.prefetch(8 * guess + 32)
+}
+
+pub inline fn Shard.prefetch_position(self, rank: u32) {
+  @positions.prefetch(@position_bytes * Int(rank))
+}
+
+pub inline fn Shard.prefetch_leaf(self, leaf: Node) {
+  (from, to) = (@position_bytes * Int(leaf.first), @position_bytes * Int(leaf.end))
+  for line in 0..4 { @positions.prefetch(min(from + 64 * line, to)) }
+  @shared.prefetch(leaf.first / 2)
+  @shared.prefetch(Int(leaf.first / 2) + 31)
+}
+
 pub inline fn Shard.position(self, rank: u32) -> u32 {
   @positions.load_le32(@position_bytes * Int(rank))
     & (u32.max_value() >> (32 - 8 * @position_bytes))

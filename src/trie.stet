@@ -41,34 +41,78 @@ pub fn Trie.text_size(self) -> Size { @text.size }
 
 pub inline fn Trie.word_at(self, position: Int) -> u32 { @text.code_at(u32(position)) - 1 }
 
-// Every word that the text lacks has the same code, which is this one.
-inline fn Trie.code_limit(self) -> u32 { @word_limit + 1 }
+inline fn Trie.code_limit(self) -> u32 { @word_limit + 2 }
 
+// Every word that the text lacks has the last code.
 inline fn Trie.code_of(self, word: u32) -> u32 { min(word, @word_limit) + 1 }
 
-// A walk has come to `node`, a context of `depth` words, and is about to look at its child `next`.
-data Walk { shard: u32, depth: u8, node: Node, next: u32 }
+// A walk from the root, which can be taken a step at a time (lanes.stet). It has come to `node`, a
+// context of `depth` words, and is about to look for the child whose word has this code.
+pub type Walk { shard: u32 = 0, pub readonly depth: u8 = 0, node: Node, code: u32 = 0 }
 
-inline fn Trie.start_walk(self, code: u32) -> Walk {
+pub fn Walk.idle() -> Walk { Walk { node: Node { first: 0, end: 0, from: 0, to: 0 } } }
+
+pub type Step =
+  | common  // the walk has come to the longer context, which is its node
+  | leaf    // its node is now the leaf that would have the longer context
+  | absent  // there's no longer context, and the walk is as it was
+
+// Starts a walk with a context's latest word, which has to be in the vocabulary.
+pub inline fn Trie.start_walk(self, word: u32) -> Walk {
+  require word < @word_limit
+
+  code = word + 1
   shard = Int(code) >> @shard_bits
-  next = u32(code - (shard << @shard_bits))
-  Walk { shard: u32(shard), depth: 0, node: @shards[shard].root(), next }
+  @shards[shard].prefetch_child(@index_in_shard(code))
+  Walk { shard: u32(shard), depth: 0, node: @shards[shard].root(), code }
 }
 
-// Chooses the child that would have this word. Returns false if none would.
-inline fn Trie.choose_child(self, edit walk: Walk, code: u32) -> Bool {
-  if code >= @code_limit() { return false }
-  boundary = @shards[walk.shard].search(walk.node, code, @code_limit()).boundary
-  if boundary == walk.node.from { return false }
-  walk.next = u32(boundary - 1)
-  true
+inline fn Trie.index_in_shard(self, code: u32) -> u32 { u32(Int(code) & ((1 << @shard_bits) - 1)) }
+
+// Gives a walk that has come to a common context the word before that.
+pub inline fn Trie.aim(self, edit walk: Walk, word: u32) {
+  walk.code = @code_of(word)
+  @shards[walk.shard].prefetch_search(walk.node, walk.code, @code_limit())
+}
+
+pub inline fn Trie.step(self, edit walk: Walk) -> Step {
+  shard = @shards[walk.shard]
+  var index = @index_in_shard(walk.code)
+  if walk.depth > 0 {
+    boundary = shard.search(walk.node, walk.code, @code_limit()).boundary
+    if boundary == walk.node.from { return :absent }
+    index = u32(boundary - 1)
+  }
+
+  child = shard.child(walk.node, index)
+  if child.count() <= 0 { return :absent }
+  if child.is_leaf() {
+    shard.prefetch_leaf(child)
+    walk.node = child
+    return :leaf
+  }
+
+  if walk.depth > 0 and shard.word(index) != walk.code { return :absent }
+  (walk.node, walk.depth) = (child, walk.depth + 1)
+  :common
+}
+
+// The context that a walk has come to, if it's common.
+pub inline fn Walk.common_context(self) -> Context { @context(@node, @depth) }
+
+// Returns the `length` words before a position as a context, if it's in the leaf that the walk has
+// come to. Since the position stands for the words, none of them has to be compared.
+pub inline fn Trie.context_in_leaf(self, walk: Walk, position: u32, length: u8) -> Context? {
+  shard = @shards[walk.shard]
+  rank = try shard.rank_of(walk.node, position)
+  walk.context(shard.around(walk.node, rank, length), length)
 }
 
 inline fn Walk.context(self, node: Node, length: u8) -> Context {
   Context { length, count: node.end - node.first, shard: @shard, first: node.first }
 }
 
-inline fn Trie.empty_context(self) -> Context {
+pub inline fn Trie.empty_context(self) -> Context {
   Context { length: 0, count: u32(@text.size), shard: 0, first: 0 }
 }
 
@@ -78,23 +122,21 @@ pub simd fn Trie.longest_context(self, history: [u32]) -> Context {
   recent = history.last_items(max_depth)
   var context = @empty_context()
   if recent.is_empty() or recent[recent.size - 1] >= @word_limit { return context }
-  var code = @code_of(recent[recent.size - 1]), walk = @start_walk(code)
-  shard = @shards[walk.shard]
+  var walk = @start_walk(recent[recent.size - 1])
   loop {
-    child = shard.child(walk.node, walk.next)
-    if child.count() <= 0 { return context }
-    if child.is_leaf() {
-      (rank, length) = @closest(shard, child, recent)
-      if length <= walk.depth { return context }
-      return walk.context(shard.around(child, rank, length), length)
+    match @step(edit walk) {
+      :absent => return context
+      :common => context = walk.common_context()
+      :leaf => {
+        shard = @shards[walk.shard]
+        (rank, length) = @closest(shard, walk.node, recent)
+        if length <= walk.depth { return context }
+        return walk.context(shard.around(walk.node, rank, length), length)
+      }
     }
 
-    if shard.word(walk.next) != code { return context }
-    (walk.node, walk.depth) = (child, walk.depth + 1)
-    context = walk.context(child, walk.depth)
     if walk.depth == recent.size { return context }
-    code = @code_of(recent[recent.size - 1 - walk.depth])
-    if not @choose_child(edit walk, code) { return context }
+    @aim(edit walk, recent[recent.size - 1 - walk.depth])
   }
 }
 
@@ -117,21 +159,30 @@ fn Trie.closest(self, shard: Shard, leaf: Node, recent: [u32]) -> (u32, u8) {
   best
 }
 
-// Returns where one of the context's occurrences ends. They're numbered from 0.
-pub fn Trie.position(self, context: Context, occurrence: Int) -> u32 {
-  require 0 <= occurrence < context.count
+// One of a context's occurrences, as a rank in a shard.
+pub type Occurrence { shard: u32 = 0, rank: u32 = 0 }
 
-  if context.length > 0 {
-    return @shards[context.shard].position(u32(context.first + occurrence))
+pub fn Occurrence.idle() -> Occurrence { Occurrence {} }
+
+// A context's occurrences are numbered from 0.
+pub inline fn Trie.occurrence(self, context: Context, number: Int) -> Occurrence {
+  require 0 <= number < context.count
+
+  var shard = context.shard, rank = u32(context.first + number)
+  if context.length == 0 {
+    shard = u32(@shard_starts.partition_point(start => start <= number) - 1)
+    rank = u32(number - @shard_starts[shard])
   }
 
-  shard = @shard_starts.partition_point(start => start <= occurrence) - 1
-  @shards[shard].position(u32(occurrence - @shard_starts[shard]))
+  @shards[shard].prefetch_position(rank)
+  Occurrence { shard, rank }
 }
 
-// Returns the word after one of the context's occurrences.
-pub fn Trie.follower(self, context: Context, occurrence: Int) -> u32 {
-  @word_at(@position(context, occurrence))
+// Returns the position of the word after an occurrence, and starts to fetch the words there.
+pub inline fn Trie.position(self, occurrence: Occurrence) -> u32 {
+  position = @shards[occurrence.shard].position(occurrence.rank)
+  @text.prefetch(position, 0)
+  position
 }
 
 // How many times the phrase occurs in the text. Occurrences may overlap.
@@ -143,8 +194,9 @@ pub fn Trie.count(self, phrase: [u32]) -> Int {
   if context.length < max_depth { return at_end }
 
   var count = at_end
-  for occurrence in 0..context.count {
-    count += Int(@matching_before(@position(context, occurrence), phrase) == phrase.size)
+  for number in 0..context.count {
+    position = @position(@occurrence(context, number))
+    count += Int(@matching_before(position, phrase) == phrase.size)
   }
 
   count

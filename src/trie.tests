@@ -1,5 +1,5 @@
 import random
-import ./tries { with_trie }
+import ./tries { followers, with_trie }
 
 // With only three words, phrases often repeat. The fourth is never in the text.
 type Word = u32 where it < 3
@@ -30,8 +30,7 @@ fn expect_same_as_scan(trie: Trie, text: [u32], history: [u32]) {
   while scan_followers(text, history.last_items(length)).is_empty() { length -= 1 }
   context = trie.longest_context(history)
   expect context.length == length
-  expect List.filled_by(context.count, occurrence => trie.follower(context, occurrence))
-    == scan_followers(text, history.last_items(length))
+  expect followers(trie, context) == scan_followers(text, history.last_items(length))
 }
 
 // This visits every node, and goes past the last level.
@@ -53,7 +52,7 @@ test "counts and followers, worked by hand" {
     // Nothing follows the last 2 0 1, so that backs off to the two earlier 0 1.
     context = trie.longest_context([2, 0, 1])
     expect (context.length, context.count) == (2, 2)
-    expect [trie.follower(context, 0), trie.follower(context, 1)].sorted() == [0, 2]
+    expect followers(trie, context).sorted() == [0, 2]
   })
 }
 

@@ -2,7 +2,7 @@
 import ./pages { Layout }
 import ./shard
 import ./sorting { Shape }
-import ./trie { Trie }
+import ./trie { Context, Trie }
 
 pub fn with_trie(text: [u32], word_limit: u32, check: fn(Trie)) {
   shard_bits = max(word_limit.bit_width() - 2, 0)
@@ -13,4 +13,11 @@ pub fn with_trie(text: [u32], word_limit: u32, check: fn(Trie)) {
   })
 
   check(Trie.new(shape, dealt.pages.map(page => page[..]), shards.map(each => each[..])))
+}
+
+pub fn followers(trie: Trie, context: Context) -> List<u32> {
+  List.filled_by(
+    context.count,
+    number => trie.word_at(trie.position(trie.occurrence(context, number))),
+  )
 }
