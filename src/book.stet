@@ -43,8 +43,9 @@ pub fn write<E>(model: Model, request: Request, core_count: Int, add: fn([u8]) f
 fn write_batch(model: Model, request: Request, first: Int, count: Int) -> (List<u8>, Tally) {
   opening = request.plan.opening.words().list()
   var text = List<u8>(), tally = Tally {}
-  for id, sermon in preacher.preach(model, request.plan, request.seed, first, count) {
-    is_quoted = quotation.find(model.trie, sermon.words)
+  sermons = preacher.preach(model, request.plan, request.seed, first, count)
+  for id, is_quoted in quotation.find(model.trie, sermons.map(sermon => sermon.words[..])) {
+    sermon = sermons[id]
     tally.quoted += is_quoted.count(each => each)
     tally.words += sermon.words.size
     tally.back_offs += sermon.back_offs

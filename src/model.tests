@@ -1,4 +1,6 @@
 import crc
+import ./book
+import ./preacher { Plan }
 import ./sample
 import ./tries { followers }
 
@@ -55,9 +57,16 @@ test "a model that's cut short, extended or has any bit flipped is refused" {
   }
 }
 
-// Walks to every context of a phrase, and spells all that follows it.
+// Preaches on a phrase, walks to its every context, and spells all that follows each.
 fn use_all_of(model: Model, phrase: Str) {
   _ = model.trie.summarize()
+  plan = Plan { memory: 4.0, word_count: 9, opening: phrase.bytes.list() }
+  _ = book.write(
+    model,
+    book.Request { plan, sermon_count: 1, seed: 1, marks_quotes: true },
+    1,
+    _ => {},
+  )
   numbers = model.numbers(phrase)
   for end in 0..=numbers.size {
     expect model.trie.count(numbers[..end]) >= 0

@@ -54,16 +54,24 @@ pub fn Layout.is_page(self, page: Int, bytes: [u8]) -> Bool {
 pub type Pages {
   pub readonly size: Size,
   pub readonly width: Width,
+  pub readonly key_words: u8,  // how many whole words a key has. The bits below them are ignored.
+  words_in_bits: [u8; 65],     // a table, to save dividing by the width
   page_bits: PageBits,
   pages: List<[u8]>,
 }
 
 pub fn Pages.new(layout: Layout, take pages: List<[u8]>) -> Pages {
-  Pages { size: layout.size, width: layout.width(), page_bits: layout.page_bits, pages }
+  width = layout.width()
+  var words_in_bits = [u8(0); 65]
+  for bits, edit words in words_in_bits { words = u8(min(bits, 57) / width) }
+  key_words = words_in_bits[64]
+  Pages { size: layout.size, width, key_words, words_in_bits, page_bits: layout.page_bits, pages }
 }
 
-// How many whole words a key has. Any bits below those are to be ignored.
-pub fn Pages.key_words(self) -> Int { 57 / @width }
+// How many of their latest words two keys have in common.
+pub inline fn Pages.words_in_common(self, key: u64, other: u64) -> u8 {
+  @words_in_bits[(key ^ other).leading_zeros()]
+}
 
 inline fn Pages.index_in_page(self, position: u32) -> Int {
   lead + (Int(position) & ((1 << @page_bits) - 1))

@@ -21,7 +21,7 @@ test "the pages have the text's codes and keys, with zeros before its start" (
   for position in 0..=text.size {
     for depth in 0..12 {
       var key = pages.key_before(u32(position), u8(depth))
-      for back in depth..depth + pages.key_words() {
+      for back in depth..depth + pages.key_words {
         code = text.get(position - 1 - back).map(number => number + 1) else 0
         expect (key >> (64 - pages.width)) == code
         expect pages.code_before(u32(position), u8(back)) == code

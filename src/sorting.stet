@@ -151,7 +151,7 @@ data Round { depth: u8, words: u8, word_mask: u64, position_mask: u64 }
 
 fn Round.new(text: Pages, depth: u8) -> Round {
   position_bits = text.size.bit_width()
-  words = min(min(text.key_words(), (64 - position_bits) / text.width), max_depth - depth)
+  words = min(min(text.key_words, (64 - position_bits) / text.width), max_depth - depth)
   Round {
     depth,
     words: u8(words),
@@ -187,8 +187,7 @@ simd fn Round.gather(
 simd fn Round.finish(self, text: Pages, edit keys: [u64], edit shared: [u8]) {
   sort_u64s(edit keys)
   for rank in 1..keys.size {
-    difference = (keys[rank - 1] ^ keys[rank]) | ~@word_mask
-    shared[rank] = @depth + u8(difference.leading_zeros() / text.width)
+    shared[rank] = @depth + min(text.words_in_common(keys[rank - 1], keys[rank]), @words)
   }
 
   depth = @depth + @words

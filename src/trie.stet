@@ -128,10 +128,11 @@ pub simd fn Trie.longest_context(self, history: [u32]) -> Context {
       :absent => return context
       :common => context = walk.common_context()
       :leaf => {
-        shard = @shards[walk.shard]
-        (rank, length) = @closest(shard, walk.node, recent)
-        if length <= walk.depth { return context }
-        return walk.context(shard.around(walk.node, rank, length), length)
+        var search = @start_search(walk, recent)
+        while @compare(edit search, recent) {}
+        if search.length == walk.depth { return context }
+        node = @shards[walk.shard].around(walk.node, search.best_rank, search.length)
+        return walk.context(node, search.length)
       }
     }
 
@@ -140,23 +141,67 @@ pub simd fn Trie.longest_context(self, history: [u32]) -> Context {
   }
 }
 
-// Returns the rank in a leaf whose context matches the most of `recent`, and how many words do.
-fn Trie.closest(self, shard: Shard, leaf: Node, recent: [u32]) -> (u32, u8) {
-  var low = leaf.first, high = leaf.end, best = (leaf.first, u8(0))
-  while low < high {
-    middle = low + (high - low) / 2
-    position = shard.position(middle)
-    length = u8(@matching_before(position, recent))
-    if length == recent.size { return (middle, length) }
-    if length > best.1 { best = (middle, length) }
-    if @text.code_before(position, length) < @code_of(recent[recent.size - 1 - length]) {
-      low = middle + 1
-    } else {
-      high = middle
+// Bisects a leaf for the context that has the most of some recent words, a step at a time.
+pub type LeafSearch {
+  walk: Walk = Walk.idle(),     // its node has the ranks that are left
+  key: u64 = 0,                 // the next few words, as `Pages.key_before` would give them
+  pub readonly length: u8 = 0,  // the most words that have matched
+  best_rank: u32 = 0,           // and where
+  rank: u32 = 0,                // the rank to compare next
+  // its position, which is the match once all the words have matched
+  pub readonly position: u32 = 0,
+}
+
+pub fn LeafSearch.idle() -> LeafSearch { LeafSearch {} }
+
+// Takes a walk that these words have led to a leaf.
+pub inline fn Trie.start_search(self, walk: Walk, recent: [u32]) -> LeafSearch {
+  var search = LeafSearch { walk, length: walk.depth }, shift = 64
+  for word in reverse recent[..recent.size - walk.depth].last_items(@text.key_words) {
+    shift -= @text.width
+    search.key |= u64(@code_of(word)) << shift
+  }
+
+  @aim_at_middle(edit search)
+  search
+}
+
+inline fn Trie.aim_at_middle(self, edit search: LeafSearch) {
+  search.rank = search.walk.node.first + u32(search.walk.node.count() / 2)
+  search.position = @shards[search.walk.shard].position(search.rank)
+  @text.prefetch(search.position, search.walk.depth)
+}
+
+// Compares the words with one context. Returns whether there's another to compare.
+pub inline fn Trie.compare(self, edit search: LeafSearch, recent: [u32]) -> Bool {
+  depth = search.walk.depth
+  key = @text.key_before(search.position, depth)
+  var length = min(depth + @text.words_in_common(key, search.key), u8(recent.size))
+  var is_before = key < search.key
+  if length == depth + @text.key_words {
+    while length < recent.size {
+      (code, wanted) =
+        (@text.code_before(search.position, length), @code_of(recent[recent.size - 1 - length]))
+      is_before = code < wanted
+      if code != wanted { break }
+      length += 1
     }
   }
 
-  best
+  search.best_rank = if length > search.length { search.rank } else { search.best_rank }
+  search.length = max(search.length, length)
+  if length == recent.size { return false }
+
+  // A context can only do better if it has the words that matched here, and not the next.
+  shard = @shards[search.walk.shard]
+  edit left = search.walk.node
+  (near, same) =
+    (shard.around(left, search.rank, length), shard.around(left, search.rank, length + 1))
+  left.first = if is_before { same.end } else { near.first }
+  left.end = if is_before { near.end } else { same.first }
+  if left.count() == 0 { return false }
+  @aim_at_middle(edit search)
+  true
 }
 
 // One of a context's occurrences, as a rank in a shard.
@@ -203,7 +248,7 @@ pub fn Trie.count(self, phrase: [u32]) -> Int {
 }
 
 // How many of the last words of `words` are just before this position in the text.
-fn Trie.matching_before(self, position: Int, words: [u32]) -> Int {
+pub inline fn Trie.matching_before(self, position: Int, words: [u32]) -> Int {
   most = min(position, words.size)
   for length in 0..most {
     if @word_at(position - 1 - length) != words[words.size - 1 - length] { return length }
