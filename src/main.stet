@@ -3,6 +3,7 @@ import cli
 import cores
 import io
 import system
+import ./archive { Damaged }
 import ./book
 import ./inspection
 import ./model { Image }
@@ -14,6 +15,9 @@ const steady_memory = 2.0
 const drift_memory = 5.0  // By here, nearly every word is quoted.
 const sample_words = 200_000
 const sample_seed = 1
+
+// A file of this size is worth starting the other cores for.
+const large_bytes = 1 << 20
 
 // Preaches invented sermons from a back-off word model.
 type Command =
@@ -102,10 +106,35 @@ fn learn_from(text: [u8]) -> Image {
 }
 
 fn load(file: cli.File) -> Image {
-  contents = io.read(file.path())
-  model.load(contents) catch problem {
+  {
+    load_large(file.path()) else model.load(io.read(file.path()))
+  } catch model.Problem(problem) {
     fail Refusal { message: "{file.text()}: {problem.message}" }
   }
+}
+
+// Reads a model on every core. Returns none unless it's a large file in the current format.
+fn load_large(path: Path) -> Image? {
+  stat = try io.stat(path)
+  if stat.kind != :file or stat.size < large_bytes { return none }
+  file = io.open(path)
+  if file.read_exact(0, archive.header.size) != archive.header.bytes.list() { return none }
+
+  {
+    index = archive.read_index(file.size(), (at, edit into) => read_fully(file, at, edit into))
+    stretches = index.stretches(cores.count())
+    checked = cores.map(stretches, stretch => {
+      model.read_stretch(index.shape, stretch, (at, edit into) => read_fully(file, at, edit into))
+    })
+
+    Image.of(index, stretches, checked)
+  } catch Damaged(_) {
+    fail model.Problem.damaged
+  }
+}
+
+fn read_fully(file: io.File, at: Int, edit into: [u8]) {
+  if file.read_at(at, edit into) < into.size { fail file.error(:changed) }
 }
 
 fn learn(texts: [cli.FileOrDash], out: Path) {

@@ -45,6 +45,16 @@ test "$(checksum --memory 1)" = '3477619524 1124009'
 test "$(checksum --memory 2.5)" = '3573838485 1150714'
 test "$(checksum --memory 12 --drift)" = '3520134260 1127230'
 
+# A large model is read on several cores, unless it's piped. Damage anywhere in it is noticed.
+test "$(cat model | "$PROGRAM" count /dev/stdin of the)" = "$("$PROGRAM" count model of the)"
+size=$(wc -c < model)
+for at in 13 100 $((size / 3)) $((size * 9 / 10)) $((size - 20)) $((size - 6)); do
+  cp model damaged
+  printf 'woe' | dd of=damaged bs=1 seek="$at" conv=notrunc 2> /dev/null
+  if "$PROGRAM" count damaged woe 2> err; then exit 1; fi
+  grep -q 'the model is damaged' err
+done
+
 # The most lopsided text there is: one word, over and over.
 awk 'BEGIN { for (i = 0; i < 3000000; i++) print "woe" }' > text
 timeout 30 "$PROGRAM" learn text -o model
