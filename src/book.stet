@@ -2,7 +2,7 @@
 import parallel
 import ./lanes { max_lanes }
 import ./model { Model }
-import ./page { Marks, Page }
+import ./page
 import ./preacher { Plan }
 import ./quotation
 
@@ -44,32 +44,21 @@ fn write_batch(model: Model, request: Request, first: Int, count: Int) -> (List<
   opening = request.plan.opening.words().list()
   var text = List<u8>(), tally = Tally {}
   sermons = preacher.preach(model, request.plan, request.seed, first, count)
+  text.reserve(8 * sermons.sum(sermon => sermon.words.size))
   for id, is_quoted in quotation.find(model.trie, sermons.map(sermon => sermon.words[..])) {
     sermon = sermons[id]
     tally.quoted += is_quoted.count(each => each)
     tally.words += sermon.words.size
     tally.back_offs += sermon.back_offs
 
-    var page = Page.new()
-    for at, word in sermon.words {
-      marks = if request.marks_quotes { marks_at(is_quoted, at) } else { Marks {} }
-      page.add(if at < opening.size { opening[at] } else { model.vocabulary.spelling(word) }, marks)
-    }
-
     index = first + id
     if index > 0 { text.extend("\n\n") }
     if request.sermon_count > 1 { text.extend("SERMON {index + 1}\n\n") }
-    text.extend(page.finish())
+    marked = if request.marks_quotes { is_quoted[..] } else { [] }
+    page.lay_out(model.vocabulary, opening, sermon.words, marked, edit text)
   }
 
   (text, tally)
-}
-
-fn marks_at(is_quoted: [Bool], at: Int) -> Marks {
-  Marks {
-    opens: is_quoted[at] and is_quoted.get(at - 1) != true,
-    closes: is_quoted[at] and is_quoted.get(at + 1) != true,
-  }
 }
 
 // The share is rounded down, so 100% means every word.

@@ -117,6 +117,7 @@ fn load(file: cli.File) -> Image {
 fn load_large(path: Path) -> Image? {
   stat = try io.stat(path)
   if stat.kind != :file or stat.size < large_bytes { return none }
+  cores.use_huge_pages()
   file = io.open(path)
   if file.read_exact(0, archive.header.size) != archive.header.bytes.list() { return none }
 

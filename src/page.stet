@@ -1,43 +1,94 @@
 // Lays a sermon's words out in lines and paragraphs.
+import masks
 import ./preacher
+import ./vocabulary { Vocabulary, padding }
 
 const line_width = 72
 
 // A paragraph ends with the first sentence that takes it to this many words.
 const paragraph_words = 70
 
-pub type Page { text: List<u8>, column: Int, words_in_paragraph: Int }
+// Room for a word's space, marks and paragraph break.
+const most_extras = 7
 
-// Whether a word is the first of a quoted passage, or the last.
-pub data Marks { opens: Bool = false, closes: Bool = false }
+// `text` is filled up to `size`, and has room after that for whole vectors to be written.
+type Page { text: List<u8>, size: Size, column: Int = 0, words_in_paragraph: Int = 0 }
 
-pub fn Page.new() -> Page { Page { text: [], column: 0, words_in_paragraph: 0 } }
-
-pub fn Page.add(edit self, word: [u8], marks: Marks = Marks {}) {
-  width = word.count(byte => not is_utf8_continuation(byte)) + Int(marks.opens) + Int(marks.closes)
-  if @words_in_paragraph > 0 {
-    fits = @column + 1 + width <= line_width
-    @text.push(if fits { ' ' } else { '\n' })
-    @column = if fits { @column + 1 } else { 0 }
+// Adds a sermon to `text`. Its first words are spelled as in `opening`. Quoted passages are marked
+// unless `is_quoted` is empty.
+pub simd fn lay_out(
+  vocabulary: Vocabulary,
+  opening: [[u8]],
+  words: [u32],
+  is_quoted: [Bool],
+  edit text: List<u8>,
+) {
+  var page = Page { size: text.size, text: text.take() }
+  for at, word in opening {
+    page.add(concat([word, [u8(0); padding]]), word.size, marks_at(is_quoted, at))
   }
 
-  if marks.opens { @text.extend("«") }
-  @text.extend(word)
-  if marks.closes { @text.extend("»") }
-  @column += width
+  for at in opening.size..words.size {
+    if at + 16 < words.size { vocabulary.prefetch(words[at + 8], words[at + 16]) }
+    (letters, size) = vocabulary.padded_spelling(words[at])
+    page.add(letters, size, marks_at(is_quoted, at))
+  }
+
+  text = take page.text
+  text.truncate(page.size)
+  text.extend(if page.words_in_paragraph > 0 { "\n\nAmen.\n" } else { "Amen.\n" })
+}
+
+// Whether a word is the first of a quoted passage, or the last.
+data Marks { opens: Bool = false, closes: Bool = false }
+
+inline fn marks_at(is_quoted: [Bool], at: Int) -> Marks {
+  if is_quoted.is_empty() { return Marks {} }
+  Marks {
+    opens: is_quoted[at] & (is_quoted.get(at - 1) != true),
+    closes: is_quoted[at] & (is_quoted.get(at + 1) != true),
+  }
+}
+
+// The word is the first `size` of the letters, and has padding after it. What may or may not be
+// needed is always written, and then written over, since a branch would be hard to predict.
+inline fn Page.add(edit self, letters: [u8], size: Size, marks: Marks) {
+  require size + padding <= letters.size
+
+  room = size + padding + most_extras
+  if @size + room > @text.size { @text.grow_to(@size + room + 4096, 0) }
+  edit out = @text[@size..@size + room]
+
+  width = characters_in(letters, size) + Int(marks.opens) + Int(marks.closes)
+  gap = Int(@words_in_paragraph > 0)
+  fits = @column + gap + width <= line_width
+  out[0] = if fits { ' ' } else { '\n' }
+  @column = width + (if fits { @column + gap } else { 0 })
+
+  out[gap..gap + 2].copy_from("«")
+  start = gap + 2 * Int(marks.opens)
+  out[start..start + padding].copy_from(letters[..padding])
+  if size > padding { out[start..start + size].copy_from(letters[..size]) }
+  out[start + size..start + size + 2].copy_from("»")
+  var end = start + size + 2 * Int(marks.closes)
+
   @words_in_paragraph += 1
-  if @words_in_paragraph >= paragraph_words and preacher.ends_sentence(word) { @end_paragraph() }
+  if @words_in_paragraph >= paragraph_words and preacher.ends_sentence(letters[..size]) {
+    out[end..end + 2].copy_from("\n\n")
+    (end, @column, @words_in_paragraph) = (end + 2, 0, 0)
+  }
+
+  @size += end
 }
 
-pub fn Page.finish(take self) -> List<u8> {
-  if @words_in_paragraph > 0 { @end_paragraph() }
-  @text.extend("Amen.\n")
-  @text
+inline fn characters_in(letters: [u8], size: Size) -> Int {
+  if size > padding {
+    return letters[..size].count(byte => not is_utf8_continuation(byte))
+  }
+
+  first = letters[..padding]
+  continuations = masks.bitmask_x16(k => is_utf8_continuation(first[k]))
+  size - (Int(continuations) & ((1 << size) - 1)).count_ones()
 }
 
-fn Page.end_paragraph(edit self) {
-  @text.extend("\n\n")
-  (@column, @words_in_paragraph) = (0, 0)
-}
-
-fn is_utf8_continuation(byte: u8) -> Bool { byte is 0x80..=0xbf }
+inline fn is_utf8_continuation(byte: u8) -> Bool { (byte & 0xc0) == 0x80 }

@@ -1,7 +1,57 @@
-fn laid_out(words: [u8]) -> List<u8> {
-  var page = Page.new()
-  for word in words.words() { page.add(word) }
-  page.finish()
+import random
+import ./model
+
+// The words are all in the vocabulary, and the first few are also given as an opening.
+fn laid_out(text: [u8], is_quoted: [Bool] = [], opening_size: Size = 1) -> List<u8> {
+  image = model.learn(concat([text, " Amen."]))
+  source = image.model()
+  opening = text.words().list()
+  var page = List<u8>()
+  lay_out(
+    source.vocabulary,
+    opening.first_items(opening_size),
+    source.numbers(text),
+    is_quoted,
+    edit page,
+  )
+  page
+}
+
+fn plain_laid_out(text: [u8], is_quoted: [Bool]) -> List<u8> {
+  var page = List<u8>(), column = 0, in_paragraph = 0
+  for at, word in text.words().list() {
+    opens = is_quoted.get(at) == true and is_quoted.get(at - 1) != true
+    closes = is_quoted.get(at) == true and is_quoted.get(at + 1) != true
+    width = word.count(byte => byte is not 0x80..=0xbf) + Int(opens) + Int(closes)
+    if in_paragraph > 0 {
+      fits = column + 1 + width <= 72
+      page.push(if fits { ' ' } else { '\n' })
+      column = if fits { column + 1 } else { 0 }
+    }
+
+    if opens { page.extend("«") }
+    page.extend(word)
+    if closes { page.extend("»") }
+    (column, in_paragraph) = (column + width, in_paragraph + 1)
+    if in_paragraph >= 70 and preacher.ends_sentence(word) {
+      page.extend("\n\n")
+      (column, in_paragraph) = (0, 0)
+    }
+  }
+
+  concat([page, if in_paragraph > 0 { "\n\nAmen.\n" } else { "Amen.\n" }])
+}
+
+test "the page is the plain one" (seed: u64, size: u8, has_marks: Bool) {
+  var rng = random.new(seed)
+  words = List.filled_by(size, _ => {
+    letter = rng.choice(["a", "é", "”"]) else panic("there are letters")
+    letter.repeat(1 + rng.below(1 + rng.below(40))) + if rng.chance(0.2) { ".’" } else { "" }
+  })
+
+  is_quoted = List.filled_by(if has_marks { words.size } else { 0 }, _ => rng.chance(0.7))
+  text = words.join(" ")
+  expect laid_out(text, is_quoted, rng.below(4)) == plain_laid_out(text, is_quoted)
 }
 
 test "the page has every word in order, and then Amen" (words: List<u8>) {
@@ -19,8 +69,5 @@ test "a long paragraph ends with its sentence" {
 }
 
 test "marks take room on the line" {
-  var page = Page.new()
-  page.add("x".repeat(68), Marks { opens: true })
-  page.add("ye", Marks { closes: true })
-  expect page.finish() == "«{"x".repeat(68)}\nye»\n\nAmen.\n".bytes
+  expect laid_out("{"x".repeat(68)} ye", [true, true]) == "«{"x".repeat(68)}\nye»\n\nAmen.\n".bytes
 }

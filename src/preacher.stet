@@ -174,7 +174,16 @@ inline fn is_finished(model: Model, words: [u32], word_count: Int) -> Bool {
 
 const closers = ascii_set(`"')]_`)
 
-pub fn ends_sentence(word: [u8]) -> Bool {
+// Most words can be told by their last byte.
+pub inline fn ends_sentence(word: [u8]) -> Bool {
+  word.last() is some(last) and may_end[last] and ends_with_stop(word)
+}
+
+// The last two end ” and ’.
+const may_end =
+  List.filled_by(256, byte => closers.has(u8(byte)) or u8(byte) is '.' | '!' | '?' | 0x9d | 0x99)
+
+fn ends_with_stop(word: [u8]) -> Bool {
   unquoted = word.strip_suffix("”") else word.strip_suffix("’") else word
   unquoted.trim_end_chars(closers).last() is some('.' | '!' | '?')
 }

@@ -118,6 +118,7 @@ test ends_sentence {
   "Amen."    => true
   "thou?\")" => true
   "Repent!”" => true
+  "Weep.’"   => true
   "saying,"  => false
   "3.16"     => false
   "\""       => false

@@ -155,6 +155,19 @@ pub fn Vocabulary.spelling(self, number: u32) -> [u8] {
   @letters[@starts.load_le32(4 * Int(number))..@starts.load_le32(4 * Int(number) + 4)]
 }
 
+// Returns the letters from a word's start on, and how many of them are the word's.
+pub inline fn Vocabulary.padded_spelling(self, number: u32) -> ([u8], Size) {
+  ends = @starts.load_le64(4 * Int(number))
+  (start, end) = (u32.wrap(ends), u32(ends >> 32))
+  (@letters[start..], end - start)
+}
+
+// Starts to fetch the letters of a word that will be spelled soon, and the start of a later one.
+pub inline fn Vocabulary.prefetch(self, soon: u32, later: u32) {
+  @starts.prefetch(4 * Int(later))
+  @letters.prefetch(@starts.load_le32(4 * Int(soon)))
+}
+
 // Every word that the text lacks has the number `word_count()`, which matches nothing in the text.
 pub fn Vocabulary.number(self, word: [u8]) -> u32 {
   wanted = (hash(word), word)
