@@ -6,10 +6,11 @@ import system
 import ./archive { Damaged }
 import ./book
 import ./inspection
-import ./model { Image }
+import ./model { Draft, Image, Problem }
+import ./numbering { Numberer, Part }
 import ./preacher { Memory, Plan }
 import ./sample
-import ./vocabulary
+import ./vocabulary { max_text_bytes }
 
 const steady_memory = 2.0
 const drift_memory = 5.0  // By here, nearly every word is quoted.
@@ -18,6 +19,9 @@ const sample_seed = 1
 
 // A file of this size is worth starting the other cores for.
 const large_bytes = 1 << 20
+const piece_bytes = 1 << 16
+
+const byte_order_mark = "\u{feff}"
 
 // Preaches invented sermons from a back-off word model.
 type Command =
@@ -89,26 +93,94 @@ fn open_text(text: cli.FileOrDash, output: io.Stat?) -> io.Reader {
   reader
 }
 
+// The texts that have been read so far. Small ones are joined, and numbered together.
+type Intake { seed: u64, size: Int = 0, parts: List<Part> = [], joined: List<u8> = [] }
+
 // Joins the texts in order.
-fn read_texts(texts: [cli.FileOrDash], output: io.Stat?) -> List<u8> {
-  var joined = List<u8>()
+fn read_texts(texts: [cli.FileOrDash], output: io.Stat?) -> Draft {
+  var intake = Intake { seed: Random.bytes(8).load_le64(0) }
   for text in texts {
-    contents = open_text(text, output).read_all(max_bytes: vocabulary.max_text_bytes)
-    joined.extend(contents.strip_prefix("\u{feff}") else contents)
-    joined.push('\n')
+    reader = open_text(text, output)
+    size = reader.size() else 0
+    if large_bytes <= size <= max_text_bytes and text.path() is some(path) {
+      intake.add_file(io.open(path))
+    } else {
+      contents = reader.read_all(max_bytes: max_text_bytes)
+      intake.add(contents.strip_prefix(byte_order_mark) else contents)
+    }
   }
 
-  joined
+  intake.number_joined()
+  Draft.of(take intake.parts)
 }
 
-fn learn_from(text: [u8]) -> Image {
-  model.learn(text) catch problem { fail Refusal { message: problem.message } }
+// Each text counts as having a newline after it.
+fn Intake.make_room(edit self, size: Int) {
+  @size += size + 1
+  if @size > max_text_bytes { fail Problem.too_long }
+  if @size >= large_bytes { cores.use_huge_pages() }
+}
+
+fn Intake.add(edit self, text: [u8]) {
+  @make_room(text.size)
+  if text.size < large_bytes {
+    @joined.extend(text)
+    @joined.push('\n')
+  } else {
+    @number_joined()
+    @parts.append(numbering.number_in_parts(text, part_count(text.size), @seed))
+  }
+}
+
+fn Intake.number_joined(edit self) {
+  if @joined.is_empty() { return }
+  @parts.append(numbering.number_in_parts(@joined, part_count(@joined.size), @seed))
+  @joined.clear()
+}
+
+fn part_count(size: Int) -> Int { min(1 + size / (large_bytes / 4), cores.count()) }
+
+// Each core reads its own part of the file, a piece at a time, so the text is never in memory.
+fn Intake.add_file(edit self, file: io.File) {
+  (size, seed) = (file.size(), @seed)
+  has_mark = file.read_exact(0, byte_order_mark.size) == byte_order_mark.bytes.list()
+  start = if has_mark { byte_order_mark.size } else { 0 }
+  @make_room(size - start)
+  @number_joined()
+
+  count = part_count(size)
+  cuts = List.filled_by(count + 1, part => {
+    if part == 0 { start } else { next_space(file, size * part / count, size) }
+  })
+
+  @parts.append(cores.map(List.filled_by(count, part => part), part => {
+    var numberer = Numberer.new(seed)
+    for at in cuts[part]..cuts[part + 1] by piece_bytes {
+      numberer.add(read_piece(file, at, cuts[part + 1]))
+    }
+
+    numberer.finish()
+  }))
+}
+
+fn next_space(file: io.File, from: Int, end: Int) -> Int {
+  for at in from..end by piece_bytes {
+    if read_piece(file, at, end).find_in(numbering.whitespace) is some(offset) {
+      return at + offset
+    }
+  }
+
+  end
+}
+
+fn read_piece(file: io.File, at: Int, end: Int) -> List<u8> {
+  file.read_exact(at, min(piece_bytes, end - at)) else fail file.error(:changed)
 }
 
 fn load(file: cli.File) -> Image {
   {
     load_large(file.path()) else model.load(io.read(file.path()))
-  } catch model.Problem(problem) {
+  } catch Problem(problem) {
     fail Refusal { message: "{file.text()}: {problem.message}" }
   }
 }
@@ -130,7 +202,7 @@ fn load_large(path: Path) -> Image? {
 
     Image.of(index, stretches, checked)
   } catch Damaged(_) {
-    fail model.Problem.damaged
+    fail Problem.damaged
   }
 }
 
@@ -139,14 +211,14 @@ fn read_fully(file: io.File, at: Int, edit into: [u8]) {
 }
 
 fn learn(texts: [cli.FileOrDash], out: Path) {
-  image = learn_from(read_texts(texts, io.stat(out)))
+  image = read_texts(texts, io.stat(out)).finish()
   io.save_or_print(out, add => image.save(add))
 }
 
 fn model_for(options: Preach) -> Image {
   if options.model is some(file) { return load(file) }
-  if options.texts.is_empty() { return learn_from(sample.text(sample_words, sample_seed)) }
-  learn_from(read_texts(options.texts, none))
+  if options.texts.is_empty() { return model.learn(sample.text(sample_words, sample_seed)) }
+  read_texts(options.texts, none).finish()
 }
 
 fn preach(options: Preach) {
@@ -191,6 +263,7 @@ fn main() -> u8 {
   run(command) catch failure {
     message = match failure {
       Refusal(refusal) => refusal.message
+      Problem(problem) => copy problem.message
       io.Error(e) => e.unquoted()
     }
 

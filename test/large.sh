@@ -28,6 +28,16 @@ for phrase in the 'Amen.' 'of the' 'the the' 'Woe unto you, tenors and' \
   test "$("$PROGRAM" count model "$phrase")" = "$(scan "$phrase")"
 done
 
+# A large file is read in parts, but gives the model that a pipe or many small files do.
+cat text | "$PROGRAM" learn - -o again
+cmp model again
+STET_CORES=3 "$PROGRAM" learn text -o again
+cmp model again
+split -C 400000 text small.
+{ printf '\357\273\277'; cat small.a[b-k]; } > marked
+"$PROGRAM" learn small.aa marked small.a[l-z] small.b? -o again
+cmp model again
+
 # On every level, a search takes under four probes on average.
 "$PROGRAM" inspect model | awk 'NR > 2 && $4 >= 4 { slow = 1 } END { exit slow || NR != 14 }'
 
