@@ -3,6 +3,7 @@ import parallel
 import ./archive { Damaged, Entry, Index, Stretch }
 import ./first_format
 import ./numbering { Part }
+import ./pages { Pages }
 import ./shard
 import ./sorting { Dealt, Shape }
 import ./trie { Trie }
@@ -40,7 +41,11 @@ pub fn Image.model(self) -> Model {
   first_shard = first_shard_slot(@shape)
   Model {
     vocabulary: Vocabulary.new(@shape.text.word_limit, sections[0]),
-    trie: Trie.new(@shape, sections[1..first_shard].list(), sections[first_shard..].list()),
+    trie: Trie.new(
+      @shape,
+      Pages.new(@shape.text, sections[1..first_shard].list()),
+      sections[first_shard..].list(),
+    ),
   }
 }
 
@@ -64,10 +69,18 @@ fn Draft.shard(self, index: Int) -> List<u8> {
 pub fn Draft.finish(take self) -> Image {
   shape = @dealt.shape
   shards = parallel.filled_by(shape.shard_count(), index => @shard(index))
-  var lists: List<List<u8>> = [take @vocabulary]
-  lists.append((take @dealt).into_pages())
-  lists.append(shards)
-  places = List.filled_by(lists.size, list => Place { list, from: 0, to: lists[list].size })
+  var places: List<Place> = [Place { list: 0, from: 0, to: @vocabulary.size }]
+  for page in 0..shape.text.page_count() {
+    (from, to) = shape.text.page_range(page)
+    places.push(Place { list: 1, from, to })
+  }
+
+  var lists: List<List<u8>> = [take @vocabulary, (take @dealt).into_whole()]
+  for bytes in take shards {
+    places.push(Place { list: lists.size, from: 0, to: bytes.size })
+    lists.push(bytes)
+  }
+
   Image { shape, lists, places }
 }
 

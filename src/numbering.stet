@@ -3,6 +3,7 @@
 import masks
 import parallel
 import xxh
+import ./bit_lists { add_set_bits }
 
 // A text is scanned this many bytes at a time, so that the scratch lists stay in the cache.
 const block_bytes = 8192
@@ -26,8 +27,8 @@ pub type Part { pub words: Lexicon, pub runs: List<Run> }
 
 // The different words of a part, and a hash table that finds their numbers.
 pub type Lexicon {
-  pub readonly letters: List<u8>,  // each word, with a space after it
-  starts: List<u32>,               // where each word starts in `letters`, and then their size
+  letters: List<u8>,
+  starts: List<u32>,  // where each word starts in `letters`, and then their size
   slots: List<Slot>,
   seed: u64,
 }
@@ -56,6 +57,7 @@ pub type Numberer {
   edges: List<u32> = [],   // where each word of a block starts and ends
   keys: List<Slot> = [],   // each word's key, with its hash in place of its number
   numbers: List<u32> = [],
+  misses: List<u16> = [],
 }
 
 // The seed keeps a text from being made to collide in the table. It changes no number.
@@ -83,18 +85,25 @@ pub fn Numberer.finish(take self) -> Part {
 
 fn Numberer.number_pending(edit self) {
   most_words = min(@pending.size, block_bytes) / 2 + 2
-  @edges.grow_to(2 * most_words + padding, 0)
+  @edges.grow_to(2 * most_words + bit_lists.room, 0)
   @keys.grow_to(most_words, Slot {})
   @numbers.grow_to(most_words, 0)
+  @misses.grow_to(most_words, 0)
   @pending.grow_by(padding, ' ')
 
   count = find_edges(@pending, edit @edges) / 2
-  @words.look_up(@pending, @edges[..2 * count], edit @keys[..count], edit @numbers[..count])
+  @words.look_up(
+    @pending,
+    @edges[..2 * count],
+    edit @keys[..count],
+    edit @numbers[..count],
+    edit @misses[..count],
+  )
   if count > 0 { @runs.push(Run.of(@numbers[..count])) }
   @pending.clear()
 }
 
-// Returns how many edges it found. It writes eight at a time, and so may write some more.
+// Returns how many edges it found.
 simd fn find_edges(text: [u8], edit edges: [u32]) -> Int {
   var count = 0, in_word = u64(0), at: Size = 0
   while at + 64 <= text.size {
@@ -104,51 +113,60 @@ simd fn find_edges(text: [u8], edit edges: [u32]) -> Int {
       (byte == ' ') | (byte == '\n') | (byte == '\t') | (byte == '\r') | (byte == 12)
     })
 
-    var changes = letters ^ ((letters <<% 1) | in_word), written = count
+    count = add_set_bits(letters ^ ((letters <<% 1) | in_word), u32(at), edit edges, count)
     in_word = letters >> 63
-    count += changes.count_ones()
-    while written < count {
-      edit group = edges[written..written + 8]
-      for k in 0..8 {
-        group[k] = u32.wrap(at + masks.first_set_bit(changes))
-        changes = masks.clear_first_set_bit(changes)
-      }
-
-      written += 8
-    }
-
     at += 64
   }
 
   count
 }
 
-// Numbers a block's words. All their slots are fetched first, so that the waits overlap.
+// Numbers a block's words.
 simd fn Lexicon.look_up(
   edit self,
   text: [u8],
   edges: [u32],
   edit keys: [Slot],
   edit numbers: [u32],
+  edit misses: [u16],
 ) {
-  require edges.size == 2 * keys.size, numbers.size == keys.size
+  require edges.size == 2 * keys.size, numbers.size == keys.size, misses.size == keys.size
 
-  @make_room(keys.size)
-  mask = @slots.size - 1
+  if 2 * (@word_count() + keys.size) > @slots.size { @grow(keys.size) }
+  seed = @seed
   for index, edit key in keys {
-    Key { low, high } = key_of(text, edges[2 * index], edges[2 * index + 1], @seed)
-    key = Slot { low, high, number: hash(low, high, @seed) }
-    @slots.prefetch(Int(key.number) & mask)
+    Key { low, high } = key_of(text, edges[2 * index], edges[2 * index + 1], seed)
+    key = Slot { low, high, number: hash(low, high, seed) }
   }
 
-  for index, key in keys {
-    slot = @slots[Int(key.number) & mask]
-    numbers[index] = if (slot.low == key.low) & (slot.high == key.high) & (key.high != long_mark) {
-      slot.number
-    } else {
-      @find_or_add(key, text[edges[2 * index]..edges[2 * index + 1]])
-    }
+  for miss in misses[..find_at_once(@slots, keys, edit numbers, edit misses)] {
+    numbers[miss] =
+      @find_or_add(keys[miss], () => text[edges[2 * Int(miss)]..edges[2 * Int(miss) + 1]])
   }
+}
+
+// Numbers the short words that are in the first slot they try, with no branches. Lists the others
+// in `misses`, and returns how many there are.
+inline fn find_at_once(
+  slots: [Slot],
+  keys: [Slot],
+  edit numbers: [u32],
+  edit misses: [u16],
+) -> Int {
+  require slots.size.is_power_of_two(), numbers.size == keys.size, misses.size == keys.size
+
+  var count = 0
+  for index, key in keys {
+    slots.prefetch(Int(keys[min(index + 32, keys.size - 1)].number) & (slots.size - 1))
+    slot = slots[Int(key.number) & (slots.size - 1)]
+    numbers[index] = slot.number
+    misses[count] = u16.wrap(index)
+    count += Int(
+      (((slot.low ^ key.low) | u64(slot.high ^ key.high)) != 0) | (key.high == long_mark)
+    )
+  }
+
+  count
 }
 
 inline fn key_of(text: [u8], start: u32, end: u32, seed: u64) -> Key {
@@ -166,37 +184,49 @@ inline fn key_of(text: [u8], start: u32, end: u32, seed: u64) -> Key {
 
 inline fn hash(low: u64, high: u32, seed: u64) -> u32 {
   (a, b) = (low ^ seed, (seed.rotate_left(32) ^ 0x9e37_79b9_7f4a_7c15) +% u64(high))
-  u32((((a *% b) ^ a.mul_high(b)) *% 0xd6e8_feb8_6659_fd93) >> 32)
+  u32.wrap(((a *% b) >> 32) ^ a.mul_high(b))
 }
 
-fn Lexicon.find_or_add(edit self, key: Slot, word: [u8]) -> u32 {
+// Returns the word's slot, or the empty one where it belongs. A short word needn't be spelled.
+inline fn Lexicon.find(self, key: Slot, word: fn() -> [u8]) -> Int {
   var at = Int(key.number) & (@slots.size - 1)
   while @slots[at].low != 0 {
     slot = @slots[at]
     if slot.low == key.low and slot.high == key.high {
-      if key.high != long_mark or @spelling(slot.number) == word { return slot.number }
+      if key.high != long_mark or @spelling(slot.number) == word() { break }
     }
 
     at = (at + 1) & (@slots.size - 1)
   }
 
-  number = u32(@word_count())
-  @slots[at] = Slot { ..key, number }
-  @letters.extend(word)
-  @letters.push(' ')
-  @starts.push(u32(@letters.size))
-  number
+  at
 }
 
-// Keeps the table under three quarters full, even if the next `more` words are all new.
-fn Lexicon.make_room(edit self, more: Int) {
-  var size = @slots.size
-  while 4 * (@word_count() + more) > 3 * size { size *= 2 }
-  if size == @slots.size { return }
+inline fn Lexicon.find_or_add(edit self, key: Slot, word: fn() -> [u8]) -> u32 {
+  at = @find(key, word)
+  if @slots[at].low == 0 {
+    @slots[at] = Slot { ..key, number: u32(@word_count()) }
+    @letters.extend(word())
+    @starts.push(u32(@letters.size))
+  }
 
-  var slots = List.filled(size, Slot {})
+  @slots[at].number
+}
+
+// Leaves the table under half full, even if the next `more` words are all new.
+fn Lexicon.grow(edit self, more: Int) {
+  var size = @slots.size
+  while 2 * (@word_count() + more) > size {
+    size *= if size < 1 << 18 { 4 } else { 2 }
+  }
+
+  // The earliest words are likely to be the commonest, so they get the first choice of slots.
+  var in_order = List.filled(@word_count(), Slot {}), slots = List.filled(size, Slot {})
   for slot in @slots {
-    if slot.low == 0 { continue }
+    if slot.low != 0 { in_order[slot.number] = slot }
+  }
+
+  for slot in in_order {
     var at = Int(hash(slot.low, slot.high, @seed)) & (size - 1)
     while slots[at].low != 0 { at = (at + 1) & (size - 1) }
     slots[at] = slot
@@ -208,15 +238,47 @@ fn Lexicon.make_room(edit self, more: Int) {
 pub fn Lexicon.word_count(self) -> Int { @starts.size - 1 }
 
 pub fn Lexicon.spelling(self, number: u32) -> [u8] {
-  @letters[@starts[number]..@starts[Int(number) + 1] - 1]
+  @letters[@starts[number]..@starts[Int(number) + 1]]
 }
 
-// Adds the other's words. Returns the whole, and the number there of each of the other's words.
-pub fn Lexicon.joined(take self, other: Lexicon) -> (Lexicon, List<u32>) {
-  var numberer = Numberer { words: self }
-  numberer.add(other.letters)
-  Part { words, runs } = numberer.finish()
-  (words, runs.flat_map(run => run.list()))
+// Adds the others' words, and returns for each lexicon the numbers here of its words.
+pub fn Lexicon.take_in(edit self, others: [Lexicon]) -> List<List<u32>> {
+  var renumbered = List<List<u32>>()
+  for index, each in take parallel.map(others, other => @find_all(other)) {
+    var numbers = take each.0
+    if 2 * (@word_count() + each.1.size) > @slots.size { @grow(each.1.size) }
+    for slot in each.1 {
+      numbers[slot.number] = @find_or_add(@hashed(slot), () => others[index].spelling(slot.number))
+    }
+
+    renumbered.push(numbers)
+  }
+
+  renumbered
+}
+
+// Returns the numbers here of the other's words, and the other's slots for those that aren't here.
+// Going by the slots, and not by the numbers, passes through both tables in order.
+simd fn Lexicon.find_all(self, other: Lexicon) -> (List<u32>, List<Slot>) {
+  require other.seed == @seed
+
+  var numbers = List.filled(other.word_count(), u32(0)), missing = List<Slot>()
+  for slots in other.slots.chunks(64) {
+    var filled = masks.bitmask_x64(k => slots[k].low != 0)
+    while filled != 0 {
+      slot = slots[masks.first_set_bit(filled)]
+      found = @slots[@find(@hashed(slot), () => other.spelling(slot.number))]
+      numbers[slot.number] = found.number
+      if found.low == 0 { missing.push(slot) }
+      filled = masks.clear_first_set_bit(filled)
+    }
+  }
+
+  (numbers, missing)
+}
+
+inline fn Lexicon.hashed(self, slot: Slot) -> Slot {
+  Slot { ..slot, number: hash(slot.low, slot.high, @seed) }
 }
 
 inline fn Run.of(numbers: [u32]) -> Run {
@@ -237,14 +299,6 @@ pub simd fn Run.read(self, from: Int, renumbered: [u32], edit into: [u32]) {
     into[index] = renumbered[if number == escape { @large[escapes] } else { u32(number) }]
     escapes += Int(number == escape)
   }
-}
-
-fn Run.list(self) -> List<u32> {
-  var escapes = 0
-  @small.map(number => {
-    escapes += Int(number == escape)
-    if number == escape { @large[escapes - 1] } else { u32(number) }
-  })
 }
 
 // Numbers a text in this many parts at once. The parts are in order, and none cuts a word.

@@ -12,7 +12,13 @@ fn numbered(text: [u8], piece_size: Int, seed: u64) -> Part {
 
 fn expect_plain_numbers(text: [u8], piece_size: Int, seed: u64) {
   part = numbered(text, piece_size, seed)
-  numbers = part.runs.flat_map(run => run.list())
+  same = List.filled_by(part.words.word_count(), number => u32(number))
+  numbers = part.runs.flat_map(run => {
+    var read = List.filled(run.size(), u32(0))
+    run.read(0, same, edit read)
+    read
+  })
+
   expect numbers == plain_numbers(text)
   expect numbers.map(number => part.words.spelling(number)) == text.words().list()
 }
@@ -49,7 +55,7 @@ test "more different words than 16 bits can number" {
 }
 
 test "a lexicon takes in another's words" {
-  (first, second) = (numbered("woe unto you", 9, 1), numbered("you shall weep unto", 9, 2))
-  (words, numbers) = first.words.joined(second.words)
-  expect words.letters == "woe unto you shall weep ".bytes and numbers == [2, 3, 4, 1]
+  var words = numbered("woe unto you, Mahershalalhashbaz", 9, 1).words
+  numbers = words.take_in([numbered("Mahershalalhashbaz you, shall unto", 9, 1).words])
+  expect numbers == [[3, 2, 4, 1]] and words.spelling(4) == "shall".bytes
 }

@@ -29,19 +29,16 @@ pub fn Layout.page_start(self, page: Int) -> Int { min(page << @page_bits, @size
 
 fn Layout.page_size(self, page: Int) -> Size { @page_start(page + 1) - @page_start(page) }
 
-// Returns a page's codes, after those of its lead. `read` gives the numbers from a position on.
-pub fn Layout.codes(self, page: Int, read: fn(Int, edit [u32])) -> List<u32> {
-  var codes = List.filled(lead + @page_size(page), u32(0))
-  before_text = if page == 0 { lead } else { 0 }
-  read(@page_start(page) - lead + before_text, edit codes[before_text..])
-  for edit code in codes[before_text..] { code += 1 }
-  codes
-}
+// While it's learned, a text is packed whole, after one lead. Its pages are overlapping parts of
+// that.
+pub fn Layout.whole_size(self) -> Int { packed.byte_size(lead + @size, @width()) }
 
-pub fn Layout.pack(self, codes: [u32]) -> List<u8> {
-  var bytes = List.filled(packed.byte_size(codes.size, @width()), u8(0))
-  packed.write(codes, @width(), edit bytes)
-  bytes
+// Where the word at this position starts in the whole, if that's at a byte.
+pub fn Layout.byte_at(self, position: Int) -> Int { (lead + position) * @width() / 8 }
+
+pub fn Layout.page_range(self, page: Int) -> (Int, Int) {
+  from = @byte_at(@page_start(page) - lead)
+  (from, from + packed.byte_size(lead + @page_size(page), @width()))
 }
 
 // Whether the bytes are as long as that page, and all its own words are in the vocabulary.
@@ -68,6 +65,13 @@ pub fn Pages.new(layout: Layout, take pages: List<[u8]>) -> Pages {
   Pages { size: layout.size, width, key_words, words_in_bits, page_bits: layout.page_bits, pages }
 }
 
+pub fn Pages.of_whole(layout: Layout, whole: [u8]) -> Pages {
+  Pages.new(layout, List.filled_by(layout.page_count(), page => {
+    (from, to) = layout.page_range(page)
+    whole[from..to]
+  }))
+}
+
 // How many of their latest words two keys have in common.
 pub inline fn Pages.words_in_common(self, key: u64, other: u64) -> u8 {
   @words_in_bits[(key ^ other).leading_zeros()]
@@ -88,8 +92,11 @@ pub inline fn Pages.code_before(self, position: u32, depth: u8) -> u32 {
 
 // The key of a position's context, without its latest `depth` words.
 pub inline fn Pages.key_before(self, position: u32, depth: u8) -> u64 {
-  end_bit = (@index_in_page(position) - depth) * @width
-  @pages[position >> @page_bits].load_le64((end_bit - 57) >> 3) <<% (-end_bit & 7)
+  key_ending_at(@pages[position >> @page_bits], (@index_in_page(position) - depth) * @width)
+}
+
+pub inline fn key_ending_at(bytes: [u8], end_bit: Int) -> u64 {
+  bytes.load_le64((end_bit - 57) >> 3) <<% (-end_bit & 7)
 }
 
 // Starts to fetch the words around that depth of a position's context.

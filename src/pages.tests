@@ -1,9 +1,9 @@
 type WordLimit = u32 where 0 < it < u32.max_value() - 1
 
-fn page_bytes(layout: Layout, text: [u32]) -> List<List<u8>> {
-  List.filled_by(layout.page_count(), page => {
-    layout.pack(layout.codes(page, (from, edit into) => into.copy_from(text[from..][..into.size])))
-  })
+fn whole_of(layout: Layout, codes: [u32]) -> List<u8> {
+  var whole = List.filled(layout.whole_size(), u8(0))
+  packed.write(codes, layout.width(), edit whole[layout.byte_at(0)..])
+  whole
 }
 
 test "the pages have the text's codes and keys, with zeros before its start" (
@@ -13,10 +13,9 @@ test "the pages have the text's codes and keys, with zeros before its start" (
 ) {
   text = List.filled_by(Int(size) + 1, index => u32(index * step % word_limit))
   layout = Layout { size: text.size, word_limit, page_bits: 6 }
-  bytes = page_bytes(layout, text)
-  for page, each in bytes { expect layout.is_page(page, each) }
-
-  pages = Pages.new(layout, bytes.map(page => page[..]))
+  whole = whole_of(layout, text.map(number => number + 1))
+  pages = Pages.of_whole(layout, whole)
+  for page, bytes in pages.pages { expect layout.is_page(page, bytes) }
   for position, number in text { expect pages.code_at(u32(position)) == number + 1 }
   for position in 0..=text.size {
     for depth in 0..12 {
@@ -33,9 +32,8 @@ test "the pages have the text's codes and keys, with zeros before its start" (
 
 test "a page has to have its size, and only the vocabulary's words" {
   layout = Layout { size: 2, word_limit: 5, page_bits: 6 }
-  before = List.filled(lead, u32(0))
-  expect layout.is_page(0, layout.pack(before + [1, 5]))
-  expect not layout.is_page(0, layout.pack(before + [1, 5]) + [0])
-  expect not layout.is_page(0, layout.pack(before + [0, 5]))
-  expect not layout.is_page(0, layout.pack(before + [1, 6]))
+  expect layout.is_page(0, whole_of(layout, [1, 5]))
+  expect not layout.is_page(0, whole_of(layout, [1, 5]) + [0])
+  expect not layout.is_page(0, whole_of(layout, [0, 5]))
+  expect not layout.is_page(0, whole_of(layout, [1, 6]))
 }

@@ -1,8 +1,11 @@
 // Sorts a text's positions by the words before them, latest first, and then by position.
 //
 // The positions are dealt into shards by their latest word, and each shard is sorted separately.
+import masks
 import parallel
 import sorted/numbers { sort_u64s }
+import ./bit_lists { add_set_bits }
+import ./packed { Width }
 import ./pages { Layout, Pages }
 
 // The most words in a context, and so the most that the order depends on.
@@ -38,7 +41,7 @@ pub fn Shape.first_code(self, shard: Int) -> Int {
 // A packed text, whose positions have been dealt out.
 pub type Dealt {
   pub readonly shape: Shape,
-  pub readonly pages: List<List<u8>>,
+  pub readonly whole: List<u8>,
   hands: List<Hand>,  // one for each page
   counts: List<u32>,  // for each code, how many positions come just after it
 }
@@ -48,32 +51,52 @@ type Hand { offsets: List<u16>, starts: List<u32> }
 
 // `read` gives the text's numbers from a position on.
 pub fn deal(shape: Shape, read: pure fn(Int, edit [u32])) -> Dealt {
-  page_count = shape.text.page_count()
-  parts = parallel.filled_by(min(part_count, page_count), part => {
-    counts = List.filled(Int(shape.text.word_limit) + 1, u32(0))
-    var dealt = Dealt { shape, pages: [], hands: [], counts }
-    share = page_count.ceil_div(part_count)
-    for page in part * share..min((part + 1) * share, page_count) {
-      dealt.add_page(shape.text.codes(page, read))
-    }
-
-    dealt
+  layout = shape.text
+  var whole = List.filled(layout.whole_size(), u8(0))
+  parts = min(part_count, layout.page_count())
+  first_pages = List.filled_by(parts + 1, part => layout.page_count() * part / parts)
+  var bounds = first_pages.map(page => layout.byte_at(layout.page_start(page)))
+  bounds[parts] = whole.size
+  dealt = parallel.map_parts(edit whole, bounds, (part, edit bytes) => {
+    deal_pages(shape, first_pages[part], first_pages[part + 1], read, edit bytes)
   })
 
-  var whole = Dealt { shape, pages: [], hands: [], counts: [] }
-  for part in take parts {
-    whole.pages.append(take part.pages)
-    whole.hands.append(take part.hands)
-    whole.counts.grow_to(part.counts.size, 0)
-    for code, count in part.counts { whole.counts[code] += count }
+  var hands = List<Hand>(), counts = List.filled(Int(layout.word_limit) + 1, u32(0))
+  for (more_hands, more_counts) in take dealt {
+    hands.append(more_hands)
+    for code, count in more_counts { counts[code] += count }
   }
 
-  whole
+  Dealt { shape, whole, hands, counts }
 }
 
-fn Dealt.add_page(edit self, codes: [u32]) {
-  @pages.push(@shape.text.pack(codes))
-  @hands.push(Hand.of(codes[pages.lead - 1..codes.size - 1], @shape, edit @counts))
+// Packs some pages' words into `bytes`, and returns their hands and their counts.
+fn deal_pages(
+  shape: Shape,
+  first_page: Int,
+  end_page: Int,
+  read: pure fn(Int, edit [u32]),
+  edit bytes: [u8],
+) -> (List<Hand>, List<u32>) {
+  (layout, width) = (shape.text, shape.text.width())
+  var hands = List<Hand>(), counts = List.filled(Int(layout.word_limit) + 1, u32(0))
+  var scratch = List.filled(1 + layout.page_start(1), u32(0)), at = 0
+  var page_bytes = List.filled(packed.byte_size(scratch.size, width), u8(0))
+  for page in first_page..end_page {
+    // The page's codes come after that of the word before it.
+    (from, to) = (layout.page_start(page), layout.page_start(page + 1))
+    edit codes = scratch[..1 + to - from]
+    read(max(from - 1, 0), edit codes[Int(from == 0)..])
+    for edit code in codes[Int(from == 0)..] { code += 1 }
+    hands.push(Hand.of(codes[..to - from], shape, edit counts))
+
+    size = ((to - from) * width).ceil_div(8)
+    packed.write(codes[1..], width, edit page_bytes)
+    bytes[at..at + size].copy_from(page_bytes[..size])
+    at += size
+  }
+
+  (hands, counts)
 }
 
 simd fn Hand.of(latest_codes: [u32], shape: Shape, edit counts: [u32]) -> Hand {
@@ -102,9 +125,9 @@ fn running_totals(counts: [u32]) -> List<u32> {
   totals
 }
 
-pub fn Dealt.text(self) -> Pages { Pages.new(@shape.text, @pages.map(page => page[..])) }
+pub fn Dealt.text(self) -> Pages { Pages.of_whole(@shape.text, @whole) }
 
-pub fn Dealt.into_pages(take self) -> List<List<u8>> { take @pages }
+pub fn Dealt.into_whole(take self) -> List<u8> { take @whole }
 
 pub fn Dealt.shard_size(self, shard: Int) -> Int {
   @hands.sum(hand => Int(hand.starts[shard + 1] - hand.starts[shard]))
@@ -126,81 +149,141 @@ pub inline fn Sorted.position(self, rank: Int) -> u32 { u32(@keys[rank] & @posit
 
 pub fn Dealt.sort(self, shard: Int) -> Sorted {
   text = @text()
-  first_code = @shape.first_code(shard)
+  first_code = u32(@shape.first_code(shard))
   word_starts = running_totals(@counts[first_code..@shape.first_code(shard + 1)])
   size = Int(word_starts[word_starts.size - 1])
-  var keys = List.filled(size, u64(0)), shared = List.filled(size + padding, u8(0))
-  var round = Round.new(text, 1), next = copy word_starts
+  var keys = List.filled(size, u64(0)), shared = List.filled(size + padding, u8(1))
+  for start in word_starts { shared[start] = 0 }
+  shared[size..].fill(0)
+
+  // The first round's keys come from the same loads as the latest words, so they have one fewer.
+  var round = Round.new(text, 1, text.key_words - 1), next = copy word_starts
   for page, hand in @hands {
     offsets = hand.offsets[hand.starts[shard]..hand.starts[shard + 1]]
-    round.gather(text, @shape.text.page_start(page), offsets, first_code, edit next, edit keys)
+    round.gather(
+      @whole,
+      u32(@shape.text.page_start(page)),
+      offsets,
+      first_code,
+      edit next,
+      edit keys,
+    )
   }
 
-  for word in 1..word_starts.size {
-    (from, to) = (word_starts[word - 1], word_starts[word])
-    if to - from > 1 {
-      round.finish(text, edit keys[from..to], edit shared[from..to])
+  var ties = Ties.new(size), has_keys = true
+  while ties.find(shared, round.depth) {
+    if not has_keys {
+      round.make_keys(@whole, ties.ranks[..ties.rank_count], edit keys)
     }
+
+    has_keys = false
+    round.sort(text, ties, edit keys, edit shared)
+    if round.depth + round.words == max_depth { break }
+    round = Round.new(text, round.depth + round.words, text.key_words)
   }
 
   Sorted { keys, position_mask: round.position_mask, word_starts, shared }
 }
 
-// A round sorts positions that agree in their latest `depth` words, by the `words` before those.
-data Round { depth: u8, words: u8, word_mask: u64, position_mask: u64 }
+// The runs of ranks whose contexts are alike so far. The lists have room to spare.
+type Ties {
+  edges: List<u32>,  // each run's first rank and its last
+  edge_count: Int = 0,
+  ranks: List<u32>,  // all the ranks in them
+  rank_count: Int = 0,
+}
 
-fn Round.new(text: Pages, depth: u8) -> Round {
+fn Ties.new(size: Int) -> Ties {
+  Ties { edges: [], ranks: List.filled(size + bit_lists.room, u32(0)) }
+}
+
+// Finds those that share `depth` words, and returns whether there are any.
+simd fn Ties.find(edit self, shared: [u8], depth: u8) -> Bool {
+  var edge_count = 0, rank_count = 0, is_in_run = u64(0)
+  for at in 0..shared.size - padding by 64 {
+    block = shared[at + 1..at + 65]
+    tied_to_next = masks.bitmask_x64(k => block[k] == depth)
+    tied_to_previous = (tied_to_next <<% 1) | is_in_run
+    is_in_run = tied_to_next >> 63
+    if edge_count + bit_lists.room > @edges.size { @edges.grow_by(1024, 0) }
+    edge_count = add_set_bits(tied_to_next ^ tied_to_previous, u32(at), edit @edges, edge_count)
+    rank_count = add_set_bits(tied_to_next | tied_to_previous, u32(at), edit @ranks, rank_count)
+  }
+
+  (@edge_count, @rank_count) = (edge_count, rank_count)
+  edge_count > 0
+}
+
+// A round sorts positions that agree in their latest `depth` words, by the `words` before those.
+data Round { depth: u8, words: u8, width: Width, word_mask: u64, position_mask: u64 }
+
+fn Round.new(text: Pages, depth: u8, most_words: u8) -> Round {
   position_bits = text.size.bit_width()
-  words = min(min(text.key_words, (64 - position_bits) / text.width), max_depth - depth)
+  words = min(min(most_words, (64 - position_bits) / text.width), max_depth - depth)
   Round {
     depth,
     words: u8(words),
+    width: text.width,
     word_mask: ~(u64.max_value() >> (words * text.width)),
     position_mask: (u64(1) << position_bits) - 1,
   }
 }
 
-inline fn Round.key(self, text: Pages, position: u32) -> u64 {
-  (text.key_before(position, @depth) & @word_mask) | u64(position)
-}
+// How far ahead to fetch the text.
+const ahead = 24
 
 // Puts the keys of a page's positions in the next free places for their latest words.
 simd fn Round.gather(
   self,
-  text: Pages,
-  page_start: Int,
+  whole: [u8],
+  page_start: u32,
   offsets: [u16],
-  first_code: Int,
+  first_code: u32,
   edit next: [u32],
   edit keys: [u64],
 ) {
+  (width, word_mask) = (@width, @word_mask)
+  page = whole[Int(page_start) * width / 8..]
+  for offset in offsets.first_items(ahead) {
+    page.prefetch((pages.lead + Int(offset)) * width / 8 - 4)
+  }
+
   for index, offset in offsets {
-    if offsets.get(index + 24) is some(later) { text.prefetch(u32(page_start + later), 0) }
-    position = u32(page_start + offset)
-    edit place = next[text.code_before(position, 0) - first_code]
-    keys[place] = @key(text, position)
+    later = offsets[min(index + ahead, offsets.size - 1)]
+    page.prefetch((pages.lead + Int(later)) * width / 8 - 4)
+    key = pages.key_ending_at(page, (pages.lead + Int(offset)) * width)
+    edit place = next[Int(key >> (64 - width)) - first_code]
+    keys[place] = ((key <<% width) & word_mask) | (u64(page_start) + offset)
     place += 1
   }
 }
 
-// Sorts keys that were made for this round, and then their ties in later rounds.
-simd fn Round.finish(self, text: Pages, edit keys: [u64], edit shared: [u8]) {
-  sort_u64s(edit keys)
-  for rank in 1..keys.size {
-    shared[rank] = @depth + min(text.words_in_common(keys[rank - 1], keys[rank]), @words)
+simd fn Round.make_keys(self, whole: [u8], ranks: [u32], edit keys: [u64]) {
+  (width, word_mask, position_mask) = (@width, @word_mask, @position_mask)
+  skipped = pages.lead - Int(@depth)
+  for index, rank in ranks {
+    later = u32.wrap(keys[ranks[min(index + ahead, ranks.size - 1)]] & position_mask)
+    whole.prefetch((((skipped + later) * width) >> 3) - 4)
+    position = u32.wrap(keys[rank] & position_mask)
+    keys[rank] = (pages.key_ending_at(whole, (skipped + position) * width) & word_mask) | position
+  }
+}
+
+simd fn Round.sort(self, text: Pages, ties: Ties, edit keys: [u64], edit shared: [u8]) {
+  for run in 0..ties.edge_count / 2 {
+    (first, last) = (Int(ties.edges[2 * run]), Int(ties.edges[2 * run + 1]))
+    if last == first + 1 {
+      (keys[first], keys[last]) = (min(keys[first], keys[last]), max(keys[first], keys[last]))
+    } else {
+      sort_u64s(edit keys[first..last + 1])
+    }
   }
 
-  depth = @depth + @words
-  if depth == max_depth { return }
-  later = Round.new(text, depth)
-  var from = 0
-  for to in 1..=keys.size {
-    if to < keys.size and shared[to] == depth { continue }
-    if to - from > 1 {
-      for edit key in keys[from..to] { key = later.key(text, u32(key & @position_mask)) }
-      later.finish(text, edit keys[from..to], edit shared[from..to])
-    }
-
-    from = to
+  (depth, words) = (@depth, @words)
+  var previous = u64(0)
+  for rank in ties.ranks[..ties.rank_count] {
+    more = min(text.words_in_common(previous, keys[rank]), words)
+    shared[rank] += if shared[rank] == depth { more } else { 0 }
+    previous = keys[rank]
   }
 }

@@ -23,11 +23,10 @@ pub type Trie {
 // empty context has those of all the shards.
 pub type Context { pub readonly length: u8, pub readonly count: u32, shard: u32, first: u32 }
 
-pub fn Trie.new(shape: Shape, take pages: List<[u8]>, take shard_bytes: List<[u8]>) -> Trie {
+pub fn Trie.new(shape: Shape, take text: Pages, take shard_bytes: List<[u8]>) -> Trie {
   shards = List.filled_by(shard_bytes.size, index => Shard.new(shape, index, shard_bytes[index]))
   var shard_starts: List<Int> = [0]
   for index, each in shards { shard_starts.push(shard_starts[index] + each.size) }
-  text = Pages.new(shape.text, pages)
   Trie {
     word_limit: shape.text.word_limit,
     text,

@@ -12,7 +12,7 @@ pub fn with_trie(text: [u32], word_limit: u32, check: fn(Trie)) {
     shard.encode(shape, index, dealt.sort(index), dealt.text())
   })
 
-  check(Trie.new(shape, dealt.pages.map(page => page[..]), shards.map(each => each[..])))
+  check(Trie.new(shape, dealt.text(), shards.map(each => each[..])))
 }
 
 pub fn followers(trie: Trie, context: Context) -> List<u32> {

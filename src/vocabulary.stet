@@ -63,18 +63,10 @@ pub type Numbers {
 // numbers.
 pub fn join(take parts: List<Part>) -> (List<u8>, Numbers) {
   var numbers = Numbers { word_limit: 0, runs: [], run_starts: [0], run_parts: [], renumbered: [] }
-  var whole: Lexicon? = none
+  var lexicons = List<Lexicon>()
   for index, part in take parts {
     Part { words, runs } = take part
-    (joined, renumbered) = if whole.take() is some(earlier) {
-      earlier.joined(words)
-    } else {
-      same = List.filled_by(words.word_count(), number => u32(number))
-      (words, same)
-    }
-
-    whole = joined
-    numbers.renumbered.push(renumbered)
+    lexicons.push(words)
     for run in take runs {
       numbers.run_starts.push(numbers.size() + run.size())
       numbers.run_parts.push(index)
@@ -82,7 +74,9 @@ pub fn join(take parts: List<Part>) -> (List<u8>, Numbers) {
     }
   }
 
-  words = whole else Numberer.new(0).finish().words
+  var words = if lexicons.is_empty() { Numberer.new(0).finish().words } else { lexicons.remove(0) }
+  numbers.renumbered.push(List.filled_by(words.word_count(), number => u32(number)))
+  numbers.renumbered.append(words.take_in(lexicons))
   order = hash_order(words)
   numbers.word_limit = u32(order.size)
   (vocabulary, _) = parallel.both_complete(
