@@ -23,8 +23,14 @@ pub data Index { shape: Shape, entries: List<Entry> }
 
 Index is Bytes { is_saved = true }
 
-pub fn Entry.of(slot: Size, section: [u8]) -> Entry {
+fn Entry.of(slot: Size, section: [u8]) -> Entry {
   Entry { slot, size: section.size, checksum: crc.crc32(0, section) }
+}
+
+// Passes `add` the next section, and lists it.
+pub fn Index.write<E>(edit self, slot: Size, section: [u8], add: fn([u8]) fails E) {
+  @entries.push(Entry.of(slot, section))
+  add(section)
 }
 
 // Returns all that comes after the sections.

@@ -5,11 +5,7 @@ const shape = Shape { text: Layout { size: 9, word_limit: 5, page_bits: 16 }, sh
 // Saves the sections last slot first.
 fn saved(sections: [List<u8>]) -> List<u8> {
   var file = copy header.bytes, index = Index { shape, entries: [] }
-  for slot, section in reverse sections {
-    file.extend(section)
-    index.entries.push(Entry.of(slot, section))
-  }
-
+  for slot, section in reverse sections { index.write(slot, section, piece => file.extend(piece)) }
   file + index.trailer()
 }
 

@@ -1,9 +1,10 @@
 // The command line. Only this module touches files and streams.
 import cli
 import cores
+import file_changes { Writer }
 import io
 import system
-import ./archive { Damaged }
+import ./archive { Damaged, Index }
 import ./book
 import ./inspection
 import ./model { Draft, Image, Problem }
@@ -20,6 +21,7 @@ const sample_seed = 1
 // A file of this size is worth starting the other cores for.
 const large_bytes = 1 << 20
 const piece_bytes = 1 << 16
+const sync_bytes = 4 << 20
 
 const byte_order_mark = "\u{feff}"
 
@@ -211,8 +213,35 @@ fn read_fully(file: io.File, at: Int, edit into: [u8]) {
 }
 
 fn learn(texts: [cli.FileOrDash], out: Path) {
-  image = read_texts(texts, io.stat(out)).finish()
-  io.save_or_print(out, add => image.save(add))
+  draft = read_texts(texts, io.stat(out))
+  if (io.stat_no_follow(out)?.kind else :file) == :file {
+    file_changes.save_by_writer(out, (edit writer) => write_while_sorting(draft, edit writer))
+  } else {
+    io.save_or_print(out, add => draft.save(add))
+  }
+}
+
+type Saving { writer: Writer, index: Index, synced: Int = 0 }
+
+// The file has to be synced before it's put in place. Starting on that early lets the disk work
+// while the other cores sort.
+fn write_while_sorting(draft: Draft, edit writer: Writer) {
+  Saving { writer: used, index, .. } = cores.fold(
+    draft.pieces(),
+    :in_order,
+    Saving { writer: writer.take(), index: draft.empty_index() },
+    piece => draft.make(piece),
+    (edit saving, take made) => {
+      draft.write(made, edit saving.index, bytes => saving.writer.add(bytes))
+      if saving.writer.position() - saving.synced >= sync_bytes {
+        saving.writer.sync()
+        saving.synced = saving.writer.position()
+      }
+    },
+  )
+
+  writer = used
+  writer.add(index.trailer())
 }
 
 fn model_for(options: Preach) -> Image {

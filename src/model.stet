@@ -1,6 +1,6 @@
 // A word model, and the sections of bytes that it's made of, both in memory and in its file.
 import parallel
-import ./archive { Damaged, Entry, Index, Stretch }
+import ./archive { Damaged, Index, Stretch }
 import ./first_format
 import ./numbering { Part }
 import ./pages { Pages }
@@ -84,19 +84,49 @@ pub fn Draft.finish(take self) -> Image {
   Image { shape, lists, places }
 }
 
-pub fn learn(text: [u8]) -> Image {
+pub fn draft(text: [u8]) -> Draft {
   if text.size > vocabulary.max_text_bytes { fail Problem.too_long }
-  Draft.of(numbering.number_in_parts(text, 4, 0)).finish()
+  Draft.of(numbering.number_in_parts(text, 4, 0))
 }
 
-pub fn Image.save<E>(self, add: fn([u8]) fails E) {
-  var index = Index { shape: @shape, entries: [] }
-  add(archive.header)
-  for slot, section in @sections() {
-    add(section)
-    index.entries.push(Entry.of(slot, section))
-  }
+pub fn learn(text: [u8]) -> Image { draft(text).finish() }
 
+// A model's file is made in pieces, so that some can be written while others are sorted.
+pub type Piece = text | shard(Int)
+
+pub type Made { piece: Piece, bytes: List<u8> }
+
+// The largest shards come first, so that no core is left with one at the end.
+pub fn Draft.pieces(self) -> List<Piece> {
+  sizes = List.filled_by(@dealt.shape.shard_count(), index => (-@dealt.shard_size(index), index))
+  [Piece.text].list() + sizes.sorted().map(((_, index)) => Piece.shard(index))
+}
+
+pub fn Draft.make(self, piece: Piece) -> Made {
+  Made { piece, bytes: if piece is :shard(index) { @shard(index) } else { [] } }
+}
+
+pub fn Draft.empty_index(self) -> Index { Index { shape: @dealt.shape, entries: [] } }
+
+// The file is what this passes to `add` for each of the pieces in order, and then the index's
+// trailer.
+pub fn Draft.write<E>(self, made: Made, edit index: Index, add: fn([u8]) fails E) {
+  match made.piece {
+    :shard(number) => index.write(first_shard_slot(index.shape) + number, made.bytes, add)
+    :text => {
+      add(archive.header)
+      index.write(0, @vocabulary, add)
+      for page in 0..index.shape.text.page_count() {
+        (from, to) = index.shape.text.page_range(page)
+        index.write(1 + page, @dealt.whole[from..to], add)
+      }
+    }
+  }
+}
+
+pub fn Draft.save<E>(self, add: fn([u8]) fails E) {
+  var index = @empty_index()
+  for made in parallel.map(@pieces(), piece => @make(piece)) { @write(made, edit index, add) }
   add(index.trailer())
 }
 

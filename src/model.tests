@@ -10,10 +10,17 @@ const verse =
 // The verse's model, as the first release saved it.
 const first_file: [u8] = embed "first_format.model"
 
-fn save(image: Image) -> List<u8> {
+fn saved(text: [u8]) -> List<u8> {
   var file = List<u8>()
-  image.save(piece => file.extend(piece))
+  draft(text).save(piece => file.extend(piece))
   file
+}
+
+// A file with the right checksums, whatever the sections are.
+fn forged_file(shape: Shape, sections: [[u8]]) -> List<u8> {
+  var file = copy archive.header.bytes, index = Index { shape, entries: [] }
+  for slot, section in sections { index.write(slot, section, piece => file.extend(piece)) }
+  file + index.trailer()
 }
 
 test "a model counts phrases" {
@@ -31,7 +38,7 @@ test "a text needs a word" {
 
 test "a saved model loads as it was" (text: List<u8>) {
   image = learn(concat([text, " ", verse]))
-  loaded = load(save(image))
+  loaded = load(saved(concat([text, " ", verse])))
   expect loaded.shape == image.shape and loaded.sections() == image.sections()
 }
 
@@ -45,7 +52,7 @@ test "other files are refused" {
 }
 
 test "a model that's cut short, extended or has any bit flipped is refused" {
-  file = each(save(learn(verse)), first_file.list())
+  file = each(saved(verse), first_file.list())
   expect load(file + [0]) fails Problem.damaged
   for at in archive.signature.size..file.size {
     expect load(file[..at]) fails Problem.damaged
@@ -100,18 +107,17 @@ test "a forged model with the right checksums is either refused or safe to use" 
   // The second has contexts that are too common for a leaf.
   (text, phrase) = each((copy verse, copy verse), ("woe ".repeat(66) + "to you", "to woe woe woe"))
   image = learn(text)
-  lists = copy image.lists
-  for slot, section in lists {
+  for slot, section in image.sections() {
     for_each_flip(section, forged => {
-      var changed = copy image
-      changed.lists[slot] = copy forged
-      expect_refused_or_safe(save(changed), phrase)
+      var sections = image.sections()
+      sections[slot] = forged
+      expect_refused_or_safe(forged_file(image.shape, sections), phrase)
     })
   }
 }
 
 test "so is one with a forged index" {
-  file = save(learn(verse))
+  file = saved(verse)
   (end, size) = (file.size - 8, file.load_le32(file.size - 8))
   for_each_flip(file[end - size..end], forged => {
     checksum = crc.crc32(0, forged).le_bytes()

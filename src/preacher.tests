@@ -102,7 +102,7 @@ test "a reloaded model preaches the same sermon" (memory: Memory, seed: u64) {
   learned = image.model()
   plan = Plan { memory, word_count: 50 }
   var file = List<u8>()
-  image.save(piece => file.extend(piece))
+  model.draft(sample.text(300, 1)).save(piece => file.extend(piece))
   expect spelled(model.load(file).model(), plan, seed) == spelled(learned, plan, seed)
 }
 

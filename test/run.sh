@@ -9,6 +9,13 @@ test "$("$PROGRAM" count model Woe unto)" = 2
 cat woes | "$PROGRAM" learn - -o piped
 cmp model piped
 
+# A model can be printed, or saved through a link, which stays one.
+"$PROGRAM" learn woes -o /dev/stdout | cmp - model
+ln -s linked pointer
+"$PROGRAM" learn woes -o pointer
+test -L pointer
+cmp model linked
+
 # A text is safe from its model however it's named.
 cp woes original
 ln -s woes link
