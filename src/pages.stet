@@ -99,6 +99,11 @@ pub inline fn key_ending_at(bytes: [u8], end_bit: Int) -> u64 {
   bytes.load_le64((end_bit - 57) >> 3) <<% (-end_bit & 7)
 }
 
+pub inline fn prefetch_key(bytes: [u8], end_bit: Int) {
+  bytes.prefetch((end_bit - 57) >> 3)
+  bytes.prefetch(((end_bit - 57) >> 3) + 7)
+}
+
 // Starts to fetch the words around that depth of a position's context.
 pub inline fn Pages.prefetch(self, position: u32, depth: u8) {
   at = ((@index_in_page(position) - depth) * @width) >> 3

@@ -177,7 +177,7 @@ pub fn Dealt.sort(self, shard: Int) -> Sorted {
     }
 
     has_keys = false
-    round.sort(text, ties, edit keys, edit shared)
+    round.sort(ties, edit keys, edit shared)
     if round.depth + round.words == max_depth { break }
     round = Round.new(text, round.depth + round.words, text.key_words)
   }
@@ -230,7 +230,7 @@ fn Round.new(text: Pages, depth: u8, most_words: u8) -> Round {
 }
 
 // How far ahead to fetch the text.
-const ahead = 24
+const ahead = 32
 
 // Puts the keys of a page's positions in the next free places for their latest words.
 simd fn Round.gather(
@@ -245,12 +245,12 @@ simd fn Round.gather(
   (width, word_mask) = (@width, @word_mask)
   page = whole[Int(page_start) * width / 8..]
   for offset in offsets.first_items(ahead) {
-    page.prefetch((pages.lead + Int(offset)) * width / 8 - 4)
+    pages.prefetch_key(page, (pages.lead + Int(offset)) * width)
   }
 
   for index, offset in offsets {
     later = offsets[min(index + ahead, offsets.size - 1)]
-    page.prefetch((pages.lead + Int(later)) * width / 8 - 4)
+    pages.prefetch_key(page, (pages.lead + Int(later)) * width)
     key = pages.key_ending_at(page, (pages.lead + Int(offset)) * width)
     edit place = next[Int(key >> (64 - width)) - first_code]
     keys[place] = ((key <<% width) & word_mask) | (u64(page_start) + offset)
@@ -263,13 +263,13 @@ simd fn Round.make_keys(self, whole: [u8], ranks: [u32], edit keys: [u64]) {
   skipped = pages.lead - Int(@depth)
   for index, rank in ranks {
     later = u32.wrap(keys[ranks[min(index + ahead, ranks.size - 1)]] & position_mask)
-    whole.prefetch((((skipped + later) * width) >> 3) - 4)
+    pages.prefetch_key(whole, (skipped + later) * width)
     position = u32.wrap(keys[rank] & position_mask)
     keys[rank] = (pages.key_ending_at(whole, (skipped + position) * width) & word_mask) | position
   }
 }
 
-simd fn Round.sort(self, text: Pages, ties: Ties, edit keys: [u64], edit shared: [u8]) {
+simd fn Round.sort(self, ties: Ties, edit keys: [u64], edit shared: [u8]) {
   for run in 0..ties.edge_count / 2 {
     (first, last) = (Int(ties.edges[2 * run]), Int(ties.edges[2 * run + 1]))
     if last == first + 1 {
@@ -279,11 +279,13 @@ simd fn Round.sort(self, text: Pages, ties: Ties, edit keys: [u64], edit shared:
     }
   }
 
-  (depth, words) = (@depth, @words)
-  var previous = u64(0)
+  // How many words a tie comes to share, by how many leading bits its keys have in common.
+  depth = @depth
+  var lengths = [u8(0); 65], previous = u64(0)
+  for bits, edit length in lengths { length = depth + u8(min(bits / @width, @words)) }
   for rank in ties.ranks[..ties.rank_count] {
-    more = min(text.words_in_common(previous, keys[rank]), words)
-    shared[rank] += if shared[rank] == depth { more } else { 0 }
+    length = lengths[(previous ^ keys[rank]).leading_zeros()]
+    shared[rank] = if shared[rank] == depth { length } else { shared[rank] }
     previous = keys[rank]
   }
 }
