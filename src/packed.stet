@@ -2,8 +2,8 @@
 
 pub type Width = Int where 1 <= it <= 32
 
-// Spare bytes after the numbers, so that the last of them can be read with a whole vector.
-pub const padding = 40
+// Spare bytes after the numbers, so that the last of them can be read with one load.
+pub const padding = 8
 
 pub fn byte_size(count: Size, width: Width) -> Int { (count * width).ceil_div(8) + padding }
 
@@ -37,38 +37,32 @@ fn plain_all_within(bytes: [u8], width: Width, count: Size, low: u32, end: Int) 
 
 // Whether the first `count` numbers are all in low..end.
 //
-// Eight numbers take `width` bytes, so they fit in a vector, where they're tested without being
+// Eight numbers take `width` bytes. As many eights as fit in a vector are tested without being
 // unpacked: taking away `low` and adding what's left of the width carries out of a bad one.
-pub simd fn all_within(bytes: [u8], width: Width, count: Size, low: u32, end: Int) -> Bool {
+pub fn all_within(bytes: [u8], width: Width, count: Size, low: u32, end: Int) -> Bool {
   require bytes.size >= byte_size(count, width), low < end <= 1 << width
   tested claim same as plain_all_within
 
+  // The last group is left over too, since a vector would read past it.
+  groups = max(count / Lanes.count(width) - 1, 0)
+  for index in groups * Lanes.count(width)..count {
+    if not (low <= at(bytes, width, index) < end) { return false }
+  }
+
   // A number that straddles two lanes is inside one lane of the vector that's four bytes on.
-  even = Lanes.of(0, width, low, end)
-  odd = Lanes.of(32, width, low, end)
-  var even_carries = [u64(0); 4], odd_carries = [u64(0); 4]
-  for group in 0..count / 8 {
-    vectors = bytes[group * width..group * width + 36]
-    for k in 0..4 { even_carries[k] |= even.carries(k, vectors.load_le64(8 * k)) }
-    for k in 0..4 {
-      odd_carries[k] |= odd.carries(k, vectors.load_le64(8 * k + 4))
-    }
-  }
-
-  var bad = u64(0)
-  for k in 0..4 {
-    bad |= (even_carries[k] & even.tops[k]) | (odd_carries[k] & odd.tops[k])
-  }
-
-  bad == 0 and plain_all_within(bytes[count / 8 * width..], width, count % 8, low, end)
+  Lanes.of(0, width, low, end).none_carry(bytes, groups, width)
+    and Lanes.of(32, width, low, end).none_carry(bytes[4..], groups, width)
 }
 
 // Constants for the numbers that lie wholly inside each lane of a vector.
-data Lanes { lows: [u64; 4], slack: [u64; 4], tops: [u64; 4] }
+data Lanes { lows: [u64; 8], slack: [u64; 8], tops: [u64; 8] }
+
+// How many numbers a vector tests.
+fn Lanes.count(width: Width) -> Int { 8 * (64 / width) }
 
 fn Lanes.of(first_bit: Int, width: Width, low: u32, end: Int) -> Lanes {
-  var lanes = Lanes { lows: [0; 4], slack: [0; 4], tops: [0; 4] }
-  for index in 0..8 {
+  var lanes = Lanes { lows: [0; 8], slack: [0; 8], tops: [0; 8] }
+  for index in 0..Lanes.count(width) {
     bit = index * width - first_bit
     if bit < 0 or bit % 64 + width > 64 { continue }
     lanes.lows[bit / 64] |= u64(low) << (bit % 64)
@@ -79,8 +73,18 @@ fn Lanes.of(first_bit: Int, width: Width, low: u32, end: Int) -> Lanes {
   lanes
 }
 
-// Returns which bits of the sum carry into the next.
-inline fn Lanes.carries(self, k: Int, numbers: u64) -> u64 {
-  excess = numbers -% @lows[k]
-  (excess & @slack[k]) | ((excess | @slack[k]) & ~(excess +% @slack[k]))
+simd fn Lanes.none_carry(self, bytes: [u8], groups: Size, width: Width) -> Bool {
+  group_bytes = Lanes.count(width) / 8 * width
+  var carries = [u64(0); 8]
+  for group in 0..groups {
+    vector = bytes[group * group_bytes..][..64]
+    for k in 0..8 {
+      (excess, slack) = (vector.load_le64(8 * k) -% @lows[k], @slack[k])
+      carries[k] |= (excess & slack) | ((excess | slack) & ~(excess +% slack))
+    }
+  }
+
+  var bad = u64(0)
+  for k in 0..8 { bad |= carries[k] & @tops[k] }
+  bad == 0
 }

@@ -13,13 +13,14 @@ test "numbers read back as they were written" (any_numbers: List<u32>, width: Wi
 test "one number that's just out of range is noticed, at any place and width" {
   for width in 2..=32 {
     for end in [2, 1 << (width - 1), (1 << (width - 1)) + 1, (1 << width) - 1] {
-      good = List.filled_by(19, index => u32(if index % 3 == 0 { 1 } else { end - 1 }))
-      expect all_within(packed(good, width), width, 19, 1, end)
-      for index in 0..19 {
+      count = 1100 / width  // That's a whole vector, and some over.
+      good = List.filled_by(count, index => u32(if index % 3 == 0 { 1 } else { end - 1 }))
+      expect all_within(packed(good, width), width, count, 1, end)
+      for index in 0..count {
         for bad in [0, end, (1 << width) - 1] {
           var numbers = copy good
           numbers[index] = u32(bad)
-          expect not all_within(packed(numbers, width), width, 19, 1, end)
+          expect not all_within(packed(numbers, width), width, count, 1, end)
         }
       }
     }

@@ -28,6 +28,8 @@ pub data Sermon {
 // How far to look for a sentence's start or end, since a text needn't have any.
 const longest_sentence = 100
 
+const not_unique: u8 = sorting.max_depth + 1
+
 // A sermon that's being drawn.
 type Lane {
   rng: random.Rng,
@@ -38,6 +40,7 @@ type Lane {
   // The text has the sermon's last `known` words just before `position`.
   position: u32 = 0,
   known: u8 = 0,
+  unique: u8 = not_unique,  // and this many of the words there are before no other position
   walk: Walk = Walk.idle(),
   occurrence: Occurrence = Occurrence.idle(),
 }
@@ -77,6 +80,7 @@ pub simd fn preach(model: Model, plan: Plan, seed: u64, first: Int, count: Int) 
       context = trie.context_in_leaf(lane.walk, lane.position, lane.length) else lane.back_off(trie)
       lane.choose(context, trie)
       lane.position = trie.position(lane.occurrence)
+      lane.unique = trie.unique_length(lane.occurrence)
       queues.reading.push(id)
     }
 
@@ -89,6 +93,7 @@ pub simd fn preach(model: Model, plan: Plan, seed: u64, first: Int, count: Int) 
       edit lane = lanes[id]
       lane.words.push(trie.word_at(lane.position))
       (lane.position, lane.known) = (lane.position + 1, lane.known + 1)
+      lane.unique = min(lane.unique + 1, not_unique)
       said = lane.words[opening.size..]
       if is_finished(model, said, plan.word_count) {
         unfinished -= 1
@@ -109,7 +114,13 @@ pub simd fn preach(model: Model, plan: Plan, seed: u64, first: Int, count: Int) 
 // The last draw nearly always left the lane at a place in the text that has all it remembers.
 inline fn Lane.start_draw(edit self, id: u8, trie: Trie, memory: F64, edit queues: Queues) {
   @length = u8(min(words_to_remember(memory, edit @rng), @words.size))
-  if 0 < @length <= @known and @position < trie.text_size() {
+  is_in_place = 0 < @length <= @known and @position < trie.text_size()
+  if is_in_place and @length >= @unique {
+    // There's nowhere else to go on from, but even a choice of one uses up a random number.
+    _ = @rng.below(1)
+    @known = @length
+    queues.reading.push(id)
+  } else if is_in_place {
     @walk = trie.start_walk(@words[@words.size - 1])
     queues.walking.push(id)
   } else {
@@ -141,7 +152,7 @@ fn Lane.back_off(edit self, trie: Trie) -> Context {
 
 inline fn Lane.choose(edit self, context: Context, trie: Trie) {
   @occurrence = trie.occurrence(context, @rng.below(context.count))
-  @known = context.length
+  (@known, @unique) = (context.length, not_unique)
 }
 
 fn Plan.memory_after(self, words_said: Int) -> F64 {

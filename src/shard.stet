@@ -8,13 +8,13 @@
 // A leaf has no children. Its contexts, and all their longer forms, are told apart by how many
 // words each of its positions shares with the one before.
 import masks
-import ./interpolation
+import ./interpolation { window }
 import ./packed
 import ./pages { Pages }
 import ./sorting { Shape, Sorted, max_depth }
 
-// The most positions in a leaf. With the one after, their half-bytes fit in a vector.
-pub const leaf_size = 62
+// The most positions in a leaf. At four bytes each, they fit in two of `rank_of`'s blocks.
+pub const leaf_size = 30
 
 // A word, a first rank and a first child.
 pub const node_bytes = 12
@@ -230,13 +230,14 @@ pub inline fn Shard.prefetch_child(self, index: u32) {
   @links.prefetch(8 * Int(index) + 15)
 }
 
-pub inline fn Shard.prefetch_search(self, parent: Node, code: u32, code_limit: u32) {
-  guess = parent.from + interpolation.interpolate(code, code_limit, parent.to - parent.from)
-  (low, high) = (max(guess - 8, parent.from), min(guess + 8, parent.to))
-  @words.prefetch(4 * low)
-  @words.prefetch(4 * high)
+// `share` is how far the word's code is through all the codes, out of 2^32.
+pub inline fn Shard.prefetch_search(self, parent: Node, share: u32) {
+  guess = parent.from + Int((u64(share) * u64(parent.to - parent.from)) >> 32)
+  start = max(min(guess - window / 2, Int(parent.to) - window), parent.from)
+  @words.prefetch(4 * start)
+  @words.prefetch(4 * (start + window) - 1)
   @links.prefetch(8 * guess - 24)
-  @links.prefetch(8 * guess + 32)
+  @links.prefetch(8 * guess + 40)
 }
 
 pub inline fn Shard.prefetch_position(self, rank: u32) {
@@ -244,8 +245,9 @@ pub inline fn Shard.prefetch_position(self, rank: u32) {
 }
 
 pub inline fn Shard.prefetch_leaf(self, leaf: Node) {
-  (from, to) = (@position_bytes * Int(leaf.first), @position_bytes * Int(leaf.end))
-  for line in 0..4 { @positions.prefetch(min(from + 64 * line, to)) }
+  from = @position_bytes * Int(leaf.first)
+  to = from + (if @position_bytes * leaf.count() > 60 { 123 } else { 63 })
+  for line in 0..3 { @positions.prefetch(min(from + 64 * line, to)) }
   @shared.prefetch(leaf.first / 2)
   @shared.prefetch(Int(leaf.first / 2) + 31)
 }
@@ -253,6 +255,12 @@ pub inline fn Shard.prefetch_leaf(self, leaf: Node) {
 pub inline fn Shard.position(self, rank: u32) -> u32 {
   @positions.load_le32(@position_bytes * Int(rank))
     & (u32.max_value() >> (32 - 8 * @position_bytes))
+}
+
+// The fewest words that no other position has before it, or more than `max_depth`.
+pub inline fn Shard.unique_length(self, rank: u32) -> u8 {
+  pair = @shared.load_le16(rank / 2) >> (4 * (rank % 2))
+  u8(max(pair & 15, (pair >> 4) & 15)) + 1
 }
 
 pub fn Shard.shared(self, rank: Int) -> u8 { (@shared[rank / 2] >> (4 * (rank % 2))) & 15 }
@@ -288,20 +296,24 @@ pub inline fn Shard.rank_of(self, leaf: Node, position: u32) -> u32? {
     (15, u64(0x0111_1111_1111_1111))
   }
 
-  var first: Int = leaf.first
-  while first < leaf.end {
-    block = @positions[@position_bytes * first..@position_bytes * first + 64]
-    var matches = starts
-      & masks.bitmask_x64(k => block[k] == u8.wrap(position))
-      & (masks.bitmask_x64(k => block[k] == u8.wrap(position >> 8)) >> 1)
+  // A leaf takes one block or two. If it's one, that's tested twice, which saves a branch.
+  second = leaf.first + (if leaf.count() > step { step } else { 0 })
+  var first = Int(leaf.first), matches = starts & @matches_at(first, position)
+  later = starts & @matches_at(second, position)
+  for _ in 0..2 {
+    (first, matches) = if matches == 0 { (second, later) } else { (first, matches) }
     while matches != 0 {
       rank = first + (starts & (matches - 1) & ~matches).count_ones()
       if rank < leaf.end and @position(u32(rank)) == position { return u32(rank) }
       matches = masks.clear_first_set_bit(matches)
     }
-
-    first += step
   }
 
   none
+}
+
+inline fn Shard.matches_at(self, rank: Int, position: u32) -> u64 {
+  block = @positions[@position_bytes * rank..@position_bytes * rank + 64]
+  masks.bitmask_x64(k => block[k] == u8.wrap(position))
+    & (masks.bitmask_x64(k => block[k] == u8.wrap(position >> 8)) >> 1)
 }

@@ -14,6 +14,7 @@ import ./sorting { Shape, ShardBits, max_depth }
 pub type Trie {
   pub readonly word_limit: u32,  // every word's number is below this
   text: Pages,
+  code_share: u32,  // 2^32 divided among the codes, to save dividing in a guess
   shard_bits: ShardBits,
   shards: List<Shard>,
   shard_starts: List<Int>,  // how many positions the earlier shards have
@@ -30,6 +31,7 @@ pub fn Trie.new(shape: Shape, take text: Pages, take shard_bytes: List<[u8]>) ->
   Trie {
     word_limit: shape.text.word_limit,
     text,
+    code_share: u32.max_value() / (shape.text.word_limit + 2),
     shard_bits: shape.shard_bits,
     shards,
     shard_starts,
@@ -71,7 +73,7 @@ inline fn Trie.index_in_shard(self, code: u32) -> u32 { u32(Int(code) & ((1 << @
 // Gives a walk that has come to a common context the word before that.
 pub inline fn Trie.aim(self, edit walk: Walk, word: u32) {
   walk.code = @code_of(word)
-  @shards[walk.shard].prefetch_search(walk.node, walk.code, @code_limit())
+  @shards[walk.shard].prefetch_search(walk.node, walk.code * @code_share)
 }
 
 pub inline fn Trie.step(self, edit walk: Walk) -> Step {
@@ -220,6 +222,11 @@ pub inline fn Trie.occurrence(self, context: Context, number: Int) -> Occurrence
 
   @shards[shard].prefetch_position(rank)
   Occurrence { shard, rank }
+}
+
+// How many words, up to its end, it takes to tell an occurrence from all others.
+pub inline fn Trie.unique_length(self, occurrence: Occurrence) -> u8 {
+  @shards[occurrence.shard].unique_length(occurrence.rank)
 }
 
 // Returns the position of the word after an occurrence, and starts to fetch the words there.

@@ -19,7 +19,7 @@ scan() {
 
 "$PROGRAM" sample --words 3000000 > text
 timeout 30 "$PROGRAM" learn text -o model
-test "$(wc -c < model)" -lt 18000000  # That's 6 bytes a word.
+test "$(wc -c < model)" -lt 19000000  # That's just over 6 bytes a word.
 
 for phrase in the 'Amen.' 'of the' 'the the' 'Woe unto you, tenors and' \
   'There is one among us tonight who has buried the' \
