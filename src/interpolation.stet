@@ -30,21 +30,30 @@ spec fn is_rising(keys: [u8], from: Int, to: Int) -> Bool {
 pub inline fn find(keys: [u8], from: u32, to: u32, key: u32, key_limit: u32) -> Outcome {
   require from <= to, 4 * (Int(to) + window) <= keys.size, key < key_limit
 
-  tested claim from <= result.boundary <= to
-  tested claim if result.boundary > from { key_at(keys, result.boundary - 1) <= key }
-  tested claim if result.boundary < to { key_at(keys, result.boundary) > key }
+  claim from <= result.boundary <= to
+  claim if result.boundary > from { key_at(keys, result.boundary - 1) <= key }
+  claim if result.boundary < to { key_at(keys, result.boundary) > key }
 
   // So if the keys rise, it doesn't miss one that's there.
-  tested claim if is_rising(keys, from, to) {
+  claim if is_rising(keys, from, to) {
     every index in from..to { (index < result.boundary) == (key_at(keys, index) <= key) }
   }
 
   // Whatever the keys are, it takes at most 6 probes more than a binary search might.
-  tested claim result.probes <= 6 + (to - from).bit_width()
+  claim result.probes <= 6 + (to - from).bit_width()
+  claim terminates
+  claim never panics
 
   // The keys in low..high are the ones left, and their values are in low_key..key_end.
   var low: Int = from, high: Int = to, low_key = u32(0), key_end = key_limit, probes = 0
   while high - low > window {
+    invariant from <= low <= high <= to and low_key <= key < key_end
+    invariant if low > from { key_at(keys, low - 1) <= key }
+    invariant if high < to { key_at(keys, high) > key }
+    invariant max(probes, max_guesses) + (high - low).bit_width()
+      <= max_guesses + (to - from).bit_width()
+    decreases high - low
+
     middle = if probes < max_guesses {
       interpolate(key - low_key, key_end - low_key, u32(high - low))
     } else {
@@ -69,7 +78,7 @@ pub inline fn find(keys: [u8], from: u32, to: u32, key: u32, key_limit: u32) -> 
 // Where `key` would be among `count` keys that were spread evenly over 0..span.
 pub inline fn interpolate(key: u32, span: u32, count: u32) -> Int {
   require key < span
-  tested claim 0 <= result <= count
+  claim 0 <= result <= count
 
   Int(u64(key) * u64(count) / u64(span))
 }
@@ -77,6 +86,10 @@ pub inline fn interpolate(key: u32, span: u32, count: u32) -> Int {
 // How many keys of the window come before the first that's above `key`.
 inline fn count_up_to(keys: [u8], start: Int, key: u32) -> Int {
   require 0 <= start, 4 * (start + window) <= keys.size
+
+  claim 0 <= result <= window
+  claim every k in 0..result { key_at(keys, start + k) <= key }
+  claim if result < window { key_at(keys, start + result) > key }
 
   bytes = keys[4 * start..4 * (start + window)]
   above = masks.bitmask_x16(k => bytes.load_le32(4 * k) > key)

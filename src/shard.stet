@@ -27,7 +27,8 @@ const padding = 64
 pub type Shard {
   pub readonly size: u32,  // how many positions it has
   word_count: u32,         // how many nodes are on the first level
-  position_bytes: PositionBytes,
+  position_bytes: u8,
+  position_mask: u32,
   words: [u8],  // each node's earliest word, as a code
   links: [u8],  // each node's first rank and first child, and then where the last ones end
   positions: [u8],
@@ -189,7 +190,8 @@ fn Shard.of(bytes: [u8], word_count: u32, position_bytes: PositionBytes) -> Shar
   Shard {
     size,
     word_count,
-    position_bytes,
+    position_bytes: u8(position_bytes),
+    position_mask: u32.max_value() >> (32 - 8 * position_bytes),
     words: bytes[header_size..],
     links: bytes[offsets.links..],
     positions: bytes[offsets.positions..],
@@ -253,8 +255,7 @@ pub inline fn Shard.prefetch_leaf(self, leaf: Node) {
 }
 
 pub inline fn Shard.position(self, rank: u32) -> u32 {
-  @positions.load_le32(@position_bytes * Int(rank))
-    & (u32.max_value() >> (32 - 8 * @position_bytes))
+  @positions.load_le32(@position_bytes * Int(rank)) & @position_mask
 }
 
 // The fewest words that no other position has before it, or more than `max_depth`.
@@ -291,17 +292,17 @@ pub inline fn Shard.around(self, leaf: Node, rank: u32, length: u8) -> Node {
 // Looks through a leaf for a position, by its first two bytes, 60 bytes at a time.
 pub inline fn Shard.rank_of(self, leaf: Node, position: u32) -> u32? {
   (step, starts) = if @position_bytes == 3 {
-    (20, u64(0x0249_2492_4924_9249))
+    (u32(20), u64(0x0249_2492_4924_9249))
   } else {
-    (15, u64(0x0111_1111_1111_1111))
+    (u32(15), u64(0x0111_1111_1111_1111))
   }
 
   // A leaf takes one block or two. If it's one, that's tested twice, which saves a branch.
-  second = leaf.first + (if leaf.count() > step { step } else { 0 })
-  var first = Int(leaf.first), matches = starts & @matches_at(first, position)
+  second = leaf.first + (if leaf.count() > step { step } else { u32(0) })
+  var first = Int(leaf.first), matches = starts & @matches_at(leaf.first, position)
   later = starts & @matches_at(second, position)
   for _ in 0..2 {
-    (first, matches) = if matches == 0 { (second, later) } else { (first, matches) }
+    (first, matches) = if matches == 0 { (Int(second), later) } else { (first, matches) }
     while matches != 0 {
       rank = first + (starts & (matches - 1) & ~matches).count_ones()
       if rank < leaf.end and @position(u32(rank)) == position { return u32(rank) }
@@ -312,8 +313,8 @@ pub inline fn Shard.rank_of(self, leaf: Node, position: u32) -> u32? {
   none
 }
 
-inline fn Shard.matches_at(self, rank: Int, position: u32) -> u64 {
-  block = @positions[@position_bytes * rank..@position_bytes * rank + 64]
+inline fn Shard.matches_at(self, rank: u32, position: u32) -> u64 {
+  block = @positions[@position_bytes * Int(rank)..@position_bytes * Int(rank) + 64]
   masks.bitmask_x64(k => block[k] == u8.wrap(position))
     & (masks.bitmask_x64(k => block[k] == u8.wrap(position >> 8)) >> 1)
 }

@@ -157,10 +157,9 @@ pub fn LeafSearch.idle() -> LeafSearch { LeafSearch {} }
 
 // Takes a walk that these words have led to a leaf.
 pub inline fn Trie.start_search(self, walk: Walk, recent: [u32]) -> LeafSearch {
-  var search = LeafSearch { walk, length: walk.depth }, shift = 64
-  for word in reverse recent[..recent.size - walk.depth].last_items(@text.key_words) {
-    shift -= @text.width
-    search.key |= u64(@code_of(word)) << shift
+  var search = LeafSearch { walk, length: walk.depth }
+  for word in recent[..recent.size - walk.depth].last_items(@text.key_words) {
+    search.key = (search.key >> @text.width) | (u64(@code_of(word)) <<% (64 - @text.width))
   }
 
   @aim_at_middle(edit search)
