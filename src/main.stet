@@ -20,6 +20,12 @@ const sample_seed = 1
 
 // A file of this size is worth starting the other cores for.
 const large_bytes = 1 << 20
+
+// Each part of a text has a table of its words until they're all read, so parts mustn't be many.
+const large_text_bytes = 4 << 20
+const least_part_bytes = 1 << 18
+const most_parts = 8
+
 const piece_bytes = 1 << 16
 const sync_bytes = 4 << 20
 
@@ -104,7 +110,7 @@ fn read_texts(texts: [cli.FileOrDash], output: io.Stat?) -> Draft {
   for text in texts {
     reader = open_text(text, output)
     size = reader.size() else 0
-    if large_bytes <= size <= max_text_bytes and text.path() is some(path) {
+    if large_text_bytes <= size <= max_text_bytes and text.path() is some(path) {
       intake.add_file(io.open(path))
     } else {
       contents = reader.read_all(max_bytes: max_text_bytes)
@@ -125,7 +131,7 @@ fn Intake.make_room(edit self, size: Int) {
 
 fn Intake.add(edit self, text: [u8]) {
   @make_room(text.size)
-  if text.size < large_bytes {
+  if text.size < large_text_bytes {
     @joined.extend(text)
     @joined.push('\n')
   } else {
@@ -140,7 +146,9 @@ fn Intake.number_joined(edit self) {
   @joined.clear()
 }
 
-fn part_count(size: Int) -> Int { min(1 + size / (large_bytes / 4), cores.count()) }
+fn part_count(size: Int) -> Int {
+  min(1 + size / least_part_bytes, min(cores.count(), most_parts))
+}
 
 // Each core reads its own part of the file, a piece at a time, so the text is never in memory.
 fn Intake.add_file(edit self, file: io.File) {

@@ -34,8 +34,8 @@ cmp model again
 STET_CORES=3 "$PROGRAM" learn text -o again
 cmp model again
 split -C 400000 text small.
-{ printf '\357\273\277'; cat small.a[b-k]; } > marked
-"$PROGRAM" learn small.aa marked small.a[l-z] small.b? -o again
+{ printf '\357\273\277'; cat small.a[b-m]; } > marked
+"$PROGRAM" learn small.aa marked small.a[n-z] small.b? -o again
 cmp model again
 
 # On every level, a search takes under four probes on average.
