@@ -48,8 +48,11 @@ pub inline fn find(keys: [u8], from: u32, to: u32, key: u32, key_limit: u32) -> 
   var low: Int = from, high: Int = to, low_key = u32(0), key_end = key_limit, probes = 0
   while high - low > window {
     invariant from <= low <= high <= to and low_key <= key < key_end
+
+    // So if the keys rise, those outside low..high are all on the right side of it.
     invariant if low > from { key_at(keys, low - 1) <= key }
     invariant if high < to { key_at(keys, high) > key }
+
     invariant max(probes, max_guesses) + (high - low).bit_width()
       <= max_guesses + (to - from).bit_width()
     decreases high - low

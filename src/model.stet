@@ -131,6 +131,8 @@ pub fn Draft.save<E>(self, add: fn([u8]) fails E) {
 }
 
 pub fn load(file: [u8]) -> Image {
+  tested claim never panics
+
   rest = file.strip_prefix(archive.signature) else fail Problem.not_a_model
   {
     if not file.starts_with(archive.header) { return upgrade(first_format.load(rest)) }

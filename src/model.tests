@@ -116,7 +116,24 @@ test "a forged model with the right checksums is either refused or safe to use" 
   }
 }
 
-test "so is one with a forged index" {
+test "a forged model is refused if a section is short, missing or from a shorter text" {
+  (image, longer) = (learn("woe to you"), learn("woe woe to you"))
+  sections = image.sections()
+  expect load(forged_file(image.shape, sections[..2])) fails Problem.damaged
+  for slot, section in sections {
+    for size in 0..section.size {
+      var forged = copy sections
+      forged[slot] = section[..size]
+      expect load(forged_file(image.shape, forged)) fails Problem.damaged
+    }
+  }
+
+  expect load(
+    forged_file(longer.shape, longer.sections()[..2].list() + [sections[2]])
+  ) fails Problem.damaged
+}
+
+test "a model with a forged index is either refused or safe to use" {
   file = saved(verse)
   (end, size) = (file.size - 8, file.load_le32(file.size - 8))
   for_each_flip(file[end - size..end], forged => {
@@ -125,7 +142,7 @@ test "so is one with a forged index" {
   })
 }
 
-test "and one in the first format" {
+test "so is a forged one in the first format" {
   set_time_limit(120s)
 
   for_each_flip(first_file[archive.signature.size..first_file.size - 4], forged => {

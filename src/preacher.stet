@@ -3,7 +3,6 @@
 // The back-off rule: take the last words preached, as many as the memory allows, and drop the
 // earliest until the text has them with some word after. Then choose one of those places in the
 // text, all equally likely, and say the word that's there.
-import hint
 import random
 import ./lanes { Queue, max_lanes }
 import ./model { Model }
@@ -144,7 +143,6 @@ inline fn Lane.step(edit self, id: u8, trie: Trie, edit queues: Queues) {
 
 // Finds the context from the words alone.
 fn Lane.back_off(edit self, trie: Trie) -> Context {
-  hint.no_inline()
   context = trie.longest_context(@words.last_items(@length))
   @back_offs += Int(context.length < @length)
   context
