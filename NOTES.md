@@ -4,13 +4,16 @@
 - **How far should the dial go?** The spec gives no end. It runs from 0 to 12 words here, and every
   model serves all of it, so nobody has to learn a text again to turn the dial up.
 - **May a model hold the text that it was learned from?** It does here, as word numbers. That's what
-  lets the trie stop at a context that occurs once, and it means that sharing a model shares the text.
+  lets the trie stop at a rare context, and it means that sharing a model shares the text.
+- **Must every context have a node of its own?** The spec says that contexts are stored in a trie.
+  Here those that occur up to 30 times share leaves, which keeps the levels small.
 
 ## Rules that must always hold
 1. Every count in the model is what I'd get by scanning the text myself.
 2. The search finds a word if it's there, and never if it isn't, however lopsided the keys are. Bad
    keys don't make it crawl.
-3. A model that I saved and loaded preaches the same sermon from the same seed.
+3. A model that I saved and loaded preaches the same sermon from the same seed, on any number of
+   cores, and even if an earlier release saved it.
 4. Each word follows the longest context that the memory allows and the text continues, as often as
    it does in the text.
 5. What's reported as quoted is in the text, and no quotation goes unreported.
@@ -21,6 +24,7 @@
   UTF-8, and its bytes are printed as they are. A byte-order mark at the start of a file is dropped.
 - Several texts are joined in order, so a phrase can run from one into the next.
 - The texts need at least one word, and have to come to less than 4 GiB, since counts have 32 bits.
+- A file of 4 MB or more that gets shorter while it's being learned is refused.
 - `count` includes occurrences that overlap.
 - A memory of 2.25 means 3 words for a quarter of the draws, and 2 for the rest.
 - A sermon starts where a sentence of the text does, unless it has an opening. It draws `--words`
