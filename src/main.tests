@@ -168,3 +168,29 @@ test "inspect lists a model's levels" with scenarios {
       """
   })
 }
+
+// Files that earlier releases made from one text. They stand for the models that users have saved,
+// so never make them again. A new format gets a file of its own.
+const kept_text: [u8] = embed "kept/preaching.txt"
+const kept_sermons: [u8] = embed "kept/sermons.txt"
+const first_model: [u8] = embed "kept/preaching.first.model"
+const second_model: [u8] = embed "kept/preaching.second.model"
+
+test "a model from an earlier release preaches what it did then" with scenarios {
+  with_texts(() => {
+    scenarios.write_file("model", each(first_model, second_model))
+    result = run_command("preach --model model -n 3 -w 200 --drift -m 12 --mark -s 7")
+    expect result.stdout.bytes == kept_sermons
+    expect result.stderr == "606 words, 534 quoted (88%), 0 by backing off; seed 7\n"
+    expect run_command("count model of the Lord is upon you.").stdout == "48\n"
+    expect run_command("count model {"Woe, ".repeat(13)}").stdout == "38\n"
+    expect run_command("count model café, and unto Mahershalalhashbaz").stdout == "1\n"
+  })
+}
+
+test "a text is still saved in the second format, byte for byte" with scenarios {
+  with_texts(() => {
+    expect run_command("learn - -o model", input: kept_text) == CommandResult {}
+    expect scenarios.read_file_bytes("model") == second_model.list()
+  })
+}

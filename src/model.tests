@@ -8,7 +8,7 @@ const verse =
   "To every thing there is a season, a time to be born, and a time to die; a time to plant"
 
 // The verse's model, as the first release saved it.
-const first_file: [u8] = embed "first_format.model"
+const first_file: [u8] = embed "kept/verse.first.model"
 
 fn saved(text: [u8]) -> List<u8> {
   var file = List<u8>()

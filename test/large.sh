@@ -21,6 +21,10 @@ scan() {
 timeout 30 "$PROGRAM" learn text -o model
 test "$(wc -c < model)" -lt 19000000  # That's just over 6 bytes a word.
 
+# The models that src/kept/ holds have one page and one shard. This pins the layout of many. If it
+# fails, the models that users have saved may no longer load, so don't just change the number.
+test "$(cksum < model)" = '1071820281 18251955'
+
 for phrase in the 'Amen.' 'of the' 'the the' 'Woe unto you, tenors and' \
   'There is one among us tonight who has buried the' \
   'and I name no names, but it is my own aunt.' \
@@ -64,6 +68,15 @@ for at in 13 100 $((size / 3)) $((size * 9 / 10)) $((size - 20)) $((size - 6)); 
   if "$PROGRAM" count damaged woe 2> err; then exit 1; fi
   grep -q 'the model is damaged' err
 done
+
+# Past 2^24 words, a position takes a fourth byte. That layout is pinned too.
+cat text text text text text text > longer
+timeout 60 "$PROGRAM" learn longer -o again
+test "$(cksum < again)" = '392551716 126819778'
+for phrase in the 'of the' 'and I name no names, but it is my own aunt.'; do
+  test "$("$PROGRAM" count again "$phrase")" = $((6 * $("$PROGRAM" count model "$phrase")))
+done
+rm longer again
 
 # The most lopsided text there is: one word, over and over.
 awk 'BEGIN { for (i = 0; i < 3000000; i++) print "woe" }' > text
