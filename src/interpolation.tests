@@ -44,9 +44,9 @@ test "keys that mislead every guess take only logarithmic time" {
   }
 }
 
-test "evenly spread keys take under 4 probes on average, where bisection takes 12" {
+test "evenly spread keys take under 2.5 probes on average, where bisection takes 10" {
   var rng = random.new(1)
   keys = distinct_sorted(List.filled_by(8000, _ => u32(rng.below(1_000_000))))
   bytes = stored(keys)
-  expect keys.sum(key => find(bytes, 0, u32(keys.size), key, 1_000_000).probes) < 4 * keys.size
+  expect keys.sum(key => find(bytes, 0, u32(keys.size), key, 1_000_000).probes) < 5 * keys.size / 2
 }

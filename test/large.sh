@@ -42,8 +42,9 @@ split -C 400000 text small.
 "$PROGRAM" learn small.aa marked small.a[n-z] small.b? -o again
 cmp model again
 
-# On every level, a search takes under four probes on average.
-"$PROGRAM" inspect model | awk 'NR > 2 && $4 >= 4 { slow = 1 } END { exit slow || NR != 14 }'
+# On every level, a search takes at most 1.2 probes on average, and never more than three.
+"$PROGRAM" inspect model |
+  awk 'NR > 2 && !($4 >= 1 && $4 <= 1.2 && $5 <= 3) { slow = 1 } END { exit slow || NR != 14 }'
 
 book='--sermons 100 --words 2000 --drift --memory 12 --mark --seed 7'
 timeout 15 "$PROGRAM" preach --model model $book > reloaded 2> reloaded.summary
