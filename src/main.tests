@@ -1,4 +1,5 @@
 // These tests run the real main on a simulated machine.
+import sim
 import server/scenarios { CommandResult, check_all_or_nothing, check_concurrent, run_command }
 
 const woes = "Woe unto you, scribes! Woe unto you, lawyers! Woe unto the world.\n"
@@ -193,4 +194,72 @@ test "a text is still saved in the second format, byte for byte" with scenarios 
     expect run_command("learn - -o model", input: kept_text) == CommandResult {}
     expect scenarios.read_file_bytes("model") == second_model.list()
   })
+}
+
+// It's nearly all spaces, which are quick to learn.
+fn large_text() -> Text { "Woe unto{" ".repeat(large_text_bytes)}you, scribes!" }
+
+type Learned = shorter_text | refused | whole_text
+
+// Cuts the text short just before one of the command's file operations, if it has that many.
+fn learn_while_shrinking(text: [u8], kept_bytes: Int, operation: Int) -> Learned? {
+  scenarios.write_file("large", text)
+  scenarios.write_file("model", second_model)
+  (result, cut) = sim.pause_at_file_operation(
+    operation,
+    1m,
+    () => run_command("learn large -o model"),
+    _ => scenarios.main_host()
+      .edit_disk(disk => { disk.files["large"] = text[..kept_bytes].list() }),
+  )
+
+  if cut is none { return none }
+  if result.exit_code != 0 {
+    message = "sermon: large: it has changed since it was read\n"
+    expect result == CommandResult { exit_code: 1, stderr: message }
+    expect scenarios.read_file_bytes("model") == second_model.list()
+    return :refused
+  }
+
+  saved = scenarios.read_file_bytes("model")
+  expect run_command("learn - -o whole", input: "Woe unto you, scribes!") == CommandResult {}
+  if saved == scenarios.read_file_bytes("whole") { return :whole_text }
+  expect run_command("learn - -o shorter", input: text[..kept_bytes].words().list().join(" "))
+    == CommandResult {}
+  expect saved == scenarios.read_file_bytes("shorter")
+  :shorter_text
+}
+
+test "a large text that gets shorter while it's being learned is refused" with scenarios {
+  set_time_limit(120s)
+
+  // It loses its last byte, or all but its first words.
+  text = large_text()
+  kept_bytes = each(text.size - 1, 8)
+  with_texts(() => {
+    var outcomes = List<Learned>()
+    while learn_while_shrinking(text, kept_bytes, outcomes.size + 1) is some(outcome) {
+      outcomes.push(outcome)
+    }
+
+    // A cut only goes unnoticed before the reading starts, or after it ends.
+    expect outcomes.count(outcome => outcome == :refused) >= large_text_bytes / piece_bytes
+    outcomes.dedup()
+    expect outcomes == [:shorter_text, :refused, :whole_text]
+  })
+}
+
+test "a large text that stays as it is can be learned" with scenarios {
+  with_texts(() => {
+    scenarios.write_file("large", "\u{feff}" + large_text())
+    expect run_command("learn woes large blessings -o model") == CommandResult {}
+    expect run_command("count model world. Woe unto you, scribes! Blessed").stdout == "1\n"
+  })
+}
+
+test "the texts have to come to less than 4 GiB, with a newline for each" {
+  var intake = Intake { seed: 0 }
+  intake.make_room((1 << 32) - 4)
+  intake.make_room(1)
+  expect intake.make_room(0) fails Problem.too_long
 }
