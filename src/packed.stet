@@ -1,4 +1,7 @@
 // Numbers that are packed into bytes at one width, lowest bit first.
+part proofs/packed
+
+import cursor/low_bits { bit_at, number_at }
 
 pub type Width = Int where 1 <= it <= 32
 
@@ -7,22 +10,57 @@ pub const padding = 8
 
 pub fn byte_size(count: Size, width: Width) -> Int { (count * width).ceil_div(8) + padding }
 
+pub spec fn fit(numbers: [u32], width: Width) -> Bool {
+  every number in numbers { number < 1 << width }
+}
+
+// The number at an index, read a bit at a time.
+pub spec fn item(bytes: [u8], width: Width, index: Int) -> Int {
+  number_at(bytes, index * width, width)
+}
+
 // Writes the numbers, which have to fit the width, at the start of `bytes`.
 pub simd fn write(numbers: [u32], width: Width, edit bytes: [u8]) {
   require bytes.size >= byte_size(numbers.size, width)
 
+  claim if fit(numbers, width) {
+    every index in 0..numbers.size { item(bytes, width, index) == numbers[index] }
+  }
+
+  claim never panics
+
   var pending = u64(0), bit: Size = 0
-  for number in numbers {
+  for done, number in numbers {
+    invariant bit == done * width
+    invariant if fit(numbers, width) { is_pending(pending, bytes, bit) }
+    invariant if fit(numbers, width) {
+      every index in 0..done { item(bytes, width, index) == numbers[index] }
+    }
+
+    spec before = bytes
+    spec was_pending = pending
     pending |= u64(number) << (bit & 7)
     bytes.store_le64(bit >> 3, pending)
     pending >>= ((bit & 7) + width) & 56
+    proof if fit(numbers, width) {
+      store_appends(before, bytes, was_pending, bit, number, width)
+      prove every index in 0..done { item(bytes, width, index) == item(before, width, index) } by {
+        prove index * width + width <= bit
+        low_bits.same_bits_give_same_number(bytes, index * width, before, index * width, width)
+      }
+    }
+
     bit += width
   }
 }
 
 pub inline fn at(bytes: [u8], width: Width, index: Int) -> u32 {
+  claim result == item(bytes, width, index)
+
   bit = index * width
-  u32((bytes.load_le64(bit >> 3) >> (bit & 7)) & ((u64(1) << width) - 1))
+  number = u32((bytes.load_le64(bit >> 3) >> (bit & 7)) & ((u64(1) << width) - 1))
+  proof load_gives_number(bytes, bit, width)
+  number
 }
 
 fn plain_all_within(bytes: [u8], width: Width, count: Size, low: u32, end: Int) -> Bool {
