@@ -63,8 +63,13 @@ pub inline fn at(bytes: [u8], width: Width, index: Int) -> u32 {
   number
 }
 
+pub spec fn are_within(bytes: [u8], width: Width, count: Int, low: Int, end: Int) -> Bool {
+  every index in 0..count { low <= item(bytes, width, index) < end }
+}
+
 fn plain_all_within(bytes: [u8], width: Width, count: Size, low: u32, end: Int) -> Bool {
   require bytes.size >= byte_size(count, width), low < end <= 1 << width
+  claim result == are_within(bytes, width, count, low, end)
 
   for index in 0..count {
     if not (low <= at(bytes, width, index) < end) { return false }
@@ -79,17 +84,27 @@ fn plain_all_within(bytes: [u8], width: Width, count: Size, low: u32, end: Int) 
 // unpacked: taking away `low` and adding what's left of the width carries out of a bad one.
 pub fn all_within(bytes: [u8], width: Width, count: Size, low: u32, end: Int) -> Bool {
   require bytes.size >= byte_size(count, width), low < end <= 1 << width
-  tested claim same as plain_all_within
+
+  claim result == are_within(bytes, width, count, low, end)
+  claim same as plain_all_within
+  claim never panics
 
   // The last group is left over too, since a vector would read past it.
   groups = max(count / Lanes.count(width) - 1, 0)
+  proof groups_fit(width, count)
   for index in groups * Lanes.count(width)..count {
+    invariant every earlier in groups * Lanes.count(width)..index {
+      low <= item(bytes, width, earlier) < end
+    }
+
+    prove index * width + width <= count * width
     if not (low <= at(bytes, width, index) < end) { return false }
   }
 
   // A number that straddles two lanes is inside one lane of the vector that's four bytes on.
-  Lanes.of(0, width, low, end).none_carry(bytes, groups, width)
-    and Lanes.of(32, width, low, end).none_carry(bytes[4..], groups, width)
+  (even, odd) = (Lanes.of(0, width, low, end), Lanes.of(32, width, low, end))
+  proof groups_are_tested(bytes, groups, width, low, end, even, odd)
+  even.none_carry(bytes, groups, width) and odd.none_carry(bytes[4..], groups, width)
 }
 
 // Constants for the numbers that lie wholly inside each lane of a vector.
@@ -98,9 +113,19 @@ data Lanes { lows: [u64; 8], slack: [u64; 8], tops: [u64; 8] }
 // How many numbers a vector tests.
 fn Lanes.count(width: Width) -> Int { 8 * (64 / width) }
 
+fn Lanes.group_bytes(width: Width) -> Int { 64 / width * width }
+
 fn Lanes.of(first_bit: Int, width: Width, low: u32, end: Int) -> Lanes {
+  proved require 0 <= first_bit <= 32, low < end <= 1 << width
+  claim result.are_for(first_bit, width, low, end, Lanes.count(width))
+  claim never panics
+  claim terminates
+
   var lanes = Lanes { lows: [0; 8], slack: [0; 8], tops: [0; 8] }
   for index in 0..Lanes.count(width) {
+    invariant lanes.are_for(first_bit, width, low, end, index)
+
+    prove index * width + width <= 512 by { cases width }
     bit = index * width - first_bit
     if bit < 0 or bit % 64 + width > 64 { continue }
     lanes.lows[bit / 64] |= u64(low) << (bit % 64)
@@ -111,18 +136,51 @@ fn Lanes.of(first_bit: Int, width: Width, low: u32, end: Int) -> Lanes {
   lanes
 }
 
+// The bits that carry when `lows` are taken from a word, and then `slack` is added.
+inline fn carries_of(word: u64, lows: u64, slack: u64) -> u64 {
+  excess = word -% lows
+  (excess & slack) | ((excess | slack) & ~(excess +% slack))
+}
+
 simd fn Lanes.none_carry(self, bytes: [u8], groups: Size, width: Width) -> Bool {
-  group_bytes = Lanes.count(width) / 8 * width
+  proved require groups == 0 or (groups - 1) * Lanes.group_bytes(width) + 64 <= bytes.size
+  claim result == every k in 0..8 { @lane_passes(k, bytes, groups, width) }
+  claim never panics
+  claim terminates
+
+  group_bytes = Lanes.group_bytes(width)
   var carries = [u64(0); 8]
   for group in 0..groups {
+    invariant every k in 0..8 {
+      ((carries[k] & @tops[k]) == 0) == @lane_passes(k, bytes, group, width)
+    }
+
+    prove 0 <= group * group_bytes <= (groups - 1) * group_bytes
     vector = bytes[group * group_bytes..][..64]
+    spec before = carries
     for k in 0..8 {
-      (excess, slack) = (vector.load_le64(8 * k) -% @lows[k], @slack[k])
-      carries[k] |= (excess & slack) | ((excess | slack) & ~(excess +% slack))
+      invariant every j in k..8 { carries[j] == before[j] }
+      invariant every j in 0..k {
+        ((carries[j] & @tops[j]) == 0) == @lane_passes(j, bytes, group + 1, width)
+      }
+
+      proof low_bits.load_matches(bytes, group * group_bytes + 8 * k)
+      prove vector.load_le64(8 * k) == bytes.load_le64(group * group_bytes + 8 * k)
+      proof or_is_clear(
+        carries[k],
+        carries_of(vector.load_le64(8 * k), @lows[k], @slack[k]),
+        @tops[k],
+      )
+      carries[k] |= carries_of(vector.load_le64(8 * k), @lows[k], @slack[k])
     }
   }
 
   var bad = u64(0)
-  for k in 0..8 { bad |= carries[k] & @tops[k] }
+  for k in 0..8 {
+    invariant (bad == 0) == every j in 0..k { (carries[j] & @tops[j]) == 0 }
+
+    bad |= carries[k] & @tops[k]
+  }
+
   bad == 0
 }

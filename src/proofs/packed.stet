@@ -57,3 +57,366 @@ proof fn store_appends(
     }
   }
 }
+
+// One lane's constants.
+data Lane { lows: u64, slack: u64, tops: u64 }
+
+spec fn Lanes.lane(self, k: Int) -> Lane {
+  require 0 <= k < 8
+
+  Lane { lows: @lows[k], slack: @slack[k], tops: @tops[k] }
+}
+
+spec fn Lane.passes(self, word: u64) -> Bool { (carries_of(word, @lows, @slack) & @tops) == 0 }
+
+spec fn Lane.with_field(self, start: Int, width: Width, low: u32, slack: u64) -> Lane {
+  require 0 <= start, start + width <= 64
+
+  Lane {
+    lows: @lows | (u64(low) <<% start),
+    slack: @slack | (slack <<% start),
+    tops: @tops | (u64(1) <<% (start + width - 1)),
+  }
+}
+
+// Whether the number at this index lies wholly inside the lane that starts at `lane_bit`.
+spec fn is_inside(index: Int, width: Width, lane_bit: Int) -> Bool {
+  lane_bit <= index * width and index * width + width <= lane_bit + 64
+}
+
+// The constants that test those of the first `count` numbers that are inside a lane.
+spec fn lane_for(lane_bit: Int, width: Width, low: u32, end: Int, count: Int) -> Lane {
+  require low < end <= 1 << width
+  decreases count
+
+  if count <= 0 { return Lane { lows: 0, slack: 0, tops: 0 } }
+  before = lane_for(lane_bit, width, low, end, count - 1)
+  if not is_inside(count - 1, width, lane_bit) { return before }
+  before.with_field((count - 1) * width - lane_bit, width, low, u64((1 << width) - (end - low)))
+}
+
+spec fn Lanes.are_for(self, first_bit: Int, width: Width, low: u32, end: Int, count: Int) -> Bool {
+  low < end <= 1 << width and every k in 0..8 {
+    @lane(k) == lane_for(first_bit + 64 * k, width, low, end, count)
+  }
+}
+
+spec fn Lanes.lane_passes(self, k: Int, bytes: [u8], groups: Int, width: Width) -> Bool {
+  0 <= k < 8 and every group in 0..groups {
+    @lane(k).passes(low_bits.word_at(bytes, 8 * (group * Lanes.group_bytes(width) + 8 * k)))
+  }
+}
+
+proof fn or_is_clear(a: u64, b: u64, mask: u64) {
+  claim (((a | b) & mask) == 0) == ((a & mask) == 0 and (b & mask) == 0) by bits
+}
+
+// Whether the constants are all below bit `top`, and a word that passes neither borrows from that
+// bit nor carries into it.
+spec fn Lane.stops_at(self, word: u64, top: Int) -> Bool { @stays_in(word, low_bits.low_mask(top)) }
+
+spec fn Lane.stays_in(self, word: u64, below: u64) -> Bool {
+  (@lows | @slack | @tops) & ~below == 0
+    and (not @passes(word)
+      or ((word & below) >= @lows and (word -% @lows) & below <= below & ~@slack))
+}
+
+proof fn stops_higher(lane: Lane, word: u64, top: Int, higher: Int) {
+  require 0 <= top <= higher <= 64, lane.stops_at(word, top)
+  claim lane.stops_at(word, higher) by bits
+}
+
+// These are for the bits of `up_to` that aren't in `below`, with `low` and `last` shifted there.
+spec fn Lane.with_bits(self, below: u64, up_to: u64, low: u64, last: u64) -> Lane {
+  Lane {
+    lows: @lows | low,
+    slack: @slack | ((up_to & ~below) -% (last -% low)),
+    tops: @tops | (up_to & ~(up_to >> 1)),
+  }
+}
+
+spec fn are_masks(below: u64, up_to: u64) -> Bool {
+  (below >> 1) & ~below == 0
+    and (up_to >> 1) & ~up_to == 0
+    and below & ~up_to == 0
+    and below != up_to
+}
+
+spec fn carry_bits(a: u64, b: u64) -> u64 { (a & b) | ((a | b) & ~(a +% b)) }
+
+proof fn field_is_subtracted(word: u64, lows: u64, low: u64, below: u64, up_to: u64) {
+  spec field = up_to & ~below
+
+  require are_masks(below, up_to), lows & ~below == 0, low & ~field == 0
+
+  claim (word -% (lows | low)) & below == (word -% lows) & below by bits
+  claim if word & below >= lows {
+    (word -% (lows | low)) & field == ((word & field) -% low) & field
+  } by bits
+
+  claim if word & below >= lows and word & field >= low { word & up_to >= lows | low } by bits
+}
+
+proof fn field_is_added(excess: u64, before: u64, slack: u64, more: u64, below: u64, up_to: u64) {
+  spec field = up_to & ~below
+  spec carries = carry_bits(excess, slack | more)
+
+  require are_masks(below, up_to), slack & ~below == 0, more & ~field == 0
+  require excess & below == before & below
+
+  claim carries & below == carry_bits(before, slack) & below by bits
+  claim if before & below <= below & ~slack {
+    (carries & (up_to & ~(up_to >> 1)) == 0) == (excess & field <= field & ~more)
+  } by bits
+
+  claim if before & below <= below & ~slack and excess & field <= field & ~more {
+    excess & up_to <= up_to & ~(slack | more)
+  } by bits
+}
+
+proof fn range_is_tested(number: u64, low: u64, last: u64, below: u64, up_to: u64) {
+  spec field = up_to & ~below
+
+  require are_masks(below, up_to), (number | low | last) & ~field == 0, low <= last
+
+  claim (field -% (last -% low)) & ~field == 0 by bits
+  claim field & ~(field -% (last -% low)) == last -% low by bits
+  claim ((number -% low) & field <= last -% low) == (low <= number <= last) by bits
+}
+
+proof fn tops_join(carries: u64, before: u64, tops: u64, top: u64, below: u64) {
+  require carries & below == before & below, tops & ~below == 0
+  claim (carries & (tops | top) == 0) == (before & tops == 0 and carries & top == 0) by bits
+}
+
+proof fn bits_are_tested(lane: Lane, word: u64, below: u64, up_to: u64, low: u64, last: u64) {
+  spec field = up_to & ~below
+  spec longer = lane.with_bits(below, up_to, low, last)
+
+  require are_masks(below, up_to), (low | last) & ~field == 0, low <= last
+  require lane.stays_in(word, below)
+
+  claim longer.passes(word) == (lane.passes(word) and low <= word & field <= last)
+  claim longer.stays_in(word, up_to)
+
+  (before, excess) = (word -% lane.lows, word -% (lane.lows | low))
+  more = field -% (last -% low)
+  prove ((word & field) | low | last) & ~field == 0 and low & ~field == 0 by bits
+  prove lane.lows & ~below == 0 and lane.slack & ~below == 0 and lane.tops & ~below == 0 by bits
+  range_is_tested(word & field, low, last, below, up_to)
+  field_is_subtracted(word, lane.lows, low, below, up_to)
+  field_is_added(excess, before, lane.slack, more, below, up_to)
+  tops_join(
+    carry_bits(excess, longer.slack),
+    carry_bits(before, lane.slack),
+    lane.tops,
+    up_to & ~(up_to >> 1),
+    below,
+  )
+  prove (longer.lows | longer.slack | longer.tops) & ~up_to == 0 by bits
+}
+
+proof fn shift_keeps_order(a: u64, b: u64, start: Int, width: Width) {
+  require 0 <= start, start + width <= 64, (a | b) & ~low_bits.low_mask(width) == 0
+  claim (a <= b) == (a <<% start <= b <<% start) by bits
+  claim (b -% a) <<% start == (b <<% start) -% (a <<% start) by bits
+  claim (a <<% start) & ~(low_bits.low_mask(start + width) & ~low_bits.low_mask(start)) == 0 by bits
+}
+
+proof fn field_masks(word: u64, start: Int, width: Width) {
+  require 0 <= start, start + width <= 64
+
+  spec below = low_bits.low_mask(start)
+  spec up_to = low_bits.low_mask(start + width)
+  claim are_masks(below, up_to) by bits
+  claim up_to & ~below == low_bits.low_mask(width) <<% start by bits
+  claim up_to & ~(up_to >> 1) == u64(1) <<% (start + width - 1) by bits
+  claim word & (up_to & ~below) == ((word >> start) & low_bits.low_mask(width)) <<% start by bits
+}
+
+proof fn field_is_tested(lane: Lane, word: u64, start: Int, width: Width, low: u32, last: u32) {
+  require 0 <= start, start + width <= 64, low <= last <= low_bits.low_mask(width)
+  require lane.stops_at(word, start)
+
+  spec mask = low_bits.low_mask(width)
+  spec longer = lane.with_field(start, width, low, mask -% (u64(last) -% u64(low)))
+  claim longer.passes(word) == (lane.passes(word) and low <= (word >> start) & mask <= last)
+  claim longer.stops_at(word, start + width)
+
+  (below, up_to) = (low_bits.low_mask(start), low_bits.low_mask(start + width))
+  (high_low, high_last) = (u64(low) <<% start, u64(last) <<% start)
+  field_masks(word, start, width)
+  prove (u64(low) | u64(last) | (u64(last) -% u64(low))) & ~mask == 0 by bits
+  shift_keeps_order(low, last, start, width)
+  shift_keeps_order(last, low, start, width)
+  shift_keeps_order(u64(last) -% u64(low), mask, start, width)
+  shift_keeps_order(low, (word >> start) & mask, start, width)
+  shift_keeps_order((word >> start) & mask, last, start, width)
+  bits_are_tested(lane, word, below, up_to, high_low, high_last)
+  prove longer == lane.with_bits(below, up_to, high_low, high_last)
+}
+
+proof fn lane_is_tested(
+  bytes: [u8],
+  from: Int,
+  lane_bit: Int,
+  width: Width,
+  low: u32,
+  end: Int,
+  count: Int,
+) {
+  require low < end <= 1 << width, 0 <= count, 0 <= lane_bit
+  decreases count
+
+  spec word = low_bits.word_at(bytes, from + lane_bit)
+  spec lane = lane_for(lane_bit, width, low, end, count)
+  claim lane.stops_at(word, (count * width - lane_bit).clamp(0, 64))
+  claim lane.passes(word) == every index in 0..count {
+    if is_inside(index, width, lane_bit) {
+      low <= number_at(bytes, from + index * width, width) < end
+    }
+  }
+
+  if count > 0 {
+    lane_is_tested(bytes, from, lane_bit, width, low, end, count - 1)
+    before = lane_for(lane_bit, width, low, end, count - 1)
+    start = (count - 1) * width - lane_bit
+    if is_inside(count - 1, width, lane_bit) {
+      prove low_bits.low_mask(width) == (1 << width) - 1 by { cases width }
+      field_is_tested(before, word, start, width, low, u32(end - 1))
+      low_bits.number_is_in_word(bytes, from + lane_bit, start, width)
+    } else {
+      stops_higher(before, word, start.clamp(0, 64), (start + width).clamp(0, 64))
+    }
+  }
+}
+
+proof fn groups_fit(width: Width, count: Size) {
+  spec groups = max(count / Lanes.count(width) - 1, 0)
+  claim 0 <= groups * Lanes.count(width) <= count by { cases width }
+  claim groups == 0 or (groups - 1) * Lanes.group_bytes(width) + 68 <= byte_size(count, width) by {
+    cases width
+  }
+}
+
+proof fn group_is_tested(
+  bytes: [u8],
+  group: Int,
+  width: Width,
+  low: u32,
+  end: Int,
+  even: Lanes,
+  odd: Lanes,
+) {
+  spec count = Lanes.count(width)
+  spec from = 8 * (group * Lanes.group_bytes(width))
+
+  require even.are_for(0, width, low, end, count), odd.are_for(32, width, low, end, count)
+
+  claim (every k in 0..8 {
+    even.lane(k).passes(low_bits.word_at(bytes, from + 64 * k))
+      and odd.lane(k).passes(low_bits.word_at(bytes, from + 64 * k + 32))
+  }) == every index in 0..count { low <= number_at(bytes, from + index * width, width) < end }
+
+  if every index in 0..count { low <= number_at(bytes, from + index * width, width) < end } {
+    prove every k in 0..8 {
+      even.lane(k).passes(low_bits.word_at(bytes, from + 64 * k))
+        and odd.lane(k).passes(low_bits.word_at(bytes, from + 64 * k + 32))
+    } by {
+      lane_is_tested(bytes, from, 64 * k, width, low, end, count)
+      lane_is_tested(bytes, from, 32 + 64 * k, width, low, end, count)
+    }
+  }
+
+  if every k in 0..8 {
+    even.lane(k).passes(low_bits.word_at(bytes, from + 64 * k))
+      and odd.lane(k).passes(low_bits.word_at(bytes, from + 64 * k + 32))
+  } {
+    prove every index in 0..count {
+      low <= number_at(bytes, from + index * width, width) < end
+    } by {
+      prove 0 <= index * width and index * width + width <= 512 by { cases width }
+      k = index * width / 64
+      prove even.lane(k).passes(low_bits.word_at(bytes, from + 64 * k))
+      prove odd.lane(k).passes(low_bits.word_at(bytes, from + 64 * k + 32))
+      prove is_inside(index, width, 64 * k) or is_inside(index, width, 32 + 64 * k)
+      lane_is_tested(bytes, from, 64 * k, width, low, end, count)
+      lane_is_tested(bytes, from, 32 + 64 * k, width, low, end, count)
+    }
+  }
+}
+
+proof fn word_of_rest(bytes: [u8], skipped: Int, bit: Int) {
+  require 0 <= skipped <= bytes.size, 0 <= bit
+  claim low_bits.word_at(bytes[skipped..], bit) == low_bits.word_at(bytes, 8 * skipped + bit)
+
+  low_bits.word_at_matches(bytes[skipped..], bit)
+  prove every i in 0..64 {
+    bit_at(bytes[skipped..], bit + i) == bit_at(bytes, 8 * skipped + bit + i)
+  }
+
+  low_bits.matching_word_is_unique(
+    low_bits.word_at(bytes[skipped..], bit),
+    bytes,
+    8 * skipped + bit,
+  )
+}
+
+proof fn groups_are_tested(
+  bytes: [u8],
+  groups: Int,
+  width: Width,
+  low: u32,
+  end: Int,
+  even: Lanes,
+  odd: Lanes,
+) {
+  spec count = Lanes.count(width)
+
+  require even.are_for(0, width, low, end, count), odd.are_for(32, width, low, end, count)
+  require 0 <= groups, bytes.size >= 4
+  decreases groups
+
+  claim ((every k in 0..8 { even.lane_passes(k, bytes, groups, width) })
+      and every k in 0..8 { odd.lane_passes(k, bytes[4..], groups, width) })
+    == are_within(bytes, width, groups * count, low, end)
+
+  if groups > 0 {
+    group = groups - 1
+    from = 8 * (group * Lanes.group_bytes(width))
+    groups_are_tested(bytes, group, width, low, end, even, odd)
+    group_is_tested(bytes, group, width, low, end, even, odd)
+    prove from == group * count * width and from >= 0 and count > 0 by { cases width }
+    prove every k in 0..8 {
+      even.lane_passes(k, bytes, groups, width)
+        == (even.lane_passes(k, bytes, group, width)
+          and even.lane(k).passes(low_bits.word_at(bytes, from + 64 * k)))
+    }
+
+    prove every k in 0..8 {
+      odd.lane_passes(k, bytes[4..], groups, width)
+        == (odd.lane_passes(k, bytes[4..], group, width)
+          and odd.lane(k).passes(low_bits.word_at(bytes, from + 64 * k + 32)))
+    } by {
+      word_of_rest(bytes, 4, from + 64 * k)
+    }
+
+    within_joins(bytes, width, group * count, count, low, end)
+  }
+}
+
+proof fn within_joins(bytes: [u8], width: Width, first: Int, more: Int, low: Int, end: Int) {
+  require 0 <= first, 0 <= more
+  claim are_within(bytes, width, first + more, low, end)
+    == (are_within(bytes, width, first, low, end) and every index in 0..more {
+      low <= number_at(bytes, first * width + index * width, width) < end
+    })
+
+  prove every index in 0..more {
+    item(bytes, width, first + index) == number_at(bytes, first * width + index * width, width)
+  }
+
+  prove every index in first..first + more {
+    item(bytes, width, index) == number_at(bytes, first * width + (index - first) * width, width)
+  }
+}
