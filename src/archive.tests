@@ -3,35 +3,30 @@ import ./pages { Layout }
 const shape = Shape { text: Layout { size: 9, word_limit: 5, page_bits: 16 }, shard_bits: 3 }
 
 // Saves the sections last slot first.
-fn saved(sections: [List<u8>]) -> List<u8> {
+fn saved(written: [List<u8>]) -> List<u8> {
   var file = copy header.bytes, index = Index { shape, entries: [] }
-  for slot, section in reverse sections { index.write(slot, section, piece => file.extend(piece)) }
+  for slot, section in reverse written { index.write(slot, section, piece => file.extend(piece)) }
   file + index.trailer()
 }
 
-fn loaded(file: [u8], count: Int, unsound_slot: Int = -1) -> List<u8> {
-  index = read_index(file.size, (at, edit into) => into.copy_from(file[at..][..into.size]))
-  stretches = index.stretches(count)
-  expect index.shape == shape and stretches.size <= count
-  stretches.flat_map(
-    stretch => stretch.read(
-      (at, edit into) => into.copy_from(file[at..][..into.size]),
-      (slot, _) => slot != unsound_slot,
-    )
-  )
+fn loaded(file: [u8], count: Int, unsound_slot: Int = -1) -> List<List<u8>> {
+  contents = read_index(InMemory { file })
+  expect contents.index.shape == shape and contents.stretches(count).size <= count
+  read = contents.read(InMemory { file }, count, (slot, _) => slot != unsound_slot)
+  read.list().map(section => copy section)
 }
 
-test "sections read back in any number of stretches" (sections: List<List<u8>>, count: u8) {
-  expect loaded(saved(sections), Int(count) + 1) == sections.reversed().flatten()
+test "sections read back in any number of stretches" (written: List<List<u8>>, count: u8) {
+  expect loaded(saved(written), Int(count) + 1) == written
 }
 
 test "a section has to be sound as well as intact" {
-  expect loaded(saved([[1], [2]]), 1, unsound_slot: 1) fails Damaged {}
+  expect loaded(saved([[1], [2]]), each(1, 2), unsound_slot: 1) fails Damaged {}
 }
 
 test "an index has to account for every byte and every slot" {
   (first, second) = (Entry.of(0, "woe"), Entry.of(1, "unto"))
-  expect fills([second, first], 7)
-  expect not fills([first, second], 6) and not fills([first, second], 8)
-  expect not fills([first, first], 6) and not fills([second], 4)
+  expect starts_up_to([second, first], 21) == [14, 18, 21] and fills_every_slot([second, first])
+  expect starts_up_to([first, second], each(20, 22)) is none
+  expect not fills_every_slot([first, first]) and not fills_every_slot([second])
 }

@@ -4,7 +4,7 @@ import cores
 import file_changes { Writer }
 import io
 import system
-import ./archive { Damaged, Index }
+import ./archive { Index, Source }
 import ./book
 import ./inspection
 import ./model { Draft, Image, Problem }
@@ -203,20 +203,32 @@ fn load_large(path: Path) -> Image? {
   file = io.open(path)
   if file.read_exact(0, archive.header.size) != archive.header.bytes.list() { return none }
 
-  {
-    index = archive.read_index(file.size(), (at, edit into) => read_fully(file, at, edit into))
-    stretches = index.stretches(cores.count())
-    checked = cores.map(stretches, stretch => {
-      model.read_stretch(index.shape, stretch, (at, edit into) => read_fully(file, at, edit into))
-    })
+  read_model(file)
+}
 
-    Image.of(index, stretches, checked)
-  } catch Damaged(_) {
-    fail Problem.damaged
-  }
+fn read_model(file: io.File) -> Image {
+  claim never panics
+
+  model.read(OnDisk { file, file_size: file.size() }, cores.count())
+}
+
+data OnDisk { file: read io.File, file_size: Size }
+
+OnDisk is Source {
+  spec fn contents(self) -> [u8]? { none }
+  fn size(self) -> Size { @file_size }
+  fn read(self, at: Size, edit into: [u8]) { read_fully(@file, at, edit into) }
 }
 
 fn read_fully(file: io.File, at: Int, edit into: [u8]) {
+  // So as long as it doesn't change, a file is read just as it would be from memory.
+  claim never uses files except [files.read]
+  claim every contents: List<u8> {
+    if succeeds and into.size > 0 and io.holds(file.name, contents) {
+      appears_at(contents, into, at)
+    }
+  }
+
   if file.read_at(at, edit into) < into.size { fail file.error(:changed) }
 }
 

@@ -1,9 +1,11 @@
 // A word model, and the sections of bytes that it's made of, both in memory and in its file.
+import io
 import parallel
-import ./archive { Damaged, Index, Stretch }
+import ./archive { Damaged, InMemory, Index, Source }
 import ./first_format
 import ./numbering { Part }
 import ./pages { Pages }
+import ./sections { Place, Sections }
 import ./shard
 import ./sorting { Dealt, Shape }
 import ./trie { Trie }
@@ -26,18 +28,14 @@ pub table Problem | message: Str {
 
 // Owns a model's sections. The vocabulary has the first slot, the text's pages the next, and then
 // come the trie's shards.
-pub type Image { shape: Shape, lists: List<List<u8>>, places: List<Place> }
-
-data Place { list: Int, from: Int, to: Int }
+pub type Image { pub readonly shape: Shape, pub readonly sections: Sections }
 
 fn first_shard_slot(shape: Shape) -> Int { 1 + shape.text.page_count() }
 
-fn Image.sections(self) -> List<[u8]> {
-  @places.map(place => @lists[place.list][place.from..place.to])
-}
+fn slot_count(shape: Shape) -> Int { first_shard_slot(shape) + shape.shard_count() }
 
 pub fn Image.model(self) -> Model {
-  sections = @sections()
+  sections = @sections.list()
   first_shard = first_shard_slot(@shape)
   Model {
     vocabulary: Vocabulary.new(@shape.text.word_limit, sections[0]),
@@ -81,7 +79,7 @@ pub fn Draft.finish(take self) -> Image {
     lists.push(bytes)
   }
 
-  Image { shape, lists, places }
+  Image { shape, sections: Sections.new(lists, places) }
 }
 
 pub fn draft(text: [u8]) -> Draft {
@@ -133,29 +131,53 @@ pub fn Draft.save<E>(self, add: fn([u8]) fails E) {
 pub fn load(file: [u8]) -> Image {
   tested claim never panics
 
-  rest = file.strip_prefix(archive.signature) else fail Problem.not_a_model
-  {
-    if not file.starts_with(archive.header) { return upgrade(first_format.load(rest)) }
-    index =
-      archive.read_index(file.size, (at, edit into) => into.copy_from(file[at..][..into.size]))
-    stretches = index.stretches(1)
-    Image.of(index, stretches, stretches.map(stretch => {
-      read_stretch(index.shape, stretch, (at, edit into) => into.copy_from(file[at..][..into.size]))
-    }))
-  } catch Damaged(_) {
-    fail Problem.damaged
+  if file.starts_with(archive.header) {
+    return read(InMemory { file }, 1) catch io.Error(_) { panic("memory can always be read") }
   }
+
+  rest = file.strip_prefix(archive.signature) else fail Problem.not_a_model
+  upgrade(first_format.load(rest) catch Damaged(_) { fail Problem.damaged })
 }
 
-// Sections that have been read and checked.
-pub type Checked { sections: List<u8> }
+// Loads a file that starts with `archive.header`, on up to this many cores.
+pub fn read<S: Source>(source: S, core_count: Int) -> Image fails io.Error | Problem {
+  require core_count > 0
 
-pub fn read_stretch<E>(shape: Shape, stretch: Stretch, read: fn(Int, edit [u8]) fails E) -> Checked
-    fails E | Damaged {
-  Checked { sections: stretch.read(read, (slot, section) => is_sound(shape, slot, section)) }
+  // Those two only pass on a stop from another core, as when memory runs out.
+  claim never panics except [serving.stop_caller, runtime.give_up]
+
+  contents = archive.read_index(source) catch Damaged(_) { fail Problem.damaged }
+  shape = contents.index.shape
+  if contents.index.entries.size != slot_count(shape) { fail Problem.damaged }
+  sections = contents.read(
+    source,
+    core_count,
+    (slot, section) => is_sound(shape, slot, section),
+  ) catch Damaged(_) {
+    fail Problem.damaged
+  }
+
+  if not has_every_position(shape, sections) { fail Problem.damaged }
+  Image { shape, sections }
+}
+
+fn has_every_position(shape: Shape, sections: Sections) -> Bool {
+  proved require sections.count() == slot_count(shape)
+  proved require every slot in 0..sections.count() { is_sound(shape, slot, sections.at(slot)) }
+
+  var left: Int = shape.text.size
+  for slot in first_shard_slot(shape)..slot_count(shape) {
+    left -= shard.size_of(sections.at(slot))
+    if left < 0 { return false }
+  }
+
+  left == 0
 }
 
 fn is_sound(shape: Shape, slot: Size, section: [u8]) -> Bool {
+  claim never panics
+  claim terminates
+
   index = slot - first_shard_slot(shape)
   if slot == 0 {
     return vocabulary.is_vocabulary(shape.text.word_limit, section)
@@ -163,29 +185,6 @@ fn is_sound(shape: Shape, slot: Size, section: [u8]) -> Bool {
 
   if index < 0 { return shape.text.is_page(slot - 1, section) }
   index < shape.shard_count() and shard.is_shard(shape, index, section)
-}
-
-// Takes what was read for each of the index's stretches.
-pub fn Image.of(index: Index, stretches: [Stretch], take checked: List<Checked>) -> Image {
-  first_shard = first_shard_slot(index.shape)
-  if index.entries.size != first_shard + index.shape.shard_count() { fail Damaged {} }
-  var places = List.filled(index.entries.size, Place { list: 0, from: 0, to: 0 })
-  for list, stretch in stretches {
-    var from = 0
-    for entry in stretch.entries {
-      places[entry.slot] = Place { list, from, to: from + entry.size }
-      from += entry.size
-    }
-  }
-
-  var image = Image { shape: index.shape, lists: [], places }
-  for each in take checked { image.lists.push(take each.sections) }
-  if image.sections()[first_shard..].sum(bytes => Int(shard.size_of(bytes)))
-      != index.shape.text.size {
-    fail Damaged {}
-  }
-
-  image
 }
 
 fn upgrade(old_model: first_format.Model) -> Image {

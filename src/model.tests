@@ -39,7 +39,7 @@ test "a text needs a word" {
 test "a saved model loads as it was" (text: List<u8>) {
   image = learn(concat([text, " ", verse]))
   loaded = load(saved(concat([text, " ", verse])))
-  expect loaded.shape == image.shape and loaded.sections() == image.sections()
+  expect loaded.shape == image.shape and loaded.sections.list() == image.sections.list()
 }
 
 test "a model that the first release saved loads as its text would be learned now" {
@@ -84,9 +84,15 @@ fn use_all_of(model: Model, phrase: Str) {
 }
 
 fn expect_refused_or_safe(file: [u8], phrase: Str) {
+  is_current = file.starts_with(archive.header)
   image = load(file) catch problem {
     expect problem == :damaged
+    if is_current { expect read(InMemory { file }, 3) fails Problem.damaged }
     return
+  }
+
+  if is_current {
+    expect read(InMemory { file }, 3).sections.list() == image.sections.list()
   }
 
   use_all_of(image.model(), phrase)
@@ -107,9 +113,9 @@ test "a forged model with the right checksums is either refused or safe to use" 
   // The second has contexts that are too common for a leaf.
   (text, phrase) = each((copy verse, copy verse), ("woe ".repeat(66) + "to you", "to woe woe woe"))
   image = learn(text)
-  for slot, section in image.sections() {
+  for slot, section in image.sections.list() {
     for_each_flip(section, forged => {
-      var sections = image.sections()
+      var sections = image.sections.list()
       sections[slot] = forged
       expect_refused_or_safe(forged_file(image.shape, sections), phrase)
     })
@@ -118,7 +124,7 @@ test "a forged model with the right checksums is either refused or safe to use" 
 
 test "a forged model is refused if a section is short, missing or from a shorter text" {
   (image, longer) = (learn("woe to you"), learn("woe woe to you"))
-  sections = image.sections()
+  sections = image.sections.list()
   expect load(forged_file(image.shape, sections[..2])) fails Problem.damaged
   for slot, section in sections {
     for size in 0..section.size {
@@ -129,7 +135,7 @@ test "a forged model is refused if a section is short, missing or from a shorter
   }
 
   expect load(
-    forged_file(longer.shape, longer.sections()[..2].list() + [sections[2]])
+    forged_file(longer.shape, longer.sections.list()[..2].list() + [sections[2]])
   ) fails Problem.damaged
 }
 

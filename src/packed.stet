@@ -88,6 +88,7 @@ pub fn all_within(bytes: [u8], width: Width, count: Size, low: u32, end: Int) ->
   claim result == are_within(bytes, width, count, low, end)
   claim same as plain_all_within
   claim never panics
+  claim terminates
 
   // The last group is left over too, since a vector would read past it.
   groups = max(count / Lanes.count(width) - 1, 0)

@@ -43,6 +43,10 @@ pub fn Layout.page_range(self, page: Int) -> (Int, Int) {
 
 // Whether the bytes are as long as that page, and all its own words are in the vocabulary.
 pub fn Layout.is_page(self, page: Int, bytes: [u8]) -> Bool {
+  require 0 <= page < @page_count()
+  claim never panics
+  claim terminates
+
   (size, width) = (@page_size(page), @width())
   bytes.size == packed.byte_size(lead + size, width)
     and packed.all_within(bytes[lead / 8 * width..], width, size, 1, Int(@word_limit) + 1)

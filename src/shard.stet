@@ -150,6 +150,11 @@ inline fn breaks_at(shared: [u8], rank: Int, depth: u8) -> u64 {
 // Whether every walk stays inside the arrays and the text. This is what makes a shard from a file
 // safe to use. It doesn't say that the counts are the text's.
 pub fn is_shard(shape: Shape, index: Int, bytes: [u8]) -> Bool {
+  require 0 <= index < shape.shard_count()
+  claim if result { bytes.size >= header_size }
+  claim never panics
+  claim terminates
+
   if bytes.size < header_size { return false }
   (size, node_count) = (bytes.load_le32(0), bytes.load_le32(4))
   offsets = Offsets.of(size, node_count, position_bytes(shape))

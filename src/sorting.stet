@@ -45,6 +45,7 @@ pub type Dealt {
   hands: List<Hand>,  // one for each page
   counts: List<u32>,  // for each code, how many positions come just after it
 }
+  claim @whole.size == @shape.text.whole_size()
 
 // A page's positions, counted from its start, and grouped by shard.
 type Hand { offsets: List<u16>, starts: List<u32> }
