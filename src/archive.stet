@@ -26,23 +26,8 @@ pub data Index { shape: Shape, entries: List<Entry> }
 
 Index is Bytes { is_saved = true }
 
-fn Entry.of(slot: Size, section: [u8]) -> Entry {
+pub fn Entry.of(slot: Size, section: [u8]) -> Entry {
   Entry { slot, size: section.size, checksum: crc.crc32(0, section) }
-}
-
-// Passes `add` the next section, and lists it.
-pub fn Index.write<E>(edit self, slot: Size, section: [u8], add: fn([u8]) fails E) {
-  @entries.push(Entry.of(slot, section))
-  add(section)
-}
-
-// Returns all that comes after the sections.
-pub fn Index.trailer(self) -> List<u8> {
-  var trailer = bytes.encode(self)
-  (size, checksum) = (trailer.size, crc.crc32(0, trailer))
-  trailer.put_le32(u32(size))
-  trailer.put_le32(checksum)
-  trailer
 }
 
 // Where the section that the index lists at `place` starts in the file.
@@ -463,4 +448,97 @@ spec fn Contents.is_place(
     and @index.entries[origin].slot == slot
     and place.from == start_of(@index.entries, origin) - start
     and place.to == start_of(@index.entries, origin + 1) - start
+}
+
+// Where a file is written.
+pub trait Sink: Owned {
+  // All the bytes that it has accepted.
+  spec written(self) -> [u8]
+
+  add(edit self, more: [u8]) fails io.Error
+    claim @written() == if succeeds { (old self).written() + more } else { (old self).written() }
+}
+
+pub data Buffer { file: List<u8> = [] }
+
+pub Buffer is Sink {
+  spec fn written(self) -> [u8] { @file }
+  fn add(edit self, more: [u8]) { @file.extend(more) }
+}
+
+// A file that has its header and some of its sections.
+pub type Writer<S: Sink> { pub readonly sink: S, pub readonly index: Index }
+  claim is_unfinished(@sink.written(), @index.entries)
+
+spec fn is_unfinished(file: [u8], entries: [Entry]) -> Bool {
+  file.size == start_of(entries, entries.size)
+    and appears_at(file, header, 0)
+    and has_checksums(file, entries)
+}
+
+pub spec fn Writer.section(self, place: Int) -> [u8] {
+  section_in(@sink.written(), @index.entries, place)
+}
+
+// Takes a sink that's empty.
+pub fn start<S: Sink>(take sink: S, shape: Shape) -> Writer<S> fails io.Error {
+  proved require sink.written().size == 0
+  claim if succeeds { result.index == Index { shape, entries: [] } }
+
+  var started = take sink
+  started.add(header)
+  Writer { sink: started, index: Index { shape, entries: [] } }
+}
+
+pub fn Writer.add(edit self, slot: Size, section: [u8]) fails io.Error {
+  spec place = (old self).index.entries.size
+  claim @index.shape == (old self).index.shape
+  claim if succeeds {
+    @index.entries == (old self).index.entries + [Entry.of(slot, section)]
+      and @section(place) == section
+      and every earlier in 0..place { @section(earlier) == (old self).section(earlier) }
+  }
+
+  spec (file, entries) = (@sink.written(), @index.entries)
+  entry = Entry.of(slot, section)
+  @sink.add(section)
+  @index.entries.push(entry)
+  proof more_entries_keep_starts(entries, entry)
+  proof more_bytes_keep_sections(file, section, entries, @index.entries)
+}
+
+// Adds the index. Every slot has to have been written once.
+pub fn Writer.finish(take self) -> S fails io.Error {
+  require fills_every_slot(@index.entries)
+
+  claim if succeeds {
+    is_archive(result.written(), @index) and every place in 0..@index.entries.size {
+      section_in(result.written(), @index.entries, place) == @section(place)
+    }
+  }
+
+  Writer { sink, index } = take self
+  spec file = sink.written()
+  encoded = bytes.encode(index)
+  var trailer = copy encoded, finished = take sink
+  trailer.put_le32(u32(encoded.size))
+  trailer.put_le32(crc.crc32(0, encoded))
+  finished.add(trailer)
+  proof more_bytes_keep_sections(file, trailer, index.entries, index.entries)
+  prove finished.written()[file.size..file.size + encoded.size] == encoded
+  finished
+}
+
+proof fn more_entries_keep_starts(entries: [Entry], entry: Entry) {
+  claim every place in 0..entries.size + 1 {
+    start_of(entries + [entry], place) == start_of(entries, place)
+  }
+}
+
+proof fn more_bytes_keep_sections(file: [u8], more: [u8], entries: [Entry], longer: [Entry]) {
+  require file.size == start_of(entries, entries.size)
+  require every place in 0..entries.size + 1 { start_of(longer, place) == start_of(entries, place) }
+  claim every place in 0..entries.size {
+    section_in(file + more, longer, place) == section_in(file, entries, place)
+  }
 }

@@ -4,9 +4,9 @@ const shape = Shape { text: Layout { size: 9, word_limit: 5, page_bits: 16 }, sh
 
 // Saves the sections last slot first.
 fn saved(written: [List<u8>]) -> List<u8> {
-  var file = copy header.bytes, index = Index { shape, entries: [] }
-  for slot, section in reverse written { index.write(slot, section, piece => file.extend(piece)) }
-  file + index.trailer()
+  var writer = start(Buffer {}, shape)
+  for slot, section in reverse written { writer.add(slot, section) }
+  writer.finish().file
 }
 
 fn loaded(file: [u8], count: Int, unsound_slot: Int = -1) -> List<List<u8>> {

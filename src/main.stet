@@ -4,7 +4,7 @@ import cores
 import file_changes { Writer }
 import io
 import system
-import ./archive { Index, Source }
+import ./archive { Buffer, Sink, Source }
 import ./book
 import ./inspection
 import ./model { Draft, Image, Problem }
@@ -235,33 +235,35 @@ fn read_fully(file: io.File, at: Int, edit into: [u8]) {
 fn learn(texts: [cli.FileOrDash], out: Path) {
   draft = read_texts(texts, io.stat(out))
   if (io.stat_no_follow(out)?.kind else :file) == :file {
-    file_changes.save_by_writer(out, (edit writer) => write_while_sorting(draft, edit writer))
+    file_changes.save_by_writer(out, (edit writer) => {
+      Syncing { writer: used, .. } = draft.save(Syncing { writer: writer.take() })
+      writer = used
+    })
   } else {
-    io.save_or_print(out, add => draft.save(add))
+    io.save_or_print(out, add => add(draft.save(Buffer {}).file))
   }
 }
 
-type Saving { writer: Writer, index: Index, synced: Int = 0 }
-
 // The file has to be synced before it's put in place. Starting on that early lets the disk work
 // while the other cores sort.
-fn write_while_sorting(draft: Draft, edit writer: Writer) {
-  Saving { writer: used, index, .. } = cores.fold(
-    draft.pieces(),
-    :in_order,
-    Saving { writer: writer.take(), index: draft.empty_index() },
-    piece => draft.make(piece),
-    (edit saving, take made) => {
-      draft.write(made, edit saving.index, bytes => saving.writer.add(bytes))
-      if saving.writer.position() - saving.synced >= sync_bytes {
-        saving.writer.sync()
-        saving.synced = saving.writer.position()
-      }
-    },
-  )
+type Syncing { writer: Writer, synced: Int = 0, accepted: ProofOnly<List<u8>> = proof_only([]) }
 
-  writer = used
-  writer.add(index.trailer())
+Syncing is Sink {
+  spec fn written(self) -> [u8] { @accepted }
+
+  fn add(edit self, more: [u8]) fails io.Error {
+    claim if succeeds {
+      Writer.add.calls.size == 1 and any Writer.add(_, bytes) returned _ { bytes == more }
+    }
+
+    @writer.add(more)
+    if @writer.position() - @synced >= sync_bytes {
+      @writer.sync()
+      @synced = @writer.position()
+    }
+
+    @accepted = proof_only(@accepted + more)
+  }
 }
 
 fn model_for(options: Preach) -> Image {

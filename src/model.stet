@@ -1,7 +1,10 @@
 // A word model, and the sections of bytes that it's made of, both in memory and in its file.
+part proofs/model
+
+import cores
 import io
 import parallel
-import ./archive { Damaged, InMemory, Index, Source }
+import ./archive { Damaged, InMemory, Index, Sink, Source, Writer }
 import ./first_format
 import ./numbering { Part }
 import ./pages { Pages }
@@ -34,14 +37,47 @@ fn first_shard_slot(shape: Shape) -> Int { 1 + shape.text.page_count() }
 
 fn slot_count(shape: Shape) -> Int { first_shard_slot(shape) + shape.shard_count() }
 
-pub fn Image.model(self) -> Model {
-  sections = @sections.list()
-  first_shard = first_shard_slot(@shape)
+// Whether they have the same bytes in each slot, wherever those are in memory.
+pub spec fn Image.is_same(self, other: Image) -> Bool {
+  @shape == other.shape
+    and @sections.count() == other.sections.count()
+    and every slot in 0..@sections.count() { @sections.at(slot) == other.sections.at(slot) }
+}
+
+// Whether it would pass the loader's checks of its shape.
+pub spec fn Image.is_well_formed(self) -> Bool {
+  @sections.count() == slot_count(@shape)
+    and (every slot in 0..@sections.count() { is_sound(@shape, slot, @sections.at(slot)) })
+    and positions_in(@sections, first_shard_slot(@shape), slot_count(@shape)) == @shape.text.size
+}
+
+spec fn positions_in(sections: Sections, first_slot: Int, end: Int) -> Int {
+  claim result >= 0
+
+  if not (0 <= first_slot < end <= sections.count()) { return 0 }
+  positions_in(sections, first_slot, end - 1) + (sections.at(end - 1).le32(0) else 0)
+}
+
+// Whether it's an undamaged file of this image, with this index.
+spec fn Image.is_saved_as(self, file: [u8], index: Index) -> Bool {
+  archive.is_archive(file, index)
+    and index.shape == @shape
+    and index.entries.size == @sections.count()
+    and every place, entry in index.entries {
+      entry.slot < @sections.count()
+        and archive.section_in(file, index.entries, place) == @sections.at(entry.slot)
+    }
+}
+
+pub fn Image.model(self) -> Model { Model.of(@shape, @sections.list()) }
+
+fn Model.of(shape: Shape, sections: [[u8]]) -> Model {
+  first_shard = first_shard_slot(shape)
   Model {
-    vocabulary: Vocabulary.new(@shape.text.word_limit, sections[0]),
+    vocabulary: Vocabulary.new(shape.text.word_limit, sections[0]),
     trie: Trie.new(
-      @shape,
-      Pages.new(@shape.text, sections[1..first_shard].list()),
+      shape,
+      Pages.new(shape.text, sections[1..first_shard].list()),
       sections[first_shard..].list(),
     ),
   }
@@ -64,21 +100,46 @@ fn Draft.shard(self, index: Int) -> List<u8> {
   shard.encode(@dealt.shape, index, @dealt.sort(index), @dealt.text())
 }
 
-pub fn Draft.finish(take self) -> Image {
+// A proof can name this even where it doesn't know that sorting ends.
+fn Draft.known_shard(self, index: Int) -> List<u8>? { @shard(index) }
+
+// Whether this is the model's section for a slot.
+spec fn Draft.has_section(self, slot: Int, section: [u8]) -> Bool {
   shape = @dealt.shape
+  if not (0 <= slot < slot_count(shape)) { return false }
+  if slot == 0 { return section == @vocabulary }
+  if slot < first_shard_slot(shape) { return section == @dealt.page(slot - 1) }
+  @known_shard(slot - first_shard_slot(shape)) is some(bytes) and section == bytes
+}
+
+spec fn Draft.has_image(self, image: Image) -> Bool {
+  image.shape == @dealt.shape
+    and image.sections.count() == slot_count(image.shape)
+    and every slot in 0..image.sections.count() { @has_section(slot, image.sections.at(slot)) }
+}
+
+pub fn Draft.finish(take self) -> Image {
+  claim @has_image(result)
+
+  shape = @dealt.shape
+  spec draft = self
   shards = parallel.filled_by(shape.shard_count(), index => @shard(index))
-  var places: List<Place> = [Place { list: 0, from: 0, to: @vocabulary.size }]
-  for page in 0..shape.text.page_count() {
-    (from, to) = shape.text.page_range(page)
-    places.push(Place { list: 1, from, to })
-  }
+  spec sorted = shards
+  prove every index in 0..sorted.size { draft.known_shard(index) == some(sorted[index]) }
+  places = List.filled_by(slot_count(shape), slot => {
+    index = slot - first_shard_slot(shape)
+    if slot == 0 {
+      Place { list: 0, from: 0, to: @vocabulary.size }
+    } else if index < 0 {
+      (from, to) = shape.text.page_range(slot - 1)
+      Place { list: 1, from, to }
+    } else {
+      Place { list: 2 + index, from: 0, to: shards[index].size }
+    }
+  })
 
   var lists: List<List<u8>> = [take @vocabulary, (take @dealt).into_whole()]
-  for bytes in take shards {
-    places.push(Place { list: lists.size, from: 0, to: bytes.size })
-    lists.push(bytes)
-  }
-
+  lists.append(shards)
   Image { shape, sections: Sections.new(lists, places) }
 }
 
@@ -90,45 +151,104 @@ pub fn draft(text: [u8]) -> Draft {
 pub fn learn(text: [u8]) -> Image { draft(text).finish() }
 
 // A model's file is made in pieces, so that some can be written while others are sorted.
-pub type Piece = text | shard(Int)
+type Piece = text | shard(Int)
 
-pub type Made { piece: Piece, bytes: List<u8> }
+type Made { piece: Piece, bytes: List<u8> }
 
 // The largest shards come first, so that no core is left with one at the end.
-pub fn Draft.pieces(self) -> List<Piece> {
+fn Draft.pieces(self) -> List<Piece> {
   sizes = List.filled_by(@dealt.shape.shard_count(), index => (-@dealt.shard_size(index), index))
   [Piece.text].list() + sizes.sorted().map(((_, index)) => Piece.shard(index))
 }
 
-pub fn Draft.make(self, piece: Piece) -> Made {
+spec fn Draft.has_made(self, made: Made) -> Bool {
+  opaque
+  made.piece is not :shard(index)
+    or (0 <= index < @dealt.shape.shard_count() and @known_shard(index) == some(made.bytes))
+}
+
+fn Draft.make(self, piece: Piece) -> Made {
+  require if piece is :shard(index) { 0 <= index < @dealt.shape.shard_count() }
+  claim @has_made(result)
+
   Made { piece, bytes: if piece is :shard(index) { @shard(index) } else { [] } }
 }
 
-pub fn Draft.empty_index(self) -> Index { Index { shape: @dealt.shape, entries: [] } }
+// Whether all the sections that have been written are the model's.
+spec fn Draft.has_written<S: Sink>(self, writer: Writer<S>) -> Bool {
+  opaque
+  writer.index.shape == @dealt.shape and every place, entry in writer.index.entries {
+    @has_section(entry.slot, writer.section(place))
+  }
+}
 
-// The file is what this passes to `add` for each of the pieces in order, and then the index's
-// trailer.
-pub fn Draft.write<E>(self, made: Made, edit index: Index, add: fn([u8]) fails E) {
+fn Draft.write<S: Sink>(self, made: Made, edit writer: Writer<S>) {
+  claim if succeeds and @has_written(old writer) and @has_made(made) { @has_written(writer) }
+
   match made.piece {
-    :shard(number) => index.write(first_shard_slot(index.shape) + number, made.bytes, add)
+    :shard(index) => @write_section(first_shard_slot(@dealt.shape) + index, made.bytes, edit writer)
     :text => {
-      add(archive.header)
-      index.write(0, @vocabulary, add)
-      for page in 0..index.shape.text.page_count() {
-        (from, to) = index.shape.text.page_range(page)
-        index.write(1 + page, @dealt.whole[from..to], add)
+      @write_section(0, @vocabulary, edit writer)
+      for page in 0..@dealt.shape.text.page_count() {
+        invariant if @has_written(old writer) { @has_written(writer) }
+
+        @write_section(1 + page, @dealt.page(page), edit writer)
       }
     }
   }
 }
 
-pub fn Draft.save<E>(self, add: fn([u8]) fails E) {
-  var index = @empty_index()
-  for made in parallel.map(@pieces(), piece => @make(piece)) { @write(made, edit index, add) }
-  add(index.trailer())
+fn Draft.write_section<S: Sink>(self, slot: Size, section: [u8], edit writer: Writer<S>) {
+  claim if succeeds and @has_written(old writer) and @has_section(slot, section) {
+    @has_written(writer)
+  }
+
+  writer.add(slot, section)
+}
+
+// Whether it's an undamaged file with this index, whose sections are all of the model's.
+spec fn Draft.is_saved_as(self, file: [u8], index: Index) -> Bool {
+  archive.is_archive(file, index)
+    and index.shape == @dealt.shape
+    and index.entries.size == slot_count(index.shape)
+    and every place, entry in index.entries {
+      @has_section(entry.slot, archive.section_in(file, index.entries, place))
+    }
+}
+
+// Writes the model to an empty sink. Each piece is written while the other cores sort the next.
+pub fn Draft.save<S: Sink>(self, take sink: S) -> S fails io.Error {
+  proved require sink.written().size == 0
+  claim if succeeds {
+    any index: Index { @is_saved_as(result.written(), index) }
+  }
+
+  started = archive.start(sink, @dealt.shape)
+  prove @has_written(started)
+  writer = cores.fold(
+    @pieces(),
+    :in_order,
+    started,
+    piece => @make(piece),
+    (edit writer, take made) => @write(made, edit writer),
+  )
+  prove @has_written(writer)
+  if writer.index.entries.size != slot_count(@dealt.shape) { panic("every piece has been written") }
+  spec index = writer.index
+  finished = writer.finish()
+  prove @is_saved_as(finished.written(), index)
+  finished
 }
 
 pub fn load(file: [u8]) -> Image {
+  claim every image: Image {
+    every index: Index {
+      if image.is_well_formed() and image.is_saved_as(file, index) {
+        succeeds and result.is_same(image)
+      }
+    }
+  }
+
   tested claim never panics
 
   if file.starts_with(archive.header) {
@@ -142,6 +262,19 @@ pub fn load(file: [u8]) -> Image {
 // Loads a file that starts with `archive.header`, on up to this many cores.
 pub fn read<S: Source>(source: S, core_count: Int) -> Image fails io.Error | Problem {
   require core_count > 0
+
+  claim if succeeds { result.is_well_formed() }
+  claim if source.contents() is some(file) {
+    every image: Image {
+      every index: Index {
+        if image.is_well_formed() and image.is_saved_as(file, index) {
+          (not (fails Problem)) and (if succeeds { result.is_same(image) })
+        }
+      }
+    }
+  }
+
+  claim if source.contents() is not none and core_count == 1 { never fails io.Error }
 
   // Those two only pass on a stop from another core, as when memory runs out.
   claim never panics except [serving.stop_caller, runtime.give_up]
@@ -157,6 +290,16 @@ pub fn read<S: Source>(source: S, core_count: Int) -> Image fails io.Error | Pro
     fail Problem.damaged
   }
 
+  prove if source.contents() is some(file) {
+    every image: Image {
+      if image.is_saved_as(file, contents.index) {
+        Image { shape, sections }.is_same(image)
+          and positions_in(sections, first_shard_slot(shape), slot_count(shape))
+            == positions_in(image.sections, first_shard_slot(shape), slot_count(shape))
+      }
+    }
+  }
+
   if not has_every_position(shape, sections) { fail Problem.damaged }
   Image { shape, sections }
 }
@@ -165,13 +308,18 @@ fn has_every_position(shape: Shape, sections: Sections) -> Bool {
   proved require sections.count() == slot_count(shape)
   proved require every slot in 0..sections.count() { is_sound(shape, slot, sections.at(slot)) }
 
-  var left: Int = shape.text.size
+  claim result
+    == (positions_in(sections, first_shard_slot(shape), slot_count(shape)) == shape.text.size)
+
+  var total = i128(0)
   for slot in first_shard_slot(shape)..slot_count(shape) {
-    left -= shard.size_of(sections.at(slot))
-    if left < 0 { return false }
+    invariant total == positions_in(sections, first_shard_slot(shape), slot)
+    invariant total <= (slot - first_shard_slot(shape)) * 0xffff_ffff
+
+    total += shard.size_of(sections.at(slot))
   }
 
-  left == 0
+  total == shape.text.size
 }
 
 fn is_sound(shape: Shape, slot: Size, section: [u8]) -> Bool {

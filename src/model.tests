@@ -1,4 +1,5 @@
 import crc
+import ./archive { Buffer }
 import ./book
 import ./preacher { Plan }
 import ./sample
@@ -10,17 +11,13 @@ const verse =
 // The verse's model, as the first release saved it.
 const first_file: [u8] = embed "kept/verse.first.model"
 
-fn saved(text: [u8]) -> List<u8> {
-  var file = List<u8>()
-  draft(text).save(piece => file.extend(piece))
-  file
-}
+fn saved(text: [u8]) -> List<u8> { draft(text).save(Buffer {}).file }
 
 // A file with the right checksums, whatever the sections are.
-fn forged_file(shape: Shape, sections: [[u8]]) -> List<u8> {
-  var file = copy archive.header.bytes, index = Index { shape, entries: [] }
-  for slot, section in sections { index.write(slot, section, piece => file.extend(piece)) }
-  file + index.trailer()
+fn forged_file(shape: Shape, forged: [[u8]]) -> List<u8> {
+  var writer = archive.start(Buffer {}, shape)
+  for slot, section in forged { writer.add(slot, section) }
+  writer.finish().file
 }
 
 test "a model counts phrases" {

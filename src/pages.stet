@@ -37,6 +37,13 @@ pub fn Layout.whole_size(self) -> Int { packed.byte_size(lead + @size, @width())
 pub fn Layout.byte_at(self, position: Int) -> Int { (lead + position) * @width() / 8 }
 
 pub fn Layout.page_range(self, page: Int) -> (Int, Int) {
+  require 0 <= page < @page_count()
+  claim 0 <= result.0 <= result.1 <= @whole_size()
+  claim 8 * result.0 == @page_start(page) * @width()
+  claim result.1 - result.0 == packed.byte_size(lead + @page_size(page), @width())
+  claim never panics
+
+  proof page_starts_at_byte(self, page)
   from = @byte_at(@page_start(page) - lead)
   (from, from + packed.byte_size(lead + @page_size(page), @width()))
 }
@@ -114,4 +121,11 @@ pub inline fn Pages.prefetch(self, position: u32, depth: u8) {
   page = @pages[position >> @page_bits]
   page.prefetch(at - 7)
   page.prefetch(at + 7)
+}
+
+pub proof fn page_starts_at_byte(layout: Layout, page: Int) {
+  require 0 <= page < layout.page_count()
+  claim layout.page_start(page) == page << layout.page_bits by { cases layout.page_bits }
+  claim layout.page_start(page) % 64 == 0 by { cases layout.page_bits }
+  claim layout.page_start(page) * layout.width() % 8 == 0 by { cases layout.width() }
 }

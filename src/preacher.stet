@@ -5,7 +5,7 @@
 // text, all equally likely, and say the word that's there.
 import random
 import ./lanes { Queue, max_lanes }
-import ./model { Model }
+import ./model { Image, Model }
 import ./sorting
 import ./trie { Context, Occurrence, Trie, Walk }
 
@@ -108,6 +108,25 @@ pub simd fn preach(model: Model, plan: Plan, seed: u64, first: Int, count: Int) 
   }
 
   sermons
+}
+
+// With `model.reloads`, this says that a model which is saved and loaded preaches as it did before.
+pub proof fn reloaded_preaches_the_same(
+  learned: Image,
+  loaded: Image,
+  plan: Plan,
+  seed: u64,
+  first: Int,
+  count: Int,
+) {
+  require loaded.is_same(learned), 0 <= count <= max_lanes
+  claim if learned.model() returns before and loaded.model() returns after {
+    if preach(before, plan, seed, first, count) returns sermons {
+      before.vocabulary == after.vocabulary and preach(after, plan, seed, first, count) == sermons
+    }
+  }
+
+  model.same_image_is_same_model(loaded, learned)
 }
 
 // The last draw nearly always left the lane at a place in the text that has all it remembers.

@@ -1,3 +1,4 @@
+import ./archive
 import ./sample
 import ./tries { followers }
 
@@ -101,8 +102,7 @@ test "a reloaded model preaches the same sermon" (memory: Memory, seed: u64) {
   image = model.learn(sample.text(300, 1))
   learned = image.model()
   plan = Plan { memory, word_count: 50 }
-  var file = List<u8>()
-  model.draft(sample.text(300, 1)).save(piece => file.extend(piece))
+  file = model.draft(sample.text(300, 1)).save(archive.Buffer {}).file
   expect spelled(model.load(file).model(), plan, seed) == spelled(learned, plan, seed)
 }
 

@@ -30,4 +30,8 @@ pub fn Sections.at(self, slot: Int) -> [u8] {
   @lists[place.list][place.from..place.to]
 }
 
-pub fn Sections.list(self) -> List<[u8]> { List.filled_by(@count(), slot => @at(slot)) }
+pub fn Sections.list(self) -> List<[u8]> {
+  claim result.size == @count() and every slot in 0..@count() { result[slot] == @at(slot) }
+
+  List.filled_by(@count(), slot => @at(slot))
+}

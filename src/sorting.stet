@@ -128,6 +128,13 @@ fn running_totals(counts: [u32]) -> List<u32> {
 
 pub fn Dealt.text(self) -> Pages { Pages.of_whole(@shape.text, @whole) }
 
+pub fn Dealt.page(self, page: Int) -> [u8] {
+  require 0 <= page < @shape.text.page_count()
+
+  (from, to) = @shape.text.page_range(page)
+  @whole[from..to]
+}
+
 pub fn Dealt.into_whole(take self) -> List<u8> { take @whole }
 
 pub fn Dealt.shard_size(self, shard: Int) -> Int {
