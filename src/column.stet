@@ -4,6 +4,7 @@
 // the excess over that, in as many bits as the largest excess needs. So running totals, which are
 // large but close together, cost about as little as small numbers do.
 import bytes { Bytes }
+import ./sorting { Numbered }
 
 const block_size = 64
 const max_width = 32
@@ -52,6 +53,8 @@ pub fn Column.list(self) -> List<u32> {
 }
 
 pub fn Column.is_below(self, limit: Int) -> Bool {
+  claim result == every index in 0..@size { @at(index) < limit }
+
   for index in 0..@size {
     if @at(index) >= limit { return false }
   }
@@ -70,4 +73,12 @@ pub fn Column.cuts(self, total: Int) -> Bool {
   }
 
   previous == total
+}
+
+pub Column is Numbered {
+  spec fn numbers(self) -> [u32] { range_list(0, @size).map(index => @at(index)) }
+
+  fn read(self, from: Size, edit into: [u32]) {
+    for index, edit number in into { number = @at(from + index) }
+  }
 }

@@ -90,10 +90,7 @@ pub fn Draft.of(take parts: List<Part>) -> Draft {
   (words, numbers) = vocabulary.join(parts)
   if numbers.size() == 0 { fail Problem.no_words }
   shape = Shape.of(numbers.size(), numbers.word_limit)
-  Draft {
-    vocabulary: words,
-    dealt: sorting.deal(shape, (from, edit into) => numbers.read(from, edit into)),
-  }
+  Draft { vocabulary: words, dealt: sorting.deal(shape, numbers) }
 }
 
 fn Draft.shard(self, index: Int) -> List<u8> {
@@ -337,9 +334,6 @@ fn is_sound(shape: Shape, slot: Size, section: [u8]) -> Bool {
 
 fn upgrade(old_model: first_format.Model) -> Image {
   (words, text) = (old_model.vocabulary, old_model.trie.text)
-  dealt = sorting.deal(Shape.of(text.size, words.word_count()), (from, edit into) => {
-    for index, edit number in into { number = text.at(from + index) }
-  })
-
+  dealt = sorting.deal(Shape.of(text.size, words.word_count()), text)
   Draft { vocabulary: vocabulary.encode(words.starts.list(), words.letters), dealt }.finish()
 }

@@ -281,21 +281,61 @@ inline fn Lexicon.hashed(self, slot: Slot) -> Slot {
   Slot { ..slot, number: hash(slot.low, slot.high, @seed) }
 }
 
+// The number at an index.
+pub spec fn Run.at(self, index: Int) -> u32 {
+  small = @small.get(index) else return 0
+  if small == escape {
+    @large.get(@small[..index].count(number => number == escape)) else 0
+  } else {
+    u32(small)
+  }
+}
+
 inline fn Run.of(numbers: [u32]) -> Run {
+  claim result.size() == numbers.size
+  claim every index, number in numbers { result.at(index) == number }
+
   small = numbers.map(number => u16(min(number, escape)))
+  prove every index, number in numbers {
+    if number >= escape {
+      numbers.filter(each => each >= escape).get(small[..index].count(each => each == escape))
+        == number
+    }
+  } by {
+    escapes_are_in_order(numbers, small, index)
+  }
+
   Run {
     small,
     large: if small.has(escape) { numbers.filter(number => number >= escape) } else { [] },
   }
 }
 
+proof fn escapes_are_in_order(numbers: [u32], small: [u16], index: Int) {
+  require 0 <= index < numbers.size, numbers[index] >= escape, small.size == numbers.size
+  require every at in 0..small.size { (small[at] == escape) == (numbers[at] >= escape) }
+  claim numbers.filter(each => each >= escape).get(small[..index].count(each => each == escape))
+    == numbers[index]
+
+  prove every end in 0..index + 1 {
+    small[..end].count(each => each == escape) == numbers[..end].filter(each => each >= escape).size
+  }
+
+  prove numbers == numbers[..index] + [numbers[index]] + numbers[index + 1..]
+}
+
 pub fn Run.size(self) -> Size { @small.size }
 
 // Fills `into` with the numbers from index `from` on, each replaced by its item of `renumbered`.
 pub simd fn Run.read(self, from: Int, renumbered: [u32], edit into: [u32]) {
+  claim every index in 0..into.size { renumbered.get(@at(from + index)) == into[index] }
+
   small = @small[from..from + into.size]
   var escapes = @small[..from].count(number => number == escape)
   for index, number in small {
+    invariant escapes == @small[..from + index].count(each => each == escape)
+    invariant every done in 0..index { renumbered.get(@at(from + done)) == into[done] }
+
     into[index] = renumbered[if number == escape { @large[escapes] } else { u32(number) }]
     escapes += Int(number == escape)
   }

@@ -6,7 +6,11 @@
 // A later word has higher bits, so one load of the bits before a position gives a key: several
 // words of its context, with the latest on top. Keys then compare as contexts do, latest word
 // first.
+part proofs/pages
+
+import cursor/low_bits
 import ./packed { Width }
+import ./plain
 
 // Each page begins with this many words from before it, so that no key spans two pages.
 pub const lead = 64
@@ -20,12 +24,26 @@ pub data Layout {
 }
 
 // There's room for one code more, which any word that the text lacks can have.
-pub fn Layout.width(self) -> Width { (u64(@word_limit) + 1).bit_width() }
+pub fn Layout.width(self) -> Width {
+  claim result >= 2 and @word_limit + 1 < 1 << result
+
+  (u64(@word_limit) + 1).bit_width()
+}
 
 // The last page may be empty, so that even the text's end has one.
-pub fn Layout.page_count(self) -> Int { (@size >> @page_bits) + 1 }
+pub fn Layout.page_count(self) -> Int {
+  claim 1 <= result <= 1 << 26
 
-pub fn Layout.page_start(self, page: Int) -> Int { min(page << @page_bits, @size) }
+  (@size >> @page_bits) + 1
+}
+
+pub fn Layout.page_start(self, page: Int) -> Int {
+  require 0 <= page <= @page_count()
+  claim 0 <= result <= @size
+  claim never panics
+
+  min(page << @page_bits, @size)
+}
 
 fn Layout.page_size(self, page: Int) -> Size { @page_start(page + 1) - @page_start(page) }
 
@@ -46,6 +64,23 @@ pub fn Layout.page_range(self, page: Int) -> (Int, Int) {
   proof page_starts_at_byte(self, page)
   from = @byte_at(@page_start(page) - lead)
   (from, from + packed.byte_size(lead + @page_size(page), @width()))
+}
+
+// Whether the bytes start with the codes of the text's positions from..to.
+pub spec fn packs(bytes: [u8], width: Width, text: [u32], from: Int, to: Int) -> Bool {
+  opaque
+  (to - from) * width <= 8 * bytes.size and every position in from..to {
+    packed.item(bytes, width, position - from) == plain.code_at(text, position)
+  }
+}
+
+// Whether the text is as long as this, and has only the vocabulary's words.
+pub spec fn Layout.is_for(self, text: [u32]) -> Bool {
+  text.size == @size and every number in text { number < @word_limit }
+}
+
+pub spec fn Layout.is_whole(self, whole: [u8], text: [u32]) -> Bool {
+  @is_for(text) and whole.size == @whole_size() and packs(whole, @width(), text, -lead, @size)
 }
 
 // Whether the bytes are as long as that page, and all its own words are in the vocabulary.
@@ -121,11 +156,4 @@ pub inline fn Pages.prefetch(self, position: u32, depth: u8) {
   page = @pages[position >> @page_bits]
   page.prefetch(at - 7)
   page.prefetch(at + 7)
-}
-
-pub proof fn page_starts_at_byte(layout: Layout, page: Int) {
-  require 0 <= page < layout.page_count()
-  claim layout.page_start(page) == page << layout.page_bits by { cases layout.page_bits }
-  claim layout.page_start(page) % 64 == 0 by { cases layout.page_bits }
-  claim layout.page_start(page) * layout.width() % 8 == 0 by { cases layout.width() }
 }

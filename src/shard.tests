@@ -1,4 +1,5 @@
 import random
+import ./tries { Listed }
 import ./pages { Layout }
 
 // A text with a few common words and many rare ones, in a single shard.
@@ -6,7 +7,7 @@ fn with_shard(seed: u64, position_bytes: PositionBytes, check: fn(Shard, Sorted,
   var rng = random.new(seed)
   text = List.filled_by(700, _ => u32(if rng.chance(0.8) { rng.below(2) } else { rng.below(200) }))
   shape = Shape { text: Layout { size: text.size, word_limit: 200, page_bits: 8 }, shard_bits: 8 }
-  dealt = sorting.deal(shape, (from, edit into) => into.copy_from(text[from..][..into.size]))
+  dealt = sorting.deal(shape, Listed { text })
   sorted = dealt.sort(0)
   bytes = encode_as(position_bytes, 0, sorted, dealt.text())
   expect is_shard(shape, 0, bytes) == (position_bytes == 3)

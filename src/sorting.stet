@@ -1,12 +1,15 @@
 // Sorts a text's positions by the words before them, latest first, and then by position.
 //
 // The positions are dealt into shards by their latest word, and each shard is sorted separately.
+part proofs/dealing
+
 import masks
 import parallel
 import sorted/numbers { sort_u64s }
 import ./bit_lists { add_set_bits }
 import ./packed { Width }
-import ./pages { Layout, Pages }
+import ./pages { Layout, Pages, packs }
+import ./plain { code_before, tally }
 
 // The most words in a context, and so the most that the order depends on.
 pub const max_depth = 12
@@ -32,86 +35,252 @@ pub fn Shape.of(size: Int, word_limit: u32) -> Shape {
   Shape { text: Layout { size, word_limit, page_bits: 16 }, shard_bits }
 }
 
-pub fn Shape.shard_count(self) -> Int { (Int(@text.word_limit) >> @shard_bits) + 1 }
+pub fn Shape.shard_count(self) -> Int {
+  claim 1 <= result <= Int(@text.word_limit) + 1
+
+  (Int(@text.word_limit) >> @shard_bits) + 1
+}
 
 pub fn Shape.first_code(self, shard: Int) -> Int {
+  require 0 <= shard <= @shard_count()
+  claim 0 <= result <= Int(@text.word_limit) + 1
+  claim never panics
+
   min(shard << @shard_bits, Int(@text.word_limit) + 1)
+}
+
+// A text of word numbers, which several cores can read at once.
+pub trait Numbered {
+  spec numbers(self) -> [u32]
+
+  // Fills `into` with the numbers from position `from` on.
+  read(self, from: Size, edit into: [u32]) uses nothing
+    claim if from + into.size <= @numbers().size { into == @numbers()[from..from + into.size] }
 }
 
 // A packed text, whose positions have been dealt out.
 pub type Dealt {
   pub readonly shape: Shape,
+  pub readonly numbers: ProofOnly<List<u32>>,
   pub readonly whole: List<u8>,
   hands: List<Hand>,  // one for each page
   counts: List<u32>,  // for each code, how many positions come just after it
 }
-  claim @whole.size == @shape.text.whole_size()
+  claim @shape.text.is_whole(@whole, @numbers)
+  claim are_hands(@hands, @shape, @numbers, 0, @shape.text.page_count())
+  claim are_counts(@counts, @shape, @numbers, 0, @shape.text.size)
 
 // A page's positions, counted from its start, and grouped by shard.
 type Hand { offsets: List<u16>, starts: List<u32> }
 
-// `read` gives the text's numbers from a position on.
-pub fn deal(shape: Shape, read: pure fn(Int, edit [u32])) -> Dealt {
+// What a part of the text has been dealt into.
+type DealtPart { hands: List<Hand>, counts: List<u32> }
+
+pub fn deal<N: Numbered>(shape: Shape, source: N) -> Dealt {
+  proved require shape.text.is_for(source.numbers())
+  claim result.shape == shape and result.numbers == source.numbers()
+
   layout = shape.text
+  spec text = source.numbers()
   var whole = List.filled(layout.whole_size(), u8(0))
   parts = min(part_count, layout.page_count())
   first_pages = List.filled_by(parts + 1, part => layout.page_count() * part / parts)
-  var bounds = first_pages.map(page => layout.byte_at(layout.page_start(page)))
-  bounds[parts] = whole.size
-  dealt = parallel.map_parts(edit whole, bounds, (part, edit bytes) => {
-    deal_pages(shape, first_pages[part], first_pages[part + 1], read, edit bytes)
+  prove are_first_pages(first_pages, layout) by { cases parts }
+  bounds = List.filled_by(parts + 1, part => {
+    if part == parts { whole.size } else { layout.byte_at(layout.page_start(first_pages[part])) }
   })
 
-  var hands = List<Hand>(), counts = List.filled(Int(layout.word_limit) + 1, u32(0))
-  for (more_hands, more_counts) in take dealt {
-    hands.append(more_hands)
-    for code, count in more_counts { counts[code] += count }
+  proof bounds_hold_pages(layout, first_pages, bounds)
+  dealt = parallel.map_parts(edit whole, bounds, (part, edit bytes) => {
+    deal_pages(shape, first_pages[part], first_pages[part + 1], source, edit bytes)
+  })
+
+  prove every part in 0..parts {
+    are_packed(
+      whole[bounds[part]..bounds[part + 1]],
+      layout,
+      text,
+      first_pages[part],
+      first_pages[part + 1],
+    )
   }
 
-  Dealt { shape, whole, hands, counts }
+  prove every part in 0..parts {
+    dealt[part].is_for(shape, text, first_pages[part], first_pages[part + 1])
+  }
+
+  proof parts_pack_the_text(whole, layout, text, first_pages, bounds, parts)
+  spec all_parts = dealt
+  var hands = List<Hand>(), counts = List.filled(Int(layout.word_limit) + 1, u32(0))
+  proof pages.pages_follow(layout, 0)
+  for part, each in take dealt {
+    invariant are_hands(hands, shape, text, 0, first_pages[part])
+    invariant are_counts(counts, shape, text, 0, layout.page_start(first_pages[part]))
+
+    prove all_parts[part].is_for(shape, text, first_pages[part], first_pages[part + 1])
+    spec (from, to) =
+      (layout.page_start(first_pages[part]), layout.page_start(first_pages[part + 1]))
+    proof pages.pages_rise(layout, first_pages[part], first_pages[part + 1])
+    DealtPart { hands: more_hands, counts: more_counts } = take each
+    hands.append(more_hands)
+    for code, count in more_counts {
+      invariant every other in 0..counts.size {
+        counts[other] == tally(text, other, other + 1, 0, if other < code { to } else { from })
+      }
+
+      proof plain.tally_joins_positions(text, code, code + 1, 0, from, to)
+      counts[code] += count
+    }
+  }
+
+  Dealt { shape, numbers: proof_only(text), whole, hands, counts }
 }
 
 // Packs some pages' words into `bytes`, and returns their hands and their counts.
-fn deal_pages(
+fn deal_pages<N: Numbered>(
   shape: Shape,
   first_page: Int,
   end_page: Int,
-  read: pure fn(Int, edit [u32]),
+  source: N,
   edit bytes: [u8],
-) -> (List<Hand>, List<u32>) {
+) -> DealtPart {
+  require 0 <= first_page < end_page <= shape.text.page_count()
+  require (shape.text.page_start(end_page) - shape.text.page_start(first_page)) * shape.text.width()
+    <= 8 * bytes.size
+
+  spec is_text = shape.text.is_for(source.numbers())
+  proved require is_text
+  claim are_packed(bytes, shape.text, source.numbers(), first_page, end_page)
+  claim result.is_for(shape, source.numbers(), first_page, end_page)
+
   (layout, width) = (shape.text, shape.text.width())
+  spec (text, start) = (source.numbers(), layout.page_start(first_page))
   var hands = List<Hand>(), counts = List.filled(Int(layout.word_limit) + 1, u32(0))
   var scratch = List.filled(1 + layout.page_start(1), u32(0)), at = 0
   var page_bytes = List.filled(packed.byte_size(scratch.size, width), u8(0))
   for page in first_page..end_page {
+    invariant are_hands(hands, shape, text, first_page, page)
+    invariant are_counts(counts, shape, text, start, layout.page_start(page))
+    invariant packs(bytes, width, text, start, layout.page_start(page))
+    invariant if page < end_page { 8 * at == (layout.page_start(page) - start) * width }
+    invariant if page == 0 { scratch[0] == 0 }
+
     // The page's codes come after that of the word before it.
     (from, to) = (layout.page_start(page), layout.page_start(page + 1))
-    edit codes = scratch[..1 + to - from]
-    read(max(from - 1, 0), edit codes[Int(from == 0)..])
-    for edit code in codes[Int(from == 0)..] { code += 1 }
-    hands.push(Hand.of(codes[..to - from], shape, edit counts))
+    proof page_fits(layout, first_page, page, end_page)
+    read_codes(source, from, edit scratch[..1 + to - from])
+    codes = scratch[..1 + to - from]
+    hands.push(Hand.of(codes[..to - from], shape, edit counts, proof_only(text), proof_only(from)))
+    prove every code in 0..counts.size {
+      counts[code] == tally(text, code, code + 1, start, to)
+    } by {
+      plain.tally_joins_positions(text, code, code + 1, start, from, to)
+    }
 
     size = ((to - from) * width).ceil_div(8)
+    prove packed.fit(codes[1..], width)
     packed.write(codes[1..], width, edit page_bytes)
+    prove packs(page_bytes, width, text, from, to)
+    spec before = bytes
     bytes[at..at + size].copy_from(page_bytes[..size])
+    proof {
+      pages.packs_same(page_bytes, bytes[at..at + size], size, width, text, from, to)
+      pages.packs_same(before, bytes, at, width, text, start, from)
+      pages.packs_join(bytes, at, at + size, width, text, start, from, to)
+    }
+
     at += size
   }
 
-  (hands, counts)
+  DealtPart { hands, counts }
 }
 
-simd fn Hand.of(latest_codes: [u32], shape: Shape, edit counts: [u32]) -> Hand {
+// Starts with the word before `from`. At the text's start, it leaves the first code as it is.
+inline fn read_codes<N: Numbered>(source: N, from: Int, edit codes: [u32]) {
+  require 0 <= from, codes.size > 0
+  proved require from + codes.size - 1 <= source.numbers().size, from > 0 or codes[0] == 0
+  proved require every number in source.numbers() { number < u32.max_value() }
+  claim every index in 0..codes.size {
+    codes[index] == code_before(source.numbers(), from + index, 0)
+  }
+
+  skipped = Int(from == 0)
+  source.read(max(from - 1, 0), edit codes[skipped..])
+  for index in skipped..codes.size {
+    invariant every other in 0..codes.size {
+      codes[other] == code_before(source.numbers(), from + other, 0) - Int(other >= index)
+    }
+
+    codes[index] += 1
+  }
+}
+
+simd fn Hand.of(
+  latest_codes: [u32],
+  shape: Shape,
+  edit counts: [u32],
+  text: ProofOnly<List<u32>>,
+  from: ProofOnly<Int>,
+) -> Hand {
+  spec to = from + latest_codes.size
+  proved require shape.text.is_for(text),
+    latest_codes.size <= 1 << 16,
+    counts.size == shape.text.word_limit + 1
+  proved require every offset, code in latest_codes { code == code_before(text, from + offset, 0) }
+  proved require every count in counts { count + latest_codes.size <= u32.max_value() }
+
+  claim result.is_for(shape, text, from, to)
+  claim every code in 0..counts.size {
+    counts[code] == (old counts)[code] + tally(text, code, code + 1, from, to)
+  }
+
+  claim never panics
+
   var next = List.filled(shape.shard_count(), u32(0))
-  for code in latest_codes {
+  for offset, code in latest_codes {
+    invariant every other in 0..counts.size {
+      counts[other] == (old counts)[other] + tally(text, other, other + 1, from, from + offset)
+    }
+
+    invariant every shard in 0..next.size {
+      next[shard] == shape.tally(text, shard, from, from + offset)
+    }
+
+    proof code_has_one_shard(shape, code)
     counts[code] += 1
     next[Int(code) >> shape.shard_bits] += 1
   }
 
+  proof shard_totals(shape, text, from, to, next, next.size)
   starts = running_totals(next)
   next.copy_from(starts[..next.size])
   var offsets = List.filled(latest_codes.size, u16(0))
   for offset, code in latest_codes {
-    edit place = next[Int(code) >> shape.shard_bits]
+    invariant every shard in 0..next.size {
+      next[shard] == starts[shard] + shape.tally(text, shard, from, from + offset)
+    }
+
+    invariant every shard in 0..next.size {
+      starts[shard] <= next[shard] <= starts[shard + 1] <= offsets.size
+    }
+
+    invariant every shard in 0..next.size {
+      every index in starts[shard]..next[shard] {
+        shape.is_nth(text, shard, from, to, index - starts[shard], from + offsets[index])
+      }
+    }
+
+    shard = Int(code) >> shape.shard_bits
+    proof code_has_one_shard(shape, code)
+    proof plain.tally_has(
+      text,
+      shape.first_code(shard),
+      shape.first_code(shard + 1),
+      from,
+      from + offset,
+      to,
+    )
+    edit place = next[shard]
     offsets[place] = u16(offset)
     place += 1
   }
@@ -121,8 +290,28 @@ simd fn Hand.of(latest_codes: [u32], shape: Shape, edit counts: [u32]) -> Hand {
 
 // From 0 to the whole sum.
 fn running_totals(counts: [u32]) -> List<u32> {
+  proved require counts.sum() <= u32.max_value()
+  claim result.size == counts.size + 1 and result[0] == 0
+  claim every index in 0..counts.size { result[index + 1] == result[index] + counts[index] }
+  claim every index in 0..counts.size + 1 { result[index] == counts[..index].sum() }
+  claim every later in 0..result.size {
+    every earlier in 0..later { result[earlier] <= result[later] }
+  }
+
+  claim never panics
+
   var totals = List.filled(counts.size + 1, u32(0))
-  for index, count in counts { totals[index + 1] = totals[index] + count }
+  for index, count in counts {
+    invariant every done in 0..index + 1 { totals[done] == counts[..done].sum() }
+    invariant every done in 0..index { totals[done + 1] == totals[done] + counts[done] }
+    invariant every later in 0..index + 1 {
+      every earlier in 0..later { totals[earlier] <= totals[later] }
+    }
+
+    prove counts[..index + 1].sum() <= counts.sum()
+    totals[index + 1] = totals[index] + count
+  }
+
   totals
 }
 
@@ -156,8 +345,13 @@ pub fn Sorted.size(self) -> Size { @keys.size }
 pub inline fn Sorted.position(self, rank: Int) -> u32 { u32(@keys[rank] & @position_mask) }
 
 pub fn Dealt.sort(self, shard: Int) -> Sorted {
+  require 0 <= shard < @shape.shard_count()
+
   text = @text()
   first_code = u32(@shape.first_code(shard))
+  proof shards_follow(@shape, shard)
+  spec shard_counts = @counts[first_code..@shape.first_code(shard + 1)]
+  proof code_totals(@numbers, first_code, shard_counts, shard_counts.size)
   word_starts = running_totals(@counts[first_code..@shape.first_code(shard + 1)])
   size = Int(word_starts[word_starts.size - 1])
   var keys = List.filled(size, u64(0)), shared = List.filled(size + padding, u8(1))

@@ -1,4 +1,5 @@
 import random
+import ./tries { Listed }
 
 // The plain version: a context's codes, latest first.
 fn context_of(text: [u32], position: Int) -> List<u32> {
@@ -7,7 +8,7 @@ fn context_of(text: [u32], position: Int) -> List<u32> {
 
 fn expect_plain_order(text: [u32], word_limit: u32, shard_bits: ShardBits) {
   shape = Shape { text: Layout { size: text.size, word_limit, page_bits: 6 }, shard_bits }
-  dealt = deal(shape, (from, edit into) => into.copy_from(text[from..][..into.size]))
+  dealt = deal(shape, Listed { text })
   var positions = List<Int>(), shared = List<u8>()
   for shard in 0..shape.shard_count() {
     sorted = dealt.sort(shard)

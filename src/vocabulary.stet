@@ -8,6 +8,7 @@ import parallel
 import xxh
 import sorted/numbers { sort_u64s }
 import ./numbering { Lexicon, Numberer, Part, Run }
+import ./sorting { Numbered }
 
 // Offsets in a text, and so its word numbers and counts, are stored in 32 bits.
 pub const max_text_bytes = (1 << 32) - 1
@@ -58,39 +59,59 @@ pub type Numbers {
   run_parts: List<Int>,         // which part each run is from
   renumbered: List<List<u32>>,  // for each part, what its numbers stand for
 }
+  claim are_starts(@run_starts, @runs) and @run_parts.size == @runs.size
+  claim every part in @renumbered {
+    every number in part { number < @word_limit }
+  }
+
+spec fn are_starts(starts: [Int], runs: [Run]) -> Bool {
+  starts.size == runs.size + 1
+    and starts[0] == 0
+    and every index, run in runs { starts[index + 1] == starts[index] + run.size() }
+}
 
 // Returns the encoded vocabulary of a text that was numbered in parts, and the text as word
 // numbers.
 pub fn join(take parts: List<Part>) -> (List<u8>, Numbers) {
-  var numbers = Numbers { word_limit: 0, runs: [], run_starts: [0], run_parts: [], renumbered: [] }
-  var lexicons = List<Lexicon>()
+  var lexicons = List<Lexicon>(), runs = List<Run>()
+  var run_starts: List<Int> = [0], run_parts = List<Int>()
   for index, part in take parts {
-    Part { words, runs } = take part
+    invariant are_starts(run_starts, runs) and run_parts.size == runs.size
+
+    Part { words, runs: more_runs } = take part
     lexicons.push(words)
-    for run in take runs {
-      numbers.run_starts.push(numbers.size() + run.size())
-      numbers.run_parts.push(index)
-      numbers.runs.push(run)
+    for run in take more_runs {
+      invariant are_starts(run_starts, runs) and run_parts.size == runs.size
+
+      run_starts.push(run_starts[runs.size] + run.size())
+      run_parts.push(index)
+      runs.push(run)
     }
   }
 
   var words = if lexicons.is_empty() { Numberer.new(0).finish().words } else { lexicons.remove(0) }
-  numbers.renumbered.push(List.filled_by(words.word_count(), number => u32(number)))
-  numbers.renumbered.append(words.take_in(lexicons))
+  var renumbered: List<List<u32>> = [List.filled_by(words.word_count(), number => u32(number))]
+  renumbered.append(words.take_in(lexicons))
   order = hash_order(words)
-  numbers.word_limit = u32(order.size)
   (vocabulary, _) = parallel.both_complete(
     () => encode_in_order(words, order),
-    () => {
-      var places = List.filled(order.size, u32(0))
-      for place, number in order { places[number] = u32(place) }
-      for edit part in numbers.renumbered {
-        for edit number in part { number = places[number] }
-      }
-    },
+    () => renumber(edit renumbered, order),
   )
+  (vocabulary, Numbers { word_limit: u32(order.size), runs, run_starts, run_parts, renumbered })
+}
 
-  (vocabulary, numbers)
+// Replaces each number with its place in the order.
+fn renumber(edit parts: [List<u32>], order: [u32]) {
+  claim every part in parts {
+    every number in part { number < order.size }
+  }
+
+  var places = List.filled(order.size, u32(0))
+  for place, number in order { places[number] = u32(place) }
+  prove every place in places { place < order.size }
+  for edit part in parts {
+    for edit number in part { number = places[number] }
+  }
 }
 
 // Returns the words' numbers, sorted by hash and then by spelling.
@@ -127,17 +148,64 @@ fn encode_in_order(words: Lexicon, order: [u32]) -> List<u8> {
 
 pub fn Numbers.size(self) -> Int { @run_starts[@runs.size] }
 
-// Fills `into` with the numbers from position `from` on.
-pub fn Numbers.read(self, from: Int, edit into: [u32]) {
-  require 0 <= from, from + into.size <= @size()
+pub Numbers is Numbered {
+  spec fn numbers(self) -> [u32] { @numbers_up_to(@runs.size) }
 
-  var index = @run_starts.partition_point(start => start <= from) - 1, done = 0
-  while done < into.size {
-    skipped = from + done - @run_starts[index]
-    count = min(@runs[index].size() - skipped, into.size - done)
-    @runs[index].read(skipped, @renumbered[@run_parts[index]], edit into[done..done + count])
-    (index, done) = (index + 1, done + count)
+  fn read(self, from: Size, edit into: [u32]) {
+    if into.is_empty() { return }
+    spec is_inside = from + into.size <= @size()
+    proof runs_are_in_place(self, @runs.size)
+    var index = @run_starts.partition_point(start => start <= from) - 1, done = 0
+    while done < into.size {
+      invariant 0 <= done <= into.size
+      invariant if is_inside { into[..done] == @numbers()[from..from + done] }
+      invariant if is_inside and done < into.size {
+        0 <= index < @runs.size and @run_starts[index] <= from + done <= @run_starts[index + 1]
+      }
+
+      skipped = from + done - @run_starts[index]
+      count = min(@runs[index].size() - skipped, into.size - done)
+      @runs[index].read(skipped, @renumbered[@run_parts[index]], edit into[done..done + count])
+      (index, done) = (index + 1, done + count)
+    }
   }
+}
+
+// The number at an offset in one of the runs.
+spec fn Numbers.in_run(self, run: Int, offset: Int) -> u32 {
+  claim result == 0 or result < @word_limit
+
+  if not (0 <= run < @runs.size) { return 0 }
+  (@renumbered.get(@run_parts[run]) else []).get(@runs[run].at(offset)) else 0
+}
+
+spec fn Numbers.numbers_up_to(self, run: Int) -> [u32] {
+  require 0 <= run <= @runs.size
+  claim result.size == @run_starts[run]
+  claim every number in result { number == 0 or number < @word_limit }
+
+  if run == 0 { return [] }
+  @numbers_up_to(run - 1)
+    + range_list(0, @runs[run - 1].size()).map(offset => @in_run(run - 1, offset))
+}
+
+proof fn runs_are_in_place(numbers: Numbers, count: Int) {
+  require 0 <= count <= numbers.runs.size
+  decreases count
+  claim every later in 0..count + 1 {
+    every earlier in 0..later {
+      0 <= numbers.run_starts[earlier] <= numbers.run_starts[later]
+    }
+  }
+
+  claim every run in 0..count {
+    every position in numbers.run_starts[run]..numbers.run_starts[run + 1] {
+      numbers.numbers_up_to(count)[position]
+        == numbers.in_run(run, position - numbers.run_starts[run])
+    }
+  }
+
+  if count > 0 { runs_are_in_place(numbers, count - 1) }
 }
 
 // Saved models depend on this, so it can't change.
