@@ -30,6 +30,13 @@ pub fn Layout.width(self) -> Width {
   (u64(@word_limit) + 1).bit_width()
 }
 
+// How many whole words a key has.
+pub fn Layout.key_words(self) -> u8 {
+  claim result >= 1 and result * @width() <= 57
+
+  u8(57 / @width())
+}
+
 // The last page may be empty, so that even the text's end has one.
 pub fn Layout.page_count(self) -> Int {
   claim 1 <= result <= 1 << 26
@@ -141,7 +148,30 @@ pub inline fn Pages.key_before(self, position: u32, depth: u8) -> u64 {
   key_ending_at(@pages[position >> @page_bits], (@index_in_page(position) - depth) * @width)
 }
 
+// A key's words are numbered from the top.
+pub spec fn word_of(key: u64, width: Width, index: Int) -> u64 {
+  opaque
+  if not (0 <= index * width and index * width + width <= 64) { return 0 }
+  (key >> (64 - index * width - width)) & low_bits.low_mask(width)
+}
+
+// Whether the key starts with this many words of a position's context, from `depth` on.
+pub spec fn is_key(
+  key: u64,
+  width: Width,
+  count: Int,
+  text: [u32],
+  position: Int,
+  depth: Int,
+) -> Bool {
+  every index in 0..count {
+    word_of(key, width, index) == plain.code_before(text, position, depth + index)
+  }
+}
+
 pub inline fn key_ending_at(bytes: [u8], end_bit: Int) -> u64 {
+  claim result == key_at(bytes, end_bit)
+
   bytes.load_le64((end_bit - 57) >> 3) <<% (-end_bit & 7)
 }
 

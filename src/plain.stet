@@ -59,3 +59,101 @@ pub proof fn tally_has(text: [u32], low: Int, high: Int, from: Int, position: In
 
   tally_joins_positions(text, low, high, from, position + 1, to)
 }
+
+// Whether two contexts have the same latest `length` words.
+pub spec fn agree(text: [u32], a: Int, b: Int, length: Int) -> Bool {
+  every depth in 0..length { code_before(text, a, depth) == code_before(text, b, depth) }
+}
+
+// Whether b's context can come next after a's, when they're sorted by their latest `limit` words,
+// and they have just `shared` of those in common.
+pub spec fn follows(text: [u32], a: Int, b: Int, shared: Int, limit: Int) -> Bool {
+  0 <= shared <= limit
+    and agree(text, a, b, shared)
+    and (shared == limit or code_before(text, a, shared) < code_before(text, b, shared))
+}
+
+// Whether the positions are sorted by their latest `limit` words, and `shared` says how many of
+// those each has in common with the one before. After that it's all zeros.
+pub spec fn are_sorted(text: [u32], positions: [Int], shared: [u8], limit: Int) -> Bool {
+  opaque
+  shared.size > positions.size
+    and shared[0] == 0
+    and (every rank in positions.size..shared.size { shared[rank] == 0 })
+    and every rank in 1..positions.size {
+      follows(text, positions[rank - 1], positions[rank], shared[rank], limit)
+    }
+}
+
+// Whether these are the positions that come just after a code in low..high, once each.
+pub spec fn are_all_after(text: [u32], low: Int, high: Int, positions: [Int]) -> Bool {
+  opaque
+  is_permutation(positions, positions_after(text, low, high))
+}
+
+pub spec fn positions_after(text: [u32], low: Int, high: Int) -> [Int] {
+  range_list(0, text.size).filter(position => low <= code_before(text, position, 0) < high)
+}
+
+// Ranks that each share `length` words with the one before all have the same words.
+pub proof fn run_agrees(
+  text: [u32],
+  positions: [Int],
+  shared: [u8],
+  limit: Int,
+  first: Int,
+  last: Int,
+  length: Int,
+) {
+  require are_sorted(text, positions, shared, limit),
+    0 <= first <= last < positions.size,
+    last < shared.size
+  require every rank in first + 1..last + 1 { shared[rank] >= length }
+  decreases last - first
+  claim agree(text, positions[last], positions[first], length)
+
+  if first < last {
+    run_agrees(text, positions, shared, limit, first, last - 1, length)
+    prove follows(text, positions[last - 1], positions[last], shared[last], limit)
+  }
+}
+
+proof fn tally_counts(text: [u32], low: Int, high: Int, end: Int) {
+  require 0 <= end
+  claim tally(text, low, high, 0, end)
+    == range_list(0, end).filter(position => low <= code_before(text, position, 0) < high).size
+}
+
+// If there are as many as the tally, and none is repeated, then none is missing.
+pub proof fn distinct_are_all_after(text: [u32], low: Int, high: Int, positions: [Int]) {
+  require positions.size == tally(text, low, high, 0, text.size)
+  require every position in positions {
+    0 <= position < text.size and low <= code_before(text, position, 0) < high
+  }
+
+  require every later in 0..positions.size {
+    every earlier in 0..later { positions[earlier] != positions[later] }
+  }
+
+  claim are_all_after(text, low, high, positions)
+
+  tally_counts(text, low, high, text.size)
+  distinct_members_are_all(positions, positions_after(text, low, high))
+}
+
+proof fn distinct_members_are_all(items: [Int], all: [Int]) {
+  require items.size == all.size, every item in items { all.has(item) }
+  require every later in 0..items.size {
+    every earlier in 0..later { items[earlier] != items[later] }
+  }
+
+  decreases items.size
+  claim is_permutation(items, all)
+
+  if items.last() is some(last) and all.find(last) is some(at) {
+    rest = items[..items.size - 1]
+    prove every item in rest { all.without(at).has(item) }
+    distinct_members_are_all(rest, all.without(at))
+    prove items == rest + [last]
+  }
+}

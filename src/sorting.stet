@@ -1,10 +1,11 @@
 // Sorts a text's positions by the words before them, latest first, and then by position.
 //
 // The positions are dealt into shards by their latest word, and each shard is sorted separately.
-part proofs/dealing
+part proofs/dealing, proofs/rounds
 
 import masks
 import parallel
+import cursor/low_bits
 import sorted/numbers { sort_u64s }
 import ./bit_lists { add_set_bits }
 import ./packed { Width }
@@ -339,29 +340,186 @@ pub type Sorted {
   // For each rank, how many words its context has in common with the one before.
   pub readonly shared: List<u8>,
 }
+  claim @position_mask <= u32.max_value()
 
 pub fn Sorted.size(self) -> Size { @keys.size }
 
-pub inline fn Sorted.position(self, rank: Int) -> u32 { u32(@keys[rank] & @position_mask) }
+pub inline fn Sorted.position(self, rank: Int) -> u32 {
+  require 0 <= rank < @size()
+  claim @positions().size == @size() and result == @positions()[rank]
+
+  u32(@keys[rank] & @position_mask)
+}
+
+pub spec fn Sorted.positions(self) -> [Int] {
+  claim result.size == @size()
+
+  positions_in(@keys, @position_mask)
+}
+
+// Whether it has just the positions that come after the codes first_code..end_code, in order.
+pub spec fn Sorted.is_for(self, text: [u32], first_code: Int, end_code: Int) -> Bool {
+  plain.are_all_after(text, first_code, end_code, @positions())
+    and plain.are_sorted(text, @positions(), @shared, max_depth)
+    and @word_starts.size == end_code - first_code + 1
+    and are_by_word(text, first_code, @word_starts, @positions())
+    and @shared.size == @size() + padding
+}
+
+// Whether each code's positions are together, between its start and the next.
+pub spec fn are_by_word(
+  text: [u32],
+  first_code: Int,
+  word_starts: [u32],
+  positions: [Int],
+) -> Bool {
+  are_word_starts(text, first_code, word_starts)
+    and word_starts[word_starts.size - 1] == positions.size
+    and every word in 0..word_starts.size - 1 {
+      every rank in word_starts[word]..word_starts[word + 1] {
+        code_before(text, positions[rank], 0) == first_code + word
+      }
+    }
+}
+
+pub spec fn are_word_starts(text: [u32], first_code: Int, word_starts: [u32]) -> Bool {
+  word_starts.size > 0
+    and (every word in 0..word_starts.size {
+      word_starts[word] == tally(text, first_code, first_code + word, 0, text.size)
+    })
+    and every later in 0..word_starts.size {
+      every earlier in 0..later { word_starts[earlier] <= word_starts[later] }
+    }
+}
 
 pub fn Dealt.sort(self, shard: Int) -> Sorted {
   require 0 <= shard < @shape.shard_count()
+  claim result.is_for(@numbers, @shape.first_code(shard), @shape.first_code(shard + 1))
+  claim never panics
 
-  text = @text()
+  spec text = @numbers
+  layout = @shape.text
   first_code = u32(@shape.first_code(shard))
   proof shards_follow(@shape, shard)
-  spec shard_counts = @counts[first_code..@shape.first_code(shard + 1)]
-  proof code_totals(@numbers, first_code, shard_counts, shard_counts.size)
+  spec word_counts = @counts[first_code..@shape.first_code(shard + 1)]
+  prove every word in 0..word_counts.size + 1 {
+    word_counts[..word].sum() == tally(text, first_code, first_code + word, 0, text.size)
+  } by {
+    code_totals(text, first_code, word_counts, word)
+  }
+
+  prove word_counts.sum() == word_counts[..word_counts.size].sum()
   word_starts = running_totals(@counts[first_code..@shape.first_code(shard + 1)])
+  prove are_word_starts(text, first_code, word_starts)
   size = Int(word_starts[word_starts.size - 1])
-  var keys = List.filled(size, u64(0)), shared = List.filled(size + padding, u8(1))
-  for start in word_starts { shared[start] = 0 }
-  shared[size..].fill(0)
+  var shared = shared_by_word(word_starts)
 
   // The first round's keys come from the same loads as the latest words, so they have one fewer.
-  var round = Round.new(text, 1, text.key_words - 1), next = copy word_starts
+  var round = Round.new(layout, 1, layout.key_words() - 1)
+  var keys = @first_keys(shard, round, word_starts)
+  proof first_keys_are_in_order(round, text, first_code, word_starts, keys, shared)
+  spec first_positions = positions_in(keys, round.position_mask)
+
+  var ties = Ties.new(size), has_keys = true
+  loop {
+    invariant round.is_for(layout) and 1 <= round.depth < max_depth
+    invariant ties.edges.size <= 1 << 33
+    invariant keys.size == size
+      and shared.size == size + padding
+      and ties.ranks.size == size + bit_lists.room
+    invariant plain.are_sorted(text, positions_in(keys, round.position_mask), shared, round.depth)
+    invariant are_rearranged(text, positions_in(keys, round.position_mask), first_positions, 1)
+    invariant every key in keys { key & round.position_mask < text.size }
+    invariant if has_keys {
+      every key in keys { round.is_key(text, key) }
+    }
+
+    proof sorted_has_zeros(text, positions_in(keys, round.position_mask), shared, round.depth)
+    if not ties.find(shared, round.depth) {
+      proof untied_is_sorted(text, positions_in(keys, round.position_mask), shared, round.depth)
+      break
+    }
+
+    if not has_keys {
+      round.make_keys(@whole, ties.ranks[..ties.rank_count], edit keys, @numbers)
+    }
+
+    has_keys = false
+    spec before = positions_in(keys, round.position_mask)
+    round.sort(ties, edit keys, edit shared, @numbers)
+    proof rearranged_twice(
+      text,
+      positions_in(keys, round.position_mask),
+      before,
+      first_positions,
+      round.depth,
+    )
+    if round.depth + round.words == max_depth { break }
+    round = Round.new(layout, round.depth + round.words, layout.key_words())
+  }
+
+  proof rearranged_is_by_word(
+    text,
+    first_code,
+    word_starts,
+    positions_in(keys, round.position_mask),
+    first_positions,
+  )
+  Sorted { keys, position_mask: round.position_mask, word_starts, shared }
+}
+
+// What each rank shares with the one before, if only their latest words count.
+fn shared_by_word(word_starts: [u32]) -> List<u8> {
+  proved require word_starts.size > 0,
+    every start in word_starts { start <= word_starts[word_starts.size - 1] }
+  claim is_shared_by_word(result, word_starts)
+  claim never panics
+
+  size = Int(word_starts[word_starts.size - 1])
+  var shared = List.filled(size + padding, u8(1))
+  for word, start in word_starts {
+    invariant every rank in 0..shared.size {
+      shared[rank] == Int(not any earlier in 0..word { word_starts[earlier] == rank })
+    }
+
+    shared[start] = 0
+  }
+
+  shared[size..].fill(0)
+  shared
+}
+
+// Returns the first round's keys, in the order of their latest words.
+fn Dealt.first_keys(self, shard: Int, round: Round, word_starts: [u32]) -> List<u64> {
+  proved require 0 <= shard < @shape.shard_count(), round.is_first(@shape.text)
+  proved require are_word_starts(@numbers, @shape.first_code(shard), word_starts)
+  proved require word_starts.size == @shape.first_code(shard + 1) - @shape.first_code(shard) + 1
+
+  claim round.has_gathered(@numbers, @shape.first_code(shard), word_starts, @numbers.size, result)
+  claim never panics
+
+  first_code = u32(@shape.first_code(shard))
+  var keys = List.filled(word_starts[word_starts.size - 1], u64(0)), next = word_starts.list()
+  proof pages.pages_follow(@shape.text, 0)
   for page, hand in @hands {
+    invariant round.has_gathered(
+      @numbers,
+      first_code,
+      word_starts,
+      @shape.text.page_start(page),
+      keys,
+    )
+    invariant are_next(@numbers, first_code, word_starts, @shape.text.page_start(page), next)
+
+    spec (from, to) = (@shape.text.page_start(page), @shape.text.page_start(page + 1))
+    proof page_fits(@shape.text, page, page, page + 1)
+    proof pages.page_starts_at_byte(@shape.text, page)
+    proof unfold hand.is_for(@shape, @numbers, from, to)
     offsets = hand.offsets[hand.starts[shard]..hand.starts[shard + 1]]
+    prove every index, offset in offsets {
+      @shape.is_nth(@numbers, shard, from, to, index, from + offset)
+    }
+
     round.gather(
       @whole,
       u32(@shape.text.page_start(page)),
@@ -369,49 +527,80 @@ pub fn Dealt.sort(self, shard: Int) -> Sorted {
       first_code,
       edit next,
       edit keys,
+      proof_only(Gathering { text: @numbers, word_starts, page_end: to }),
     )
   }
 
-  var ties = Ties.new(size), has_keys = true
-  while ties.find(shared, round.depth) {
-    if not has_keys {
-      round.make_keys(@whole, ties.ranks[..ties.rank_count], edit keys)
-    }
-
-    has_keys = false
-    round.sort(ties, edit keys, edit shared)
-    if round.depth + round.words == max_depth { break }
-    round = Round.new(text, round.depth + round.words, text.key_words)
-  }
-
-  Sorted { keys, position_mask: round.position_mask, word_starts, shared }
+  keys
 }
 
 // The runs of ranks whose contexts are alike so far. The lists have room to spare.
 type Ties {
   edges: List<u32>,  // each run's first rank and its last
-  edge_count: Int = 0,
+  edge_count: Size = 0,
   ranks: List<u32>,  // all the ranks in them
-  rank_count: Int = 0,
+  rank_count: Size = 0,
 }
 
-fn Ties.new(size: Int) -> Ties {
+fn Ties.new(size: Size) -> Ties {
   Ties { edges: [], ranks: List.filled(size + bit_lists.room, u32(0)) }
 }
 
 // Finds those that share `depth` words, and returns whether there are any.
 simd fn Ties.find(edit self, shared: [u8], depth: u8) -> Bool {
-  var edge_count = 0, rank_count = 0, is_in_run = u64(0)
-  for at in 0..shared.size - padding by 64 {
+  spec size = shared.size - padding
+  proved require has_zeros(shared), depth > 0, size <= u32.max_value()
+  proved require @ranks.size == size + bit_lists.room, @edges.size <= 1 << 33
+
+  claim @ranks.size == (old @ranks).size and @edges.size <= 1 << 33
+  claim @are_for(shared, depth)
+  claim if not result {
+    every rank in 0..shared.size { shared[rank] != depth }
+  }
+
+  claim never panics
+
+  spec (edge_flags, rank_flags) = (edge_flags(shared, depth), rank_flags(shared, depth))
+  proof bit_lists.lists_none(edge_flags)
+  proof bit_lists.lists_none(rank_flags)
+  var edge_count: Size = 0, rank_count: Size = 0, is_in_run = u64(0), at: Size = 0
+  while at < shared.size - padding {
+    invariant at % 64 == 0 and at < size + 64 and is_in_run == Int(shared[at] == depth)
+    invariant edge_count <= @edges.size <= 1 << 33 and rank_count <= @ranks.size
+    invariant @ranks.size == (old @ranks).size
+    invariant bit_lists.lists(@edges[..edge_count], edge_flags, at)
+    invariant bit_lists.lists(@ranks[..rank_count], rank_flags, at)
+
     block = shared[at + 1..at + 65]
     tied_to_next = masks.bitmask_x64(k => block[k] == depth)
     tied_to_previous = (tied_to_next <<% 1) | is_in_run
+    proof masks_have_flags(shared, depth, at, tied_to_next, is_in_run)
     is_in_run = tied_to_next >> 63
+    spec (edges, ranks) = (@edges[..edge_count], @ranks[..rank_count])
+    proof bit_lists.lists_rise(edges, edge_flags, at)
+    proof bit_lists.lists_rise(ranks, rank_flags, at)
     if edge_count + bit_lists.room > @edges.size { @edges.grow_by(1024, 0) }
     edge_count = add_set_bits(tied_to_next ^ tied_to_previous, u32(at), edit @edges, edge_count)
     rank_count = add_set_bits(tied_to_next | tied_to_previous, u32(at), edit @ranks, rank_count)
+    proof bit_lists.lists_more(
+      tied_to_next ^ tied_to_previous,
+      u32(at),
+      edges,
+      @edges[..edge_count],
+      edge_flags,
+    )
+    proof bit_lists.lists_more(
+      tied_to_next | tied_to_previous,
+      u32(at),
+      ranks,
+      @ranks[..rank_count],
+      rank_flags,
+    )
+    at += 64
   }
 
+  proof edges_are_runs(@edges[..edge_count], shared, depth, at)
+  proof ranks_are_tied(@ranks[..rank_count], shared, depth, at)
   (@edge_count, @rank_count) = (edge_count, rank_count)
   edge_count > 0
 }
@@ -419,14 +608,20 @@ simd fn Ties.find(edit self, shared: [u8], depth: u8) -> Bool {
 // A round sorts positions that agree in their latest `depth` words, by the `words` before those.
 data Round { depth: u8, words: u8, width: Width, word_mask: u64, position_mask: u64 }
 
-fn Round.new(text: Pages, depth: u8, most_words: u8) -> Round {
-  position_bits = text.size.bit_width()
-  words = min(min(most_words, (64 - position_bits) / text.width), max_depth - depth)
+fn Round.new(layout: Layout, depth: u8, most_words: u8) -> Round {
+  proved require depth < max_depth, most_words * layout.width() <= 57
+  claim result.is_for(layout) and result.depth == depth and result.words <= most_words
+  claim never panics
+
+  (width, position_bits) = (layout.width(), layout.size.bit_width())
+  words = min(min(most_words, (64 - position_bits) / width), max_depth - depth)
+  prove 0 <= words * width <= min(57, 64 - position_bits) by { cases width }
+  proof masks_are_apart(words * width, position_bits)
   Round {
     depth,
     words: u8(words),
-    width: text.width,
-    word_mask: ~(u64.max_value() >> (words * text.width)),
+    width,
+    word_mask: ~(u64.max_value() >> (words * width)),
     position_mask: (u64(1) << position_bits) - 1,
   }
 }
@@ -443,51 +638,193 @@ simd fn Round.gather(
   first_code: u32,
   edit next: [u32],
   edit keys: [u64],
+  known: ProofOnly<Gathering>,
 ) {
+  spec text = known.text
+  spec word_starts = known.word_starts
+  spec page_end = known.page_end
+  proved require @can_gather(whole, page_start, offsets, first_code, known)
+  proved require @has_gathered(text, first_code, word_starts, page_start, keys)
+  proved require are_next(text, first_code, word_starts, page_start, next)
+
+  claim @has_gathered(text, first_code, word_starts, page_end, keys)
+  claim are_next(text, first_code, word_starts, page_end, next)
+  claim never panics
+
   (width, word_mask) = (@width, @word_mask)
+  proof page_is_packed(whole, width, text, page_start)
   page = whole[Int(page_start) * width / 8..]
   for offset in offsets.first_items(ahead) {
     pages.prefetch_key(page, (pages.lead + Int(offset)) * width)
   }
 
+  spec end_code = first_code + word_starts.size - 1
+  spec var done: Int = page_start
   for index, offset in offsets {
+    invariant page_start <= done <= page_end
+      and tally(text, first_code, end_code, page_start, done) == index
+    invariant @has_gathered(text, first_code, word_starts, done, keys)
+    invariant are_next(text, first_code, word_starts, done, next)
+
     later = offsets[min(index + ahead, offsets.size - 1)]
     pages.prefetch_key(page, (pages.lead + Int(later)) * width)
+    spec position = page_start + offset
+    proof pages.key_has_context(
+      page,
+      width,
+      text,
+      page_start - pages.lead,
+      text.size,
+      position,
+      0,
+      @words + 1,
+    )
     key = pages.key_ending_at(page, (pages.lead + Int(offset)) * width)
-    edit place = next[Int(key >> (64 - width)) - first_code]
+    proof first_key_is_right(self, text, key, position)
+    proof skips_to(self, text, first_code, word_starts, keys, next, page_start, done, position)
+    spec (keys_before, next_before) = (keys, next)
+    word = Int(key >> (64 - width)) - first_code
+    proof has_free_place(text, first_code, word_starts, position, next)
+    edit place = next[word]
     keys[place] = ((key <<% width) & word_mask) | (u64(page_start) + offset)
     place += 1
+    proof gathers_one(
+      self, text, first_code, word_starts, position, keys_before, next_before, keys, next,
+    )
+    spec done = position + 1
   }
+
+  proof skips_to(self, text, first_code, word_starts, keys, next, page_start, done, page_end)
 }
 
-simd fn Round.make_keys(self, whole: [u8], ranks: [u32], edit keys: [u64]) {
+simd fn Round.make_keys(
+  self,
+  whole: [u8],
+  ranks: [u32],
+  edit keys: [u64],
+  text: ProofOnly<List<u32>>,
+) {
+  proved require @fits(text.size), packs(whole, @width, text, -pages.lead, text.size)
+  proved require every rank in ranks { rank < keys.size }
+  proved require every key in keys { key & @position_mask < text.size }
+
+  claim every rank in 0..keys.size {
+    keys[rank] & @position_mask == (old keys)[rank] & @position_mask
+  }
+
+  claim positions_in(keys, @position_mask) == positions_in(old keys, @position_mask)
+  claim every rank in ranks { @is_key(text, keys[rank]) }
+  claim never panics
+
   (width, word_mask, position_mask) = (@width, @word_mask, @position_mask)
   skipped = pages.lead - Int(@depth)
   for index, rank in ranks {
+    invariant every other in 0..keys.size {
+      keys[other] & position_mask == (old keys)[other] & position_mask
+    }
+
+    invariant every done in 0..index { @is_key(text, keys[ranks[done]]) }
+
     later = u32.wrap(keys[ranks[min(index + ahead, ranks.size - 1)]] & position_mask)
     pages.prefetch_key(whole, (skipped + later) * width)
     position = u32.wrap(keys[rank] & position_mask)
-    keys[rank] = (pages.key_ending_at(whole, (skipped + position) * width) & word_mask) | position
+    proof pages.key_has_context(
+      whole,
+      width,
+      text,
+      -pages.lead,
+      text.size,
+      position,
+      @depth,
+      @words,
+    )
+    key = pages.key_ending_at(whole, (skipped + position) * width)
+    proof key_is_right(self, text, key, position)
+    keys[rank] = (key & word_mask) | position
   }
 }
 
-simd fn Round.sort(self, ties: Ties, edit keys: [u64], edit shared: [u8]) {
+// Sorts each run of ties by its keys, and works out how many words they now share.
+simd fn Round.sort(
+  self,
+  ties: Ties,
+  edit keys: [u64],
+  edit shared: [u8],
+  text: ProofOnly<List<u32>>,
+) {
+  proved require @fits(text.size), @depth > 0, ties.are_for(shared, @depth)
+  proved require plain.are_sorted(text, positions_in(keys, @position_mask), shared, @depth)
+  proved require shared.size == keys.size + padding
+  proved require every key in keys { key & @position_mask < text.size }
+  proved require every index in 0..ties.rank_count { @is_key(text, keys[ties.ranks[index]]) }
+
+  claim plain.are_sorted(text, positions_in(keys, @position_mask), shared, @depth + @words)
+  claim are_rearranged(
+    text,
+    positions_in(keys, @position_mask),
+    positions_in(old keys, @position_mask),
+    @depth,
+  )
+  claim every key in keys { key & @position_mask < text.size }
+  claim never panics
+
+  spec (first_keys, first_shared) = (keys, shared)
+  spec (edges, ranks) = (ties.edges[..ties.edge_count], ties.ranks[..ties.rank_count])
+  proof nothing_is_sorted(self, text, keys, shared, ranks)
   for run in 0..ties.edge_count / 2 {
+    invariant @has_sorted(text, keys, first_keys, shared, end_of_runs(edges, run))
+
     (first, last) = (Int(ties.edges[2 * run]), Int(ties.edges[2 * run + 1]))
+    prove is_run(shared, @depth, end_of_runs(edges, run), first, last)
+    spec before = keys
     if last == first + 1 {
       (keys[first], keys[last]) = (min(keys[first], keys[last]), max(keys[first], keys[last]))
+      prove keys[first..last + 1] == [keys[first], keys[last]]
+        and before[first..last + 1] == [before[first], before[last]]
     } else {
       sort_u64s(edit keys[first..last + 1])
     }
+
+    proof sorts_one_run(
+      self,
+      text,
+      before,
+      keys,
+      first_keys,
+      shared,
+      end_of_runs(edges, run),
+      first,
+      last,
+    )
   }
 
   // How many words a tie comes to share, by how many leading bits its keys have in common.
   depth = @depth
   var lengths = [u8(0); 65], previous = u64(0)
   for bits, edit length in lengths { length = depth + u8(min(bits / @width, @words)) }
-  for rank in ties.ranks[..ties.rank_count] {
+  prove every bits in 0..65 { lengths[bits] == depth + min(bits / @width, @words) }
+  for index, rank in ties.ranks[..ties.rank_count] {
+    spec done = if index == 0 { 0 } else { ranks[index - 1] + 1 }
+
+    invariant index == 0 or previous == keys[ranks[index - 1]]
+    invariant every other in 0..shared.size {
+      shared[other]
+        == if other < done { @new_shared(keys, first_shared, other) } else { first_shared[other] }
+    }
+
+    prove is_next_tied(first_shared, depth, done, rank)
     length = lengths[(previous ^ keys[rank]).leading_zeros()]
     shared[rank] = if shared[rank] == depth { length } else { shared[rank] }
     previous = keys[rank]
   }
+
+  proof round_is_done(
+    self,
+    text,
+    keys,
+    first_keys,
+    first_shared,
+    shared,
+    end_of_runs(edges, edges.size / 2),
+  )
 }

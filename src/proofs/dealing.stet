@@ -180,7 +180,8 @@ proof fn parts_pack_the_text(
 proof fn page_fits(layout: Layout, first_page: Int, page: Int, end_page: Int) {
   require 0 <= first_page <= page < end_page <= layout.page_count()
 
-  spec (from, to) = (layout.page_start(page), layout.page_start(page + 1))
+  spec from = layout.page_start(page)
+  spec to = layout.page_start(page + 1)
   claim layout.page_start(first_page) <= from <= to <= layout.page_start(end_page)
   claim to - from <= layout.page_start(1) <= 1 << 16, (from == 0) == (page == 0)
   claim to * layout.width() <= layout.page_start(end_page) * layout.width()

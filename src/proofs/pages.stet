@@ -124,3 +124,80 @@ pub proof fn zeros_pack_the_lead(bytes: [u8], width: Width, text: [u32]) {
     zeros_are_zero(bytes, 8 * width, (position + lead) * width, width)
   }
 }
+
+pub spec fn key_at(bytes: [u8], end_bit: Int) -> u64 {
+  opaque
+  if not (57 <= end_bit <= 8 * bytes.size) { return 0 }
+  bytes.load_le64((end_bit - 57) / 8) <<% (7 - (end_bit - 57) % 8)
+}
+
+pub proof fn key_has_context(
+  bytes: [u8],
+  width: Width,
+  text: [u32],
+  from: Int,
+  to: Int,
+  position: Int,
+  depth: Int,
+  count: Int,
+) {
+  spec end_bit = (position - depth - from) * width
+
+  require packs(bytes, width, text, from, to), 0 <= count, count * width <= 57, width >= 2
+  require from + 52 <= position - depth <= to
+
+  claim 57 <= end_bit <= 8 * bytes.size
+  claim is_key(key_at(bytes, end_bit), width, count, text, position, depth)
+
+  unfold packs(bytes, width, text, from, to)
+  prove 104 <= end_bit <= (to - from) * width
+  (at, shift) = ((end_bit - 57) / 8, 7 - (end_bit - 57) % 8)
+  key = key_at(bytes, end_bit)
+  low_bits.load_matches(bytes, at)
+  low_bits.left_shift_matches(bytes.load_le64(at), bytes, 8 * at, 0, shift)
+  prove low_bits.word_matches(key, bytes, end_bit - 64, 7, 64)
+  prove every index in 0..count {
+    word_of(key, width, index) == plain.code_before(text, position, depth + index)
+  } by {
+    prove 0 <= index * width and index * width + width <= 57 and index < 29
+    low_bits.field_is_number(key, bytes, end_bit - 64, 64 - index * width - width, width)
+    prove packed.item(bytes, width, position - 1 - depth - index - from)
+      == plain.code_at(text, position - 1 - depth - index)
+    prove (position - 1 - depth - index - from) * width == end_bit - index * width - width
+  }
+}
+
+proof fn fields_compare(a: u64, b: u64, offset: Int, width: Width) {
+  require 0 <= offset, offset + width <= 64
+
+  spec x = (a >> (64 - offset - width)) & low_bits.low_mask(width)
+  spec y = (b >> (64 - offset - width)) & low_bits.low_mask(width)
+  claim if offset + width <= (a ^ b).leading_zeros() { x == y } by bits
+  claim if offset <= (a ^ b).leading_zeros() < offset + width {
+    x != y and (x < y) == (a < b)
+  } by bits
+}
+
+// Keys compare as their first words do, and their leading bits say how many of those are the same.
+pub proof fn keys_compare(a: u64, b: u64, width: Width, count: Int) {
+  require 0 <= count, count * width <= 64
+
+  spec same = min((a ^ b).leading_zeros() / width, count)
+  claim every index in 0..same { word_of(a, width, index) == word_of(b, width, index) }
+  claim if same < count {
+    word_of(a, width, same) != word_of(b, width, same)
+      and (word_of(a, width, same) < word_of(b, width, same)) == (a < b)
+  }
+
+  zeros = (a ^ b).leading_zeros()
+  prove 0 <= same * width <= zeros by { cases width }
+  prove every index in 0..same { word_of(a, width, index) == word_of(b, width, index) } by {
+    prove 0 <= index * width and index * width + width <= same * width
+    fields_compare(a, b, index * width, width)
+  }
+
+  if same < count {
+    prove zeros < same * width + width and same * width + width <= 64 by { cases width }
+    fields_compare(a, b, same * width, width)
+  }
+}
