@@ -52,7 +52,14 @@ pub fn Layout.page_start(self, page: Int) -> Int {
   min(page << @page_bits, @size)
 }
 
-fn Layout.page_size(self, page: Int) -> Size { @page_start(page + 1) - @page_start(page) }
+fn Layout.page_size(self, page: Int) -> Size {
+  require 0 <= page < @page_count()
+  claim result == @page_start(page + 1) - @page_start(page)
+  claim never panics
+
+  proof pages_follow(self, page)
+  @page_start(page + 1) - @page_start(page)
+}
 
 // While it's learned, a text is packed whole, after one lead. Its pages are overlapping parts of
 // that.
@@ -71,6 +78,14 @@ pub fn Layout.page_range(self, page: Int) -> (Int, Int) {
   proof page_starts_at_byte(self, page)
   from = @byte_at(@page_start(page) - lead)
   (from, from + packed.byte_size(lead + @page_size(page), @width()))
+}
+
+pub fn Layout.page_in(self, whole: [u8], page: Int) -> [u8] {
+  require 0 <= page < @page_count(), whole.size == @whole_size()
+  claim never panics
+
+  (from, to) = @page_range(page)
+  whole[from..to]
 }
 
 // Whether the bytes start with the codes of the text's positions from..to.
@@ -93,6 +108,8 @@ pub spec fn Layout.is_whole(self, whole: [u8], text: [u32]) -> Bool {
 // Whether the bytes are as long as that page, and all its own words are in the vocabulary.
 pub fn Layout.is_page(self, page: Int, bytes: [u8]) -> Bool {
   require 0 <= page < @page_count()
+
+  claim result == @is_well_formed_page(page, bytes)
   claim never panics
   claim terminates
 
@@ -108,21 +125,85 @@ pub type Pages {
   words_in_bits: [u8; 65],     // a table, to save dividing by the width
   page_bits: PageBits,
   pages: List<[u8]>,
+  pub readonly layout: ProofOnly<Layout>,
+}
+  claim @size == @layout.size and @width == @layout.width() and @page_bits == @layout.page_bits
+  claim @key_words == @layout.key_words()
+  claim every bits in 0..65 { @words_in_bits[bits] == min(bits, 57) / @width }
+
+// Whether the pages are this text's, each with its lead.
+pub spec fn Pages.hold(self, text: [u32]) -> Bool { @layout.are_pages(@pages, text) }
+
+pub spec fn Layout.are_pages(self, pages: [[u8]], text: [u32]) -> Bool {
+  opaque
+  @is_for(text)
+    and pages.size == @page_count()
+    and every page, bytes in pages { @is_page_of(page, bytes, text) }
+}
+
+pub spec fn Layout.is_page_of(self, page: Int, bytes: [u8], text: [u32]) -> Bool {
+  0 <= page < @page_count()
+    and bytes.size == packed.byte_size(lead + @page_size(page), @width())
+    and packs(bytes, @width(), text, @page_start(page) - lead, @page_start(page + 1))
+}
+
+// The text, as it's read from the pages.
+pub spec fn Pages.numbers(self) -> [u32] {
+  opaque
+
+  claim result.size == @size
+
+  range_list(0, @size).map(position => u32.wrap(@stored(position, 0) - 1))
+}
+
+// The code that a position's page has, this many words before it.
+pub spec fn Pages.stored(self, position: Int, back: Int) -> Int {
+  page = @pages.get(position >> @page_bits) else return 0
+  packed.item(page, @width, lead + position % (1 << @page_bits) - back)
 }
 
 pub fn Pages.new(layout: Layout, take pages: List<[u8]>) -> Pages {
+  claim result.layout == layout
+  claim every text: List<u32> {
+    if layout.are_pages(pages, text) { result.hold(text) }
+  }
+
+  claim never panics
+
   width = layout.width()
   var words_in_bits = [u8(0); 65]
   for bits, edit words in words_in_bits { words = u8(min(bits, 57) / width) }
-  key_words = words_in_bits[64]
-  Pages { size: layout.size, width, key_words, words_in_bits, page_bits: layout.page_bits, pages }
+  Pages {
+    size: layout.size,
+    width,
+    key_words: layout.key_words(),
+    words_in_bits,
+    page_bits: layout.page_bits,
+    pages,
+    layout: proof_only(layout),
+  }
 }
 
 pub fn Pages.of_whole(layout: Layout, whole: [u8]) -> Pages {
-  Pages.new(layout, List.filled_by(layout.page_count(), page => {
-    (from, to) = layout.page_range(page)
-    whole[from..to]
-  }))
+  require whole.size == layout.whole_size()
+
+  claim result.layout == layout
+  claim every text: List<u32> {
+    if layout.is_whole(whole, text) { result.hold(text) }
+  }
+
+  claim never panics
+
+  pages = List.filled_by(layout.page_count(), page => layout.page_in(whole, page))
+  prove every text: List<u32> {
+    if layout.is_whole(whole, text) { layout.are_pages(pages, text) }
+  } by {
+    prove every page, bytes in pages { layout.is_page_of(page, bytes, text) } by {
+      whole_has_page(layout, whole, text, page)
+    }
+  }
+
+  Pages.new(layout, pages)
 }
 
 // How many of their latest words two keys have in common.
@@ -135,16 +216,29 @@ inline fn Pages.index_in_page(self, position: u32) -> Int {
 }
 
 pub inline fn Pages.code_at(self, position: u32) -> u32 {
+  claim if @hold(@numbers()) and position < @size { result == plain.code_at(@numbers(), position) }
+
+  proof if @hold(@numbers()) and position < @size { page_has_code(self, @numbers(), position, 0) }
   packed.at(@pages[position >> @page_bits], @width, @index_in_page(position))
 }
 
 // The code of the word that's `depth` words before the last of a position's context.
 pub inline fn Pages.code_before(self, position: u32, depth: u8) -> u32 {
+  spec is_stored = @hold(@numbers()) and position <= @size and depth < lead
+  claim if is_stored { result == plain.code_before(@numbers(), position, depth) }
+
+  proof if is_stored { page_has_code(self, @numbers(), position, depth + 1) }
   packed.at(@pages[position >> @page_bits], @width, @index_in_page(position) - 1 - depth)
 }
 
 // The key of a position's context, without its latest `depth` words.
 pub inline fn Pages.key_before(self, position: u32, depth: u8) -> u64 {
+  spec is_stored = @hold(@numbers()) and position <= @size and depth <= 12
+  claim if is_stored {
+    is_key(result, @width, @key_words, @numbers(), position, depth)
+  }
+
+  proof if is_stored { page_has_key(self, @numbers(), position, depth) }
   key_ending_at(@pages[position >> @page_bits], (@index_in_page(position) - depth) * @width)
 }
 

@@ -157,3 +157,11 @@ proof fn distinct_members_are_all(items: [Int], all: [Int]) {
     prove items == rest + [last]
   }
 }
+
+pub proof fn all_after_are_inside(text: [u32], low: Int, high: Int, positions: [Int]) {
+  require are_all_after(text, low, high, positions)
+  claim positions.size <= text.size
+  claim every position in positions {
+    0 <= position < text.size and low <= code_before(text, position, 0) < high
+  }
+}

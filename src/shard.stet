@@ -7,10 +7,14 @@
 //
 // A leaf has no children. Its contexts, and all their longer forms, are told apart by how many
 // words each of its positions shares with the one before.
+part proofs/shard
+
 import masks
+import cursor/low_bits
 import ./interpolation { window }
 import ./packed
 import ./pages { Pages }
+import ./plain { code_before }
 import ./sorting { Shape, Sorted, max_depth }
 
 // The most positions in a leaf. At four bytes each, they fit in two of `rank_of`'s blocks.
@@ -59,83 +63,285 @@ fn position_bytes(shape: Shape) -> PositionBytes {
 }
 
 pub fn encode(shape: Shape, index: Int, sorted: Sorted, text: Pages) -> List<u8> {
-  encode_as(position_bytes(shape), shape.first_code(index), sorted, text)
+  require 0 <= index < shape.shard_count()
+  proved require text.layout == shape.text, text.hold(text.numbers())
+  proved require sorted.is_for(text.numbers(), shape.first_code(index), shape.first_code(index + 1))
+
+  claim is_shard_of(text.numbers(), shape, index, result)
+  claim is_well_formed(shape, index, result)
+  claim result.le32(0) == shape.tally(text.numbers(), index, 0, shape.text.size)
+  claim never panics except [too_many_nodes]
+
+  proof sorting.shards_follow(shape, index)
+  proof pages.pages_read_back(text, text.numbers())
+  proof plain.all_after_are_inside(
+    text.numbers(),
+    shape.first_code(index),
+    shape.first_code(index + 1),
+    sorted.positions(),
+  )
+  tree = grow(shape.first_code(index), sorted, text)
+  bytes = encode_as(position_bytes(shape), tree, sorted)
+  proof encoding_is_right(text.numbers(), shape, index, sorted, tree, bytes)
+  bytes
 }
 
-simd fn encode_as(
-  position_bytes: PositionBytes,
-  first_code: Int,
-  sorted: Sorted,
-  text: Pages,
-) -> List<u8> {
-  (nodes, words) = grow(first_code, sorted, text)
-  size = u32(sorted.size())
-  offsets = Offsets.of(size, u32(nodes.size), position_bytes)
+simd fn encode_as(position_bytes: PositionBytes, tree: Tree, sorted: Sorted) -> List<u8> {
+  proved require tree.has_sizes(),
+    sorted.size() <= u32.max_value(),
+    sorted.shared.size == sorted.size() + sorting.padding
+  proved require every position in sorted.positions() { position_bytes == 4 or position < 1 << 24 }
+  proved require every length in sorted.shared { length <= max_depth }
+
+  claim is_encoding(result, position_bytes, tree, sorted)
+  claim never panics
+
+  (size, node_count) = (u32(sorted.size()), u32(tree.spans.size))
+  offsets = Offsets.of(size, node_count, position_bytes)
   var bytes = List.filled(offsets.end, u8(0))
   bytes.store_le32(0, size)
-  bytes.store_le32(4, u32(nodes.size))
-  for index, node in nodes {
-    bytes.store_le32(header_size + 4 * index, words[index])
-    bytes.store_le32(offsets.links + 8 * index, node.first)
-    bytes.store_le32(offsets.links + 8 * index + 4, node.from)
-  }
-
-  bytes.store_le32(offsets.positions - 8, size)
-  bytes.store_le32(offsets.positions - 4, u32(nodes.size))
-  for rank in 0..sorted.size() {
-    bytes.store_le32(offsets.positions + position_bytes * rank, sorted.position(rank))
-  }
-
-  pairs = sorted.shared[..sorted.size() + 2]
-  for index, edit byte in bytes[offsets.shared..offsets.shared + pairs.size / 2] {
-    byte = pairs[2 * index] | (pairs[2 * index + 1] <<% 4)
+  bytes.store_le32(4, node_count)
+  store_words(tree.words, edit bytes[header_size..offsets.links])
+  store_links(tree, size, edit bytes[offsets.links..offsets.positions])
+  store_positions(sorted, position_bytes, edit bytes[offsets.positions..])
+  spec before = bytes
+  store_pairs(
+    sorted.shared[..sorted.size() + 2],
+    edit bytes[offsets.shared..offsets.shared + Int(size) / 2 + 1],
+  )
+  prove every rank in 0..sorted.size() {
+    position_in(bytes[offsets.positions..], position_bytes, rank)
+      == position_in(before[offsets.positions..], position_bytes, rank)
+  } by {
+    cases position_bytes
   }
 
   bytes
 }
 
-// Returns the nodes and their words, level by level.
-inline fn grow(first_code: Int, sorted: Sorted, text: Pages) -> (List<Node>, List<u32>) {
-  starts = sorted.word_starts
-  var nodes = List.filled_by(starts.size - 1, word => {
-    Node { first: starts[word], end: starts[word + 1], from: 0, to: 0 }
-  })
+inline fn store_words(words: [u32], edit bytes: [u8]) {
+  require bytes.size == 4 * words.size
+  claim every index, word in words { number_in(bytes, 4 * index) == word }
 
-  var words = List.filled_by(nodes.size, word => u32(first_code + word)), level_start = 0
-  for depth in 1..=max_depth {
-    level_end = nodes.size
-    for index in level_start..level_end {
-      parent = nodes[index]
-      nodes[index].from = u32(nodes.size)
-      if parent.is_leaf() or depth == max_depth { continue }
-      var first = parent.first
-      while first < parent.end {
-        end = u32(child_end(sorted.shared, first, parent.end, u8(depth)))
-        nodes.push(Node { first, end, from: 0, to: 0 })
-        text.prefetch(sorted.position(first), u8(depth))
-        first = end
-      }
+  for index, word in words {
+    invariant every done in 0..index { number_in(bytes, 4 * done) == words[done] }
+
+    bytes.store_le32(4 * index, word)
+  }
+}
+
+inline fn store_links(tree: Tree, size: u32, edit bytes: [u8]) {
+  require bytes.size == 8 * (tree.spans.size + 1), tree.first_children.size == tree.spans.size + 1
+  claim every index, span in tree.spans { number_in(bytes, 8 * index) == span.first }
+  claim every index, child in tree.first_children { number_in(bytes, 8 * index + 4) == child }
+  claim number_in(bytes, bytes.size - 8) == size
+
+  for index, span in tree.spans {
+    invariant every done in 0..index {
+      number_in(bytes, 8 * done) == tree.spans[done].first
+        and number_in(bytes, 8 * done + 4) == tree.first_children[done]
     }
 
-    for child in nodes[level_end..] {
-      words.push(text.code_before(sorted.position(child.first), u8(depth)))
-    }
-
-    level_start = level_end
+    bytes.store_le32(8 * index, span.first)
+    bytes.store_le32(8 * index + 4, tree.first_children[index])
   }
 
-  (nodes, words)
+  bytes.store_le32(bytes.size - 8, size)
+  bytes.store_le32(bytes.size - 4, tree.first_children[tree.spans.size])
+}
+
+// It may also clear the byte after the last position.
+inline fn store_positions(sorted: Sorted, position_bytes: PositionBytes, edit bytes: [u8]) {
+  require bytes.size > position_bytes * sorted.size()
+  proved require every position in sorted.positions() { position_bytes == 4 or position < 1 << 24 }
+  claim every rank in 0..sorted.size() {
+    position_in(bytes, position_bytes, rank) == sorted.positions()[rank]
+  }
+
+  for rank in 0..sorted.size() {
+    invariant every done in 0..rank {
+      position_in(bytes, position_bytes, done) == sorted.positions()[done]
+    }
+
+    spec before = bytes
+    bytes.store_le32(position_bytes * rank, sorted.position(rank))
+    prove every done in 0..rank {
+      position_in(bytes, position_bytes, done) == position_in(before, position_bytes, done)
+    } by {
+      cases position_bytes
+    }
+
+    proof load_gives_position(bytes, position_bytes, rank)
+  }
+}
+
+inline fn store_pairs(lengths: [u8], edit bytes: [u8]) {
+  require bytes.size == lengths.size / 2
+  proved require every length in lengths { length < 16 }
+  claim every rank in 0..2 * bytes.size { half_byte(bytes, rank) == lengths[rank] }
+
+  for index, edit byte in bytes { byte = pair_of(lengths[2 * index], lengths[2 * index + 1]) }
+  prove every index in 0..bytes.size {
+    bytes[index] == pair_of(lengths[2 * index], lengths[2 * index + 1])
+  }
+}
+
+inline fn pair_of(low: u8, high: u8) -> u8 {
+  claim if low < 16 and high < 16 { result % 16 == low and result / 16 == high } by bits
+
+  low | (high <<% 4)
+}
+
+// A node's ranks.
+data Span { first: u32, end: u32 }
+
+// The nodes, level by level.
+data Tree {
+  spans: List<Span>,
+  words: List<u32>,
+  first_children: List<u32>,  // and then where the last ones end
+  depths: ProofOnly<List<Int>>,
+}
+
+// Their spans alone would take 32 GB.
+fn too_many_nodes() -> never { panic("a shard has 2^32 nodes") }
+
+simd fn grow(first_code: Int, sorted: Sorted, text: Pages) -> Tree {
+  spec word_count = sorted.word_starts.size - 1
+  proved require text.hold(text.numbers()),
+    0 <= first_code,
+    0 < word_count,
+    first_code + word_count <= u32.max_value()
+  proved require sorted.is_for(text.numbers(), first_code, first_code + word_count)
+  proved require every position in sorted.positions() { 0 <= position < text.size }
+
+  claim result.is_for(text.numbers(), sorted)
+  claim never panics except [too_many_nodes]
+
+  starts = sorted.word_starts
+  var spans =
+    List.filled_by(starts.size - 1, word => Span { first: starts[word], end: starts[word + 1] })
+  var words = List.filled_by(spans.size, word => u32(first_code + word))
+  var first_children: List<u32> = [u32(spans.size)]
+  spec var depths: [Int] = spans.map(_ => 1)
+  proof words_start_at_breaks(text.numbers(), first_code, sorted)
+  for depth in 1..max_depth + 1 {
+    invariant is_growing(spans, first_children, depths, sorted) and words.size == spans.size
+    invariant every index in first_children.size - 1..spans.size { depths[index] == depth }
+    invariant depth <= max_depth or first_children.size == spans.size + 1
+    invariant are_words(words, spans, depths, text.numbers(), sorted)
+
+    (level_start, level_end) = (first_children.size - 1, spans.size)
+    for index in level_start..level_end {
+      invariant is_growing(spans, first_children, depths, sorted)
+        and first_children.size == index + 1
+      invariant level_end <= spans.size and (depth < max_depth or spans.size == level_end)
+      invariant every other in index..spans.size {
+        depths[other] == depth + Int(other >= level_end)
+      }
+
+      invariant are_words(words, spans, depths, text.numbers(), sorted)
+
+      parent = spans[index]
+      spec (spans_before, depths_before, children_before) = (spans, depths, first_children)
+      prove is_span(parent, depth, sorted)
+      if Int(parent.end) - parent.first > leaf_size and depth < max_depth {
+        add_children(parent, u8(depth), sorted, text, edit spans)
+      }
+
+      first_children.push(u32.of(spans.size) else too_many_nodes())
+      spec depths = depths + range_list(spans_before.size, spans.size).map(_ => depth + 1)
+      proof grows_one(
+        spans_before, children_before, depths_before, spans, first_children, depths, sorted,
+      )
+    }
+
+    for index in level_end..spans.size {
+      invariant words.size == index and are_words(words, spans, depths, text.numbers(), sorted)
+
+      prove spans[index].first < sorted.size()
+      position = sorted.position(spans[index].first)
+      proof pages.page_has_code(text, text.numbers(), position, depth + 1)
+      words.push(text.code_before(position, u8(depth)))
+    }
+  }
+
+  Tree { spans, words, first_children, depths: proof_only(depths) }
+}
+
+inline fn add_children(
+  parent: Span,
+  depth: u8,
+  sorted: Sorted,
+  text: Pages,
+  edit spans: List<Span>,
+) {
+  proved require is_span(parent, depth, sorted), parent.first < parent.end, depth < max_depth
+  proved require has_zeros_after(sorted), text.hold(text.numbers())
+  proved require every position in sorted.positions() { 0 <= position < text.size }
+
+  claim (old spans).size < spans.size
+    and every index in 0..(old spans).size { spans[index] == (old spans)[index] }
+  claim are_children(spans, (old spans).size, spans.size, parent, depth, sorted)
+  claim never panics
+
+  var first = parent.first
+  while first < parent.end {
+    invariant parent.first <= first <= parent.end and sorted.shared[first] <= depth
+    invariant (old spans).size <= spans.size
+      and every index in 0..(old spans).size { spans[index] == (old spans)[index] }
+    invariant (spans.size == (old spans).size) == (first == parent.first)
+    invariant first == parent.first
+      or are_children(
+        spans,
+        (old spans).size,
+        spans.size,
+        Span { first: parent.first, end: first },
+        depth,
+        sorted,
+      )
+
+    end = u32(child_end(sorted.shared, first, parent.end, depth))
+    spans.push(Span { first, end })
+    proof pages.page_has_code(text, text.numbers(), sorted.positions()[first], 0)
+    text.prefetch(sorted.position(first), depth)
+    first = end
+  }
 }
 
 // Takes as many whole siblings as fit in a leaf, or else the one common context that's at `first`.
 inline fn child_end(shared: [u8], first: Int, parent_end: Int, depth: u8) -> Int {
+  proved require 0 <= first < parent_end,
+    parent_end + 64 <= shared.size,
+    shared[parent_end] <= depth
+
+  claim first < result <= parent_end and shared[result] <= depth
+  claim result - first <= leaf_size or every rank in first + 1..result { shared[rank] > depth }
+  claim never panics
+
   if parent_end - first <= leaf_size { return parent_end }
   var at = first + 1, breaks = breaks_at(shared, at, depth)
   in_reach = breaks & ((u64(1) << leaf_size) - 1)
-  if in_reach != 0 { return first + in_reach.bit_width() }
+  if in_reach != 0 {
+    prove 0 < in_reach.bit_width() <= leaf_size
+      and has_bit(breaks, in_reach.bit_width() - 1) by bits
+    return first + in_reach.bit_width()
+  }
+
   while breaks == 0 {
+    invariant first < at <= parent_end and every rank in first + 1..at { shared[rank] > depth }
+    invariant every k in 0..64 { has_bit(breaks, k) == (shared[at + k] <= depth) }
+
+    prove every rank in at..at + 64 { shared[rank] > depth } by {
+      prove not has_bit(breaks, rank - at)
+    }
+
     at += 64
     breaks = breaks_at(shared, at, depth)
+  }
+
+  prove every rank in at..at + masks.first_set_bit(breaks) { shared[rank] > depth } by {
+    prove not has_bit(breaks, rank - at)
   }
 
   at + masks.first_set_bit(breaks)
@@ -143,6 +349,9 @@ inline fn child_end(shared: [u8], first: Int, parent_end: Int, depth: u8) -> Int
 
 // Which of 64 ranks start a context of more than `depth` words.
 inline fn breaks_at(shared: [u8], rank: Int, depth: u8) -> u64 {
+  require 0 <= rank, rank + 64 <= shared.size
+  claim every k in 0..64 { has_bit(result, k) == (shared[rank + k] <= depth) }
+
   block = shared[rank..rank + 64]
   masks.bitmask_x64(k => block[k] <= depth)
 }
@@ -151,7 +360,8 @@ inline fn breaks_at(shared: [u8], rank: Int, depth: u8) -> u64 {
 // safe to use. It doesn't say that the counts are the text's.
 pub fn is_shard(shape: Shape, index: Int, bytes: [u8]) -> Bool {
   require 0 <= index < shape.shard_count()
-  claim if result { bytes.size >= header_size }
+
+  claim result == is_well_formed(shape, index, bytes)
   claim never panics
   claim terminates
 
@@ -171,9 +381,18 @@ pub fn is_shard(shape: Shape, index: Int, bytes: [u8]) -> Bool {
 }
 
 simd fn are_links(links: [u8], size: u32, node_count: u32) -> Bool {
+  require links.size == 8 * (Int(node_count) + 1)
+  claim result == are_in_order(links, size, node_count)
+  claim never panics
+  claim terminates
+
   var faults = u64(0)
   for node in 0..links.size / 8 - 1 {
+    invariant (faults == 0) == every done in 0..node { is_link(links, size, done) }
+
     (link, next) = (links.load_le64(8 * node), links.load_le64(8 * node + 8))
+    proof load_has_halves(links, 8 * node)
+    proof load_has_halves(links, 8 * node + 8)
     faults |= u64((link & 0xffff_ffff) > size) | u64((link >> 32) > (next >> 32))
   }
 
@@ -185,6 +404,8 @@ pub fn size_of(bytes: [u8]) -> u32 { bytes.load_le32(0) }
 
 // The bytes have to have come from `encode`, or have passed `is_shard`.
 pub fn Shard.new(shape: Shape, index: Int, bytes: [u8]) -> Shard {
+  claim if is_shard_of_size(shape, index, bytes) { result == view(shape, index, bytes) }
+
   word_count = shape.first_code(index + 1) - shape.first_code(index)
   Shard.of(bytes, u32(word_count), position_bytes(shape))
 }

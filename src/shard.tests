@@ -9,7 +9,7 @@ fn with_shard(seed: u64, position_bytes: PositionBytes, check: fn(Shard, Sorted,
   shape = Shape { text: Layout { size: text.size, word_limit: 200, page_bits: 8 }, shard_bits: 8 }
   dealt = sorting.deal(shape, Listed { text })
   sorted = dealt.sort(0)
-  bytes = encode_as(position_bytes, 0, sorted, dealt.text())
+  bytes = encode_as(position_bytes, grow(0, sorted, dealt.text()), sorted)
   expect is_shard(shape, 0, bytes) == (position_bytes == 3)
   check(Shard.of(bytes, 201, position_bytes), sorted, dealt.text())
 }

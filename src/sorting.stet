@@ -316,13 +316,19 @@ fn running_totals(counts: [u32]) -> List<u32> {
   totals
 }
 
-pub fn Dealt.text(self) -> Pages { Pages.of_whole(@shape.text, @whole) }
+pub fn Dealt.text(self) -> Pages {
+  claim result.layout == @shape.text and result.numbers() == @numbers and result.hold(@numbers)
+  claim never panics
+
+  text = Pages.of_whole(@shape.text, @whole)
+  proof pages.pages_read_back(text, @numbers)
+  text
+}
 
 pub fn Dealt.page(self, page: Int) -> [u8] {
   require 0 <= page < @shape.text.page_count()
 
-  (from, to) = @shape.text.page_range(page)
-  @whole[from..to]
+  @shape.text.page_in(@whole, page)
 }
 
 pub fn Dealt.into_whole(take self) -> List<u8> { take @whole }

@@ -201,3 +201,135 @@ pub proof fn keys_compare(a: u64, b: u64, width: Width, count: Int) {
     fields_compare(a, b, same * width, width)
   }
 }
+
+pub spec fn Layout.is_well_formed_page(self, page: Int, bytes: [u8]) -> Bool {
+  0 <= page < @page_count()
+    and bytes.size == packed.byte_size(lead + @page_size(page), @width())
+    and 8 * @width() <= bytes.size
+    and packed.are_within(bytes[8 * @width()..], @width(), @page_size(page), 1, @word_limit + 1)
+}
+
+pub proof fn whole_has_page(layout: Layout, whole: [u8], text: [u32], page: Int) {
+  require layout.is_whole(whole, text), 0 <= page < layout.page_count()
+  claim layout.is_page_of(page, layout.page_in(whole, page), text)
+
+  (from, to) = layout.page_range(page)
+  pages_follow(layout, page)
+  packs_part(
+    whole,
+    from,
+    to,
+    layout.width(),
+    text,
+    -lead,
+    layout.size,
+    layout.page_start(page) - lead,
+    layout.page_start(page + 1),
+  )
+}
+
+pub proof fn page_is_well_formed(layout: Layout, page: Int, bytes: [u8], text: [u32]) {
+  require layout.is_for(text), layout.is_page_of(page, bytes, text)
+  claim layout.is_well_formed_page(page, bytes)
+
+  (from, to, width) = (layout.page_start(page), layout.page_start(page + 1), layout.width())
+  pages_follow(layout, page)
+  prove 0 <= (to - from) * width
+  packs_part(bytes, 8 * width, bytes.size, width, text, from - lead, to, from, to)
+  unfold packs(bytes[8 * width..], width, text, from, to)
+  prove every index in 0..to - from {
+    packed.item(bytes[8 * width..], width, index) == plain.code_at(text, from + index)
+  }
+}
+
+proof fn position_is_in_page(layout: Layout, position: Int) {
+  require 0 <= position <= layout.size
+
+  spec page = position >> layout.page_bits
+  claim 0 <= page < layout.page_count() by { cases layout.page_bits }
+  claim position % (1 << layout.page_bits) == position - layout.page_start(page) by {
+    cases layout.page_bits
+  }
+
+  claim position & ((1 << layout.page_bits) - 1) == position % (1 << layout.page_bits) by {
+    cases layout.page_bits
+  }
+
+  claim layout.page_start(page) <= position <= layout.page_start(page + 1) by {
+    cases layout.page_bits
+  }
+
+  claim position < layout.page_start(page + 1) or position == layout.size by {
+    cases layout.page_bits
+  }
+}
+
+pub proof fn page_has_code(pages: Pages, text: [u32], position: Int, back: Int) {
+  require pages.hold(text),
+    0 <= position <= pages.size,
+    0 <= back <= lead,
+    position - back < pages.size
+
+  spec page = position >> pages.page_bits
+  spec index = lead + position % (1 << pages.page_bits) - back
+  claim position & ((1 << pages.page_bits) - 1) == position % (1 << pages.page_bits)
+  claim 0 <= page < pages.pages.size
+    and 0 <= index * pages.width
+    and index * pages.width / 8 + 8 <= pages.pages[page].size
+  claim pages.stored(position, back) == plain.code_at(text, position - back)
+
+  layout = pages.layout
+  position_is_in_page(layout, position)
+  prove layout.is_page_of(page, pages.pages[page], text)
+  prove index * pages.width <= (lead + layout.page_size(page)) * pages.width
+  unfold packs(
+    pages.pages[page],
+    pages.width,
+    text,
+    layout.page_start(page) - lead,
+    layout.page_start(page + 1),
+  )
+}
+
+proof fn page_has_key(pages: Pages, text: [u32], position: Int, depth: Int) {
+  require pages.hold(text), 0 <= position <= pages.size, 0 <= depth <= 12
+
+  spec page = position >> pages.page_bits
+  spec end_bit = (lead + (position & ((1 << pages.page_bits) - 1)) - depth) * pages.width
+  claim 0 <= page < pages.pages.size
+  claim is_key(
+    key_at(pages.pages[page], end_bit),
+    pages.width,
+    pages.key_words,
+    text,
+    position,
+    depth,
+  )
+
+  layout = pages.layout
+  position_is_in_page(layout, position)
+  prove layout.is_page_of(page, pages.pages[page], text)
+  key_has_context(
+    pages.pages[page],
+    pages.width,
+    text,
+    layout.page_start(page) - lead,
+    layout.page_start(page + 1),
+    position,
+    depth,
+    pages.key_words,
+  )
+}
+
+// What's read from the pages is the text that they were made from.
+pub proof fn pages_read_back(pages: Pages, text: [u32]) {
+  require pages.hold(text)
+  claim pages.numbers() == text and pages.layout.is_for(text)
+
+  prove pages.layout.is_for(text)
+  prove every position in 0..text.size { pages.stored(position, 0) == text[position] + 1 } by {
+    page_has_code(pages, text, position, 0)
+  }
+
+  unfold pages.numbers()
+}
