@@ -33,8 +33,19 @@ fn is_well_formed(size: Size, bases: [u32], offsets: [u32], bits: [u8]) -> Bool 
   bits.size == 8 * Int(offsets[bases.size]) + padding
 }
 
+pub spec fn Column.number(self, index: Int) -> u32 {
+  block = index / block_size
+  offset = @offsets.get(block) else 0
+  width = ((@offsets.get(block + 1) else 0) - offset).clamp(0, max_width)
+  first_bit = max(64 * offset + index % block_size * width, 0)
+  excess = ((@bits.le64(first_bit / 8) else 0) >> (first_bit % 8)) & ((u64(1) << width) - 1)
+  (@bases.get(block) else 0) +% u32.wrap(excess)
+}
+
 pub fn Column.at(self, index: Int) -> u32 {
   require 0 <= index < @size
+  claim result == @number(index)
+  claim never panics
 
   block = index / block_size
   offset = Int(@offsets[block])
@@ -76,7 +87,7 @@ pub fn Column.cuts(self, total: Int) -> Bool {
 }
 
 pub Column is Numbered {
-  spec fn numbers(self) -> [u32] { range_list(0, @size).map(index => @at(index)) }
+  spec fn numbers(self) -> [u32] { range_list(0, @size).map(index => @number(index)) }
 
   fn read(self, from: Size, edit into: [u32]) {
     for index, edit number in into { number = @at(from + index) }

@@ -85,6 +85,7 @@ fn Model.of(shape: Shape, sections: [[u8]]) -> Model {
 
 // A model whose shards are still to be sorted.
 pub type Draft { vocabulary: List<u8>, dealt: Dealt }
+  claim @dealt.shape.is_learnable()
 
 pub fn Draft.of(take parts: List<Part>) -> Draft {
   (words, numbers) = vocabulary.join(parts)
@@ -93,7 +94,19 @@ pub fn Draft.of(take parts: List<Part>) -> Draft {
   Draft { vocabulary: words, dealt: sorting.deal(shape, numbers) }
 }
 
+spec fn Draft.has_shard(self, index: Int, bytes: [u8]) -> Bool {
+  (shape, text) = (@dealt.shape, @dealt.numbers)
+  0 <= index < shape.shard_count()
+    and shard.is_shard_of(text, shape, index, bytes)
+    and shard.is_well_formed(shape, index, bytes)
+    and bytes.le32(0) == shape.tally(text, index, 0, text.size)
+}
+
 fn Draft.shard(self, index: Int) -> List<u8> {
+  require 0 <= index < @dealt.shape.shard_count()
+  claim @has_shard(index, result)
+  claim never panics
+
   shard.encode(@dealt.shape, index, @dealt.sort(index), @dealt.text())
 }
 
@@ -117,6 +130,7 @@ spec fn Draft.has_image(self, image: Image) -> Bool {
 
 pub fn Draft.finish(take self) -> Image {
   claim @has_image(result)
+  claim never panics
 
   shape = @dealt.shape
   spec draft = self
@@ -246,18 +260,16 @@ pub fn load(file: [u8]) -> Image {
     }
   }
 
-  tested claim never panics
+  claim never fails io.Error
+  claim never panics except [serving.stop_caller, runtime.give_up]
 
-  if file.starts_with(archive.header) {
-    return read(InMemory { file }, 1) catch io.Error(_) { panic("memory can always be read") }
-  }
-
+  if file.starts_with(archive.header) { return read(InMemory { file }, 1) }
   rest = file.strip_prefix(archive.signature) else fail Problem.not_a_model
   upgrade(first_format.load(rest) catch Damaged(_) { fail Problem.damaged })
 }
 
 // Loads a file that starts with `archive.header`, on up to this many cores.
-pub fn read<S: Source>(source: S, core_count: Int) -> Image fails io.Error | Problem {
+pub inline fn read<S: Source>(source: S, core_count: Int) -> Image fails io.Error | Problem {
   require core_count > 0
 
   claim if succeeds { result.is_well_formed() }
@@ -333,7 +345,14 @@ fn is_sound(shape: Shape, slot: Size, section: [u8]) -> Bool {
 }
 
 fn upgrade(old_model: first_format.Model) -> Image {
+  claim never panics
+
   (words, text) = (old_model.vocabulary, old_model.trie.text)
+  if text.size > sorting.max_words or words.word_count() > sorting.max_different_words {
+    fail Problem.too_long
+  }
+
+  prove text.at(0) < words.word_count()
   dealt = sorting.deal(Shape.of(text.size, words.word_count()), text)
   Draft { vocabulary: vocabulary.encode(words.starts.list(), words.letters), dealt }.finish()
 }

@@ -82,7 +82,7 @@ fn use_all_of(model: Model, phrase: Str) {
 
 fn expect_refused_or_safe(file: [u8], phrase: Str) {
   is_current = file.starts_with(archive.header)
-  image = load(file) catch problem {
+  image = load(file) catch Problem(problem) {
     expect problem == :damaged
     if is_current { expect read(InMemory { file }, 3) fails Problem.damaged }
     return

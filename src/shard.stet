@@ -64,13 +64,13 @@ fn position_bytes(shape: Shape) -> PositionBytes {
 
 pub fn encode(shape: Shape, index: Int, sorted: Sorted, text: Pages) -> List<u8> {
   require 0 <= index < shape.shard_count()
-  proved require text.layout == shape.text, text.hold(text.numbers())
+  proved require shape.is_learnable(), text.layout == shape.text, text.hold(text.numbers())
   proved require sorted.is_for(text.numbers(), shape.first_code(index), shape.first_code(index + 1))
 
   claim is_shard_of(text.numbers(), shape, index, result)
   claim is_well_formed(shape, index, result)
   claim result.le32(0) == shape.tally(text.numbers(), index, 0, shape.text.size)
-  claim never panics except [too_many_nodes]
+  claim never panics
 
   proof sorting.shards_follow(shape, index)
   proof pages.pages_read_back(text, text.numbers())
@@ -203,20 +203,18 @@ data Tree {
   depths: ProofOnly<List<Int>>,
 }
 
-// Their spans alone would take 32 GB.
-fn too_many_nodes() -> never { panic("a shard has 2^32 nodes") }
-
 simd fn grow(first_code: Int, sorted: Sorted, text: Pages) -> Tree {
   spec word_count = sorted.word_starts.size - 1
-  proved require text.hold(text.numbers()),
-    0 <= first_code,
+  proved require text.hold(text.numbers()), sorted.size() <= sorting.max_words
+  proved require 0 <= first_code,
     0 < word_count,
-    first_code + word_count <= u32.max_value()
+    first_code + word_count <= sorting.max_different_words + 1
   proved require sorted.is_for(text.numbers(), first_code, first_code + word_count)
   proved require every position in sorted.positions() { 0 <= position < text.size }
 
   claim result.is_for(text.numbers(), sorted)
-  claim never panics except [too_many_nodes]
+  claim never panics
+  claim terminates
 
   starts = sorted.word_starts
   var spans =
@@ -231,6 +229,9 @@ simd fn grow(first_code: Int, sorted: Sorted, text: Pages) -> Tree {
     invariant depth <= max_depth or first_children.size == spans.size + 1
     invariant are_words(words, spans, depths, text.numbers(), sorted)
 
+    invariant are_apart(spans, first_children.size - 1, spans.size, sorted.size())
+    invariant 31 * (spans.size - word_count) <= 3 * sorted.size() * (min(depth, max_depth) - 1)
+
     (level_start, level_end) = (first_children.size - 1, spans.size)
     for index in level_start..level_end {
       invariant is_growing(spans, first_children, depths, sorted)
@@ -242,6 +243,12 @@ simd fn grow(first_code: Int, sorted: Sorted, text: Pages) -> Tree {
 
       invariant are_words(words, spans, depths, text.numbers(), sorted)
 
+      spec covered = if index == level_start { 0 } else { Int(spans[index - 1].end) }
+
+      invariant are_apart(spans, level_start, level_end, sorted.size())
+      invariant are_apart(spans, level_end, spans.size, covered)
+      invariant 31 * (spans.size - level_end) <= 3 * covered <= 3 * sorted.size()
+
       parent = spans[index]
       spec (spans_before, depths_before, children_before) = (spans, depths, first_children)
       prove is_span(parent, depth, sorted)
@@ -249,7 +256,12 @@ simd fn grow(first_code: Int, sorted: Sorted, text: Pages) -> Tree {
         add_children(parent, u8(depth), sorted, text, edit spans)
       }
 
-      first_children.push(u32.of(spans.size) else too_many_nodes())
+      prove 31 * (level_end - word_count) <= 30 * sorted.size()
+          or (depth == max_depth and 31 * (level_end - word_count) <= 33 * sorted.size()) by {
+        cases depth
+      }
+
+      first_children.push(u32(spans.size))
       spec depths = depths + range_list(spans_before.size, spans.size).map(_ => depth + 1)
       proof grows_one(
         spans_before, children_before, depths_before, spans, first_children, depths, sorted,
@@ -276,16 +288,20 @@ inline fn add_children(
   text: Pages,
   edit spans: List<Span>,
 ) {
-  proved require is_span(parent, depth, sorted), parent.first < parent.end, depth < max_depth
+  proved require is_span(parent, depth, sorted),
+    parent.end - parent.first > leaf_size,
+    depth < max_depth
   proved require has_zeros_after(sorted), text.hold(text.numbers())
   proved require every position in sorted.positions() { 0 <= position < text.size }
 
   claim (old spans).size < spans.size
     and every index in 0..(old spans).size { spans[index] == (old spans)[index] }
   claim are_children(spans, (old spans).size, spans.size, parent, depth, sorted)
+  claim 31 * (spans.size - (old spans).size) <= 3 * (parent.end - parent.first)
   claim never panics
 
   var first = parent.first
+  spec var previous = Int(first)
   while first < parent.end {
     invariant parent.first <= first <= parent.end and sorted.shared[first] <= depth
     invariant (old spans).size <= spans.size
@@ -301,10 +317,17 @@ inline fn add_children(
         sorted,
       )
 
+    // Any two children in a row have more ranks than a leaf can.
+    invariant previous <= first and (first > parent.first or previous == first)
+    invariant 31 * (spans.size - (old spans).size - 1) <= previous + first - 2 * parent.first
+    invariant first == parent.first or is_full(sorted.shared, previous, first, parent.end, depth)
+    decreases parent.end - first
+
     end = u32(child_end(sorted.shared, first, parent.end, depth))
     spans.push(Span { first, end })
     proof pages.page_has_code(text, text.numbers(), sorted.positions()[first], 0)
     text.prefetch(sorted.position(first), depth)
+    spec previous = Int(first)
     first = end
   }
 }
@@ -316,6 +339,7 @@ inline fn child_end(shared: [u8], first: Int, parent_end: Int, depth: u8) -> Int
     shared[parent_end] <= depth
 
   claim first < result <= parent_end and shared[result] <= depth
+  claim is_full(shared, first, result, parent_end, depth)
   claim result - first <= leaf_size or every rank in first + 1..result { shared[rank] > depth }
   claim never panics
 
@@ -325,12 +349,23 @@ inline fn child_end(shared: [u8], first: Int, parent_end: Int, depth: u8) -> Int
   if in_reach != 0 {
     prove 0 < in_reach.bit_width() <= leaf_size
       and has_bit(breaks, in_reach.bit_width() - 1) by bits
+    prove every k in 0..leaf_size { k < in_reach.bit_width() or not has_bit(breaks, k) } by bits
+    prove every rank in at + in_reach.bit_width()..at + leaf_size { shared[rank] > depth } by {
+      prove not has_bit(breaks, rank - at)
+    }
+
     return first + in_reach.bit_width()
+  }
+
+  prove every k in 0..leaf_size { not has_bit(breaks, k) } by bits
+  prove every rank in at..at + leaf_size { shared[rank] > depth } by {
+    prove not has_bit(breaks, rank - at)
   }
 
   while breaks == 0 {
     invariant first < at <= parent_end and every rank in first + 1..at { shared[rank] > depth }
     invariant every k in 0..64 { has_bit(breaks, k) == (shared[at + k] <= depth) }
+    decreases parent_end - at
 
     prove every rank in at..at + 64 { shared[rank] > depth } by {
       prove not has_bit(breaks, rank - at)

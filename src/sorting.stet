@@ -30,7 +30,21 @@ pub data Shape { text: Layout, shard_bits: ShardBits }
 const shard_size = 32_768
 const max_shards = 256
 
+// A text of under 4 GiB can't have more words than these.
+pub const max_words = 1 << 31
+pub const max_different_words = 1 << 30
+
+pub spec fn Shape.is_learnable(self) -> Bool {
+  @text.size <= max_words and @text.word_limit <= max_different_words
+}
+
 pub fn Shape.of(size: Int, word_limit: u32) -> Shape {
+  require 0 < size <= max_words, 0 < word_limit <= max_different_words
+
+  claim result.text.size == size and result.text.word_limit == word_limit
+  claim never panics
+  claim terminates
+
   wanted = (size / shard_size).clamp(1, max_shards)
   shard_bits = (Int(word_limit) / wanted).bit_width()
   Shape { text: Layout { size, word_limit, page_bits: 16 }, shard_bits }
@@ -402,6 +416,7 @@ pub fn Dealt.sort(self, shard: Int) -> Sorted {
   require 0 <= shard < @shape.shard_count()
   claim result.is_for(@numbers, @shape.first_code(shard), @shape.first_code(shard + 1))
   claim never panics
+  claim terminates
 
   spec text = @numbers
   layout = @shape.text
@@ -439,6 +454,9 @@ pub fn Dealt.sort(self, shard: Int) -> Sorted {
     invariant if has_keys {
       every key in keys { round.is_key(text, key) }
     }
+
+    invariant has_keys or round.words > 0
+    decreases 2 * (max_depth - round.depth) + Int(has_keys)
 
     proof sorted_has_zeros(text, positions_in(keys, round.position_mask), shared, round.depth)
     if not ties.find(shared, round.depth) {
@@ -617,6 +635,7 @@ data Round { depth: u8, words: u8, width: Width, word_mask: u64, position_mask: 
 fn Round.new(layout: Layout, depth: u8, most_words: u8) -> Round {
   proved require depth < max_depth, most_words * layout.width() <= 57
   claim result.is_for(layout) and result.depth == depth and result.words <= most_words
+  claim result.words > 0 or most_words == 0
   claim never panics
 
   (width, position_bits) = (layout.width(), layout.size.bit_width())

@@ -162,6 +162,19 @@ spec fn are_children(
     }
 }
 
+// Whether the child at first..end has no room for the next sibling.
+spec fn is_full(shared: [u8], first: Int, end: Int, parent_end: Int, depth: Int) -> Bool {
+  end == parent_end
+    or every rank in end + 1..first + leaf_size + 1 { byte_in(shared, rank) > depth }
+}
+
+// Whether the spans in from..to are in order, and all end by `end`.
+spec fn are_apart(spans: [Span], from: Int, to: Int, end: Int) -> Bool {
+  0 <= from and to <= spans.size and every index in from..to {
+    spans[index].end <= end and (index + 1 == to or spans[index].end <= spans[index + 1].first)
+  }
+}
+
 spec fn is_divided(
   spans: [Span],
   from: Int,
