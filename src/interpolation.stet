@@ -20,7 +20,7 @@ pub inline fn key_at(keys: [u8], index: Int) -> u32 {
   keys.load_le32(4 * index)
 }
 
-spec fn is_rising(keys: [u8], from: Int, to: Int) -> Bool {
+pub spec fn is_rising(keys: [u8], from: Int, to: Int) -> Bool {
   0 <= from and 4 * to <= keys.size and every a in from..to {
     every b in a + 1..to { key_at(keys, a) < key_at(keys, b) }
   }

@@ -208,6 +208,8 @@ pub fn Pages.of_whole(layout: Layout, whole: [u8]) -> Pages {
 
 // How many of their latest words two keys have in common.
 pub inline fn Pages.words_in_common(self, key: u64, other: u64) -> u8 {
+  claim result == min((key ^ other).leading_zeros() / @width, @key_words) by { cases @width }
+
   @words_in_bits[(key ^ other).leading_zeros()]
 }
 

@@ -118,7 +118,7 @@ pub proof fn run_agrees(
   }
 }
 
-proof fn tally_counts(text: [u32], low: Int, high: Int, end: Int) {
+pub proof fn tally_counts(text: [u32], low: Int, high: Int, end: Int) {
   require 0 <= end
   claim tally(text, low, high, 0, end)
     == range_list(0, end).filter(position => low <= code_before(text, position, 0) < high).size
@@ -163,5 +163,163 @@ pub proof fn all_after_are_inside(text: [u32], low: Int, high: Int, positions: [
   claim positions.size <= text.size
   claim every position in positions {
     0 <= position < text.size and low <= code_before(text, position, 0) < high
+  }
+}
+
+// Whether the text has the last `length` of the words just before this position.
+pub spec fn has_words(text: [u32], position: Int, words: [u32], length: Int) -> Bool {
+  0 <= length <= words.size and every depth in 0..length {
+    code_before(text, position, depth) == words[words.size - 1 - depth] + 1
+  }
+}
+
+// The positions that have the last `length` of the words before them, and some word after.
+pub spec fn places_after(text: [u32], words: [u32], length: Int) -> [Int] {
+  range_list(0, text.size).filter(position => has_words(text, position, words, length))
+}
+
+// How many times the phrase occurs in the text. Occurrences may overlap.
+pub spec fn count<T: Exact + Equal>(text: [T], phrase: [T]) -> Int {
+  range_list(0, text.size + 1).count(end => occurs_before(text, phrase, end))
+}
+
+pub spec fn occurs_before<T: Exact + Equal>(text: [T], phrase: [T], end: Int) -> Bool {
+  phrase.size <= end <= text.size
+    and every index in 0..phrase.size { text[end - phrase.size + index] == phrase[index] }
+}
+
+pub proof fn count_is_of_places(text: [u32], phrase: [u32]) {
+  claim count(text, phrase)
+    == places_after(text, phrase, phrase.size).size
+      + Int(has_words(text, text.size, phrase, phrase.size))
+
+  prove every end in 0..text.size + 1 {
+    occurs_before(text, phrase, end) == has_words(text, end, phrase, phrase.size)
+  } by {
+    if has_words(text, end, phrase, phrase.size) {
+      prove phrase.size == 0 or code_before(text, end, phrase.size - 1) > 0
+      prove every index in 0..phrase.size {
+        code_before(text, end, phrase.size - 1 - index) == phrase[index] + 1
+      }
+    }
+
+    if occurs_before(text, phrase, end) {
+      prove every depth in 0..phrase.size {
+        text[end - phrase.size + (phrase.size - 1 - depth)] == phrase[phrase.size - 1 - depth]
+      }
+    }
+  }
+
+  count_same(
+    range_list(0, text.size + 1),
+    end => occurs_before(text, phrase, end),
+    end => has_words(text, end, phrase, phrase.size),
+  )
+  prove range_list(0, text.size + 1) == range_list(0, text.size) + [text.size]
+}
+
+// How many words two ranks have in common, going by those between them.
+pub spec fn least_shared(shared: [u8], first: Int, last: Int, limit: Int) -> Int {
+  opaque
+
+  require 0 <= first <= last < shared.size
+  decreases last - first
+  claim result <= limit and every rank in first + 1..last + 1 { result <= shared[rank] }
+  claim result == limit or any rank in first + 1..last + 1 { result == shared[rank] }
+
+  if first == last {
+    limit
+  } else {
+    min(least_shared(shared, first, last - 1, limit), shared[last])
+  }
+}
+
+// Any two ranks are in order, and not just neighbors.
+pub proof fn ranks_follow(
+  text: [u32],
+  positions: [Int],
+  shared: [u8],
+  limit: Int,
+  first: Int,
+  last: Int,
+) {
+  require are_sorted(text, positions, shared, limit),
+    0 <= first <= last < positions.size,
+    last < shared.size,
+    0 <= limit
+  decreases last - first
+  claim follows(
+    text,
+    positions[first],
+    positions[last],
+    least_shared(shared, first, last, limit),
+    limit,
+  )
+
+  unfold least_shared(shared, first, last, limit)
+  if first < last {
+    ranks_follow(text, positions, shared, limit, first, last - 1)
+    prove follows(text, positions[last - 1], positions[last], shared[last], limit)
+  }
+}
+
+// If a shard's ranks first..end are just those with some words, they're all the text's places.
+pub proof fn ranks_are_places(
+  text: [u32],
+  low: Int,
+  high: Int,
+  positions: [Int],
+  first: Int,
+  end: Int,
+  words: [u32],
+  length: Int,
+) {
+  require are_all_after(text, low, high, positions), 0 <= first <= end <= positions.size
+  require 0 < length <= words.size, low <= words[words.size - 1] + 1 < high
+  require every rank, position in positions {
+    (first <= rank < end) == has_words(text, position, words, length)
+  }
+
+  claim is_permutation(positions[first..end], places_after(text, words, length))
+
+  unfold are_all_after(text, low, high, positions)
+  prove every count in 0..positions.size + 1 {
+    positions[..count].filter(position => has_words(text, position, words, length))
+      == positions[min(first, count)..min(end, count)]
+  }
+
+  prove positions[..positions.size] == positions
+  prove is_permutation(
+    positions.filter(position => has_words(text, position, words, length)),
+    positions_after(text, low, high).filter(position => has_words(text, position, words, length)),
+  )
+  places_are_after(text, low, high, words, length, text.size)
+}
+
+proof fn places_are_after(text: [u32], low: Int, high: Int, words: [u32], length: Int, end: Int) {
+  require 0 < length <= words.size, low <= words[words.size - 1] + 1 < high, 0 <= end
+  decreases end
+  claim range_list(0, end)
+      .filter(position => low <= code_before(text, position, 0) < high)
+      .filter(position => has_words(text, position, words, length))
+    == range_list(0, end).filter(position => has_words(text, position, words, length))
+
+  if end > 0 {
+    places_are_after(text, low, high, words, length, end - 1)
+    prove range_list(0, end) == range_list(0, end - 1) + [end - 1]
+  }
+}
+
+pub proof fn longer_places(text: [u32], words: [u32], shorter: Int, longer: Int, end: Int) {
+  require 0 <= shorter <= longer, 0 <= end
+  decreases end
+  claim range_list(0, end)
+      .filter(position => has_words(text, position, words, shorter))
+      .count(position => has_words(text, position, words, longer))
+    == range_list(0, end).filter(position => has_words(text, position, words, longer)).size
+
+  if end > 0 {
+    longer_places(text, words, shorter, longer, end - 1)
+    prove range_list(0, end) == range_list(0, end - 1) + [end - 1]
   }
 }

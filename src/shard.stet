@@ -465,6 +465,8 @@ pub inline fn Shard.root(self) -> Node { Node { first: 0, end: @size, from: 0, t
 
 // A child ends where the next one starts, and the last where its parent ends.
 pub inline fn Shard.child(self, parent: Node, index: u32) -> Node {
+  claim result == @child_of(parent, index)
+
   links = @links[8 * Int(index)..8 * Int(index) + 16]
   next_first = links.load_le32(8)
   Node {
@@ -475,7 +477,11 @@ pub inline fn Shard.child(self, parent: Node, index: u32) -> Node {
   }
 }
 
-pub inline fn Shard.word(self, node: u32) -> u32 { interpolation.key_at(@words, node) }
+pub inline fn Shard.word(self, node: u32) -> u32 {
+  claim result == @word_of(node)
+
+  interpolation.key_at(@words, node)
+}
 
 // Finds the child after the last one whose word is at most `code`.
 pub inline fn Shard.search(
@@ -484,6 +490,10 @@ pub inline fn Shard.search(
   code: u32,
   code_limit: u32,
 ) -> interpolation.Outcome {
+  claim parent.from <= result.boundary <= parent.to
+  claim if result.boundary > parent.from { @word_of(result.boundary - 1) <= code }
+  claim if result.boundary < parent.to { @word_of(result.boundary) > code }
+
   interpolation.find(@words, parent.from, parent.to, code, code_limit)
 }
 
@@ -516,7 +526,11 @@ pub inline fn Shard.prefetch_leaf(self, leaf: Node) {
 }
 
 pub inline fn Shard.position(self, rank: u32) -> u32 {
-  @positions.load_le32(@position_bytes * Int(rank)) & @position_mask
+  claim if @has_room() and rank < @size { result == @all_positions()[rank] }
+
+  position = @positions.load_le32(@position_bytes * Int(rank)) & @position_mask
+  proof if @has_room() { load_gives_position(@positions, @position_bytes, rank) }
+  position
 }
 
 // The fewest words that no other position has before it, or more than `max_depth`.
@@ -531,27 +545,64 @@ pub fn Shard.shared(self, rank: Int) -> u8 { (@shared[rank / 2] >> (4 * (rank % 
 pub inline fn Shard.around(self, leaf: Node, rank: u32, length: u8) -> Node {
   require leaf.is_leaf(), leaf.first <= rank < leaf.end
 
+  claim leaf.first <= result.first <= rank < result.end <= leaf.end
+  claim if leaf.end <= @size { @is_run(leaf, result, length) }
+
   base = leaf.first & ~1
+  prove leaf.first - 1 <= base <= leaf.first and base % 2 == 0
   pairs = @shared[base / 2..Int(base) / 2 + 32]
   var shared = [u8(0); 64]
   for k in 0..32 {
+    invariant every done in 0..2 * k { shared[done] == half_byte(pairs, done) }
+
+    proof spread_has_halves(pairs[k])
     shared.store_le16(2 * k, (u16(pairs[k]) | (u16(pairs[k]) << 4)) & 0x0f0f)
   }
 
-  breaks = masks.bitmask_x64(k => shared[k] < length)
-    | (u64(1) << (leaf.first - base))
-    | (u64(1) << (leaf.end - base))
-  up_to_rank = (u64(2) << (rank - base)) - 1
-  Node {
-    first: base + u32((breaks & up_to_rank).bit_width() - 1),
-    end: base + u32(masks.first_set_bit(breaks & ~up_to_rank)),
-    from: 0,
-    to: 0,
+  shorter = masks.bitmask_x64(k => shared[k] < length)
+  prove every k in 0..64 {
+    has_bit(shorter, k) == (half_byte(@shared, base + k) < length)
   }
+
+  (first, end) = bits_around(shorter, leaf.first - base, rank - base, leaf.end - base)
+  prove every other in base + first + 1..base + end { half_byte(@shared, other) >= length } by {
+    prove not has_bit(shorter, other - base)
+  }
+
+  Node { first: base + u32(first), end: base + u32(end), from: 0, to: 0 }
+}
+
+// Returns the last set bit up to `at`, and the first after it. `low` and `high` count as set.
+inline fn bits_around(mask: u64, low: Int, at: Int, high: Int) -> (Int, Int) {
+  proved require 0 <= low <= at < high < 32
+
+  claim low <= result.0 <= at < result.1 <= high
+  claim (result.0 == low or has_bit(mask, result.0))
+    and (result.1 == high or has_bit(mask, result.1))
+  claim every k in result.0 + 1..result.1 { not has_bit(mask, k) }
+
+  breaks = mask | (u64(1) << low) | (u64(1) << high)
+  up_to = (u64(2) << at) - 1
+  prove every k in 0..64 {
+    has_bit(breaks & up_to, k) == (k <= at and (k == low or has_bit(mask, k)))
+  } by bits
+
+  prove every k in 0..64 {
+    has_bit(breaks & ~up_to, k) == (k > at and (k == high or has_bit(mask, k)))
+  } by bits
+
+  prove has_bit(breaks & up_to, low) and has_bit(breaks & ~up_to, high)
+  proof width_is_past_last_bit(breaks & up_to)
+  ((breaks & up_to).bit_width() - 1, masks.first_set_bit(breaks & ~up_to))
 }
 
 // Looks through a leaf for a position, by its first two bytes, 60 bytes at a time.
 pub inline fn Shard.rank_of(self, leaf: Node, position: u32) -> u32? {
+  claim if result is some(rank) {
+    leaf.first <= rank < leaf.end
+      and (if @has_room() and leaf.end <= @size { @all_positions()[rank] == position })
+  }
+
   (step, starts) = if @position_bytes == 3 {
     (u32(20), u64(0x0249_2492_4924_9249))
   } else {

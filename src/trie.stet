@@ -6,8 +6,11 @@
 // stretch.
 //
 // The trie is cut into shards by the latest word. shard.stet describes their levels and leaves.
+part proofs/trie
+
 import ./pages { Pages }
-import ./shard { Node, Shard, node_bytes }
+import ./plain { code_before, has_words }
+import ./shard as shards { Node, Shard, node_bytes }
 import ./sorting { Shape, ShardBits, max_depth }
 
 // It's read in place from the bytes that it's saved as.
@@ -18,6 +21,28 @@ pub type Trie {
   shard_bits: ShardBits,
   shards: List<Shard>,
   shard_starts: List<Int>,  // how many positions the earlier shards have
+  shape: ProofOnly<Shape>,
+}
+
+pub spec fn Trie.numbers(self) -> [u32] { @text.numbers() }
+
+// Whether its shards are those of its text. That's so of any that was learned, but not if it's
+// forged.
+pub spec fn Trie.is_right(self) -> Bool {
+  @text.layout == @shape.text
+    and @text.hold(@numbers())
+    and @word_limit == @shape.text.word_limit
+    and @shard_bits == @shape.shard_bits
+    and @shards.size == @shape.shard_count()
+    and every index in 0..@shards.size { @has_shard(index) }
+}
+
+pub spec fn is_text_of(stored: Pages, shape: Shape, shard_bytes: [[u8]]) -> Bool {
+  text = stored.numbers()
+  stored.layout == shape.text
+    and stored.hold(text)
+    and shard_bytes.size == shape.shard_count()
+    and every index, bytes in shard_bytes { shards.is_shard_of(text, shape, index, bytes) }
 }
 
 // A context of `length` words, whose followers are at a shard's ranks first..first + count. The
@@ -25,22 +50,36 @@ pub type Trie {
 pub type Context { pub readonly length: u8, pub readonly count: u32, shard: u32, first: u32 }
 
 pub fn Trie.new(shape: Shape, take text: Pages, take shard_bytes: List<[u8]>) -> Trie {
-  shards = List.filled_by(shard_bytes.size, index => Shard.new(shape, index, shard_bytes[index]))
+  spec is_of_text = is_text_of(old text, shape, old shard_bytes)
+  claim if is_of_text { result.is_right() and result.numbers() == text.numbers() }
+
+  views = List.filled_by(shard_bytes.size, index => Shard.new(shape, index, shard_bytes[index]))
+  prove if is_of_text {
+    every index, each in views {
+      each.is_for(text.numbers(), shape.first_code(index), shape.first_code(index + 1))
+    }
+  }
+
   var shard_starts: List<Int> = [0]
-  for index, each in shards { shard_starts.push(shard_starts[index] + each.size) }
+  for index, each in views { shard_starts.push(shard_starts[index] + each.size) }
   Trie {
     word_limit: shape.text.word_limit,
     text,
     code_share: u32.max_value() / (shape.text.word_limit + 2),
     shard_bits: shape.shard_bits,
-    shards,
+    shards: views,
     shard_starts,
+    shape: proof_only(shape),
   }
 }
 
 pub fn Trie.text_size(self) -> Size { @text.size }
 
-pub inline fn Trie.word_at(self, position: Int) -> u32 { @text.code_at(u32(position)) - 1 }
+pub inline fn Trie.word_at(self, position: Int) -> u32 {
+  claim if @is_right() and 0 <= position < @text.size { result == @numbers()[position] }
+
+  @text.code_at(u32(position)) - 1
+}
 
 inline fn Trie.code_limit(self) -> u32 { @word_limit + 2 }
 
@@ -61,8 +100,11 @@ pub type Step =
 // Starts a walk with a context's latest word, which has to be in the vocabulary.
 pub inline fn Trie.start_walk(self, word: u32) -> Walk {
   require word < @word_limit
+  claim result.depth == 0 and result.code == word + 1
+  claim if @is_right() { @is_at_node(result) }
 
   code = word + 1
+  proof if @is_right() { sorting.code_has_one_shard(@shape, code) }
   shard = Int(code) >> @shard_bits
   @shards[shard].prefetch_child(@index_in_shard(code))
   Walk { shard: u32(shard), depth: 0, node: @shards[shard].root(), code }
@@ -72,17 +114,50 @@ inline fn Trie.index_in_shard(self, code: u32) -> u32 { u32(Int(code) & ((1 << @
 
 // Gives a walk that has come to a common context the word before that.
 pub inline fn Trie.aim(self, edit walk: Walk, word: u32) {
+  claim walk == Walk { ..old walk, code: @code_of(word) }
+
   walk.code = @code_of(word)
   @shards[walk.shard].prefetch_search(walk.node, walk.code * @code_share)
 }
 
 pub inline fn Trie.step(self, edit walk: Walk) -> Step {
+  spec was_right = @is_right() and @is_at_node(old walk) and (old walk).depth < max_depth
+  claim walk.shard == (old walk).shard and walk.depth == (old walk).depth + Int(result == :common)
+
+  // It never misses a word that's there.
+  claim if was_right {
+    every rank in Int((old walk).node.first)..(old walk).node.end {
+      if @has_next_word(old walk, rank) {
+        result != :absent and walk.node.first <= rank < walk.node.end
+      }
+    }
+  }
+
+  // And it never finds one that isn't.
+  claim if was_right and result == :common {
+    @is_at_node(walk)
+      and every rank in Int(walk.node.first)..walk.node.end { @has_next_word(old walk, rank) }
+  }
+
+  claim if was_right and result == :leaf { @is_at_leaf(walk) }
+  claim if was_right {
+    (old walk).node.first <= walk.node.first and walk.node.end <= (old walk).node.end
+  }
+
   shard = @shards[walk.shard]
   var index = @index_in_shard(walk.code)
+  proof if was_right { shard_is_sorted(self, walk.shard) }
   if walk.depth > 0 {
+    proof if was_right { shards.keys_rise(shard, @numbers(), walk.node, walk.depth) }
     boundary = shard.search(walk.node, walk.code, @code_limit()).boundary
+    proof if was_right {
+      shards.boundary_is_after_child(shard, @numbers(), walk.node, walk.depth, walk.code, boundary)
+    }
+
     if boundary == walk.node.from { return :absent }
     index = u32(boundary - 1)
+  } else {
+    proof if was_right { first_step_has_word(self, walk) }
   }
 
   child = shard.child(walk.node, index)
@@ -104,9 +179,25 @@ pub inline fn Walk.common_context(self) -> Context { @context(@node, @depth) }
 // Returns the `length` words before a position as a context, if it's in the leaf that the walk has
 // come to. Since the position stands for the words, none of them has to be compared.
 pub inline fn Trie.context_in_leaf(self, walk: Walk, position: u32, length: u8) -> Context? {
+  // It has just the leaf's ranks that have those words.
+  claim if @is_right() and @is_at_leaf(walk) and length <= max_depth and result is some(context) {
+    context.shard == walk.shard
+      and context.length == length
+      and every other in Int(walk.node.first)..walk.node.end {
+        (context.first <= other < context.first + context.count)
+          == plain.agree(@numbers(), @position_of(walk.shard, other), position, length)
+      }
+  }
+
   shard = @shards[walk.shard]
   rank = try shard.rank_of(walk.node, position)
-  walk.context(shard.around(walk.node, rank, length), length)
+  run = shard.around(walk.node, rank, length)
+  proof if @is_right() and @is_at_leaf(walk) and length <= max_depth {
+    shard_is_sorted(self, walk.shard)
+    shards.run_has_those_that_agree(shard, @numbers(), walk.node, run, length, rank)
+  }
+
+  walk.context(run, length)
 }
 
 inline fn Walk.context(self, node: Node, length: u8) -> Context {
@@ -120,26 +211,70 @@ pub inline fn Trie.empty_context(self) -> Context {
 // Returns the longest ending of `history`, of up to `max_depth` words, that's a context in the
 // text.
 pub simd fn Trie.longest_context(self, history: [u32]) -> Context {
+  claim if @is_right() { @is_longest(result, history) }
+
   recent = history.last_items(max_depth)
+  context = @longest_among(recent)
+  proof if @is_right() { longest_is_of_history(self, context, history) }
+  context
+}
+
+inline fn Trie.longest_among(self, recent: [u32]) -> Context {
+  require recent.size <= max_depth
+  claim if @is_right() { @is_longest(result, recent) }
+
   var context = @empty_context()
+  proof if @is_right() { empty_context_is_right(self, recent) }
   if recent.is_empty() or recent[recent.size - 1] >= @word_limit { return context }
   var walk = @start_walk(recent[recent.size - 1])
   loop {
-    match @step(edit walk) {
-      :absent => return context
-      :common => context = walk.common_context()
-      :leaf => {
-        var search = @start_search(walk, recent)
-        while @compare(edit search, recent) {}
-        if search.length == walk.depth { return context }
-        node = @shards[walk.shard].around(walk.node, search.best_rank, search.length)
-        return walk.context(node, search.length)
-      }
+    invariant walk.depth < recent.size
+      and walk.code == @wanted(recent, walk.depth)
+      and context.length == walk.depth
+    invariant if @is_right() {
+      @is_at_node(walk)
+        and @has_ranks(walk, walk.node, recent, walk.depth)
+        and @is_context(context, recent)
     }
 
+    spec before = walk
+    step = @step(edit walk)
+    proof if @is_right() { step_follows_words(self, before, walk, step, recent) }
+    match step {
+      :absent => return context
+      :common => context = walk.common_context()
+      :leaf => return @longest_in_leaf(walk, recent) else context
+    }
+
+    proof if @is_right() { ranks_are_context(self, walk, walk.node, recent, walk.depth) }
     if walk.depth == recent.size { return context }
     @aim(edit walk, recent[recent.size - 1 - walk.depth])
   }
+}
+
+// Returns none if the leaf has no more of the words than its parent does.
+inline fn Trie.longest_in_leaf(self, walk: Walk, recent: [u32]) -> Context? {
+  spec is_ready = @is_right() and @leads_to_leaf(recent, walk)
+  claim if is_ready {
+    if result is some(context) {
+      @is_longest(context, recent)
+    } else {
+      @lacks(recent, walk.depth + 1)
+    }
+  }
+
+  var search = @start_search(walk, recent)
+  loop {
+    invariant if is_ready { search.leaf == walk and @is_searching(search, recent) }
+
+    if not @compare(edit search, recent) { break }
+  }
+
+  proof if is_ready { leaf_has_no_more(self, search, recent) }
+  if search.length == walk.depth { return none }
+  run = @shards[walk.shard].around(walk.node, search.best_rank, search.length)
+  proof if is_ready { run_is_context(self, search, run, recent) }
+  walk.context(run, search.length)
 }
 
 // Bisects a leaf for the context that has the most of some recent words, a step at a time.
@@ -151,22 +286,52 @@ pub type LeafSearch {
   rank: u32 = 0,                // the rank to compare next
   // its position, which is the match once all the words have matched
   pub readonly position: u32 = 0,
+  leaf: ProofOnly<Walk>,  // the walk as it was at first
 }
 
-pub fn LeafSearch.idle() -> LeafSearch { LeafSearch {} }
+pub fn LeafSearch.idle() -> LeafSearch { LeafSearch { leaf: proof_only(Walk.idle()) } }
 
 // Takes a walk that these words have led to a leaf.
 pub inline fn Trie.start_search(self, walk: Walk, recent: [u32]) -> LeafSearch {
-  var search = LeafSearch { walk, length: walk.depth }
-  for word in recent[..recent.size - walk.depth].last_items(@text.key_words) {
-    search.key = (search.key >> @text.width) | (u64(@code_of(word)) <<% (64 - @text.width))
+  claim if @is_right() and @leads_to_leaf(recent, walk) {
+    result.leaf == walk and @is_searching(result, recent)
   }
 
+  var search = LeafSearch { walk, length: walk.depth, leaf: proof_only(walk) }
+  search.key = @key_of(recent[..recent.size - walk.depth].last_items(@text.key_words))
   @aim_at_middle(edit search)
   search
 }
 
+inline fn Trie.key_of(self, words: [u32]) -> u64 {
+  proved require words.size <= @text.key_words
+  claim if @is_right() {
+    every index in 0..words.size {
+      pages.word_of(result, @text.width, index) == @code_of(words[words.size - 1 - index])
+    }
+  }
+
+  var key = u64(0)
+  for done, word in words {
+    invariant if @is_right() {
+      every index in 0..done {
+        pages.word_of(key, @text.width, index) == @code_of(words[done - 1 - index])
+      }
+    }
+
+    prove (done + 1) * @text.width <= @text.key_words * @text.width
+    proof if @is_right() { pages.key_takes_word(key, @code_of(word), @text.width, done) }
+    key = (key >> @text.width) | (u64(@code_of(word)) <<% (64 - @text.width))
+  }
+
+  key
+}
+
 inline fn Trie.aim_at_middle(self, edit search: LeafSearch) {
+  claim search == LeafSearch { ..old search, rank: search.rank, position: search.position }
+  claim if @is_right() and @has_node(search.walk) { @is_aimed(search) }
+
+  proof if @is_right() and @has_node(search.walk) { shard_is_sorted(self, search.walk.shard) }
   search.rank = search.walk.node.first + u32(search.walk.node.count() / 2)
   search.position = @shards[search.walk.shard].position(search.rank)
   @text.prefetch(search.position, search.walk.depth)
@@ -174,20 +339,14 @@ inline fn Trie.aim_at_middle(self, edit search: LeafSearch) {
 
 // Compares the words with one context. Returns whether there's another to compare.
 pub inline fn Trie.compare(self, edit search: LeafSearch, recent: [u32]) -> Bool {
-  depth = search.walk.depth
-  key = @text.key_before(search.position, depth)
-  var length = min(depth + @text.words_in_common(key, search.key), u8(recent.size))
-  var is_before = key < search.key
-  if length == depth + @text.key_words {
-    while length < recent.size {
-      (code, wanted) =
-        (@text.code_before(search.position, length), @code_of(recent[recent.size - 1 - length]))
-      is_before = code < wanted
-      if code != wanted { break }
-      length += 1
-    }
+  spec was_right = @is_right() and @is_searching(old search, recent)
+  claim search.leaf == (old search).leaf
+  claim if was_right {
+    if result { @is_searching(search, recent) } else { @has_found_best(search, recent) }
   }
 
+  (length, is_before) = @match_words(search, recent)
+  spec before = search
   search.best_rank = if length > search.length { search.rank } else { search.best_rank }
   search.length = max(search.length, length)
   if length == recent.size { return false }
@@ -199,9 +358,44 @@ pub inline fn Trie.compare(self, edit search: LeafSearch, recent: [u32]) -> Bool
     (shard.around(left, search.rank, length), shard.around(left, search.rank, length + 1))
   left.first = if is_before { same.end } else { near.first }
   left.end = if is_before { near.end } else { same.first }
+  proof if was_right {
+    others_do_no_better(self, before, recent, length, is_before, near, same)
+  }
+
   if left.count() == 0 { return false }
   @aim_at_middle(edit search)
   true
+}
+
+// Returns how many of the words the search's position has, and if that's not all of them, whether
+// its context sorts before them.
+inline fn Trie.match_words(self, search: LeafSearch, recent: [u32]) -> (u8, Bool) {
+  spec is_ready = @is_right() and @is_searching(search, recent)
+  claim if is_ready {
+    result.0 >= search.walk.depth and @is_match(search.position, recent, result.0, result.1)
+  }
+
+  depth = search.walk.depth
+  key = @text.key_before(search.position, depth)
+  var length = min(depth + @text.words_in_common(key, search.key), u8(recent.size))
+  var is_before = key < search.key
+  proof if is_ready { keys_give_match(self, search, recent, key, length) }
+  if length == depth + @text.key_words {
+    while length < recent.size {
+      invariant if is_ready {
+        length >= depth and has_words(@numbers(), search.position, recent, length)
+      }
+
+      (code, wanted) =
+        (@text.code_before(search.position, length), @code_of(recent[recent.size - 1 - length]))
+      proof if is_ready { wanted_is_word(self, search.position, recent, length) }
+      is_before = code < wanted
+      if code != wanted { return (length, is_before) }
+      length += 1
+    }
+  }
+
+  (length, is_before)
 }
 
 // One of a context's occurrences, as a rank in a shard.
@@ -212,6 +406,9 @@ pub fn Occurrence.idle() -> Occurrence { Occurrence {} }
 // A context's occurrences are numbered from 0.
 pub inline fn Trie.occurrence(self, context: Context, number: Int) -> Occurrence {
   require 0 <= number < context.count
+  claim if context.length > 0 {
+    result.shard == context.shard and result.rank == context.first + number
+  }
 
   var shard = context.shard, rank = u32(context.first + number)
   if context.length == 0 {
@@ -230,6 +427,14 @@ pub inline fn Trie.unique_length(self, occurrence: Occurrence) -> u8 {
 
 // Returns the position of the word after an occurrence, and starts to fetch the words there.
 pub inline fn Trie.position(self, occurrence: Occurrence) -> u32 {
+  spec is_inside = @is_right()
+    and occurrence.shard < @shards.size
+    and occurrence.rank < @shards[occurrence.shard].size
+  claim if is_inside {
+    result == @position_of(occurrence.shard, occurrence.rank) and result < @text.size
+  }
+
+  proof if is_inside { shard_is_sorted(self, occurrence.shard) }
   position = @shards[occurrence.shard].position(occurrence.rank)
   @text.prefetch(position, 0)
   position
@@ -237,15 +442,27 @@ pub inline fn Trie.position(self, occurrence: Occurrence) -> u32 {
 
 // How many times the phrase occurs in the text. Occurrences may overlap.
 pub fn Trie.count(self, phrase: [u32]) -> Int {
+  claim if @is_right() { result == plain.count(@numbers(), phrase) }
+
   // Nothing follows an occurrence at the very end, so it isn't a context.
   at_end = Int(@matching_before(@text.size, phrase) == phrase.size)
   context = @longest_context(phrase)
+  proof plain.count_is_of_places(@numbers(), phrase)
+  proof if @is_right() { context_has_places(self, context, phrase) }
   if context.length == phrase.size { return at_end + context.count }
   if context.length < max_depth { return at_end }
 
+  spec places = @places_of(context)
   var count = at_end
-  for number in 0..context.count {
+  for number in 0..Int(context.count) {
+    invariant if @is_right() {
+      count
+        == at_end
+          + places[..number].count(place => has_words(@numbers(), place, phrase, phrase.size))
+    }
+
     position = @position(@occurrence(context, number))
+    prove if @is_right() { position == places[number] }
     count += Int(@matching_before(position, phrase) == phrase.size)
   }
 
@@ -254,11 +471,28 @@ pub fn Trie.count(self, phrase: [u32]) -> Int {
 
 // How many of the last words of `words` are just before this position in the text.
 pub inline fn Trie.matching_before(self, position: Int, words: [u32]) -> Int {
-  most = min(position, words.size)
-  for length in 0..most {
-    if @word_at(position - 1 - length) != words[words.size - 1 - length] { return length }
+  claim if @is_right() and 0 <= position <= @text.size {
+    has_words(@numbers(), position, words, result)
+      and not has_words(@numbers(), position, words, result + 1)
+      and (result == words.size) == has_words(@numbers(), position, words, words.size)
   }
 
+  most = min(position, words.size)
+  for length in 0..most {
+    invariant if @is_right() and position <= @text.size {
+      has_words(@numbers(), position, words, length)
+    }
+
+    if @word_at(position - 1 - length) != words[words.size - 1 - length] {
+      prove if @is_right() and position <= @text.size {
+        code_before(@numbers(), position, length) != words[words.size - 1 - length] + 1
+      }
+
+      return length
+    }
+  }
+
+  prove code_before(@numbers(), position, position) == 0
   most
 }
 

@@ -333,3 +333,29 @@ pub proof fn pages_read_back(pages: Pages, text: [u32]) {
 
   unfold pages.numbers()
 }
+
+proof fn shift_moves_field(key: u64, code: u64, offset: Int, width: Width) {
+  require 0 <= offset, offset + 2 * width <= 64
+
+  spec mask = low_bits.low_mask(width)
+  claim (((key >> width) | (code <<% (64 - width))) >> (64 - offset - 2 * width)) & mask
+      == (key >> (64 - offset - width)) & mask by {
+    cases width
+  }
+}
+
+// A word that's put on top of a key moves the others down by one.
+pub proof fn key_takes_word(key: u64, code: u64, width: Width, count: Int) {
+  require code < 1 << width, 0 <= count, (count + 1) * width <= 64
+
+  spec longer = (key >> width) | (code <<% (64 - width))
+  claim word_of(longer, width, 0) == code
+  claim every index in 1..count + 1 {
+    word_of(longer, width, index) == word_of(key, width, index - 1)
+  } by {
+    prove 0 <= (index - 1) * width and (index + 1) * width <= (count + 1) * width
+    shift_moves_field(key, code, (index - 1) * width, width)
+  }
+
+  prove (longer >> (64 - width)) & low_bits.low_mask(width) == code by { cases width }
+}

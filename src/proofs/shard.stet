@@ -55,7 +55,7 @@ spec fn offsets_in(bytes: [u8], position_bytes: PositionBytes) -> Offsets {
   Offsets.of(number_in(bytes, 0), number_in(bytes, 4), position_bytes)
 }
 
-spec fn is_shard_of_size(shape: Shape, index: Int, bytes: [u8]) -> Bool {
+pub spec fn is_shard_of_size(shape: Shape, index: Int, bytes: [u8]) -> Bool {
   0 <= index < shape.shard_count()
     and bytes.size == offsets_in(bytes, position_bytes(shape)).end
     and 0 <= shape.first_code(index + 1) - shape.first_code(index) <= number_in(bytes, 4)
@@ -86,7 +86,7 @@ pub spec fn is_well_formed(shape: Shape, index: Int, bytes: [u8]) -> Bool {
     )
 }
 
-spec fn view(shape: Shape, index: Int, bytes: [u8]) -> Shard {
+pub spec fn view(shape: Shape, index: Int, bytes: [u8]) -> Shard {
   require is_shard_of_size(shape, index, bytes)
 
   offsets = offsets_in(bytes, position_bytes(shape))
@@ -529,5 +529,222 @@ proof fn encoding_is_right(
     packed.item(shard.positions, 8 * position_bytes(shape), rank) == sorted.positions()[rank]
   } by {
     position_is_item(shard.positions, position_bytes(shape), rank)
+  }
+}
+
+// Searching
+
+proof fn spread_has_halves(pair: u8) {
+  spec spread = (u16(pair) | (u16(pair) <<% 4)) & 0x0f0f
+  claim spread % 256 == pair % 16 and spread / 256 == pair / 16 by bits
+}
+
+proof fn width_is_past_last_bit(mask: u64) {
+  claim mask == 0 or has_bit(mask, mask.bit_width() - 1) by bits
+  claim every k in 0..64 { k < mask.bit_width() or not has_bit(mask, k) } by bits
+}
+
+// Whether each of the node's ranks shares this many words with the one before.
+pub spec fn Shard.all_share(self, node: Node, length: Int) -> Bool {
+  node.first <= node.end <= @size
+    and every rank in node.first + 1..node.end { @all_shared()[rank] >= length }
+}
+
+// Whether `run` is as many of a leaf's ranks in a row as share `length` words.
+pub spec fn Shard.is_run(self, leaf: Node, run: Node, length: Int) -> Bool {
+  leaf.first <= run.first < run.end <= leaf.end <= @size
+    and @all_share(run, length)
+    and (run.first == leaf.first or @all_shared()[run.first] < length)
+    and (run.end == leaf.end or @all_shared()[run.end] < length)
+}
+
+pub spec fn Shard.is_sorted(self, text: [u32]) -> Bool {
+  @has_room() and plain.are_sorted(text, @all_positions(), @all_shared(), max_depth)
+}
+
+// The code that's `depth` words before the last of a rank's context.
+pub spec fn Shard.code_of(self, text: [u32], rank: Int, depth: Int) -> Int {
+  code_before(text, @all_positions().get(rank) else 0, depth)
+}
+
+// Among ranks that share some words, the next word never falls, and it rises at each break.
+pub proof fn codes_rise(
+  shard: Shard,
+  text: [u32],
+  node: Node,
+  depth: Int,
+  earlier: Int,
+  later: Int,
+) {
+  require shard.is_sorted(text), shard.all_share(node, depth), 0 <= depth < max_depth
+  require node.first <= earlier <= later < node.end
+  claim shard.code_of(text, earlier, depth) <= shard.code_of(text, later, depth)
+  claim if earlier < later and shard.all_shared()[later] <= depth {
+    shard.code_of(text, earlier, depth) < shard.code_of(text, later, depth)
+  }
+
+  plain.ranks_follow(text, shard.all_positions(), shard.all_shared(), max_depth, earlier, later)
+}
+
+// A run has just the leaf's ranks that agree with any one of its own.
+pub proof fn run_has_those_that_agree(
+  shard: Shard,
+  text: [u32],
+  leaf: Node,
+  run: Node,
+  length: Int,
+  rank: Int,
+) {
+  require shard.is_sorted(text),
+    shard.is_run(leaf, run, length),
+    0 <= length <= max_depth,
+    run.first <= rank < run.end
+  claim every other in Int(leaf.first)..leaf.end {
+    (run.first <= other < run.end)
+      == plain.agree(text, shard.all_positions()[other], shard.all_positions()[rank], length)
+  } by {
+    plain.ranks_follow(
+      text,
+      shard.all_positions(),
+      shard.all_shared(),
+      max_depth,
+      min(other, rank),
+      max(other, rank),
+    )
+  }
+}
+
+proof fn children_are_in_order(
+  shard: Shard,
+  text: [u32],
+  parent: Node,
+  depth: Int,
+  earlier: Int,
+  later: Int,
+) {
+  require shard.divides(text, parent, depth),
+    depth < max_depth,
+    parent.from <= earlier < later < parent.to
+  decreases later - earlier
+  claim shard.child_of(parent, earlier).end <= shard.child_of(parent, later).first
+
+  unfold shard.divides(text, parent, depth)
+  if earlier + 1 < later {
+    children_are_in_order(shard, text, parent, depth, earlier, later - 1)
+    prove shard.is_child(text, parent, later - 1, depth)
+  }
+}
+
+// The keys that the search is given are sorted, with no repeats.
+pub proof fn keys_rise(shard: Shard, text: [u32], parent: Node, depth: Int) {
+  require shard.is_sorted(text),
+    shard.all_share(parent, depth),
+    shard.divides(text, parent, depth),
+    0 <= depth < max_depth
+  claim interpolation.is_rising(shard.words, parent.from, parent.to)
+
+  unfold shard.divides(text, parent, depth)
+  prove every earlier in Int(parent.from)..parent.to {
+    every later in earlier + 1..parent.to { shard.word_of(earlier) < shard.word_of(later) }
+  } by {
+    prove shard.is_child(text, parent, earlier, depth)
+      and shard.is_child(text, parent, later, depth)
+    children_are_in_order(shard, text, parent, depth, earlier, later)
+    codes_rise(
+      shard,
+      text,
+      parent,
+      depth,
+      shard.child_of(parent, earlier).first,
+      shard.child_of(parent, later).first,
+    )
+  }
+}
+
+// Any rank that has the code is in the child before the search's boundary.
+pub proof fn boundary_is_after_child(
+  shard: Shard,
+  text: [u32],
+  parent: Node,
+  depth: Int,
+  code: Int,
+  boundary: Int,
+) {
+  require shard.is_sorted(text),
+    shard.all_share(parent, depth),
+    shard.divides(text, parent, depth),
+    0 <= depth < max_depth
+  require parent.from <= boundary <= parent.to
+  require boundary == parent.from or shard.word_of(boundary - 1) <= code
+  require boundary == parent.to or shard.word_of(boundary) > code
+
+  spec child = shard.child_of(parent, boundary - 1)
+
+  claim every rank in Int(parent.first)..parent.end {
+    if shard.code_of(text, rank, depth) == code {
+      boundary > parent.from and child.first <= rank < child.end
+    }
+  }
+
+  claim if boundary > parent.from {
+    shard.is_child(text, parent, boundary - 1, depth)
+      and (child.is_leaf() or shard.divides(text, child, depth + 1))
+  }
+
+  claim if boundary > parent.from and not child.is_leaf() {
+    every rank in Int(child.first)..child.end {
+      shard.code_of(text, rank, depth) == shard.word_of(boundary - 1)
+    }
+  }
+
+  unfold shard.divides(text, parent, depth)
+  prove boundary == parent.from or shard.is_child(text, parent, boundary - 1, depth)
+  prove boundary == parent.to or shard.is_child(text, parent, boundary, depth)
+  next = shard.child_of(parent, boundary)
+  prove every rank in Int(parent.first)..parent.end {
+    if shard.code_of(text, rank, depth) == code {
+      boundary > parent.from and child.first <= rank < child.end
+    }
+  } by {
+    if boundary > parent.from and rank < child.first {
+      codes_rise(shard, text, parent, depth, rank, child.first)
+    }
+
+    if boundary < parent.to and next.first <= rank {
+      codes_rise(shard, text, parent, depth, next.first, rank)
+    }
+  }
+
+  if boundary > parent.from and not child.is_leaf() {
+    prove every rank in Int(child.first)..child.end {
+      shard.code_of(text, rank, depth) == shard.word_of(boundary - 1)
+    } by {
+      plain.run_agrees(
+        text,
+        shard.all_positions(),
+        shard.all_shared(),
+        max_depth,
+        child.first,
+        rank,
+        depth + 1,
+      )
+    }
+  }
+}
+
+pub proof fn word_shares_one(shard: Shard, text: [u32], first_code: Int, index: Int) {
+  require shard.is_sorted(text), shard.has_word(text, first_code, index)
+
+  spec child = shard.child_of(shard.root(), index)
+  claim shard.all_share(child, 1)
+
+  prove every rank in child.first + 1..child.end { shard.all_shared()[rank] >= 1 } by {
+    prove plain.follows(
+      text,
+      shard.all_positions()[rank - 1],
+      shard.all_positions()[rank],
+      shard.all_shared()[rank],
+      max_depth,
+    )
   }
 }
