@@ -1,9 +1,12 @@
 // Splits a text into words, and numbers them as they first appear. Each core numbers its own part
 // of a text, and vocabulary.stet then brings the parts into line.
+part proofs/numbering
+
 import masks
 import parallel
 import xxh
 import ./bit_lists { add_set_bits }
+import ./plain { spell }
 
 // A text is scanned this many bytes at a time, so that the scratch lists stay in the cache.
 const block_bytes = 8192
@@ -23,14 +26,37 @@ const escape = u16.max_value()
 pub type Run { small: List<u16>, large: List<u32> }
 
 // A numbered part of a text.
-pub type Part { pub words: Lexicon, pub runs: List<Run> }
+pub type Part { pub readonly words: Lexicon, pub readonly runs: List<Run> }
+  claim every number in numbers_in(@runs, @runs.size) { number < @words.word_count() }
+
+// The part's words, in order.
+pub spec fn Part.spelled(self) -> [[u8]] {
+  claim spell(numbers_in(@runs, @runs.size), @words.dictionary(), result)
+
+  numbers_in(@runs, @runs.size).map(number => @words.dictionary().get(number) else [])
+}
+
+pub fn Part.take_apart(take self) -> (Lexicon, List<Run>) {
+  Part { words, runs } = take self
+  (words, runs)
+}
 
 // The different words of a part, and a hash table that finds their numbers.
 pub type Lexicon {
   letters: List<u8>,
   starts: List<u32>,  // where each word starts in `letters`, and then their size
   slots: List<Slot>,
-  seed: u64,
+  pub readonly seed: u64,
+}
+  claim are_words(@letters, @starts) and plain.are_different(words_in(@letters, @starts))
+  claim is_table(@slots, words_in(@letters, @starts), @seed)
+
+// The words, by their numbers.
+pub spec fn Lexicon.dictionary(self) -> [[u8]] {
+  claim result.size == @word_count() and plain.are_different(result)
+  claim every word in result { word.size > 0 }
+
+  words_in(@letters, @starts)
 }
 
 // A short word's key is its bytes, each XORed with a space so that only the padding is zero. A long
@@ -58,38 +84,104 @@ pub type Numberer {
   keys: List<Slot> = [],   // each word's key, with its hash in place of its number
   numbers: List<u32> = [],
   misses: List<u16> = [],
+  pub readonly text: ProofOnly<List<u8>> = proof_only([]),  // all the pieces so far
+}
+
+// Whether it has numbered all of its text but what's pending.
+pub spec fn Numberer.is_right(self) -> Bool {
+  opaque
+  cut = @text.size - @pending.size
+  cut >= 0
+    and @text[cut..] == @pending
+    and (cut == 0 or @text[cut - 1].is_space())
+    and @has_numbered(@text[..cut].word_list())
+}
+
+spec fn Numberer.has_numbered(self, words: [[u8]]) -> Bool {
+  spell(numbers_in(@runs, @runs.size), @words.dictionary(), words)
 }
 
 // The seed keeps a text from being made to collide in the table. It changes no number.
 pub fn Numberer.new(seed: u64) -> Numberer {
-  Numberer { words: Lexicon { letters: [], starts: [0], slots: List.filled(256, Slot {}), seed } }
+  claim result.is_right() and result.text.size == 0
+
+  Numberer { words: Lexicon.new(seed) }
+}
+
+pub fn Lexicon.new(seed: u64) -> Lexicon {
+  claim result.word_count() == 0
+
+  Lexicon { letters: [], starts: [0], slots: List.filled(256, Slot {}), seed }
 }
 
 pub fn Numberer.add(edit self, piece: [u8]) {
-  for block in piece.chunks(block_bytes) {
-    last_space = block.find_last_where(byte => byte.is_space()) else {
-      @pending.extend(block)
-      continue
-    }
+  claim @text == old @text + piece and (if (old self).is_right() { @is_right() })
 
-    @pending.extend(block[..last_space])
-    @number_pending()
-    @pending.extend(block[last_space + 1..])
+  var at: Size = 0
+  while at < piece.size {
+    invariant at <= piece.size
+      and @text == old @text + piece[..at]
+      and (if (old self).is_right() { @is_right() })
+
+    end = min(at + block_bytes, piece.size)
+    @add_block(piece[at..end])
+    at = end
   }
 }
 
+inline fn Numberer.add_block(edit self, block: [u8]) {
+  claim @text == old @text + block and (if (old self).is_right() { @is_right() })
+
+  spec cut = @text.size - @pending.size
+  proof unfold @is_right()
+  @text = proof_only(@text + block)
+  last_space = block.find_last_where(byte => byte.is_space()) else {
+    @pending.extend(block)
+    prove if (old self).is_right() {
+      @text[..cut] == (old @text)[..cut] and @text[cut..] == @pending
+    }
+
+    return
+  }
+
+  @pending.extend(block[..last_space])
+  spec end = (old @text).size + last_space + 1
+  proof if (old self).is_right() {
+    prove @text[..cut] == (old @text)[..cut] and @text[cut..end - 1] == @pending
+    words_up_to_space(@text, cut, end)
+  }
+
+  @number_pending(proof_only(@text[..max(cut, 0)].word_list()))
+  @pending.extend(block[last_space + 1..])
+  prove @text[end..] == @pending
+}
+
 pub fn Numberer.finish(take self) -> Part {
-  @number_pending()
+  proved require @is_right()
+  claim result.spelled() == @text.word_list()
+
+  spec cut = @text.size - @pending.size
+  proof unfold @is_right()
+  proof plain.words_split(@text, cut)
+  @number_pending(proof_only(@text[..cut].word_list()))
   Part { words: take @words, runs: take @runs }
 }
 
-fn Numberer.number_pending(edit self) {
+fn Numberer.number_pending(edit self, earlier: ProofOnly<List<List<u8>>>) {
+  claim @text == old @text and @pending.is_empty()
+  claim if (old self).has_numbered(earlier) { @has_numbered(earlier + (old @pending).word_list()) }
+
   most_words = min(@pending.size, block_bytes) / 2 + 2
   @edges.grow_to(2 * most_words + bit_lists.room, 0)
   @keys.grow_to(most_words, Slot {})
   @numbers.grow_to(most_words, 0)
   @misses.grow_to(most_words, 0)
   @pending.grow_by(padding, ' ')
+  proof {
+    plain.words_split(@pending, (old @pending).size)
+    plain.spaces_are_no_words(@pending[(old @pending).size..])
+    prove @pending[..(old @pending).size] == old @pending
+  }
 
   count = find_edges(@pending, edit @edges) / 2
   @words.look_up(
@@ -99,25 +191,48 @@ fn Numberer.number_pending(edit self) {
     edit @numbers[..count],
     edit @misses[..count],
   )
+  prove spell(@numbers[..count], @words.dictionary(), (old @pending).word_list())
   if count > 0 { @runs.push(Run.of(@numbers[..count])) }
+  proof same_runs_have_same_numbers(@runs, old @runs, (old @runs).size)
+  prove numbers_in(@runs, @runs.size) == numbers_in(old @runs, (old @runs).size) + @numbers[..count]
   @pending.clear()
 }
 
 // Returns how many edges it found.
 simd fn find_edges(text: [u8], edit edges: [u32]) -> Int {
+  proved require text.size >= padding,
+    every at in text.size - padding..text.size { text[at] == ' ' }
+  claim 0 <= result <= edges.size and are_edges(edges[..result], text)
+
+  spec flags = edge_flags(text)
+  proof bit_lists.lists_none(flags)
   var count = 0, in_word = u64(0), at: Size = 0
   while at + 64 <= text.size {
+    invariant at % 64 == 0 and at <= text.size and in_word == Int(is_letter(text, at - 1))
+    invariant 0 <= count <= edges.size and bit_lists.lists(edges[..count], flags, at)
+
     block = text[at..at + 64]
-    letters = ~masks.bitmask_x64(k => {
+    blanks = masks.bitmask_x64(k => {
       byte = block[k]
       (byte == ' ') | (byte == '\n') | (byte == '\t') | (byte == '\r') | (byte == 12)
     })
 
+    letters = ~blanks
+    proof mask_has_edges(text, at, blanks, in_word)
+    spec before = edges[..count]
     count = add_set_bits(letters ^ ((letters <<% 1) | in_word), u32(at), edit edges, count)
+    proof bit_lists.lists_more(
+      letters ^ ((letters <<% 1) | in_word),
+      u32(at),
+      before,
+      edges[..count],
+      flags,
+    )
     in_word = letters >> 63
     at += 64
   }
 
+  proof edges_are_of_words(edges[..count], text, at)
   count
 }
 
@@ -131,15 +246,37 @@ simd fn Lexicon.look_up(
   edit misses: [u16],
 ) {
   require edges.size == 2 * keys.size, numbers.size == keys.size, misses.size == keys.size
+  require keys.size <= 1 << 16
+  proved require are_edges(edges, text)
 
+  claim (old self).dictionary().is_prefix_of(@dictionary())
+  claim spell(numbers, @dictionary(), text.word_list())
+
+  spec words = text.word_list()
   if 2 * (@word_count() + keys.size) > @slots.size { @grow(keys.size) }
   seed = @seed
   for index, edit key in keys {
+    invariant every done in 0..index { is_hashed_key(keys[done], words[done], seed) }
+
     Key { low, high } = key_of(text, edges[2 * index], edges[2 * index + 1], seed)
     key = Slot { low, high, number: hash(low, high, seed) }
   }
 
-  for miss in misses[..find_at_once(@slots, keys, edit numbers, edit misses)] {
+  miss_count = find_at_once(@slots, keys, edit numbers, edit misses)
+  prove every index in 0..keys.size {
+    misses[..miss_count].has(u16(index))
+      or (numbers[index] < @word_count() and @dictionary()[numbers[index]] == words[index])
+  } by {
+    hit_has_word(@slots, @dictionary(), seed, keys[index], words[index])
+  }
+
+  for done, miss in misses[..miss_count] {
+    invariant (old self).dictionary().is_prefix_of(@dictionary()) and @seed == seed
+    invariant every index in 0..keys.size {
+      (any later in done..miss_count { misses[later] == index })
+        or (numbers[index] < @word_count() and @dictionary()[numbers[index]] == words[index])
+    }
+
     numbers[miss] =
       @find_or_add(keys[miss], () => text[edges[2 * Int(miss)]..edges[2 * Int(miss) + 1]])
   }
@@ -154,13 +291,29 @@ inline fn find_at_once(
   edit misses: [u16],
 ) -> Int {
   require slots.size.is_power_of_two(), numbers.size == keys.size, misses.size == keys.size
+  proved require keys.size <= 1 << 16
+
+  claim 0 <= result <= keys.size and every miss in misses[..result] { miss < keys.size }
+  claim every index, key in keys {
+    misses[..result].has(u16(index))
+      or (is_hit(slots, key) and numbers[index] == slots[home_of(key.number, slots.size)].number)
+  }
 
   var count = 0
   for index, key in keys {
+    invariant 0 <= count <= index and every at in 0..count { misses[at] < index }
+    invariant every done in 0..index {
+      (any at in 0..count { misses[at] == done })
+        or (is_hit(slots, keys[done])
+          and numbers[done] == slots[home_of(keys[done].number, slots.size)].number)
+    }
+
     slots.prefetch(Int(keys[min(index + 32, keys.size - 1)].number) & (slots.size - 1))
     slot = slots[Int(key.number) & (slots.size - 1)]
     numbers[index] = slot.number
     misses[count] = u16.wrap(index)
+    prove (((slot.low ^ key.low) | u64(slot.high ^ key.high)) == 0)
+      == (slot.low == key.low and slot.high == key.high) by bits
     count += Int(
       (((slot.low ^ key.low) | u64(slot.high ^ key.high)) != 0) | (key.high == long_mark)
     )
@@ -170,12 +323,22 @@ inline fn find_at_once(
 }
 
 inline fn key_of(text: [u8], start: u32, end: u32, seed: u64) -> Key {
+  proved require start < end <= text.size
+  claim is_key(result.low, result.high, text[start..end], seed)
+
   size = Int(end) - start
   if size > short_bytes {
     return Key { low: xxh.xxh64(text[start..end], seed) | 1, high: long_mark }
   }
 
   bytes = text[start..Int(start) + short_bytes]
+  prove byte_masks[size].low == first_bytes(min(size, 8))
+      and byte_masks[size].high == first_bytes(max(size - 8, 0)) by {
+    cases size
+  }
+
+  proof masked_load_is_key(bytes, size, seed)
+  prove bytes[..size] == text[start..end]
   Key {
     low: (bytes.load_le64(0) ^ spaces) & byte_masks[size].low,
     high: (bytes.load_le32(8) ^ u32.wrap(spaces)) & byte_masks[size].high,
@@ -188,26 +351,62 @@ inline fn hash(low: u64, high: u32, seed: u64) -> u32 {
 }
 
 // Returns the word's slot, or the empty one where it belongs. A short word needn't be spelled.
-inline fn Lexicon.find(self, key: Slot, word: fn() -> [u8]) -> Int {
+inline fn Lexicon.find(self, key: Slot, spell_word: fn() -> [u8]) -> Int {
+  spec word = spell_word()
+  proved require is_word(word) and is_hashed_key(key, word, @seed)
+
+  claim 0 <= result < @slots.size
+  claim if @slots[result].low != 0 { @dictionary().get(@slots[result].number) == word }
+  claim if @slots[result].low == 0 {
+    not @dictionary().has(word) and is_reached(@slots, key.number, result)
+  }
+
   var at = Int(key.number) & (@slots.size - 1)
+  spec home = home_of(key.number, @slots.size)
   while @slots[at].low != 0 {
+    invariant 0 <= at < @slots.size
+    invariant every other, slot in @slots {
+      if is_passed(home, other, at) { slot.low != 0 and @dictionary().get(slot.number) != word }
+    }
+
     slot = @slots[at]
+    proof keys_tell_words(@slots, @dictionary(), @seed, at, key, word)
     if slot.low == key.low and slot.high == key.high {
-      if key.high != long_mark or @spelling(slot.number) == word() { break }
+      if key.high != long_mark or @spelling(slot.number) == spell_word() { return at }
     }
 
     at = (at + 1) & (@slots.size - 1)
   }
 
+  proof empty_slot_ends_search(@slots, @dictionary(), @seed, at, key, word)
+
   at
 }
 
-inline fn Lexicon.find_or_add(edit self, key: Slot, word: fn() -> [u8]) -> u32 {
-  at = @find(key, word)
+inline fn Lexicon.find_or_add(edit self, key: Slot, spell_word: fn() -> [u8]) -> u32 {
+  spec word = spell_word()
+  proved require is_word(word), is_hashed_key(key, word, @seed)
+
+  claim (old self).dictionary().is_prefix_of(@dictionary()) and @seed == old @seed
+  claim result < @word_count() and @dictionary()[result] == word
+
+  at = @find(key, spell_word)
   if @slots[at].low == 0 {
     @slots[at] = Slot { ..key, number: u32(@word_count()) }
-    @letters.extend(word())
+    @letters.extend(spell_word())
     @starts.push(u32(@letters.size))
+    proof {
+      one_more_word(old @letters, old @starts, word)
+      table_takes_word(
+        old @slots,
+        @slots,
+        words_in(old @letters, old @starts),
+        @seed,
+        at,
+        key,
+        word,
+      )
+    }
   }
 
   @slots[at].number
@@ -215,66 +414,159 @@ inline fn Lexicon.find_or_add(edit self, key: Slot, word: fn() -> [u8]) -> u32 {
 
 // Leaves the table under half full, even if the next `more` words are all new.
 fn Lexicon.grow(edit self, more: Int) {
+  claim @letters == old @letters and @starts == old @starts and @seed == old @seed
+
   var size = @slots.size
   while 2 * (@word_count() + more) > size {
+    invariant size.is_power_of_two()
+
     size *= if size < 1 << 18 { 4 } else { 2 }
   }
 
   // The earliest words are likely to be the commonest, so they get the first choice of slots.
+  spec words = @dictionary()
   var in_order = List.filled(@word_count(), Slot {}), slots = List.filled(size, Slot {})
-  for slot in @slots {
+  proof unfold is_table(@slots, words, @seed)
+  for at, slot in @slots {
+    invariant every done in 0..at {
+      if @slots[done].low != 0 {
+        is_slot_of(in_order[@slots[done].number], @slots[done].number, words, @seed)
+      }
+    }
+
     if slot.low != 0 { in_order[slot.number] = slot }
   }
 
-  for slot in in_order {
-    var at = Int(hash(slot.low, slot.high, @seed)) & (size - 1)
-    while slots[at].low != 0 { at = (at + 1) & (size - 1) }
+  prove every number, slot in in_order { is_slot_of(slot, number, words, @seed) }
+  for number, slot in in_order {
+    invariant slots.size == size and is_table(slots, words[..number], @seed)
+
+    key = @hashed(slot)
+    var at = Int(key.number) & (size - 1)
+    while slots[at].low != 0 {
+      invariant 0 <= at < size and is_reached(slots, key.number, at)
+
+      at = (at + 1) & (size - 1)
+    }
+
+    spec before = slots
     slots[at] = slot
+    proof table_takes_word(before, slots, words[..number], @seed, at, key, words[number])
+    prove words[..number + 1] == words[..number] + [words[number]]
   }
 
+  prove words[..in_order.size] == words
   @slots = slots
 }
 
 pub fn Lexicon.word_count(self) -> Int { @starts.size - 1 }
 
 pub fn Lexicon.spelling(self, number: u32) -> [u8] {
+  require number < @word_count()
+  claim result == @dictionary()[number]
+  claim never panics
+
   @letters[@starts[number]..@starts[Int(number) + 1]]
 }
 
 // Adds the others' words, and returns for each lexicon the numbers here of its words.
 pub fn Lexicon.take_in(edit self, others: [Lexicon]) -> List<List<u32>> {
+  claim (old self).dictionary().is_prefix_of(@dictionary()) and result.size == others.size
+  claim every index, other in others { spell(result[index], @dictionary(), other.dictionary()) }
+
+  var all_found = parallel.map(others, other => @find_all(other))
+  spec first_found = all_found
+  prove every index, other in others { first_found[index].is_for(other, @dictionary(), @seed) }
   var renumbered = List<List<u32>>()
-  for index, each in take parallel.map(others, other => @find_all(other)) {
-    var numbers = take each.0
-    if 2 * (@word_count() + each.1.size) > @slots.size { @grow(each.1.size) }
-    for slot in each.1 {
-      numbers[slot.number] = @find_or_add(@hashed(slot), () => others[index].spelling(slot.number))
+  for index, found in take all_found {
+    invariant (old self).dictionary().is_prefix_of(@dictionary())
+      and @seed == old @seed
+      and renumbered.size == index
+    invariant every done in 0..index {
+      spell(renumbered[done], @dictionary(), others[done].dictionary())
     }
 
-    renumbered.push(numbers)
+    prove first_found[index].is_for(others[index], (old self).dictionary(), @seed)
+    renumbered.push(@add_missing(found, others[index], proof_only((old self).dictionary())))
   }
 
   renumbered
 }
 
-// Returns the numbers here of the other's words, and the other's slots for those that aren't here.
-// Going by the slots, and not by the numbers, passes through both tables in order.
-simd fn Lexicon.find_all(self, other: Lexicon) -> (List<u32>, List<Slot>) {
-  require other.seed == @seed
+// The numbers here of another lexicon's words, and its slots for those that aren't here.
+type Found { numbers: List<u32>, missing: List<Slot> }
 
-  var numbers = List.filled(other.word_count(), u32(0)), missing = List<Slot>()
-  for slots in other.slots.chunks(64) {
-    var filled = masks.bitmask_x64(k => slots[k].low != 0)
-    while filled != 0 {
-      slot = slots[masks.first_set_bit(filled)]
-      found = @slots[@find(@hashed(slot), () => other.spelling(slot.number))]
-      numbers[slot.number] = found.number
-      if found.low == 0 { missing.push(slot) }
-      filled = masks.clear_first_set_bit(filled)
+fn Lexicon.add_missing(
+  edit self,
+  take found: Found,
+  other: Lexicon,
+  known: ProofOnly<List<List<u8>>>,
+) -> List<u32> {
+  proved require found.is_for(other, known, @seed), known.is_prefix_of(@dictionary())
+  claim (old self).dictionary().is_prefix_of(@dictionary()) and @seed == old @seed
+  claim spell(result, @dictionary(), other.dictionary())
+
+  proof unfold found.is_for(other, known, @seed)
+  Found { numbers: found_numbers, missing } = take found
+  var numbers = take found_numbers
+  if 2 * (@word_count() + missing.size) > @slots.size { @grow(missing.size) }
+  for done, slot in missing {
+    invariant (old self).dictionary().is_prefix_of(@dictionary())
+      and @seed == old @seed
+      and numbers.size == other.word_count()
+    invariant every number, word in other.dictionary() {
+      (any later in done..missing.size { missing[later].number == number })
+        or @dictionary().get(numbers[number]) == word
     }
+
+    numbers[slot.number] = @find_or_add(@hashed(slot), () => other.spelling(slot.number))
   }
 
-  (numbers, missing)
+  numbers
+}
+
+// Going by the slots, and not by the numbers, passes through both tables in order.
+simd fn Lexicon.find_all(self, other: Lexicon) -> Found {
+  require other.seed == @seed
+  claim result.is_for(other, @dictionary(), @seed)
+
+  proof unfold is_table(other.slots, other.dictionary(), @seed)
+  var found = Found { numbers: List.filled(other.word_count(), u32(0)), missing: [] }
+  var first: Size = 0
+  while first < other.slots.size {
+    invariant first <= other.slots.size and found.has_slots(other, @dictionary(), first)
+
+    slots = other.slots[first..first + 64]
+    var filled = masks.bitmask_x64(k => slots[k].low != 0)
+    spec var done = 0
+    while filled != 0 {
+      invariant 0 <= done <= 64 and found.has_slots(other, @dictionary(), first + done)
+      invariant every k in 0..64 {
+        has_bit(filled, k) == (k >= done and other.slots[first + k].low != 0)
+      }
+
+      spec at = first + masks.first_set_bit(filled)
+      prove every empty in first + done..at { other.slots[empty].low == 0 } by {
+        prove not has_bit(filled, empty - first)
+      }
+
+      slot = slots[masks.first_set_bit(filled)]
+      prove slot == other.slots[at] and is_slot_of(slot, slot.number, other.dictionary(), @seed)
+      here = @slots[@find(@hashed(slot), () => other.spelling(slot.number))]
+      found.numbers[slot.number] = here.number
+      if here.low == 0 { found.missing.push(slot) }
+      spec done = masks.first_set_bit(filled) + 1
+      filled = masks.clear_first_set_bit(filled)
+    }
+
+    prove every empty in first + done..first + 64 { other.slots[empty].low == 0 } by {
+      prove not has_bit(filled, empty - first)
+    }
+
+    first += 64
+  }
+
+  found
 }
 
 inline fn Lexicon.hashed(self, slot: Slot) -> Slot {
@@ -311,19 +603,6 @@ inline fn Run.of(numbers: [u32]) -> Run {
   }
 }
 
-proof fn escapes_are_in_order(numbers: [u32], small: [u16], index: Int) {
-  require 0 <= index < numbers.size, numbers[index] >= escape, small.size == numbers.size
-  require every at in 0..small.size { (small[at] == escape) == (numbers[at] >= escape) }
-  claim numbers.filter(each => each >= escape).get(small[..index].count(each => each == escape))
-    == numbers[index]
-
-  prove every end in 0..index + 1 {
-    small[..end].count(each => each == escape) == numbers[..end].filter(each => each >= escape).size
-  }
-
-  prove numbers == numbers[..index] + [numbers[index]] + numbers[index + 1..]
-}
-
 pub fn Run.size(self) -> Size { @small.size }
 
 // Fills `into` with the numbers from index `from` on, each replaced by its item of `renumbered`.
@@ -343,14 +622,29 @@ pub simd fn Run.read(self, from: Int, renumbered: [u32], edit into: [u32]) {
 
 // Numbers a text in this many parts at once. The parts are in order, and none cuts a word.
 pub fn number_in_parts(text: [u8], count: Int, seed: u64) -> List<Part> {
+  require 0 < count <= 1 << 16
+  claim spelled(result, result.size) == text.word_list()
+
   cuts = List.filled_by(count + 1, index => {
     at = text.size * index / count
     if index == 0 { 0 } else { at + text[at..].find_in_or_end(whitespace) }
   })
 
-  parallel.filled_by(count, index => {
-    var numberer = Numberer.new(seed)
-    numberer.add(text[cuts[index]..cuts[index + 1]])
-    numberer.finish()
-  })
+  prove every cut in cuts { plain.is_between_words(text, cut) }
+  parts = parallel.filled_by(count, index => number_part(text[cuts[index]..cuts[index + 1]], seed))
+  prove every index in 0..count {
+    cuts[index] <= cuts[index + 1]
+      and parts[index].spelled() == text[cuts[index]..cuts[index + 1]].word_list()
+  }
+
+  proof parts_have_the_words(text, cuts, parts, count)
+  parts
+}
+
+fn number_part(text: [u8], seed: u64) -> Part {
+  claim result.spelled() == text.word_list()
+
+  var numberer = Numberer.new(seed)
+  numberer.add(text)
+  numberer.finish()
 }

@@ -323,3 +323,62 @@ pub proof fn longer_places(text: [u32], words: [u32], shorter: Int, longer: Int,
     prove range_list(0, end) == range_list(0, end - 1) + [end - 1]
   }
 }
+
+// Whether cutting the text here leaves each word whole.
+pub spec fn is_between_words(text: [u8], at: Int) -> Bool {
+  0 <= at <= text.size
+    and (at == 0 or at == text.size or text[at - 1].is_space() or text[at].is_space())
+}
+
+pub proof fn spaces_are_no_words(text: [u8]) {
+  require every byte in text { byte.is_space() }
+  claim text.word_list() == []
+}
+
+pub proof fn letters_are_one_word(text: [u8]) {
+  require text.size > 0, every byte in text { not byte.is_space() }
+  claim text.word_list() == [text]
+
+  unfold text.word_list() 2
+}
+
+pub proof fn words_split(text: [u8], at: Int) {
+  require is_between_words(text, at)
+  decreases text.size
+  claim text.word_list() == text[..at].word_list() + text[at..].word_list()
+
+  start = text.word_start(0)
+  unfold text.word_list()
+  if start >= at {
+    spaces_are_no_words(text[..at])
+    unfold text[at..].word_list()
+    prove text[at..].word_start(0) == start - at
+    if start < text.size {
+      end = text.word_end(start + 1)
+      prove text[at..].word_end(start - at + 1) == end - at
+      prove text[at..][end - at..] == text[end..]
+        and text[at..][start - at..end - at] == text[start..end]
+    }
+  } else {
+    end = text.word_end(start + 1)
+    unfold text[..at].word_list()
+    prove end <= at
+    prove text[..at].word_start(0) == start and text[..at].word_end(start + 1) == end
+    words_split(text[end..], at - end)
+    prove text[end..][..at - end] == text[..at][end..] and text[end..][at - end..] == text[at..]
+    prove text[..at][start..end] == text[start..end]
+  }
+}
+
+// Whether the numbers stand for these words, in a dictionary that lists the words by number.
+pub spec fn spell(numbers: [u32], dictionary: [[u8]], words: [[u8]]) -> Bool {
+  numbers.size == words.size and every index, number in numbers {
+    number < dictionary.size and dictionary[number] == words[index]
+  }
+}
+
+pub spec fn are_different(words: [[u8]]) -> Bool {
+  every later in 0..words.size {
+    every earlier in 0..later { words[earlier] != words[later] }
+  }
+}

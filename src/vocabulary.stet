@@ -78,7 +78,7 @@ pub fn join(take parts: List<Part>) -> (List<u8>, Numbers) {
   for index, part in take parts {
     invariant are_starts(run_starts, runs) and run_parts.size == runs.size
 
-    Part { words, runs: more_runs } = take part
+    (words, more_runs) = part.take_apart()
     lexicons.push(words)
     for run in take more_runs {
       invariant are_starts(run_starts, runs) and run_parts.size == runs.size
@@ -89,7 +89,7 @@ pub fn join(take parts: List<Part>) -> (List<u8>, Numbers) {
     }
   }
 
-  var words = if lexicons.is_empty() { Numberer.new(0).finish().words } else { lexicons.remove(0) }
+  var words = if lexicons.is_empty() { Lexicon.new(0) } else { lexicons.remove(0) }
   var renumbered: List<List<u32>> = [List.filled_by(words.word_count(), number => u32(number))]
   renumbered.append(words.take_in(lexicons))
   order = hash_order(words)
