@@ -37,6 +37,8 @@ pub spec fn Part.spelled(self) -> [[u8]] {
 }
 
 pub fn Part.take_apart(take self) -> (Lexicon, List<Run>) {
+  claim result.0 == @words and result.1 == @runs
+
   Part { words, runs } = take self
   (words, runs)
 }
