@@ -8,6 +8,7 @@ import ./archive { Damaged, InMemory, Index, Sink, Source, Writer }
 import ./first_format
 import ./numbering { Part }
 import ./pages { Pages }
+import ./plain
 import ./sections { Place, Sections }
 import ./shard
 import ./sorting { Dealt, Shape }
@@ -17,10 +18,31 @@ import ./vocabulary { Vocabulary }
 pub data Model { vocabulary: Vocabulary, trie: Trie }
 
 pub fn Model.numbers(self, phrase: [u8]) -> List<u32> {
+  claim result.size == phrase.word_list().size
+  claim every index, word in phrase.word_list() { @is_number_of(word, result[index]) }
+
   phrase.words().map(word => @vocabulary.number(word))
 }
 
-pub fn Model.count(self, phrase: [u8]) -> Int { @trie.count(@numbers(phrase)) }
+pub fn Model.count(self, phrase: [u8]) -> Int {
+  claim if @is_right() { result == plain.count(@words(), phrase.word_list()) }
+
+  numbers = @numbers(phrase)
+  proof if @is_right() { numbers_count_as_words(self, numbers, phrase.word_list()) }
+  @trie.count(numbers)
+}
+
+// The text that it was learned from.
+pub spec fn Model.words(self) -> [[u8]] {
+  @trie.numbers().map(number => @vocabulary.dictionary().get(number) else [])
+}
+
+// Any model that was learned is right, but a forged one needn't be.
+pub spec fn Model.is_right(self) -> Bool {
+  @trie.is_right()
+    and vocabulary.are_in_order(@vocabulary.dictionary())
+    and every number in @trie.numbers() { number < @vocabulary.dictionary().size }
+}
 
 pub table Problem | message: Str {
   no_words        | "the text has no words"
@@ -69,17 +91,36 @@ spec fn Image.is_saved_as(self, file: [u8], index: Index) -> Bool {
     }
 }
 
-pub fn Image.model(self) -> Model { Model.of(@shape, @sections.list()) }
+pub fn Image.model(self) -> Model {
+  claim every words: List<List<u8>> {
+    if @is_of(words) { result.is_right() and result.words() == words }
+  }
+
+  Model.of(@shape, @sections.list())
+}
 
 fn Model.of(shape: Shape, sections: [[u8]]) -> Model {
+  claim every text: List<u32> {
+    every words: List<List<u8>> {
+      if are_sections_for(shape, sections, text, words) {
+        result.is_right() and result.words() == words
+      }
+    }
+  }
+
   first_shard = first_shard_slot(shape)
+  text = Pages.new(shape.text, sections[1..first_shard].list())
+  prove every numbers: List<u32> {
+    if shape.text.are_pages(sections[1..first_shard], numbers) {
+      text.numbers() == numbers and text.hold(text.numbers())
+    }
+  } by {
+    pages.pages_read_back(text, numbers)
+  }
+
   Model {
     vocabulary: Vocabulary.new(shape.text.word_limit, sections[0]),
-    trie: Trie.new(
-      shape,
-      Pages.new(shape.text, sections[1..first_shard].list()),
-      sections[first_shard..].list(),
-    ),
+    trie: Trie.new(shape, text, sections[first_shard..].list()),
   }
 }
 
@@ -87,7 +128,14 @@ fn Model.of(shape: Shape, sections: [[u8]]) -> Model {
 pub type Draft { vocabulary: List<u8>, dealt: Dealt }
   claim @dealt.shape.is_learnable()
 
+pub spec fn Draft.is_of(self, words: [[u8]]) -> Bool {
+  vocabulary.is_for(@vocabulary, @dealt.shape.text.word_limit, @dealt.numbers, words)
+}
+
 pub fn Draft.of(take parts: List<Part>) -> Draft {
+  claim if succeeds { result.is_of(numbering.spelled(parts, parts.size)) }
+  claim (fails Problem) == (numbering.spelled(parts, parts.size).size == 0)
+
   (words, numbers) = vocabulary.join(parts)
   if numbers.size() == 0 { fail Problem.no_words }
   shape = Shape.of(numbers.size(), numbers.word_limit)
@@ -111,7 +159,11 @@ fn Draft.shard(self, index: Int) -> List<u8> {
 }
 
 // A proof can name this even where it doesn't know that sorting ends.
-fn Draft.known_shard(self, index: Int) -> List<u8>? { @shard(index) }
+fn Draft.known_shard(self, index: Int) -> List<u8>? {
+  claim if result is some(bytes) { @has_shard(index, bytes) }
+
+  @shard(index)
+}
 
 // Whether this is the model's section for a slot.
 spec fn Draft.has_section(self, slot: Int, section: [u8]) -> Bool {
@@ -155,6 +207,8 @@ pub fn Draft.finish(take self) -> Image {
 }
 
 pub fn draft(text: [u8]) -> Draft {
+  claim if succeeds { result.is_of(text.word_list()) }
+
   if text.size > vocabulary.max_text_bytes { fail Problem.too_long }
   Draft.of(numbering.number_in_parts(text, 4, 0))
 }
