@@ -8,6 +8,7 @@ import crc
 import io
 import ./sections { Place, Sections }
 import ./sorting { Shape }
+import ./source { Source }
 
 pub const signature = "sermon model\n"
 
@@ -69,31 +70,6 @@ spec fn has_checksums(file: [u8], entries: [Entry]) -> Bool {
 // Whether it's an undamaged file with this index.
 pub spec fn is_archive(file: [u8], index: Index) -> Bool {
   file.starts_with(header) and has_index(file, index) and has_checksums(file, index.entries)
-}
-
-// A file that can be read at any offset, by several cores at once.
-pub trait Source {
-  // What it holds, unless another program could change that.
-  spec contents(self) -> [u8]?
-
-  size(self) -> Size
-    claim if @contents() is some(file) { result == file.size }
-
-  read(self, at: Size, edit into: [u8]) fails io.Error
-    claim if @contents() is some(file) and at + into.size <= file.size {
-      succeeds and appears_at(file, into, at)
-    }
-}
-
-pub data InMemory { file: [u8] }
-
-pub InMemory is Source {
-  spec fn contents(self) -> [u8]? { @file }
-  fn size(self) -> Size { @file.size }
-  fn read(self, at: Size, edit into: [u8]) fails io.Error {
-    into.copy_from(@file.slice(at, at + into.size)
-      else fail io.Error { path: "", reason: :changed })
-  }
 }
 
 // Reads the index of a file that starts with `header`.

@@ -1,4 +1,5 @@
 import ./pages { Layout }
+import ./source { InMemory }
 
 const shape = Shape { text: Layout { size: 9, word_limit: 5, page_bits: 16 }, shard_bits: 3 }
 

@@ -4,13 +4,14 @@ import cores
 import file_changes { Writer }
 import io
 import system
-import ./archive { Buffer, Sink, Source }
+import ./archive { Buffer, Sink }
 import ./book
 import ./inspection
+import ./intake { Intake, large_bytes, large_text_bytes }
 import ./model { Draft, Image, Problem }
-import ./numbering { Numberer, Part }
 import ./preacher { Memory, Plan }
 import ./sample
+import ./source { InMemory, Source }
 import ./vocabulary { max_text_bytes }
 
 const steady_memory = 2.0
@@ -18,18 +19,7 @@ const drift_memory = 5.0  // By here, nearly every word is quoted.
 const sample_words = 200_000
 const sample_seed = 1
 
-// A file of this size is worth starting the other cores for.
-const large_bytes = 1 << 20
-
-// Each part of a text has a table of its words until they're all read, so parts mustn't be many.
-const large_text_bytes = 4 << 20
-const least_part_bytes = 1 << 18
-const most_parts = 8
-
-const piece_bytes = 1 << 16
 const sync_bytes = 4 << 20
-
-const byte_order_mark = "\u{feff}"
 
 // Preaches invented sermons from a back-off word model.
 type Command =
@@ -101,90 +91,21 @@ fn open_text(text: cli.FileOrDash, output: io.Stat?) -> io.Reader {
   reader
 }
 
-// The texts that have been read so far. Small ones are joined, and numbered together.
-type Intake { seed: u64, size: Int = 0, parts: List<Part> = [], joined: List<u8> = [] }
-
 // Joins the texts in order.
 fn read_texts(texts: [cli.FileOrDash], output: io.Stat?) -> Draft {
-  var intake = Intake { seed: Random.bytes(8).load_le64(0) }
+  var taken = Intake.new(Random.bytes(8).load_le64(0), cores.count())
   for text in texts {
     reader = open_text(text, output)
     size = reader.size() else 0
     if large_text_bytes <= size <= max_text_bytes and text.path() is some(path) {
-      intake.add_file(io.open(path))
+      file = io.open(path)
+      taken.add(OnDisk { file, file_size: file.size() })
     } else {
-      contents = reader.read_all(max_bytes: max_text_bytes)
-      intake.add(contents.strip_prefix(byte_order_mark) else contents)
+      taken.add(InMemory { file: reader.read_all(max_bytes: max_text_bytes) })
     }
   }
 
-  intake.number_joined()
-  Draft.of(take intake.parts)
-}
-
-// Each text counts as having a newline after it.
-fn Intake.make_room(edit self, size: Int) {
-  @size += size + 1
-  if @size > max_text_bytes { fail Problem.too_long }
-  if @size >= large_bytes { cores.use_huge_pages() }
-}
-
-fn Intake.add(edit self, text: [u8]) {
-  @make_room(text.size)
-  if text.size < large_text_bytes {
-    @joined.extend(text)
-    @joined.push('\n')
-  } else {
-    @number_joined()
-    @parts.append(numbering.number_in_parts(text, part_count(text.size), @seed))
-  }
-}
-
-fn Intake.number_joined(edit self) {
-  if @joined.is_empty() { return }
-  @parts.append(numbering.number_in_parts(@joined, part_count(@joined.size), @seed))
-  @joined.clear()
-}
-
-fn part_count(size: Int) -> Int {
-  min(1 + size / least_part_bytes, min(cores.count(), most_parts))
-}
-
-// Each core reads its own part of the file, a piece at a time, so the text is never in memory.
-fn Intake.add_file(edit self, file: io.File) {
-  (size, seed) = (file.size(), @seed)
-  has_mark = file.read_exact(0, byte_order_mark.size) == byte_order_mark.bytes.list()
-  start = if has_mark { byte_order_mark.size } else { 0 }
-  @make_room(size - start)
-  @number_joined()
-
-  count = part_count(size)
-  cuts = List.filled_by(count + 1, part => {
-    if part == 0 { start } else { next_space(file, size * part / count, size) }
-  })
-
-  @parts.append(cores.map(List.filled_by(count, part => part), part => {
-    var numberer = Numberer.new(seed)
-    for at in cuts[part]..cuts[part + 1] by piece_bytes {
-      numberer.add(read_piece(file, at, cuts[part + 1]))
-    }
-
-    numberer.finish()
-  }))
-}
-
-fn next_space(file: io.File, from: Int, end: Int) -> Int {
-  for at in from..end by piece_bytes {
-    if read_piece(file, at, end).find_in(numbering.whitespace) is some(offset) {
-      return at + offset
-    }
-  }
-
-  end
-}
-
-fn read_piece(file: io.File, at: Int, end: Int) -> List<u8> {
-  file.read_exact(at, min(piece_bytes, end - at)) else fail file.error(:changed)
+  Draft.of(taken.finish())
 }
 
 fn load(file: cli.File) -> Image {

@@ -243,7 +243,7 @@ test "a large text that gets shorter while it's being learned is refused" with s
     }
 
     // A cut only goes unnoticed before the reading starts, or after it ends.
-    expect outcomes.count(outcome => outcome == :refused) >= large_text_bytes / piece_bytes
+    expect outcomes.count(outcome => outcome == :refused) >= large_text_bytes / intake.piece_bytes
     outcomes.dedup()
     expect outcomes == [:shorter_text, :refused, :whole_text]
   })
@@ -255,11 +255,4 @@ test "a large text that stays as it is can be learned" with scenarios {
     expect run_command("learn woes large blessings -o model") == CommandResult {}
     expect run_command("count model world. Woe unto you, scribes! Blessed").stdout == "1\n"
   })
-}
-
-test "the texts have to come to less than 4 GiB, with a newline for each" {
-  var intake = Intake { seed: 0 }
-  intake.make_room((1 << 32) - 4)
-  intake.make_room(1)
-  expect intake.make_room(0) fails Problem.too_long
 }

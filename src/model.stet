@@ -4,7 +4,7 @@ part proofs/model
 import cores
 import io
 import parallel
-import ./archive { Damaged, InMemory, Index, Sink, Source, Writer }
+import ./archive { Damaged, Index, Sink, Writer }
 import ./first_format
 import ./numbering { Part }
 import ./pages { Pages }
@@ -12,6 +12,7 @@ import ./plain
 import ./sections { Place, Sections }
 import ./shard
 import ./sorting { Dealt, Shape }
+import ./source { InMemory, Source }
 import ./trie { Trie }
 import ./vocabulary { Vocabulary }
 

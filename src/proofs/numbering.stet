@@ -506,3 +506,16 @@ spec fn Found.has_slots(self, other: Lexicon, known: [[u8]], end: Int) -> Bool {
     other.slots[at].low == 0 or @has_word(other, known, other.slots[at].number)
   }
 }
+
+pub proof fn parts_join(parts: [Part], more: [Part], count: Int) {
+  require 0 <= count <= more.size
+  decreases count
+  claim spelled(parts + more, parts.size + count)
+    == spelled(parts, parts.size) + spelled(more, count)
+
+  if count > 0 {
+    parts_join(parts, more, count - 1)
+  } else {
+    prove every done in 0..parts.size + 1 { spelled(parts + more, done) == spelled(parts, done) }
+  }
+}

@@ -1,0 +1,211 @@
+// Joins texts in order, and has their words numbered.
+import cores
+import io
+import ./model { Problem }
+import ./numbering { Numberer, Part, spelled }
+import ./plain { is_between_words }
+import ./source { Source }
+import ./vocabulary { max_text_bytes }
+
+// A file of this size is worth starting the other cores for.
+pub const large_bytes = 1 << 20
+
+// Each part of a text has a table of its words until they're all read, so parts mustn't be many.
+pub const large_text_bytes = 4 << 20
+const least_part_bytes = 1 << 18
+const most_parts = 8
+
+pub const piece_bytes = 1 << 16
+
+const byte_order_mark = "\u{feff}"
+
+type CoreCount = Int where it >= 1
+
+// The texts that have been read so far. Small ones are joined, and numbered together.
+pub type Intake {
+  seed: u64,
+  core_count: CoreCount,
+  size: Int = 0,
+  parts: List<Part> = [],
+  joined: List<u8> = [],
+}
+  claim @joined.is_empty() or @joined[@joined.size - 1] == '\n'
+
+pub spec fn Intake.words(self) -> [[u8]] { spelled(@parts, @parts.size) + @joined.word_list() }
+
+pub fn Intake.new(seed: u64, core_count: CoreCount) -> Intake {
+  claim result.words().size == 0
+
+  Intake { seed, core_count }
+}
+
+pub fn Intake.add<S: Source>(edit self, text: S) fails io.Error | Problem {
+  claim if succeeds and text.contents() is some(bytes) {
+    @words() == (old self).words() + (bytes.strip_prefix(byte_order_mark) else bytes).word_list()
+  }
+
+  size = text.size()
+  start = start_of_words(text, size)
+  @make_room(size - start)
+  if size - start < large_text_bytes {
+    @join(text, start, size)
+  } else {
+    @add_in_parts(text, start, size)
+  }
+}
+
+pub fn Intake.finish(take self) -> List<Part> {
+  claim spelled(result, result.size) == @words()
+
+  @number_joined()
+  take @parts
+}
+
+fn start_of_words<S: Source>(text: S, size: Size) -> Size fails io.Error {
+  claim if succeeds { result <= size }
+  claim if succeeds and text.contents() is some(bytes) and size == bytes.size {
+    bytes[result..] == (bytes.strip_prefix(byte_order_mark) else bytes)
+  }
+
+  if size < byte_order_mark.size { return 0 }
+  var first = [u8(0); byte_order_mark.size]
+  text.read(0, edit first)
+  if first[..] == byte_order_mark.bytes { first.size } else { 0 }
+}
+
+// Each text counts as having a newline after it.
+fn Intake.make_room(edit self, size: Int) {
+  claim @parts == old @parts and @joined == old @joined
+
+  @size += size + 1
+  if @size > max_text_bytes { fail Problem.too_long }
+  if @size >= large_bytes { cores.use_huge_pages() }
+}
+
+fn Intake.join<S: Source>(edit self, text: S, start: Size, end: Size) fails io.Error {
+  require start <= end
+  claim if succeeds and text.contents() is some(bytes) and end == bytes.size {
+    @words() == (old self).words() + bytes[start..].word_list()
+  }
+
+  at = @joined.size
+  @joined.grow_by(end - start + 1, '\n')
+  text.read(start, edit @joined[at..at + end - start])
+  proof {
+    plain.words_split(@joined, at)
+    plain.words_split(@joined[at..], end - start)
+    plain.spaces_are_no_words(@joined[at..][end - start..])
+    prove @joined[..at] == old @joined
+  }
+
+  prove if text.contents() is some(bytes) and end == bytes.size {
+    @joined[at..][..end - start] == bytes[start..]
+  }
+}
+
+fn Intake.number_joined(edit self) {
+  claim @words() == (old self).words() and @joined.is_empty()
+
+  if @joined.is_empty() { return }
+  more = numbering.number_in_parts(@joined, @part_count(@joined.size), @seed)
+  proof numbering.parts_join(@parts, more, more.size)
+  @parts.append(more)
+  @joined.clear()
+}
+
+fn Intake.part_count(self, size: Size) -> Int {
+  min(1 + size / least_part_bytes, min(@core_count, most_parts))
+}
+
+// Each core reads its own part of the text, a piece at a time, so a file is never all in memory.
+fn Intake.add_in_parts<S: Source>(edit self, text: S, start: Size, end: Size) fails io.Error {
+  require start <= end
+  claim if succeeds and text.contents() is some(bytes) and end == bytes.size {
+    @words() == (old self).words() + bytes[start..].word_list()
+  }
+
+  @number_joined()
+  (count, seed) = (@part_count(end), @seed)
+  spec bytes = text.contents() else []
+  spec is_known = text.contents() is not none and end == bytes.size
+  var cuts: List<Size> = [start]
+  for part in 1..count + 1 {
+    invariant cuts.size == part and cuts[0] == start and (part <= count or cuts[count] == end)
+    invariant every index, cut in cuts {
+      start <= cut <= end and (index == 0 or cuts[index - 1] <= cut)
+    }
+
+    invariant if is_known {
+      every cut in cuts { is_between_words(bytes[start..], cut - start) }
+    }
+
+    cuts.push(
+      next_space(
+        text,
+        if part == count { end } else { max(end / count * part, cuts[part - 1]) },
+        end,
+      )
+    )
+  }
+
+  more = cores.map(
+    List.filled_by(count, part => part),
+    part => number_part(text, cuts[part], cuts[part + 1], seed),
+  )
+  prove every part in 0..count {
+    if is_known {
+      more[part].spelled() == bytes[cuts[part]..cuts[part + 1]].word_list()
+    }
+  }
+
+  proof if is_known {
+    offsets = cuts.map(cut => cut - start)
+    prove every part in 0..count {
+      bytes[start..][offsets[part]..offsets[part + 1]] == bytes[cuts[part]..cuts[part + 1]]
+    }
+
+    numbering.parts_have_the_words(bytes[start..], offsets, more, count)
+    prove bytes[start..][..end - start] == bytes[start..]
+  }
+
+  proof numbering.parts_join(@parts, more, more.size)
+  @parts.append(more)
+}
+
+fn next_space<S: Source>(text: S, from: Size, end: Size) -> Size fails io.Error {
+  require from <= end
+  claim if succeeds { from <= result <= end }
+  claim if succeeds and text.contents() is some(bytes) and end == bytes.size {
+    result == end or bytes[result].is_space()
+  }
+
+  var piece = List.filled(min(piece_bytes, end - from), u8(0))
+  for at in from..end by piece_bytes {
+    piece.truncate(end - at)
+    text.read(at, edit piece)
+    if piece.find_in(numbering.whitespace) is some(offset) { return at + offset }
+  }
+
+  end
+}
+
+fn number_part<S: Source>(text: S, from: Size, end: Size, seed: u64) -> Part fails io.Error {
+  require from <= end
+  spec bytes = text.contents() else []
+  spec is_known = text.contents() is not none and end <= bytes.size
+  claim if succeeds and is_known { result.spelled() == bytes[from..end].word_list() }
+
+  var numberer = Numberer.new(seed), piece = List.filled(piece_bytes, u8(0)), at = from
+  while at < end {
+    invariant from <= at <= end
+      and numberer.is_right()
+      and (if is_known { numberer.text == bytes[from..at] })
+
+    piece.truncate(end - at)
+    text.read(at, edit piece)
+    numberer.add(piece)
+    at += piece.size
+  }
+
+  numberer.finish()
+}

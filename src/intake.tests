@@ -1,0 +1,32 @@
+import ./source { InMemory }
+
+fn words_of(take taken: Intake) -> List<List<u8>> {
+  var words = List<List<u8>>()
+  for part in taken.finish() {
+    same = List.filled_by(part.words.word_count(), number => u32(number))
+    for run in part.runs {
+      var numbers = List.filled(run.size(), u32(0))
+      run.read(0, same, edit numbers)
+      words.append(numbers.map(number => copy part.words.spelling(number)))
+    }
+  }
+
+  words
+}
+
+test "a word that spans a part's end, or whole parts, stays one word" {
+  long = "x".repeat(each(3, 2 * least_part_bytes))
+  text = "woe{" ".repeat(least_part_bytes / 2)}{long}{" ".repeat(least_part_bytes / 2 + 1)}unto"
+  var taken = Intake.new(1, each(1, 2, 9))
+  taken.add(InMemory { file: "O" })
+  taken.add_in_parts(InMemory { file: text }, 0, text.size)
+  taken.add(InMemory { file: "you" })
+  expect words_of(taken) == ["O", "woe", long, "unto", "you"].map(word => copy word.bytes)
+}
+
+test "the texts have to come to less than 4 GiB, with a newline for each" {
+  var taken = Intake.new(0, 1)
+  taken.make_room((1 << 32) - 4)
+  taken.make_room(1)
+  expect taken.make_room(0) fails Problem.too_long
+}
