@@ -1,4 +1,5 @@
 import crc
+import random
 import ./archive { Buffer }
 import ./book
 import ./preacher { Plan }
@@ -165,4 +166,37 @@ test "every phrase of up to 13 words in a longer text has the count that a plain
   image = learn(text)
   model = image.model()
   for phrase, count in counts { expect model.count(phrase) == count }
+}
+
+// The proofs are about calls that return, so this shows that these do.
+test "a phrase has its count before saving and after loading" (seed: u64, part_count: u8) {
+  var rng = random.new(seed)
+  words =
+    List.filled_by(1 + rng.below(300), _ => if rng.chance(0.8) { "woe" } else { "{rng.below(9)}" })
+  phrase = words[rng.below(words.size)..].first_items(1 + rng.below(14))
+  scanned = List.filled_by(words.size, at => words[at..].starts_with(phrase)).count(each => each)
+  parts = numbering.number_in_parts(words.join(" "), 1 + part_count % 5, seed)
+  expect counts_match_a_scan(parts, each(1, 3), phrase.join(" ")) == (scanned, scanned)
+}
+
+// Its shard has nodes on every level.
+const kept_file: [u8] = embed "kept/preaching.second.model"
+
+test "a shard whose nodes are forged in several places is either refused or safe to use" (
+  seed: u64,
+) {
+  var rng = random.new(seed)
+  image = load(kept_file)
+  var forged = copy image.sections.at(2)
+  (size, node_count) = (forged.load_le32(0), forged.load_le32(4))
+  for _ in 0..1 + rng.below(6) {
+    // The last nodes are the deep ones. A number that's only a little off is the likeliest to pass.
+    node = if rng.chance(0.7) { node_count - 1 - rng.below(80) } else { rng.below(node_count) }
+    at = 8 + if rng.chance(0.3) { 4 * node } else { 4 * node_count + 8 * node + 4 * rng.below(2) }
+    near = forged.load_le32(at) +% u32.wrap(rng.below(81) - 40)
+    forged.store_le32(at, if rng.chance(0.7) { near } else { u32(rng.below(size)) })
+  }
+
+  file = forged_file(image.shape, [image.sections.at(0), image.sections.at(1), forged])
+  expect_refused_or_safe(file, "{"Woe, ".repeat(13)}The rod of the Lord is upon you.")
 }

@@ -154,3 +154,15 @@ test "so are those from the sample, in every lane" {
   expect preach(image.model(), plan, 1, 0, max_lanes)
     == List.filled_by(max_lanes, id => plain_preach(image.model(), plan, 1, id))
 }
+
+test "and those from a text that has several shards and pages" {
+  set_time_limit(120s)
+
+  image = model.learn(sample.text(70_000, 1))
+  expect image.shape.shard_count() > 1 and image.shape.text.page_count() > 1
+  for memory in [1.0, 2.5, 12.0] {
+    plan = Plan { memory, word_count: 30 }
+    expect preach(image.model(), plan, 1, 0, 8)
+      == List.filled_by(8, id => plain_preach(image.model(), plan, 1, id))
+  }
+}

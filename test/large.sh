@@ -54,11 +54,11 @@ cmp reloaded.summary direct.summary
 test "$(wc -w < reloaded)" -gt 200000
 
 # A seed's books stay the same from one release to the next, and so do their summaries.
-checksum() { "$PROGRAM" preach --model model -n 100 -w 2000 --mark --seed 7 "$@" 2>&1 | cksum; }
-test "$(checksum --memory 0)" = '392050907 1124208'
-test "$(checksum --memory 1)" = '3477619524 1124009'
-test "$(checksum --memory 2.5)" = '3573838485 1150714'
-test "$(checksum --memory 12 --drift)" = '3520134260 1127230'
+checksum() { "$PROGRAM" preach -n 100 -w 2000 --mark --seed 7 --model "$@" 2>&1 | cksum; }
+test "$(checksum model --memory 0)" = '392050907 1124208'
+test "$(checksum model --memory 1)" = '3477619524 1124009'
+test "$(checksum model --memory 2.5)" = '3573838485 1150714'
+test "$(checksum model --memory 12 --drift)" = '3520134260 1127230'
 
 # A large model is read on several cores, unless it's piped. Damage anywhere in it is noticed.
 test "$(cat model | "$PROGRAM" count /dev/stdin of the)" = "$("$PROGRAM" count model of the)"
@@ -77,6 +77,7 @@ test "$(cksum < again)" = '392551716 126819778'
 for phrase in the 'of the' 'and I name no names, but it is my own aunt.'; do
   test "$("$PROGRAM" count again "$phrase")" = $((6 * $("$PROGRAM" count model "$phrase")))
 done
+test "$(checksum again --memory 6 --drift)" = '3092945193 1130633'
 rm longer again
 
 # The most lopsided text there is: one word, over and over.
