@@ -61,6 +61,7 @@ pub simd fn is_vocabulary(word_count: u32, bytes: [u8]) -> Bool {
 
 // The bytes have to have come from `encode`, or have passed `is_vocabulary`.
 pub fn Vocabulary.new(word_count: u32, bytes: [u8]) -> Vocabulary {
+  require 4 * (Int(word_count) + 1) <= bytes.size
   claim result.dictionary() == dictionary_in(word_count, bytes)
 
   letters_at = 4 * (Int(word_count) + 1)
