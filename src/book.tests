@@ -37,3 +37,12 @@ test "a book is the same on any number of cores" {
   plan = Plan { memory: 2.0, word_count: 9 }
   expect written(image.model(), plan, 140, each(2, 3, 200)) == written(image.model(), plan, 140, 1)
 }
+
+test "the tally adds up every sermon's words and backing off" {
+  image = model.learn("Be good now.")
+  plan = Plan { memory: 2.0, word_count: 1, opening: "Repent".bytes.list() }
+  (_, all) = written(image.model(), plan, 70, each(1, 3))
+  sermons = List.filled_by(70, index => preacher.preach(image.model(), plan, 1, index, 1)[0])
+  expect all.words == sermons.sum(sermon => sermon.words.size)
+  expect all.back_offs == sermons.sum(sermon => sermon.back_offs) and all.back_offs >= 70
+}

@@ -166,3 +166,17 @@ test "and those from a text that has several shards and pages" {
       == List.filled_by(8, id => plain_preach(image.model(), plan, 1, id))
   }
 }
+
+// It has no sentences, and each context occurs once.
+fn numbers_up_to(end: Int) -> Text { List.filled_by(end, number => "{number}").join(" ") }
+
+test "a quotation can go on for hundreds of words" {
+  plan = Plan { memory: 12.0, word_count: 400, opening: "0".bytes.list() }
+  expect spelled(model.learn(numbers_up_to(600)).model(), plan, 1).join(" ") == numbers_up_to(501)
+}
+
+test "a sermon goes back at most 100 words for the start of a sentence" (seed: u64) {
+  opened_at = random.stream(seed, 0).below(600)
+  said = spelled(model.learn(numbers_up_to(600)).model(), Plan { memory: 1.0, word_count: 1 }, seed)
+  expect said[0] == "{max(opened_at - 100, 0)}"
+}
