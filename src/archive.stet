@@ -128,7 +128,6 @@ fn starts_up_to(entries: [Entry], end: Size) -> List<Size>? {
     invariant starts.size == place + 1
     invariant every earlier in 0..place + 1 { starts[earlier] == start_of(entries, earlier) }
 
-    prove start_of(entries, place + 1) == starts[place] + entry.size
     if entry.size > end - starts[place] { return none }
     starts.push(starts[place] + entry.size)
   }
@@ -140,12 +139,7 @@ fn fills_every_slot(entries: [Entry]) -> Bool {
   claim result == has_every_slot(entries)
 
   var is_filled = List.filled(entries.size, false)
-  for done, entry in entries {
-    invariant every earlier in 0..done { entries[earlier].slot < entries.size }
-    invariant every slot in 0..entries.size {
-      is_filled[slot] == any earlier in 0..done { entries[earlier].slot == slot }
-    }
-
+  for entry in entries {
     if entry.slot >= entries.size { return false }
     is_filled[entry.slot] = true
   }
@@ -176,7 +170,6 @@ fn Contents.stretches(self, count: Int) -> List<Stretch> {
     invariant first <= place and divide(stretches, first)
     invariant if count == 1 { stretches.is_empty() }
 
-    prove @starts[place] + entry.size == @starts[place + 1]
     if (@starts[place] - header.size + entry.size / 2) / share > stretches.size {
       stretches.push(Stretch { first, end: place })
       first = place
@@ -248,16 +241,9 @@ fn Contents.read_stretch<S: Source>(
 
     Place { from, to, .. } = @place_in(0, stretch, place)
     entry = @index.entries[place]
-    spec before = read
     source.read(@starts[place], edit read[from..to])
     prove if source.contents() is some(file) and @end() <= file.size {
       read[from..to] == section_in(file, @index.entries, place)
-    }
-
-    prove every earlier in stretch.first..place {
-      (a, b) =
-        (@starts[earlier] - @starts[stretch.first], @starts[earlier + 1] - @starts[stretch.first])
-      0 <= a <= b <= from and read[a..b] == before[a..b]
     }
 
     if crc.crc32(0, read[from..to]) != entry.checksum or not is_sound(entry.slot, read[from..to]) {
@@ -358,14 +344,6 @@ pub fn Contents.read<S: Source>(
       }
   } by {
     prove @is_place(stretches, slot, places[slot], _origins[slot])
-    list = places[slot].list
-    unfold @has_checked(
-      stretches[list],
-      stretches[list].end,
-      lists[list],
-      source.contents(),
-      is_sound,
-    )
   }
 
   Sections.new(lists, places)
@@ -383,15 +361,8 @@ fn Contents.places(self, stretches: [Stretch]) -> (List<Place>, ProofOnly<List<S
   spec var origins: [Size] = places.map(_ => Size(0))
   for list, stretch in stretches {
     invariant origins.size == places.size
-    invariant every earlier in 0..list {
-      every done in stretches[earlier].first..stretches[earlier].end {
-        slot = @index.entries[done].slot
-        @is_place(stretches, slot, places[slot], origins[slot])
-      }
-    }
 
     for place in stretch.first..stretch.end {
-      invariant origins.size == places.size
       invariant every earlier in 0..list + 1 {
         every done in stretches[earlier].first..(if earlier == list {
           place
@@ -475,12 +446,9 @@ pub fn Writer.add(edit self, slot: Size, section: [u8]) fails io.Error {
       and every earlier in 0..place { @section(earlier) == (old self).section(earlier) }
   }
 
-  spec (file, entries) = (@sink.written(), @index.entries)
   entry = Entry.of(slot, section)
   @sink.add(section)
   @index.entries.push(entry)
-  proof more_entries_keep_starts(entries, entry)
-  proof more_bytes_keep_sections(file, section, entries, @index.entries)
 }
 
 // Adds the index. Every slot has to have been written once.
@@ -501,14 +469,7 @@ pub fn Writer.finish(take self) -> S fails io.Error {
   trailer.put_le32(crc.crc32(0, encoded))
   finished.add(trailer)
   proof more_bytes_keep_sections(file, trailer, index.entries, index.entries)
-  prove finished.written()[file.size..file.size + encoded.size] == encoded
   finished
-}
-
-proof fn more_entries_keep_starts(entries: [Entry], entry: Entry) {
-  claim every place in 0..entries.size + 1 {
-    start_of(entries + [entry], place) == start_of(entries, place)
-  }
 }
 
 proof fn more_bytes_keep_sections(file: [u8], more: [u8], entries: [Entry], longer: [Entry]) {

@@ -44,18 +44,12 @@ pub inline fn add_set_bits(mask: u64, first: u32, edit list: [u32], size: Int) -
 
   var rest = mask
   for group in 0..mask.count_ones() by 8 {
-    invariant rest == without_first(mask, group)
-    invariant every n in 0..min(group, 64) { free[n] == first +% u32(nth_bit(mask, n)) }
-
     for k in 0..8 {
       invariant rest == without_first(mask, group + k)
-      invariant every n in 0..group + k { free[n] == first +% u32(nth_bit(mask, n)) }
 
       free[group + k] = first +% u32(masks.first_set_bit(rest))
       rest = masks.clear_first_set_bit(rest)
     }
-
-    prove every n in 0..group + 8 { free[n] == first +% u32(nth_bit(mask, n)) }
   }
 
   size + mask.count_ones()
@@ -98,8 +92,6 @@ proof fn all_bits(count: Int) {
   if count > 0 {
     all_bits(count - 1)
     count_bits(u64.max_value(), count - 1)
-    prove has_bit(u64.max_value(), count - 1)
-    prove has_bit(without_first(u64.max_value(), count - 1), count - 1)
   }
 }
 
@@ -110,7 +102,6 @@ pub proof fn lists_more(mask: u64, first: u32, before: [u32], after: [u32], flag
   require every k in 0..64 { has_bit(mask, k) == flags[first + k] }
   claim lists(after, flags, first + 64)
 
-  unfold lists(before, flags, first)
   prove every index in before.size..after.size {
     nth_bit(mask, index - before.size) < 64
       and after[index] == first + nth_bit(mask, index - before.size)
@@ -129,10 +120,7 @@ pub proof fn lists_more(mask: u64, first: u32, before: [u32], after: [u32], flag
       count_bits(mask, n)
       start = if n == 0 { 0 } else { nth_bit(mask, n - 1) + 1 }
       prove if index == after.size { nth_bit(mask, n) == 64 }
-      prove start <= nth_bit(mask, n)
-      prove every place in first + start..first + nth_bit(mask, n) { not flags[place] } by {
-        prove not has_bit(without_first(mask, n), place - first)
-      }
+      prove every place in first + start..first + nth_bit(mask, n) { not flags[place] }
     }
   }
 }
@@ -142,7 +130,4 @@ pub proof fn lists_none(flags: [Bool]) { claim lists([], flags, 0) }
 pub proof fn lists_rise(list: [u32], flags: [Bool], end: Int) {
   require lists(list, flags, end)
   claim list.size <= end
-
-  unfold lists(list, flags, end)
-  prove every index in 0..list.size { list[index] >= index }
 }

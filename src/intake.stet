@@ -94,12 +94,6 @@ fn Intake.join<S: Source>(edit self, text: S, start: Size, end: Size) fails io.E
   proof {
     plain.words_split(@joined, at)
     plain.words_split(@joined[at..], end - start)
-    plain.spaces_are_no_words(@joined[at..][end - start..])
-    prove @joined[..at] == old @joined
-  }
-
-  prove if text.contents() is some(bytes) and end == bytes.size {
-    @joined[at..][..end - start] == bytes[start..]
   }
 }
 
@@ -131,13 +125,6 @@ fn Intake.add_in_parts<S: Source>(edit self, text: S, start: Size, end: Size) fa
   var cuts: List<Size> = [start]
   for part in 1..count + 1 {
     invariant cuts.size == part and cuts[0] == start and (part <= count or cuts[count] == end)
-    invariant every index, cut in cuts {
-      start <= cut <= end and (index == 0 or cuts[index - 1] <= cut)
-    }
-
-    invariant if is_known {
-      every cut in cuts { is_between_words(bytes[start..], cut - start) }
-    }
 
     cuts.push(
       next_space(
@@ -152,20 +139,11 @@ fn Intake.add_in_parts<S: Source>(edit self, text: S, start: Size, end: Size) fa
     List.filled_by(count, part => part),
     part => number_part(text, cuts[part], cuts[part + 1], seed),
   )
-  prove every part in 0..count {
-    if is_known {
-      more[part].spelled() == bytes[cuts[part]..cuts[part + 1]].word_list()
-    }
-  }
 
   proof if is_known {
     offsets = cuts.map(cut => cut - start)
-    prove every part in 0..count {
-      bytes[start..][offsets[part]..offsets[part + 1]] == bytes[cuts[part]..cuts[part + 1]]
-    }
 
     numbering.parts_have_the_words(bytes[start..], offsets, more, count)
-    prove bytes[start..][..end - start] == bytes[start..]
   }
 
   proof numbering.parts_join(@parts, more, more.size)

@@ -186,10 +186,7 @@ pub fn Draft.finish(take self) -> Image {
   claim never panics
 
   shape = @dealt.shape
-  spec draft = self
   shards = parallel.filled_by(shape.shard_count(), index => @shard(index))
-  spec sorted = shards
-  prove every index in 0..sorted.size { draft.known_shard(index) == some(sorted[index]) }
   places = List.filled_by(slot_count(shape), slot => {
     index = slot - first_shard_slot(shape)
     if slot == 0 {
@@ -256,8 +253,6 @@ fn Draft.write<S: Sink>(self, made: Made, edit writer: Writer<S>) {
     :text => {
       @write_section(0, @vocabulary, edit writer)
       for page in 0..@dealt.shape.text.page_count() {
-        invariant if @has_written(old writer) { @has_written(writer) }
-
         @write_section(1 + page, @dealt.page(page), edit writer)
       }
     }
@@ -290,7 +285,6 @@ pub fn Draft.save<S: Sink>(self, take sink: S) -> S fails io.Error {
   }
 
   started = archive.start(sink, @dealt.shape)
-  prove @has_written(started)
   writer = cores.fold(
     @pieces(),
     :in_order,
@@ -300,9 +294,7 @@ pub fn Draft.save<S: Sink>(self, take sink: S) -> S fails io.Error {
   )
   prove @has_written(writer)
   if writer.index.entries.size != slot_count(@dealt.shape) { panic("every piece has been written") }
-  spec index = writer.index
   finished = writer.finish()
-  prove @is_saved_as(finished.written(), index)
   finished
 }
 
@@ -354,16 +346,6 @@ pub inline fn read<S: Source>(source: S, core_count: Int) -> Image fails io.Erro
     fail Problem.damaged
   }
 
-  prove if source.contents() is some(file) {
-    every image: Image {
-      if image.is_saved_as(file, contents.index) {
-        Image { shape, sections }.is_same(image)
-          and positions_in(sections, first_shard_slot(shape), slot_count(shape))
-            == positions_in(image.sections, first_shard_slot(shape), slot_count(shape))
-      }
-    }
-  }
-
   if not has_every_position(shape, sections) { fail Problem.damaged }
   Image { shape, sections }
 }
@@ -378,7 +360,6 @@ fn has_every_position(shape: Shape, sections: Sections) -> Bool {
   var total = i128(0)
   for slot in first_shard_slot(shape)..slot_count(shape) {
     invariant total == positions_in(sections, first_shard_slot(shape), slot)
-    invariant total <= (slot - first_shard_slot(shape)) * 0xffff_ffff
 
     total += shard.size_of(sections.at(slot))
   }

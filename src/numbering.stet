@@ -121,10 +121,6 @@ pub fn Numberer.add(edit self, piece: [u8]) {
 
   var at: Size = 0
   while at < piece.size {
-    invariant at <= piece.size
-      and @text == old @text + piece[..at]
-      and (if (old self).is_right() { @is_right() })
-
     end = min(at + block_bytes, piece.size)
     @add_block(piece[at..end])
     at = end
@@ -135,27 +131,19 @@ inline fn Numberer.add_block(edit self, block: [u8]) {
   claim @text == old @text + block and (if (old self).is_right() { @is_right() })
 
   spec cut = @text.size - @pending.size
-  proof unfold @is_right()
   @text = proof_only(@text + block)
   last_space = block.find_last_where(byte => byte.is_space()) else {
     @pending.extend(block)
-    prove if (old self).is_right() {
-      @text[..cut] == (old @text)[..cut] and @text[cut..] == @pending
-    }
 
     return
   }
 
   @pending.extend(block[..last_space])
   spec end = (old @text).size + last_space + 1
-  proof if (old self).is_right() {
-    prove @text[..cut] == (old @text)[..cut] and @text[cut..end - 1] == @pending
-    words_up_to_space(@text, cut, end)
-  }
+  proof if (old self).is_right() { words_up_to_space(@text, cut, end) }
 
   @number_pending(proof_only(@text[..max(cut, 0)].word_list()))
   @pending.extend(block[last_space + 1..])
-  prove @text[end..] == @pending
 }
 
 pub fn Numberer.finish(take self) -> Part {
@@ -163,7 +151,6 @@ pub fn Numberer.finish(take self) -> Part {
   claim result.spelled() == @text.word_list()
 
   spec cut = @text.size - @pending.size
-  proof unfold @is_right()
   proof plain.words_split(@text, cut)
   @number_pending(proof_only(@text[..cut].word_list()))
   Part { words: take @words, runs: take @runs }
@@ -207,11 +194,9 @@ simd fn find_edges(text: [u8], edit edges: [u32]) -> Int {
   claim 0 <= result <= edges.size and are_edges(edges[..result], text)
 
   spec flags = edge_flags(text)
-  proof bit_lists.lists_none(flags)
   var count = 0, in_word = u64(0), at: Size = 0
   while at + 64 <= text.size {
     invariant at % 64 == 0 and at <= text.size and in_word == Int(is_letter(text, at - 1))
-    invariant 0 <= count <= edges.size and bit_lists.lists(edges[..count], flags, at)
 
     block = text[at..at + 64]
     blanks = masks.bitmask_x64(k => {
@@ -273,7 +258,6 @@ simd fn Lexicon.look_up(
   }
 
   for done, miss in misses[..miss_count] {
-    invariant (old self).dictionary().is_prefix_of(@dictionary()) and @seed == seed
     invariant every index in 0..keys.size {
       (any later in done..miss_count { misses[later] == index })
         or (numbers[index] < @word_count() and @dictionary()[numbers[index]] == words[index])
@@ -303,7 +287,6 @@ inline fn find_at_once(
 
   var count = 0
   for index, key in keys {
-    invariant 0 <= count <= index and every at in 0..count { misses[at] < index }
     invariant every done in 0..index {
       (any at in 0..count { misses[at] == done })
         or (is_hit(slots, keys[done])
@@ -335,12 +318,9 @@ inline fn key_of(text: [u8], start: u32, end: u32, seed: u64) -> Key {
 
   bytes = text[start..Int(start) + short_bytes]
   prove byte_masks[size].low == first_bytes(min(size, 8))
-      and byte_masks[size].high == first_bytes(max(size - 8, 0)) by {
-    cases size
-  }
+    and byte_masks[size].high == first_bytes(max(size - 8, 0))
 
   proof masked_load_is_key(bytes, size, seed)
-  prove bytes[..size] == text[start..end]
   Key {
     low: (bytes.load_le64(0) ^ spaces) & byte_masks[size].low,
     high: (bytes.load_le32(8) ^ u32.wrap(spaces)) & byte_masks[size].high,
@@ -364,13 +344,7 @@ inline fn Lexicon.find(self, key: Slot, spell_word: fn() -> [u8]) -> Int {
   }
 
   var at = Int(key.number) & (@slots.size - 1)
-  spec home = home_of(key.number, @slots.size)
   while @slots[at].low != 0 {
-    invariant 0 <= at < @slots.size
-    invariant every other, slot in @slots {
-      if is_passed(home, other, at) { slot.low != 0 and @dictionary().get(slot.number) != word }
-    }
-
     slot = @slots[at]
     proof keys_tell_words(@slots, @dictionary(), @seed, at, key, word)
     if slot.low == key.low and slot.high == key.high {
@@ -428,7 +402,6 @@ fn Lexicon.grow(edit self, more: Int) {
   // The earliest words are likely to be the commonest, so they get the first choice of slots.
   spec words = @dictionary()
   var in_order = List.filled(@word_count(), Slot {}), slots = List.filled(size, Slot {})
-  proof unfold is_table(@slots, words, @seed)
   for at, slot in @slots {
     invariant every done in 0..at {
       if @slots[done].low != 0 {
@@ -441,8 +414,6 @@ fn Lexicon.grow(edit self, more: Int) {
 
   prove every number, slot in in_order { is_slot_of(slot, number, words, @seed) }
   for number, slot in in_order {
-    invariant slots.size == size and is_table(slots, words[..number], @seed)
-
     key = @hashed(slot)
     var at = Int(key.number) & (size - 1)
     while slots[at].low != 0 {
@@ -454,10 +425,8 @@ fn Lexicon.grow(edit self, more: Int) {
     spec before = slots
     slots[at] = slot
     proof table_takes_word(before, slots, words[..number], @seed, at, key, words[number])
-    prove words[..number + 1] == words[..number] + [words[number]]
   }
 
-  prove words[..in_order.size] == words
   @slots = slots
 }
 
@@ -477,18 +446,12 @@ pub fn Lexicon.take_in(edit self, others: [Lexicon]) -> List<List<u32>> {
   claim every index, other in others { spell(result[index], @dictionary(), other.dictionary()) }
 
   var all_found = parallel.map(others, other => @find_all(other))
-  spec first_found = all_found
-  prove every index, other in others { first_found[index].is_for(other, @dictionary(), @seed) }
   var renumbered = List<List<u32>>()
   for index, found in take all_found {
     invariant (old self).dictionary().is_prefix_of(@dictionary())
       and @seed == old @seed
       and renumbered.size == index
-    invariant every done in 0..index {
-      spell(renumbered[done], @dictionary(), others[done].dictionary())
-    }
 
-    prove first_found[index].is_for(others[index], (old self).dictionary(), @seed)
     renumbered.push(@add_missing(found, others[index], proof_only((old self).dictionary())))
   }
 
@@ -513,9 +476,6 @@ fn Lexicon.add_missing(
   var numbers = take found_numbers
   if 2 * (@word_count() + missing.size) > @slots.size { @grow(missing.size) }
   for done, slot in missing {
-    invariant (old self).dictionary().is_prefix_of(@dictionary())
-      and @seed == old @seed
-      and numbers.size == other.word_count()
     invariant every number, word in other.dictionary() {
       (any later in done..missing.size { missing[later].number == number })
         or @dictionary().get(numbers[number]) == word
@@ -532,7 +492,6 @@ simd fn Lexicon.find_all(self, other: Lexicon) -> Found {
   require other.seed == @seed
   claim result.is_for(other, @dictionary(), @seed)
 
-  proof unfold is_table(other.slots, other.dictionary(), @seed)
   var found = Found { numbers: List.filled(other.word_count(), u32(0)), missing: [] }
   var first: Size = 0
   while first < other.slots.size {
@@ -548,9 +507,6 @@ simd fn Lexicon.find_all(self, other: Lexicon) -> Found {
       }
 
       spec at = first + masks.first_set_bit(filled)
-      prove every empty in first + done..at { other.slots[empty].low == 0 } by {
-        prove not has_bit(filled, empty - first)
-      }
 
       slot = slots[masks.first_set_bit(filled)]
       prove slot == other.slots[at] and is_slot_of(slot, slot.number, other.dictionary(), @seed)
@@ -559,10 +515,6 @@ simd fn Lexicon.find_all(self, other: Lexicon) -> Found {
       if here.low == 0 { found.missing.push(slot) }
       spec done = masks.first_set_bit(filled) + 1
       filled = masks.clear_first_set_bit(filled)
-    }
-
-    prove every empty in first + done..first + 64 { other.slots[empty].low == 0 } by {
-      prove not has_bit(filled, empty - first)
     }
 
     first += 64
@@ -615,7 +567,6 @@ pub simd fn Run.read(self, from: Int, renumbered: [u32], edit into: [u32]) {
   var escapes = @small[..from].count(number => number == escape)
   for index, number in small {
     invariant escapes == @small[..from + index].count(each => each == escape)
-    invariant every done in 0..index { renumbered.get(@at(from + done)) == into[done] }
 
     into[index] = renumbered[if number == escape { @large[escapes] } else { u32(number) }]
     escapes += Int(number == escape)

@@ -94,11 +94,6 @@ pub fn all_within(bytes: [u8], width: Width, count: Size, low: u32, end: Int) ->
   groups = max(count / Lanes.count(width) - 1, 0)
   proof groups_fit(width, count)
   for index in groups * Lanes.count(width)..count {
-    invariant every earlier in groups * Lanes.count(width)..index {
-      low <= item(bytes, width, earlier) < end
-    }
-
-    prove index * width + width <= count * width
     if not (low <= at(bytes, width, index) < end) { return false }
   }
 
@@ -126,7 +121,6 @@ fn Lanes.of(first_bit: Int, width: Width, low: u32, end: Int) -> Lanes {
   for index in 0..Lanes.count(width) {
     invariant lanes.are_for(first_bit, width, low, end, index)
 
-    prove index * width + width <= 512 by { cases width }
     bit = index * width - first_bit
     if bit < 0 or bit % 64 + width > 64 { continue }
     lanes.lows[bit / 64] |= u64(low) << (bit % 64)
@@ -156,11 +150,8 @@ simd fn Lanes.none_carry(self, bytes: [u8], groups: Size, width: Width) -> Bool 
       ((carries[k] & @tops[k]) == 0) == @lane_passes(k, bytes, group, width)
     }
 
-    prove 0 <= group * group_bytes <= (groups - 1) * group_bytes
     vector = bytes[group * group_bytes..][..64]
-    spec before = carries
     for k in 0..8 {
-      invariant every j in k..8 { carries[j] == before[j] }
       invariant every j in 0..k {
         ((carries[j] & @tops[j]) == 0) == @lane_passes(j, bytes, group + 1, width)
       }

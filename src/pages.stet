@@ -57,7 +57,6 @@ fn Layout.page_size(self, page: Int) -> Size {
   claim result == @page_start(page + 1) - @page_start(page)
   claim never panics
 
-  proof pages_follow(self, page)
   @page_start(page + 1) - @page_start(page)
 }
 
@@ -208,7 +207,7 @@ pub fn Pages.of_whole(layout: Layout, whole: [u8]) -> Pages {
 
 // How many of their latest words two keys have in common.
 pub inline fn Pages.words_in_common(self, key: u64, other: u64) -> u8 {
-  claim result == min((key ^ other).leading_zeros() / @width, @key_words) by { cases @width }
+  claim result == min((key ^ other).leading_zeros() / @width, @key_words)
 
   @words_in_bits[(key ^ other).leading_zeros()]
 }
@@ -220,7 +219,6 @@ inline fn Pages.index_in_page(self, position: u32) -> Int {
 pub inline fn Pages.code_at(self, position: u32) -> u32 {
   claim if @hold(@numbers()) and position < @size { result == plain.code_at(@numbers(), position) }
 
-  proof if @hold(@numbers()) and position < @size { page_has_code(self, @numbers(), position, 0) }
   packed.at(@pages[position >> @page_bits], @width, @index_in_page(position))
 }
 

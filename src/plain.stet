@@ -56,8 +56,6 @@ pub proof fn tally_has(text: [u32], low: Int, high: Int, from: Int, position: In
   require from <= position < to, low <= code_before(text, position, 0) < high
   claim tally(text, low, high, from, position + 1) == tally(text, low, high, from, position) + 1
   claim tally(text, low, high, from, position) < tally(text, low, high, from, to)
-
-  tally_joins_positions(text, low, high, from, position + 1, to)
 }
 
 // Whether two contexts have the same latest `length` words.
@@ -114,7 +112,6 @@ pub proof fn run_agrees(
 
   if first < last {
     run_agrees(text, positions, shared, limit, first, last - 1, length)
-    prove follows(text, positions[last - 1], positions[last], shared[last], limit)
   }
 }
 
@@ -152,9 +149,7 @@ proof fn distinct_members_are_all(items: [Int], all: [Int]) {
 
   if items.last() is some(last) and all.find(last) is some(at) {
     rest = items[..items.size - 1]
-    prove every item in rest { all.without(at).has(item) }
     distinct_members_are_all(rest, all.without(at))
-    prove items == rest + [last]
   }
 }
 
@@ -193,29 +188,11 @@ pub proof fn count_is_of_places(text: [u32], phrase: [u32]) {
     == places_after(text, phrase, phrase.size).size
       + Int(has_words(text, text.size, phrase, phrase.size))
 
-  prove every end in 0..text.size + 1 {
-    occurs_before(text, phrase, end) == has_words(text, end, phrase, phrase.size)
-  } by {
-    if has_words(text, end, phrase, phrase.size) {
-      prove phrase.size == 0 or code_before(text, end, phrase.size - 1) > 0
-      prove every index in 0..phrase.size {
-        code_before(text, end, phrase.size - 1 - index) == phrase[index] + 1
-      }
-    }
-
-    if occurs_before(text, phrase, end) {
-      prove every depth in 0..phrase.size {
-        text[end - phrase.size + (phrase.size - 1 - depth)] == phrase[phrase.size - 1 - depth]
-      }
-    }
-  }
-
   count_same(
     range_list(0, text.size + 1),
     end => occurs_before(text, phrase, end),
     end => has_words(text, end, phrase, phrase.size),
   )
-  prove range_list(0, text.size + 1) == range_list(0, text.size) + [text.size]
 }
 
 // How many words two ranks have in common, going by those between them.
@@ -256,10 +233,8 @@ pub proof fn ranks_follow(
     limit,
   )
 
-  unfold least_shared(shared, first, last, limit)
   if first < last {
     ranks_follow(text, positions, shared, limit, first, last - 1)
-    prove follows(text, positions[last - 1], positions[last], shared[last], limit)
   }
 }
 
@@ -282,17 +257,11 @@ pub proof fn ranks_are_places(
 
   claim is_permutation(positions[first..end], places_after(text, words, length))
 
-  unfold are_all_after(text, low, high, positions)
   prove every count in 0..positions.size + 1 {
     positions[..count].filter(position => has_words(text, position, words, length))
       == positions[min(first, count)..min(end, count)]
   }
 
-  prove positions[..positions.size] == positions
-  prove is_permutation(
-    positions.filter(position => has_words(text, position, words, length)),
-    positions_after(text, low, high).filter(position => has_words(text, position, words, length)),
-  )
   places_are_after(text, low, high, words, length, text.size)
 }
 
@@ -318,10 +287,7 @@ pub proof fn longer_places(text: [u32], words: [u32], shorter: Int, longer: Int,
       .count(position => has_words(text, position, words, longer))
     == range_list(0, end).filter(position => has_words(text, position, words, longer)).size
 
-  if end > 0 {
-    longer_places(text, words, shorter, longer, end - 1)
-    prove range_list(0, end) == range_list(0, end - 1) + [end - 1]
-  }
+  if end > 0 { longer_places(text, words, shorter, longer, end - 1) }
 }
 
 // Whether cutting the text here leaves each word whole.
@@ -338,8 +304,6 @@ pub proof fn spaces_are_no_words(text: [u8]) {
 pub proof fn letters_are_one_word(text: [u8]) {
   require text.size > 0, every byte in text { not byte.is_space() }
   claim text.word_list() == [text]
-
-  unfold text.word_list() 2
 }
 
 pub proof fn words_split(text: [u8], at: Int) {
@@ -348,25 +312,9 @@ pub proof fn words_split(text: [u8], at: Int) {
   claim text.word_list() == text[..at].word_list() + text[at..].word_list()
 
   start = text.word_start(0)
-  unfold text.word_list()
-  if start >= at {
-    spaces_are_no_words(text[..at])
-    unfold text[at..].word_list()
-    prove text[at..].word_start(0) == start - at
-    if start < text.size {
-      end = text.word_end(start + 1)
-      prove text[at..].word_end(start - at + 1) == end - at
-      prove text[at..][end - at..] == text[end..]
-        and text[at..][start - at..end - at] == text[start..end]
-    }
-  } else {
+  if start >= at {} else {
     end = text.word_end(start + 1)
-    unfold text[..at].word_list()
-    prove end <= at
-    prove text[..at].word_start(0) == start and text[..at].word_end(start + 1) == end
     words_split(text[end..], at - end)
-    prove text[end..][..at - end] == text[..at][end..] and text[end..][at - end..] == text[at..]
-    prove text[..at][start..end] == text[start..end]
   }
 }
 

@@ -73,7 +73,6 @@ pub fn encode(shape: Shape, index: Int, sorted: Sorted, text: Pages) -> List<u8>
   claim never panics
 
   proof sorting.shards_follow(shape, index)
-  proof pages.pages_read_back(text, text.numbers())
   proof plain.all_after_are_inside(
     text.numbers(),
     shape.first_code(index),
@@ -123,11 +122,7 @@ inline fn store_words(words: [u32], edit bytes: [u8]) {
   require bytes.size == 4 * words.size
   claim every index, word in words { number_in(bytes, 4 * index) == word }
 
-  for index, word in words {
-    invariant every done in 0..index { number_in(bytes, 4 * done) == words[done] }
-
-    bytes.store_le32(4 * index, word)
-  }
+  for index, word in words { bytes.store_le32(4 * index, word) }
 }
 
 inline fn store_links(tree: Tree, size: u32, edit bytes: [u8]) {
@@ -163,15 +158,7 @@ inline fn store_positions(sorted: Sorted, position_bytes: PositionBytes, edit by
       position_in(bytes, position_bytes, done) == sorted.positions()[done]
     }
 
-    spec before = bytes
     bytes.store_le32(position_bytes * rank, sorted.position(rank))
-    prove every done in 0..rank {
-      position_in(bytes, position_bytes, done) == position_in(before, position_bytes, done)
-    } by {
-      cases position_bytes
-    }
-
-    proof load_gives_position(bytes, position_bytes, rank)
   }
 }
 
@@ -181,9 +168,6 @@ inline fn store_pairs(lengths: [u8], edit bytes: [u8]) {
   claim every rank in 0..2 * bytes.size { half_byte(bytes, rank) == lengths[rank] }
 
   for index, edit byte in bytes { byte = pair_of(lengths[2 * index], lengths[2 * index + 1]) }
-  prove every index in 0..bytes.size {
-    bytes[index] == pair_of(lengths[2 * index], lengths[2 * index + 1])
-  }
 }
 
 inline fn pair_of(low: u8, high: u8) -> u8 {
@@ -303,9 +287,6 @@ inline fn add_children(
   var first = parent.first
   spec var previous = Int(first)
   while first < parent.end {
-    invariant parent.first <= first <= parent.end and sorted.shared[first] <= depth
-    invariant (old spans).size <= spans.size
-      and every index in 0..(old spans).size { spans[index] == (old spans)[index] }
     invariant (spans.size == (old spans).size) == (first == parent.first)
     invariant first == parent.first
       or are_children(
@@ -325,7 +306,6 @@ inline fn add_children(
 
     end = u32(child_end(sorted.shared, first, parent.end, depth))
     spans.push(Span { first, end })
-    proof pages.page_has_code(text, text.numbers(), sorted.positions()[first], 0)
     text.prefetch(sorted.position(first), depth)
     spec previous = Int(first)
     first = end
@@ -350,16 +330,8 @@ inline fn child_end(shared: [u8], first: Int, parent_end: Int, depth: u8) -> Int
     prove 0 < in_reach.bit_width() <= leaf_size
       and has_bit(breaks, in_reach.bit_width() - 1) by bits
     prove every k in 0..leaf_size { k < in_reach.bit_width() or not has_bit(breaks, k) } by bits
-    prove every rank in at + in_reach.bit_width()..at + leaf_size { shared[rank] > depth } by {
-      prove not has_bit(breaks, rank - at)
-    }
 
     return first + in_reach.bit_width()
-  }
-
-  prove every k in 0..leaf_size { not has_bit(breaks, k) } by bits
-  prove every rank in at..at + leaf_size { shared[rank] > depth } by {
-    prove not has_bit(breaks, rank - at)
   }
 
   while breaks == 0 {
@@ -367,16 +339,8 @@ inline fn child_end(shared: [u8], first: Int, parent_end: Int, depth: u8) -> Int
     invariant every k in 0..64 { has_bit(breaks, k) == (shared[at + k] <= depth) }
     decreases parent_end - at
 
-    prove every rank in at..at + 64 { shared[rank] > depth } by {
-      prove not has_bit(breaks, rank - at)
-    }
-
     at += 64
     breaks = breaks_at(shared, at, depth)
-  }
-
-  prove every rank in at..at + masks.first_set_bit(breaks) { shared[rank] > depth } by {
-    prove not has_bit(breaks, rank - at)
   }
 
   at + masks.first_set_bit(breaks)
@@ -426,8 +390,6 @@ simd fn are_links(links: [u8], size: u32, node_count: u32) -> Bool {
     invariant (faults == 0) == every done in 0..node { is_link(links, size, done) }
 
     (link, next) = (links.load_le64(8 * node), links.load_le64(8 * node + 8))
-    proof load_has_halves(links, 8 * node)
-    proof load_has_halves(links, 8 * node + 8)
     faults |= u64((link & 0xffff_ffff) > size) | u64((link >> 32) > (next >> 32))
   }
 
@@ -529,7 +491,6 @@ pub inline fn Shard.position(self, rank: u32) -> u32 {
   claim if @has_room() and rank < @size { result == @all_positions()[rank] }
 
   position = @positions.load_le32(@position_bytes * Int(rank)) & @position_mask
-  proof if @has_room() { load_gives_position(@positions, @position_bytes, rank) }
   position
 }
 
@@ -549,7 +510,6 @@ pub inline fn Shard.around(self, leaf: Node, rank: u32, length: u8) -> Node {
   claim if leaf.end <= @size { @is_run(leaf, result, length) }
 
   base = leaf.first & ~1
-  prove leaf.first - 1 <= base <= leaf.first and base % 2 == 0
   pairs = @shared[base / 2..Int(base) / 2 + 32]
   var shared = [u8(0); 64]
   for k in 0..32 {
@@ -565,9 +525,6 @@ pub inline fn Shard.around(self, leaf: Node, rank: u32, length: u8) -> Node {
   }
 
   (first, end) = bits_around(shorter, leaf.first - base, rank - base, leaf.end - base)
-  prove every other in base + first + 1..base + end { half_byte(@shared, other) >= length } by {
-    prove not has_bit(shorter, other - base)
-  }
 
   Node { first: base + u32(first), end: base + u32(end), from: 0, to: 0 }
 }

@@ -257,11 +257,6 @@ simd fn Hand.of(
       counts[other] == (old counts)[other] + tally(text, other, other + 1, from, from + offset)
     }
 
-    invariant every shard in 0..next.size {
-      next[shard] == shape.tally(text, shard, from, from + offset)
-    }
-
-    proof code_has_one_shard(shape, code)
     counts[code] += 1
     next[Int(code) >> shape.shard_bits] += 1
   }
@@ -318,12 +313,7 @@ fn running_totals(counts: [u32]) -> List<u32> {
   var totals = List.filled(counts.size + 1, u32(0))
   for index, count in counts {
     invariant every done in 0..index + 1 { totals[done] == counts[..done].sum() }
-    invariant every done in 0..index { totals[done + 1] == totals[done] + counts[done] }
-    invariant every later in 0..index + 1 {
-      every earlier in 0..later { totals[earlier] <= totals[later] }
-    }
 
-    prove counts[..index + 1].sum() <= counts.sum()
     totals[index + 1] = totals[index] + count
   }
 
@@ -421,7 +411,6 @@ pub fn Dealt.sort(self, shard: Int) -> Sorted {
   spec text = @numbers
   layout = @shape.text
   first_code = u32(@shape.first_code(shard))
-  proof shards_follow(@shape, shard)
   spec word_counts = @counts[first_code..@shape.first_code(shard + 1)]
   prove every word in 0..word_counts.size + 1 {
     word_counts[..word].sum() == tally(text, first_code, first_code + word, 0, text.size)
@@ -429,9 +418,7 @@ pub fn Dealt.sort(self, shard: Int) -> Sorted {
     code_totals(text, first_code, word_counts, word)
   }
 
-  prove word_counts.sum() == word_counts[..word_counts.size].sum()
   word_starts = running_totals(@counts[first_code..@shape.first_code(shard + 1)])
-  prove are_word_starts(text, first_code, word_starts)
   size = Int(word_starts[word_starts.size - 1])
   var shared = shared_by_word(word_starts)
 
@@ -444,21 +431,17 @@ pub fn Dealt.sort(self, shard: Int) -> Sorted {
   var ties = Ties.new(size), has_keys = true
   loop {
     invariant round.is_for(layout) and 1 <= round.depth < max_depth
-    invariant ties.edges.size <= 1 << 33
-    invariant keys.size == size
-      and shared.size == size + padding
-      and ties.ranks.size == size + bit_lists.room
-    invariant plain.are_sorted(text, positions_in(keys, round.position_mask), shared, round.depth)
+
+    // They're the positions that it began with, sorted by their latest `depth` words.
     invariant are_rearranged(text, positions_in(keys, round.position_mask), first_positions, 1)
+    invariant plain.are_sorted(text, positions_in(keys, round.position_mask), shared, round.depth)
     invariant every key in keys { key & round.position_mask < text.size }
     invariant if has_keys {
       every key in keys { round.is_key(text, key) }
     }
 
-    invariant has_keys or round.words > 0
     decreases 2 * (max_depth - round.depth) + Int(has_keys)
 
-    proof sorted_has_zeros(text, positions_in(keys, round.position_mask), shared, round.depth)
     if not ties.find(shared, round.depth) {
       proof untied_is_sorted(text, positions_in(keys, round.position_mask), shared, round.depth)
       break
@@ -501,13 +484,7 @@ fn shared_by_word(word_starts: [u32]) -> List<u8> {
 
   size = Int(word_starts[word_starts.size - 1])
   var shared = List.filled(size + padding, u8(1))
-  for word, start in word_starts {
-    invariant every rank in 0..shared.size {
-      shared[rank] == Int(not any earlier in 0..word { word_starts[earlier] == rank })
-    }
-
-    shared[start] = 0
-  }
+  for start in word_starts { shared[start] = 0 }
 
   shared[size..].fill(0)
   shared
@@ -533,7 +510,6 @@ fn Dealt.first_keys(self, shard: Int, round: Round, word_starts: [u32]) -> List<
       @shape.text.page_start(page),
       keys,
     )
-    invariant are_next(@numbers, first_code, word_starts, @shape.text.page_start(page), next)
 
     spec (from, to) = (@shape.text.page_start(page), @shape.text.page_start(page + 1))
     proof page_fits(@shape.text, page, page, page + 1)
@@ -585,13 +561,11 @@ simd fn Ties.find(edit self, shared: [u8], depth: u8) -> Bool {
   claim never panics
 
   spec (edge_flags, rank_flags) = (edge_flags(shared, depth), rank_flags(shared, depth))
-  proof bit_lists.lists_none(edge_flags)
-  proof bit_lists.lists_none(rank_flags)
   var edge_count: Size = 0, rank_count: Size = 0, is_in_run = u64(0), at: Size = 0
   while at < shared.size - padding {
     invariant at % 64 == 0 and at < size + 64 and is_in_run == Int(shared[at] == depth)
-    invariant edge_count <= @edges.size <= 1 << 33 and rank_count <= @ranks.size
-    invariant @ranks.size == (old @ranks).size
+
+    // Each list has the ranks before `at` that belong in it.
     invariant bit_lists.lists(@edges[..edge_count], edge_flags, at)
     invariant bit_lists.lists(@ranks[..rank_count], rank_flags, at)
 
@@ -601,8 +575,6 @@ simd fn Ties.find(edit self, shared: [u8], depth: u8) -> Bool {
     proof masks_have_flags(shared, depth, at, tied_to_next, is_in_run)
     is_in_run = tied_to_next >> 63
     spec (edges, ranks) = (@edges[..edge_count], @ranks[..rank_count])
-    proof bit_lists.lists_rise(edges, edge_flags, at)
-    proof bit_lists.lists_rise(ranks, rank_flags, at)
     if edge_count + bit_lists.room > @edges.size { @edges.grow_by(1024, 0) }
     edge_count = add_set_bits(tied_to_next ^ tied_to_previous, u32(at), edit @edges, edge_count)
     rank_count = add_set_bits(tied_to_next | tied_to_previous, u32(at), edit @ranks, rank_count)
@@ -612,13 +584,6 @@ simd fn Ties.find(edit self, shared: [u8], depth: u8) -> Bool {
       edges,
       @edges[..edge_count],
       edge_flags,
-    )
-    proof bit_lists.lists_more(
-      tied_to_next | tied_to_previous,
-      u32(at),
-      ranks,
-      @ranks[..rank_count],
-      rank_flags,
     )
     at += 64
   }
@@ -640,7 +605,6 @@ fn Round.new(layout: Layout, depth: u8, most_words: u8) -> Round {
 
   (width, position_bits) = (layout.width(), layout.size.bit_width())
   words = min(min(most_words, (64 - position_bits) / width), max_depth - depth)
-  prove 0 <= words * width <= min(57, 64 - position_bits) by { cases width }
   proof masks_are_apart(words * width, position_bits)
   Round {
     depth,
@@ -800,12 +764,9 @@ simd fn Round.sort(
     invariant @has_sorted(text, keys, first_keys, shared, end_of_runs(edges, run))
 
     (first, last) = (Int(ties.edges[2 * run]), Int(ties.edges[2 * run + 1]))
-    prove is_run(shared, @depth, end_of_runs(edges, run), first, last)
     spec before = keys
     if last == first + 1 {
       (keys[first], keys[last]) = (min(keys[first], keys[last]), max(keys[first], keys[last]))
-      prove keys[first..last + 1] == [keys[first], keys[last]]
-        and before[first..last + 1] == [before[first], before[last]]
     } else {
       sort_u64s(edit keys[first..last + 1])
     }
@@ -827,7 +788,6 @@ simd fn Round.sort(
   depth = @depth
   var lengths = [u8(0); 65], previous = u64(0)
   for bits, edit length in lengths { length = depth + u8(min(bits / @width, @words)) }
-  prove every bits in 0..65 { lengths[bits] == depth + min(bits / @width, @words) }
   for index, rank in ties.ranks[..ties.rank_count] {
     spec done = if index == 0 { 0 } else { ranks[index - 1] + 1 }
 
@@ -837,7 +797,6 @@ simd fn Round.sort(
         == if other < done { @new_shared(keys, first_shared, other) } else { first_shared[other] }
     }
 
-    prove is_next_tied(first_shared, depth, done, rank)
     length = lengths[(previous ^ keys[rank]).leading_zeros()]
     shared[rank] = if shared[rank] == depth { length } else { shared[rank] }
     previous = keys[rank]

@@ -104,7 +104,6 @@ pub inline fn Trie.start_walk(self, word: u32) -> Walk {
   claim if @is_right() { @is_at_node(result) }
 
   code = word + 1
-  proof if @is_right() { sorting.code_has_one_shard(@shape, code) }
   shard = Int(code) >> @shard_bits
   @shards[shard].prefetch_child(@index_in_shard(code))
   Walk { shard: u32(shard), depth: 0, node: @shards[shard].root(), code }
@@ -123,6 +122,11 @@ pub inline fn Trie.aim(self, edit walk: Walk, word: u32) {
 pub inline fn Trie.step(self, edit walk: Walk) -> Step {
   spec was_right = @is_right() and @is_at_node(old walk) and (old walk).depth < max_depth
   claim walk.shard == (old walk).shard and walk.depth == (old walk).depth + Int(result == :common)
+
+  // The keys that it searches are sorted.
+  claim if was_right and (old walk).depth > 0 {
+    @shards[walk.shard].has_rising_keys((old walk).node)
+  }
 
   // It never misses a word that's there.
   claim if was_right {
@@ -145,10 +149,12 @@ pub inline fn Trie.step(self, edit walk: Walk) -> Step {
   }
 
   shard = @shards[walk.shard]
+  proof if was_right and walk.depth > 0 {
+    shards.keys_rise(shard, @numbers(), walk.node, walk.depth)
+  }
+
   var index = @index_in_shard(walk.code)
-  proof if was_right { shard_is_sorted(self, walk.shard) }
   if walk.depth > 0 {
-    proof if was_right { shards.keys_rise(shard, @numbers(), walk.node, walk.depth) }
     boundary = shard.search(walk.node, walk.code, @code_limit()).boundary
     proof if was_right {
       shards.boundary_is_after_child(shard, @numbers(), walk.node, walk.depth, walk.code, boundary)
@@ -193,7 +199,6 @@ pub inline fn Trie.context_in_leaf(self, walk: Walk, position: u32, length: u8) 
   rank = try shard.rank_of(walk.node, position)
   run = shard.around(walk.node, rank, length)
   proof if @is_right() and @is_at_leaf(walk) and length <= max_depth {
-    shard_is_sorted(self, walk.shard)
     shards.run_has_those_that_agree(shard, @numbers(), walk.node, run, length, rank)
   }
 
@@ -265,8 +270,6 @@ inline fn Trie.longest_in_leaf(self, walk: Walk, recent: [u32]) -> Context? {
 
   var search = @start_search(walk, recent)
   loop {
-    invariant if is_ready { search.leaf == walk and @is_searching(search, recent) }
-
     if not @compare(edit search, recent) { break }
   }
 
@@ -319,7 +322,6 @@ inline fn Trie.key_of(self, words: [u32]) -> u64 {
       }
     }
 
-    prove (done + 1) * @text.width <= @text.key_words * @text.width
     proof if @is_right() { pages.key_takes_word(key, @code_of(word), @text.width, done) }
     key = (key >> @text.width) | (u64(@code_of(word)) <<% (64 - @text.width))
   }
@@ -479,17 +481,7 @@ pub inline fn Trie.matching_before(self, position: Int, words: [u32]) -> Int {
 
   most = min(position, words.size)
   for length in 0..most {
-    invariant if @is_right() and position <= @text.size {
-      has_words(@numbers(), position, words, length)
-    }
-
-    if @word_at(position - 1 - length) != words[words.size - 1 - length] {
-      prove if @is_right() and position <= @text.size {
-        code_before(@numbers(), position, length) != words[words.size - 1 - length] + 1
-      }
-
-      return length
-    }
+    if @word_at(position - 1 - length) != words[words.size - 1 - length] { return length }
   }
 
   prove code_before(@numbers(), position, position) == 0

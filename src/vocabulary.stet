@@ -31,10 +31,8 @@ pub fn encode(starts: [u32], letters: [u8]) -> List<u8> {
   var bytes = List<u8>()
   bytes.reserve_exact(4 * starts.size + letters.size + padding)
   bytes.put_le32s(starts, start => start)
-  prove every index, start in starts { has_le32(bytes, 4 * index, start) }
   bytes.extend(letters)
   bytes.grow_by(padding, 0)
-  prove every index, start in starts { has_le32(bytes, 4 * index, start) }
   bytes
 }
 
@@ -161,7 +159,6 @@ pub fn join(take parts: List<Part>) -> (List<u8>, Numbers) {
 
   (words, unordered) = merge(lexicons)
   var renumbered = take unordered
-  spec before = renumbered
   order = hash_order(words)
   (vocabulary, _) = parallel.both_complete(
     () => encode_in_order(words, order),
@@ -169,11 +166,6 @@ pub fn join(take parts: List<Part>) -> (List<u8>, Numbers) {
   )
   numbers = Numbers { word_limit: u32(order.size), runs, run_starts, run_parts, renumbered }
   spec dictionary = in_order(words.dictionary(), order)
-  prove every part, spellings in dictionaries {
-    spell(numbers.renumbered[part], dictionary, spellings)
-  } by {
-    prove spell(before[part], words.dictionary(), spellings)
-  }
 
   proof numbers_spell(numbers, dictionaries, dictionary, text, numbers.runs.size)
   (vocabulary, numbers)
@@ -202,21 +194,10 @@ fn renumber(edit parts: [List<u32>], order: [u32]) {
   claim every index, part in parts { is_renumbered(part, (old parts)[index], order) }
 
   var places = List.filled(order.size, u32(0))
-  for place, number in order {
-    invariant every done in 0..place {
-      order[done] < order.size and order.get(places[order[done]]) == order[done]
-    }
-
-    places[number] = u32(place)
-  }
+  for place, number in order { places[number] = u32(place) }
 
   prove every number, place in places { order.get(place) == number }
-  for index, edit part in parts {
-    invariant every done in 0..index { is_renumbered(parts[done], (old parts)[done], order) }
-    invariant every later in index..parts.size { parts[later] == (old parts)[later] }
-
-    look_up_places(edit part, places)
-  }
+  for edit part in parts { look_up_places(edit part, places) }
 }
 
 inline fn look_up_places(edit numbers: [u32], places: [u32]) {
@@ -242,7 +223,6 @@ fn hash_order(words: Lexicon) -> List<u32> {
   // The keys have only half of each hash, so settle their few ties.
   var order = keys.map(key => u32.wrap(key)), first = 0
   spec numbers = unsorted.map(key => u32.wrap(key))
-  prove every key in keys { is_hashed_number(key, dictionary) }
   prove every place in 1..keys.size { keys[place - 1] >> 32 <= keys[place] >> 32 }
   for end in 1..keys.size + 1 {
     invariant 0 <= first < end and order.size == keys.size and is_permutation(order, numbers)
@@ -259,15 +239,11 @@ fn hash_order(words: Lexicon) -> List<u32> {
     if end < keys.size and (keys[end] >> 32) == (keys[first] >> 32) { continue }
     if end - first > 1 {
       spec before = order
-      prove every number in before[first..end] { has_half(dictionary, number, keys[first] >> 32) }
       settle(edit order[first..end], words)
       prove every number in order[first..end] { has_half(dictionary, number, keys[first] >> 32) }
-      prove every place in first..end { has_half(dictionary, order[place], keys[first] >> 32) } by {
-        prove order[first..end][place - first] == order[place]
-      }
+      prove every place in first..end { has_half(dictionary, order[place], keys[first] >> 32) }
 
       prove before == before[..first] + before[first..end] + before[end..]
-      prove order == before[..first] + order[first..end] + before[end..]
     }
 
     first = end
@@ -282,7 +258,6 @@ inline fn hashed_number(words: Lexicon, number: u32) -> u64 {
   claim is_hashed_number(result, words.dictionary()) and u32.wrap(result) == number
 
   hashed = hash(words.spelling(number))
-  proof halves_are_apart(hashed, number)
   (hashed & 0xffff_ffff_0000_0000) | u64(number)
 }
 
@@ -302,9 +277,7 @@ fn encode_in_order(words: Lexicon, order: [u32]) -> List<u8> {
 
   spec sorted = in_order(words.dictionary(), order)
   var letters = List<u8>(), starts: List<u32> = [0]
-  for place, number in order {
-    invariant are_starts_of(starts, letters, sorted, place)
-
+  for number in order {
     letters.extend(words.spelling(number))
     starts.push(u32(letters.size))
   }
@@ -325,7 +298,6 @@ pub Numbers is Numbered {
     proof runs_are_in_place(self, @runs.size)
     var index = @run_starts.partition_point(start => start <= from) - 1, done = 0
     while done < into.size {
-      invariant 0 <= done <= into.size
       invariant if is_inside { into[..done] == @numbers()[from..from + done] }
       invariant if is_inside and done < into.size {
         0 <= index < @runs.size and @run_starts[index] <= from + done <= @run_starts[index + 1]
@@ -376,7 +348,6 @@ pub fn Vocabulary.number(self, word: [u8]) -> u32 {
   wanted = (hash(word), word)
   var low = u32(0), high = @word_count()
   while low < high {
-    invariant high <= words.size
     invariant every other in 0..words.size {
       low <= other < high or words[other] != word or not are_in_order(words)
     }

@@ -120,7 +120,6 @@ proof fn bounds_hold_pages(layout: Layout, first_pages: [Int], bounds: [Int]) {
 
   claim are_bounds(bounds, first_pages, layout)
 
-  pages.pages_follow(layout, 0)
   prove every part in 0..bounds.size - 1 {
     8 * bounds[part] == (pages.lead + layout.page_start(first_pages[part])) * layout.width()
       and layout.page_start(first_pages[part]) <= layout.page_start(first_pages[part + 1])
@@ -159,7 +158,6 @@ proof fn parts_pack_the_text(
   claim packs(whole, layout.width(), text, -pages.lead, layout.page_start(first_pages[count]))
 
   if count == 0 {
-    pages.pages_follow(layout, 0)
     pages.zeros_pack_the_lead(whole, layout.width(), text)
   } else {
     parts_pack_the_text(whole, layout, text, first_pages, bounds, count - 1)
@@ -188,9 +186,6 @@ proof fn page_fits(layout: Layout, first_page: Int, page: Int, end_page: Int) {
   claim (to - from) * layout.width() <= layout.page_start(1) * layout.width()
   claim if page + 1 < end_page { (to - from) * layout.width() % 8 == 0 }
 
-  pages.pages_follow(layout, page)
-  pages.pages_rise(layout, first_page, page)
-  pages.pages_rise(layout, page + 1, end_page)
   pages.page_starts_at_byte(layout, page)
   if page + 1 < end_page { pages.page_starts_at_byte(layout, page + 1) }
 }
@@ -198,22 +193,18 @@ proof fn page_fits(layout: Layout, first_page: Int, page: Int, end_page: Int) {
 pub proof fn shards_follow(shape: Shape, shard: Int) {
   require 0 <= shard < shape.shard_count()
   claim shape.first_code(0) == 0
-      and shape.first_code(shape.shard_count()) == shape.text.word_limit + 1 by {
-    cases shape.shard_bits
-  }
+    and shape.first_code(shape.shard_count()) == shape.text.word_limit + 1
 
-  claim shape.first_code(shard) == shard << shape.shard_bits by { cases shape.shard_bits }
-  claim shape.first_code(shard) < shape.first_code(shard + 1) by { cases shape.shard_bits }
+  claim shape.first_code(shard) == shard << shape.shard_bits
+  claim shape.first_code(shard) < shape.first_code(shard + 1)
 }
 
 pub proof fn code_has_one_shard(shape: Shape, code: Int) {
   require 0 <= code <= shape.text.word_limit
-  claim 0 <= code >> shape.shard_bits < shape.shard_count() by { cases shape.shard_bits }
+  claim 0 <= code >> shape.shard_bits < shape.shard_count()
   claim every shard in 0..shape.shard_count() {
     (shape.first_code(shard) <= code < shape.first_code(shard + 1))
       == (shard == code >> shape.shard_bits)
-  } by {
-    cases shape.shard_bits
   }
 }
 
@@ -223,12 +214,8 @@ pub proof fn shard_totals(shape: Shape, text: [u32], from: Int, to: Int, sizes: 
   decreases count
   claim sizes[..count].sum() == tally(text, 0, shape.first_code(count), from, to)
 
-  if count == 0 {
-    shards_follow(shape, 0)
-    plain.tally_of_no_codes(text, 0, from, to)
-  } else {
+  if count == 0 {} else {
     shard_totals(shape, text, from, to, sizes, count - 1)
-    shards_follow(shape, count - 1)
     plain.tally_joins_codes(text, 0, shape.first_code(count - 1), shape.first_code(count), from, to)
   }
 }
@@ -242,9 +229,7 @@ proof fn code_totals(text: [u32], first_code: Int, counts: [u32], count: Int) {
   decreases count
   claim counts[..count].sum() == tally(text, first_code, first_code + count, 0, text.size)
 
-  if count == 0 {
-    plain.tally_of_no_codes(text, first_code, 0, text.size)
-  } else {
+  if count == 0 {} else {
     code_totals(text, first_code, counts, count - 1)
     plain.tally_joins_codes(
       text,

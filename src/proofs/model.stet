@@ -26,7 +26,6 @@ pub fn reloads(take parts: List<Part>, core_count: Int) -> (Image, Image) fails 
   prove any index: Index { learned.is_saved_as(file, index) }
   loaded = if core_count == 1 { load(file) } else { read(InMemory { file }, core_count) }
   prove loaded.sections.list() == learned.sections.list()
-  prove are_sections_for(loaded.shape, loaded.sections.list(), draft.dealt.numbers, words)
   (learned, loaded)
 }
 
@@ -75,29 +74,8 @@ proof fn finished_is_right(draft: Draft, image: Image, words: [[u8]]) {
     shape.text.is_page_of(page, image.sections.at(1 + page), text)
       and shape.text.is_well_formed_page(page, image.sections.at(1 + page))
   } by {
-    prove draft.has_section(1 + page, image.sections.at(1 + page))
     pages.whole_has_page(shape.text, draft.dealt.whole, text, page)
     pages.page_is_well_formed(shape.text, page, image.sections.at(1 + page), text)
-  }
-
-  prove every index in 0..shape.shard_count() {
-    draft.has_shard(index, image.sections.at(first_shard + index))
-  } by {
-    prove draft.has_section(first_shard + index, image.sections.at(first_shard + index))
-  }
-
-  prove draft.has_section(0, image.sections.at(0))
-  prove every slot in 0..slot_count(shape) { is_sound(shape, slot, image.sections.at(slot)) } by {
-    if 0 < slot < first_shard {
-      prove shape.text.is_well_formed_page(slot - 1, image.sections.at(1 + (slot - 1)))
-    }
-
-    if slot >= first_shard {
-      prove draft.has_shard(
-        slot - first_shard,
-        image.sections.at(first_shard + (slot - first_shard)),
-      )
-    }
   }
 
   shards_have_positions(draft, image.sections, shape.shard_count())
@@ -120,13 +98,8 @@ proof fn shards_have_positions(draft: Draft, sections: Sections, count: Int) {
   claim positions_in(sections, first_shard_slot(shape), first_shard_slot(shape) + count)
     == plain.tally(text, 0, shape.first_code(count), 0, text.size)
 
-  if count == 0 {
-    sorting.shards_follow(shape, 0)
-    plain.tally_of_no_codes(text, 0, 0, text.size)
-  } else {
+  if count == 0 {} else {
     shards_have_positions(draft, sections, count - 1)
-    sorting.shards_follow(shape, count - 1)
-    prove draft.has_shard(count - 1, sections.at(first_shard_slot(shape) + (count - 1)))
     plain.tally_joins_codes(
       text,
       0,
@@ -155,19 +128,8 @@ proof fn numbers_count_as_words(model: Model, numbers: [u32], phrase: [[u8]]) {
 
   (text, words) = (model.trie.numbers(), model.words())
   vocabulary.words_in_order_differ(model.vocabulary.dictionary())
-  prove every position in 0..text.size {
-    every index in 0..phrase.size {
-      (text[position] == numbers[index]) == (words[position] == phrase[index])
-    }
-  }
 
   prove every end in 0..text.size + 1 {
     plain.occurs_before(text, numbers, end) == plain.occurs_before(words, phrase, end)
   }
-
-  count_same(
-    range_list(0, text.size + 1),
-    end => plain.occurs_before(text, numbers, end),
-    end => plain.occurs_before(words, phrase, end),
-  )
 }

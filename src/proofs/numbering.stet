@@ -50,7 +50,6 @@ pub proof fn parts_have_the_words(text: [u8], cuts: [Int], parts: [Part], count:
     (from, to) = (cuts[count - 1], cuts[count])
     parts_have_the_words(text, cuts, parts, count - 1)
     plain.words_split(text[..to], from)
-    prove text[..to][..from] == text[..from] and text[..to][from..] == text[from..to]
   }
 }
 
@@ -61,10 +60,7 @@ proof fn words_up_to_space(text: [u8], cut: Int, end: Int) {
   claim text[..end].word_list() == text[..cut].word_list() + text[cut..end - 1].word_list()
 
   plain.words_split(text[..end], end - 1)
-  plain.spaces_are_no_words(text[..end][end - 1..])
   plain.words_split(text[..end - 1], cut)
-  prove text[..end][..end - 1] == text[..end - 1]
-  prove text[..end - 1][..cut] == text[..cut] and text[..end - 1][cut..] == text[cut..end - 1]
 }
 
 // Edges
@@ -125,16 +121,7 @@ proof fn letters_alternate(edges: [u32], text: [u8], end: Int, index: Int) {
   claim from < to <= end <= text.size
     and every at in from..to { is_letter(text, at) == (index % 2 == 1) }
 
-  unfold bit_lists.lists(edges, edge_flags(text), end)
-  if index > 0 {
-    letters_alternate(edges, text, end, index - 1)
-    prove edge_flags(text)[edges[index - 1]]
-  }
-
-  prove is_letter(text, from) == (index % 2 == 1)
-  prove every at in from + 1..to { not edge_flags(text)[at] }
-  prove every at in from + 1..to { is_letter(text, at) == is_letter(text, at - 1) }
-  prove every at in from..to { is_letter(text, at) == (index % 2 == 1) }
+  if index > 0 { letters_alternate(edges, text, end, index - 1) }
 }
 
 proof fn edges_start_words(edges: [u32], text: [u8], end: Int, count: Int) {
@@ -153,9 +140,6 @@ proof fn edges_start_words(edges: [u32], text: [u8], end: Int, count: Int) {
     (gap, start) =
       (if count == 1 { 0 } else { Int(edges[2 * count - 3]) }, Int(edges[2 * count - 2]))
     letters_alternate(edges, text, end, 2 * count - 2)
-    letters_alternate(edges, text, end, 2 * count - 1)
-    letters_alternate(edges, text, end, 2 * count)
-    prove not is_letter(text, done) and not is_letter(text, start - 1)
     word_after_gap(text, gap, start, done)
   }
 }
@@ -169,12 +153,6 @@ proof fn word_after_gap(text: [u8], gap: Int, start: Int, end: Int) {
 
   plain.words_split(text[..end], start)
   plain.words_split(text[..start], gap)
-  prove every at in 0..start - gap { not is_letter(text, gap + at) }
-  prove every at in 0..end - start { is_letter(text, start + at) }
-  plain.spaces_are_no_words(text[gap..start])
-  plain.letters_are_one_word(text[start..end])
-  prove text[..end][..start] == text[..start] and text[..end][start..] == text[start..end]
-  prove text[..start][..gap] == text[..gap] and text[..start][gap..] == text[gap..start]
 }
 
 proof fn edges_are_of_words(edges: [u32], text: [u8], end: Int) {
@@ -185,11 +163,8 @@ proof fn edges_are_of_words(edges: [u32], text: [u8], end: Int) {
 
   letters_alternate(edges, text, end, edges.size)
   prove not is_letter(text, end - 1)
-  prove edges.size % 2 == 0
   done = if edges.size == 0 { 0 } else { Int(edges[edges.size - 1]) }
   edges_start_words(edges, text, end, edges.size / 2)
-  prove every at in 0..text.size - done { not is_letter(text, done + at) }
-  plain.spaces_are_no_words(text[done..])
   plain.words_split(text, done)
 }
 
@@ -219,9 +194,7 @@ spec fn is_hashed_key(key: Slot, word: [u8], seed: u64) -> Bool {
 proof fn masked_byte(loaded: u64, size: Int, k: Int) {
   require 0 <= size <= 8, 0 <= k < 8
   claim byte_of((loaded ^ spaces) & first_bytes(size), k)
-      == if k < size { byte_of(loaded, k) ^ ' ' } else { 0 } by {
-    cases size
-  }
+    == if k < size { byte_of(loaded, k) ^ ' ' } else { 0 }
 }
 
 proof fn masked_load_is_key(bytes: [u8], size: Int, seed: u64) {
@@ -232,19 +205,11 @@ proof fn masked_load_is_key(bytes: [u8], size: Int, seed: u64) {
   claim is_key(low, high, bytes[..size], seed)
 
   loaded_word_has_bytes(bytes, 0)
-  prove u64(high) == (u64(bytes.load_le32(8)) ^ spaces) & first_bytes(max(size - 8, 0)) by {
-    cases size
-  }
 
-  prove every k in 0..4 { byte_of(bytes.load_le32(8), k) == bytes[8 + k] } by { cases k }
   prove every k in 0..short_bytes {
     key_byte(low, high, k) == if k < size { bytes[k] ^ ' ' } else { 0 }
   } by {
-    if k < 8 {
-      masked_byte(bytes.load_le64(0), min(size, 8), k)
-    } else {
-      masked_byte(bytes.load_le32(8), max(size - 8, 0), k - 8)
-    }
+    if k < 8 { masked_byte(bytes.load_le64(0), min(size, 8), k) }
   }
 }
 
@@ -257,11 +222,7 @@ proof fn key_is_filled(low: u64, high: u32, word: [u8], seed: u64) {
   require is_word(word), is_key(low, high, word, seed)
   claim low != 0 and (high == long_mark) == (word.size > short_bytes)
 
-  unfold is_key(low, high, word, seed)
-  if word.size <= short_bytes {
-    prove key_byte(low, high, 0) != 0
-    prove key_byte(low, high, 11) == 0 or key_byte(low, high, 8) != 0
-  }
+  if word.size <= short_bytes { prove key_byte(low, high, 0) != 0 }
 }
 
 // A word has one key, and a short word's is no other's.
@@ -280,22 +241,18 @@ proof fn keys_are_of_words(a: Slot, first: [u8], b: Slot, second: [u8], seed: u6
   unfold is_key(a.low, a.high, first, seed)
   unfold is_key(b.low, b.high, second, seed)
   if first == second and first.size <= short_bytes {
-    prove every k in 0..8 { key_byte(a.low, a.high, k) == key_byte(b.low, b.high, k) }
     prove every k in 0..4 {
       key_byte(a.low, a.high, 8 + k) == key_byte(b.low, b.high, 8 + k)
     }
 
-    prove every k in 0..8 { byte_of(a.high, k) == byte_of(b.high, k) } by { cases k }
-    same_bytes_are_equal(a.low, b.low)
+    prove every k in 0..8 { byte_of(a.high, k) == byte_of(b.high, k) }
     same_bytes_are_equal(a.high, b.high)
   }
 
   if is_same and a.high != long_mark {
     prove every k in 0..short_bytes { (k < first.size) == (key_byte(a.low, a.high, k) != 0) }
     prove every k in 0..short_bytes { (k < second.size) == (key_byte(a.low, a.high, k) != 0) }
-    prove first.size == second.size by {
-      prove key_byte(a.low, a.high, min(min(first.size, second.size), 11)) >= 0
-    }
+    prove first.size == second.size
 
     prove every k in 0..first.size { first[k] == second[k] } by {
       prove first[k] ^ ' ' == key_byte(a.low, a.high, k)
@@ -336,12 +293,6 @@ proof fn one_more_word(letters: [u8], starts: [u32], word: [u8]) {
   spec more_starts = starts + [u32(letters.size + word.size)]
   claim words_in(letters + word, more_starts) == words_in(letters, starts) + [word]
   claim are_words(letters + word, more_starts)
-
-  prove every number, earlier in words_in(letters, starts) {
-    words_in(letters + word, more_starts)[number] == earlier
-  }
-
-  prove words_in(letters + word, more_starts)[starts.size - 1] == word
 }
 
 spec fn home_of(hashed: u32, size: Int) -> Int {
@@ -439,9 +390,6 @@ proof fn empty_slot_ends_search(
   if words.find(word) is some(number)
       and slots.find_where(slot => slot.low != 0 and slot.number == number) is some(other) {
     keys_tell_words(slots, words, seed, other, key, word)
-    prove is_reached(slots, key.number, other)
-    prove not is_passed(home_of(key.number, slots.size), at, other)
-    prove is_passed(home_of(key.number, slots.size), other, at)
   }
 }
 
@@ -468,14 +416,6 @@ proof fn table_takes_word(
     slot.low == 0
       or (is_slot_of(slot, slot.number, words + [word], seed)
         and is_reached(more, hash(slot.low, slot.high, seed), other))
-  }
-
-  prove every number in 0..words.size + 1 {
-    any slot in more { slot.low != 0 and slot.number == number }
-  } by {
-    if slots.find_where(slot => slot.low != 0 and slot.number == number) is some(other) {
-      prove more[other] == slots[other]
-    }
   }
 }
 
@@ -513,9 +453,5 @@ pub proof fn parts_join(parts: [Part], more: [Part], count: Int) {
   claim spelled(parts + more, parts.size + count)
     == spelled(parts, parts.size) + spelled(more, count)
 
-  if count > 0 {
-    parts_join(parts, more, count - 1)
-  } else {
-    prove every done in 0..parts.size + 1 { spelled(parts + more, done) == spelled(parts, done) }
-  }
+  if count > 0 { parts_join(parts, more, count - 1) }
 }

@@ -5,7 +5,6 @@ proof fn load_gives_number(bytes: [u8], bit: Int, width: Width) {
   claim (bytes.load_le64(bit / 8) >> (bit % 8)) & ((u64(1) << width) - 1)
     == number_at(bytes, bit, width)
 
-  low_bits.load_matches(bytes, bit / 8)
   low_bits.field_is_number(bytes.load_le64(bit / 8), bytes, 8 * (bit / 8), bit % 8, width)
 }
 
@@ -49,13 +48,6 @@ proof fn store_appends(
   or_adds_field(pending, bit % 8, number, width)
   low_bits.load_matches(after, bit / 8)
   load_gives_number(after, bit, width)
-  prove (bit % 8 + width) & 56 == 8 * ((bit + width) / 8) - 8 * (bit / 8)
-  low_bits.right_shift_matches(word, after, 8 * (bit / 8), 64, (bit % 8 + width) & 56)
-  prove every earlier in 0..bit { bit_at(after, earlier) == bit_at(before, earlier) } by {
-    if earlier >= 8 * (bit / 8) {
-      prove has_bit(word, earlier - 8 * (bit / 8)) == has_bit(pending, earlier - 8 * (bit / 8))
-    }
-  }
 }
 
 // One lane's constants.
@@ -201,7 +193,6 @@ proof fn bits_are_tested(lane: Lane, word: u64, below: u64, up_to: u64, low: u64
 
   (before, excess) = (word -% lane.lows, word -% (lane.lows | low))
   more = field -% (last -% low)
-  prove ((word & field) | low | last) & ~field == 0 and low & ~field == 0 by bits
   prove lane.lows & ~below == 0 and lane.slack & ~below == 0 and lane.tops & ~below == 0 by bits
   range_is_tested(word & field, low, last, below, up_to)
   field_is_subtracted(word, lane.lows, low, below, up_to)
@@ -246,14 +237,12 @@ proof fn field_is_tested(lane: Lane, word: u64, start: Int, width: Width, low: u
   (below, up_to) = (low_bits.low_mask(start), low_bits.low_mask(start + width))
   (high_low, high_last) = (u64(low) <<% start, u64(last) <<% start)
   field_masks(word, start, width)
-  prove (u64(low) | u64(last) | (u64(last) -% u64(low))) & ~mask == 0 by bits
   shift_keeps_order(low, last, start, width)
   shift_keeps_order(last, low, start, width)
   shift_keeps_order(u64(last) -% u64(low), mask, start, width)
   shift_keeps_order(low, (word >> start) & mask, start, width)
   shift_keeps_order((word >> start) & mask, last, start, width)
   bits_are_tested(lane, word, below, up_to, high_low, high_last)
-  prove longer == lane.with_bits(below, up_to, high_low, high_last)
 }
 
 proof fn lane_is_tested(
@@ -282,7 +271,6 @@ proof fn lane_is_tested(
     before = lane_for(lane_bit, width, low, end, count - 1)
     start = (count - 1) * width - lane_bit
     if is_inside(count - 1, width, lane_bit) {
-      prove low_bits.low_mask(width) == (1 << width) - 1 by { cases width }
       field_is_tested(before, word, start, width, low, u32(end - 1))
       low_bits.number_is_in_word(bytes, from + lane_bit, start, width)
     } else {
@@ -293,10 +281,8 @@ proof fn lane_is_tested(
 
 proof fn groups_fit(width: Width, count: Size) {
   spec groups = max(count / Lanes.count(width) - 1, 0)
-  claim 0 <= groups * Lanes.count(width) <= count by { cases width }
-  claim groups == 0 or (groups - 1) * Lanes.group_bytes(width) + 68 <= byte_size(count, width) by {
-    cases width
-  }
+  claim 0 <= groups * Lanes.count(width) <= count
+  claim groups == 0 or (groups - 1) * Lanes.group_bytes(width) + 68 <= byte_size(count, width)
 }
 
 proof fn group_is_tested(
@@ -335,11 +321,7 @@ proof fn group_is_tested(
     prove every index in 0..count {
       low <= number_at(bytes, from + index * width, width) < end
     } by {
-      prove 0 <= index * width and index * width + width <= 512 by { cases width }
       k = index * width / 64
-      prove even.lane(k).passes(low_bits.word_at(bytes, from + 64 * k))
-      prove odd.lane(k).passes(low_bits.word_at(bytes, from + 64 * k + 32))
-      prove is_inside(index, width, 64 * k) or is_inside(index, width, 32 + 64 * k)
       lane_is_tested(bytes, from, 64 * k, width, low, end, count)
       lane_is_tested(bytes, from, 32 + 64 * k, width, low, end, count)
     }
@@ -351,15 +333,6 @@ proof fn word_of_rest(bytes: [u8], skipped: Int, bit: Int) {
   claim low_bits.word_at(bytes[skipped..], bit) == low_bits.word_at(bytes, 8 * skipped + bit)
 
   low_bits.word_at_matches(bytes[skipped..], bit)
-  prove every i in 0..64 {
-    bit_at(bytes[skipped..], bit + i) == bit_at(bytes, 8 * skipped + bit + i)
-  }
-
-  low_bits.matching_word_is_unique(
-    low_bits.word_at(bytes[skipped..], bit),
-    bytes,
-    8 * skipped + bit,
-  )
 }
 
 proof fn groups_are_tested(
@@ -386,7 +359,6 @@ proof fn groups_are_tested(
     from = 8 * (group * Lanes.group_bytes(width))
     groups_are_tested(bytes, group, width, low, end, even, odd)
     group_is_tested(bytes, group, width, low, end, even, odd)
-    prove from == group * count * width and from >= 0 and count > 0 by { cases width }
     prove every k in 0..8 {
       even.lane_passes(k, bytes, groups, width)
         == (even.lane_passes(k, bytes, group, width)
@@ -400,23 +372,5 @@ proof fn groups_are_tested(
     } by {
       word_of_rest(bytes, 4, from + 64 * k)
     }
-
-    within_joins(bytes, width, group * count, count, low, end)
-  }
-}
-
-proof fn within_joins(bytes: [u8], width: Width, first: Int, more: Int, low: Int, end: Int) {
-  require 0 <= first, 0 <= more
-  claim are_within(bytes, width, first + more, low, end)
-    == (are_within(bytes, width, first, low, end) and every index in 0..more {
-      low <= number_at(bytes, first * width + index * width, width) < end
-    })
-
-  prove every index in 0..more {
-    item(bytes, width, first + index) == number_at(bytes, first * width + index * width, width)
-  }
-
-  prove every index in first..first + more {
-    item(bytes, width, index) == number_at(bytes, first * width + (index - first) * width, width)
   }
 }

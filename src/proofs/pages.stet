@@ -2,30 +2,26 @@ part of pages
 
 pub proof fn page_starts_at_byte(layout: Layout, page: Int) {
   require 0 <= page < layout.page_count()
-  claim layout.page_start(page) == page << layout.page_bits by { cases layout.page_bits }
-  claim layout.page_start(page) % 64 == 0 by { cases layout.page_bits }
-  claim layout.page_start(page) * layout.width() % 8 == 0 by { cases layout.width() }
+  claim layout.page_start(page) == page << layout.page_bits
+  claim layout.page_start(page) % 64 == 0
+  claim layout.page_start(page) * layout.width() % 8 == 0
 }
 
 pub proof fn pages_follow(layout: Layout, page: Int) {
   require 0 <= page < layout.page_count()
-  claim layout.page_start(0) == 0 and layout.page_start(layout.page_count()) == layout.size by {
-    cases layout.page_bits
-  }
+  claim layout.page_start(0) == 0 and layout.page_start(layout.page_count()) == layout.size
 
   claim 0
-      <= layout.page_start(page + 1) - layout.page_start(page)
-      <= layout.page_start(1)
-      <= 1 << 16 by {
-    cases layout.page_bits
-  }
+    <= layout.page_start(page + 1) - layout.page_start(page)
+    <= layout.page_start(1)
+    <= 1 << 16
 
-  claim (layout.page_start(page) == 0) == (page == 0) by { cases layout.page_bits }
+  claim (layout.page_start(page) == 0) == (page == 0)
 }
 
 pub proof fn pages_rise(layout: Layout, earlier: Int, later: Int) {
   require 0 <= earlier <= later <= layout.page_count()
-  claim layout.page_start(earlier) <= layout.page_start(later) by { cases layout.page_bits }
+  claim layout.page_start(earlier) <= layout.page_start(later)
   claim layout.page_start(earlier) * layout.width() <= layout.page_start(later) * layout.width()
 }
 
@@ -45,10 +41,6 @@ pub proof fn packs_same(
 
   prove every position in from..to {
     packed.item(other, width, position - from) == packed.item(bytes, width, position - from)
-  } by {
-    bit = (position - from) * width
-    prove 0 <= bit and bit + width <= (to - from) * width
-    low_bits.same_bits_give_same_number(other, bit, bytes, bit, width)
   }
 }
 
@@ -66,13 +58,11 @@ pub proof fn packs_join(
   require packs(bytes, width, text, from, middle), packs(bytes[at..end], width, text, middle, to)
   claim packs(bytes, width, text, from, to)
 
-  unfold packs(bytes[at..end], width, text, middle, to)
   prove every position in middle..to {
     packed.item(bytes, width, position - from)
       == packed.item(bytes[at..end], width, position - middle)
   } by {
     bit = (position - middle) * width
-    prove 0 <= bit and bit + width <= (to - middle) * width
     low_bits.slice_has_same_number(bytes, at, end, bit, width)
   }
 }
@@ -94,13 +84,11 @@ pub proof fn packs_part(
   require packs(bytes, width, text, from, to), (last - first) * width <= 8 * (end - at)
   claim packs(bytes[at..end], width, text, first, last)
 
-  unfold packs(bytes, width, text, from, to)
   prove every position in first..last {
     packed.item(bytes, width, position - from)
       == packed.item(bytes[at..end], width, position - first)
   } by {
     bit = (position - first) * width
-    prove 0 <= bit and bit + width <= (last - first) * width
     low_bits.slice_has_same_number(bytes, at, end, bit, width)
   }
 }
@@ -150,20 +138,13 @@ pub proof fn key_has_context(
   claim is_key(key_at(bytes, end_bit), width, count, text, position, depth)
 
   unfold packs(bytes, width, text, from, to)
-  prove 104 <= end_bit <= (to - from) * width
   (at, shift) = ((end_bit - 57) / 8, 7 - (end_bit - 57) % 8)
   key = key_at(bytes, end_bit)
   low_bits.load_matches(bytes, at)
-  low_bits.left_shift_matches(bytes.load_le64(at), bytes, 8 * at, 0, shift)
-  prove low_bits.word_matches(key, bytes, end_bit - 64, 7, 64)
   prove every index in 0..count {
     word_of(key, width, index) == plain.code_before(text, position, depth + index)
   } by {
-    prove 0 <= index * width and index * width + width <= 57 and index < 29
     low_bits.field_is_number(key, bytes, end_bit - 64, 64 - index * width - width, width)
-    prove packed.item(bytes, width, position - 1 - depth - index - from)
-      == plain.code_at(text, position - 1 - depth - index)
-    prove (position - 1 - depth - index - from) * width == end_bit - index * width - width
   }
 }
 
@@ -189,17 +170,11 @@ pub proof fn keys_compare(a: u64, b: u64, width: Width, count: Int) {
       and (word_of(a, width, same) < word_of(b, width, same)) == (a < b)
   }
 
-  zeros = (a ^ b).leading_zeros()
-  prove 0 <= same * width <= zeros by { cases width }
   prove every index in 0..same { word_of(a, width, index) == word_of(b, width, index) } by {
-    prove 0 <= index * width and index * width + width <= same * width
     fields_compare(a, b, index * width, width)
   }
 
-  if same < count {
-    prove zeros < same * width + width and same * width + width <= 64 by { cases width }
-    fields_compare(a, b, same * width, width)
-  }
+  if same < count { fields_compare(a, b, same * width, width) }
 }
 
 pub spec fn Layout.is_well_formed_page(self, page: Int, bytes: [u8]) -> Bool {
@@ -214,7 +189,6 @@ pub proof fn whole_has_page(layout: Layout, whole: [u8], text: [u32], page: Int)
   claim layout.is_page_of(page, layout.page_in(whole, page), text)
 
   (from, to) = layout.page_range(page)
-  pages_follow(layout, page)
   packs_part(
     whole,
     from,
@@ -233,35 +207,21 @@ pub proof fn page_is_well_formed(layout: Layout, page: Int, bytes: [u8], text: [
   claim layout.is_well_formed_page(page, bytes)
 
   (from, to, width) = (layout.page_start(page), layout.page_start(page + 1), layout.width())
-  pages_follow(layout, page)
-  prove 0 <= (to - from) * width
   packs_part(bytes, 8 * width, bytes.size, width, text, from - lead, to, from, to)
-  unfold packs(bytes[8 * width..], width, text, from, to)
-  prove every index in 0..to - from {
-    packed.item(bytes[8 * width..], width, index) == plain.code_at(text, from + index)
-  }
 }
 
 proof fn position_is_in_page(layout: Layout, position: Int) {
   require 0 <= position <= layout.size
 
   spec page = position >> layout.page_bits
-  claim 0 <= page < layout.page_count() by { cases layout.page_bits }
-  claim position % (1 << layout.page_bits) == position - layout.page_start(page) by {
-    cases layout.page_bits
-  }
+  claim 0 <= page < layout.page_count()
+  claim position % (1 << layout.page_bits) == position - layout.page_start(page)
 
-  claim position & ((1 << layout.page_bits) - 1) == position % (1 << layout.page_bits) by {
-    cases layout.page_bits
-  }
+  claim position & ((1 << layout.page_bits) - 1) == position % (1 << layout.page_bits)
 
-  claim layout.page_start(page) <= position <= layout.page_start(page + 1) by {
-    cases layout.page_bits
-  }
+  claim layout.page_start(page) <= position <= layout.page_start(page + 1)
 
-  claim position < layout.page_start(page + 1) or position == layout.size by {
-    cases layout.page_bits
-  }
+  claim position < layout.page_start(page + 1) or position == layout.size
 }
 
 pub proof fn page_has_code(pages: Pages, text: [u32], position: Int, back: Int) {
@@ -282,13 +242,6 @@ pub proof fn page_has_code(pages: Pages, text: [u32], position: Int, back: Int) 
   position_is_in_page(layout, position)
   prove layout.is_page_of(page, pages.pages[page], text)
   prove index * pages.width <= (lead + layout.page_size(page)) * pages.width
-  unfold packs(
-    pages.pages[page],
-    pages.width,
-    text,
-    layout.page_start(page) - lead,
-    layout.page_start(page + 1),
-  )
 }
 
 proof fn page_has_key(pages: Pages, text: [u32], position: Int, depth: Int) {
@@ -308,7 +261,6 @@ proof fn page_has_key(pages: Pages, text: [u32], position: Int, depth: Int) {
 
   layout = pages.layout
   position_is_in_page(layout, position)
-  prove layout.is_page_of(page, pages.pages[page], text)
   key_has_context(
     pages.pages[page],
     pages.width,
@@ -326,12 +278,9 @@ pub proof fn pages_read_back(pages: Pages, text: [u32]) {
   require pages.hold(text)
   claim pages.numbers() == text and pages.layout.is_for(text)
 
-  prove pages.layout.is_for(text)
   prove every position in 0..text.size { pages.stored(position, 0) == text[position] + 1 } by {
     page_has_code(pages, text, position, 0)
   }
-
-  unfold pages.numbers()
 }
 
 proof fn shift_moves_field(key: u64, code: u64, offset: Int, width: Width) {
@@ -353,9 +302,6 @@ pub proof fn key_takes_word(key: u64, code: u64, width: Width, count: Int) {
   claim every index in 1..count + 1 {
     word_of(longer, width, index) == word_of(key, width, index - 1)
   } by {
-    prove 0 <= (index - 1) * width and (index + 1) * width <= (count + 1) * width
     shift_moves_field(key, code, (index - 1) * width, width)
   }
-
-  prove (longer >> (64 - width)) & low_bits.low_mask(width) == code by { cases width }
 }

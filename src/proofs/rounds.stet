@@ -100,8 +100,6 @@ proof fn key_is_right(round: Round, text: [u32], key: u64, position: Int) {
   prove every index in 0..round.words {
     pages.word_of(made, round.width, index) == pages.word_of(key, round.width, index)
   } by {
-    prove 0 <= index * round.width
-      and index * round.width + round.width <= round.words * round.width
     masking_keeps_field(
       key,
       u64(position),
@@ -126,9 +124,7 @@ proof fn shift_drops_field(key: u64, offset: Int, width: Width) {
 
   spec mask = low_bits.low_mask(width)
   claim ((key <<% width) >> (64 - offset - width)) & mask
-      == (key >> (64 - offset - 2 * width)) & mask by {
-    cases width
-  }
+    == (key >> (64 - offset - 2 * width)) & mask
 }
 
 proof fn first_key_is_right(round: Round, text: [u32], key: u64, position: Int) {
@@ -148,7 +144,6 @@ proof fn first_key_is_right(round: Round, text: [u32], key: u64, position: Int) 
   prove every index in 0..round.words {
     pages.word_of(key <<% width, width, index) == pages.word_of(key, width, index + 1)
   } by {
-    prove 0 <= index * width and index * width + width <= round.words * width
     shift_drops_field(key, index * width, width)
   }
 
@@ -190,8 +185,6 @@ proof fn page_is_packed(whole: [u8], width: Width, text: [u32], page_start: Int)
   claim 0 <= page_start * width / 8 <= whole.size
   claim packs(whole[page_start * width / 8..], width, text, page_start - pages.lead, text.size)
 
-  unfold packs(whole, width, text, -pages.lead, text.size)
-  prove 0 <= page_start * width <= text.size * width
   pages.packs_part(
     whole,
     page_start * width / 8,
@@ -277,23 +270,8 @@ proof fn skips_to(
       == first_rank(text, first_code, word_starts, word, to)
   } by {
     code = first_code + word
-    plain.tally_joins_codes(text, first_code, code, end_code, low, high)
-    plain.tally_joins_codes(text, code, code + 1, end_code, low, high)
     plain.tally_joins_positions(text, code, code + 1, 0, low, high)
   }
-}
-
-proof fn word_has_room(text: [u32], first_code: Int, word_starts: [u32], word: Int, done: Int) {
-  require are_word_starts(text, first_code, word_starts),
-    0 <= word < word_starts.size - 1,
-    0 <= done <= text.size
-  claim first_rank(text, first_code, word_starts, word, text.size) == word_starts[word + 1]
-  claim word_starts[word]
-    <= first_rank(text, first_code, word_starts, word, done)
-    <= word_starts[word + 1]
-
-  plain.tally_joins_codes(text, first_code, first_code + word, first_code + word + 1, 0, text.size)
-  plain.tally_joins_positions(text, first_code + word, first_code + word + 1, 0, done, text.size)
 }
 
 proof fn has_free_place(
@@ -311,8 +289,6 @@ proof fn has_free_place(
 
   claim next.size == word_starts.size
     and word_starts[word] <= next[word] < word_starts[word + 1] <= word_starts[word_starts.size - 1]
-
-  word_has_room(text, first_code, word_starts, word, position + 1)
 }
 
 proof fn gathers_one(
@@ -346,15 +322,6 @@ proof fn gathers_one(
   claim are_next(text, first_code, word_starts, position + 1, later)
 
   has_free_place(text, first_code, word_starts, position, next)
-  unfold round.has_gathered(text, first_code, word_starts, position, keys)
-  unfold are_next(text, first_code, word_starts, position, next)
-  prove every other in 0..word_starts.size - 1 {
-    first_rank(text, first_code, word_starts, other, position + 1)
-        == next[other] + Int(other == word)
-      and next[other] <= word_starts[other + 1]
-  } by {
-    word_has_room(text, first_code, word_starts, other, position)
-  }
 }
 
 spec fn is_shared_by_word(shared: [u8], word_starts: [u32]) -> Bool {
@@ -404,13 +371,9 @@ proof fn first_keys_are_in_order(
   claim plain.are_all_after(text, first_code, first_code + count, positions)
   claim are_rearranged(text, positions, positions, 1)
 
-  unfold round.has_gathered(text, first_code, word_starts, text.size, keys)
   plain.tally_of_no_codes(text, first_code, 0, text.size)
-  positions_are_masked(keys, round.position_mask)
   prove every word in 0..count {
     first_rank(text, first_code, word_starts, word, text.size) == word_starts[word + 1]
-  } by {
-    word_has_room(text, first_code, word_starts, word, 0)
   }
 
   prove every rank in 0..keys.size {
@@ -419,19 +382,6 @@ proof fn first_keys_are_in_order(
       and 0 <= positions[rank] < text.size
       and code_before(text, positions[rank], 0) == first_code + word
       and first_rank(text, first_code, word_starts, word, positions[rank]) == rank
-  }
-
-  prove every rank in 1..keys.size {
-    plain.follows(text, positions[rank - 1], positions[rank], shared[rank], 1)
-  } by {
-    (before, word) =
-      (word_of_rank(word_starts, rank - 1, count), word_of_rank(word_starts, rank, count))
-    prove before <= word
-    prove (before == word) == (word_starts[word] != rank)
-  }
-
-  prove every later in 0..keys.size {
-    every earlier in 0..later { positions[earlier] != positions[later] }
   }
 
   plain.distinct_are_all_after(text, first_code, first_code + count, positions)
@@ -450,11 +400,6 @@ spec fn has_zeros(shared: [u8]) -> Bool {
   shared.size >= padding
     and shared[0] == 0
     and every rank in shared.size - padding..shared.size { shared[rank] == 0 }
-}
-
-proof fn sorted_has_zeros(text: [u32], positions: [Int], shared: [u8], depth: Int) {
-  require plain.are_sorted(text, positions, shared, depth), shared.size == positions.size + padding
-  claim has_zeros(shared)
 }
 
 proof fn untied_is_sorted(text: [u32], positions: [Int], shared: [u8], depth: Int) {
@@ -492,16 +437,6 @@ spec fn rank_flags(shared: [u8], depth: u8) -> [Bool] {
     .map(rank => is_tied(shared, depth, rank) or is_tied(shared, depth, rank + 1))
 }
 
-proof fn bits_of_neighbors(next: u64, carried: u64, k: Int) {
-  require carried <= 1, 0 <= k < 64
-
-  spec previous = (next <<% 1) | carried
-  spec is_previous = if k == 0 { carried == 1 } else { has_bit(next, k - 1) }
-  claim has_bit(next ^ previous, k) == (has_bit(next, k) != is_previous) by bits
-  claim has_bit(next | previous, k) == (has_bit(next, k) or is_previous) by bits
-  claim next >> 63 == Int(has_bit(next, 63)) by bits
-}
-
 proof fn masks_have_flags(shared: [u8], depth: u8, at: Int, next: u64, carried: u64) {
   require 0 <= at, at + 65 <= shared.size, carried == Int(shared[at] == depth)
   require every k in 0..64 { has_bit(next, k) == (shared[at + 1 + k] == depth) }
@@ -509,17 +444,13 @@ proof fn masks_have_flags(shared: [u8], depth: u8, at: Int, next: u64, carried: 
   spec previous = (next <<% 1) | carried
   claim every k in 0..64 {
     has_bit(next ^ previous, k) == edge_flags(shared, depth)[at + k]
-  } by {
-    bits_of_neighbors(next, carried, k)
   }
 
   claim every k in 0..64 {
     has_bit(next | previous, k) == rank_flags(shared, depth)[at + k]
-  } by {
-    bits_of_neighbors(next, carried, k)
   }
 
-  claim next >> 63 == Int(shared[at + 64] == depth) by { bits_of_neighbors(next, carried, 0) }
+  claim next >> 63 == Int(shared[at + 64] == depth)
 }
 
 // Whether first..=last is the first run of ties from `from` on.
@@ -579,19 +510,7 @@ proof fn ties_alternate(edges: [u32], shared: [u8], depth: u8, end: Int, index: 
   claim from <= to
     and every rank in from..to + 1 { is_tied(shared, depth, rank) == (index % 2 == 1) }
 
-  unfold bit_lists.lists(edges, edge_flags(shared, depth), end)
-  if index > 0 {
-    ties_alternate(edges, shared, depth, end, index - 1)
-    prove edge_flags(shared, depth)[edges[index - 1]]
-  }
-
-  prove is_tied(shared, depth, from) == (index % 2 == 1)
-  prove every rank in from..to { not edge_flags(shared, depth)[rank] }
-  prove every rank in from..to {
-    is_tied(shared, depth, rank) == is_tied(shared, depth, rank + 1)
-  }
-
-  prove every rank in from..to + 1 { is_tied(shared, depth, rank) == (index % 2 == 1) }
+  if index > 0 { ties_alternate(edges, shared, depth, end, index - 1) }
 }
 
 proof fn edges_are_runs(edges: [u32], shared: [u8], depth: u8, end: Int) {
@@ -603,16 +522,6 @@ proof fn edges_are_runs(edges: [u32], shared: [u8], depth: u8, end: Int) {
 
   ties_alternate(edges, shared, depth, end, edges.size)
   prove not is_tied(shared, depth, end)
-  prove edges.size % 2 == 0
-  prove every run in 0..edges.size / 2 {
-    is_run(shared, depth, end_of_runs(edges, run), edges[2 * run], edges[2 * run + 1])
-  } by {
-    ties_alternate(edges, shared, depth, end, 2 * run)
-    ties_alternate(edges, shared, depth, end, 2 * run + 1)
-    ties_alternate(edges, shared, depth, end, 2 * run + 2)
-    prove is_tied(shared, depth, edges[2 * run + 1])
-      and not is_tied(shared, depth, edges[2 * run + 1] + 1)
-  }
 }
 
 proof fn ranks_are_tied(ranks: [u32], shared: [u8], depth: u8, end: Int) {
@@ -621,19 +530,6 @@ proof fn ranks_are_tied(ranks: [u32], shared: [u8], depth: u8, end: Int) {
     depth > 0,
     end >= shared.size - padding
   claim are_tied(ranks, shared, depth)
-
-  unfold bit_lists.lists(ranks, rank_flags(shared, depth), end)
-  prove every index, rank in ranks {
-    is_next_tied(shared, depth, if index == 0 { 0 } else { ranks[index - 1] + 1 }, rank)
-  } by {
-    from = if index == 0 { 0 } else { ranks[index - 1] + 1 }
-    prove rank_flags(shared, depth)[rank]
-    prove from <= rank and every other in from..rank { not rank_flags(shared, depth)[other] }
-    prove from == rank or not rank_flags(shared, depth)[rank - 1]
-  }
-
-  last = if ranks.size == 0 { 0 } else { ranks[ranks.size - 1] + 1 }
-  prove every rank in last..end { not rank_flags(shared, depth)[rank] }
 }
 
 // Later rounds
@@ -681,15 +577,7 @@ proof fn ranks_have_keys(
     }
   }
 
-  if count > 0 {
-    ranks_have_keys(round, text, keys, shared, ranks, count - 1)
-    prove is_next_tied(
-      shared,
-      round.depth,
-      if count == 1 { 0 } else { ranks[count - 2] + 1 },
-      ranks[count - 1],
-    )
-  }
+  if count > 0 { ranks_have_keys(round, text, keys, shared, ranks, count - 1) }
 }
 
 proof fn nothing_is_sorted(round: Round, text: [u32], keys: [u64], shared: [u8], ranks: [u32]) {
@@ -736,21 +624,12 @@ proof fn sorts_one_run(
       and plain.agree(text, key & round.position_mask, positions[first], round.depth)
   }
 
-  prove every key in keys[first..last + 1] {
-    round.is_key(text, key)
-      and plain.agree(text, key & round.position_mask, positions[first], round.depth)
-  }
-
   prove every rank in first..last + 1 {
     round.is_key(text, keys[rank])
       and plain.agree(text, keys[rank] & round.position_mask, positions[rank], round.depth)
-  } by {
-    prove keys[first..last + 1][rank - first] == keys[rank]
   }
 
-  prove before == before[..first] + before[first..last + 1] + before[last + 1..]
   prove keys == before[..first] + keys[first..last + 1] + before[last + 1..]
-  prove is_permutation(keys, before)
 }
 
 spec fn Round.new_shared(self, keys: [u64], shared: [u8], rank: Int) -> Int {
@@ -788,10 +667,8 @@ proof fn round_is_done(
   claim every key in keys { key & round.position_mask < text.size }
 
   unfold round.has_sorted(text, keys, first_keys, first_shared, done)
-  unfold plain.are_sorted(text, before, first_shared, round.depth)
   positions_are_masked(keys, round.position_mask)
   positions_are_masked(first_keys, round.position_mask)
-  prove is_permutation(positions, before)
   prove every rank in 1..keys.size {
     plain.follows(
       text,
@@ -803,7 +680,6 @@ proof fn round_is_done(
   } by {
     prove plain.follows(text, before[rank - 1], before[rank], first_shared[rank], round.depth)
     prove plain.agree(text, positions[rank - 1], before[rank - 1], round.depth)
-    prove plain.agree(text, positions[rank], before[rank], round.depth)
     if first_shared[rank] == round.depth { tie_is_settled(round, text, keys[rank - 1], keys[rank]) }
   }
 }
@@ -819,12 +695,4 @@ proof fn tie_is_settled(round: Round, text: [u32], a: u64, b: u64) {
   claim plain.follows(text, first, second, round.depth + same, round.depth + round.words)
 
   pages.keys_compare(a, b, round.width, round.words)
-  unfold round.is_key(text, a)
-  unfold round.is_key(text, b)
-  prove every depth in round.depth..round.depth + same {
-    code_before(text, first, depth) == code_before(text, second, depth)
-  } by {
-    prove pages.word_of(a, round.width, depth - round.depth)
-      == pages.word_of(b, round.width, depth - round.depth)
-  }
 }

@@ -20,34 +20,12 @@ spec fn half_byte(bytes: [u8], rank: Int) -> u8 {
   if rank % 2 == 0 { byte % 16 } else { byte / 16 }
 }
 
-proof fn load_gives_position(bytes: [u8], position_bytes: PositionBytes, rank: Int) {
-  require 0 <= rank, position_bytes * rank + 4 <= bytes.size
-
-  spec loaded = bytes.load_le32(position_bytes * rank)
-  claim position_in(bytes, position_bytes, rank)
-      == if position_bytes == 3 { loaded % (1 << 24) } else { Int(loaded) } by {
-    cases position_bytes
-  }
-}
-
-proof fn load_has_halves(bytes: [u8], at: Int) {
-  require 0 <= at, at + 8 <= bytes.size
-  claim bytes.load_le64(at) & 0xffff_ffff == number_in(bytes, at)
-  claim bytes.load_le64(at) >> 32 == number_in(bytes, at + 4)
-}
-
 proof fn position_is_item(bytes: [u8], position_bytes: PositionBytes, rank: Int) {
   require 0 <= rank
   claim packed.item(bytes, 8 * position_bytes, rank) == position_in(bytes, position_bytes, rank)
 
   at = if position_bytes == 3 { 3 * rank } else { 4 * rank }
-  prove rank * (8 * position_bytes) == 8 * at by { cases position_bytes }
-  prove every k in at..at + 4 { low_bits.number_at(bytes, 8 * k, 8) == byte_in(bytes, k) } by {
-    low_bits.byte_is_number(bytes, k)
-  }
 
-  low_bits.number_splits(bytes, 8 * at, 8, 8)
-  low_bits.number_splits(bytes, 8 * at, 16, 8)
   low_bits.number_splits(bytes, 8 * at, 24, 8)
 }
 
@@ -239,21 +217,11 @@ proof fn words_start_at_breaks(text: [u32], first_code: Int, sorted: Sorted) {
     and every start in starts { start <= sorted.size() and sorted.shared[start] == 0 }
 
   plain.tally_of_no_codes(text, first_code, 0, text.size)
-  unfold plain.are_sorted(text, sorted.positions(), sorted.shared, max_depth)
   prove every word, start in starts { start <= sorted.size() and sorted.shared[start] == 0 } by {
     if 0 < start < sorted.size() {
       before = sorting.word_of_rank(starts, start - 1, starts.size - 1)
       after = sorting.word_of_rank(starts, start, starts.size - 1)
       prove before < word <= after
-      prove code_before(text, sorted.positions()[start - 1], 0)
-        != code_before(text, sorted.positions()[start], 0)
-      prove plain.follows(
-        text,
-        sorted.positions()[start - 1],
-        sorted.positions()[start],
-        sorted.shared[start],
-        max_depth,
-      )
     }
   }
 }
@@ -285,36 +253,6 @@ proof fn grows_one(
   }
 
   claim is_growing(more_spans, more_children, more_depths, sorted)
-
-  prove every other in 0..index {
-    is_divided(
-      more_spans,
-      first_children[other],
-      first_children[other + 1],
-      more_depths,
-      other,
-      sorted,
-    )
-  } by {
-    unfold is_divided(
-      spans,
-      first_children[other],
-      first_children[other + 1],
-      depths,
-      other,
-      sorted,
-    )
-    unfold is_divided(
-      more_spans,
-      first_children[other],
-      first_children[other + 1],
-      more_depths,
-      other,
-      sorted,
-    )
-  }
-
-  prove is_divided(more_spans, spans.size, more_spans.size, more_depths, index, sorted)
 }
 
 // What a shard says of its text
@@ -437,15 +375,12 @@ proof fn node_divides(text: [u32], shard: Shard, tree: Tree, sorted: Sorted, ind
   claim tree.node(index).is_leaf() or shard.divides(text, tree.node(index), tree.depths[index])
 
   (parent, depth) = (tree.node(index), tree.depths[index])
-  unfold shard.divides(text, parent, depth)
   if not parent.is_leaf() and depth < max_depth {
     unfold is_divided(tree.spans, parent.from, parent.to, tree.depths, index, sorted)
-    prove are_children(tree.spans, parent.from, parent.to, tree.spans[index], depth, sorted)
     prove every child in Int(parent.from)..parent.to {
       shard.child_of(parent, child) == tree.node(child)
     }
 
-    prove every child in Int(parent.from)..parent.to { shard.is_child(text, parent, child, depth) }
     prove every child in Int(parent.from)..parent.to {
       tree.node(child).is_leaf() or shard.divides(text, tree.node(child), depth + 1)
     } by {
@@ -493,20 +428,9 @@ proof fn encoding_is_right(
   claim is_shard_of(text, shape, index, bytes)
   claim is_well_formed(shape, index, bytes)
 
-  prove is_shard_of_size(shape, index, bytes)
-
   (shard, offsets) = (view(shape, index, bytes), offsets_in(bytes, position_bytes(shape)))
-  prove every node in 0..tree.spans.size + 1 {
-    number_in(shard.links, 8 * node) == number_in(bytes, offsets.links + 8 * node)
-      and number_in(shard.links, 8 * node + 4) == number_in(bytes, offsets.links + 8 * node + 4)
-  }
-
-  prove every node in 0..tree.words.size {
-    shard.word_of(node) == number_in(bytes, header_size + 4 * node)
-  }
 
   prove shard.all_positions() == sorted.positions()
-  prove shard.has_tree(tree, sorted)
   tree_is_right(text, shape.first_code(index), shard, tree, sorted)
   links = bytes[offsets.links..offsets.positions]
   prove every node in 0..tree.spans.size + 1 {
@@ -514,16 +438,7 @@ proof fn encoding_is_right(
       and number_in(links, 8 * node + 4) == tree.first_children[node]
   }
 
-  prove every node in 0..tree.spans.size { is_link(links, shard.size, node) } by {
-    unfold is_divided(
-      tree.spans,
-      tree.first_children[node],
-      tree.first_children[node + 1],
-      tree.depths,
-      node,
-      sorted,
-    )
-  }
+  prove every node in 0..tree.spans.size { is_link(links, shard.size, node) }
 
   prove every rank in 0..sorted.size() {
     packed.item(shard.positions, 8 * position_bytes(shape), rank) == sorted.positions()[rank]
@@ -628,11 +543,13 @@ proof fn children_are_in_order(
   decreases later - earlier
   claim shard.child_of(parent, earlier).end <= shard.child_of(parent, later).first
 
-  unfold shard.divides(text, parent, depth)
   if earlier + 1 < later {
     children_are_in_order(shard, text, parent, depth, earlier, later - 1)
-    prove shard.is_child(text, parent, later - 1, depth)
   }
+}
+
+pub spec fn Shard.has_rising_keys(self, parent: Node) -> Bool {
+  interpolation.is_rising(@words, parent.from, parent.to)
 }
 
 // The keys that the search is given are sorted, with no repeats.
@@ -641,14 +558,11 @@ pub proof fn keys_rise(shard: Shard, text: [u32], parent: Node, depth: Int) {
     shard.all_share(parent, depth),
     shard.divides(text, parent, depth),
     0 <= depth < max_depth
-  claim interpolation.is_rising(shard.words, parent.from, parent.to)
+  claim shard.has_rising_keys(parent)
 
-  unfold shard.divides(text, parent, depth)
   prove every earlier in Int(parent.from)..parent.to {
     every later in earlier + 1..parent.to { shard.word_of(earlier) < shard.word_of(later) }
   } by {
-    prove shard.is_child(text, parent, earlier, depth)
-      and shard.is_child(text, parent, later, depth)
     children_are_in_order(shard, text, parent, depth, earlier, later)
     codes_rise(
       shard,
@@ -697,9 +611,6 @@ pub proof fn boundary_is_after_child(
     }
   }
 
-  unfold shard.divides(text, parent, depth)
-  prove boundary == parent.from or shard.is_child(text, parent, boundary - 1, depth)
-  prove boundary == parent.to or shard.is_child(text, parent, boundary, depth)
   next = shard.child_of(parent, boundary)
   prove every rank in Int(parent.first)..parent.end {
     if shard.code_of(text, rank, depth) == code {
@@ -737,14 +648,4 @@ pub proof fn word_shares_one(shard: Shard, text: [u32], first_code: Int, index: 
 
   spec child = shard.child_of(shard.root(), index)
   claim shard.all_share(child, 1)
-
-  prove every rank in child.first + 1..child.end { shard.all_shared()[rank] >= 1 } by {
-    prove plain.follows(
-      text,
-      shard.all_positions()[rank - 1],
-      shard.all_positions()[rank],
-      shard.all_shared()[rank],
-      max_depth,
-    )
-  }
 }

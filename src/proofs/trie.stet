@@ -27,14 +27,6 @@ proof fn shard_is_sorted(trie: Trie, shard: Int) {
     positions,
   )
   claim every position in positions { 0 <= position < trie.text.size }
-
-  unfold trie.has_shard(shard)
-  plain.all_after_are_inside(
-    trie.numbers(),
-    trie.shape.first_code(shard),
-    trie.shape.first_code(shard + 1),
-    positions,
-  )
 }
 
 // Walks
@@ -72,14 +64,9 @@ proof fn first_step_has_word(trie: Trie, walk: Walk) {
   claim shard.all_share(shard.child_of(shard.root(), walk.code - first_code), 1)
 
   unfold trie.has_shard(walk.shard)
-  sorting.shards_follow(trie.shape, walk.shard)
   sorting.code_has_one_shard(trie.shape, walk.code)
   prove Int(walk.code) & ((1 << trie.shard_bits) - 1)
-      == walk.code - ((Int(walk.code) >> trie.shard_bits) << trie.shard_bits) by {
-    cases trie.shard_bits
-  }
-
-  shards.word_shares_one(shard, trie.numbers(), first_code, walk.code - first_code)
+    == walk.code - ((Int(walk.code) >> trie.shard_bits) << trie.shard_bits)
 }
 
 // Contexts
@@ -94,8 +81,6 @@ proof fn wanted_is_word(trie: Trie, position: Int, words: [u32], depth: Int) {
   claim has_words(trie.numbers(), position, words, depth + 1)
     == (has_words(trie.numbers(), position, words, depth)
       and code_before(trie.numbers(), position, depth) == trie.wanted(words, depth))
-
-  pages.pages_read_back(trie.text, trie.numbers())
 }
 
 // Whether the walk is in the words' shard, and the node has just the ranks with their last
@@ -145,7 +130,6 @@ proof fn empty_context_is_right(trie: Trie, words: [u32]) {
   claim trie.is_context(trie.empty_context(), words)
   claim if words.size == 0 or words[words.size - 1] >= trie.word_limit { trie.lacks(words, 1) }
 
-  pages.pages_read_back(trie.text, trie.numbers())
   prove plain.places_after(trie.numbers(), words, 0).size == trie.numbers().size
 }
 
@@ -156,7 +140,6 @@ proof fn ranks_are_context(trie: Trie, walk: Walk, node: Node, words: [u32], len
     0 < length <= min(words.size, max_depth)
   claim trie.is_context(walk.context(node, length), words)
 
-  shard_is_sorted(trie, walk.shard)
   positions = trie.shards[walk.shard].all_positions()
   plain.ranks_are_places(
     trie.numbers(),
@@ -182,7 +165,6 @@ proof fn shard_lacks(trie: Trie, shard: Int, words: [u32], length: Int) {
 
   claim trie.lacks(words, length)
 
-  shard_is_sorted(trie, shard)
   if length <= words.size {
     plain.ranks_are_places(
       trie.numbers(),
@@ -194,12 +176,6 @@ proof fn shard_lacks(trie: Trie, shard: Int, words: [u32], length: Int) {
       words,
       length,
     )
-    prove plain.places_after(trie.numbers(), words, length).size == 0
-    prove every position in 0..trie.numbers().size {
-      not has_words(trie.numbers(), position, words, length)
-    } by {
-      prove range_list(0, trie.numbers().size)[position] == position
-    }
   }
 }
 
@@ -231,8 +207,6 @@ proof fn step_follows_words(trie: Trie, before: Walk, walk: Walk, step: Step, wo
   prove every rank in 0..Int(trie.shards[walk.shard].size) {
     has_words(trie.numbers(), trie.position_of(walk.shard, rank), words, before.depth + 1)
       == (before.node.first <= rank < before.node.end and trie.has_next_word(before, rank))
-  } by {
-    wanted_is_word(trie, trie.position_of(walk.shard, rank), words, before.depth)
   }
 
   if step == :absent { shard_lacks(trie, walk.shard, words, before.depth + 1) }
@@ -246,7 +220,6 @@ proof fn longest_is_of_history(trie: Trie, context: Context, history: [u32]) {
   claim trie.is_longest(context, history)
 
   text = trie.numbers()
-  unfold trie.is_context(context, recent)
   prove every position in 0..text.size {
     has_words(text, position, recent, context.length)
         == has_words(text, position, history, context.length)
@@ -380,13 +353,6 @@ proof fn keys_give_match(trie: Trie, search: LeafSearch, words: [u32], key: u64,
 
   pages.keys_compare(key, search.key, trie.text.width, trie.text.key_words)
   pages.pages_read_back(trie.text, trie.numbers())
-  prove has_words(trie.numbers(), search.position, words, depth)
-  prove every back in Int(depth)..length {
-    code_before(trie.numbers(), search.position, back) == trie.wanted(words, back)
-  } by {
-    prove pages.word_of(key, trie.text.width, back - depth)
-      == pages.word_of(search.key, trie.text.width, back - depth)
-  }
 }
 
 proof fn others_do_no_better(
@@ -419,18 +385,12 @@ proof fn others_do_no_better(
   }
 
   (shard, text) = (trie.shards[search.walk.shard], trie.numbers())
-  shard_is_sorted(trie, search.walk.shard)
   shards.run_has_those_that_agree(shard, text, left, near, length, search.rank)
   shards.run_has_those_that_agree(shard, text, left, same, length + 1, search.rank)
   prove every rank in Int(left.first)..left.end {
     first <= rank < end
       or not has_words(text, trie.position_of(search.walk.shard, rank), words, length + 1)
   } by {
-    position = trie.position_of(search.walk.shard, rank)
-    wanted_is_word(trie, position, words, length)
-    prove plain.agree(text, position, search.position, length)
-    prove near.first <= rank < near.end
-    prove not plain.agree(text, position, search.position, length + 1)
     shards.codes_rise(shard, text, near, length, min(rank, search.rank), max(rank, search.rank))
   }
 }
@@ -452,7 +412,6 @@ proof fn run_is_context(trie: Trie, search: LeafSearch, run: Node, words: [u32])
   claim trie.is_context(leaf.context(run, search.length), words)
 
   (text, best) = (trie.numbers(), trie.position_of(leaf.shard, search.best_rank))
-  shard_is_sorted(trie, leaf.shard)
   shards.run_has_those_that_agree(
     trie.shards[leaf.shard],
     text,
@@ -461,13 +420,6 @@ proof fn run_is_context(trie: Trie, search: LeafSearch, run: Node, words: [u32])
     search.length,
     search.best_rank,
   )
-  prove every rank in 0..Int(trie.shards[leaf.shard].size) {
-    (run.first <= rank < run.end)
-      == has_words(text, trie.position_of(leaf.shard, rank), words, search.length)
-  } by {
-    prove has_words(text, trie.position_of(leaf.shard, rank), words, search.length)
-      == plain.agree(text, trie.position_of(leaf.shard, rank), best, search.length)
-  }
 
   ranks_are_context(trie, leaf, run, words, search.length)
 }

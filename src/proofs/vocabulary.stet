@@ -48,13 +48,6 @@ spec fn are_starts_of(starts: [u32], letters: [u8], words: [[u8]], count: Int) -
 proof fn encoding_has_words(bytes: [u8], starts: [u32], letters: [u8], words: [[u8]]) {
   require bytes_hold(bytes, starts, letters), are_starts_of(starts, letters, words, words.size)
   claim is_well_formed(words.size, bytes) and dictionary_in(words.size, bytes) == words
-
-  at = 4 * starts.size
-  prove every number in 0..starts.size { start_in(bytes[..at], number) == start_in(bytes, number) }
-  prove every number, word in words { dictionary_in(words.size, bytes)[number] == word } by {
-    prove bytes[at..][starts[number]..starts[number + 1]]
-      == letters[starts[number]..starts[number + 1]]
-  }
 }
 
 // The order
@@ -91,20 +84,9 @@ spec fn is_renumbered(numbers: [u32], before: [u32], order: [u32]) -> Bool {
     and every index, number in numbers { order.get(number) == before[index] }
 }
 
-proof fn halves_are_apart(hashed: u64, number: u32) {
-  spec key = (hashed & 0xffff_ffff_0000_0000) | u64(number)
-  claim u32.wrap(key) == number and key >> 32 == hashed >> 32 by bits
-}
-
 proof fn permutation_is_order(order: [u32], numbers: [u32]) {
   require is_permutation(order, numbers), every place, number in numbers { number == place }
   claim is_order(order)
-
-  prove every number in 0..order.size {
-    any place in 0..order.size { order[place] == number }
-  } by {
-    prove order.has(numbers[number])
-  }
 }
 
 proof fn neighbors_give_order(words: [[u8]], order: [u32]) {
@@ -116,21 +98,6 @@ proof fn neighbors_give_order(words: [[u8]], order: [u32]) {
   prove every place in 1..sorted.size { is_before(sorted[place - 1], sorted[place]) } by {
     prove order[place - 1] != order[place] and sorted[place - 1] != sorted[place]
   }
-
-  prove every later in 0..sorted.size {
-    every earlier in 0..later { is_before(sorted[earlier], sorted[later]) }
-  } by {
-    order_carries(sorted, earlier, later)
-  }
-}
-
-proof fn order_carries(words: [[u8]], earlier: Int, later: Int) {
-  require 0 <= earlier < later < words.size,
-    every place in 1..words.size { is_before(words[place - 1], words[place]) }
-  decreases later - earlier
-  claim is_before(words[earlier], words[later])
-
-  if earlier + 1 < later { order_carries(words, earlier, later - 1) }
 }
 
 pub proof fn words_in_order_differ(words: [[u8]]) {
@@ -229,9 +196,6 @@ proof fn run_has_its_words(parts: [Part], index: Int, count: Int) {
   earlier_parts_come_first(parts, index + 1, parts.size)
   earlier_runs_come_first(part.runs, count + 1, part.runs.size)
   run = part.runs[count]
-  prove numbering.numbers_in(part.runs, count + 1)
-    == numbering.numbers_in(part.runs, count) + run.numbers()
-  prove numbering.spelled(parts, index + 1) == numbering.spelled(parts, index) + part.spelled()
   prove every offset in 0..run.size() {
     numbering.numbers_in(part.runs, part.runs.size)[skipped + offset] == run.at(offset)
       and numbering.spelled(parts, parts.size)[start + offset] == part.spelled()[skipped + offset]
@@ -260,11 +224,5 @@ proof fn numbers_spell(
 
   if count > 0 {
     numbers_spell(numbers, dictionaries, dictionary, text, count - 1)
-    (part, start) = (numbers.run_parts[count - 1], numbers.run_starts[count - 1])
-    prove run_spells(numbers.runs[count - 1], dictionaries[part], text, start)
-    prove spell(numbers.renumbered[part], dictionary, dictionaries[part])
-    prove every position in start..numbers.run_starts[count] {
-      dictionary.get(numbers.in_run(count - 1, position - start)) == text[position]
-    }
   }
 }
