@@ -24,6 +24,7 @@
   UTF-8, and its bytes are printed as they are. A byte-order mark at the start of a file is dropped.
 - Several texts are joined in order, so a phrase can run from one into the next.
 - The texts need at least one word, and have to come to less than 4 GiB, since counts have 32 bits.
+  A first-release model that claims more words than such a text could have is refused as too long.
 - A file of 4 MB or more that gets shorter while it's being learned is refused.
 - `count` includes occurrences that overlap.
 - A memory of 2.25 means 3 words for a quarter of the draws, and 2 for the rest.
