@@ -48,6 +48,16 @@ test "a model never overwrites its text" with scenarios {
   })
 }
 
+test "nor a text that's piped in, or that's given to --out by mistake" with scenarios {
+  with_texts(() => {
+    // These are `cat woes | sermon learn - -o woes` and `sermon learn -o *`.
+    result = run_command(each("learn - -o woes", "learn -o woes blessings"), input: woes)
+    expect scenarios.read_file("woes") == woes
+    message = "sermon: woes: it isn't a sermon model, so it won't be overwritten\n"
+    expect result == CommandResult { exit_code: 1, stderr: message }
+  })
+}
+
 test "whatever fails, the saved model is the old one or the new one" with scenarios {
   with_texts(() => {
     expect run_command("learn woes -o model") == CommandResult {}
