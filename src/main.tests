@@ -206,6 +206,34 @@ test "a text is still saved in the second format, byte for byte" with scenarios 
   })
 }
 
+table Learning | arguments: Str {
+  from_a_pipe  | "learn - -o kept"
+  from_another | "learn woes -o kept"
+  from_itself  | "learn woes kept -o ./kept"
+}
+
+test "however a model is learned, saving it leaves any text as it was" (
+  learning: Learning,
+  words: Text,
+) with scenarios {
+  // A text may even start as a model does.
+  text = "{each("", "sermon model\n")} {words}"
+  with_texts(() => {
+    scenarios.write_file("kept", text)
+    result = run_command(learning.arguments, input: "{text} Amen.")
+    expect scenarios.read_file("kept") == text and result.exit_code == 1
+  })
+}
+
+test "but it replaces an empty file, or a model of any release, even a torn one" with scenarios {
+  with_texts(() => {
+    model = each(first_model, second_model)
+    scenarios.write_file("model", model[..each(0, 20, model.size)])
+    expect run_command("learn woes -o model") == CommandResult {}
+    expect run_command("count model Woe unto").stdout == "3\n"
+  })
+}
+
 // It's nearly all spaces, which are quick to learn.
 fn large_text() -> Text { "Woe unto{" ".repeat(large_text_bytes)}you, scribes!" }
 

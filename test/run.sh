@@ -11,6 +11,8 @@ cmp model piped
 
 # A model can be printed, or saved through a link, which stays one.
 "$PROGRAM" learn woes -o /dev/stdout | cmp - model
+"$PROGRAM" learn woes -o /dev/stdout > printed
+cmp model printed
 ln -s linked pointer
 "$PROGRAM" learn woes -o pointer
 test -L pointer
@@ -23,7 +25,15 @@ if "$PROGRAM" learn woes -o link 2> err; then exit 1; fi
 grep -q overwrite err
 if "$PROGRAM" learn - -o woes < woes 2> err; then exit 1; fi
 grep -q overwrite err
+for out in woes link /dev/stdout; do
+  if cat woes | "$PROGRAM" learn - -o "$out" >> woes 2> err; then exit 1; fi
+  grep -q overwritten err
+done
 cmp woes original
+
+# So is one that's still being written when the learning starts.
+if { sleep 1; cat woes; } | tee late | "$PROGRAM" learn - -o late 2> err; then exit 1; fi
+cmp late original
 
 # A text needn't be UTF-8, and nor need the words that are looked up in it.
 printf 'Caf\351 society is vanity.' | "$PROGRAM" learn - -o latin
