@@ -26,6 +26,8 @@
 - The texts need at least one word, and have to come to less than 4 GiB, since counts have 32 bits.
   A first-release model that claims more words than such a text could have is refused as too long.
 - A file of 4 MB or more that gets shorter while it's being learned is refused.
+- `learn` only replaces a file that's empty or starts as a model does, and never one that it's
+  learning. To save over any other, remove it first.
 - `count` includes occurrences that overlap.
 - A memory of 2.25 means 3 words for a quarter of the draws, and 2 for the rest.
 - A sermon starts where a sentence of the text does, unless it has an opening. It draws `--words`

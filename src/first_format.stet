@@ -6,6 +6,9 @@ import crc
 import ./archive { Damaged }
 import ./column { Column }
 
+// Every one starts with this byte after its signature, since a `Model` has two fields.
+pub const first_byte: u8 = 0x82
+
 const checksum_size = 4
 const max_text_bytes = (1 << 32) - 1
 

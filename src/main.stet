@@ -153,8 +153,23 @@ fn read_fully(file: io.File, at: Int, edit into: [u8]) {
   if file.read_at(at, edit into) < into.size { fail file.error(:changed) }
 }
 
-fn learn(texts: [cli.FileOrDash], out: Path) {
+// Whether saving here would cost nothing but an older model. Any other file may be someone's only
+// copy of a text, even of the one that's being piped in.
+fn is_safe_to_replace(out: Path) -> Bool {
+  stat = io.stat(out) else return true
+  if stat.kind != :file or stat.size == 0 { return true }
+  model.starts_as_model(io.open(out).read_exact(0, archive.header.size) else [])
+}
+
+fn learn(texts: [cli.FileOrDash], file: cli.File) {
+  out = file.path()
   draft = read_texts(texts, io.stat(out))
+
+  // This comes after the reading, since the pipeline that gave the text may have saved it there.
+  if not is_safe_to_replace(out) {
+    fail Refusal { message: "{file.text()}: it isn't a sermon model, so it won't be overwritten" }
+  }
+
   if (io.stat_no_follow(out)?.kind else :file) == :file {
     file_changes.save_by_writer(out, (edit writer) => {
       Syncing { writer: used, .. } = draft.save(Syncing { writer: writer.take() })
@@ -220,7 +235,7 @@ fn preach(options: Preach) {
 fn run(command: Command) {
   match command {
     :preach(options) => preach(options)
-    :learn(texts, options) => learn(texts, options.out.path())
+    :learn(texts, options) => learn(texts, options.out)
     :sample(options) => io.with_stdout(add => sample.write(options.words, options.seed, add))
     :inspect(file) => io.with_stdout(add => add(inspection.report(load(file).model())))
     :count(file, words) => {

@@ -298,6 +298,12 @@ pub fn Draft.save<S: Sink>(self, take sink: S) -> S fails io.Error {
   finished
 }
 
+// Whether a file starts as a model in either format does. The rest of it may be damaged.
+pub fn starts_as_model(file: [u8]) -> Bool {
+  file.starts_with(archive.header)
+    or file.strip_prefix(archive.signature)?.first() == some(first_format.first_byte)
+}
+
 pub fn load(file: [u8]) -> Image {
   claim every image: Image {
     every index: Index {
