@@ -23,6 +23,14 @@ test "a model is learned, saved and asked for counts" with scenarios {
   })
 }
 
+test "a phrase with no words is refused" with scenarios {
+  with_texts(() => {
+    expect run_command("learn woes -o model") == CommandResult {}
+    result = run_command("count model ''")
+    expect result.stdout == "" and result.exit_code == 2
+  })
+}
+
 test "texts are joined in order, without their byte-order marks" with scenarios {
   with_texts(() => {
     expect run_command("learn blessings - woes -o model", input: "\u{feff}But") == CommandResult {}
