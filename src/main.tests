@@ -31,6 +31,33 @@ test "a phrase with no words is refused" with scenarios {
   })
 }
 
+table Argument | text: Str {
+  empty        | ""
+  blank        | " \t"
+  word         | "Woe"
+  padded       | " unto\n"
+  two_words    | "Woe unto"
+}
+
+test "a count is of the text's words that start the phrase, however that's divided" (
+  first: Argument,
+  second: Argument?,
+) with scenarios {
+  arguments = [first.text].list() + (if second is some(more) { [more.text].list() } else { [] })
+  (text, phrase) = (woes.words().list(), arguments.join(" "))
+  wanted = phrase.words().list()
+  with_texts(() => {
+    expect run_command("learn woes -o model") == CommandResult {}
+    result = run_command("count model '{arguments.join("' '")}'")
+    if wanted.is_empty() {
+      expect result.stdout == "" and result.exit_code == 2
+    } else {
+      starts = List.filled_by(text.size, at => text[at..].starts_with(wanted))
+      expect result == CommandResult { stdout: "{starts.count(each => each)}\n" }
+    }
+  })
+}
+
 test "texts are joined in order, without their byte-order marks" with scenarios {
   with_texts(() => {
     expect run_command("learn blessings - woes -o model", input: "\u{feff}But") == CommandResult {}
