@@ -28,7 +28,7 @@
 - A file of 4 MB or more that gets shorter while it's being learned is refused.
 - `learn` only replaces a file that's empty or starts as a model does, and never one that it's
   learning. To save over any other, remove it first.
-- `count` includes occurrences that overlap.
+- `count` includes occurrences that overlap. A phrase with no words is a bad command line.
 - A memory of 2.25 means 3 words for a quarter of the draws, and 2 for the rest.
 - A sermon starts where a sentence of the text does, unless it has an opening. It draws `--words`
   words, and up to 100 more to finish its sentence, which ends with `.`, `!` or `?`.

@@ -247,6 +247,10 @@ fn run(command: Command) {
 
 fn main() -> u8 {
   command = cli.read<Command>("sermon") catch e { return cli.report(e) }
+  if command is :count(_, words) and words.join(" ").words().count() == 0 {
+    return cli.report(cli.invalid("sermon", "the phrase has no words"))
+  }
+
   run(command) catch failure {
     message = match failure {
       Refusal(refusal) => refusal.message

@@ -34,6 +34,7 @@ test "a phrase with no words is refused" with scenarios {
 table Argument | text: Str {
   empty        | ""
   blank        | " \t"
+  no_break     | "\u{a0}"  // Only ASCII spaces part words, so this is one.
   word         | "Woe"
   padded       | " unto\n"
   two_words    | "Woe unto"
