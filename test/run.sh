@@ -35,6 +35,13 @@ cmp woes original
 if { sleep 1; cat woes; } | tee late | "$PROGRAM" learn - -o late 2> err; then exit 1; fi
 cmp late original
 
+# An answer that can't be printed is an error like any other.
+for command in 'count model Woe' 'inspect model' 'preach woes' sample 'learn woes -o /dev/stdout'; do
+  code=0
+  "$PROGRAM" $command > /dev/full 2> err || code=$?
+  test "$code $(cat err)" = '1 sermon: standard output: the disk is full'
+done
+
 # A text needn't be UTF-8, and nor need the words that are looked up in it.
 printf 'Caf\351 society is vanity.' | "$PROGRAM" learn - -o latin
 word=$(printf 'Caf\351')
