@@ -240,7 +240,7 @@ fn run(command: Command) {
     :inspect(file) => io.with_stdout(add => add(inspection.report(load(file).model())))
     :count(file, words) => {
       phrase = system.raw_name_bytes(words.join(" "))
-      Console.print("{load(file).model().count(phrase)}")
+      io.with_stdout(add => add("{load(file).model().count(phrase)}\n"))
     }
   }
 }
