@@ -323,6 +323,22 @@ test "a large text that gets shorter while it's being learned is refused" with s
   })
 }
 
+test "so is one that's rewritten halfway through, at the same size" with scenarios {
+  text = large_text()
+  with_texts(() => {
+    scenarios.write_file("large", text)
+    (result, _) = sim.pause_at_file_operation(
+      large_text_bytes / intake.piece_bytes / 2,
+      1m,
+      () => run_command("learn large -o model"),
+      _ => scenarios.write_file("large", text.upper_ascii()),
+    )
+
+    expect run_command("count model Woe unto YOU, SCRIBES!").stdout != "1\n"
+    expect result.stderr == "sermon: large: it has changed since it was read\n"
+  })
+}
+
 test "a large text that stays as it is can be learned" with scenarios {
   with_texts(() => {
     scenarios.write_file("large", "\u{feff}" + large_text())
