@@ -273,21 +273,20 @@ test "but it replaces an empty file, or a model of any release, even a torn one"
 // It's nearly all spaces, which are quick to learn.
 fn large_text() -> Text { "Woe unto{" ".repeat(large_text_bytes)}you, scribes!" }
 
-type Learned = shorter_text | refused | whole_text
+type Learned = later_text | refused | first_text
 
-// Cuts the text short just before one of the command's file operations, if it has that many.
-fn learn_while_shrinking(text: [u8], kept_bytes: Int, operation: Int) -> Learned? {
+// Writes over the text just before one of the command's file operations, if it has that many.
+fn learn_while_changing(text: [u8], later: [u8], operation: Int) -> Learned? {
   scenarios.write_file("large", text)
   scenarios.write_file("model", second_model)
-  (result, cut) = sim.pause_at_file_operation(
+  (result, changed) = sim.pause_at_file_operation(
     operation,
     1m,
     () => run_command("learn large -o model"),
-    _ => scenarios.main_host()
-      .edit_disk(disk => { disk.files["large"] = text[..kept_bytes].list() }),
+    _ => scenarios.write_file("large", later),
   )
 
-  if cut is none { return none }
+  if changed is none { return none }
   if result.exit_code != 0 {
     message = "sermon: large: it has changed since it was read\n"
     expect result == CommandResult { exit_code: 1, stderr: message }
@@ -296,30 +295,35 @@ fn learn_while_shrinking(text: [u8], kept_bytes: Int, operation: Int) -> Learned
   }
 
   saved = scenarios.read_file_bytes("model")
-  expect run_command("learn - -o whole", input: "Woe unto you, scribes!") == CommandResult {}
-  if saved == scenarios.read_file_bytes("whole") { return :whole_text }
-  expect run_command("learn - -o shorter", input: text[..kept_bytes].words().list().join(" "))
-    == CommandResult {}
-  expect saved == scenarios.read_file_bytes("shorter")
-  :shorter_text
+  expect run_command("learn - -o first", input: "Woe unto you, scribes!") == CommandResult {}
+  if saved == scenarios.read_file_bytes("first") { return :first_text }
+  expect run_command("learn - -o later", input: later.words().list().join(" ")) == CommandResult {}
+  expect saved == scenarios.read_file_bytes("later")
+  :later_text
 }
 
-test "a large text that gets shorter while it's being learned is refused" with scenarios {
+test "a large text that changes while it's being learned is refused" with scenarios {
   set_time_limit(120s)
 
-  // It loses its last byte, or all but its first words.
+  // It loses its last byte or all but its first words, or it's replaced by as much text or more.
   text = large_text()
-  kept_bytes = each(text.size - 1, 8)
+  later = each(
+    copy text[..text.size - 1],
+    copy text[..8],
+    text.upper_ascii(),
+    text.upper_ascii() + " Amen.",
+  )
+
   with_texts(() => {
     var outcomes = List<Learned>()
-    while learn_while_shrinking(text, kept_bytes, outcomes.size + 1) is some(outcome) {
+    while learn_while_changing(text, later, outcomes.size + 1) is some(outcome) {
       outcomes.push(outcome)
     }
 
-    // A cut only goes unnoticed before the reading starts, or after it ends.
+    // A change only goes unnoticed before the reading starts, or after it ends.
     expect outcomes.count(outcome => outcome == :refused) >= large_text_bytes / intake.piece_bytes
     outcomes.dedup()
-    expect outcomes == [:shorter_text, :refused, :whole_text]
+    expect outcomes == [:later_text, :refused, :first_text]
   })
 }
 
