@@ -25,7 +25,7 @@
 - Several texts are joined in order, so a phrase can run from one into the next.
 - The texts need at least one word, and have to come to less than 4 GiB, since counts have 32 bits.
   A first-release model that claims more words than such a text could have is refused as too long.
-- A file of 4 MB or more that gets shorter while it's being learned is refused.
+- A file of 4 MB or more is refused if its size or its time changes while it's being read.
 - `learn` only replaces a file that's empty or starts as a model does, and never one that it's
   learning. To save over any other, remove it first.
 - `count` includes occurrences that overlap. A phrase with no words is a bad command line.

@@ -99,7 +99,11 @@ fn read_texts(texts: [cli.FileOrDash], output: io.Stat?) -> Draft {
     size = reader.size() else 0
     if large_text_bytes <= size <= max_text_bytes and text.path() is some(path) {
       file = io.open(path)
+      opened = file.stat()
       taken.add(OnDisk { file, file_size: file.size() })
+
+      // It was read in pieces, which have to be from one version of it.
+      if file.stat() != opened { fail file.error(:changed) }
     } else {
       taken.add(InMemory { file: reader.read_all(max_bytes: max_text_bytes) })
     }
