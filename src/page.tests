@@ -63,6 +63,12 @@ test "a line has up to 72 characters, unless one word is longer" {
   expect laid_out("{full} ye {long} of") == "{full}\nye\n{long}\nof\n\nAmen.\n".bytes
 }
 
+test "so does a line of a text that isn't UTF-8" {
+  woe = concat([[u8(0x93)], "Woe!", [u8(0x94)]])  // This is “Woe!” in Windows-1252.
+  page = laid_out(List.filled(20, woe).join(" "))
+  expect page.split('\n').map(line => line.size) == [69, 69, 0, 5, 0]
+}
+
 test "a long paragraph ends with its sentence" {
   text = laid_out("Lo. {"woe ".repeat(70)}indeed. Lo.")
   expect text.split_bytes("\n\n").map(paragraph => paragraph.words().count()) == [72, 1, 1]
