@@ -22,7 +22,7 @@ fn plain_laid_out(text: [u8], is_quoted: [Bool]) -> List<u8> {
   for at, word in text.words().list() {
     opens = is_quoted.get(at) == true and is_quoted.get(at - 1) != true
     closes = is_quoted.get(at) == true and is_quoted.get(at + 1) != true
-    width = word.count(byte => byte is not 0x80..=0xbf) + Int(opens) + Int(closes)
+    width = (word.utf8()?.char_count() else word.size) + Int(opens) + Int(closes)
     if in_paragraph > 0 {
       fits = column + 1 + width <= 72
       page.push(if fits { ' ' } else { '\n' })
@@ -52,6 +52,16 @@ test "the page is the plain one" (seed: u64, size: u8, has_marks: Bool) {
   is_quoted = List.filled_by(if has_marks { words.size } else { 0 }, _ => rng.chance(0.7))
   text = words.join(" ")
   expect laid_out(text, is_quoted, rng.below(4)) == plain_laid_out(text, is_quoted)
+}
+
+test "and so it is for words of any bytes" (seed: u64, size: u8) {
+  var rng = random.new(seed)
+  words = List.filled_by(size, _ => {
+    List.filled_by(1 + rng.below(1 + rng.below(40)), _ => u8(33 + rng.below(223)))
+  })
+
+  text = words.join(" ")
+  expect laid_out(text, [], rng.below(4)) == plain_laid_out(text, [])
 }
 
 test "the page has every word in order, and then Amen" (words: List<u8>) {
