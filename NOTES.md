@@ -34,7 +34,8 @@
   words, and up to 100 more to finish its sentence, which ends with `.`, `!` or `?`.
 - An opening isn't counted toward `--words`, but is in the summary. The headings and the closing
   "Amen." are in neither.
-- Lines have up to 72 characters, unless one word is longer. A paragraph ends with the sentence that
-  takes it to 70 words. Sermons have headings only if there are several.
+- Lines have up to 72 characters, unless one word is longer. In a word that isn't UTF-8, each byte
+  is a character. A paragraph ends with the sentence that takes it to 70 words. Sermons have headings
+  only if there are several.
 - Without `--seed`, a seed is chosen at random, and the summary gives it.
 - The summary's percentage is rounded down, so 100% means every word.

@@ -81,14 +81,20 @@ inline fn Page.add(edit self, letters: [u8], size: Size, marks: Marks) {
   @size += end
 }
 
+// A word that isn't UTF-8 is taken to have a character for each byte, as in Latin-1.
 inline fn characters_in(letters: [u8], size: Size) -> Int {
+  continuations = continuations_in(letters, size)
+  if continuations == 0 or letters[..size].utf8() is none { size } else { size - continuations }
+}
+
+inline fn continuations_in(letters: [u8], size: Size) -> Int {
   if size > padding {
-    return letters[..size].count(byte => not is_utf8_continuation(byte))
+    return letters[..size].count(byte => is_utf8_continuation(byte))
   }
 
   first = letters[..padding]
   continuations = masks.bitmask_x16(k => is_utf8_continuation(first[k]))
-  size - (Int(continuations) & ((1 << size) - 1)).count_ones()
+  (Int(continuations) & ((1 << size) - 1)).count_ones()
 }
 
 inline fn is_utf8_continuation(byte: u8) -> Bool { (byte & 0xc0) == 0x80 }
