@@ -41,6 +41,7 @@ pub inline fn find(keys: [u8], from: u32, to: u32, key: u32, key_limit: u32) -> 
 
   // Whatever the keys are, it takes at most 6 probes more than a binary search might.
   claim result.probes <= 6 + (to - from).bit_width()
+  claim result.probes == count_up_to.calls.size
   claim terminates
   claim never panics
 
@@ -55,6 +56,7 @@ pub inline fn find(keys: [u8], from: u32, to: u32, key: u32, key_limit: u32) -> 
 
     invariant max(probes, max_guesses) + (high - low).bit_width()
       <= max_guesses + (to - from).bit_width()
+    invariant probes == count_up_to.calls.size
     decreases high - low
 
     middle = if probes < max_guesses {
