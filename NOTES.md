@@ -7,6 +7,13 @@
   lets the trie stop at a rare context, and it means that sharing a model shares the text.
 - **Must every context have a node of its own?** The spec says that contexts are stored in a trie.
   Here those that occur up to 30 times share leaves, which keeps the levels small.
+- **Should `Repent.’”` and `Weep.”)` end a sentence?** They don't here, though `Repent.”` and
+  `Repent.'"` do, so a sermon runs on to the next stop. Ending there would change what a saved model
+  of such a text preaches from a seed, which rule 3 forbids.
+- **Should a model be refused as a text?** `preach vicar.model`, without `--model`, learns the
+  file's bytes and prints binary nonsense. Any bytes are a text here.
+- **Must a forged model be refused?** One that's altered and given matching checksums can load, and
+  give false counts. Catching that would take about as long as learning the text, on every load.
 
 ## Rules that must always hold
 1. Every count in the model is what I'd get by scanning the text myself.
@@ -20,18 +27,23 @@
 6. Saving never costs me my text or leaves half a model, and a damaged model is refused.
 
 ## Other rules
-- A word is whatever lies between ASCII spaces, with its capitals and punctuation. A text needn't be
-  UTF-8, and its bytes are printed as they are. A byte-order mark at the start of a file is dropped.
+- A word is whatever lies between spaces, tabs, line ends and form feeds, with its capitals and
+  punctuation. A text needn't be UTF-8, and its bytes are printed as they are. A byte-order mark at
+  the start of a file is dropped.
 - Several texts are joined in order, so a phrase can run from one into the next.
 - The texts need at least one word, and have to come to less than 4 GiB, since counts have 32 bits.
   A first-release model that claims more words than such a text could have is refused as too long.
 - A file of 4 MB or more is refused if its size or its time changes while it's being read.
+  In a file of any size, a write that was already under way can go unnoticed.
 - `learn` only replaces a file that's empty or starts as a model does, and never one that it's
   learning. To save over any other, remove it first.
+- A save that's interrupted leaves the old model as it was, and may leave a hidden file beside it,
+  whose name ends in `.saving~`. The next save there removes it.
 - `count` includes occurrences that overlap. A phrase with no words is a bad command line.
 - A memory of 2.25 means 3 words for a quarter of the draws, and 2 for the rest.
-- A sermon starts where a sentence of the text does, unless it has an opening. It draws `--words`
-  words, and up to 100 more to finish its sentence, which ends with `.`, `!` or `?`.
+- A sermon with no opening opens the text anywhere, and goes back up to 100 words for the start of
+  that sentence. It draws `--words` words, and up to 100 more to finish its sentence, which ends with
+  `.`, `!` or `?`.
 - An opening isn't counted toward `--words`, but is in the summary. The headings and the closing
   "Amen." are in neither.
 - Lines have up to 72 characters, unless one word is longer. In a word that isn't UTF-8, each byte
