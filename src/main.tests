@@ -270,6 +270,34 @@ test "but it replaces an empty file, or a model of any release, even a torn one"
   })
 }
 
+fn refused_as_model(name: Str) -> CommandResult {
+  advice = "preach from it with --model"
+  CommandResult { exit_code: 1, stderr: "sermon: {name}: it's a model, not a text; {advice}\n" }
+}
+
+test "a model that's given as a text is refused" with scenarios {
+  with_texts(() => {
+    scenarios.write_file("woes.txt", "Woe unto you, scribes! Woe unto you, blind guides!\n")
+    scenarios.write_file("more.txt", "Blessed are the meek.\n")
+    expect run_command("learn woes.txt -o vicar.model") == CommandResult {}
+    expect run_command("preach vicar.model --seed 1") == refused_as_model("vicar.model")
+    expect run_command("learn more.txt vicar.model -o both.model")
+      == refused_as_model("vicar.model")
+    expect scenarios.read_file_bytes("both.model") is none
+
+    torn = "sermon model\n\u{2} and the rest is torn off.\n"
+    expect run_command("preach - --seed 1", input: torn) == refused_as_model("standard input")
+  })
+}
+
+test "but a text's first line can be a model's" with scenarios {
+  with_texts(() => {
+    scenarios.write_file("draft.txt", "sermon model\nfor Lent.\n")
+    result = run_command("preach draft.txt --opening sermon --words 1 --memory 12 --seed 1")
+    expect result.exit_code == 0 and result.stdout == "sermon model for Lent.\n\nAmen.\n"
+  })
+}
+
 // It's nearly all spaces, which are quick to learn.
 fn large_text() -> Text { "Woe unto{" ".repeat(large_text_bytes)}you, scribes!" }
 
