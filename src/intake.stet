@@ -40,6 +40,7 @@ pub fn Intake.new(seed: u64, core_count: CoreCount) -> Intake {
 }
 
 pub fn Intake.add<S: Source>(edit self, text: S) fails io.Error | Problem {
+  claim if succeeds and text.contents() is some(bytes) { not model.starts_as_model(bytes) }
   claim if succeeds and text.contents() is some(bytes) {
     @words() == (old self).words() + (bytes.strip_prefix(byte_order_mark) else bytes).word_list()
   }

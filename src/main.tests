@@ -301,6 +301,72 @@ test "but a text's first line can be a model's" with scenarios {
 // It's nearly all spaces, which are quick to learn.
 fn large_text() -> Text { "Woe unto{" ".repeat(large_text_bytes)}you, scribes!" }
 
+// A model from either release starts with this line, and then a byte of 0x82 or 2.
+const first_line = "sermon model\n"
+
+table Giving  | arguments: Str               | name: Str {
+  preached    | "preach given -w 1"          | "given"
+  after_text  | "preach woes given -w 1"     | "given"
+  piped       | "preach - -w 1"              | "standard input"
+  learned     | "learn given -o model"       | "given"
+  before_text | "learn given woes -o model"  | "given"
+  among_texts | "learn woes - woes -o model" | "standard input"
+}
+
+fn expect_only_a_model_to_be_refused(file: [u8], is_model: Bool, giving: Giving) {
+  with_texts(() => {
+    scenarios.write_file("given", file)
+    scenarios.write_file("model", second_model)
+    result = run_command(giving.arguments, input: file)
+    if is_model {
+      expect result == refused_as_model(giving.name)
+      expect scenarios.read_file_bytes("model") == second_model.list()
+    } else {
+      expect result.exit_code == 0
+    }
+
+    expect run_command("learn woes -o given").exit_code == if is_model { 0 } else { 1 }
+  })
+}
+
+table Start      | before: Str | version: u8 | is_model: Bool {
+  first_release  | ""          | 0x82        | true
+  second_release | ""          | 2           | true
+  no_release     | ""          | 3           | false
+  after_a_space  | " "         | 2           | false
+  after_a_mark   | "\u{feff}"  | 0x82        | false
+}
+
+test "a file's start decides both that it's refused as a text and that it may be replaced" (
+  start: Start,
+  rest: List<u8>,
+  giving: Giving,
+) with scenarios {
+  file = concat([start.before, first_line, [start.version], rest])
+  expect_only_a_model_to_be_refused(file, start.is_model, giving)
+}
+
+test "a model from either release is refused, until it's cut back to its first line"
+    with scenarios {
+  model = each(first_model, second_model)
+  size = each(first_line.size, first_line.size + 1, model.size)
+  expect_only_a_model_to_be_refused(model[..size], size > first_line.size, each(Giving.all))
+}
+
+test "so is one that's large enough to be read in parts" with scenarios {
+  file = concat([each(first_model, second_model), large_text()])
+  expect_only_a_model_to_be_refused(file, true, each(Giving.before_text, Giving.piped))
+}
+
+test "two texts don't make a model, even if they'd start as one once they're joined"
+    with scenarios {
+  with_texts(() => {
+    scenarios.write_file("title", "sermon model")
+    expect run_command("learn title - -o model", input: "\u{2} Amen.") == CommandResult {}
+    expect run_command("count model sermon model \u{2} Amen.").stdout == "1\n"
+  })
+}
+
 type Learned = later_text | refused | first_text
 
 // Writes over the text just before one of the command's file operations, if it has that many.

@@ -284,6 +284,9 @@ pub fn Draft.save<S: Sink>(self, take sink: S) -> S fails io.Error {
     any index: Index { @is_saved_as(result.written(), index) }
   }
 
+  // So it will be refused as a text.
+  claim if succeeds { starts_as_model(result.written()[..archive.header.size]) }
+
   started = archive.start(sink, @dealt.shape)
   writer = cores.fold(
     @pieces(),

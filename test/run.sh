@@ -35,6 +35,31 @@ cmp woes original
 if { sleep 1; cat woes; } | tee late | "$PROGRAM" learn - -o late 2> err; then exit 1; fi
 cmp late original
 
+# A model is refused as a text however it arrives, even if its start comes in pieces.
+refused() {
+  name=$1
+  shift
+  code=0
+  "$PROGRAM" "$@" > printed 2> err || code=$?
+  test "$code $(cat err)" = "1 sermon: $name: it's a model, not a text; preach from it with --model"
+  test ! -s printed
+  test ! -e unsaved
+}
+refused pointer learn woes pointer -o unsaved
+refused 'standard input' preach - < model
+cat model | refused /dev/stdin learn /dev/stdin -o /dev/stdout
+{ head -c 13 model; sleep 0.2; tail -c +14 model; } | refused 'standard input' preach -
+
+# So is one that's too large to be a text. This file takes no room on the disk.
+cp model huge
+for size in 4294967295 5G; do
+  truncate -s "$size" huge
+  refused huge learn huge -o unsaved
+  refused 'standard input' preach - < huge
+  cat huge | refused 'standard input' preach -
+done
+rm huge
+
 # An answer that can't be printed is an error like any other.
 for command in 'count model Woe' 'inspect model' 'preach woes' sample 'learn woes -o /dev/stdout'; do
   code=0
