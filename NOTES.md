@@ -10,8 +10,6 @@
 - **Should `Repent.’”` and `Weep.”)` end a sentence?** They don't here, though `Repent.”` and
   `Repent.'"` do, so a sermon runs on to the next stop. Ending there would change what a saved model
   of such a text preaches from a seed, which rule 3 forbids.
-- **Should a model be refused as a text?** `preach vicar.model`, without `--model`, learns the
-  file's bytes and prints binary nonsense. Any bytes are a text here.
 - **Must a forged model be refused?** One that's altered and given matching checksums can load, and
   give false counts. Catching that would take about as long as learning the text, on every load.
 
@@ -25,6 +23,8 @@
    it does in the text.
 5. What's reported as quoted is in the text, and no quotation goes unreported.
 6. Saving never costs me my text or leaves half a model, and a damaged model is refused.
+7. A model is never learned as if it were a text, and any file that `learn` would replace as a model
+   is one that it refuses as a text.
 
 ## Other rules
 - A word is whatever lies between spaces, tabs, line ends and form feeds, with its capitals and
@@ -35,6 +35,8 @@
   A first-release model that claims more words than such a text could have is refused as too long.
 - A file of 4 MB or more is refused if its size or its time changes while it's being read.
   In a file of any size, a write that was already under way can go unnoticed.
+- A file starts as a model does if its first 14 bytes are `sermon model`, a line feed, and 0x82 (the
+  first release) or 0x02. Nothing may come before them, not even a byte-order mark.
 - `learn` only replaces a file that's empty or starts as a model does, and never one that it's
   learning. To save over any other, remove it first.
 - A save that's interrupted leaves the old model as it was, and may leave a hidden file beside it,

@@ -1,6 +1,7 @@
 // Joins texts in order, and has their words numbered.
 import cores
 import io
+import ./archive
 import ./model { Problem }
 import ./numbering { Numberer, Part, spelled }
 import ./plain { is_between_words }
@@ -40,12 +41,16 @@ pub fn Intake.new(seed: u64, core_count: CoreCount) -> Intake {
 }
 
 pub fn Intake.add<S: Source>(edit self, text: S) fails io.Error | Problem {
-  claim if succeeds and text.contents() is some(bytes) { not model.starts_as_model(bytes) }
+  claim if text.contents() is some(bytes) {
+    (fails Problem.not_a_text) == model.starts_as_model(bytes)
+  }
+
   claim if succeeds and text.contents() is some(bytes) {
     @words() == (old self).words() + (bytes.strip_prefix(byte_order_mark) else bytes).word_list()
   }
 
   size = text.size()
+  if is_model(text, size) { fail Problem.not_a_text }
   start = start_of_words(text, size)
   @make_room(size - start)
   if size - start < large_text_bytes {
@@ -60,6 +65,16 @@ pub fn Intake.finish(take self) -> List<Part> {
 
   @number_joined()
   take @parts
+}
+
+fn is_model<S: Source>(text: S, size: Size) -> Bool fails io.Error {
+  claim if text.contents() is some(bytes) and size == bytes.size {
+    succeeds and result == model.starts_as_model(bytes)
+  }
+
+  var first = List.filled(min(size, archive.header.size), u8(0))
+  text.read(0, edit first)
+  model.starts_as_model(first)
 }
 
 fn start_of_words<S: Source>(text: S, size: Size) -> Size fails io.Error {

@@ -91,21 +91,31 @@ fn open_text(text: cli.FileOrDash, output: io.Stat?) -> io.Reader {
   reader
 }
 
+fn add_text(text: cli.FileOrDash, output: io.Stat?, edit taken: Intake) {
+  var reader = open_text(text, output)
+  size = reader.size() else 0
+  if large_text_bytes <= size <= max_text_bytes and text.path() is some(path) {
+    file = io.open(path)
+    opened = file.stat()
+    taken.add(OnDisk { file, file_size: file.size() })
+
+    // It was read in pieces, which have to be from one version of it.
+    if file.stat() != opened { fail file.error(:changed) }
+  } else {
+    // A model may be too large to read whole, so it can't be left for `taken` to refuse.
+    _ = reader.fill(archive.header.size)
+    if model.starts_as_model(reader.buffered()) { fail Problem.not_a_text }
+    taken.add(InMemory { file: reader.read_all(max_bytes: max_text_bytes) })
+  }
+}
+
 // Joins the texts in order.
 fn read_texts(texts: [cli.FileOrDash], output: io.Stat?) -> Draft {
   var taken = Intake.new(Random.bytes(8).load_le64(0), cores.count())
   for text in texts {
-    reader = open_text(text, output)
-    size = reader.size() else 0
-    if large_text_bytes <= size <= max_text_bytes and text.path() is some(path) {
-      file = io.open(path)
-      opened = file.stat()
-      taken.add(OnDisk { file, file_size: file.size() })
-
-      // It was read in pieces, which have to be from one version of it.
-      if file.stat() != opened { fail file.error(:changed) }
-    } else {
-      taken.add(InMemory { file: reader.read_all(max_bytes: max_text_bytes) })
+    add_text(text, output, edit taken) catch Problem.not_a_text {
+      name = if text.path() is none { "standard input" } else { text.text() }
+      fail Refusal { message: "{name}: {Problem.not_a_text.message}" }
     }
   }
 
