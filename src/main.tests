@@ -371,18 +371,18 @@ type Learned = later_text | refused | first_text
 
 // Writes over the text just before one of the command's file operations, if it has that many.
 fn learn_while_changing(text: [u8], later: [u8], operation: Int) -> Learned? {
-  scenarios.write_file("large", text)
+  scenarios.write_file("text", text)
   scenarios.write_file("model", second_model)
   (result, changed) = sim.pause_at_file_operation(
     operation,
     1m,
-    () => run_command("learn large -o model"),
-    _ => scenarios.write_file("large", later),
+    () => run_command("learn text -o model"),
+    _ => scenarios.write_file("text", later),
   )
 
   if changed is none { return none }
   if result.exit_code != 0 {
-    message = "sermon: large: it has changed since it was read\n"
+    message = "sermon: text: it has changed since it was read\n"
     expect result == CommandResult { exit_code: 1, stderr: message }
     expect scenarios.read_file_bytes("model") == second_model.list()
     return :refused
@@ -434,6 +434,27 @@ test "so is one that's rewritten halfway through, at the same size" with scenari
 
     expect run_command("count model Woe unto YOU, SCRIBES!").stdout != "1\n"
     expect result.stderr == "sermon: large: it has changed since it was read\n"
+  })
+}
+
+test "a smaller text that changes while it's being learned gives one whole version" with scenarios {
+  text = "Woe unto{" ".repeat(100_000)}you, scribes!"
+  later = each(
+    text.upper_ascii(),
+    text.upper_ascii() + " Amen.",
+    text + " Amen.",
+    copy text[..text.size - 1],
+    copy text[..8],
+  )
+
+  with_texts(() => {
+    var outcomes = List<Learned>()
+    while learn_while_changing(text, later, outcomes.size + 1) is some(outcome) {
+      outcomes.push(outcome)
+    }
+
+    outcomes.dedup()
+    expect outcomes == [:later_text, :first_text]
   })
 }
 
