@@ -33,7 +33,8 @@
 - Several texts are joined in order, so a phrase can run from one into the next.
 - The texts need at least one word, and have to come to less than 4 GiB, since counts have 32 bits.
   A first-release model that claims more words than such a text could have is refused as too long.
-- A file of 4 MB or more is refused if its size or its time changes while it's being read.
+- A file of 4 MB or more is refused if its size or its time changes while it's being read. A smaller
+  one that's rewritten is read again, and refused if that keeps happening. Both go for `< file` too.
   In a file of any size, a write that was already under way can go unnoticed.
 - A file starts as a model does if its first 14 bytes are `sermon model`, a line feed, and 0x82 (the
   first release) or 0x02. Nothing may come before them, not even a byte-order mark.

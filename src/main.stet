@@ -75,38 +75,32 @@ Sample is cli.Cli { words as "-w --words", seed as "-s --seed" }
 type Refusal { message: Text }
 
 // Refuses a text that's the same file as `output`, even if it's given as `< file`.
-fn open_text(text: cli.FileOrDash, output: io.Stat?) -> io.Reader {
-  (reader, input) = if text.path() is some(path) {
-    (io.reader(path), io.stat(path))
-  } else {
-    file = io.open_stdin() else return io.stdin()
-    stat = file.stat()
-    (file.into_reader(), some(stat))
-  }
-
-  if input is some(source) and output is some(target) and source.is_same_file(target) {
+fn add_text(text: cli.FileOrDash, output: io.Stat?, edit taken: Intake) {
+  given = if text.path() is some(path) { some(io.open(path)) } else { io.open_stdin() }
+  file = given else return add_stream(io.stdin(), edit taken)
+  opened = file.stat()
+  if output is some(target) and opened.is_same_file(target) {
     fail Refusal { message: "{text.text()}: the model would overwrite this text" }
   }
 
-  reader
-}
-
-fn add_text(text: cli.FileOrDash, output: io.Stat?, edit taken: Intake) {
-  var reader = open_text(text, output)
-  size = reader.size() else 0
-  if large_text_bytes <= size <= max_text_bytes and text.path() is some(path) {
-    file = io.open(path)
-    opened = file.stat()
+  if opened.kind != :file or opened.size > max_text_bytes {
+    add_stream(file.reader(), edit taken)
+  } else if opened.size < large_text_bytes {
+    // Unlike a Reader, this starts again if the file is rewritten.
+    taken.add(InMemory { file: file.read_all(max_bytes: max_text_bytes) })
+  } else {
     taken.add(OnDisk { file, file_size: file.size() })
 
     // It was read in pieces, which have to be from one version of it.
     if file.stat() != opened { fail file.error(:changed) }
-  } else {
-    // A model may be too large to read whole, so it can't be left for `taken` to refuse.
-    _ = reader.fill(archive.header.size)
-    if model.starts_as_model(reader.buffered()) { fail Problem.not_a_text }
-    taken.add(InMemory { file: reader.read_all(max_bytes: max_text_bytes) })
   }
+}
+
+fn add_stream(take reader: io.Reader, edit taken: Intake) {
+  // A model may be too large to read whole, so it can't be left for `taken` to refuse.
+  _ = reader.fill(archive.header.size)
+  if model.starts_as_model(reader.buffered()) { fail Problem.not_a_text }
+  taken.add(InMemory { file: reader.read_all(max_bytes: max_text_bytes) })
 }
 
 // Joins the texts in order.

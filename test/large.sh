@@ -35,6 +35,8 @@ done
 # A large file is read in parts, but gives the model that a pipe or many small files do.
 cat text | "$PROGRAM" learn - -o again
 cmp model again
+"$PROGRAM" learn - -o again < text
+cmp model again
 STET_CORES=3 "$PROGRAM" learn text -o again
 cmp model again
 split -C 400000 text small.

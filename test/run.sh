@@ -8,6 +8,10 @@ test "$("$PROGRAM" count model Woe unto)" = 2
 
 cat woes | "$PROGRAM" learn - -o piped
 cmp model piped
+mkfifo named
+timeout 10 sh -c 'sleep 0.2; cat woes > named' &
+timeout 10 "$PROGRAM" learn named -o piped
+cmp model piped
 
 # A model can be printed, or saved through a link, which stays one.
 "$PROGRAM" learn woes -o /dev/stdout | cmp - model
