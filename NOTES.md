@@ -7,9 +7,6 @@
   lets the trie stop at a rare context, and it means that sharing a model shares the text.
 - **Must every context have a node of its own?** The spec says that contexts are stored in a trie.
   Here those that occur up to 30 times share leaves, which keeps the levels small.
-- **Should `Repent.’”` and `Weep.”)` end a sentence?** They don't here, though `Repent.”` and
-  `Repent.'"` do, so a sermon runs on to the next stop. Ending there would change what a saved model
-  of such a text preaches from a seed, which rule 3 forbids.
 - **Must a forged model be refused?** One that's altered and given matching checksums can load, and
   give false counts. Catching that would take about as long as learning the text, on every load.
 
@@ -45,8 +42,9 @@
 - `count` includes occurrences that overlap. A phrase with no words is a bad command line.
 - A memory of 2.25 means 3 words for a quarter of the draws, and 2 for the rest.
 - A sermon with no opening opens the text anywhere, and goes back up to 100 words for the start of
-  that sentence. It draws `--words` words, and up to 100 more to finish its sentence, which ends with
-  `.`, `!` or `?`.
+  that sentence. It draws `--words` words, and up to 100 more to finish its sentence.
+- A word ends a sentence if it ends in `.`, `!` or `?`, then any number of `"`, `'`, `)`, `]` and `_`,
+  then at most one `”` or `’`. So `Repent.’”` and `Weep.”)` don't, since old seeds matter more.
 - An opening isn't counted toward `--words`, but is in the summary. The headings and the closing
   "Amen." are in neither.
 - Lines have up to 72 characters, unless one word is longer. In a word that isn't UTF-8, each byte

@@ -203,6 +203,16 @@ test "a sermon carries on from its opening, backing off past words that the text
   })
 }
 
+test "a sermon runs on past a stop that has two curly quotes, or a bracket after one"
+    with scenarios {
+  with_texts(() => {
+    sentence = "Lo, he said, “Cry ‘Repent.’” (And “Weep.”) Then [_'sit.'_]"
+    scenarios.write_file("stops.txt", "{sentence} down.\n")
+    result = run_command("preach stops.txt --opening Lo, --words 1 --memory 12 --seed 1")
+    expect result.exit_code == 0 and result.stdout == "{sentence}\n\nAmen.\n"
+  })
+}
+
 test "inspect lists a model's levels" with scenarios {
   with_texts(() => {
     expect run_command("learn - -o model", input: "woe woe woe") == CommandResult {}

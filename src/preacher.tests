@@ -124,6 +124,47 @@ test ends_sentence {
   "\""       => false
 }
 
+// The rule in NOTES.md, read from left to right. A seed's sermons depend on it, so it can't change.
+fn plain_ends_sentence(word: [u8]) -> Bool {
+  for stop in 0..word.size {
+    if word[stop] is not '.' | '!' | '?' { continue }
+    var rest = stop + 1
+    while word.get(rest) is some('"' | '\'' | ')' | ']' | '_') { rest += 1 }
+    if ["", "”", "’"].any(quote => word[rest..] == quote.bytes) { return true }
+  }
+
+  false
+}
+
+test "every word of up to five letters, stops and closers ends a sentence just as the rule says" {
+  characters = `a.!?"')]_”’`.char_list()
+  var words: List<Text> = [""]
+  for _ in 0..5 {
+    words = words.flat_map(word => characters.map(character => "{word}{character}"))
+    for word in words {
+      expect (word, ends_sentence(word)) == (word, plain_ends_sentence(word))
+    }
+  }
+}
+
+test "no other byte or character is a stop or a closer" {
+  (before, after) =
+    each(("Amen", ""), ("Amen.", ""), ("Amen.", ")"), ("Amen.", "”"), ("Amen.’", ""))
+  var others = List.filled_by(256, byte => [u8(byte)].list())
+  for code in 0x80..0x10000 {
+    if Char.of(u32(code)) is some(character) { others.push(copy "{character}".bytes) }
+  }
+
+  for other in others {
+    word = concat([before, other, after])
+    expect (word, ends_sentence(word)) == (word, plain_ends_sentence(word))
+  }
+}
+
+test "a stop can have any number of closers" {
+  expect ends_sentence("Amen.{`"')]_`.repeat(100)}{each("", "”", "’")}")
+}
+
 test "a drifting memory grows evenly, and then stays" {
   plan = Plan { memory: 6.0, word_count: 100, drifts: true }
   expect [0, 25, 50, 100, 150].map(said => plan.memory_after(said)) == [0.0, 1.5, 3.0, 6.0, 6.0]
