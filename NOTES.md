@@ -22,6 +22,8 @@
 6. Saving never costs me my text or leaves half a model, and a damaged model is refused.
 7. A model is never learned as if it were a text, and any file that `learn` would replace as a model
    is one that it refuses as a text.
+8. I keep a sermon by noting its seed and my command, so those give the same sermon in every release.
+   That fixes the defaults, the sample and what ends a sentence. A text gives the same model, too.
 
 ## Other rules
 - A word is whatever lies between spaces, tabs, line ends and form feeds, with its capitals and
@@ -40,6 +42,7 @@
 - A save that's interrupted leaves the old model as it was, and may leave a hidden file beside it,
   whose name ends in `.saving~`. The next save there removes it.
 - `count` includes occurrences that overlap. A phrase with no words is a bad command line.
+- The defaults are a memory of 2, a drift to 5, 250 words, and a sample of 200,000 words.
 - A memory of 2.25 means 3 words for a quarter of the draws, and 2 for the rest.
 - A sermon with no opening opens the text anywhere, and goes back up to 100 words for the start of
   that sentence. It draws `--words` words, and up to 100 more to finish its sentence.

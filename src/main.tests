@@ -252,6 +252,65 @@ test "a text is still saved in the second format, byte for byte" with scenarios 
   })
 }
 
+// Users keep a sermon by noting its seed and their command, so the defaults can't change either.
+test "a seed with the default options preaches what it always has" with scenarios {
+  set_time_limit(120s)
+
+  with_texts(() => {
+    steady = run_command("preach --seed 1")
+    expect steady.exit_code == 0 and steady.stdout == """
+      For there is laid up for you behind the tabernacle of folly. Many
+      latecomers have pondered these words, and have found only wineskins.
+      There is no fortitude without pride, nor any hassock without its lid.
+      Wrath is not idle, neither is it mighty; it abideth in high places. It
+      came to pass on the third chapter of Eziel: No beggar can gather
+      threescore wineskins, even behind the cupboard, and no teapot to be had
+      in all Upper Ogith.
+
+      Amen. It is better to boil twelve burdens, and I name no names, but it
+      is yet unleavened. Then shall the pelican is the fruit of hope, and
+      lastly of the teapot. We are all threadbare tares in the pantry, and
+      told no one but the prophet Ogiel. Lastly, observe that meekness waiteth
+      behind the marketplace, and told no one but the grocer. I knew a certain
+      king in Ezbury, much given to backsliding.
+
+      He despised the kettle, and told no one but the organist. O perishable
+      generation! O stones of avarice! There is no meekness without
+      novel-reading, nor any fig tree is grace, and put away vanity. Go home
+      this Sabbath, little flock, or are you merely threadbare? Let us cast
+      out their loaves in the wilderness. I knew a certain shepherd in
+      Nineveh, much given to doubt. For there is laid up for you at the gates
+      of Swindon.
+
+      Amen. It is better to borrow the threadbare newt. I shall treat of it
+      under nine heads, and be done at harvest.
+
+      Amen.
+
+      """
+
+    drifting = run_command("preach --drift --words 20 --seed 1")
+    expect drifting.exit_code == 0 and drifting.stdout == """
+      For damp? Therefore inherit their crumbs with trembling. For the secret
+      leviathan feareth not the kettle; and archdeacons shall lift up their
+      garments in the rain.
+
+      Amen.
+
+      """
+  })
+}
+
+// One sermon can hide a small change, such as one more word in a sentence that had to be finished.
+test "the defaults are a memory of 2, a drift to 5 and 250 words" with scenarios {
+  (short, full) = each(("", "-m 2 -w 250"), ("--drift", "--drift -m 5 -w 250"))
+  with_texts(() => {
+    book = run_command("preach - -n 50 -s 1 {short}", input: kept_text)
+    expect book.exit_code == 0
+    expect book == run_command("preach - -n 50 -s 1 {full}", input: kept_text)
+  })
+}
+
 table Learning | arguments: Str {
   from_a_pipe  | "learn - -o kept"
   from_another | "learn woes -o kept"

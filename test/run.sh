@@ -77,7 +77,8 @@ word=$(printf 'Caf\351')
 test "$("$PROGRAM" count latin "$word")" = 1
 test "$("$PROGRAM" preach --model latin -q -w 1 --opening "$word" | head -1)" = "$word society is vanity."
 
-# With no text, it preaches from the sample.
+# With no text, it preaches from the sample, which has 200,000 words.
 "$PROGRAM" sample > sample
+"$PROGRAM" sample --words 200000 --seed 1 | cmp - sample
 "$PROGRAM" preach sample --seed 1 --quiet > expected
 "$PROGRAM" preach --seed 1 --quiet | cmp - expected
