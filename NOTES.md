@@ -1,14 +1,7 @@
 # Notes
 
 ## Open questions
-- **How far should the dial go?** The spec gives no end. It runs from 0 to 12 words here, and every
-  model serves all of it, so nobody has to learn a text again to turn the dial up.
-- **May a model hold the text that it was learned from?** It does here, as word numbers. That's what
-  lets the trie stop at a rare context, and it means that sharing a model shares the text.
-- **Must every context have a node of its own?** The spec says that contexts are stored in a trie.
-  Here those that occur up to 30 times share leaves, which keeps the levels small.
-- **Must a forged model be refused?** One that's altered and given matching checksums can load, and
-  give false counts. Catching that would take about as long as learning the text, on every load.
+None.
 
 ## Rules that must always hold
 1. Every count in the model is what I'd get by scanning the text myself.
@@ -41,7 +34,12 @@
   learning. To save over any other, remove it first.
 - A save that's interrupted leaves the old model as it was, and may leave a hidden file beside it,
   whose name ends in `.saving~`. The next save there removes it.
+- A model may hold its text, and does, as word numbers.
+- Rare contexts may share a leaf of the trie, so long as every count is right.
+- A forged model, one that's altered and given matching checksums, needn't be refused, so long as it
+  can't crash the program. It may give false counts.
 - `count` includes occurrences that overlap. A phrase with no words is a bad command line.
+- The dial ends at 12, and every model serves all of it.
 - The defaults are a memory of 2, a drift to 5, 250 words, and a sample of 200,000 words.
 - A memory of 2.25 means 3 words for a quarter of the draws, and 2 for the rest.
 - A sermon with no opening opens the text anywhere, and goes back up to 100 words for the start of
