@@ -304,6 +304,8 @@ pub fn Draft.save<S: Sink>(self, take sink: S) -> S fails io.Error {
 
 // Whether a file starts as a model in either format does. The rest of it may be damaged.
 pub fn starts_as_model(file: [u8]) -> Bool {
+  claim result == (file.starts_with("sermon model\n") and file.get(13) is some(0x82 | 2))
+
   file.starts_with(archive.header)
     or file.strip_prefix(archive.signature)?.first() == some(first_format.first_byte)
 }
