@@ -10,13 +10,19 @@ None.
 3. A model that I saved and loaded preaches the same sermon from the same seed, on any number of
    cores, and even if an earlier release saved it.
 4. Each word follows the longest context that the memory allows and the text continues, as often as
-   it does in the text.
+   it does in the text. With `--max-quote`, only the words that aren't barred count.
 5. What's reported as quoted is in the text, and no quotation goes unreported.
 6. Saving never costs me my text or leaves half a model, and a damaged model is refused.
 7. A model is never learned as if it were a text, and any file that `learn` would replace as a model
    is one that it refuses as a text.
 8. I keep a sermon by noting its seed and my command, so those give the same sermon in every release.
    That fixes the defaults, the sample and what ends a sentence. A text gives the same model, too.
+9. With `--max-quote N`, no drawn word ever completes N + 1 words in a row that are in the text, or
+   earlier in its sermon.
+10. The limit takes no more than it must. The preacher drops a remembered word only if no unbarred
+    word follows, and cuts a sermon short only if no word is left.
+11. Adding the limit leaves each sermon as it was up to its first barred word, whatever happens to the
+    others in its book. Without the limit, a command is as quick as if there were no such option.
 
 ## Other rules
 - A word is whatever lies between spaces, tabs, line ends and form feeds, with its capitals and
@@ -43,11 +49,14 @@ None.
 - The defaults are a memory of 2, a drift to 5, 250 words, and a sample of 200,000 words.
 - A memory of 2.25 means 3 words for a quarter of the draws, and 2 for the rest.
 - A sermon with no opening opens the text anywhere, and goes back up to 100 words for the start of
-  that sentence. It draws `--words` words, and up to 100 more to finish its sentence.
+  that sentence. It draws `--words` words, and up to 100 more to finish its sentence, unless
+  `--max-quote` cuts it short. Running out among those last words counts as being cut short too.
 - A word ends a sentence if it ends in `.`, `!` or `?`, then any number of `"`, `'`, `)`, `]` and `_`,
   then at most one `”` or `’`. So `Repent.’”` and `Weep.”)` don't, since old seeds matter more.
 - An opening isn't counted toward `--words`, but is in the summary. The headings and the closing
   "Amen." are in neither.
+- `--max-quote` tells an opening's words apart by their spelling, even those that the text lacks.
+- A draw that finds every word barred gives no word, so it doesn't count as backing off.
 - Lines have up to 72 characters, unless one word is longer. In a word that isn't UTF-8, each byte
   is a character. A paragraph ends with the sentence that takes it to 70 words. Sermons have headings
   only if there are several.
