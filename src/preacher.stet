@@ -3,8 +3,14 @@
 // The back-off rule: take the last words preached, as many as the memory allows, and drop the
 // earliest until the text has them with some word after. Then choose one of those places in the
 // text, all equally likely, and say the word that's there.
+//
+// A limit on quoting doesn't change that draw, so a seed's sermon stays the same until the word is
+// barred. Only then is there a second draw, among the unbarred words. Both draws favor those words
+// by their counts, and so the two together do.
 import random
+import ./followers { Followers }
 import ./lanes { Queue, max_lanes }
+import ./limit { Limit, MaxQuote }
 import ./model { Image, Model }
 import ./sorting
 import ./trie { Context, Occurrence, Trie, Walk }
@@ -17,11 +23,13 @@ pub data Plan {
   word_count: Int where it >= 1,
   opening: List<u8> = [],  // words to carry on from, which needn't be in the text
   drifts: Bool = false,    // the memory grows from nothing over the course of the sermon
+  max_quote: MaxQuote? = none,
 }
 
 pub data Sermon {
   words: List<u32>,
-  back_offs: Int,  // how many words were drawn from less than was remembered
+  back_offs: Int,              // how many words were drawn from less than was remembered
+  is_cut_short: Bool = false,  // it needed another word, and all were barred
 }
 
 // How far to look for a sentence's start or end, since a text needn't have any.
@@ -34,6 +42,7 @@ type Lane {
   rng: random.Rng,
   words: List<u32>,
   back_offs: Int = 0,
+  is_cut_short: Bool = false,
   length: u8 = 0,  // how many words it's remembering for this draw
 
   // The text has the sermon's last `known` words just before `position`.
@@ -58,6 +67,8 @@ pub simd fn preach(model: Model, plan: Plan, seed: u64, first: Int, count: Int) 
   opening = model.numbers(plan.opening)
   var lanes =
     List.filled_by(count, id => Lane { rng: random.stream(seed, first + id), words: opening })
+  var limits = List<Limit>(), followers = Followers()
+  if plan.max_quote is some(most) { limits.grow_to(count, Limit(most, model, plan.opening)) }
   var queues = Queues { walking: Queue(), in_leaf: Queue(), locating: Queue(), reading: Queue() }
   for id, edit lane in lanes {
     lane.words.reserve(min(plan.word_count, 1 << 20) + longest_sentence)
@@ -93,8 +104,9 @@ pub simd fn preach(model: Model, plan: Plan, seed: u64, first: Int, count: Int) 
       lane.words.push(trie.word_at(lane.position))
       (lane.position, lane.known) = (lane.position + 1, lane.known + 1)
       lane.unique = min(lane.unique + 1, not_unique)
+      if id < limits.size { lane.keep_to(edit limits[id], trie, edit followers) }
       said = lane.words[opening.size..]
-      if is_finished(model, said, plan.word_count) {
+      if lane.is_cut_short or is_finished(model, said, plan.word_count) {
         unfinished -= 1
       } else {
         lane.start_draw(id, trie, plan.memory_after(said.size), edit queues)
@@ -104,7 +116,11 @@ pub simd fn preach(model: Model, plan: Plan, seed: u64, first: Int, count: Int) 
 
   var sermons = List<Sermon>()
   for lane in take lanes {
-    sermons.push(Sermon { back_offs: lane.back_offs, words: take lane.words })
+    sermons.push(Sermon {
+      back_offs: lane.back_offs,
+      is_cut_short: lane.is_cut_short,
+      words: take lane.words,
+    })
   }
 
   sermons
@@ -170,6 +186,26 @@ fn Lane.back_off(edit self, trie: Trie) -> Context {
 inline fn Lane.choose(edit self, context: Context, trie: Trie) {
   @occurrence = trie.occurrence(context, @rng.below(context.count))
   (@known, @unique) = (context.length, not_unique)
+}
+
+// Takes back the word that was just drawn if it's barred, and draws another.
+fn Lane.keep_to(edit self, edit limit: Limit, trie: Trie, edit followers: Followers) {
+  last = @words.size - 1
+  if limit.bars(@words[last], trie, edit followers) {
+    drawn_from = @known - 1
+    @back_offs -= Int(drawn_from < @length)
+    @words.truncate(last)
+    drawn = limit.draw(drawn_from, trie, edit followers, edit @rng) else {
+      @is_cut_short = true
+      return
+    }
+
+    @words.push(drawn.word)
+    @back_offs += Int(drawn.length < @length)
+    @known = 0  // It didn't come from any one place in the text.
+  }
+
+  limit.add(@words[last])
 }
 
 fn Plan.memory_after(self, words_said: Int) -> F64 {

@@ -221,3 +221,105 @@ test "a sermon goes back at most 100 words for the start of a sentence" (seed: u
   said = spelled(model.learn(numbers_up_to(600)).model(), Plan { memory: 1.0, word_count: 1 }, seed)
   expect said[0] == "{max(opened_at - 100, 0)}"
 }
+
+// The words that can't come next, by their spellings.
+fn scan_barred(text: [Text], said: [Text], max_quote: Int) -> Set<Text> {
+  if said.size < max_quote { return Set() }
+  run = said.last_items(max_quote)
+  Set.of(scan_followers(text, run) + scan_followers(said, run))
+}
+
+// The plain version with a limit, which scans the text for the words that are left. A seed's
+// sermons depend on how it uses its random numbers, so that can't change.
+fn plain_limited(model: Model, text: [Text], plan: Plan, seed: u64, index: Int) -> Sermon {
+  max_quote = plan.max_quote else panic("the plan has a limit")
+  var rng = random.stream(seed, index)
+  var words = model.numbers(plan.opening), back_offs = 0
+  var said = plan.opening.words().map(word => word.utf8_lossy())
+  given = words.size
+  if given == 0 {
+    said.push(text[first_position(model, edit rng)])
+    words.push(model.vocabulary.number(said[0]))
+  }
+
+  while not is_finished(model, words[given..], plan.word_count) {
+    remembered = min(words_to_remember(plan.memory_after(said.size - given), edit rng), said.size)
+    barred = scan_barred(text, said, max_quote)
+    var length = remembered + 1, left = List<u32>()
+    while left.is_empty() {
+      if length == 0 { return Sermon { words, back_offs, is_cut_short: true } }
+      length -= 1
+      unbarred = scan_followers(text, said.last_items(length)).filter(word => not barred.has(word))
+      left = unbarred.map(word => model.vocabulary.number(word)).sorted()
+    }
+
+    usual = followers(model.trie, model.trie.longest_context(words.last_items(remembered)))
+    var word = usual[rng.below(usual.size)]
+    if not left.has(word) { word = left[rng.below(left.size)] }
+    back_offs += Int(length < remembered)
+    words.push(word)
+    said.push(model.vocabulary.spelling(word).utf8_lossy())
+  }
+
+  Sermon { words, back_offs }
+}
+
+// One word is most of it, and sometimes all.
+fn repetitive_text(edit rng: random.Rng) -> List<Text> {
+  (share, others) = ([0.3, 0.8, 0.97][rng.below(3)], 1 + rng.below(9))
+  List.filled_by(1 + rng.below([10, 300][rng.below(2)]), _ => {
+    if rng.chance(share) { "woe" } else { "{rng.below(others)}." }
+  })
+}
+
+test "sermons with a limit are the plain ones" (max_quote: MaxQuote, drifts: Bool, seed: u64) {
+  var rng = random.new(seed)
+  text = repetitive_text(edit rng)
+  image = model.learn(text.join(" "))
+  opening = List.filled_by(rng.below(2) * rng.below(20), _ => {
+    ["woe", "woe", "woe", "0.", "Gog", "Magog"][rng.below(6)]
+  })
+
+  plan = Plan {
+    memory: F64(rng.below(25)) / 2.0,
+    word_count: 1 + rng.below(40),
+    opening: opening.join(" ").into_bytes(),
+    drifts,
+    max_quote,
+  }
+
+  expect preach(image.model(), plan, seed, 5, 3)
+    == List.filled_by(3, id => plain_limited(image.model(), text, plan, seed, 5 + id))
+}
+
+test "so are those with a limit from a text that has several shards and pages" {
+  set_time_limit(120s)
+
+  text = sample.text(70_000, 1).words().map(word => word.utf8_lossy())
+  image = model.learn(text.join(" "))
+  for (memory, max_quote) in [(2.0, 1), (1.5, 2), (12.0, 7)] {
+    plan = Plan { memory, max_quote, word_count: 12 }
+    expect preach_one(image.model(), plan, 1, 0) == plain_limited(image.model(), text, plan, 1, 0)
+  }
+}
+
+test "a limit changes nothing before a sermon's first barred word" (
+  memory: Memory,
+  max_quote: MaxQuote,
+  seed: u64,
+) {
+  text = sample.text(300, 1).words().map(word => word.utf8_lossy())
+  image = model.learn(text.join(" "))
+  learned = image.model()
+  plan = Plan { memory, word_count: 20, drifts: true }
+  for index, limited in preach(learned, Plan { ..plan, max_quote }, seed, 0, 3) {
+    free = preach_one(learned, plan, seed, index)
+    said = free.words.map(word => learned.vocabulary.spelling(word).utf8_lossy())
+    barred = List.filled_by(said.size, at => scan_barred(text, said[..at], max_quote).has(said[at]))
+    if barred.find(true) is some(at) {
+      expect limited.words[..at] == free.words[..at] and limited.words[at] != free.words[at]
+    } else {
+      expect limited == free
+    }
+  }
+}
