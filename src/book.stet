@@ -8,7 +8,7 @@ import ./quotation
 
 pub data Request { plan: Plan, sermon_count: Int, seed: u64, marks_quotes: Bool }
 
-pub data Tally { words: Int = 0, quoted: Int = 0, back_offs: Int = 0 }
+pub data Tally { words: Int = 0, quoted: Int = 0, back_offs: Int = 0, cut_short: Int = 0 }
 
 // About how many words a core draws before they're written out.
 const batch_words = 1 << 18
@@ -32,6 +32,7 @@ pub fn write<E>(model: Model, request: Request, core_count: Int, add: fn([u8]) f
       tally.words += counted.words
       tally.quoted += counted.quoted
       tally.back_offs += counted.back_offs
+      tally.cut_short += counted.cut_short
     }
 
     first += count
@@ -50,6 +51,7 @@ fn write_batch(model: Model, request: Request, first: Int, count: Int) -> (List<
     tally.quoted += is_quoted.count(each => each)
     tally.words += sermon.words.size
     tally.back_offs += sermon.back_offs
+    tally.cut_short += Int(sermon.is_cut_short)
 
     index = first + id
     if index > 0 { text.extend("\n\n") }
@@ -67,5 +69,6 @@ pub fn Tally.summary(self, seed: u64) -> Text {
 
   quoted = "{@quoted.with_commas()} quoted ({100 * @quoted / @words}%)"
   back_offs = "{@back_offs.with_commas()} by backing off"
-  "{@words.with_noun("word", "words")}, {quoted}, {back_offs}; seed {seed}"
+  cut_short = if @cut_short > 0 { ", {@cut_short.with_commas()} cut short" } else { "" }
+  "{@words.with_noun("word", "words")}, {quoted}, {back_offs}{cut_short}; seed {seed}"
 }

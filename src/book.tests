@@ -34,7 +34,7 @@ test "a summary rounds its share down" {
 
 test "a book is the same on any number of cores" {
   image = model.learn(sample.text(500, 1))
-  plan = Plan { memory: 2.0, word_count: 9 }
+  plan = Plan { memory: 2.0, word_count: 9, max_quote: each(none, some(1), some(3)) }
   expect written(image.model(), plan, 140, each(2, 3, 200)) == written(image.model(), plan, 140, 1)
 }
 
@@ -45,4 +45,10 @@ test "the tally adds up every sermon's words and backing off" {
   sermons = List.filled_by(70, index => preacher.preach(image.model(), plan, 1, index, 1)[0])
   expect all.words == sermons.sum(sermon => sermon.words.size)
   expect all.back_offs == sermons.sum(sermon => sermon.back_offs) and all.back_offs >= 70
+}
+
+test "the summary counts every sermon that's cut short" {
+  plan = Plan { memory: 2.0, word_count: 9, max_quote: 2 }
+  (_, tally) = written(model.learn("Woe Woe Woe").model(), plan, 1001, each(1, 3))
+  expect tally.summary(1) == "2,002 words, 0 quoted (0%), 0 by backing off, 1,001 cut short; seed 1"
 }

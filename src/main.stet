@@ -8,6 +8,7 @@ import ./archive { Buffer, Sink }
 import ./book
 import ./inspection
 import ./intake { Intake, large_bytes, large_text_bytes }
+import ./limit { MaxQuote }
 import ./model { Draft, Image, Problem }
 import ./preacher { Memory, Plan }
 import ./sample
@@ -40,6 +41,7 @@ data Preach {
   texts: List<cli.FileOrDash>,  // or learn these texts first
   memory: Memory?,  // words to remember, from 0 (word salad) to 12 (quotation) (2 by default)
   drift: Bool,  // lengthen the memory through each sermon, from 0 to --memory, or else to 5
+  max_quote: MaxQuote?,  // quote or repeat at most N words in a row, from 1 to 12
   words: Positive = 250,  // the least number of words in a sermon
   sermons: Positive = 1,  // how many sermons to preach
   opening: Text?,  // begin each sermon with these words
@@ -223,6 +225,7 @@ fn preach(options: Preach) {
     word_count: options.words,
     opening: system.raw_name_bytes(options.opening else ""),
     drifts: options.drift,
+    max_quote: options.max_quote,
   }
 
   request = book.Request {

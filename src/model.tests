@@ -66,12 +66,9 @@ test "a model that's cut short, extended or has any bit flipped is refused" {
 fn use_all_of(model: Model, phrase: Str) {
   _ = model.trie.summarize()
   plan = Plan { memory: 4.0, word_count: 9, opening: phrase.bytes.list() }
-  _ = book.write(
-    model,
-    book.Request { plan, sermon_count: 1, seed: 1, marks_quotes: true },
-    1,
-    _ => {},
-  )
+  request = book.Request { plan, sermon_count: 1, seed: 1, marks_quotes: true }
+  _ = book.write(model, request, 1, _ => {})
+  _ = book.write(model, book.Request { ..request, plan: Plan { ..plan, max_quote: 3 } }, 1, _ => {})
   numbers = model.numbers(phrase)
   for end in 0..=numbers.size {
     expect model.trie.count(numbers[..end]) >= 0
