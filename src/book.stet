@@ -1,5 +1,6 @@
 // Turns a request for sermons into their text, and a tally of how they were made.
 import parallel
+import ./followers { Followers }
 import ./lanes { max_lanes }
 import ./model { Model }
 import ./page
@@ -19,12 +20,14 @@ pub fn write<E>(model: Model, request: Request, core_count: Int, add: fn([u8]) f
 
   most_lanes = (batch_words / request.plan.word_count).clamp(1, max_lanes)
   var tally = Tally {}, first = 0
+  var followers = List.filled(core_count, Followers())  // Each core keeps its own.
   while first < request.sermon_count {
     count = min(request.sermon_count - first, core_count * most_lanes)
     batches = min(count, core_count)
-    pieces = parallel.filled_by(batches, batch => {
+    bounds = List.filled_by(batches + 1, batch => batch)
+    pieces = parallel.map_parts(edit followers, bounds, (batch, edit own) => {
       (from, to) = (count * batch / batches, count * (batch + 1) / batches)
-      write_batch(model, request, first + from, to - from)
+      write_batch(model, request, first + from, to - from, edit own[0])
     })
 
     for (text, counted) in pieces {
@@ -41,10 +44,16 @@ pub fn write<E>(model: Model, request: Request, core_count: Int, add: fn([u8]) f
   tally
 }
 
-fn write_batch(model: Model, request: Request, first: Int, count: Int) -> (List<u8>, Tally) {
+fn write_batch(
+  model: Model,
+  request: Request,
+  first: Int,
+  count: Int,
+  edit followers: Followers,
+) -> (List<u8>, Tally) {
   opening = request.plan.opening.words().list()
   var text = List<u8>(), tally = Tally {}
-  sermons = preacher.preach(model, request.plan, request.seed, first, count)
+  sermons = preacher.preach(model, request.plan, request.seed, first, count, edit followers)
   text.reserve(8 * sermons.sum(sermon => sermon.words.size))
   for id, is_quoted in quotation.find(model.trie, sermons.map(sermon => sermon.words[..])) {
     sermon = sermons[id]

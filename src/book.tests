@@ -1,3 +1,4 @@
+import ./batches { preach_batch }
 import ./model
 import ./sample
 
@@ -42,7 +43,7 @@ test "the tally adds up every sermon's words and backing off" {
   image = model.learn("Be good now.")
   plan = Plan { memory: 2.0, word_count: 1, opening: "Repent".bytes.list() }
   (_, all) = written(image.model(), plan, 70, each(1, 3))
-  sermons = List.filled_by(70, index => preacher.preach(image.model(), plan, 1, index, 1)[0])
+  sermons = List.filled_by(70, index => preach_batch(image.model(), plan, 1, index, 1)[0])
   expect all.words == sermons.sum(sermon => sermon.words.size)
   expect all.back_offs == sermons.sum(sermon => sermon.back_offs) and all.back_offs >= 70
 }

@@ -1,3 +1,4 @@
+import ./batches { preach_batch }
 import ./preacher { Plan, Sermon }
 
 fn spelled(from: Model, sermon: Sermon) -> List<Text> {
@@ -11,7 +12,7 @@ fn next_words(text: Str, opening: Str, memory: F64, max_quote: MaxQuote) -> Map<
   plan = Plan { memory, max_quote, word_count: 1, opening: opening.bytes.list() }
   var seen = Map<Text, Int>()
   for batch in 0..100 {
-    for sermon in preacher.preach(learned, plan, 1, 64 * batch, 64) {
+    for sermon in preach_batch(learned, plan, 1, 64 * batch, 64) {
       word = sermon.words[opening.words().count()]
       seen.increment(learned.vocabulary.spelling(word).utf8_lossy())
     }
@@ -57,7 +58,7 @@ test "no sermon has a phrase over the limit twice, or once if the text has it" (
 
   image = model.learn(text.join(" "))
   plan = Plan { memory, max_quote, word_count: 200 }
-  for sermon in preacher.preach(image.model(), plan, seed, 0, 2) {
+  for sermon in preach_batch(image.model(), plan, seed, 0, 2) {
     var phrases = Set<Text>()
     for end in max_quote + 1..=text.size {
       phrases.add(text[..end].last_items(max_quote + 1).join(" "))

@@ -58,16 +58,23 @@ type Queues { walking: Queue, in_leaf: Queue, locating: Queue, reading: Queue }
 
 // Returns `count` of a seed's sermons, from number `first` on. Each starts with the opening, or
 // else where a sentence does, and draws the planned number of words, and then any more that it
-// needs to finish its sentence.
-pub simd fn preach(model: Model, plan: Plan, seed: u64, first: Int, count: Int) -> List<Sermon>
-    uses nothing {
+// needs to finish its sentence. `followers` saves a limit from counting again what it counted for
+// the model's earlier sermons.
+pub simd fn preach(
+  model: Model,
+  plan: Plan,
+  seed: u64,
+  first: Int,
+  count: Int,
+  edit followers: Followers,
+) -> List<Sermon> uses nothing {
   require 0 <= count <= max_lanes
 
   trie = model.trie
   opening = model.numbers(plan.opening)
   var lanes =
     List.filled_by(count, id => Lane { rng: random.stream(seed, first + id), words: opening })
-  var limits = List<Limit>(), followers = Followers()
+  var limits = List<Limit>()
   if plan.max_quote is some(most) { limits.grow_to(count, Limit(most, model, plan.opening)) }
   var queues = Queues { walking: Queue(), in_leaf: Queue(), locating: Queue(), reading: Queue() }
   for id, edit lane in lanes {
@@ -126,6 +133,19 @@ pub simd fn preach(model: Model, plan: Plan, seed: u64, first: Int, count: Int) 
   sermons
 }
 
+// The same for a claim, which can't edit an argument.
+fn preached(
+  model: Model,
+  plan: Plan,
+  seed: u64,
+  first: Int,
+  count: Int,
+  take followers: Followers,
+) -> (List<Sermon>, Followers) {
+  sermons = preach(model, plan, seed, first, count, edit followers)
+  (sermons, followers)
+}
+
 // With `model.reloads`, this says that a model which is saved and loaded preaches as it did before.
 pub proof fn reloaded_preaches_the_same(
   learned: Image,
@@ -134,11 +154,13 @@ pub proof fn reloaded_preaches_the_same(
   seed: u64,
   first: Int,
   count: Int,
+  followers: Followers,
 ) {
   require loaded.is_same(learned), 0 <= count <= max_lanes
   claim if learned.model() returns before and loaded.model() returns after {
-    if preach(before, plan, seed, first, count) returns sermons {
-      before.vocabulary == after.vocabulary and preach(after, plan, seed, first, count) == sermons
+    if preached(before, plan, seed, first, count, followers) returns outcome {
+      before.vocabulary == after.vocabulary
+        and identical(preached(after, plan, seed, first, count, followers), outcome)
     }
   }
 

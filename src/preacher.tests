@@ -1,9 +1,10 @@
 import ./archive
+import ./batches { preach_batch }
 import ./sample
 import ./tries { followers }
 
 fn preach_one(model: Model, plan: Plan, seed: u64, index: Int) -> Sermon {
-  preach(model, plan, seed, index, 1)[0]
+  preach_batch(model, plan, seed, index, 1)[0]
 }
 
 // The plain version, which finds each context from the words alone.
@@ -185,14 +186,14 @@ test "sermons that are drawn side by side are the plain ones" (
   image = model.learn(words.join(" "))
   opening = if has_opening { "3. weal woe" } else { "" }
   plan = Plan { memory, drifts, opening: opening.bytes.list(), word_count: 1 + rng.below(30) }
-  expect preach(image.model(), plan, seed, 5, 3)
+  expect preach_batch(image.model(), plan, seed, 5, 3)
     == List.filled_by(3, id => plain_preach(image.model(), plan, seed, 5 + id))
 }
 
 test "so are those from the sample, in every lane" {
   image = model.learn(sample.text(3000, 1))
   plan = Plan { memory: each(1.0, 2.5, 12.0), word_count: 30 }
-  expect preach(image.model(), plan, 1, 0, max_lanes)
+  expect preach_batch(image.model(), plan, 1, 0, max_lanes)
     == List.filled_by(max_lanes, id => plain_preach(image.model(), plan, 1, id))
 }
 
@@ -203,7 +204,7 @@ test "and those from a text that has several shards and pages" {
   expect image.shape.shard_count() > 1 and image.shape.text.page_count() > 1
   for memory in [1.0, 2.5, 12.0] {
     plan = Plan { memory, word_count: 30 }
-    expect preach(image.model(), plan, 1, 0, 8)
+    expect preach_batch(image.model(), plan, 1, 0, 8)
       == List.filled_by(8, id => plain_preach(image.model(), plan, 1, id))
   }
 }
@@ -288,7 +289,7 @@ test "sermons with a limit are the plain ones" (max_quote: MaxQuote, drifts: Boo
     max_quote,
   }
 
-  expect preach(image.model(), plan, seed, 5, 3)
+  expect preach_batch(image.model(), plan, seed, 5, 3)
     == List.filled_by(3, id => plain_limited(image.model(), text, plan, seed, 5 + id))
 }
 
@@ -312,7 +313,7 @@ test "a limit changes nothing before a sermon's first barred word" (
   image = model.learn(text.join(" "))
   learned = image.model()
   plan = Plan { memory, word_count: 20, drifts: true }
-  for index, limited in preach(learned, Plan { ..plan, max_quote }, seed, 0, 3) {
+  for index, limited in preach_batch(learned, Plan { ..plan, max_quote }, seed, 0, 3) {
     free = preach_one(learned, plan, seed, index)
     said = free.words.map(word => learned.vocabulary.spelling(word).utf8_lossy())
     barred = List.filled_by(said.size, at => scan_barred(text, said[..at], max_quote).has(said[at]))
