@@ -10,10 +10,35 @@ pub type Followers {
   narrowed: Map<(Context, Context), Frozen<Counts>>,
 }
 
-pub fn Followers.new() -> Followers { Followers { counted: Map(), narrowed: Map() } }
+pub spec fn Followers.are_from(self, trie: Trie) -> Bool {
+  (every context, counts in @counted { are_after(counts, trie, context) })
+    and every pair, counts in @narrowed { are_after_both(counts, trie, pair.0, pair.1) }
+}
+
+pub spec fn are_after(counts: Counts, trie: Trie, context: Context) -> Bool {
+  opaque
+  not trie.has_context(context)
+    or every word: Int { counts.of(word) == trie.times_after(context, word) }
+}
+
+pub spec fn are_after_both(counts: Counts, trie: Trie, context: Context, other: Context) -> Bool {
+  opaque
+  not (trie.has_context(context) and trie.has_context(other)) or every word: Int {
+    counts.of(word)
+      == if trie.times_after(other, word) > 0 { trie.times_after(context, word) } else { 0 }
+  }
+}
+
+pub fn Followers.new() -> Followers {
+  claim every trie: Trie { result.are_from(trie) }
+
+  Followers { counted: Map(), narrowed: Map() }
+}
 
 // How often each word follows the context.
 pub fn Followers.after(edit self, trie: Trie, context: Context) -> Frozen<Counts> {
+  claim if (old self).are_from(trie) { @are_from(trie) and are_after(result, trie, context) }
+
   if @counted.get(context) is some(known) { return known }
   counts = Frozen.of(count_after(trie, context))
   if context.count > leaf_size { @counted[context] = counts }
@@ -27,6 +52,10 @@ pub fn Followers.after_both(
   context: Context,
   other: Context,
 ) -> Frozen<Counts> {
+  claim if (old self).are_from(trie) {
+    @are_from(trie) and are_after_both(result, trie, context, other)
+  }
+
   if @narrowed.get((context, other)) is some(known) { return known }
   (all, others) = (@after(trie, context), @after(trie, other))
   counts = Frozen.of(all.among(others))
@@ -35,19 +64,40 @@ pub fn Followers.after_both(
 }
 
 fn count_after(trie: Trie, context: Context) -> Counts {
+  claim are_after(result, trie, context)
+
   var seen = Map<u32, Int>()
   for number in 0..Int(context.count) {
-    // Every position follows the empty context, and it's quickest to read them in order.
-    position = if context.length == 0 {
-      number
-    } else {
-      Int(trie.position(trie.occurrence(context, number)))
+    invariant if trie.has_context(context) {
+      every word: Int {
+        times_in(seen, word)
+          == range_list(0, number).count(done => trie.word_after(context, done) == word)
+      }
     }
 
-    seen.increment(trie.word_at(position))
+    seen.increment(trie.follower(context, number))
   }
 
+  in_order(seen)
+}
+
+spec fn times_in(seen: Map<u32, Int>, word: Int) -> Int {
+  if 0 <= word <= u32.max_value() { seen.get(u32(word)) else 0 } else { 0 }
+}
+
+fn in_order(seen: Map<u32, Int>) -> Counts {
+  claim every word: Int { result.of(word) == times_in(seen, word) }
+
   var counts = Counts()
-  for word in seen.keys().sorted() { counts.add(word, u32(seen[word])) }
+  words = seen.keys().sorted()
+  for at, word in words {
+    invariant every done: Int {
+      counts.of(done)
+        == if words[..at].any(other => other == done) { times_in(seen, done) } else { 0 }
+    }
+
+    counts.add(word, u32(seen[word]))
+  }
+
   counts
 }

@@ -1,32 +1,45 @@
 // Limits how much a sermon quotes. Its *run* is its last `max_quote` words. A word is *barred* if
 // it has followed that run before, in the text or in the sermon.
+part proofs/limit
+
 import random
 import ./counts { Counts, Rest }
 import ./followers { Followers }
 import ./model { Model }
-import ./sorting
-import ./trie { Context, Trie }
+import ./plain { comes_after, is_barred }
+import ./sorting { max_depth }
+import ./trie as tries { Context, Trie }
 
-pub type MaxQuote = Int where 1 <= it <= sorting.max_depth, "has to be from 1 to 12"
+pub type MaxQuote = Int where 1 <= it <= max_depth, "has to be from 1 to 12"
 
 // What one sermon has said.
-pub type Limit { max_quote: MaxQuote, words: List<u32>, after_run: Map<List<u32>, Said> }
+pub type Limit {
+  pub readonly max_quote: MaxQuote,
+  pub readonly words: List<u32>,
+  after_run: Map<List<u32>, Said>,
+}
+  claim lists_each_run(@after_run, @words, @max_quote)
 
 // The words that have followed a run in the sermon.
 type Said {
   words: List<u32> = [],
-
-  // For each number of the run's last words that has been drawn from, the occurrences after those
-  // that only the sermon bars. The latest of `words` are added when they're next needed.
-  repeats: Map<Int, Counts> = Map(),
+  repeats: Map<Int, Repeats> = Map(),  // for each length of context that has been drawn from
 }
 
+// The occurrences after a context that only the sermon bars. The latest of the words that it has
+// said are added when they're next needed.
+type Repeats { counts: Counts, words_added: Size = 0 }
+
 pub fn Limit.new(max_quote: MaxQuote, model: Model, opening: [u8]) -> Limit {
+  claim result.max_quote == max_quote and result.is_for(model.trie.numbers())
+
   var limit = Limit { max_quote, words: [], after_run: Map() }
 
   // The words that the text lacks all have one number, but here they have to be told apart.
   var strangers = Map<List<u8>, u32>()
   for word in opening.words() {
+    invariant limit.max_quote == max_quote and limit.is_for(model.trie.numbers())
+
     var number = model.vocabulary.number(word)
     if number == model.trie.word_limit {
       number += strangers.get_or_insert(word, u32(strangers.size))
@@ -40,29 +53,57 @@ pub fn Limit.new(max_quote: MaxQuote, model: Model, opening: [u8]) -> Limit {
 
 // Takes the sermon's next word.
 pub fn Limit.add(edit self, word: u32) {
+  claim @words == old @words + [word] and @max_quote == old @max_quote
+  claim every text: List<u32> {
+    if (old self).is_for(text) { @is_for(text) }
+  }
+
   if @words.size >= @max_quote {
-    @after_run.get_or_insert(@words.last_items(@max_quote), Said {}).words.push_unique(word)
+    @after_run.get_or_insert(@words.last_items(@max_quote), Said {}).words.push(word)
   }
 
   @words.push(word)
+  prove every run: List<u32> {
+    every other: u32 {
+      is_listed(@after_run, run, other)
+        == (run.size == @max_quote and comes_after(@words, run, @max_quote, other))
+    }
+  } by {
+    prove is_listed(@after_run, run, other)
+      == (is_listed(old @after_run, run, other)
+        or (other == word
+          and run.size == @max_quote
+          and run == (old @words).last_items(@max_quote)))
+    if run.size == @max_quote { one_more_comes_after(old @words, word, run, other) }
+  }
 }
 
-// Returns none unless the sermon has a whole run, and the text goes on from it.
-fn Limit.run_in_text(self, trie: Trie) -> Context? {
-  context = trie.longest_context(@words.last_items(@max_quote))
-  if context.length == @max_quote { context } else { none }
+// Returns the last `length` of the words as a context, if the text goes on from them.
+fn find(trie: Trie, words: [u32], length: Int) -> Context? {
+  require 0 <= length <= max_depth
+  claim if trie.is_right() { is_found(trie, words, length, result) }
+
+  recent = words.last_items(length)
+  context = trie.longest_context(recent)
+  proof if trie.is_right() { longest_is_found(trie, words, length, context) }
+  if context.length == length { context } else { none }
 }
 
 pub fn Limit.bars(self, word: u32, trie: Trie, edit followers: Followers) -> Bool {
-  (@after_run.get(@words.last_items(@max_quote)) is some(said) and said.words.has(word))
-    or (@run_in_text(trie) is some(run) and followers.after(trie, run).count(word) > 0)
+  claim if trie.is_right() and (old followers).are_from(trie) {
+    followers.are_from(trie) and result == is_barred(trie.numbers(), @words, @max_quote, word)
+  }
+
+  proof run_is_enough(@words, @words, @max_quote, @max_quote, word)
+  is_listed(@after_run, @words.last_items(@max_quote), word)
+    or (find(trie, @words, @max_quote) is some(run) and followers.after(trie, run).count(word) > 0)
 }
 
 // A word, and how many of the sermon's last words it was drawn from.
 pub data Drawn { word: u32, length: Int }
 
 // Draws from as many of the sermon's last words as have an unbarred word after them in the text, up
-// to `longest`. The text has to go on from that many. Returns none if every word is barred.
+// to `longest`. Returns none if every word is barred.
 pub fn Limit.draw(
   edit self,
   longest: Int,
@@ -70,31 +111,160 @@ pub fn Limit.draw(
   edit followers: Followers,
   edit rng: random.Rng,
 ) -> Drawn? {
-  run = @run_in_text(trie)
+  require @words.size >= @max_quote, longest >= 0
+
+  spec text = trie.numbers()
+  spec was_right = trie.is_right() and (old followers).are_from(trie) and (old self).is_for(text)
+  claim @words == old @words and @max_quote == old @max_quote
+  claim if was_right { followers.are_from(trie) and @is_for(text) }
+
+  // The word follows its context, and isn't barred.
+  claim if was_right and result is some(drawn) {
+    drawn.length <= longest
+      and comes_after(text, @words, drawn.length, drawn.word)
+      and not is_barred(text, @words, @max_quote, drawn.word)
+  }
+
+  // It only passes over a context, even the empty one, if all the words after it are barred.
+  claim if was_right {
+    every length in (result?.length else -1) + 1..longest + 1 {
+      plain.are_all_barred(text, @words, @max_quote, length)
+    }
+  }
+
+  run = @words.last_items(@max_quote)
+  in_text = find(trie, run, run.size)
+  edit said = @after_run.get_or_insert(run, Said {})
+  drawn = said.draw(run, in_text, longest, trie, edit followers, edit rng)
+  proof if was_right {
+    drawn_is_for_sermon(text, @words, @max_quote, said.words, longest, drawn)
+  }
+
+  drawn
+}
+
+fn Said.draw(
+  edit self,
+  run: [u32],
+  in_text: Context?,
+  longest: Int,
+  trie: Trie,
+  edit followers: Followers,
+  edit rng: random.Rng,
+) -> Drawn? {
+  require longest >= 0
+
+  spec text = trie.numbers()
+  spec was_right = trie.is_right()
+    and (old followers).are_from(trie)
+    and (old self).is_for(text, run)
+    and is_found(trie, run, run.size, in_text)
+  claim @words == old @words
+  claim if was_right {
+    followers.are_from(trie) and @is_for(text, run) and is_drawn(text, run, @words, longest, result)
+  }
 
   // Whatever follows the whole run is barred.
-  for length in reverse 0..min(longest + 1, @max_quote) {
-    context = trie.longest_context(@words.last_items(length))
+  end = min(longest + 1, run.size)
+  for length in reverse 0..end {
+    invariant @words == old @words
+    invariant if was_right {
+      followers.are_from(trie)
+        and @is_for(text, run)
+        and every longer in length..end { has_none_left(text, run, @words, longer) }
+    }
+
+    context = find(trie, run, length) else {
+      proof if was_right { missing_has_none_left(trie, run, @words, length) }
+      continue
+    }
+
     all = followers.after(trie, context)
-    quotes = if run is some(found) {
-      followers.after_both(trie, context, found)
+    quotes = if in_text is some(whole) {
+      followers.after_both(trie, context, whole)
     } else {
       Frozen.of(Counts())
     }
 
-    drawn = if edit @after_run.get(@words.last_items(@max_quote)) is some(said) {
-      edit repeats = said.repeats.get_or_insert(length, Counts())
-      for word in said.words[repeats.size()..] {
-        repeats.add(word, all.count(word) - quotes.count(word))
-      }
-
-      Rest { all, first: quotes, second: repeats }.draw(trie.word_limit, edit rng)
-    } else {
-      Rest { all, first: quotes, second: Counts() }.draw(trie.word_limit, edit rng)
-    }
-
+    prove if was_right { are_unquoted(all, quotes, text, run, length) }
+    drawn =
+      @draw_from(length, all, quotes, trie.word_limit, edit rng, proof_only(text), proof_only(run))
     if drawn is some(word) { return Drawn { word, length } }
   }
 
   none
+}
+
+// Draws from the words after a context, less those that the text or the sermon bars.
+fn Said.draw_from(
+  edit self,
+  length: Int,
+  all: Counts,
+  quotes: Counts,
+  word_limit: u32,
+  edit rng: random.Rng,
+  text: ProofOnly<List<u32>>,
+  run: ProofOnly<List<u32>>,
+) -> u32? {
+  spec was_right = (old self).is_for(text, run)
+    and are_unquoted(all, quotes, text, run, length)
+    and every word in text { word < word_limit }
+  claim @words == old @words
+  claim if was_right { @is_for(text, run) }
+  claim if was_right {
+    if result is some(word) {
+      is_left(text, run, @words, length, word)
+    } else {
+      has_none_left(text, run, @words, length)
+    }
+  }
+
+  // Most runs are said only once, so they needn't keep anything.
+  if @words.is_empty() {
+    return Rest { all, first: quotes, second: Counts() }.draw(word_limit, edit rng)
+  }
+
+  edit repeats = @repeats.get_or_insert(length, Repeats { counts: Counts() })
+  prove if was_right { repeats.are_for(text, run, length, @words) }
+  repeats.catch_up(@words, all, quotes)
+  rest = Rest { all, first: quotes, second: repeats.counts }
+  prove if was_right {
+    every word: Int {
+      rest.of(word) == if has(@words, word) { 0 } else { unquoted(text, run, length, word) }
+    }
+  }
+
+  rest.draw(word_limit, edit rng)
+}
+
+fn Repeats.catch_up(edit self, said: [u32], all: Counts, quotes: Counts) {
+  spec was_right = (old self).words_added <= said.size and every word: Int {
+    (old self).counts.of(word)
+      == if has(said[..(old self).words_added], word) { all.of(word) - quotes.of(word) } else { 0 }
+  }
+
+  claim @words_added == said.size
+  claim if was_right {
+    every word: Int {
+      @counts.of(word) == if has(said, word) { all.of(word) - quotes.of(word) } else { 0 }
+    }
+  }
+
+  for at in @words_added..said.size {
+    invariant if was_right {
+      every word: Int {
+        @counts.of(word) == if has(said[..at], word) { all.of(word) - quotes.of(word) } else { 0 }
+      }
+    }
+
+    // An opening may have said it twice.
+    word = said[at]
+    if @counts.count(word) == 0 { @counts.add(word, all.count(word) - quotes.count(word)) }
+  }
+
+  @words_added = said.size
+}
+
+fn is_listed(after_run: Map<List<u32>, Said>, run: [u32], word: u32) -> Bool {
+  after_run.get(run) is some(said) and said.words.has(word)
 }

@@ -330,3 +330,31 @@ pub spec fn are_different(words: [[u8]]) -> Bool {
     every earlier in 0..later { words[earlier] != words[later] }
   }
 }
+
+// Whether the text has this word straight after the last `length` of the words.
+pub spec fn comes_after(text: [u32], words: [u32], length: Int, word: Int) -> Bool {
+  any position in 0..text.size {
+    text[position] == word and has_words(text, position, words, length)
+  }
+}
+
+// And how many times it does.
+pub spec fn times_after(text: [u32], words: [u32], length: Int, word: Int) -> Int {
+  opaque
+
+  claim result >= 0 and (result > 0) == comes_after(text, words, length, word)
+
+  places_after(text, words, length).count(place => code_at(text, place) - 1 == word)
+}
+
+// Whether the word would complete `limit` + 1 in a row that are in the text, or already said.
+pub spec fn is_barred(text: [u32], said: [u32], limit: Int, word: Int) -> Bool {
+  comes_after(text, said, limit, word) or comes_after(said, said, limit, word)
+}
+
+// Whether all the words that the text has after the last `length` that were said are barred.
+pub spec fn are_all_barred(text: [u32], said: [u32], limit: Int, length: Int) -> Bool {
+  every word: u32 {
+    if comes_after(text, said, length, word) { is_barred(text, said, limit, word) }
+  }
+}

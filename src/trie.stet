@@ -442,6 +442,15 @@ pub inline fn Trie.position(self, occurrence: Occurrence) -> u32 {
   position
 }
 
+// Returns the word after one of a context's occurrences. Every position follows the empty context,
+// and those are numbered in the text's order here, which is quicker to read.
+pub inline fn Trie.follower(self, context: Context, number: Int) -> u32 {
+  require 0 <= number < context.count
+  claim if @has_context(context) { result == @word_after(context, number) }
+
+  @word_at(if context.length == 0 { number } else { Int(@position(@occurrence(context, number))) })
+}
+
 // How many times the phrase occurs in the text. Occurrences may overlap.
 pub fn Trie.count(self, phrase: [u32]) -> Int {
   claim if @is_right() { result == plain.count(@numbers(), phrase) }

@@ -423,3 +423,46 @@ proof fn run_is_context(trie: Trie, search: LeafSearch, run: Node, words: [u32])
 
   ranks_are_context(trie, leaf, run, words, search.length)
 }
+
+// Followers
+
+// The word after one of a context's occurrences.
+pub spec fn Trie.word_after(self, context: Context, number: Int) -> Int {
+  position = if context.length == 0 {
+    number
+  } else {
+    @position_of(context.shard, context.first + number)
+  }
+
+  plain.code_at(@numbers(), position) - 1
+}
+
+pub spec fn Trie.has_context(self, context: Context) -> Bool {
+  @is_right()
+    and if context.length == 0 {
+      context.count == @text.size
+    } else {
+      context.shard < @shards.size and context.first + context.count <= @shards[context.shard].size
+    }
+}
+
+// How many of the context's occurrences this word follows.
+pub spec fn Trie.times_after(self, context: Context, word: Int) -> Int {
+  range_list(0, context.count).count(number => @word_after(context, number) == word)
+}
+
+pub proof fn followers_come_after(trie: Trie, context: Context, words: [u32], word: Int) {
+  require trie.is_right(), trie.is_context(context, words)
+  claim trie.has_context(context)
+  claim trie.times_after(context, word)
+    == plain.times_after(trie.numbers(), words, context.length, word)
+
+  unfold trie.is_context(context, words)
+  text = trie.numbers()
+  if context.length == 0 {
+    prove plain.places_after(text, words, 0) == range_list(0, text.size)
+  } else {
+    prove trie.times_after(context, word)
+      == trie.places_of(context).count(place => plain.code_at(text, place) - 1 == word)
+  }
+}
