@@ -30,22 +30,31 @@ type Said {
 // said are added when they're next needed.
 type Repeats { counts: Counts, words_added: Size = 0 }
 
-pub fn Limit.new(max_quote: MaxQuote, model: Model, opening: [u8]) -> Limit {
-  claim result.max_quote == max_quote and result.is_for(model.trie.numbers())
+// Numbers an opening's words. Those that the text lacks have to be told apart too, to know whether
+// a run has been said before, so they get numbers past the vocabulary's.
+pub fn number_opening(model: Model, opening: [u8]) -> List<u32> {
+  claim result.size == opening.word_list().size
+
+  var numbers = model.numbers(opening), strangers = Map<List<u8>, u32>()
+  for at, word in opening.words().list() {
+    if numbers[at] == model.trie.word_limit {
+      numbers[at] += strangers.get_or_insert(word, u32(strangers.size))
+    }
+  }
+
+  numbers
+}
+
+pub fn Limit.new(max_quote: MaxQuote, opening: [u32]) -> Limit {
+  claim result.max_quote == max_quote and result.words == opening
+  claim every text: List<u32> { result.is_for(text) }
 
   var limit = Limit { max_quote, words: [], after_run: Map() }
+  for at, word in opening {
+    invariant limit.max_quote == max_quote and limit.words == opening[..at]
+    invariant every text: List<u32> { limit.is_for(text) }
 
-  // The words that the text lacks all have one number, but here they have to be told apart.
-  var strangers = Map<List<u8>, u32>()
-  for word in opening.words() {
-    invariant limit.max_quote == max_quote and limit.is_for(model.trie.numbers())
-
-    var number = model.vocabulary.number(word)
-    if number == model.trie.word_limit {
-      number += strangers.get_or_insert(word, u32(strangers.size))
-    }
-
-    limit.add(number)
+    limit.add(word)
   }
 
   limit

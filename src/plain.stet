@@ -358,3 +358,9 @@ pub spec fn are_all_barred(text: [u32], said: [u32], limit: Int, length: Int) ->
     if comes_after(text, said, length, word) { is_barred(text, said, limit, word) }
   }
 }
+
+// Whether none of the words after the first `given` was barred when it was said.
+pub spec fn keeps_to(text: [u32], said: [u32], given: Int, limit: Int) -> Bool {
+  opaque
+  every at, word in said { at < given or not is_barred(text, said[..at], limit, word) }
+}

@@ -7,11 +7,14 @@
 // A limit on quoting doesn't change that draw, so a seed's sermon stays the same until the word is
 // barred. Only then is there a second draw, among the unbarred words. Both draws favor those words
 // by their counts, and so the two together do.
+part proofs/preacher
+
 import random
 import ./followers { Followers }
 import ./lanes { Queue, max_lanes }
-import ./limit { Limit, MaxQuote }
+import ./limit { Limit, MaxQuote, number_opening }
 import ./model { Image, Model }
+import ./plain
 import ./sorting
 import ./trie { Context, Occurrence, Trie, Walk }
 
@@ -30,6 +33,12 @@ pub data Sermon {
   words: List<u32>,
   back_offs: Int,              // how many words were drawn from less than was remembered
   is_cut_short: Bool = false,  // it needed another word, and all were barred
+}
+
+// Whether no drawn word was barred, and it was only cut short if every word was.
+pub spec fn Sermon.keeps_to(self, text: [u32], given: Int, max_quote: Int) -> Bool {
+  plain.keeps_to(text, @words, given, max_quote)
+    and (not @is_cut_short or plain.are_all_barred(text, @words, max_quote, 0))
 }
 
 // How far to look for a sentence's start or end, since a text needn't have any.
@@ -70,14 +79,24 @@ pub simd fn preach(
 ) -> List<Sermon> uses nothing {
   require 0 <= count <= max_lanes
 
+  spec was_right = model.trie.is_right() and (old followers).are_from(model.trie)
+  claim if was_right { followers.are_from(model.trie) }
+  claim if was_right and plan.max_quote is some(most) {
+    every sermon in result {
+      sermon.keeps_to(model.trie.numbers(), plan.opening.word_list().size, most)
+    }
+  }
+
   trie = model.trie
-  opening = model.numbers(plan.opening)
+  opening = number_opening(model, plan.opening)
   var lanes =
     List.filled_by(count, id => Lane { rng: random.stream(seed, first + id), words: opening })
   var limits = List<Limit>()
-  if plan.max_quote is some(most) { limits.grow_to(count, Limit(most, model, plan.opening)) }
+  if plan.max_quote is some(most) { limits.grow_to(count, Limit(most, opening)) }
   var queues = Queues { walking: Queue(), in_leaf: Queue(), locating: Queue(), reading: Queue() }
   for id, edit lane in lanes {
+    invariant every each in lanes { each.words == opening and not each.is_cut_short }
+
     lane.words.reserve(min(plan.word_count, 1 << 20) + longest_sentence)
     if opening.is_empty() {
       lane.position = first_position(model, edit lane.rng)
@@ -89,29 +108,29 @@ pub simd fn preach(
 
   var unfinished = count
   while unfinished > 0 {
-    (walking, in_leaf) = (queues.walking.take_all(), queues.in_leaf.take_all())
-    (locating, reading) = (queues.locating.take_all(), queues.reading.take_all())
-    for id in walking.items() { lanes[id].step(id, trie, edit queues) }
-    for id in in_leaf.items() {
-      edit lane = lanes[id]
-      context = trie.context_in_leaf(lane.walk, lane.position, lane.length) else lane.back_off(trie)
-      lane.choose(context, trie)
-      lane.position = trie.position(lane.occurrence)
-      lane.unique = trie.unique_length(lane.occurrence)
-      queues.reading.push(id)
+    invariant if was_right {
+      followers.are_from(trie)
+        and are_limited(lanes, limits, trie.numbers(), opening.size, plan.max_quote)
     }
 
-    for id in locating.items() {
-      lanes[id].position = trie.position(lanes[id].occurrence)
-      queues.reading.push(id)
-    }
-
+    reading = queues.reading.take_all()
+    look_up(edit lanes, trie, edit queues)
     for id in reading.items() {
+      invariant if was_right {
+        followers.are_from(trie)
+          and are_limited(lanes, limits, trie.numbers(), opening.size, plan.max_quote)
+      }
+
       edit lane = lanes[id]
-      lane.words.push(trie.word_at(lane.position))
+      word = trie.word_at(lane.position)
       (lane.position, lane.known) = (lane.position + 1, lane.known + 1)
       lane.unique = min(lane.unique + 1, not_unique)
-      if id < limits.size { lane.keep_to(edit limits[id], trie, edit followers) }
+      if limits.is_empty() {
+        lane.words.push(word)
+      } else {
+        lane.say_unless_barred(word, edit limits[id], trie, edit followers)
+      }
+
       said = lane.words[opening.size..]
       if lane.is_cut_short or is_finished(model, said, plan.word_count) {
         unfinished -= 1
@@ -123,6 +142,10 @@ pub simd fn preach(
 
   var sermons = List<Sermon>()
   for lane in take lanes {
+    invariant if was_right and plan.max_quote is some(most) {
+      every sermon in sermons { sermon.keeps_to(trie.numbers(), opening.size, most) }
+    }
+
     sermons.push(Sermon {
       back_offs: lane.back_offs,
       is_cut_short: lane.is_cut_short,
@@ -131,6 +154,37 @@ pub simd fn preach(
   }
 
   sermons
+}
+
+// Takes a step in each lane that's looking for its next word's place in the text.
+inline fn look_up(edit lanes: [Lane], trie: Trie, edit queues: Queues) {
+  claim say_the_same(lanes, old lanes)
+
+  (walking, in_leaf) = (queues.walking.take_all(), queues.in_leaf.take_all())
+  locating = queues.locating.take_all()
+  for id in walking.items() {
+    invariant say_the_same(lanes, old lanes)
+
+    lanes[id].step(id, trie, edit queues)
+  }
+
+  for id in in_leaf.items() {
+    invariant say_the_same(lanes, old lanes)
+
+    edit lane = lanes[id]
+    context = trie.context_in_leaf(lane.walk, lane.position, lane.length) else lane.back_off(trie)
+    lane.choose(context, trie)
+    lane.position = trie.position(lane.occurrence)
+    lane.unique = trie.unique_length(lane.occurrence)
+    queues.reading.push(id)
+  }
+
+  for id in locating.items() {
+    invariant say_the_same(lanes, old lanes)
+
+    lanes[id].position = trie.position(lanes[id].occurrence)
+    queues.reading.push(id)
+  }
 }
 
 // The same for a claim, which can't edit an argument.
@@ -210,24 +264,51 @@ inline fn Lane.choose(edit self, context: Context, trie: Trie) {
   (@known, @unique) = (context.length, not_unique)
 }
 
-// Takes back the word that was just drawn if it's barred, and draws another.
-fn Lane.keep_to(edit self, edit limit: Limit, trie: Trie, edit followers: Followers) {
-  last = @words.size - 1
-  if limit.bars(@words[last], trie, edit followers) {
+// Says the word that the lane has just read from the text, or draws another if it's barred.
+fn Lane.say_unless_barred(
+  edit self,
+  word: u32,
+  edit limit: Limit,
+  trie: Trie,
+  edit followers: Followers,
+) {
+  require not @is_cut_short
+
+  spec was_right =
+    trie.is_right() and (old followers).are_from(trie) and (old limit).is_for(trie.numbers())
+  claim limit.max_quote == (old limit).max_quote
+  claim if was_right { followers.are_from(trie) }
+  claim every given: Int {
+    if was_right
+        and is_limited(
+          (old self).words,
+          (old self).is_cut_short,
+          old limit,
+          trie.numbers(),
+          given,
+        ) {
+      is_limited(@words, @is_cut_short, limit, trie.numbers(), given)
+    }
+  }
+
+  var next = word
+  if limit.bars(word, trie, edit followers) {
+    // The second draw decides whether this word counts as backing off.
     drawn_from = @known - 1
     @back_offs -= Int(drawn_from < @length)
-    @words.truncate(last)
     drawn = limit.draw(drawn_from, trie, edit followers, edit @rng) else {
       @is_cut_short = true
       return
     }
 
-    @words.push(drawn.word)
     @back_offs += Int(drawn.length < @length)
     @known = 0  // It didn't come from any one place in the text.
+    next = drawn.word
   }
 
-  limit.add(@words[last])
+  proof one_more_keeps_to(trie.numbers(), @words, next, limit.max_quote)
+  @words.push(next)
+  limit.add(next)
 }
 
 fn Plan.memory_after(self, words_said: Int) -> F64 {

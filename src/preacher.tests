@@ -11,7 +11,7 @@ fn preach_one(model: Model, plan: Plan, seed: u64, index: Int) -> Sermon {
 fn plain_preach(model: Model, plan: Plan, seed: u64, index: Int) -> Sermon {
   var rng = random.stream(seed, index)
   var words = model.numbers(plan.opening), back_offs = 0
-  given = words.size
+  (opening, given) = (number_opening(model, plan.opening), words.size)
   if given == 0 {
     words.push(model.trie.word_at(first_position(model, edit rng)))
   }
@@ -24,7 +24,7 @@ fn plain_preach(model: Model, plan: Plan, seed: u64, index: Int) -> Sermon {
     words.push(followers(model.trie, context)[rng.below(context.count)])
   }
 
-  Sermon { words, back_offs }
+  Sermon { words: opening + words[given..], back_offs }
 }
 
 table Word | text: Str {
@@ -237,7 +237,7 @@ fn plain_limited(model: Model, text: [Text], plan: Plan, seed: u64, index: Int) 
   var rng = random.stream(seed, index)
   var words = model.numbers(plan.opening), back_offs = 0
   var said = plan.opening.words().map(word => word.utf8_lossy())
-  given = words.size
+  (opening, given) = (number_opening(model, plan.opening), words.size)
   if given == 0 {
     said.push(text[first_position(model, edit rng)])
     words.push(model.vocabulary.number(said[0]))
@@ -248,7 +248,10 @@ fn plain_limited(model: Model, text: [Text], plan: Plan, seed: u64, index: Int) 
     barred = scan_barred(text, said, max_quote)
     var length = remembered + 1, left = List<u32>()
     while left.is_empty() {
-      if length == 0 { return Sermon { words, back_offs, is_cut_short: true } }
+      if length == 0 {
+        return Sermon { words: opening + words[given..], back_offs, is_cut_short: true }
+      }
+
       length -= 1
       unbarred = scan_followers(text, said.last_items(length)).filter(word => not barred.has(word))
       left = unbarred.map(word => model.vocabulary.number(word)).sorted()
@@ -262,7 +265,7 @@ fn plain_limited(model: Model, text: [Text], plan: Plan, seed: u64, index: Int) 
     said.push(model.vocabulary.spelling(word).utf8_lossy())
   }
 
-  Sermon { words, back_offs }
+  Sermon { words: opening + words[given..], back_offs }
 }
 
 // One word is most of it, and sometimes all.
