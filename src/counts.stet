@@ -52,7 +52,6 @@ pub fn Counts.add(edit self, word: u32, count: u32) {
 
   if count == 0 { return }
   proof listed_words_occur(self, word)
-  proof place_is_boundary(@words, word)
   at = place_of(@words, word)
   @totals.insert(at, @totals[at])
   spec before = @totals
@@ -70,8 +69,6 @@ pub fn Counts.add(edit self, word: u32, count: u32) {
       == (old self).total_below(other) + if word < other { Int(count) } else { 0 }
   } by {
     place_is_boundary(@words, other)
-    place_is_boundary(old @words, other)
-    prove place(@words, other) == place(old @words, other) + Int(word < other)
   }
 }
 
@@ -120,7 +117,6 @@ pub fn Rest.draw(self, word_limit: u32, edit rng: random.Rng) -> u32? {
   if total == 0 { return none }
   number = rng.below(total)
   var low = u32(0), high = word_limit
-  prove @total_below(0) == 0
   while high - low > 1 {
     invariant low < high and @total_below(low) <= number < @total_below(high)
 

@@ -50,13 +50,7 @@ pub fn Limit.new(max_quote: MaxQuote, opening: [u32]) -> Limit {
   claim every text: List<u32> { result.is_for(text) }
 
   var limit = Limit { max_quote, words: [], after_run: Map() }
-  for at, word in opening {
-    invariant limit.max_quote == max_quote and limit.words == opening[..at]
-    invariant every text: List<u32> { limit.is_for(text) }
-
-    limit.add(word)
-  }
-
+  for word in opening { limit.add(word) }
   limit
 }
 
@@ -152,6 +146,7 @@ pub fn Limit.draw(
   drawn
 }
 
+// `in_text` is the run as a context, if the text goes on from it.
 fn Said.draw(
   edit self,
   run: [u32],
@@ -176,7 +171,6 @@ fn Said.draw(
   // Whatever follows the whole run is barred.
   end = min(longest + 1, run.size)
   for length in reverse 0..end {
-    invariant @words == old @words
     invariant if was_right {
       followers.are_from(trie)
         and @is_for(text, run)
@@ -234,16 +228,8 @@ fn Said.draw_from(
   }
 
   edit repeats = @repeats.get_or_insert(length, Repeats { counts: Counts() })
-  prove if was_right { repeats.are_for(text, run, length, @words) }
   repeats.catch_up(@words, all, quotes)
-  rest = Rest { all, first: quotes, second: repeats.counts }
-  prove if was_right {
-    every word: Int {
-      rest.of(word) == if has(@words, word) { 0 } else { unquoted(text, run, length, word) }
-    }
-  }
-
-  rest.draw(word_limit, edit rng)
+  Rest { all, first: quotes, second: repeats.counts }.draw(word_limit, edit rng)
 }
 
 fn Repeats.catch_up(edit self, said: [u32], all: Counts, quotes: Counts) {
@@ -260,12 +246,6 @@ fn Repeats.catch_up(edit self, said: [u32], all: Counts, quotes: Counts) {
   }
 
   for at in @words_added..said.size {
-    invariant if was_right {
-      every word: Int {
-        @counts.of(word) == if has(said[..at], word) { all.of(word) - quotes.of(word) } else { 0 }
-      }
-    }
-
     // An opening may have said it twice.
     word = said[at]
     if @counts.count(word) == 0 { @counts.add(word, all.count(word) - quotes.count(word)) }

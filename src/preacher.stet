@@ -95,8 +95,6 @@ pub simd fn preach(
   if plan.max_quote is some(most) { limits.grow_to(count, Limit(most, opening)) }
   var queues = Queues { walking: Queue(), in_leaf: Queue(), locating: Queue(), reading: Queue() }
   for id, edit lane in lanes {
-    invariant every each in lanes { each.words == opening and not each.is_cut_short }
-
     lane.words.reserve(min(plan.word_count, 1 << 20) + longest_sentence)
     if opening.is_empty() {
       lane.position = first_position(model, edit lane.rng)
@@ -116,11 +114,6 @@ pub simd fn preach(
     reading = queues.reading.take_all()
     look_up(edit lanes, trie, edit queues)
     for id in reading.items() {
-      invariant if was_right {
-        followers.are_from(trie)
-          and are_limited(lanes, limits, trie.numbers(), opening.size, plan.max_quote)
-      }
-
       edit lane = lanes[id]
       word = trie.word_at(lane.position)
       (lane.position, lane.known) = (lane.position + 1, lane.known + 1)
@@ -162,15 +155,8 @@ inline fn look_up(edit lanes: [Lane], trie: Trie, edit queues: Queues) {
 
   (walking, in_leaf) = (queues.walking.take_all(), queues.in_leaf.take_all())
   locating = queues.locating.take_all()
-  for id in walking.items() {
-    invariant say_the_same(lanes, old lanes)
-
-    lanes[id].step(id, trie, edit queues)
-  }
-
+  for id in walking.items() { lanes[id].step(id, trie, edit queues) }
   for id in in_leaf.items() {
-    invariant say_the_same(lanes, old lanes)
-
     edit lane = lanes[id]
     context = trie.context_in_leaf(lane.walk, lane.position, lane.length) else lane.back_off(trie)
     lane.choose(context, trie)
@@ -180,14 +166,12 @@ inline fn look_up(edit lanes: [Lane], trie: Trie, edit queues: Queues) {
   }
 
   for id in locating.items() {
-    invariant say_the_same(lanes, old lanes)
-
     lanes[id].position = trie.position(lanes[id].occurrence)
     queues.reading.push(id)
   }
 }
 
-// The same for a claim, which can't edit an argument.
+// `preach` for a claim, which can't edit an argument.
 fn preached(
   model: Model,
   plan: Plan,

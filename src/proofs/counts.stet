@@ -30,12 +30,6 @@ proof fn place_is_boundary(words: [u32], word: Int) {
 proof fn listed_words_occur(counts: Counts, word: Int) {
   claim counts.of(word) >= 0
   claim (counts.of(word) > 0) == counts.words.any(other => other == word)
-
-  place_is_boundary(counts.words, word)
-  place_is_boundary(counts.words, word + 1)
-  (first, end) = (place(counts.words, word), place(counts.words, word + 1))
-  prove first <= end
-  prove if first < end { counts.words[first] == word }
 }
 
 proof fn total_has_each(rest: Rest, end: Int) {

@@ -93,7 +93,6 @@ proof fn run_is_enough(text: [u32], words: [u32], kept: Int, length: Int, word: 
   claim plain.times_after(text, words.last_items(kept), length, word)
     == plain.times_after(text, words, length, word)
 
-  run_has_words(text, words, kept, length)
   run_has_places(text, words, kept, length, text.size)
 }
 
@@ -105,10 +104,7 @@ proof fn run_has_places(text: [u32], words: [u32], kept: Int, length: Int, end: 
     == range_list(0, end).filter(position => plain.has_words(text, position, words, length))
 
   run_has_words(text, words, kept, length)
-  if end > 0 {
-    run_has_places(text, words, kept, length, end - 1)
-    prove range_list(0, end) == range_list(0, end - 1) + [end - 1]
-  }
+  if end > 0 { run_has_places(text, words, kept, length, end - 1) }
 }
 
 proof fn longest_is_found(trie: Trie, words: [u32], length: Int, context: Context) {
@@ -120,7 +116,6 @@ proof fn longest_is_found(trie: Trie, words: [u32], length: Int, context: Contex
   recent = words.last_items(length)
   unfold trie.is_context(context, recent)
   if context.length == length {
-    tries.followers_come_after(trie, context, recent, 0)
     prove every word: Int {
       trie.times_after(context, word) == plain.times_after(trie.numbers(), words, length, word)
     } by {
@@ -128,10 +123,7 @@ proof fn longest_is_found(trie: Trie, words: [u32], length: Int, context: Contex
       run_is_enough(trie.numbers(), words, length, length, word)
     }
   } else {
-    prove trie.lacks(recent, length)
-    prove every word: Int { not comes_after(trie.numbers(), words, length, word) } by {
-      run_is_enough(trie.numbers(), words, length, length, word)
-    }
+    prove every word: Int { not comes_after(trie.numbers(), words, length, word) }
   }
 }
 
@@ -144,17 +136,6 @@ proof fn one_more_comes_after(words: [u32], last: u32, run: [u32], word: u32) {
   claim comes_after(words + [last], run, run.size, word)
     == (comes_after(words, run, run.size, word)
       or (word == last and run == words.last_items(run.size)))
-
-  prove every position in 0..words.size + 1 {
-    plain.has_words(words + [last], position, run, run.size)
-      == plain.has_words(words, position, run, run.size)
-  }
-
-  prove if plain.has_words(words, words.size, run, run.size) { run.size <= words.size } by {
-    prove plain.code_before(words, words.size, words.size) == 0
-  }
-
-  prove plain.has_words(words, words.size, run, run.size) == (run == words.last_items(run.size))
 }
 
 proof fn drawn_is_for_sermon(
@@ -185,8 +166,6 @@ proof fn drawn_is_for_sermon(
   }
 
   if outcome is some(drawn) {
-    run_is_enough(text, words, max_quote, drawn.length, drawn.word)
-    run_is_enough(text, words, max_quote, max_quote, drawn.word)
     run_is_enough(words, words, max_quote, max_quote, drawn.word)
   }
 }
@@ -206,15 +185,4 @@ proof fn none_left_is_all_barred(
   require every word: u32 { said.has(word) == comes_after(words, run, max_quote, word) }
 
   claim plain.are_all_barred(text, words, max_quote, length)
-
-  prove every word: u32 {
-    if comes_after(text, words, length, word) { is_barred(text, words, max_quote, word) }
-  } by {
-    if length < max_quote {
-      run_is_enough(text, words, max_quote, length, word)
-      run_is_enough(text, words, max_quote, max_quote, word)
-      run_is_enough(words, words, max_quote, max_quote, word)
-      prove not is_left(text, run, said, length, word)
-    }
-  }
 }

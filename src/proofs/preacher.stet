@@ -42,6 +42,4 @@ proof fn one_more_keeps_to(text: [u32], words: [u32], next: u32, max_quote: Int)
       plain.keeps_to(text, words + [next], given, max_quote)
     }
   }
-
-  prove every at in 0..words.size + 1 { (words + [next])[..at] == words[..at] }
 }
