@@ -1,7 +1,12 @@
 # Notes
 
 ## Open questions
-None.
+- **What should `--trim-amens` do when it would break `--max-quote`?** Trimming an Amen joins the words
+  on either side, and they may then make N + 1 in a row that are in the text, or elsewhere in the
+  sermon. The ticket trims every stray Amen, but rule 9 outranks it, so that Amen stays for now. With
+  the sample and the defaults, that's up to about 6 sermons in 100, depending on N. Drawing another word
+  would lose the rest of the seed's sermon, and trimming regardless would loosen rule 9. As it is, adding
+  the limit to `--trim-amens` can bring an Amen back, though it changes no draw that rule 11 keeps.
 
 ## Rules that must always hold
 1. Every count in the model is what I'd get by scanning the text myself.
@@ -11,18 +16,22 @@ None.
    cores, and even if an earlier release saved it.
 4. Each word follows the longest context that the memory allows and the text continues, as often as
    it does in the text. With `--max-quote`, only the words that aren't barred count.
-5. What's reported as quoted is in the text, and no quotation goes unreported.
+5. What's reported as quoted is in the text, and no quotation goes unreported. With `--trim-amens`,
+   that's of the words that are left.
 6. Saving never costs me my text or leaves half a model, and a damaged model is refused.
 7. A model is never learned as if it were a text, and any file that `learn` would replace as a model
    is one that it refuses as a text.
 8. I keep a sermon by noting its seed and my command, so those give the same sermon in every release.
    That fixes the defaults, the sample and what ends a sentence. A text gives the same model, too.
 9. With `--max-quote N`, no drawn word ever completes N + 1 words in a row that are in the text, or
-   earlier in its sermon.
+   earlier in its sermon. That holds of the words that `--trim-amens` leaves, too.
 10. The limit takes no more than it must. The preacher drops a remembered word only if no unbarred
     word follows, and cuts a sermon short only if no word is left.
 11. Adding the limit leaves each sermon as it was up to its first barred word, whatever happens to the
     others in its book. Without the limit, a command is as quick as if there were no such option.
+12. `--trim-amens` only takes out stray Amens, and changes no draw. My opening is never trimmed, and nor
+    is an "Amen." that finishes a longer sentence. Without the flag, a command gives the same answer,
+    as quickly, as if there were no such option.
 
 ## Other rules
 - A word is whatever lies between spaces, tabs, line ends and form feeds, with its capitals and
@@ -57,6 +66,9 @@ None.
   "Amen." are in neither.
 - `--max-quote` tells an opening's words apart by their spelling, even those that the text lacks.
 - A draw that finds every word barred gives no word, so it doesn't count as backing off.
+- If trimming all of a sermon's stray Amens would break `--max-quote`, they're trimmed from first to
+  last, each only if the limit still holds, until no more can go. Several in a row are tried together,
+  and then without the first of them, and so on.
 - Lines have up to 72 characters, unless one word is longer. In a word that isn't UTF-8, each byte
   is a character. A paragraph ends with the sentence that takes it to 70 words. Sermons have headings
   only if there are several.
