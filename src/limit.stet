@@ -102,6 +102,23 @@ pub fn Limit.bars(self, word: u32, trie: Trie, edit followers: Followers) -> Boo
     or (find(trie, @words, @max_quote) is some(run) and followers.after(trie, run).count(word) > 0)
 }
 
+// Whether all but the first `given` of the words could have been said without being barred.
+pub fn allows(
+  max_quote: MaxQuote,
+  words: [u32],
+  given: Size,
+  trie: Trie,
+  edit followers: Followers,
+) -> Bool {
+  var limit = Limit(max_quote, [])
+  for at, word in words {
+    if at >= given and limit.bars(word, trie, edit followers) { return false }
+    limit.add(word)
+  }
+
+  true
+}
+
 // A word, and how many of the sermon's last words it was drawn from.
 pub data Drawn { word: u32, length: Int }
 
