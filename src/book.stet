@@ -1,5 +1,6 @@
 // Turns a request for sermons into their text, and a tally of how they were made.
 import parallel
+import ./amens
 import ./followers { Followers }
 import ./lanes { max_lanes }
 import ./model { Model }
@@ -7,7 +8,13 @@ import ./page
 import ./preacher { Plan }
 import ./quotation
 
-pub data Request { plan: Plan, sermon_count: Int, seed: u64, marks_quotes: Bool }
+pub data Request {
+  plan: Plan,
+  sermon_count: Int,
+  seed: u64,
+  marks_quotes: Bool,
+  trims_amens: Bool = false,
+}
 
 pub data Tally { words: Int = 0, quoted: Int = 0, back_offs: Int = 0, cut_short: Int = 0 }
 
@@ -53,7 +60,16 @@ fn write_batch(
 ) -> (List<u8>, Tally) {
   opening = request.plan.opening.words().list()
   var text = List<u8>(), tally = Tally {}
-  sermons = preacher.preach(model, request.plan, request.seed, first, count, edit followers)
+  var sermons = preacher.preach(model, request.plan, request.seed, first, count, edit followers)
+
+  // Trimming can make a quotation or break one, so it has to come before they're found.
+  if request.trims_amens {
+    for edit sermon in sermons {
+      sermon.words =
+        amens.trim(model, opening, sermon.words, request.plan.max_quote, edit followers)
+    }
+  }
+
   text.reserve(8 * sermons.sum(sermon => sermon.words.size))
   for id, is_quoted in quotation.find(model.trie, sermons.map(sermon => sermon.words[..])) {
     sermon = sermons[id]
@@ -74,9 +90,8 @@ fn write_batch(
 
 // The share is rounded down, so 100% means every word.
 pub fn Tally.summary(self, seed: u64) -> Text {
-  require @words > 0
-
-  quoted = "{@quoted.with_commas()} quoted ({100 * @quoted / @words}%)"
+  share = if @words == 0 { 0 } else { 100 * @quoted / @words }
+  quoted = "{@quoted.with_commas()} quoted ({share}%)"
   back_offs = "{@back_offs.with_commas()} by backing off"
   cut_short = if @cut_short > 0 { ", {@cut_short.with_commas()} cut short" } else { "" }
   "{@words.with_noun("word", "words")}, {quoted}, {back_offs}{cut_short}; seed {seed}"

@@ -2,9 +2,15 @@ import ./batches { preach_batch }
 import ./model
 import ./sample
 
-fn written(source: Model, plan: Plan, sermon_count: Int = 3, core_count: Int = 2) -> (Text, Tally) {
+fn written(
+  source: Model,
+  plan: Plan,
+  sermon_count: Int = 3,
+  core_count: Int = 2,
+  trims_amens: Bool = false,
+) -> (Text, Tally) {
   var text = List<u8>()
-  request = Request { plan, sermon_count, seed: 1, marks_quotes: true }
+  request = Request { plan, sermon_count, seed: 1, marks_quotes: true, trims_amens }
   tally = write(source, request, core_count, piece => text.extend(piece))
   (text.utf8_lossy(), tally)
 }
@@ -37,6 +43,13 @@ test "a book is the same on any number of cores" {
   image = model.learn(sample.text(500, 1))
   plan = Plan { memory: 2.0, word_count: 9, max_quote: each(none, some(1), some(3)) }
   expect written(image.model(), plan, 140, each(2, 3, 200)) == written(image.model(), plan, 140, 1)
+}
+
+test "so is a trimmed one" {
+  image = model.learn("Amen. Sit. Rise. Amen. Amen. Say, Amen. Go.")
+  plan = Plan { memory: 0.5, word_count: 20, max_quote: each(none, some(1), some(3)) }
+  expect written(image.model(), plan, 140, each(2, 3, 200), trims_amens: true)
+    == written(image.model(), plan, 140, 1, trims_amens: true)
 }
 
 test "the tally adds up every sermon's words and backing off" {

@@ -46,6 +46,7 @@ data Preach {
   sermons: Positive = 1,  // how many sermons to preach
   opening: Text?,  // begin each sermon with these words
   seed: u64?,  // the same seed gives the same sermons
+  trim_amens: Bool,  // leave out each drawn "Amen." that's a whole sentence, if --max-quote allows
   mark: Bool,  // put « and » around quoted passages
   quiet: Bool,  // leave out the summary on standard error
 } where model is none or texts.is_empty(), "give --model or a text, but not both"
@@ -233,6 +234,7 @@ fn preach(options: Preach) {
     sermon_count: options.sermons,
     seed: options.seed else u64(Random.below(1_000_000_000)),
     marks_quotes: options.mark,
+    trims_amens: options.trim_amens,
   }
 
   var tally = book.Tally {}
