@@ -39,6 +39,7 @@ for at in range(14, len(model) - 5, len(model) // 200):
     else:
         assert result[0] == 0 and run("inspect", "forged")[0] == 0, (at, result[2])
         assert run("preach", "--model", "forged", *BOOK, "--max-quote", "3")[0] == 0, at
+        assert run("preach", "--model", "forged", *BOOK, "--max-quote", "3", "--trim-amens")[0] == 0, at
 
 # Some got past the checksums, and the checks of their shape stopped others.
 assert 20 <= refused <= 180, refused

@@ -1,0 +1,69 @@
+#!/usr/bin/env python3
+"""Preaches books with and without --trim-amens, and checks what's printed against the text.
+
+A book takes about a second, so the time limit only catches work that grows too fast.
+"""
+import os
+import random
+import re
+import subprocess
+
+
+def run(arguments, piped=""):
+    return subprocess.run([os.environ["PROGRAM"], *arguments.split()], input=piped, text=True,
+                          capture_output=True, check=True, timeout=60)
+
+
+def preach(options):
+    """Returns each sermon's words, and the summary."""
+    book = run(f"preach --model model -s 1 {options}")
+    return [each.split()[:-1] for each in re.split(r"SERMON \d+\n", book.stdout)[1:]], book.stderr
+
+
+def phrases(words, length):
+    return list(zip(*(words[at:] for at in range(length))))
+
+
+def trim(words):
+    return [word for before, word in zip(["."] + words, words)
+            if word != "Amen." or not re.search(r"""[.!?]["')\]_]*[”’]?$""", before)]
+
+
+def check(text, options, limit=None):
+    """Returns how many sermons kept a stray Amen."""
+    options += f" --max-quote {limit}" if limit else ""
+    drawn, summary = preach(options)
+    printed, trimmed_summary = preach(f"{options} --trim-amens")
+    assert len(printed) == len(drawn) and printed != drawn, options
+    quotable = set(phrases(text, 8))
+    barred = set(phrases(text, limit + 1)) if limit else set()
+
+    def keeps_to_limit(words):
+        said = phrases(words, limit + 1) if limit else []
+        return len(set(said)) == len(said) and barred.isdisjoint(said)
+
+    quoted = 0
+    for whole, left in zip(drawn, printed):
+        assert trim(left) == trim(whole) and keeps_to_limit(left), options
+        assert (left == trim(whole)) == keeps_to_limit(trim(whole)), options
+        quoted += len({start + at for start, phrase in enumerate(phrases(left, 8))
+                       if phrase in quotable for at in range(8)})
+
+    size = sum(map(len, printed))
+    assert trimmed_summary == (f"{size:,} words, {quoted:,} quoted ({100 * quoted // size}%), "
+                               + summary.split("%), ")[1]), options
+    return sum(left != trim(left) for left in printed)
+
+
+def learn(text):
+    run("learn - -o model", " ".join(text))
+    return text
+
+
+sample = learn(run("sample --words 1000000").stdout.split())
+assert check(sample, "-n 100 -w 2000 -m 12 --drift") == 0
+assert 0 < check(sample, "-n 100 -w 2000", limit=5) < 100
+
+# Long sermons in which a third of the words are stray, and the limit needs many of those.
+short = learn(random.Random(1).choices(["Amen.", "Sit.", "Rise."], k=1000))
+assert check(short, "-n 2 -w 100000", limit=12) == 2
