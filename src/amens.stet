@@ -6,12 +6,15 @@ import ./followers { Followers }
 import ./limit { MaxQuote }
 import ./model { Model }
 import ./phrases { Phrases }
+import ./plain { keeps_to }
 import ./preacher { ends_sentence }
 import ./vocabulary { Vocabulary }
 
 // Whether it's a drawn "Amen." that's a sentence by itself. The first words are spelled as in
 // `opening`, since the text needn't have them.
 fn is_stray(vocabulary: Vocabulary, opening: [[u8]], words: [u32], at: Int) -> Bool {
+  claim if result { at >= opening.size }
+
   if at < opening.size or vocabulary.spelling(words[at]) != "Amen.".bytes { return false }
   at == 0 or ends_sentence(opening.get(at - 1) else vocabulary.spelling(words[at - 1]))
 }
@@ -24,6 +27,13 @@ pub fn trim(
   max_quote: MaxQuote?,
   edit followers: Followers,
 ) -> List<u32> {
+  spec text = model.trie.numbers()
+  spec was_right = model.trie.is_right() and (old followers).are_from(model.trie)
+  claim if was_right { followers.are_from(model.trie) }
+  claim if was_right and max_quote is some(most) and keeps_to(text, words, opening.size, most) {
+    keeps_to(text, result, opening.size, most)
+  }
+
   left = trim_all(model.vocabulary, opening, words)
   most = max_quote else return left
 
@@ -36,8 +46,12 @@ pub fn trim(
 }
 
 fn trim_all(vocabulary: Vocabulary, opening: [[u8]], words: [u32]) -> List<u32> {
+  claim result.size < words.size or result == words
+
   var left = List<u32>()
   for at, word in words {
+    invariant left.size < at or left == words[..at]
+
     if not is_stray(vocabulary, opening, words, at) { left.push(word) }
   }
 
@@ -52,12 +66,37 @@ fn trim_within(
   words: [u32],
   edit followers: Followers,
 ) -> List<u32> {
+  spec text = model.trie.numbers()
+  spec was_right = model.trie.is_right() and (old followers).are_from(model.trie)
+  spec was_kept = was_right and keeps_to(text, words, opening.size, max_quote)
+  claim if was_right { followers.are_from(model.trie) }
+  claim if was_kept { keeps_to(text, result, opening.size, max_quote) }
+
   var said = Phrases(max_quote, words), before = copy words
   loop {
+    invariant said.max_quote == max_quote and if was_right { followers.are_from(model.trie) }
+    invariant if was_kept {
+      said.are_of(before) and keeps_to(text, before, opening.size, max_quote)
+    }
+
     var left = List<u32>(), at = 0
     while at < before.size {
+      invariant said.max_quote == max_quote and if was_right { followers.are_from(model.trie) }
+      invariant 0 <= at <= before.size and min(at, opening.size) <= left.size
+      invariant if was_kept {
+        said.are_of(left + before[at..])
+          and keeps_to(text, left + before[at..], opening.size, max_quote)
+      }
+
       var end = at
-      while end < before.size and is_stray(model.vocabulary, opening, before, end) { end += 1 }
+      while end < before.size and is_stray(model.vocabulary, opening, before, end) {
+        invariant at <= end <= before.size and (end == at or at >= opening.size)
+
+        end += 1
+      }
+
+      prove left + before[at..end] + before[end..] == left + before[at..]
+      prove left + [before[at]] + before[at + 1..] == left + before[at..]
       if end > at and said.cut(left, before[at..end], before[end..], model.trie, edit followers) {
         at = end
       } else {

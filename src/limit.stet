@@ -110,8 +110,21 @@ pub fn allows(
   trie: Trie,
   edit followers: Followers,
 ) -> Bool {
+  spec was_right = trie.is_right() and (old followers).are_from(trie)
+  claim if was_right {
+    followers.are_from(trie) and result == plain.keeps_to(trie.numbers(), words, given, max_quote)
+  }
+
+  proof unfold plain.keeps_to(trie.numbers(), words, given, max_quote)
   var limit = Limit(max_quote, [])
   for at, word in words {
+    invariant limit.words == words[..at] and limit.max_quote == max_quote
+    invariant if was_right {
+      followers.are_from(trie) and every done in given..at {
+        not is_barred(trie.numbers(), words[..done], max_quote, words[done])
+      }
+    }
+
     if at >= given and limit.bars(word, trie, edit followers) { return false }
     limit.add(word)
   }
