@@ -2,6 +2,8 @@
 //
 // Trimming one joins the words on either side of it, which can make a phrase that the limit on
 // quoting bars. The limit comes first, so that Amen stays.
+part proofs/amens
+
 import ./followers { Followers }
 import ./limit { MaxQuote }
 import ./model { Model }
@@ -13,7 +15,10 @@ import ./vocabulary { Vocabulary }
 // Whether it's a drawn "Amen." that's a sentence by itself. The first words are spelled as in
 // `opening`, since the text needn't have them.
 fn is_stray(vocabulary: Vocabulary, opening: [[u8]], words: [u32], at: Int) -> Bool {
-  claim if result { at >= opening.size }
+  claim if 0 <= at < words.size {
+    result
+      == (is_amen(vocabulary, words[at]) and is_between_sentences(vocabulary, opening, words[..at]))
+  }
 
   if at < opening.size or vocabulary.spelling(words[at]) != "Amen.".bytes { return false }
   at == 0 or ends_sentence(opening.get(at - 1) else vocabulary.spelling(words[at - 1]))
@@ -29,7 +34,19 @@ pub fn trim(
 ) -> List<u32> {
   spec text = model.trie.numbers()
   spec was_right = model.trie.is_right() and (old followers).are_from(model.trie)
+  spec wanted = less_strays(model.vocabulary, opening, words)
   claim if was_right { followers.are_from(model.trie) }
+
+  // The opening stays, and so does every other word that isn't a stray Amen.
+  claim result.first_items(opening.size) == words.first_items(opening.size)
+  claim result == wanted or less_strays(model.vocabulary, opening, result) == wanted
+
+  // The stray ones all go, unless that would break the limit, and the limit is never broken.
+  claim if max_quote is none { result == wanted }
+  claim if was_right and max_quote is some(most) and keeps_to(text, wanted, opening.size, most) {
+    result == wanted
+  }
+
   claim if was_right and max_quote is some(most) and keeps_to(text, words, opening.size, most) {
     keeps_to(text, result, opening.size, most)
   }
@@ -46,11 +63,11 @@ pub fn trim(
 }
 
 fn trim_all(vocabulary: Vocabulary, opening: [[u8]], words: [u32]) -> List<u32> {
-  claim result.size < words.size or result == words
+  claim result == less_strays(vocabulary, opening, words)
 
   var left = List<u32>()
   for at, word in words {
-    invariant left.size < at or left == words[..at]
+    invariant left == less_strays(vocabulary, opening, words[..at])
 
     if not is_stray(vocabulary, opening, words, at) { left.push(word) }
   }
@@ -71,10 +88,12 @@ fn trim_within(
   spec was_kept = was_right and keeps_to(text, words, opening.size, max_quote)
   claim if was_right { followers.are_from(model.trie) }
   claim if was_kept { keeps_to(text, result, opening.size, max_quote) }
+  claim differ_in_strays(model.vocabulary, opening, result, words)
 
   var said = Phrases(max_quote, words), before = copy words
   loop {
     invariant said.max_quote == max_quote and if was_right { followers.are_from(model.trie) }
+    invariant differ_in_strays(model.vocabulary, opening, before, words)
     invariant if was_kept {
       said.are_of(before) and keeps_to(text, before, opening.size, max_quote)
     }
@@ -83,6 +102,7 @@ fn trim_within(
     while at < before.size {
       invariant said.max_quote == max_quote and if was_right { followers.are_from(model.trie) }
       invariant 0 <= at <= before.size and min(at, opening.size) <= left.size
+      invariant differ_in_strays(model.vocabulary, opening, left, before[..at])
       invariant if was_kept {
         said.are_of(left + before[at..])
           and keeps_to(text, left + before[at..], opening.size, max_quote)
@@ -91,7 +111,9 @@ fn trim_within(
       var end = at
       while end < before.size and is_stray(model.vocabulary, opening, before, end) {
         invariant at <= end <= before.size and (end == at or at >= opening.size)
+        invariant differ_in_strays(model.vocabulary, opening, left, before[..end])
 
+        proof one_more_word(model.vocabulary, opening, left, before, end)
         end += 1
       }
 
@@ -100,6 +122,7 @@ fn trim_within(
       if end > at and said.cut(left, before[at..end], before[end..], model.trie, edit followers) {
         at = end
       } else {
+        proof one_more_word(model.vocabulary, opening, left, before, at)
         left.push(before[at])
         at += 1
       }
