@@ -67,8 +67,6 @@ fn trim_all(vocabulary: Vocabulary, opening: [[u8]], words: [u32]) -> List<u32> 
 
   var left = List<u32>()
   for at, word in words {
-    invariant left == less_strays(vocabulary, opening, words[..at])
-
     if not is_stray(vocabulary, opening, words, at) { left.push(word) }
   }
 
@@ -92,7 +90,6 @@ fn trim_within(
 
   var said = Phrases(max_quote, words), before = copy words
   loop {
-    invariant said.max_quote == max_quote and if was_right { followers.are_from(model.trie) }
     invariant differ_in_strays(model.vocabulary, opening, before, words)
     invariant if was_kept {
       said.are_of(before) and keeps_to(text, before, opening.size, max_quote)
@@ -111,14 +108,12 @@ fn trim_within(
       var end = at
       while end < before.size and is_stray(model.vocabulary, opening, before, end) {
         invariant at <= end <= before.size and (end == at or at >= opening.size)
-        invariant differ_in_strays(model.vocabulary, opening, left, before[..end])
 
         proof one_more_word(model.vocabulary, opening, left, before, end)
         end += 1
       }
 
       prove left + before[at..end] + before[end..] == left + before[at..]
-      prove left + [before[at]] + before[at + 1..] == left + before[at..]
       if end > at and said.cut(left, before[at..end], before[end..], model.trie, edit followers) {
         at = end
       } else {

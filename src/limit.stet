@@ -115,7 +115,6 @@ pub fn allows(
     followers.are_from(trie) and result == plain.keeps_to(trie.numbers(), words, given, max_quote)
   }
 
-  proof unfold plain.keeps_to(trie.numbers(), words, given, max_quote)
   var limit = Limit(max_quote, [])
   for at, word in words {
     invariant limit.words == words[..at] and limit.max_quote == max_quote

@@ -73,7 +73,6 @@ fn phrases_in(words: [u32], max_quote: MaxQuote) -> Set<List<u32>> {
         == any done in max_quote..at { phrase_at(words, max_quote, done) == phrase }
     }
 
-    prove phrase_at(words, max_quote, at) == words[at - max_quote..at + 1]
     phrases.add(words[at - max_quote..at + 1])
   }
 

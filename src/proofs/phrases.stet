@@ -29,52 +29,9 @@ spec fn are_new(text: [u32], words: [u32], given: Int, limit: Int) -> Bool {
   }
 }
 
-proof fn follows_as_phrase(text: [u32], position: Int, words: [u32], at: Int, limit: Int) {
-  require 0 < limit, 0 <= position < text.size, 0 <= at < words.size
-  claim (text[position] == words[at] and plain.has_words(text, position, words[..at], limit))
-    == (limit <= min(position, at)
-      and phrase_at(text, limit, position) == phrase_at(words, limit, at))
-}
-
-proof fn barred_as_phrase(text: [u32], words: [u32], at: Int, limit: Int) {
-  require 0 < limit, 0 <= at < words.size
-  claim plain.is_barred(text, words[..at], limit, words[at])
-    == (limit <= at
-      and (is_in(text, limit, phrase_at(words, limit, at)) or any earlier in limit..at {
-        phrase_at(words, limit, earlier) == phrase_at(words, limit, at)
-      }))
-
-  prove every position in 0..text.size {
-    (text[position] == words[at] and plain.has_words(text, position, words[..at], limit))
-      == (limit <= min(position, at)
-        and phrase_at(text, limit, position) == phrase_at(words, limit, at))
-  } by {
-    follows_as_phrase(text, position, words, at, limit)
-  }
-
-  prove every position in 0..at {
-    (words[position] == words[at] and plain.has_words(words[..at], position, words[..at], limit))
-      == (limit <= position and phrase_at(words, limit, position) == phrase_at(words, limit, at))
-  } by {
-    follows_as_phrase(words[..at], position, words, at, limit)
-    prove phrase_at(words[..at], limit, position) == phrase_at(words, limit, position)
-  }
-}
-
 proof fn keeps_to_as_phrases(text: [u32], words: [u32], given: Int, limit: Int) {
   require 0 < limit
   claim keeps_to(text, words, given, limit) == are_new(text, words, given, limit)
-
-  unfold keeps_to(text, words, given, limit)
-  prove every at in 0..words.size {
-    plain.is_barred(text, words[..at], limit, words[at])
-      == (limit <= at
-        and (is_in(text, limit, phrase_at(words, limit, at)) or any earlier in limit..at {
-          phrase_at(words, limit, earlier) == phrase_at(words, limit, at)
-        }))
-  } by {
-    barred_as_phrase(text, words, at, limit)
-  }
 }
 
 // Where the words are the same, so are the phrases.
