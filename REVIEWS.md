@@ -45,3 +45,47 @@ None of these is a bug by the notes, but each could catch a user out.
    for as long as the reading takes. I got a model of the first 5 million words out of 30.
 7. **A forged model can give a false count,** as README.md says. Five bytes changed in the model of
    item 4, keeping its checksums, made `count MODEL now.` print 0 or 2 in place of 3.
+
+## 2027-01-07, a second look at the same code (f697da7)
+**No bug found.** I looked where the review above didn't.
+
+### What I tried
+- **How often each word is drawn:** 118 million draws from 4,000 random texts, against the exact odds
+  from a plain scan. That took in first words, fractional memories, `--drift`, openings, barred words
+  and the count of backing off. I found no bias.
+- **Books from texts of 17 to 140 million words,** with 30 to 25 million different ones, on both sides
+  of where a position takes a fourth byte. Each word's context, the limit on quoting the text, and the
+  marks matched a scan.
+- **`inspect`'s counts** of words and contexts for 3,000 texts, which matched a scan. I didn't check its
+  bytes or probes.
+- **2,000 texts of odd bytes or real prose,** with NULs, vertical tabs and words that differ only at
+  the end. Counts matched a scan, and the words and summaries were those of the first release.
+- **The release build,** which gave the same models and books as `stet build`, and again on an emulated
+  processor without AVX-512.
+- **A gigabyte of text** as one file, a pipe, 252 files and 54,195 files, which all gave the same model.
+- **Limited and trimmed books from 12 more repetitive texts** of four million words, such as a litany
+  and 29 editions of one work. The slowest took 2.8 s.
+- **Odd options and saves:** the ends of each number's range, blank openings, half-read standard input,
+  `sample`'s seeds and sizes, 255-byte names, and a private model, which stays private when it's replaced.
+
+### For the owner to decide
+The seven above still stand. These aren't bugs by the notes either.
+
+8. **Many texts of just over 4 MB take several times the memory of one.** I cut `slow/load.py`'s prose
+   with `split -C 4300000`, and named its first six pieces 120 times each. Learning those 3.1 GB took
+   15 GB, and 3.3 GB once they were joined in one file. The model was the same. So a library that's
+   within the limit could run out of memory, though I didn't push it that far. `cat` into `learn -`
+   avoids most of it, and README.md doesn't say so.
+9. **A UTF-16 text is learned without warning, and then nothing matches.** Windows PowerShell's `>`
+   writes those. From `Woe unto you. Amen. Go home.` put through `iconv -t UTF-16`, `count MODEL Woe`
+   prints 0. No word ends a sentence, so `-w 3` draws 103, and `--trim-amens` trims none. A terminal
+   hides the NULs, so the sermon looks nearly right. Should a UTF-16 byte-order mark be refused?
+10. **`--mark` can't be told from a text's own « and ».** From `Il a dit «Repentez-vous» et il partit.`,
+    `preach TEXT --opening Il -w 1 -m 12 --mark` prints what looks like a marked quotation, and reports
+    `0 quoted`.
+11. **Appending to a model spoils it.** `learn more.txt -o /dev/stdout >> vicar.model` exits with 0, and
+    the model is then refused as damaged. The same command is refused if the file is a text.
+12. **With a limit, more cores cost memory and save little time on a large text.** From 300 million
+    words, 500,000 of them different, a book at `--max-quote 2` took 46 s and 3.3 GB on one core, and
+    41 s and 5.4 GB on four. Without the limit it took 0.4 s and 2.1 GB. README.md warns of the time, but
+    not that the memory grows with the cores.
