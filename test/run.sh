@@ -22,6 +22,13 @@ ln -s linked pointer
 test -L pointer
 cmp model linked
 
+# It isn't appended to another, or written over the start of a longer one.
+cp model vicar
+if echo Lo. | "$PROGRAM" learn - -o /dev/stdout >> vicar 2> err; then exit 1; fi
+grep -q "^sermon: /dev/stdout: it isn't empty" err
+if echo Lo. | "$PROGRAM" learn - -o /dev/stdout 1<> vicar 2> err; then exit 1; fi
+cmp model vicar
+
 # A text is safe from its model however it's named.
 cp woes original
 ln -s woes link
