@@ -18,7 +18,8 @@
    it does in the text. With `--max-quote`, only the words that aren't barred count.
 5. What's reported as quoted is in the text, and no quotation goes unreported. With `--trim-amens`,
    that's of the words that are left.
-6. Saving never costs me my text or leaves half a model, and a damaged model is refused.
+6. A save either gives me a file that holds just the new model, or fails and leaves my file as it was.
+   It never costs me my text, and a damaged model is refused.
 7. A model is never learned as if it were a text, and any file that `learn` would replace as a model
    is one that it refuses as a text.
 8. I keep a sermon by noting its seed and my command, so those give the same sermon in every release.
@@ -49,6 +50,11 @@
   learning. To save over any other, remove it first.
 - A save that's interrupted leaves the old model as it was, and may leave a hidden file beside it,
   whose name ends in `.saving~`. The next save there removes it.
+- An empty file that's given as `-o /dev/stdout` or the like is written in place. It's emptied again if
+  the save fails, unless `learn` is killed or has no right to open that file itself. What's left then
+  is refused as damaged.
+- If `learn` fails while standard error leads to the model at `-o`, as after `>> MODEL 2>&1`, it exits
+  with 1 and gives no message, since that would spoil the model.
 - A model may hold its text, and does, as word numbers.
 - Rare contexts may share a leaf of the trie, so long as every count is right.
 - A forged model, one that's altered and given matching checksums, needn't be refused, so long as it

@@ -172,22 +172,73 @@ fn is_safe_to_replace(out: Path) -> Bool {
   model.starts_as_model(io.open(out).read_exact(0, archive.header.size) else [])
 }
 
-fn learn(texts: [cli.FileOrDash], file: cli.File) {
-  out = file.path()
+fn learn(texts: [cli.FileOrDash], out: Path) {
   draft = read_texts(texts, io.stat(out))
 
   // This comes after the reading, since the pipeline that gave the text may have saved it there.
   if not is_safe_to_replace(out) {
-    fail Refusal { message: "{file.text()}: it isn't a sermon model, so it won't be overwritten" }
+    fail Refusal { message: "{out.display()}: it isn't a sermon model, so it won't be overwritten" }
   }
 
-  if (io.stat_no_follow(out)?.kind else :file) == :file {
-    file_changes.save_by_writer(out, (edit writer) => {
-      Syncing { writer: used, .. } = draft.save(Syncing { writer: writer.take() })
-      writer = used
-    })
-  } else {
-    io.save_or_print(out, add => add(draft.save(Buffer {}).file))
+  // A link such as /dev/stdout leads to a file that's open already, and can't be replaced.
+  is_link = io.stat_no_follow(out)?.kind == :link
+  match io.stat(out) {
+    some(target) if target.kind != :file => {
+      io.save_or_print(out, add => add(draft.save(Buffer {}).file))
+    }
+    some(target) if is_link and target.size == 0 => fill(out, draft.save(Buffer {}).file)
+    some(_) if is_link and is_standard_stream(out) => fail not_empty(out)
+    else => replace_whole(out, draft) catch e {
+      if is_link and e.reason is :invalid { fail not_empty(out) }  // as for /dev/fd/3
+      fail e
+    }
+  }
+}
+
+fn is_standard_stream(out: Path) -> Bool {
+  io.is_same_file(out, "/dev/stdout") or io.is_same_file(out, "/dev/stderr")
+}
+
+// Whether a message would be written into the model that's there, as after `>> MODEL 2>&1`.
+fn would_message_spoil(out: Path) -> Bool {
+  io.is_same_file(out, "/dev/stderr")
+    and (io.stat(out)?.size else 0) > 0
+    and is_safe_to_replace(out)
+}
+
+fn not_empty(out: Path) -> Refusal {
+  Refusal { message: "{out.display()}: it isn't empty, and can't be replaced or appended to" }
+}
+
+fn replace_whole(out: Path, draft: Draft) {
+  file_changes.save_by_writer(out, (edit writer) => {
+    Syncing { writer: used, .. } = draft.save(Syncing { writer: writer.take() })
+    writer = used
+  })
+}
+
+// Saves to an empty file, which may have to be written in place. It's left empty unless it ends up
+// with just these bytes.
+fn fill(out: Path, bytes: [u8]) {
+  // Whoever opened it for us may have rights that we lack.
+  file = io.open_to_write(out, create: false) catch io.Error { reason: :denied, .. } {
+    return io.save_or_print(out, add => add(bytes))
+  }
+
+  // Two saves mustn't both find it empty. A lock that's held for long is only the caller's.
+  file.lock(wait: 1s) catch io.Error { reason: :busy | :unsupported, .. } {}
+  if file.size() > 0 { fail not_empty(out) }
+
+  {
+    io.save_or_print(out, add => add(bytes))
+
+    // If it was replaced after all, this handle's file is still empty.
+    if file.size() != 0 and file.size() != bytes.size {
+      fail Refusal { message: "{out.display()}: something else has written to it" }
+    }
+  } catch failure {
+    file.resize(0)
+    fail failure
   }
 }
 
@@ -248,7 +299,7 @@ fn preach(options: Preach) {
 fn run(command: Command) {
   match command {
     :preach(options) => preach(options)
-    :learn(texts, options) => learn(texts, options.out)
+    :learn(texts, options) => learn(texts, options.out.path())
     :sample(options) => io.with_stdout(add => sample.write(options.words, options.seed, add))
     :inspect(file) => io.with_stdout(add => add(inspection.report(load(file).model())))
     :count(file, words) => {
@@ -265,6 +316,11 @@ fn main() -> u8 {
   }
 
   run(command) catch failure {
+    if command is :learn(_, options)
+        and (would_message_spoil(options.out.path()) catch _ { false }) {
+      return 1
+    }
+
     message = match failure {
       Refusal(refusal) => refusal.message
       Problem(problem) => copy problem.message

@@ -31,7 +31,7 @@ def save(before, line):
     result = shell(line)
     assert result.returncode in (0, 1), (line, result)
     assert FILE.read_bytes() == (before if result.returncode else new), (line, len(before), result)
-    assert result.stderr.startswith(b"sermon: ") == bool(result.returncode), (line, result)
+    assert result.stderr[:8] == (b"sermon: " if result.returncode else b""), (line, result)
     return result.returncode == 0
 
 
@@ -49,6 +49,15 @@ for route, before in itertools.product(NAMED + DESCRIPTORS, [b"", shorter, new, 
 
     # There's only room for a part of the model.
     assert not save(before, f"trap '' XFSZ; ulimit -f 64; {learn('text', route)}"), route
+
+# Nor may the refusal itself spoil a model, though a log still gets it.
+for route in ["/dev/stderr 2>> file", "/dev/stderr 2<> file", "printer >> file 2>&1"]:
+    FILE.write_bytes(longer)
+    assert shell(learn("text", route)).returncode == 1 and FILE.read_bytes() == longer, route
+
+FILE.write_bytes(b"log\n")
+assert shell(learn("text", "/dev/stdout >> file 2>&1")).returncode == 1
+assert FILE.read_bytes().startswith(b"log\nsermon: /dev/stdout: ")
 
 # The file is empty, but standard output is no longer at its start.
 assert not save(b"", f"{{ echo Lo; : > file; {learn('text', '/dev/stdout')}; }} > file")
