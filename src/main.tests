@@ -687,6 +687,48 @@ test "two texts don't make a model, even if they'd start as one once they're joi
   })
 }
 
+fn refused_as_utf16(name: Str) -> CommandResult {
+  CommandResult { exit_code: 1, stderr: "sermon: {name}: it's UTF-16; save it as UTF-8\n" }
+}
+
+test "a text that Notepad saved as UTF-16 is refused" with scenarios {
+  letters = "Woe unto you. Amen. Go home.".bytes.flat_map(byte => [byte, 0].list())
+  with_texts(() => {
+    scenarios.write_file("notepad.txt", concat([[u8(0xff), 0xfe], letters]))
+    expect run_command("learn notepad.txt -o model") == refused_as_utf16("notepad.txt")
+    expect scenarios.read_file_bytes("model") is none
+    expect run_command("preach notepad.txt -w 3") == refused_as_utf16("notepad.txt")
+  })
+}
+
+// An earlier release made these from that text.
+const utf16_model: [u8] = embed "kept/utf16.second.model"
+const utf16_sermon: [u8] = embed "kept/utf16.sermon.txt"
+
+test "but a model that was saved from it preaches what it did then" with scenarios {
+  with_texts(() => {
+    scenarios.write_file("model", utf16_model)
+    expect run_command("preach --model model -w 3 -s 1") == CommandResult {
+      stdout: utf16_sermon.utf8_lossy(),
+      stderr: "103 words, 0 quoted (0%), 51 by backing off; seed 1\n",
+    }
+  })
+}
+
+test "a text can start with UTF-8's mark, or with the letters that UTF-16's stands for"
+    with scenarios {
+  with_texts(() => {
+    scenarios.write_file("marked.txt", "\u{feff}Woe unto\n")
+    scenarios.write_file("thorn.txt", "ÿþ and þÿ.\n")
+    expect_sermons(
+      "marked.txt thorn.txt --opening Woe --memory 12 --words 4",
+      "Woe unto ÿþ and þÿ.",
+      1,
+      "5 words, 0 quoted (0%), 0 by backing off",
+    )
+  })
+}
+
 type Learned = later_text | refused | first_text
 
 // Writes over the text just before one of the command's file operations, if it has that many.
