@@ -45,6 +45,10 @@ pub fn Intake.add<S: Source>(edit self, text: S) fails io.Error | Problem {
     (fails Problem.not_a_text) == model.starts_as_model(bytes)
   }
 
+  claim if text.contents() is some(bytes) {
+    (fails Problem.utf16) == (bytes.be16(0) is some(0xfffe | 0xfeff))
+  }
+
   claim if succeeds and text.contents() is some(bytes) {
     @words() == (old self).words() + (bytes.strip_prefix(byte_order_mark) else bytes).word_list()
   }

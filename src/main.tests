@@ -701,11 +701,47 @@ test "a text that Notepad saved as UTF-16 is refused" with scenarios {
   })
 }
 
-// An earlier release made these from that text.
+table MarkByte | byte: u8 {
+  ff           | 0xff
+  fe           | 0xfe
+  space        | ' '
+}
+
+fn expect_only_utf16_to_be_refused(file: [u8], giving: Giving) {
+  with_texts(() => {
+    scenarios.write_file("given", file)
+    scenarios.write_file("model", second_model)
+    result = run_command(giving.arguments, input: file)
+    if file.be16(0) is some(0xfffe | 0xfeff) {
+      expect result == refused_as_utf16(giving.name)
+      expect scenarios.read_file_bytes("model") == second_model.list()
+    } else {
+      expect result.exit_code == 0
+    }
+  })
+}
+
+test "a text's first two bytes decide whether it's refused as UTF-16, however it's given" (
+  first: MarkByte,
+  second: MarkByte,
+  rest: List<MarkByte>,
+  giving: Giving,
+) with scenarios {
+  file = concat([[first.byte, second.byte], rest.map(each => each.byte), " Amen."])
+  expect_only_utf16_to_be_refused(file, giving)
+}
+
+test "even if it has no more than those, or is large enough to be read in parts" with scenarios {
+  start = each([u8(0xff), 0xfe].list(), [u8(0xfe), 0xff].list(), [u8(0xff)].list())
+  rest = if start.size == 2 and each(false, true) { large_text() } else { "" }
+  expect_only_utf16_to_be_refused(concat([start, rest]), each(Giving.after_text, Giving.piped))
+}
+
+// An earlier release made these from Notepad's text.
 const utf16_model: [u8] = embed "kept/utf16.second.model"
 const utf16_sermon: [u8] = embed "kept/utf16.sermon.txt"
 
-test "but a model that was saved from it preaches what it did then" with scenarios {
+test "a model that was saved from a UTF-16 text preaches what it did then" with scenarios {
   with_texts(() => {
     scenarios.write_file("model", utf16_model)
     expect run_command("preach --model model -w 3 -s 1") == CommandResult {

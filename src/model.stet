@@ -49,6 +49,7 @@ pub table Problem | message: Str {
   no_words        | "the text has no words"
   too_long        | "the text is 4 GiB or more, which is too long for a model"
   not_a_text      | "it's a model, not a text; preach from it with --model"
+  utf16           | "it's UTF-16; save it as UTF-8"
   not_a_model     | "it isn't a sermon model"
   damaged         | "the model is damaged"
 }

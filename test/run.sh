@@ -47,12 +47,13 @@ if { sleep 1; cat woes; } | tee late | "$PROGRAM" learn - -o late 2> err; then e
 cmp late original
 
 # A model is refused as a text however it arrives, even if its start comes in pieces.
+why="it's a model, not a text; preach from it with --model"
 refused() {
   name=$1
   shift
   code=0
   "$PROGRAM" "$@" > printed 2> err || code=$?
-  test "$code $(cat err)" = "1 sermon: $name: it's a model, not a text; preach from it with --model"
+  test "$code $(cat err)" = "1 sermon: $name: $why"
   test ! -s printed
   test ! -e unsaved
 }
@@ -70,6 +71,20 @@ for size in 4294967295 5G; do
   cat huge | refused 'standard input' preach -
 done
 rm huge
+
+# The same goes for UTF-16, with its bytes in either order.
+why="it's UTF-16; save it as UTF-8"
+{ printf '\377'; sleep 0.2; printf '\376W\000'; } | refused 'standard input' preach -
+for mark in '\377\376' '\376\377'; do
+  printf "$mark" > wide
+  for size in 2 5M 4294967295 5G; do
+    truncate -s "$size" wide
+    refused wide learn woes wide -o unsaved
+    refused 'standard input' preach - < wide
+    cat wide | refused 'standard input' preach -
+  done
+done
+rm wide
 
 # An answer that can't be printed is an error like any other.
 for command in 'count model Woe' 'inspect model' 'preach woes' sample 'learn woes -o /dev/stdout'; do
