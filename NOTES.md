@@ -24,6 +24,7 @@
    is one that it refuses as a text.
 8. I keep a sermon by noting its seed and my command, so those give the same sermon in every release.
    That fixes the defaults, the sample and what ends a sentence. A text gives the same model, too.
+   Only UTF-16 texts have lost their seeds, by being refused. Models saved from them keep theirs.
 9. With `--max-quote N`, no drawn word ever completes N + 1 words in a row that are in the text, or
    earlier in its sermon. That holds of the words that `--trim-amens` leaves, too.
 10. The limit takes no more than it must. The preacher drops a remembered word only if no unbarred
@@ -36,8 +37,8 @@
 
 ## Other rules
 - A word is whatever lies between spaces, tabs, line ends and form feeds, with its capitals and
-  punctuation. A text needn't be UTF-8, and its bytes are printed as they are. A byte-order mark at
-  the start of a file is dropped.
+  punctuation. A text needn't be UTF-8, and its bytes are printed as they are. UTF-8's byte-order
+  mark at the start of a file is dropped.
 - Several texts are joined in order, so a phrase can run from one into the next.
 - The texts need at least one word, and have to come to less than 4 GiB, since counts have 32 bits.
   A first-release model that claims more words than such a text could have is refused as too long.

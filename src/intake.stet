@@ -18,6 +18,9 @@ const most_parts = 8
 
 pub const piece_bytes = 1 << 16
 
+// This many bytes decide whether a file is refused as a text.
+pub const start_bytes = archive.header.size
+
 const byte_order_mark = "\u{feff}"
 
 type CoreCount = Int where it >= 1
@@ -54,7 +57,7 @@ pub fn Intake.add<S: Source>(edit self, text: S) fails io.Error | Problem {
   }
 
   size = text.size()
-  if is_model(text, size) { fail Problem.not_a_text }
+  check_start(start_of(text, size))
   start = start_of_words(text, size)
   @make_room(size - start)
   if size - start < large_text_bytes {
@@ -71,14 +74,20 @@ pub fn Intake.finish(take self) -> List<Part> {
   take @parts
 }
 
-fn is_model<S: Source>(text: S, size: Size) -> Bool fails io.Error {
+// Refuses a file that can't be learned, given at least its first `start_bytes`, or all of it.
+pub fn check_start(start: [u8]) fails Problem {
+  if model.starts_as_model(start) { fail Problem.not_a_text }
+  if start.starts_with([0xff, 0xfe]) or start.starts_with([0xfe, 0xff]) { fail Problem.utf16 }
+}
+
+fn start_of<S: Source>(text: S, size: Size) -> List<u8> fails io.Error {
   claim if text.contents() is some(bytes) and size == bytes.size {
-    succeeds and result == model.starts_as_model(bytes)
+    succeeds and result == bytes.first_items(start_bytes)
   }
 
-  var first = List.filled(min(size, archive.header.size), u8(0))
+  var first = List.filled(min(size, start_bytes), u8(0))
   text.read(0, edit first)
-  model.starts_as_model(first)
+  first
 }
 
 fn start_of_words<S: Source>(text: S, size: Size) -> Size fails io.Error {

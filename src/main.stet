@@ -100,9 +100,9 @@ fn add_text(text: cli.FileOrDash, output: io.Stat?, edit taken: Intake) {
 }
 
 fn add_stream(take reader: io.Reader, edit taken: Intake) {
-  // A model may be too large to read whole, so it can't be left for `taken` to refuse.
-  _ = reader.fill(archive.header.size)
-  if model.starts_as_model(reader.buffered()) { fail Problem.not_a_text }
+  // It may be too large to read whole, so its start can't be left for `taken` to refuse.
+  _ = reader.fill(intake.start_bytes)
+  intake.check_start(reader.buffered())
   taken.add(InMemory { file: reader.read_all(max_bytes: max_text_bytes) })
 }
 
@@ -110,9 +110,10 @@ fn add_stream(take reader: io.Reader, edit taken: Intake) {
 fn read_texts(texts: [cli.FileOrDash], output: io.Stat?) -> Draft {
   var taken = Intake.new(Random.bytes(8).load_le64(0), cores.count())
   for text in texts {
-    add_text(text, output, edit taken) catch Problem.not_a_text {
+    add_text(text, output, edit taken) catch Problem(problem) {
+      if problem is :too_long { fail problem }  // That's of all the texts together.
       name = if text.path() is none { "standard input" } else { text.text() }
-      fail Refusal { message: "{name}: {Problem.not_a_text.message}" }
+      fail Refusal { message: "{name}: {problem.message}" }
     }
   }
 
