@@ -31,6 +31,16 @@ test "a phrase with no words is refused" with scenarios {
   })
 }
 
+test "a dash is part of a phrase, once that has begun" with scenarios {
+  with_texts(() => {
+    scenarios.write_file("go.txt", "Go -- now. Go now. Go now. Go --hence. -- --help\n")
+    expect run_command("learn go.txt -o go.model") == CommandResult {}
+    expect run_command("count go.model Go -- now.") == CommandResult { stdout: "1\n" }
+    expect run_command("count go.model Go --hence. -- --help") == CommandResult { stdout: "1\n" }
+    expect run_command("count go.model -- now.") == CommandResult { stdout: "3\n" }
+  })
+}
+
 table Argument | text: Str {
   empty        | ""
   blank        | " \t"
