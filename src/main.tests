@@ -69,6 +69,55 @@ test "a count is of the text's words that start the phrase, however that's divid
   })
 }
 
+table Dashed | text: Str {
+  word       | "Go"
+  empty      | ""
+  dash       | "-"
+  dashes     | "--"
+  joined     | "--hence."
+  help       | "--help"
+  letter     | "-h"
+  known      | "--out"
+  number     | "-3"
+}
+
+// What's typed before a phrase, and whether it has ended the options.
+table Lead       | arguments: Str | is_literal: Bool {
+  plain          | "model"        | false
+  blank          | "model ' '"    | false
+  dashes_first   | "-- model"     | true
+  dashes_next    | "model --"     | true
+  blank_and_more | "model '' --"  | true
+}
+
+test "a count is of the phrase that's typed, whatever follows its first word" (
+  lead: Lead,
+  first: Dashed,
+  rest: List<Dashed>,
+) with scenarios {
+  is_word = first != :empty and (lead.is_literal or first is :word | :dash | :number)
+  arguments = ([if is_word { first } else { :word }].list() + rest).map(each => copy each.text)
+  with_texts(() => {
+    // Only the whole phrase is there once. With a word left out, it's there more often.
+    words = arguments.join(" ").words().map(word => copy word)
+    others = List.filled_by(words.size, at => (words[..at] + words[at + 1..]).join(" "))
+    text = "{words.join(" ")} Lo {others.join(" Lo ")}"
+    expect run_command("learn - -o model", input: text) == CommandResult {}
+    expect run_command("count {lead.arguments} '{arguments.join("' '")}'")
+      == CommandResult { stdout: "1\n" }
+  })
+}
+
+test "before that word, an option is still an option" with scenarios {
+  before = each("", "model", "model ''")
+  with_texts(() => {
+    help = run_command("count {before} {each("--help", "-h")} model Go -- now.")
+    expect help.exit_code == 0 and help.stdout.starts_with("usage: sermon count MODEL PHRASE...\n")
+    expect run_command("count {before} --hence. model Go --help")
+      == CommandResult { exit_code: 2, stderr: "sermon: unknown option --hence. (see --help)\n" }
+  })
+}
+
 test "texts are joined in order, without their byte-order marks" with scenarios {
   with_texts(() => {
     expect run_command("learn blessings - woes -o model", input: "\u{feff}But") == CommandResult {}
