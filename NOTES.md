@@ -9,7 +9,8 @@
   the limit to `--trim-amens` can bring an Amen back, though it changes no draw that rule 11 keeps.
 
 ## Rules that must always hold
-1. Every count in the model is what I'd get by scanning the text myself.
+1. Every count in the model is what I'd get by scanning the text myself, and `count` counts the phrase
+   that I typed.
 2. The search finds a word if it's there, and never if it isn't, however lopsided the keys are. Bad
    keys don't make it crawl.
 3. A model that I saved and loaded preaches the same sermon from the same seed, on any number of
@@ -60,7 +61,8 @@
 - Rare contexts may share a leaf of the trie, so long as every count is right.
 - A forged model, one that's altered and given matching checksums, needn't be refused, so long as it
   can't crash the program. It may give false counts.
-- `count` includes occurrences that overlap. A phrase with no words is a bad command line.
+- `count` includes occurrences that overlap. A phrase with no words is a bad command line. A blank
+  argument isn't a word, so it doesn't start the phrase.
 - The dial ends at 12, and every model serves all of it.
 - The defaults are a memory of 2, a drift to 5, 250 words, and a sample of 200,000 words.
 - A memory of 2.25 means 3 words for a quarter of the draws, and 2 for the rest.

@@ -27,10 +27,17 @@ type Command =
   | preach(Preach)  // preach from a model, a text or the made-up sample
   | learn(texts: Texts, Learn)  // count the texts' word sequences, and save the model
   | sample(Sample)  // print a made-up body of preaching to learn from
-  | count(model: cli.File, phrase: Words)  // print how often a phrase occurs in a model's text
+  | count(model: cli.File, phrase: cli.Rest)  // print how often a phrase occurs in a model's text
   | inspect(model: cli.File)  // show a model's levels, and how quickly they're searched
 
 Command is cli.Cli
+
+// A Rest can only start straight after the model, so the arguments up to the phrase's first word
+// are checked as this instead.
+type CountStart =
+  | count(model: Text, phrase: Words)  // print how often a phrase occurs in a model's text
+
+CountStart is cli.Cli
 
 type Positive = Int where it >= 1
 type Texts = List<cli.FileOrDash> where it.size > 0
@@ -297,26 +304,43 @@ fn preach(options: Preach) {
   if not options.quiet { io.print_error(tally.summary(request.seed)) }
 }
 
-fn run(command: Command) {
+fn run(command: Command, phrase: Str) {
   match command {
     :preach(options) => preach(options)
     :learn(texts, options) => learn(texts, options.out.path())
     :sample(options) => io.with_stdout(add => sample.write(options.words, options.seed, add))
     :inspect(file) => io.with_stdout(add => add(inspection.report(load(file).model())))
-    :count(file, words) => {
-      phrase = system.raw_name_bytes(words.join(" "))
-      io.with_stdout(add => add("{load(file).model().count(phrase)}\n"))
+    :count(file, _) => {
+      count = load(file).model().count(system.raw_name_bytes(phrase))
+      io.with_stdout(add => add("{count}\n"))
     }
   }
 }
 
+// Takes the whole command line of a `count`. Its options end at the phrase's first word.
+fn read_phrase(arguments: [Str]) -> Text {
+  options_end = arguments.find("--")
+  model_at = if options_end == 1 { 2 } else { 1 }
+  first_word = List.filled_by(arguments.size, at => at).find_where(at => {
+    at > model_at and at != options_end and arguments[at].words().count() > 0
+  })
+
+  _ = cli.parse<CountStart>("sermon", arguments.first_items((first_word else arguments.size) + 1))
+  from = first_word else fail cli.invalid("sermon", "the phrase has no words")
+  arguments[from..].join(" ")
+}
+
 fn main() -> u8 {
-  command = cli.read<Command>("sermon") catch e { return cli.report(e) }
-  if command is :count(_, words) and words.join(" ").words().count() == 0 {
-    return cli.report(cli.invalid("sermon", "the phrase has no words"))
+  settings = Env.args()
+  arguments = settings.map(setting => setting[..])
+  phrase = if arguments.first() == "count" {
+    read_phrase(arguments) catch e { return cli.report(e) }
+  } else {
+    ""
   }
 
-  run(command) catch failure {
+  command = cli.read<Command>("sermon") catch e { return cli.report(e) }
+  run(command, phrase) catch failure {
     if command is :learn(_, options)
         and (would_message_spoil(options.out.path()) catch _ { false }) {
       return 1

@@ -6,6 +6,11 @@ echo 'Woe unto you, scribes! Woe unto the world.' > woes
 "$PROGRAM" learn woes -o model
 test "$("$PROGRAM" count model Woe unto)" = 2
 
+# The real runtime reads the arguments too, for the files that it allows.
+echo 'Go -- now. Go now. Go --out --help' | "$PROGRAM" learn - -o dashes
+test "$("$PROGRAM" count dashes Go -- now.)" = 1
+test "$("$PROGRAM" count -- dashes Go --out --help)" = 1
+
 cat woes | "$PROGRAM" learn - -o piped
 cmp model piped
 mkfifo named
