@@ -15,6 +15,7 @@ pub const large_bytes = 1 << 20
 pub const large_text_bytes = 4 << 20
 const least_part_bytes = 1 << 18
 const most_parts = 8
+const most_joined_bytes = 32 << 20
 
 pub const piece_bytes = 1 << 16
 
@@ -34,6 +35,9 @@ pub type Intake {
   joined: List<u8> = [],
 }
   claim @joined.is_empty() or @joined[@joined.size - 1] == '\n'
+  // However many texts there are, little is kept of them but their words' numbers.
+  claim @parts.size <= 2 * most_parts
+  claim @joined.size <= most_joined_bytes + large_text_bytes
 
 pub spec fn Intake.words(self) -> [[u8]] { spelled(@parts, @parts.size) + @joined.word_list() }
 

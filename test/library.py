@@ -25,9 +25,9 @@ def write_prose():
             print(*rng.choices(words, cum_weights=weights, k=12), file=file)
 
 
-def pieces(size):
-    subprocess.run(f"split -a 4 -C {size} prose {size}.", shell=True, check=True)
-    return sorted(glob.glob(f"{size}.*"))
+def pieces(size, text="prose"):
+    subprocess.run(f"split -a 4 -C {size} {text} {size}.{text}.", shell=True, check=True)
+    return sorted(glob.glob(f"{size}.{text}.*"))
 
 
 def learn(texts):
@@ -49,4 +49,10 @@ subprocess.run(f"cat {'prose ' * COPIES} > whole", shell=True, check=True)
 whole_megabytes, whole_checksum = learn(["whole"])
 os.remove("whole")
 
-check("just large enough to be read in parts", pieces(4_300_000) * COPIES)
+# Texts of 4 MiB or more are read in parts, and smaller ones are joined.
+for size in [50_000, 4_100_000, 4_300_000, 8_700_000, 30_000_000]:
+    check(f"pieces of {size:,} bytes", pieces(size) * COPIES)
+
+# Each large one is followed by a small one, which is then numbered by itself.
+by_turns = [each for pair in pieces(6_500_000) for each in pieces(4_300_000, pair)]
+check("large and small by turns", by_turns * COPIES)
