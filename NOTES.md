@@ -41,6 +41,8 @@
   punctuation. A text needn't be UTF-8, and its bytes are printed as they are. UTF-8's byte-order
   mark at the start of a file is dropped.
 - Several texts are joined in order, so a phrase can run from one into the next.
+- A gigabyte of prose takes at most twice the memory to learn that it does in one file, whatever the
+  size of its pieces.
 - The texts need at least one word, and have to come to less than 4 GiB, since counts have 32 bits.
   A first-release model that claims more words than such a text could have is refused as too long.
 - A file of 4 MB or more is refused if its size or its time changes while it's being read. A smaller

@@ -11,11 +11,12 @@ import ./vocabulary { max_text_bytes }
 // A file of this size is worth starting the other cores for.
 pub const large_bytes = 1 << 20
 
-// Each part of a text has a table of its words until they're all read, so parts mustn't be many.
+// Each part of a text has a table of its words, which takes time to fill and megabytes to keep. So
+// smaller texts are joined, and the parts of earlier ones are merged.
 pub const large_text_bytes = 4 << 20
+const most_joined_bytes = 256 << 20
 const least_part_bytes = 1 << 18
 const most_parts = 8
-const most_joined_bytes = 32 << 20
 
 pub const piece_bytes = 1 << 16
 
@@ -116,11 +117,12 @@ fn Intake.make_room(edit self, size: Int) {
 }
 
 fn Intake.join<S: Source>(edit self, text: S, start: Size, end: Size) fails io.Error {
-  require start <= end
+  require start <= end < start + large_text_bytes
   claim if succeeds and text.contents() is some(bytes) and end == bytes.size {
     @words() == (old self).words() + bytes[start..].word_list()
   }
 
+  if @joined.size > most_joined_bytes { @number_joined() }
   at = @joined.size
   @joined.grow_by(end - start + 1, '\n')
   text.read(start, edit @joined[at..at + end - start])
@@ -134,10 +136,19 @@ fn Intake.number_joined(edit self) {
   claim @words() == (old self).words() and @joined.is_empty()
 
   if @joined.is_empty() { return }
+  @merge_if_many()
   more = numbering.number_in_parts(@joined, @part_count(@joined.size), @seed)
   proof numbering.parts_join(@parts, more, more.size)
   @parts.append(more)
   @joined.clear()
+}
+
+// Leaves room for another text's parts.
+fn Intake.merge_if_many(edit self) {
+  claim @parts.size <= most_parts and @joined == old @joined
+  claim spelled(@parts, @parts.size) == spelled(old @parts, (old @parts).size)
+
+  if @parts.size > most_parts { @parts = [numbering.merge(@parts.take())] }
 }
 
 fn Intake.part_count(self, size: Size) -> Int {
@@ -152,6 +163,7 @@ fn Intake.add_in_parts<S: Source>(edit self, text: S, start: Size, end: Size) fa
   }
 
   @number_joined()
+  @merge_if_many()
   (count, seed) = (@part_count(end), @seed)
   spec bytes = text.contents() else []
   spec is_known = text.contents() is not none and end == bytes.size

@@ -24,6 +24,21 @@ test "a word that spans a part's end, or whole parts, stays one word" {
   expect words_of(taken) == ["O", "woe", long, "unto", "you"].map(word => copy word.bytes)
 }
 
+test "many texts keep their order as their parts are merged" {
+  var taken = Intake.new(1, 2), words = List<List<u8>>()
+  for index in 0..4 * most_parts {
+    text = "woe {index}"
+    taken.add_in_parts(InMemory { file: text }, 0, text.size)
+    words.append([copy "woe".bytes, copy "{index}".bytes])
+    if index % 3 == 0 {
+      taken.add(InMemory { file: "unto" })
+      words.push(copy "unto".bytes)
+    }
+  }
+
+  expect words_of(taken) == words
+}
+
 test "the texts have to come to less than 4 GiB, with a newline for each" {
   var taken = Intake.new(0, 1)
   taken.make_room((1 << 32) - 4)

@@ -43,6 +43,27 @@ pub fn Part.take_apart(take self) -> (Lexicon, List<Run>) {
   (words, runs)
 }
 
+// Makes one part of several, so that only the first one's table is kept.
+pub fn merge(take parts: List<Part>) -> Part {
+  require parts.size > 0
+  claim result.spelled() == spelled(parts, parts.size)
+
+  var lexicons = List<Lexicon>(), all_runs = List<List<Run>>()
+  for part in take parts {
+    (words, runs) = part.take_apart()
+    lexicons.push(words)
+    all_runs.push(runs)
+  }
+
+  var words = lexicons.remove(0), runs = all_runs.remove(0)
+  renumbered = words.take_in(lexicons)
+  for index, more in take all_runs {
+    runs.append(parallel.map(more, run => run.renumbered(renumbered[index])))
+  }
+
+  Part { words, runs }
+}
+
 // The different words of a part, and a hash table that finds their numbers.
 pub type Lexicon {
   letters: List<u8>,
@@ -573,10 +594,19 @@ pub simd fn Run.read(self, from: Int, renumbered: [u32], edit into: [u32]) {
   }
 }
 
+simd fn Run.renumbered(self, renumbered: [u32]) -> Run {
+  claim result.size() == @size()
+  claim every index in 0..@size() { renumbered.get(@at(index)) == result.at(index) }
+
+  var numbers = List.filled(@size(), u32(0))
+  @read(0, renumbered, edit numbers)
+  Run.of(numbers)
+}
+
 // Numbers a text in this many parts at once. The parts are in order, and none cuts a word.
 pub fn number_in_parts(text: [u8], count: Int, seed: u64) -> List<Part> {
   require 0 < count <= 1 << 16
-  claim spelled(result, result.size) == text.word_list()
+  claim result.size == count and spelled(result, result.size) == text.word_list()
 
   cuts = List.filled_by(count + 1, index => {
     at = text.size * index / count

@@ -10,15 +10,18 @@ fn numbered(text: [u8], piece_size: Int, seed: u64) -> Part {
   numberer.finish()
 }
 
-fn expect_plain_numbers(text: [u8], piece_size: Int, seed: u64) {
-  part = numbered(text, piece_size, seed)
+fn numbers_of(part: Part) -> List<u32> {
   same = List.filled_by(part.words.word_count(), number => u32(number))
-  numbers = part.runs.flat_map(run => {
+  part.runs.flat_map(run => {
     var read = List.filled(run.size(), u32(0))
     run.read(0, same, edit read)
     read
   })
+}
 
+fn expect_plain_numbers(text: [u8], piece_size: Int, seed: u64) {
+  part = numbered(text, piece_size, seed)
+  numbers = numbers_of(part)
   expect numbers == plain_numbers(text)
   expect numbers.map(number => part.words.spelling(number)) == text.words().list()
 }
@@ -58,4 +61,17 @@ test "a lexicon takes in another's words" {
   var words = numbered("woe unto you, Mahershalalhashbaz", 9, 1).words
   numbers = words.take_in([numbered("Mahershalalhashbaz you, shall unto", 9, 1).words])
   expect numbers == [[3, 2, 4, 1]] and words.spelling(4) == "shall".bytes
+}
+
+fn expect_merged_words(text: [u8], part_count: Int) {
+  merged = merge(number_in_parts(text, part_count, 1))
+  expect numbers_of(merged).map(number => merged.words.spelling(number)) == text.words().list()
+}
+
+test "merged parts have the text's words" (parts: List<Bytes>, part_count: u8) {
+  expect_merged_words(parts.map(part => copy part.text).join(""), Int(part_count % 9) + 1)
+}
+
+test "even where merging takes a number past 16 bits" {
+  expect_merged_words("{List.filled_by(66_000, i => "{i}").join(" ")} 65534 65535 7", 3)
 }

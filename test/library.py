@@ -3,7 +3,7 @@
 
     test/library.py [COPIES]
 
-The library is ten copies of a 26 MB text. Forty make a gigabyte.
+The library is twelve copies of a 26 MB text. Forty make a gigabyte.
 """
 import glob
 import itertools
@@ -12,7 +12,7 @@ import random
 import subprocess
 import sys
 
-COPIES = int(sys.argv[1]) if len(sys.argv) > 1 else 10
+COPIES = int(sys.argv[1]) if len(sys.argv) > 1 else 12
 
 
 def write_prose():
