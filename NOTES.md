@@ -1,12 +1,7 @@
 # Notes
 
 ## Open questions
-- **What should `--trim-amens` do when it would break `--max-quote`?** Trimming an Amen joins the words
-  on either side, and they may then make N + 1 in a row that are in the text, or elsewhere in the
-  sermon. The ticket trims every stray Amen, but rule 9 outranks it, so that Amen stays for now. With
-  the sample and the defaults, that's up to about 6 sermons in 100, depending on N. Drawing another word
-  would lose the rest of the seed's sermon, and trimming regardless would loosen rule 9. As it is, adding
-  the limit to `--trim-amens` can bring an Amen back, though it changes no draw that rule 11 keeps.
+None.
 
 ## Rules that must always hold
 1. Every count in the model is what I'd get by scanning the text myself, and `count` counts the phrase
@@ -35,6 +30,8 @@
 12. `--trim-amens` only takes out stray Amens, and changes no draw. My opening is never trimmed, and nor
     is an "Amen." that finishes a longer sentence. Without the flag, a command gives the same answer,
     as quickly, as if there were no such option.
+13. The limit comes before trimming. A stray Amen stays if trimming it would break `--max-quote`, so
+    adding the limit may bring one back. The summary then says how many stayed in the whole book.
 
 ## Other rules
 - A word is whatever lies between spaces, tabs, line ends and form feeds, with its capitals and
