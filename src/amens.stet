@@ -62,6 +62,12 @@ pub fn trim(
   trim_within(most, model, opening, words, edit followers)
 }
 
+pub fn count_strays(vocabulary: Vocabulary, opening: [[u8]], words: [u32]) -> Int {
+  claim result == words.size - less_strays(vocabulary, opening, words).size
+
+  words.size - trim_all(vocabulary, opening, words).size
+}
+
 fn trim_all(vocabulary: Vocabulary, opening: [[u8]], words: [u32]) -> List<u32> {
   claim result == less_strays(vocabulary, opening, words)
 

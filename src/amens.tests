@@ -40,6 +40,14 @@ test "an opening stays, and its last word decides the first that's drawn" {
   expect trimmed("Lo. Cheesemakers,", "Amen. Weep.") == "Amen. Weep."
 }
 
+test "the count of strays leaves out an opening's Amens, and those that finish a sentence" {
+  image = model.learn("Amen. Say, Amen. Amen. Amen. Sit. Amen.")
+  source = image.model()
+  words = source.numbers("Amen. Say, Amen. Amen. Amen. Sit. Amen.")
+  expect count_strays(source.vocabulary, [], words) == 4
+  expect count_strays(source.vocabulary, ["Amen.".bytes], words) == 3
+}
+
 test "an Amen stays if it's all that stops a quotation, and the others still go" {
   expect limited(1, "Sit. Rise.", "Amen. Sit. Amen. Rise. Amen. Go.") == "Sit. Amen. Rise. Go."
   expect limited(2, "Sit. Rise.", "Sit. Amen. Rise. Amen. Go.") == "Sit. Rise. Go."

@@ -16,7 +16,13 @@ pub data Request {
   trims_amens: Bool = false,
 }
 
-pub data Tally { words: Int = 0, quoted: Int = 0, back_offs: Int = 0, cut_short: Int = 0 }
+pub data Tally {
+  words: Int = 0,
+  quoted: Int = 0,
+  back_offs: Int = 0,
+  cut_short: Int = 0,
+  kept_amens: Int = 0,
+}
 
 // About how many words a core draws before they're written out.
 const batch_words = 1 << 18
@@ -43,6 +49,7 @@ pub fn write<E>(model: Model, request: Request, core_count: Int, add: fn([u8]) f
       tally.quoted += counted.quoted
       tally.back_offs += counted.back_offs
       tally.cut_short += counted.cut_short
+      tally.kept_amens += counted.kept_amens
     }
 
     first += count
@@ -67,6 +74,9 @@ fn write_batch(
     for edit sermon in sermons {
       sermon.words =
         amens.trim(model, opening, sermon.words, request.plan.max_quote, edit followers)
+      if request.plan.max_quote is not none {
+        tally.kept_amens += amens.count_strays(model.vocabulary, opening, sermon.words)
+      }
     }
   }
 
@@ -94,5 +104,7 @@ pub fn Tally.summary(self, seed: u64) -> Text {
   quoted = "{@quoted.with_commas()} quoted ({share}%)"
   back_offs = "{@back_offs.with_commas()} by backing off"
   cut_short = if @cut_short > 0 { ", {@cut_short.with_commas()} cut short" } else { "" }
-  "{@words.with_noun("word", "words")}, {quoted}, {back_offs}{cut_short}; seed {seed}"
+  strays = @kept_amens.with_noun("stray Amen", "stray Amens")
+  kept = if @kept_amens > 0 { ", {strays} kept" } else { "" }
+  "{@words.with_noun("word", "words")}, {quoted}, {back_offs}{cut_short}{kept}; seed {seed}"
 }

@@ -66,3 +66,13 @@ test "the summary counts every sermon that's cut short" {
   (_, tally) = written(model.learn("Woe Woe Woe").model(), plan, 1001, each(1, 3))
   expect tally.summary(1) == "2,002 words, 0 quoted (0%), 0 by backing off, 1,001 cut short; seed 1"
 }
+
+test "and every stray Amen that's kept, but only if they were to be trimmed" {
+  image = model.learn("Lo. Amen.")
+  plan = Plan { memory: 1.0, word_count: 20, opening: "Lo.".bytes.list(), max_quote: 2 }
+  trims_amens = each(false, true)
+  (text, tally) = written(image.model(), plan, 1001, each(1, 3), trims_amens)
+  kept = if trims_amens { ", {text.count("Lo. Amen.").with_commas()} stray Amens kept" } else { "" }
+  expect text.count("Lo. Amen.") >= 1000
+  expect tally.summary(1).ends_with(", 1,001 cut short{kept}; seed 1")
+}

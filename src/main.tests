@@ -508,7 +508,34 @@ test "a stray Amen stays if trimming it would break the limit" with scenarios {
       "{options} -w 2",
       "Sit. Amen. Rise.",
       1,
-      "3 words, 0 quoted (0%), 2 by backing off",
+      "3 words, 0 quoted (0%), 2 by backing off, 1 stray Amen kept",
+    )
+  })
+}
+
+test "the summary counts the stray Amens that stay, if any do" with scenarios {
+  with_texts(() => {
+    scenarios.write_file("newt.txt", "Feed thy newt. Weep. Lo, a newt. Amen. Weep.\n")
+    options = "newt.txt --opening 'Feed thy newt.' --memory 1 --max-quote 3 --trim-amens"
+    counts = "0 quoted (0%), 0 by backing off"
+    expect_sermons("{options} --words 1", "Feed thy newt.", 1, "3 words, {counts}")
+    expect_sermons(
+      "{options} --words 2",
+      "Feed thy newt. Amen. Weep.",
+      1,
+      "5 words, {counts}, 1 stray Amen kept",
+    )
+  })
+}
+
+test "that's for the whole book, and comes after the sermons that were cut short" with scenarios {
+  with_texts(() => {
+    scenarios.write_file("lo.txt", "Lo. Amen.\n")
+    expect_sermons(
+      "lo.txt --opening Lo. --memory 1 --max-quote 2 --words 20 --trim-amens",
+      "Lo. Amen. Lo. Lo. Lo.",
+      2,
+      "10 words, 0 quoted (0%), 9 by backing off, 2 cut short, 2 stray Amens kept",
     )
   })
 }

@@ -65,7 +65,7 @@ test "$(checksum model --memory 2 --max-quote 1)" = '2827169485 1158795'
 test "$(checksum model --memory 2.5 --max-quote 7)" = '1063443180 1129707'
 test "$(checksum model --memory 12 --drift --max-quote 12)" = '1197976141 1134050'
 test "$(checksum model --memory 12 --drift --trim-amens)" = '4043929739 1124137'
-test "$(checksum model --memory 2 --max-quote 5 --trim-amens)" = '3789913236 1133213'
+test "$(checksum model --memory 2 --max-quote 5 --trim-amens)" = '1509533032 1133235'
 
 # A large model is read on several cores, unless it's piped. Damage anywhere in it is noticed.
 test "$(cat model | "$PROGRAM" count /dev/stdin of the)" = "$("$PROGRAM" count model of the)"

@@ -50,8 +50,10 @@ def check(text, options, limit=None):
                        if phrase in quotable for at in range(8)})
 
     size = sum(map(len, printed))
+    strays = size - sum(len(trim(left)) for left in printed)
+    kept = f", {strays:,} stray Amen{'s' * (strays > 1)} kept" if strays else ""
     assert trimmed_summary == (f"{size:,} words, {quoted:,} quoted ({100 * quoted // size}%), "
-                               + summary.split("%), ")[1]), options
+                               + summary.split("%), ")[1].replace(";", f"{kept};")), options
     return sum(left != trim(left) for left in printed)
 
 
