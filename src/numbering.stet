@@ -48,8 +48,14 @@ pub fn merge(take parts: List<Part>) -> Part {
   require parts.size > 0
   claim result.spelled() == spelled(parts, parts.size)
 
+  spec all_parts = parts
   var lexicons = List<Lexicon>(), all_runs = List<List<Run>>()
-  for part in take parts {
+  for index, part in take parts {
+    invariant lexicons.size == index and all_runs.size == index
+    invariant every done in 0..index {
+      spell_runs(all_runs[done], lexicons[done].dictionary(), all_parts[done].spelled())
+    }
+
     (words, runs) = part.take_apart()
     lexicons.push(words)
     all_runs.push(runs)
@@ -58,7 +64,13 @@ pub fn merge(take parts: List<Part>) -> Part {
   var words = lexicons.remove(0), runs = all_runs.remove(0)
   renumbered = words.take_in(lexicons)
   for index, more in take all_runs {
-    runs.append(parallel.map(more, run => run.renumbered(renumbered[index])))
+    invariant spell_runs(runs, words.dictionary(), spelled(all_parts, index + 1))
+
+    added = parallel.map(more, run => run.renumbered(renumbered[index]))
+    proof renumbered_runs(more, added, renumbered[index], more.size)
+    prove spell_runs(added, words.dictionary(), all_parts[index + 1].spelled())
+    proof runs_join(runs, added, added.size)
+    runs.append(added)
   }
 
   Part { words, runs }
@@ -595,8 +607,7 @@ pub simd fn Run.read(self, from: Int, renumbered: [u32], edit into: [u32]) {
 }
 
 simd fn Run.renumbered(self, renumbered: [u32]) -> Run {
-  claim result.size() == @size()
-  claim every index in 0..@size() { renumbered.get(@at(index)) == result.at(index) }
+  claim are_renumbered(result.numbers(), @numbers(), renumbered)
 
   var numbers = List.filled(@size(), u32(0))
   @read(0, renumbered, edit numbers)

@@ -29,6 +29,40 @@ pub proof fn same_runs_have_same_numbers(runs: [Run], others: [Run], count: Int)
   claim numbers_in(runs, count) == numbers_in(others, count)
 }
 
+spec fn spell_runs(runs: [Run], dictionary: [[u8]], words: [[u8]]) -> Bool {
+  spell(numbers_in(runs, runs.size), dictionary, words)
+}
+
+proof fn runs_join(runs: [Run], more: [Run], count: Int) {
+  require 0 <= count <= more.size
+  decreases count
+  claim numbers_in(runs + more, runs.size + count)
+    == numbers_in(runs, runs.size) + numbers_in(more, count)
+
+  if count > 0 {
+    runs_join(runs, more, count - 1)
+  } else {
+    same_runs_have_same_numbers(runs + more, runs, runs.size)
+  }
+}
+
+spec fn are_renumbered(numbers: [u32], before: [u32], renumbered: [u32]) -> Bool {
+  numbers.size == before.size
+    and every index, number in numbers { renumbered.get(before[index]) == number }
+}
+
+proof fn renumbered_runs(before: [Run], runs: [Run], renumbered: [u32], count: Int) {
+  require 0 <= count <= runs.size, runs.size == before.size
+  require every index, run in runs {
+    are_renumbered(run.numbers(), before[index].numbers(), renumbered)
+  }
+
+  decreases count
+  claim are_renumbered(numbers_in(runs, count), numbers_in(before, count), renumbered)
+
+  if count > 0 { renumbered_runs(before, runs, renumbered, count - 1) }
+}
+
 // The words of the first `count` parts.
 pub spec fn spelled(parts: [Part], count: Int) -> [[u8]] {
   if not (0 < count <= parts.size) { return [] }
