@@ -39,11 +39,7 @@ proof fn runs_join(runs: [Run], more: [Run], count: Int) {
   claim numbers_in(runs + more, runs.size + count)
     == numbers_in(runs, runs.size) + numbers_in(more, count)
 
-  if count > 0 {
-    runs_join(runs, more, count - 1)
-  } else {
-    same_runs_have_same_numbers(runs + more, runs, runs.size)
-  }
+  if count > 0 { runs_join(runs, more, count - 1) }
 }
 
 spec fn are_renumbered(numbers: [u32], before: [u32], renumbered: [u32]) -> Bool {
