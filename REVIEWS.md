@@ -1,4 +1,5 @@
 # Reviews
+Points 1, 4, 8, 9 and 11 below have since been mended, as README.md describes. The others stand.
 
 ## 2027-01-07, after `--trim-amens` (a6af99e)
 **No bug found.**
