@@ -8,8 +8,10 @@ None.
    that I typed.
 2. The search finds a word if it's there, and never if it isn't, however lopsided the keys are. Bad
    keys don't make it crawl.
-3. A model that I saved and loaded preaches the same sermon from the same seed, on any number of
-   cores, and even if an earlier release saved it.
+3. I keep a sermon by noting its seed and my command. Those give the same sermon from a text or from
+   its saved model, on any number of cores and in every release, whichever release saved the model.
+   That fixes the defaults, the sample, what ends a sentence and the model that a text gives. A UTF-16
+   text is refused, but a model that was saved from one keeps its seeds.
 4. Each word follows the longest context that the memory allows and the text continues, as often as
    it does in the text. With `--max-quote`, only the words that aren't barred count.
 5. What's reported as quoted is in the text, and no quotation goes unreported. With `--trim-amens`,
@@ -18,37 +20,32 @@ None.
    It never costs me my text, and a damaged model is refused.
 7. A model is never learned as if it were a text, and any file that `learn` would replace as a model
    is one that it refuses as a text.
-8. I keep a sermon by noting its seed and my command, so those give the same sermon in every release.
-   That fixes the defaults, the sample and what ends a sentence. A text gives the same model, too.
-   Only UTF-16 texts have lost their seeds, by being refused. Models saved from them keep theirs.
-9. With `--max-quote N`, no drawn word ever completes N + 1 words in a row that are in the text, or
-   earlier in its sermon. That holds of the words that `--trim-amens` leaves, too.
-10. The limit takes no more than it must. The preacher drops a remembered word only if no unbarred
-    word follows, and cuts a sermon short only if no word is left.
-11. Adding the limit leaves each sermon as it was up to its first barred word, whatever happens to the
-    others in its book. Without the limit, a command is as quick as if there were no such option.
-12. `--trim-amens` only takes out stray Amens, and changes no draw. My opening is never trimmed, and nor
-    is an "Amen." that finishes a longer sentence. Without the flag, a command gives the same answer,
-    as quickly, as if there were no such option.
-13. The limit comes before trimming. A stray Amen stays if trimming it would break `--max-quote`, so
-    adding the limit may bring one back. The summary then says how many stayed in the whole book.
+8. With `--max-quote N`, no drawn word ever completes N + 1 words in a row that are in the text, or
+   earlier in its sermon, and that comes before trimming. `--trim-amens` changes no draw and only takes
+   out stray Amens, so never my opening or an "Amen." that finishes a longer sentence. A stray Amen
+   stays if trimming it would break the limit, and the summary says how many stayed in the whole book.
+9. The limit takes no more than it must. Each sermon is as it would be without the limit up to its
+   first barred word, whatever happens to the others in its book. The preacher drops a remembered word
+   only if no unbarred word follows, and cuts a sermon short only if no word is left.
 
 ## Other rules
+
+### Texts
 - A word is whatever lies between spaces, tabs, line ends and form feeds, with its capitals and
   punctuation. A text needn't be UTF-8, and its bytes are printed as they are. UTF-8's byte-order
   mark at the start of a file is dropped.
-- Several texts are joined in order, so a phrase can run from one into the next.
+- The texts need at least one word, and have to come to less than 4 GiB, since counts have 32 bits. A
+  line end is counted after each text, so one of 4,294,967,294 bytes is learned, and one more byte is
+  refused. A first-release model that claims more words than that could hold is refused as too long.
 - A gigabyte of prose takes at most twice the memory to learn that it does in one file, whatever the
   size of its pieces.
-- The texts need at least one word, and have to come to less than 4 GiB, since counts have 32 bits.
-  A first-release model that claims more words than such a text could have is refused as too long.
-- A file of 4 MB or more is refused if its size or its time changes while it's being read. A smaller
+- A file of 4 MiB or more is refused if its size or its time changes while it's being read. A smaller
   one that's rewritten is read again, and refused if that keeps happening. Both go for `< file` too.
   In a file of any size, a write that was already under way can go unnoticed.
+
+### Models
 - A file starts as a model does if its first 14 bytes are `sermon model`, a line feed, and 0x82 (the
   first release) or 0x02. Nothing may come before them, not even a byte-order mark.
-- `learn` only replaces a file that's empty or starts as a model does, and never one that it's
-  learning. To save over any other, remove it first.
 - A save that's interrupted leaves the old model as it was, and may leave a hidden file beside it,
   whose name ends in `.saving~`. The next save there removes it.
 - An empty file that's given as `-o /dev/stdout` or the like is written in place. It's emptied again if
@@ -56,15 +53,10 @@ None.
   is refused as damaged.
 - If `learn` fails while standard error leads to the model at `-o`, as after `>> MODEL 2>&1`, it exits
   with 1 and gives no message, since that would spoil the model.
-- A model may hold its text, and does, as word numbers.
-- Rare contexts may share a leaf of the trie, so long as every count is right.
-- A forged model, one that's altered and given matching checksums, needn't be refused, so long as it
-  can't crash the program. It may give false counts.
 - `count` includes occurrences that overlap. A phrase with no words is a bad command line. A blank
   argument isn't a word, so it doesn't start the phrase.
-- The dial ends at 12, and every model serves all of it.
-- The defaults are a memory of 2, a drift to 5, 250 words, and a sample of 200,000 words.
-- A memory of 2.25 means 3 words for a quarter of the draws, and 2 for the rest.
+
+### Sermons
 - A sermon with no opening opens the text anywhere, and goes back up to 100 words for the start of
   that sentence. It draws `--words` words, and up to 100 more to finish its sentence, unless
   `--max-quote` cuts it short. Running out among those last words counts as being cut short too.
@@ -80,5 +72,4 @@ None.
 - Lines have up to 72 characters, unless one word is longer. In a word that isn't UTF-8, each byte
   is a character. A paragraph ends with the sentence that takes it to 70 words. Sermons have headings
   only if there are several.
-- Without `--seed`, a seed is chosen at random, and the summary gives it.
 - The summary's percentage is rounded down, so 100% means every word.
