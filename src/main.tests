@@ -1,6 +1,6 @@
 // Runs the real main on a simulated machine. Most such tests are in command_tests/, by subject.
 import sim
-import server/scenarios { CommandResult, check_all_or_nothing, check_concurrent, run_command }
+import server/scenarios { CommandResult, run_command }
 import ./kept { first_model, second_model }
 
 pub const woes = "Woe unto you, scribes! Woe unto you, lawyers! Woe unto the world.\n"
@@ -13,7 +13,7 @@ pub fn with_texts(scene: fn()) {
   scenarios.run(main, autostart: false, files: [("woes", woes), ("blessings", blessings)], scene)
 }
 
-fn expect_refusal(arguments: Str, message: Str) {
+pub fn expect_refusal(arguments: Str, message: Str) {
   expect run_command(arguments) == CommandResult { exit_code: 1, stderr: "sermon: {message}\n" }
 }
 
@@ -45,46 +45,6 @@ test "bad files are refused" with scenarios {
   })
 }
 
-test "a model never overwrites its text" with scenarios {
-  with_texts(() => {
-    expect_refusal("learn blessings woes -o ./woes", "woes: the model would overwrite this text")
-    expect scenarios.read_file("woes") == woes
-  })
-}
-
-test "nor a text that's piped in, or that's given to --out by mistake" with scenarios {
-  with_texts(() => {
-    // These are `cat woes | sermon learn - -o woes` and `sermon learn -o *`.
-    result = run_command(each("learn - -o woes", "learn -o woes blessings"), input: woes)
-    expect scenarios.read_file("woes") == woes
-    message = "sermon: woes: it isn't a sermon model, so it won't be overwritten\n"
-    expect result == CommandResult { exit_code: 1, stderr: message }
-  })
-}
-
-test "whatever fails, the saved model is the old one or the new one" with scenarios {
-  with_texts(() => {
-    expect run_command("learn woes -o model") == CommandResult {}
-    check_all_or_nothing("learn blessings -o model", reads: ["count model the"])
-  })
-}
-
-table Concurrent  | arguments: Str {
-  learn_woes      | "learn woes -o model"
-  learn_blessings | "learn blessings -o model"
-  count           | "count model the"
-}
-
-test "two commands at once act as if one ran after the other" (
-  first: Concurrent,
-  second: Concurrent,
-) with scenarios {
-  with_texts(() => {
-    expect run_command("learn woes blessings -o model") == CommandResult {}
-    check_concurrent(first.arguments, second.arguments)
-  })
-}
-
 test "the sample can be learned from" with scenarios {
   with_texts(() => {
     text = run_command("sample --words 1000 --seed 5").stdout
@@ -112,34 +72,6 @@ test "inspect lists a model's levels" with scenarios {
            2         1      0            -            0
 
       """
-  })
-}
-
-table Learning | arguments: Str {
-  from_a_pipe  | "learn - -o kept"
-  from_another | "learn woes -o kept"
-  from_itself  | "learn woes kept -o ./kept"
-}
-
-test "however a model is learned, saving it leaves any text as it was" (
-  learning: Learning,
-  words: Text,
-) with scenarios {
-  // A text may even start as a model does.
-  text = "{each("", "sermon model\n")} {words}"
-  with_texts(() => {
-    scenarios.write_file("kept", text)
-    result = run_command(learning.arguments, input: "{text} Amen.")
-    expect scenarios.read_file("kept") == text and result.exit_code == 1
-  })
-}
-
-test "but it replaces an empty file, or a model of any release, even a torn one" with scenarios {
-  with_texts(() => {
-    model = each(first_model, second_model)
-    scenarios.write_file("model", model[..each(0, 20, model.size)])
-    expect run_command("learn woes -o model") == CommandResult {}
-    expect run_command("count model Woe unto").stdout == "3\n"
   })
 }
 
