@@ -1,5 +1,4 @@
 // Runs the real main on a simulated machine. Most such tests are in command_tests/, by subject.
-import sim
 import server/scenarios { CommandResult, run_command }
 import ./kept { first_model, second_model }
 
@@ -24,13 +23,6 @@ test "a model is learned, saved and asked for counts" with scenarios {
     expect run_command("count model 'unto you,'").stdout == "2\n"
     expect run_command("count model the world.").stdout == "1\n"
     expect run_command("count model Blessed").stdout == "0\n"
-  })
-}
-
-test "texts are joined in order, without their byte-order marks" with scenarios {
-  with_texts(() => {
-    expect run_command("learn blessings - woes -o model", input: "\u{feff}But") == CommandResult {}
-    expect run_command("count model peacemakers. But Woe").stdout == "1\n"
   })
 }
 
@@ -104,7 +96,7 @@ test "but a text's first line can be a model's" with scenarios {
 }
 
 // It's nearly all spaces, which are quick to learn.
-fn large_text() -> Text { "Woe unto{" ".repeat(large_text_bytes)}you, scribes!" }
+pub fn large_text() -> Text { "Woe unto{" ".repeat(large_text_bytes)}you, scribes!" }
 
 // A model from either release starts with this line, and then a byte of 0x82 or 2.
 const first_line = "sermon model\n"
@@ -233,104 +225,5 @@ test "a text can start with UTF-8's mark, or with the letters that UTF-16's stan
       1,
       "5 words, 0 quoted (0%), 0 by backing off",
     )
-  })
-}
-
-type Learned = later_text | refused | first_text
-
-// Writes over the text just before one of the command's file operations, if it has that many.
-fn learn_while_changing(text: [u8], later: [u8], operation: Int) -> Learned? {
-  scenarios.write_file("text", text)
-  scenarios.write_file("model", second_model)
-  (result, changed) = sim.pause_at_file_operation(
-    operation,
-    1m,
-    () => run_command("learn text -o model"),
-    _ => scenarios.write_file("text", later),
-  )
-
-  if changed is none { return none }
-  if result.exit_code != 0 {
-    message = "sermon: text: it has changed since it was read\n"
-    expect result == CommandResult { exit_code: 1, stderr: message }
-    expect scenarios.read_file_bytes("model") == second_model.list()
-    return :refused
-  }
-
-  saved = scenarios.read_file_bytes("model")
-  expect run_command("learn - -o first", input: "Woe unto you, scribes!") == CommandResult {}
-  if saved == scenarios.read_file_bytes("first") { return :first_text }
-  expect run_command("learn - -o later", input: later.words().list().join(" ")) == CommandResult {}
-  expect saved == scenarios.read_file_bytes("later")
-  :later_text
-}
-
-test "a large text that changes while it's being learned is refused" with scenarios {
-  set_time_limit(120s)
-
-  // It loses its last byte or all but its first words, or it's replaced by as much text or more.
-  text = large_text()
-  later = each(
-    copy text[..text.size - 1],
-    copy text[..8],
-    text.upper_ascii(),
-    text.upper_ascii() + " Amen.",
-  )
-
-  with_texts(() => {
-    var outcomes = List<Learned>()
-    while learn_while_changing(text, later, outcomes.size + 1) is some(outcome) {
-      outcomes.push(outcome)
-    }
-
-    // A change only goes unnoticed before the reading starts, or after it ends.
-    expect outcomes.count(outcome => outcome == :refused) >= large_text_bytes / intake.piece_bytes
-    outcomes.dedup()
-    expect outcomes == [:later_text, :refused, :first_text]
-  })
-}
-
-test "so is one that's rewritten halfway through, at the same size" with scenarios {
-  text = large_text()
-  with_texts(() => {
-    scenarios.write_file("large", text)
-    (result, _) = sim.pause_at_file_operation(
-      large_text_bytes / intake.piece_bytes / 2,
-      1m,
-      () => run_command("learn large -o model"),
-      _ => scenarios.write_file("large", text.upper_ascii()),
-    )
-
-    expect run_command("count model Woe unto YOU, SCRIBES!").stdout != "1\n"
-    expect result.stderr == "sermon: large: it has changed since it was read\n"
-  })
-}
-
-test "a smaller text that changes while it's being learned gives one whole version" with scenarios {
-  text = "Woe unto{" ".repeat(100_000)}you, scribes!"
-  later = each(
-    text.upper_ascii(),
-    text.upper_ascii() + " Amen.",
-    text + " Amen.",
-    copy text[..text.size - 1],
-    copy text[..8],
-  )
-
-  with_texts(() => {
-    var outcomes = List<Learned>()
-    while learn_while_changing(text, later, outcomes.size + 1) is some(outcome) {
-      outcomes.push(outcome)
-    }
-
-    outcomes.dedup()
-    expect outcomes == [:later_text, :first_text]
-  })
-}
-
-test "a large text that stays as it is can be learned" with scenarios {
-  with_texts(() => {
-    scenarios.write_file("large", "\u{feff}" + large_text())
-    expect run_command("learn woes large blessings -o model") == CommandResult {}
-    expect run_command("count model world. Woe unto you, scribes! Blessed").stdout == "1\n"
   })
 }
