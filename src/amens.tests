@@ -24,12 +24,12 @@ test "an Amen that's a sentence by itself is trimmed, wherever it is" {
   expect trimmed("", "Amen. Amen.") == ""
 }
 
-test "one that finishes a longer sentence stays, though the next one doesn't" {
+test "an Amen that finishes a longer sentence stays, though the next one doesn't" {
   expect trimmed("", "Let the people say, Amen. Amen.") == "Let the people say, Amen."
   expect trimmed("", "Cry ‘Repent.’” Amen.") == "Cry ‘Repent.’” Amen."
 }
 
-test "so does any other spelling" {
+test "an Amen that's spelled any other way stays" {
   words = "Amen! amen. AMEN. Amen.” Amen.. (Amen.) Amen"
   expect trimmed("", words) == words
 }
@@ -54,14 +54,14 @@ test "an Amen stays if it's all that stops a quotation, and the others still go"
   expect limited(2, "Sit. Rise. Go.", "Sit. Amen. Rise. Amen. Go.") == "Sit. Rise. Amen. Go."
 }
 
-test "or a repetition, whichever of the two it's in" {
+test "an Amen stays if it's all that stops a repetition, whichever of the two it's in" {
   expect limited(1, "", "Sit. Rise. Sit. Amen. Rise.") == "Sit. Rise. Sit. Amen. Rise."
   expect limited(1, "", "Sit. Amen. Rise. Sit. Rise.") == "Sit. Amen. Rise. Sit. Rise."
   expect limited(1, "", "Amen. Rise.", "Sit. Rise. Sit.") == "Amen. Rise."
   expect limited(2, "", "Woe! Woe! Amen. Woe! Woe!") == "Woe! Woe! Amen. Woe! Woe!"
 }
 
-test "but not for what only the opening quotes or repeats" {
+test "no Amen stays for what only the opening quotes or repeats" {
   expect limited(1, "Sit. Rise.", "Amen. Go.", "Sit. Rise. Sit. Rise.") == "Go."
 }
 
@@ -72,7 +72,7 @@ test "Amens that can only go together do" {
     == "Sit. Rise. Go. Go. Amen. Go."
 }
 
-test "of several in a row, only as many stay as have to" {
+test "of several Amens in a row, only as many stay as have to" {
   expect limited(1, "Sit. Rise.", "Sit. Amen. Amen. Rise.") == "Sit. Amen. Rise."
 }
 

@@ -45,7 +45,7 @@ test "a book is the same on any number of cores" {
   expect written(image.model(), plan, 140, each(2, 3, 200)) == written(image.model(), plan, 140, 1)
 }
 
-test "so is a trimmed one" {
+test "a trimmed book is the same on any number of cores" {
   image = model.learn("Amen. Sit. Rise. Amen. Amen. Say, Amen. Go.")
   plan = Plan { memory: 0.5, word_count: 20, max_quote: each(none, some(1), some(3)) }
   expect written(image.model(), plan, 140, each(2, 3, 200), trims_amens: true)
@@ -67,7 +67,7 @@ test "the summary counts every sermon that's cut short" {
   expect tally.summary(1) == "2,002 words, 0 quoted (0%), 0 by backing off, 1,001 cut short; seed 1"
 }
 
-test "and every stray Amen that's kept, but only if they were to be trimmed" {
+test "the summary counts every stray Amen that's kept, but only if they were to be trimmed" {
   image = model.learn("Lo. Amen.")
   plan = Plan { memory: 1.0, word_count: 20, opening: "Lo.".bytes.list(), max_quote: 2 }
   trims_amens = each(false, true)

@@ -29,7 +29,7 @@ test "an unbarred word is drawn as often as it follows the context" {
   expect 4650 <= seen["woe."] <= 4950
 }
 
-test "or as it's in the text, if there's no context left" {
+test "with no context left, an unbarred word is drawn as often as it's in the text" {
   seen = next_words("woe. joy. woe. woe. ruin. ruin. O doom.", "O ruin. O doom. O", 1.0, 1)
   expect seen.keys().sorted() == ["O", "joy.", "woe."]
   expect 3690 <= seen["woe."] <= 3990

@@ -48,7 +48,7 @@ test "bad files are refused" with scenarios {
 }
 
 test "the sample can be learned from" with scenarios {
-  with_texts(() => {
+  with_no_files(() => {
     text = run_command("sample --words 1000 --seed 5").stdout
     expect text.bytes == sample.text(1000, 5)
     expect run_command("learn - -o model", input: text) == CommandResult {}
@@ -57,7 +57,7 @@ test "the sample can be learned from" with scenarios {
 }
 
 test "inspect lists a model's levels" with scenarios {
-  with_texts(() => {
+  with_no_files(() => {
     expect run_command("learn - -o model", input: "woe woe woe") == CommandResult {}
     expect run_command("inspect model").stdout == """
       3 words, 1 different

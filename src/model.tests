@@ -44,7 +44,7 @@ test "a model that the first release saved loads as its text would be learned no
   expect load(first_file) == learn(verse)
 }
 
-test "other files are refused" {
+test "a file that isn't a model is refused" {
   expect load("") fails Problem.not_a_model
   expect load(verse) fails Problem.not_a_model
 }
@@ -143,7 +143,7 @@ test "a model with a forged index is either refused or safe to use" {
   })
 }
 
-test "so is a forged one in the first format" {
+test "a forged model in the first format is either refused or safe to use" {
   set_time_limit(120s)
 
   for_each_flip(first_file[archive.signature.size..first_file.size - 4], forged => {

@@ -72,6 +72,6 @@ test "merged parts have the text's words" (parts: List<Bytes>, part_count: u8) {
   expect_merged_words(parts.map(part => copy part.text).join(""), Int(part_count % 9) + 1)
 }
 
-test "even where merging takes a number past 16 bits" {
+test "merged parts have the text's words where merging takes a number past 16 bits" {
   expect_merged_words("{List.filled_by(66_000, i => "{i}").join(" ")} 65534 65535 7", 3)
 }

@@ -54,7 +54,7 @@ test "the page is the plain one" (seed: u64, size: u8, has_marks: Bool) {
   expect laid_out(text, is_quoted, rng.below(4)) == plain_laid_out(text, is_quoted)
 }
 
-test "and so it is for words of any bytes" (seed: u64, size: u8) {
+test "the page is the plain one for words of any bytes" (seed: u64, size: u8) {
   var rng = random.new(seed)
   words = List.filled_by(size, _ => {
     List.filled_by(1 + rng.below(1 + rng.below(40)), _ => u8(33 + rng.below(223)))
@@ -73,7 +73,7 @@ test "a line has up to 72 characters, unless one word is longer" {
   expect laid_out("{full} ye {long} of") == "{full}\nye\n{long}\nof\n\nAmen.\n".bytes
 }
 
-test "so does a line of a text that isn't UTF-8" {
+test "a line of a text that isn't UTF-8 has up to 72 bytes" {
   woe = concat([[u8(0x93)], "Woe!", [u8(0x94)]])  // This is “Woe!” in Windows-1252.
   page = laid_out(List.filled(20, woe).join(" "))
   expect page.split('\n').map(line => line.size) == [69, 69, 0, 5, 0]

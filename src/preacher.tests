@@ -190,14 +190,14 @@ test "sermons that are drawn side by side are the plain ones" (
     == List.filled_by(3, id => plain_preach(image.model(), plan, seed, 5 + id))
 }
 
-test "so are those from the sample, in every lane" {
+test "sermons from the sample are the plain ones, in every lane" {
   image = model.learn(sample.text(3000, 1))
   plan = Plan { memory: each(1.0, 2.5, 12.0), word_count: 30 }
   expect preach_batch(image.model(), plan, 1, 0, max_lanes)
     == List.filled_by(max_lanes, id => plain_preach(image.model(), plan, 1, id))
 }
 
-test "and those from a text that has several shards and pages" {
+test "sermons from a text that has several shards and pages are the plain ones" {
   set_time_limit(120s)
 
   image = model.learn(sample.text(70_000, 1))
@@ -296,7 +296,7 @@ test "sermons with a limit are the plain ones" (max_quote: MaxQuote, drifts: Boo
     == List.filled_by(3, id => plain_limited(image.model(), text, plan, seed, 5 + id))
 }
 
-test "so are those with a limit from a text that has several shards and pages" {
+test "sermons with a limit are the plain ones, from a text that has several shards and pages" {
   set_time_limit(120s)
 
   text = sample.text(70_000, 1).words().map(word => word.utf8_lossy())

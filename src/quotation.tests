@@ -45,7 +45,10 @@ test "eight words are a quotation, even at either end of the text, and seven are
 
 // The text has contexts that are too common for a leaf. The sermons are passages of it, with a
 // stray word between them that it may not have at all.
-test "so are those of sermons that are checked side by side" (seed: u64, limit_bits: u8) {
+test "the quoted words of sermons that are checked side by side are a plain scan's" (
+  seed: u64,
+  limit_bits: u8,
+) {
   var rng = random.new(seed)
   word_limit = u32(2 << (limit_bits % 14))
   text = List.filled_by(1 + rng.below(500), _ => {

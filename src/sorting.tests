@@ -39,7 +39,7 @@ test "positions are in the plain order" (size: u8, limit_bits: LimitBits, seed: 
   expect_plain_order(text, word_limit, max(limit_bits - rng.below(5), 0))
 }
 
-test "so are those of one word, over and over" {
+test "the positions of one word, over and over, are in the plain order" {
   expect_plain_order([0], 1, 0)
   expect_plain_order(List.filled(256, u32(0)), 1, 1)
 }

@@ -60,7 +60,10 @@ test "every phrase of a text has the count and followers that a plain scan finds
   expect_every_phrase_same_as_scan(words.map(word => u32(word)), 3)
 }
 
-test "so does any other phrase" (words: Words, history: List<AnyWord>) {
+test "a phrase that the text may lack has the count and followers that a plain scan finds" (
+  words: Words,
+  history: List<AnyWord>,
+) {
   text = words.map(word => u32(word))
   with_trie(text, 3, trie => expect_same_as_scan(trie, text, history.map(word => u32(word))))
 }

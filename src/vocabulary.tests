@@ -32,7 +32,7 @@ test "words are in the order of their hashes, however many parts there were" (
   expect_plain_words(words.map(word => "{word % 40}").join(" "), Int(part_count % 9) + 1)
 }
 
-test "so are words whose hashes have the same first half" {
+test "words whose hashes have the same first half are in the order of their hashes" {
   expect (hash("w159405") >> 32) == (hash("w161923") >> 32)
   expect_plain_words("w159405 woe w161923", 1)
   expect_plain_words("w161923 woe w159405", 1)
