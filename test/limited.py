@@ -1,31 +1,17 @@
 #!/usr/bin/env python3
-"""Preaches books with --max-quote from three million words, and checks what's printed against the text.
-
-A book takes about a second, so the time limit only catches work that grows too fast.
-"""
-import os
+"""Preaches books with --max-quote from three million words, and checks what's printed against the text."""
 import random
-import re
-import subprocess
+
+from books import learn, phrases, preach, sample
 
 SIZE = 3_000_000
 
 
-def run(arguments, piped=""):
-    return subprocess.run([os.environ["PROGRAM"], *arguments.split()], input=piped, text=True,
-                          capture_output=True, check=True, timeout=30)
-
-
-def phrases(words, length):
-    return zip(*(words[at:] for at in range(length)))
-
-
 def check(text, *settings):
-    run("learn - -o model", " ".join(text))
+    learn(text)
     vocabulary = set(text)
     for limit, memory in settings:
-        book = run(f"preach --model model -n 100 -w 2000 -s 1 --max-quote {limit} -m {memory}")
-        sermons = [each.split()[:-1] for each in re.split(r"SERMON \d+\n", book.stdout)[1:]]
+        sermons, summary = preach(f"-n 100 -w 2000 --max-quote {limit} -m {memory}")
         assert len(sermons) == 100
 
         all_said, not_said, cut_short = set(), set(), 0
@@ -40,11 +26,11 @@ def check(text, *settings):
         # The text has nothing that was said, and every other way on from a sermon that's cut short.
         assert (all_said | not_said).intersection(phrases(text, limit + 1)) == not_said, (limit, memory)
         assert all_said.isdisjoint(not_said), (limit, memory)
-        assert (f", {cut_short} cut short;" if cut_short else "backing off;") in book.stderr
+        assert (f", {cut_short} cut short;" if cut_short else "backing off;") in summary
 
 
 rare = [f"w{number}" for number in range(SIZE // 2)]
-check(run(f"sample --words {SIZE}").stdout.split(), (1, 2), (7, 12))
+check(sample(SIZE), (1, 2), (7, 12))
 check(["woe"] * SIZE, (1, 0), (12, 12))
 check(["woe"] * SIZE + rare[:5000], (1, 2), (12, 12))
 check(random.Random(1).choices(["yea", "nay"], k=SIZE) + rare[:3], (3, 1), (12, 12))

@@ -1,27 +1,9 @@
 #!/usr/bin/env python3
-"""Preaches books with and without --trim-amens, and checks what's printed against the text.
-
-A book takes about a second, so the time limit only catches work that grows too fast.
-"""
-import os
+"""Preaches books with and without --trim-amens, and checks what's printed against the text."""
 import random
 import re
-import subprocess
 
-
-def run(arguments, piped=""):
-    return subprocess.run([os.environ["PROGRAM"], *arguments.split()], input=piped, text=True,
-                          capture_output=True, check=True, timeout=60)
-
-
-def preach(options):
-    """Returns each sermon's words, and the summary."""
-    book = run(f"preach --model model -s 1 {options}")
-    return [each.split()[:-1] for each in re.split(r"SERMON \d+\n", book.stdout)[1:]], book.stderr
-
-
-def phrases(words, length):
-    return list(zip(*(words[at:] for at in range(length))))
+from books import learn, phrases, preach, sample
 
 
 def trim(words):
@@ -39,7 +21,7 @@ def check(text, options, limit=None):
     barred = set(phrases(text, limit + 1)) if limit else set()
 
     def keeps_to_limit(words):
-        said = phrases(words, limit + 1) if limit else []
+        said = list(phrases(words, limit + 1)) if limit else []
         return len(set(said)) == len(said) and barred.isdisjoint(said)
 
     quoted = 0
@@ -57,14 +39,9 @@ def check(text, options, limit=None):
     return sum(left != trim(left) for left in printed)
 
 
-def learn(text):
-    run("learn - -o model", " ".join(text))
-    return text
-
-
-sample = learn(run("sample --words 1000000").stdout.split())
-assert check(sample, "-n 100 -w 2000 -m 12 --drift") == 0
-assert 0 < check(sample, "-n 100 -w 2000", limit=5) < 100
+preaching = learn(sample(1_000_000))
+assert check(preaching, "-n 100 -w 2000 -m 12 --drift") == 0
+assert 0 < check(preaching, "-n 100 -w 2000", limit=5) < 100
 
 # Long sermons in which a third of the words are stray, and the limit needs many of those.
 short = learn(random.Random(1).choices(["Amen.", "Sit.", "Rise."], k=1000))
