@@ -36,6 +36,21 @@ test "a model is learned, saved and asked for counts" with scenarios {
   })
 }
 
+test "the README's first example runs as shown" with scenarios {
+  with_no_files(() => {
+    scenarios.write_file("advent.txt", run_command("sample --words 20000 --seed 1").stdout)
+    scenarios.write_file("lent.txt", run_command("sample --words 20000 --seed 2").stdout)
+    expect run_command("learn advent.txt lent.txt --out vicar.model") == CommandResult {}
+    sermon = """
+      Shall the yoke is patience, and lastly of the turnip, and told no one
+      but the merchant. And the wheelbarrow is in the wilderness, and told no
+      one but the centurion.
+      """
+    summary = "31 words, 20 quoted (64%), 0 by backing off"
+    expect_sermons("--model vicar.model --words 30", sermon, 1, summary)
+  })
+}
+
 test "bad files are refused" with scenarios {
   with_texts(() => {
     expect_refusal("learn lost -o model", "lost: no such file or folder")

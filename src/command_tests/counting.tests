@@ -96,3 +96,36 @@ test "an option before a phrase's first word is still an option" with scenarios 
       == CommandResult { exit_code: 2, stderr: "sermon: unknown option --hence. (see --help)\n" }
   })
 }
+
+test "a blank argument doesn't start the phrase, so the options go on after it" with scenarios {
+  with_no_files(() => {
+    expect run_command("learn - -o vicar.model", input: "Woe unto you, scribes!\n")
+      == CommandResult {}
+    expect run_command("count vicar.model ' ' -- Woe") == CommandResult { stdout: "1\n" }
+  })
+}
+
+const too_few = "too few arguments for MODEL PHRASE...: expected at least 2"
+
+table Mistake  | arguments: Str       | message: Str {
+  nothing      | ""                   | too_few
+  no_phrase    | "model --"           | too_few
+  blank_phrase | "-- model ' '"       | "the phrase has no words"
+  all_blank    | "'' ''"              | "the phrase has no words"
+  blank_model  | "'' Woe"             | "MODEL: the path is empty"
+  option       | "model --hence. Woe" | "unknown option --hence."
+}
+
+test "a bad command line for `count` has its own message" with scenarios {
+  mistake = each(Mistake.all)
+  with_no_files(() => {
+    expect run_command("count {mistake.arguments}")
+      == CommandResult { exit_code: 2, stderr: "sermon: {mistake.message} (see --help)\n" }
+  })
+}
+
+test "the program's help lists `count` with its operands" with scenarios {
+  with_no_files(() => {
+    expect run_command(each("--help", "help count")).stdout.contains(" count MODEL [PHRASE...]")
+  })
+}

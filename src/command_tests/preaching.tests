@@ -1,6 +1,6 @@
 // What `preach` prints, and the options that don't have a file of their own.
 import server/scenarios { CommandResult, run_command }
-import /src/main { with_no_files, with_texts }
+import /src/main { expect_sermons, with_no_files, with_texts }
 import /src/sample
 
 test "a sermon is followed by its summary, and a book's sermons have headings" with scenarios {
@@ -77,6 +77,19 @@ test "a sermon carries on from its opening, backing off past words that the text
 
     expect run_command("preach woes --opening 'Good grief.'").stdout.starts_with("Good grief. ")
     expect run_command("preach woes -s 1 --opening ' '") == run_command("preach woes -s 1")
+  })
+}
+
+test "a context that's shorter than the memory counts as backing off only once" with scenarios {
+  with_no_files(() => {
+    scenarios.write_file("b.txt", "Woe unto you, scribes!\n")
+    expect run_command("learn b.txt -o vicar.model") == CommandResult {}
+    expect_sermons(
+      "--model vicar.model --opening 'Alas, Woe' --memory 2 --words 1",
+      "Alas, Woe unto you, scribes!",
+      1,
+      "5 words, 0 quoted (0%), 1 by backing off",
+    )
   })
 }
 

@@ -12,6 +12,17 @@ test "texts are joined in order, without their byte-order marks" with scenarios 
   })
 }
 
+test "a text with no line end is kept apart from the next, and each loses its own mark"
+    with scenarios {
+  with_no_files(() => {
+    scenarios.write_file("a.txt", "\u{feff}Woe Woe")
+    scenarios.write_file("b.txt", "Woe unto you, scribes!\n")
+    expect run_command("learn a.txt - b.txt -o vicar.model", input: "\u{feff}Woe")
+      == CommandResult {}
+    expect run_command("count vicar.model Woe Woe") == CommandResult { stdout: "3\n" }
+  })
+}
+
 test "a large text that stays as it is can be learned" with scenarios {
   with_texts(() => {
     scenarios.write_file("large", "\u{feff}" + large_text())

@@ -22,6 +22,19 @@ test "a model never overwrites a text that's piped in, or given to --out by mist
   })
 }
 
+test "a refused save leaves the text as it was, and a model can then be replaced" with scenarios {
+  with_texts(() => {
+    expect run_command("learn woes blessings -o model") == CommandResult {}
+    expect_refusal(
+      "learn blessings -o woes",
+      "woes: it isn't a sermon model, so it won't be overwritten",
+    )
+    expect scenarios.read_file("woes") == woes
+    expect run_command("learn woes -o model") == CommandResult {}
+    expect run_command("count model Blessed").stdout == "0\n"
+  })
+}
+
 table Learning | arguments: Str {
   from_a_pipe  | "learn - -o kept"
   from_another | "learn woes -o kept"

@@ -101,6 +101,21 @@ test "quotations are found among the words that trimming leaves" with scenarios 
   })
 }
 
+test "trimming an Amen can break up a quotation" with scenarios {
+  with_no_files(() => {
+    passage = "Lo, the hen is wise. Amen. Go and feed thy newt."
+    scenarios.write_file("hen.txt", "{passage}\n")
+    options = "hen.txt --opening Lo, --memory 12 --words 10 --mark"
+    expect_sermons(options, "«{passage}»", 1, "11 words, 11 quoted (100%), 0 by backing off")
+    expect_sermons(
+      "{options} --trim-amens",
+      "Lo, the hen is wise. Go and feed thy newt.",
+      1,
+      "10 words, 0 quoted (0%), 0 by backing off",
+    )
+  })
+}
+
 test "a stray Amen stays if trimming it would break the limit" with scenarios {
   with_no_files(() => {
     // Only "Amen." can follow "Sit.", and only "Rise." can follow that.
