@@ -1,26 +1,23 @@
-// The command line. Only this module touches files and streams.
+// The command line. The files that it names are read and written by the modules in files/.
 import cli
 import cores
-import file_changes { Writer }
 import io
 import system
-import ./archive { Buffer, Sink }
 import ./book
+import ./files/loading { load }
+import ./files/refusal { Refusal }
+import ./files/saving { learn, would_message_spoil }
+import ./files/texts { read_texts }
 import ./inspection
-import ./intake { Intake, large_bytes, large_text_bytes }
 import ./limit { MaxQuote }
-import ./model { Draft, Image, Problem }
+import ./model { Image, Problem }
 import ./preacher { Memory, Plan }
 import ./sample
-import ./source { InMemory, Source }
-import ./vocabulary { max_text_bytes }
 
 const steady_memory = 2.0
 const drift_memory = 5.0  // By here, nearly every word is quoted.
 const sample_words = 200_000
 const sample_seed = 1
-
-const sync_bytes = 4 << 20
 
 // Preaches invented sermons from a back-off word model.
 type Command =
@@ -81,196 +78,6 @@ data Sample {
 }
 
 Sample is cli.Cli { words as "-w --words", seed as "-s --seed" }
-
-type Refusal { message: Text }
-
-// Refuses a text that's the same file as `output`, even if it's given as `< file`.
-fn add_text(text: cli.FileOrDash, output: io.Stat?, edit taken: Intake) {
-  given = if text.path() is some(path) { some(io.open(path)) } else { io.open_stdin() }
-  file = given else return add_stream(io.stdin(), edit taken)
-  opened = file.stat()
-  if output is some(target) and opened.is_same_file(target) {
-    fail Refusal { message: "{text.text()}: the model would overwrite this text" }
-  }
-
-  if opened.kind != :file or opened.size > max_text_bytes {
-    add_stream(file.reader(), edit taken)
-  } else if opened.size < large_text_bytes {
-    // Unlike a Reader, this starts again if the file is rewritten.
-    taken.add(InMemory { file: file.read_all(max_bytes: max_text_bytes) })
-  } else {
-    taken.add(OnDisk { file, file_size: file.size() })
-
-    // It was read in pieces, which have to be from one version of it.
-    if file.stat() != opened { fail file.error(:changed) }
-  }
-}
-
-fn add_stream(take reader: io.Reader, edit taken: Intake) {
-  // It may be too large to read whole, so its start can't be left for `taken` to refuse.
-  _ = reader.fill(intake.start_bytes)
-  intake.check_start(reader.buffered())
-  taken.add(InMemory { file: reader.read_all(max_bytes: max_text_bytes) })
-}
-
-// Joins the texts in order.
-fn read_texts(texts: [cli.FileOrDash], output: io.Stat?) -> Draft {
-  var taken = Intake.new(Random.bytes(8).load_le64(0), cores.count())
-  for text in texts {
-    add_text(text, output, edit taken) catch Problem(problem) {
-      if problem is :too_long { fail problem }  // That's of all the texts together.
-      name = if text.path() is none { "standard input" } else { text.text() }
-      fail Refusal { message: "{name}: {problem.message}" }
-    }
-  }
-
-  Draft.of(taken.finish())
-}
-
-fn load(file: cli.File) -> Image {
-  {
-    load_large(file.path()) else model.load(io.read(file.path()))
-  } catch Problem(problem) {
-    fail Refusal { message: "{file.text()}: {problem.message}" }
-  }
-}
-
-// Reads a model on every core. Returns none unless it's a large file in the current format.
-fn load_large(path: Path) -> Image? {
-  stat = try io.stat(path)
-  if stat.kind != :file or stat.size < large_bytes { return none }
-  cores.use_huge_pages()
-  file = io.open(path)
-  if file.read_exact(0, archive.header.size) != archive.header.bytes.list() { return none }
-
-  read_model(file)
-}
-
-fn read_model(file: io.File) -> Image {
-  claim never panics
-
-  model.read(OnDisk { file, file_size: file.size() }, cores.count())
-}
-
-data OnDisk { file: read io.File, file_size: Size }
-
-OnDisk is Source {
-  spec fn contents(self) -> [u8]? { none }
-  fn size(self) -> Size { @file_size }
-  fn read(self, at: Size, edit into: [u8]) { read_fully(@file, at, edit into) }
-}
-
-fn read_fully(file: io.File, at: Int, edit into: [u8]) {
-  // So as long as it doesn't change, a file is read just as it would be from memory.
-  claim never uses files except [files.read]
-  claim every contents: List<u8> {
-    if succeeds and into.size > 0 and io.holds(file.name, contents) {
-      appears_at(contents, into, at)
-    }
-  }
-
-  if file.read_at(at, edit into) < into.size { fail file.error(:changed) }
-}
-
-// Whether saving here would cost nothing but an older model. Any other file may be someone's only
-// copy of a text, even of the one that's being piped in.
-fn is_safe_to_replace(out: Path) -> Bool {
-  stat = io.stat(out) else return true
-  if stat.kind != :file or stat.size == 0 { return true }
-  model.starts_as_model(io.open(out).read_exact(0, archive.header.size) else [])
-}
-
-fn learn(texts: [cli.FileOrDash], out: Path) {
-  draft = read_texts(texts, io.stat(out))
-
-  // This comes after the reading, since the pipeline that gave the text may have saved it there.
-  if not is_safe_to_replace(out) {
-    fail Refusal { message: "{out.display()}: it isn't a sermon model, so it won't be overwritten" }
-  }
-
-  // A link such as /dev/stdout leads to a file that's open already, and can't be replaced.
-  is_link = io.stat_no_follow(out)?.kind == :link
-  match io.stat(out) {
-    some(target) if target.kind != :file => {
-      io.save_or_print(out, add => add(draft.save(Buffer {}).file))
-    }
-    some(target) if is_link and target.size == 0 => fill(out, draft.save(Buffer {}).file)
-    some(_) if is_link and is_standard_stream(out) => fail not_empty(out)
-    else => replace_whole(out, draft) catch e {
-      if is_link and e.reason is :invalid { fail not_empty(out) }  // as for /dev/fd/3
-      fail e
-    }
-  }
-}
-
-fn is_standard_stream(out: Path) -> Bool {
-  io.is_same_file(out, "/dev/stdout") or io.is_same_file(out, "/dev/stderr")
-}
-
-// Whether a message would be written into the model that's there, as after `>> MODEL 2>&1`.
-fn would_message_spoil(out: Path) -> Bool {
-  io.is_same_file(out, "/dev/stderr")
-    and (io.stat(out)?.size else 0) > 0
-    and is_safe_to_replace(out)
-}
-
-fn not_empty(out: Path) -> Refusal {
-  Refusal { message: "{out.display()}: it isn't empty, and can't be replaced or appended to" }
-}
-
-fn replace_whole(out: Path, draft: Draft) {
-  file_changes.save_by_writer(out, (edit writer) => {
-    Syncing { writer: used, .. } = draft.save(Syncing { writer: writer.take() })
-    writer = used
-  })
-}
-
-// Saves to an empty file, which may have to be written in place. It's left empty unless it ends up
-// with just these bytes.
-fn fill(out: Path, bytes: [u8]) {
-  // Whoever opened it for us may have rights that we lack.
-  file = io.open_to_write(out, create: false) catch io.Error { reason: :denied, .. } {
-    return io.save_or_print(out, add => add(bytes))
-  }
-
-  // Two saves mustn't both find it empty. A lock that's held for long is only the caller's.
-  file.lock(wait: 1s) catch io.Error { reason: :busy | :unsupported, .. } {}
-  if file.size() > 0 { fail not_empty(out) }
-
-  {
-    io.save_or_print(out, add => add(bytes))
-
-    // If it was replaced after all, this handle's file is still empty.
-    if file.size() != 0 and file.size() != bytes.size {
-      fail Refusal { message: "{out.display()}: something else has written to it" }
-    }
-  } catch failure {
-    file.resize(0)
-    fail failure
-  }
-}
-
-// The file has to be synced before it's put in place. Starting on that early lets the disk work
-// while the other cores sort.
-type Syncing { writer: Writer, synced: Int = 0, accepted: ProofOnly<List<u8>> = proof_only([]) }
-
-Syncing is Sink {
-  spec fn written(self) -> [u8] { @accepted }
-
-  fn add(edit self, more: [u8]) fails io.Error {
-    claim if succeeds {
-      Writer.add.calls.size == 1 and any Writer.add(_, bytes) returned _ { bytes == more }
-    }
-
-    @writer.add(more)
-    if @writer.position() - @synced >= sync_bytes {
-      @writer.sync()
-      @synced = @writer.position()
-    }
-
-    @accepted = proof_only(@accepted + more)
-  }
-}
 
 fn model_for(options: Preach) -> Image {
   if options.model is some(file) { return load(file) }

@@ -1,5 +1,6 @@
 // Runs the real main on a simulated machine. Most such tests are in command_tests/, by subject.
 import server/scenarios { CommandResult, run_command }
+import ./intake { large_text_bytes }
 
 pub const woes = "Woe unto you, scribes! Woe unto you, lawyers! Woe unto the world.\n"
 const blessings = "Blessed are the meek. Blessed are the merciful. Blessed are the peacemakers."
