@@ -6,7 +6,7 @@ import system
 import ./book
 import ./files/loading { load }
 import ./files/refusal { Refusal }
-import ./files/saving { learn, would_message_spoil }
+import ./files/saving { Unreported, learn }
 import ./files/texts { read_texts }
 import ./inspection
 import ./limit { MaxQuote }
@@ -148,15 +148,11 @@ fn main() -> u8 {
 
   command = cli.read<Command>("sermon") catch e { return cli.report(e) }
   run(command, phrase) catch failure {
-    if command is :learn(_, options)
-        and (would_message_spoil(options.out.path()) catch _ { false }) {
-      return 1
-    }
-
     message = match failure {
       Refusal(refusal) => refusal.message
       Problem(problem) => copy problem.message
       io.Error(e) => e.unquoted()
+      Unreported(_) => return 1
     }
 
     return io.report(1, "sermon: {system.unquoted_line(message)}")
