@@ -4,6 +4,7 @@ import cores
 import io
 import system
 import ./book
+import ./count_line
 import ./files/loading { load }
 import ./files/refusal { Refusal }
 import ./files/saving { Unreported, learn }
@@ -29,16 +30,8 @@ type Command =
 
 Command is cli.Cli
 
-// A Rest can only start straight after the model, so the arguments up to the phrase's first word
-// are checked as this instead.
-type CountStart =
-  | count(model: Text, phrase: Words)  // print how often a phrase occurs in a model's text
-
-CountStart is cli.Cli
-
 type Positive = Int where it >= 1
 type Texts = List<cli.FileOrDash> where it.size > 0
-type Words = List<Text> where it.size > 0
 
 data Preach {
   model: cli.File?,  // preach from this saved model
@@ -111,47 +104,31 @@ fn preach(options: Preach) {
   if not options.quiet { io.print_error(tally.summary(request.seed)) }
 }
 
-fn run(command: Command, phrase: Str) {
-  match command {
+fn count(file: cli.File, phrase: Str) {
+  times = load(file).model().count(system.raw_name_bytes(phrase))
+  io.with_stdout(add => add("{times}\n"))
+}
+
+fn run(arguments: [Str]) {
+  count_line.check(arguments)
+  match cli.read<Command>("sermon") {
     :preach(options) => preach(options)
     :learn(texts, options) => learn(texts, options.out.path())
     :sample(options) => io.with_stdout(add => sample.write(options.words, options.seed, add))
+    // The Rest may start with `--`, and doesn't show whether an earlier one ended the options.
+    :count(file, _) => count(file, count_line.phrase(arguments))
     :inspect(file) => io.with_stdout(add => add(inspection.report(load(file).model())))
-    :count(file, _) => {
-      count = load(file).model().count(system.raw_name_bytes(phrase))
-      io.with_stdout(add => add("{count}\n"))
-    }
   }
-}
-
-// Takes the whole command line of a `count`. Its options end at the phrase's first word.
-fn read_phrase(arguments: [Str]) -> Text {
-  options_end = arguments.find("--")
-  model_at = if options_end == 1 { 2 } else { 1 }
-  first_word = List.filled_by(arguments.size, at => at).find_where(at => {
-    at > model_at and at != options_end and arguments[at].words().count() > 0
-  })
-
-  _ = cli.parse<CountStart>("sermon", arguments.first_items((first_word else arguments.size) + 1))
-  from = first_word else fail cli.invalid("sermon", "the phrase has no words")
-  arguments[from..].join(" ")
 }
 
 fn main() -> u8 {
   settings = Env.args()
-  arguments = settings.map(setting => setting[..])
-  phrase = if arguments.first() == "count" {
-    read_phrase(arguments) catch e { return cli.report(e) }
-  } else {
-    ""
-  }
-
-  command = cli.read<Command>("sermon") catch e { return cli.report(e) }
-  run(command, phrase) catch failure {
+  run(settings.map(setting => setting[..])) catch failure {
     message = match failure {
       Refusal(refusal) => refusal.message
       Problem(problem) => copy problem.message
       io.Error(e) => e.unquoted()
+      cli.Error(e) => return cli.report(e)
       Unreported(_) => return 1
     }
 
