@@ -62,8 +62,9 @@ pub fn Intake.add<S: Source>(edit self, text: S) fails io.Error | Problem {
   }
 
   size = text.size()
-  check_start(start_of(text, size))
-  start = start_of_words(text, size)
+  first = start_of(text, size)
+  check_start(first)
+  start = if first.starts_with(byte_order_mark) { byte_order_mark.size } else { 0 }
   @make_room(size - start)
   if size - start < large_text_bytes {
     @join(text, start, size)
@@ -93,18 +94,6 @@ fn start_of<S: Source>(text: S, size: Size) -> List<u8> fails io.Error {
   var first = List.filled(min(size, start_bytes), u8(0))
   text.read(0, edit first)
   first
-}
-
-fn start_of_words<S: Source>(text: S, size: Size) -> Size fails io.Error {
-  claim if succeeds { result <= size }
-  claim if succeeds and text.contents() is some(bytes) and size == bytes.size {
-    bytes[result..] == (bytes.strip_prefix(byte_order_mark) else bytes)
-  }
-
-  if size < byte_order_mark.size { return 0 }
-  var first = [u8(0); byte_order_mark.size]
-  text.read(0, edit first)
-  if first[..] == byte_order_mark.bytes { first.size } else { 0 }
 }
 
 // Each text counts as having a newline after it.
