@@ -3,8 +3,8 @@ import cores
 import io
 import ./archive
 import ./model { Problem }
-import ./numbering { Numberer, Part, spelled }
-import ./plain { is_between_words }
+import ./numbering { Part, spelled }
+import ./plain
 import ./source { Source }
 import ./vocabulary { max_text_bytes }
 
@@ -17,8 +17,6 @@ pub const large_text_bytes = 4 << 20
 const most_joined_bytes = 256 << 20
 const least_part_bytes = 1 << 18
 const most_parts = 8
-
-pub const piece_bytes = 1 << 16
 
 // This many bytes decide whether a file is refused as a text.
 pub const start_bytes = archive.header.size
@@ -126,7 +124,7 @@ fn Intake.number_joined(edit self) {
 
   if @joined.is_empty() { return }
   @merge_if_many()
-  more = numbering.number_in_parts(@joined, @part_count(@joined.size), @seed)
+  more = numbering.number_text(@joined, @part_count(@joined.size), @seed)
   proof numbering.parts_join(@parts, more, more.size)
   @parts.append(more)
   @joined.clear()
@@ -144,7 +142,6 @@ fn Intake.part_count(self, size: Size) -> Int {
   min(1 + size / least_part_bytes, min(@core_count, most_parts))
 }
 
-// Each core reads its own part of the text, a piece at a time, so a file is never all in memory.
 fn Intake.add_in_parts<S: Source>(edit self, text: S, start: Size, end: Size) fails io.Error {
   require start <= end
   claim if succeeds and text.contents() is some(bytes) and end == bytes.size {
@@ -153,71 +150,7 @@ fn Intake.add_in_parts<S: Source>(edit self, text: S, start: Size, end: Size) fa
 
   @number_joined()
   @merge_if_many()
-  (count, seed) = (@part_count(end), @seed)
-  spec bytes = text.contents() else []
-  spec is_known = text.contents() is not none and end == bytes.size
-  var cuts: List<Size> = [start]
-  for part in 1..count + 1 {
-    invariant cuts.size == part and cuts[0] == start and (part <= count or cuts[count] == end)
-
-    cuts.push(
-      next_space(
-        text,
-        if part == count { end } else { max(end / count * part, cuts[part - 1]) },
-        end,
-      )
-    )
-  }
-
-  more = cores.map(
-    List.filled_by(count, part => part),
-    part => number_part(text, cuts[part], cuts[part + 1], seed),
-  )
-
-  proof if is_known {
-    offsets = cuts.map(cut => cut - start)
-
-    numbering.parts_have_the_words(bytes[start..], offsets, more, count)
-  }
-
+  more = numbering.number_in_parts(text, start, end, @part_count(end), @seed)
   proof numbering.parts_join(@parts, more, more.size)
   @parts.append(more)
-}
-
-fn next_space<S: Source>(text: S, from: Size, end: Size) -> Size fails io.Error {
-  require from <= end
-  claim if succeeds { from <= result <= end }
-  claim if succeeds and text.contents() is some(bytes) and end == bytes.size {
-    result == end or bytes[result].is_space()
-  }
-
-  var piece = List.filled(min(piece_bytes, end - from), u8(0))
-  for at in from..end by piece_bytes {
-    piece.truncate(end - at)
-    text.read(at, edit piece)
-    if piece.find_in(numbering.whitespace) is some(offset) { return at + offset }
-  }
-
-  end
-}
-
-fn number_part<S: Source>(text: S, from: Size, end: Size, seed: u64) -> Part fails io.Error {
-  require from <= end
-  spec bytes = text.contents() else []
-  spec is_known = text.contents() is not none and end <= bytes.size
-  claim if succeeds and is_known { result.spelled() == bytes[from..end].word_list() }
-
-  var numberer = Numberer.new(seed), piece = List.filled(piece_bytes, u8(0)), at = from
-  while at < end {
-    invariant from <= at <= end
-      and numberer.is_right()
-      and (if is_known { numberer.text == bytes[from..at] })
-
-    piece.truncate(end - at)
-    text.read(at, edit piece)
-    numberer.add(piece)
-    at += piece.size
-  }
-
-  numberer.finish()
 }

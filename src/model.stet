@@ -210,7 +210,7 @@ pub fn draft(text: [u8]) -> Draft {
   claim if succeeds { result.is_of(text.word_list()) }
 
   if text.size > vocabulary.max_text_bytes { fail Problem.too_long }
-  Draft.of(numbering.number_in_parts(text, 4, 0))
+  Draft.of(numbering.number_text(text, 4, 0))
 }
 
 pub fn learn(text: [u8]) -> Image { draft(text).finish() }

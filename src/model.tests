@@ -172,7 +172,7 @@ test "a phrase has its count before saving and after loading" (seed: u64, part_c
     List.filled_by(1 + rng.below(300), _ => if rng.chance(0.8) { "woe" } else { "{rng.below(9)}" })
   phrase = words[rng.below(words.size)..].first_items(1 + rng.below(14))
   scanned = List.filled_by(words.size, at => words[at..].starts_with(phrase)).count(each => each)
-  parts = numbering.number_in_parts(words.join(" "), 1 + part_count % 5, seed)
+  parts = numbering.number_text(words.join(" "), 1 + part_count % 5, seed)
   expect counts_match_a_scan(parts, each(1, 3), phrase.join(" ")) == (scanned, scanned)
 }
 

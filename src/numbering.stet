@@ -2,13 +2,19 @@
 // of a text, and vocabulary.stet then brings the parts into line.
 part proofs/numbering
 
+import cores
+import io
 import masks
 import parallel
 import xxh
 import ./bit_lists { add_set_bits }
 import ./plain { spell }
+import ./source { InMemory, Source }
 
-// A text is scanned this many bytes at a time, so that the scratch lists stay in the cache.
+// A text is read this many bytes at a time.
+pub const piece_bytes = 1 << 16
+
+// A piece is scanned this many bytes at a time, so that the scratch lists stay in the cache.
 const block_bytes = 8192
 
 // Spaces after a block, so that it can be read in whole vectors.
@@ -17,7 +23,7 @@ const padding = 64
 // A word of up to this many bytes is its own key in the table.
 const short_bytes = 12
 
-pub const whitespace = ascii_set_where(byte => byte.is_space())
+const whitespace = ascii_set_where(byte => byte.is_space())
 
 // Stands for a number that doesn't fit in 16 bits, which few words have.
 const escape = u16.max_value()
@@ -111,7 +117,7 @@ fn first_bytes(count: Int) -> u64 {
 }
 
 // Takes a part in pieces of any size, which may cut its words.
-pub type Numberer {
+type Numberer {
   words: Lexicon,
   runs: List<Run> = [],
   pending: List<u8> = [],  // the start of a word that the next piece may go on with
@@ -119,11 +125,11 @@ pub type Numberer {
   keys: List<Slot> = [],   // each word's key, with its hash in place of its number
   numbers: List<u32> = [],
   misses: List<u16> = [],
-  pub readonly text: ProofOnly<List<u8>> = proof_only([]),  // all the pieces so far
+  text: ProofOnly<List<u8>> = proof_only([]),  // all the pieces so far
 }
 
 // Whether it has numbered all of its text but what's pending.
-pub spec fn Numberer.is_right(self) -> Bool {
+spec fn Numberer.is_right(self) -> Bool {
   opaque
   cut = @text.size - @pending.size
   cut >= 0
@@ -137,7 +143,7 @@ spec fn Numberer.has_numbered(self, words: [[u8]]) -> Bool {
 }
 
 // The seed keeps a text from being made to collide in the table. It changes no number.
-pub fn Numberer.new(seed: u64) -> Numberer {
+fn Numberer.new(seed: u64) -> Numberer {
   claim result.is_right() and result.text.size == 0
 
   Numberer { words: Lexicon.new(seed) }
@@ -149,7 +155,7 @@ pub fn Lexicon.new(seed: u64) -> Lexicon {
   Lexicon { letters: [], starts: [0], slots: List.filled(256, Slot {}), seed }
 }
 
-pub fn Numberer.add(edit self, piece: [u8]) {
+fn Numberer.add(edit self, piece: [u8]) {
   claim @text == old @text + piece and (if (old self).is_right() { @is_right() })
 
   var at: Size = 0
@@ -179,7 +185,7 @@ inline fn Numberer.add_block(edit self, block: [u8]) {
   @pending.extend(block[last_space + 1..])
 }
 
-pub fn Numberer.finish(take self) -> Part {
+fn Numberer.finish(take self) -> Part {
   proved require @is_right()
   claim result.spelled() == @text.word_list()
 
@@ -614,31 +620,85 @@ simd fn Run.renumbered(self, renumbered: [u32]) -> Run {
   Run.of(numbers)
 }
 
-// Numbers a text in this many parts at once. The parts are in order, and none cuts a word.
-pub fn number_in_parts(text: [u8], count: Int, seed: u64) -> List<Part> {
-  require 0 < count <= 1 << 16
-  claim result.size == count and spelled(result, result.size) == text.word_list()
+// Numbers a text from `start` to its end, in this many parts at once. The parts are in order, and
+// none cuts a word. Each core reads its own a piece at a time, so a file is never all in memory.
+pub fn number_in_parts<S: Source>(
+  text: S,
+  start: Size,
+  end: Size,
+  count: Int,
+  seed: u64,
+) -> List<Part> fails io.Error {
+  require start <= end, count > 0
+  spec bytes = text.contents() else []
+  spec is_known = text.contents() is not none and end == bytes.size
+  claim if succeeds { result.size == count }
+  claim if succeeds and is_known { spelled(result, result.size) == bytes[start..].word_list() }
 
-  cuts = List.filled_by(count + 1, index => {
-    at = text.size * index / count
-    if index == 0 { 0 } else { at + text[at..].find_in_or_end(whitespace) }
-  })
+  var cuts: List<Size> = [start]
+  for part in 1..count + 1 {
+    invariant cuts.size == part and cuts[0] == start and (part <= count or cuts[count] == end)
 
-  prove every cut in cuts { plain.is_between_words(text, cut) }
-  parts = parallel.filled_by(count, index => number_part(text[cuts[index]..cuts[index + 1]], seed))
-  prove every index in 0..count {
-    cuts[index] <= cuts[index + 1]
-      and parts[index].spelled() == text[cuts[index]..cuts[index + 1]].word_list()
+    from = if part == count { end } else { max(end / count * part, cuts[part - 1]) }
+    cuts.push(next_space(text, from, end))
   }
 
-  proof parts_have_the_words(text, cuts, parts, count)
+  parts = cores.map(
+    List.filled_by(count, part => part),
+    part => number_part(text, cuts[part], cuts[part + 1], seed),
+  )
+
+  proof if is_known {
+    parts_have_the_words(bytes[start..], cuts.map(cut => cut - start), parts, count)
+  }
+
   parts
 }
 
-fn number_part(text: [u8], seed: u64) -> Part {
-  claim result.spelled() == text.word_list()
+// The same, for a whole text that's in memory.
+pub fn number_text(text: [u8], count: Int, seed: u64) -> List<Part> {
+  require count > 0
+  claim result.size == count and spelled(result, result.size) == text.word_list()
 
-  var numberer = Numberer.new(seed)
-  numberer.add(text)
+  number_in_parts(InMemory { file: text }, 0, text.size, count, seed) catch _ {
+    panic("bytes in memory can be read")
+  }
+}
+
+fn next_space<S: Source>(text: S, from: Size, end: Size) -> Size fails io.Error {
+  require from <= end
+  claim if succeeds { from <= result <= end }
+  claim if succeeds and text.contents() is some(bytes) and end == bytes.size {
+    result == end or bytes[result].is_space()
+  }
+
+  var piece = List.filled(min(piece_bytes, end - from), u8(0))
+  for at in from..end by piece_bytes {
+    piece.truncate(end - at)
+    text.read(at, edit piece)
+    if piece.find_in(whitespace) is some(offset) { return at + offset }
+  }
+
+  end
+}
+
+fn number_part<S: Source>(text: S, from: Size, end: Size, seed: u64) -> Part fails io.Error {
+  require from <= end
+  spec bytes = text.contents() else []
+  spec is_known = text.contents() is not none and end <= bytes.size
+  claim if succeeds and is_known { result.spelled() == bytes[from..end].word_list() }
+
+  var numberer = Numberer.new(seed), piece = List.filled(piece_bytes, u8(0)), at = from
+  while at < end {
+    invariant from <= at <= end
+      and numberer.is_right()
+      and (if is_known { numberer.text == bytes[from..at] })
+
+    piece.truncate(end - at)
+    text.read(at, edit piece)
+    numberer.add(piece)
+    at += piece.size
+  }
+
   numberer.finish()
 }

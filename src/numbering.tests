@@ -64,7 +64,7 @@ test "a lexicon takes in another's words" {
 }
 
 fn expect_merged_words(text: [u8], part_count: Int) {
-  merged = merge(number_in_parts(text, part_count, 1))
+  merged = merge(number_text(text, part_count, 1))
   expect numbers_of(merged).map(number => merged.words.spelling(number)) == text.words().list()
 }
 

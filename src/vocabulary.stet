@@ -9,7 +9,7 @@ part proofs/vocabulary
 import parallel
 import xxh
 import sorted/numbers { sort_u64s }
-import ./numbering { Lexicon, Numberer, Part, Run }
+import ./numbering { Lexicon, Part, Run }
 import ./plain { spell }
 import ./sorting { Numbered }
 

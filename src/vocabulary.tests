@@ -5,7 +5,7 @@ type Encoded { word_count: u32, bytes: List<u8> }
 fn Encoded.open(self) -> Vocabulary { Vocabulary.new(@word_count, @bytes) }
 
 fn number_words(text: [u8], part_count: Int = 3) -> (Encoded, List<u32>) {
-  (bytes, numbers) = join(numbering.number_in_parts(text, part_count, 0))
+  (bytes, numbers) = join(numbering.number_text(text, part_count, 0))
   expect is_vocabulary(numbers.word_limit, bytes)
   var list = List.filled(numbers.size(), u32(0))
   numbers.read(0, edit list)
@@ -40,7 +40,7 @@ test "words whose hashes have the same first half are in the order of their hash
 
 test "the numbers can be read from anywhere, even past those that 16 bits can hold" {
   text = List.filled_by(67_000, i => "{if i % 100 == 0 { 0 } else { i }}").join(" ")
-  (bytes, numbers) = join(numbering.number_in_parts(text, 1, 0))
+  (bytes, numbers) = join(numbering.number_text(text, 1, 0))
   vocabulary = Vocabulary.new(numbers.word_limit, bytes)
   var some_numbers = [u32(0); 3]
   numbers.read(66_899, edit some_numbers)
