@@ -1,8 +1,9 @@
 import random
+import ./intake
 
 // The text needn't have the opening's words. Returns the words that are left after it.
 fn trimmed_for(text: Str, opening: Str, drawn: Str, max_quote: MaxQuote?) -> Text {
-  image = model.learn(text)
+  image = intake.learn(text)
   source = image.model()
   given = opening.bytes.words().list()
   words = limit.number_opening(source, opening) + source.numbers(drawn)
@@ -41,7 +42,7 @@ test "an opening stays, and its last word decides the first that's drawn" {
 }
 
 test "the count of strays leaves out an opening's Amens, and those that finish a sentence" {
-  image = model.learn("Amen. Say, Amen. Amen. Amen. Sit. Amen.")
+  image = intake.learn("Amen. Say, Amen. Amen. Amen. Sit. Amen.")
   source = image.model()
   words = source.numbers("Amen. Say, Amen. Amen. Amen. Sit. Amen.")
   expect count_strays(source.vocabulary, [], words) == 4

@@ -1,6 +1,7 @@
 import ./batches { preach_batch }
 import ./model
 import ./sample
+import ./intake
 
 fn written(
   source: Model,
@@ -16,7 +17,7 @@ fn written(
 }
 
 test "the dial runs from word salad to quotation" {
-  image = model.learn(sample.text(5000, 1))
+  image = intake.learn(sample.text(5000, 1))
   source = image.model()
   shares = [0.0, 1.0, 2.0, 3.0, 12.0].map(memory => {
     (_, tally) = written(source, Plan { memory, word_count: 400 })
@@ -28,7 +29,7 @@ test "the dial runs from word salad to quotation" {
 
 test "the words between the marks are as many as the tally says" {
   (text, tally) =
-    written(model.learn(sample.text(5000, 1)).model(), Plan { memory: 1.5, word_count: 200 })
+    written(intake.learn(sample.text(5000, 1)).model(), Plan { memory: 1.5, word_count: 200 })
   passages = text.split_text("«")[1..].map(rest => copy rest.cut_text("»").0)
   expect passages.size > 3 and text.count("»") == passages.size
   expect passages.sum(passage => passage.words().count()) == tally.quoted
@@ -40,20 +41,20 @@ test "a summary rounds its share down" {
 }
 
 test "a book is the same on any number of cores" {
-  image = model.learn(sample.text(500, 1))
+  image = intake.learn(sample.text(500, 1))
   plan = Plan { memory: 2.0, word_count: 9, max_quote: each(none, some(1), some(3)) }
   expect written(image.model(), plan, 140, each(2, 3, 200)) == written(image.model(), plan, 140, 1)
 }
 
 test "a trimmed book is the same on any number of cores" {
-  image = model.learn("Amen. Sit. Rise. Amen. Amen. Say, Amen. Go.")
+  image = intake.learn("Amen. Sit. Rise. Amen. Amen. Say, Amen. Go.")
   plan = Plan { memory: 0.5, word_count: 20, max_quote: each(none, some(1), some(3)) }
   expect written(image.model(), plan, 140, each(2, 3, 200), trims_amens: true)
     == written(image.model(), plan, 140, 1, trims_amens: true)
 }
 
 test "the tally adds up every sermon's words and backing off" {
-  image = model.learn("Be good now.")
+  image = intake.learn("Be good now.")
   plan = Plan { memory: 2.0, word_count: 1, opening: "Repent".bytes.list() }
   (_, all) = written(image.model(), plan, 70, each(1, 3))
   sermons = List.filled_by(70, index => preach_batch(image.model(), plan, 1, index, 1)[0])
@@ -63,12 +64,12 @@ test "the tally adds up every sermon's words and backing off" {
 
 test "the summary counts every sermon that's cut short" {
   plan = Plan { memory: 2.0, word_count: 9, max_quote: 2 }
-  (_, tally) = written(model.learn("Woe Woe Woe").model(), plan, 1001, each(1, 3))
+  (_, tally) = written(intake.learn("Woe Woe Woe").model(), plan, 1001, each(1, 3))
   expect tally.summary(1) == "2,002 words, 0 quoted (0%), 0 by backing off, 1,001 cut short; seed 1"
 }
 
 test "the summary counts every stray Amen that's kept, but only if they were to be trimmed" {
-  image = model.learn("Lo. Amen.")
+  image = intake.learn("Lo. Amen.")
   plan = Plan { memory: 1.0, word_count: 20, opening: "Lo.".bytes.list(), max_quote: 2 }
   trims_amens = each(false, true)
   (text, tally) = written(image.model(), plan, 1001, each(1, 3), trims_amens)

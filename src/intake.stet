@@ -40,10 +40,17 @@ pub type Intake {
 
 pub spec fn Intake.words(self) -> [[u8]] { spelled(@parts, @parts.size) + @joined.word_list() }
 
-pub fn Intake.new(seed: u64, core_count: CoreCount) -> Intake {
+fn Intake.new(seed: u64, core_count: CoreCount) -> Intake {
   claim result.words().size == 0
 
   Intake { seed, core_count }
+}
+
+// The seed is random, so that no text can be made to collide in the tables of words.
+pub fn Intake.for_this_machine() -> Intake {
+  claim result.words().size == 0
+
+  Intake.new(Random.bytes(8).load_le64(0), cores.count())
 }
 
 pub fn Intake.add<S: Source>(edit self, text: S) fails io.Error | Problem {

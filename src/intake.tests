@@ -1,4 +1,14 @@
+import ./model { Draft, Image }
 import ./source { InMemory }
+
+// Other modules' tests learn a text with these, so it takes the path that a user's does.
+pub fn draft(text: [u8]) -> Draft {
+  var taken = Intake.for_this_machine()
+  taken.add(InMemory { file: text })
+  Draft.of(taken.finish())
+}
+
+pub fn learn(text: [u8]) -> Image { draft(text).finish() }
 
 fn words_of(take taken: Intake) -> List<List<u8>> {
   var words = List<List<u8>>()

@@ -1,5 +1,6 @@
 import ./batches { preach_batch }
 import ./preacher { Plan, Sermon }
+import ./intake
 
 fn spelled(from: Model, sermon: Sermon) -> List<Text> {
   sermon.words.map(word => from.vocabulary.spelling(word).utf8_lossy())
@@ -7,7 +8,7 @@ fn spelled(from: Model, sermon: Sermon) -> List<Text> {
 
 // How many of 6,400 sermons go on from the opening with each word.
 fn next_words(text: Str, opening: Str, memory: F64, max_quote: MaxQuote) -> Map<Text, Int> {
-  image = model.learn(text)
+  image = intake.learn(text)
   learned = image.model()
   plan = Plan { memory, max_quote, word_count: 1, opening: opening.bytes.list() }
   var seen = Map<Text, Int>()
@@ -56,7 +57,7 @@ test "no sermon has a phrase over the limit twice, or once if the text has it" (
     if rng.chance(0.8) { "woe" } else { "{rng.below(4)}." }
   })
 
-  image = model.learn(text.join(" "))
+  image = intake.learn(text.join(" "))
   plan = Plan { memory, max_quote, word_count: 200 }
   for sermon in preach_batch(image.model(), plan, seed, 0, 2) {
     var phrases = Set<Text>()

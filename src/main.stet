@@ -11,9 +11,11 @@ import ./files/saving { Unreported, learn }
 import ./files/texts { read_texts }
 import ./inspection
 import ./limit { MaxQuote }
-import ./model { Image, Problem }
+import ./model { Draft, Image, Problem }
 import ./preacher { Memory, Plan }
 import ./sample
+import ./source { InMemory }
+import ./intake { Intake }
 
 const steady_memory = 2.0
 const drift_memory = 5.0  // By here, nearly every word is quoted.
@@ -74,8 +76,15 @@ Sample is cli.Cli { words as "-w --words", seed as "-s --seed" }
 
 fn model_for(options: Preach) -> Image {
   if options.model is some(file) { return load(file) }
-  if options.texts.is_empty() { return model.learn(sample.text(sample_words, sample_seed)) }
-  read_texts(options.texts, none).finish()
+  draft = if options.texts.is_empty() { read_sample() } else { read_texts(options.texts, none) }
+  draft.finish()
+}
+
+// Each of its sermons is taken in as a text, which saves making the whole sample and copying it.
+fn read_sample() -> Draft {
+  var taken = Intake.for_this_machine()
+  sample.write(sample_words, sample_seed, sermon => taken.add(InMemory { file: sermon }))
+  Draft.of(taken.finish())
 }
 
 fn preach(options: Preach) {

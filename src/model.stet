@@ -206,15 +206,6 @@ pub fn Draft.finish(take self) -> Image {
   Image { shape, sections: Sections.new(lists, places) }
 }
 
-pub fn draft(text: [u8]) -> Draft {
-  claim if succeeds { result.is_of(text.word_list()) }
-
-  if text.size > vocabulary.max_text_bytes { fail Problem.too_long }
-  Draft.of(numbering.number_text(text, 4, 0))
-}
-
-pub fn learn(text: [u8]) -> Image { draft(text).finish() }
-
 // A model's file is made in pieces, so that some can be written while others are sorted.
 type Piece = text | shard(Int)
 

@@ -5,6 +5,7 @@ import ./book
 import ./preacher { Plan }
 import ./sample
 import ./tries { followers }
+import ./intake
 
 const verse =
   "To every thing there is a season, a time to be born, and a time to die; a time to plant"
@@ -12,7 +13,7 @@ const verse =
 // The verse's model, as the first release saved it.
 const first_file: [u8] = embed "kept/verse.first.model"
 
-fn saved(text: [u8]) -> List<u8> { draft(text).save(Buffer {}).file }
+fn saved(text: [u8]) -> List<u8> { intake.draft(text).save(Buffer {}).file }
 
 // A file with the right checksums, whatever the sections are.
 fn forged_file(shape: Shape, forged: [[u8]]) -> List<u8> {
@@ -22,7 +23,7 @@ fn forged_file(shape: Shape, forged: [[u8]]) -> List<u8> {
 }
 
 test "a model counts phrases" {
-  image = learn(verse)
+  image = intake.learn(verse)
   model = image.model()
   expect model.count("a") == 4 and model.count("a  time\nto") == 3
   expect model.count(verse) == 1
@@ -30,18 +31,20 @@ test "a model counts phrases" {
 }
 
 test "a text needs a word" {
-  expect learn(" \n") fails Problem.no_words
-  expect learn("Amen").model().count("Amen") == 1
+  expect intake.learn(" \n") fails Problem.no_words
+  expect intake.learn("Amen").model().count("Amen") == 1
 }
 
 test "a saved model loads as it was" (text: List<u8>) {
-  image = learn(concat([text, " ", verse]))
-  loaded = load(saved(concat([text, " ", verse])))
+  // The space keeps any bytes from being refused as a start.
+  whole = concat([" ", text, " ", verse])
+  image = intake.learn(whole)
+  loaded = load(saved(whole))
   expect loaded.shape == image.shape and loaded.sections.list() == image.sections.list()
 }
 
 test "a model that the first release saved loads as its text would be learned now" {
-  expect load(first_file) == learn(verse)
+  expect load(first_file) == intake.learn(verse)
 }
 
 test "a file that isn't a model is refused" {
@@ -107,7 +110,7 @@ test "a forged model with the right checksums is either refused or safe to use" 
 
   // The second has contexts that are too common for a leaf.
   (text, phrase) = each((copy verse, copy verse), ("woe ".repeat(66) + "to you", "to woe woe woe"))
-  image = learn(text)
+  image = intake.learn(text)
   for slot, section in image.sections.list() {
     for_each_flip(section, forged => {
       var sections = image.sections.list()
@@ -118,7 +121,7 @@ test "a forged model with the right checksums is either refused or safe to use" 
 }
 
 test "a forged model is refused if a section is short, missing or from a shorter text" {
-  (image, longer) = (learn("woe to you"), learn("woe woe to you"))
+  (image, longer) = (intake.learn("woe to you"), intake.learn("woe woe to you"))
   sections = image.sections.list()
   expect load(forged_file(image.shape, sections[..2])) fails Problem.damaged
   for slot, section in sections {
@@ -160,7 +163,7 @@ test "every phrase of up to 13 words in a longer text has the count that a plain
     for length in 1..=min(end, 13) { counts.increment(words[end - length..end].join(" ")) }
   }
 
-  image = learn(text)
+  image = intake.learn(text)
   model = image.model()
   for phrase, count in counts { expect model.count(phrase) == count }
 }

@@ -1,9 +1,10 @@
 import random
-import ./model
+import ./intake
 
 // The words are all in the vocabulary, and the first few are also given as an opening.
 fn laid_out(text: [u8], is_quoted: [Bool] = [], opening_size: Size = 1) -> List<u8> {
-  image = model.learn(concat([text, " Amen."]))
+  // The first space keeps any bytes from being refused or dropped as a start.
+  image = intake.learn(concat([" ", text, " Amen."]))
   source = image.model()
   opening = text.words().list()
   var page = List<u8>()

@@ -2,6 +2,7 @@ import ./archive
 import ./batches { preach_batch }
 import ./sample
 import ./tries { followers }
+import ./intake
 
 fn preach_one(model: Model, plan: Plan, seed: u64, index: Int) -> Sermon {
   preach_batch(model, plan, seed, index, 1)[0]
@@ -57,7 +58,7 @@ test "each word follows the longest context that a plain scan finds" (
   seed: u64,
 ) {
   text = words.map(word => copy word.text)
-  image = model.learn(text.join(" "))
+  image = intake.learn(text.join(" "))
   learned = image.model()
   plan = Plan { memory: F64(memory), word_count: 30 }
   said = spelled(learned, plan, seed)
@@ -74,7 +75,7 @@ test "each word follows the longest context that a plain scan finds" (
 }
 
 test "a word follows a context as often as it does in the text" {
-  image = model.learn("O woe O woe O joy O woe O")
+  image = intake.learn("O woe O woe O joy O woe O")
   learned = image.model()
   said = spelled(learned, Plan { memory: 1.0, word_count: 8000 }, 1)
   expect 2900 <= said.count(word => word == "woe") <= 3175  // Three in four of 4,050.
@@ -88,7 +89,7 @@ test "a memory between two numbers is a mix of them" {
 }
 
 test "a sermon is whole sentences, and as long as was asked" (seed: u64) {
-  image = model.learn("Woe unto you all. Weep and howl! Who shall stand?")
+  image = intake.learn("Woe unto you all. Weep and howl! Who shall stand?")
   learned = image.model()
   said = spelled(learned, Plan { memory: 1.0, word_count: 20 }, seed)
   expect ["Woe", "Weep", "Who"].has(said[0])
@@ -96,19 +97,19 @@ test "a sermon is whole sentences, and as long as was asked" (seed: u64) {
 }
 
 test "a text with no sentences still gives a sermon that ends" {
-  expect spelled(model.learn("woe").model(), Plan { memory: 12.0, word_count: 5 }, 1).size == 105
+  expect spelled(intake.learn("woe").model(), Plan { memory: 12.0, word_count: 5 }, 1).size == 105
 }
 
 test "a reloaded model preaches the same sermon" (memory: Memory, seed: u64) {
-  image = model.learn(sample.text(300, 1))
+  image = intake.learn(sample.text(300, 1))
   learned = image.model()
   plan = Plan { memory, word_count: 50 }
-  file = model.draft(sample.text(300, 1)).save(archive.Buffer {}).file
+  file = intake.draft(sample.text(300, 1)).save(archive.Buffer {}).file
   expect spelled(model.load(file).model(), plan, seed) == spelled(learned, plan, seed)
 }
 
 test "other seeds, and a seed's other sermons, differ" {
-  image = model.learn(sample.text(300, 1))
+  image = intake.learn(sample.text(300, 1))
   learned = image.model()
   plan = Plan { memory: 1.0, word_count: 50 }
   expect preach_one(learned, plan, 1, 0) != preach_one(learned, plan, 2, 0)
@@ -183,7 +184,7 @@ test "sermons that are drawn side by side are the plain ones" (
     if rng.chance(0.8) { "woe" } else { "{rng.below(9)}." }
   })
 
-  image = model.learn(words.join(" "))
+  image = intake.learn(words.join(" "))
   opening = if has_opening { "3. weal woe" } else { "" }
   plan = Plan { memory, drifts, opening: opening.bytes.list(), word_count: 1 + rng.below(30) }
   expect preach_batch(image.model(), plan, seed, 5, 3)
@@ -191,7 +192,7 @@ test "sermons that are drawn side by side are the plain ones" (
 }
 
 test "sermons from the sample are the plain ones, in every lane" {
-  image = model.learn(sample.text(3000, 1))
+  image = intake.learn(sample.text(3000, 1))
   plan = Plan { memory: each(1.0, 2.5, 12.0), word_count: 30 }
   expect preach_batch(image.model(), plan, 1, 0, max_lanes)
     == List.filled_by(max_lanes, id => plain_preach(image.model(), plan, 1, id))
@@ -200,7 +201,7 @@ test "sermons from the sample are the plain ones, in every lane" {
 test "sermons from a text that has several shards and pages are the plain ones" {
   set_time_limit(120s)
 
-  image = model.learn(sample.text(70_000, 1))
+  image = intake.learn(sample.text(70_000, 1))
   expect image.shape.shard_count() > 1 and image.shape.text.page_count() > 1
   for memory in [1.0, 2.5, 12.0] {
     plan = Plan { memory, word_count: 30 }
@@ -214,12 +215,13 @@ fn numbers_up_to(end: Int) -> Text { List.filled_by(end, number => "{number}").j
 
 test "a quotation can go on for hundreds of words" {
   plan = Plan { memory: 12.0, word_count: 400, opening: "0".bytes.list() }
-  expect spelled(model.learn(numbers_up_to(600)).model(), plan, 1).join(" ") == numbers_up_to(501)
+  expect spelled(intake.learn(numbers_up_to(600)).model(), plan, 1).join(" ") == numbers_up_to(501)
 }
 
 test "a sermon goes back at most 100 words for the start of a sentence" (seed: u64) {
   opened_at = random.stream(seed, 0).below(600)
-  said = spelled(model.learn(numbers_up_to(600)).model(), Plan { memory: 1.0, word_count: 1 }, seed)
+  said =
+    spelled(intake.learn(numbers_up_to(600)).model(), Plan { memory: 1.0, word_count: 1 }, seed)
   expect said[0] == "{max(opened_at - 100, 0)}"
 }
 
@@ -279,7 +281,7 @@ fn repetitive_text(edit rng: random.Rng) -> List<Text> {
 test "sermons with a limit are the plain ones" (max_quote: MaxQuote, drifts: Bool, seed: u64) {
   var rng = random.new(seed)
   text = repetitive_text(edit rng)
-  image = model.learn(text.join(" "))
+  image = intake.learn(text.join(" "))
   opening = List.filled_by(rng.below(2) * rng.below(20), _ => {
     ["woe", "woe", "woe", "0.", "Gog", "Magog"][rng.below(6)]
   })
@@ -300,7 +302,7 @@ test "sermons with a limit are the plain ones, from a text that has several shar
   set_time_limit(120s)
 
   text = sample.text(70_000, 1).words().map(word => word.utf8_lossy())
-  image = model.learn(text.join(" "))
+  image = intake.learn(text.join(" "))
   for (memory, max_quote) in [(2.0, 1), (1.5, 2), (12.0, 7)] {
     plan = Plan { memory, max_quote, word_count: 12 }
     expect preach_one(image.model(), plan, 1, 0) == plain_limited(image.model(), text, plan, 1, 0)
@@ -313,7 +315,7 @@ test "a limit changes nothing before a sermon's first barred word" (
   seed: u64,
 ) {
   text = sample.text(300, 1).words().map(word => word.utf8_lossy())
-  image = model.learn(text.join(" "))
+  image = intake.learn(text.join(" "))
   learned = image.model()
   plan = Plan { memory, word_count: 20, drifts: true }
   for index, limited in preach_batch(learned, Plan { ..plan, max_quote }, seed, 0, 3) {

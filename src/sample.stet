@@ -93,9 +93,3 @@ pub fn write<E>(word_count: Int, seed: u64, add: fn([u8]) fails E) {
     add(writer.text)
   }
 }
-
-pub fn text(word_count: Int, seed: u64) -> List<u8> {
-  var whole = List<u8>()
-  write(word_count, seed, sermon => whole.extend(sermon))
-  whole
-}

@@ -1,3 +1,9 @@
+pub fn text(word_count: Int, seed: u64) -> List<u8> {
+  var whole = List<u8>()
+  write(word_count, seed, sermon => whole.extend(sermon))
+  whole
+}
+
 test "a grammar's notation" {
   parsed = parse("# greetings\nhail: <Who>, hail¶ | hail <=who>\n  <who>!\n\nwho:\n  all")
   expect parsed.names == ["hail", "who"]

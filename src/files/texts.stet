@@ -1,6 +1,5 @@
 // Reads the texts that a command names.
 import cli
-import cores
 import io
 import /src/intake { Intake, large_text_bytes }
 import /src/model { Draft, Problem }
@@ -11,7 +10,7 @@ import ./refusal { Refusal }
 
 // Joins the texts in order.
 pub fn read_texts(texts: [cli.FileOrDash], output: io.Stat?) -> Draft {
-  var taken = Intake.new(Random.bytes(8).load_le64(0), cores.count())
+  var taken = Intake.for_this_machine()
   for text in texts {
     add_text(text, output, edit taken) catch Problem(problem) {
       if problem is :too_long { fail problem }  // That's of all the texts together.
