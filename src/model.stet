@@ -139,6 +139,7 @@ pub fn Draft.of(take parts: List<Part>) -> Draft {
   claim if succeeds { result.is_of(numbering.spelled(parts, parts.size)) }
   claim (fails Problem) == (numbering.spelled(parts, parts.size).size == 0)
 
+  if parts.is_empty() { fail Problem.no_words }
   (words, numbers) = vocabulary.join(parts)
   if numbers.size() == 0 { fail Problem.no_words }
   shape = Shape.of(numbers.size(), numbers.word_limit)

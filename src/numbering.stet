@@ -42,34 +42,52 @@ pub spec fn Part.spelled(self) -> [[u8]] {
   numbers_in(@runs, @runs.size).map(number => @words.dictionary().get(number) else [])
 }
 
-pub fn Part.take_apart(take self) -> (Lexicon, List<Run>) {
-  claim result.0 == @words and result.1 == @runs
-
-  Part { words, runs } = take self
-  (words, runs)
+// Several parts, with one lexicon of all their words. Their runs still have their own numbers.
+pub data Pool {
+  words: Lexicon,
+  runs: List<List<Run>>,        // for each part
+  renumbered: List<List<u32>>,  // for each part after the first, whose numbers are the pool's
 }
 
-// Makes one part of several, so that only the first one's table is kept.
+// Only the first part's table is kept, and the others' words are added to it.
+pub fn Pool.of(take parts: List<Part>) -> Pool {
+  require parts.size > 0
+  claim result.runs.size == parts.size and result.renumbered.size == parts.size - 1
+  claim every index, part in parts { result.runs[index] == part.runs }
+  claim parts[0].words.dictionary().is_prefix_of(result.words.dictionary())
+  claim every index in 1..parts.size {
+    spell(result.renumbered[index - 1], result.words.dictionary(), parts[index].words.dictionary())
+  }
+
+  spec all_parts = parts
+  var lexicons = List<Lexicon>(), runs = List<List<Run>>()
+  for index, part in take parts {
+    invariant lexicons.size == index and runs.size == index
+    invariant every done in 0..index {
+      runs[done] == all_parts[done].runs
+        and lexicons[done].dictionary() == all_parts[done].words.dictionary()
+    }
+
+    Part { words: own_words, runs: own_runs } = take part
+    lexicons.push(own_words)
+    runs.push(own_runs)
+  }
+
+  var words = lexicons.remove(0)
+  renumbered = words.take_in(lexicons)
+  Pool { words, runs, renumbered }
+}
+
+// Makes one part of several, so that they don't each keep a table.
 pub fn merge(take parts: List<Part>) -> Part {
   require parts.size > 0
   claim result.spelled() == spelled(parts, parts.size)
 
   spec all_parts = parts
-  var lexicons = List<Lexicon>(), all_runs = List<List<Run>>()
-  for index, part in take parts {
-    invariant lexicons.size == index and all_runs.size == index
-    invariant every done in 0..index {
-      spell_runs(all_runs[done], lexicons[done].dictionary(), all_parts[done].spelled())
-    }
-
-    (words, runs) = part.take_apart()
-    lexicons.push(words)
-    all_runs.push(runs)
-  }
-
-  var words = lexicons.remove(0), runs = all_runs.remove(0)
-  renumbered = words.take_in(lexicons)
-  for index, more in take all_runs {
+  Pool { words, runs: all_runs, renumbered } = Pool.of(parts)
+  var later_runs = take all_runs
+  var runs = later_runs.remove(0)
+  for index, more in take later_runs {
     invariant spell_runs(runs, words.dictionary(), spelled(all_parts, index + 1))
 
     added = parallel.map(more, run => run.renumbered(renumbered[index]))
@@ -149,7 +167,7 @@ fn Numberer.new(seed: u64) -> Numberer {
   Numberer { words: Lexicon.new(seed) }
 }
 
-pub fn Lexicon.new(seed: u64) -> Lexicon {
+fn Lexicon.new(seed: u64) -> Lexicon {
   claim result.word_count() == 0
 
   Lexicon { letters: [], starts: [0], slots: List.filled(256, Slot {}), seed }
@@ -480,7 +498,7 @@ pub fn Lexicon.spelling(self, number: u32) -> [u8] {
 }
 
 // Adds the others' words, and returns for each lexicon the numbers here of its words.
-pub fn Lexicon.take_in(edit self, others: [Lexicon]) -> List<List<u32>> {
+fn Lexicon.take_in(edit self, others: [Lexicon]) -> List<List<u32>> {
   claim (old self).dictionary().is_prefix_of(@dictionary()) and result.size == others.size
   claim every index, other in others { spell(result[index], @dictionary(), other.dictionary()) }
 

@@ -9,7 +9,7 @@ part proofs/vocabulary
 import parallel
 import xxh
 import sorted/numbers { sort_u64s }
-import ./numbering { Lexicon, Part, Run }
+import ./numbering { Lexicon, Part, Pool, Run }
 import ./plain { spell }
 import ./sorting { Numbered }
 
@@ -122,6 +122,7 @@ spec fn are_starts(starts: [Int], runs: [Run]) -> Bool {
 // Returns the encoded vocabulary of a text that was numbered in parts, and the text as word
 // numbers.
 pub fn join(take parts: List<Part>) -> (List<u8>, Numbers) {
+  require parts.size > 0
   claim is_for(
     result.0,
     result.1.word_limit,
@@ -132,17 +133,14 @@ pub fn join(take parts: List<Part>) -> (List<u8>, Numbers) {
   spec all_parts = parts
   spec text = numbering.spelled(parts, parts.size)
   spec dictionaries = parts.map(part => part.words.dictionary())
-  var lexicons = List<Lexicon>(), runs = List<Run>()
-  var run_starts: List<Int> = [0], run_parts = List<Int>()
-  for index, part in take parts {
+  first_count = parts[0].words.word_count()
+  Pool { words, runs: all_runs, renumbered: later_renumbered } = Pool.of(parts)
+  var runs = List<Run>(), run_starts: List<Int> = [0], run_parts = List<Int>()
+  for index, more_runs in take all_runs {
     invariant are_starts(run_starts, runs)
       and run_starts[runs.size] == numbering.spelled(all_parts, index).size
     invariant runs_spell(runs, run_starts, run_parts, dictionaries, text)
-    invariant lexicons.size == index
-      and every done in 0..index { lexicons[done].dictionary() == dictionaries[done] }
 
-    (words, more_runs) = part.take_apart()
-    lexicons.push(words)
     for count, run in take more_runs {
       invariant are_starts(run_starts, runs)
         and runs_spell(runs, run_starts, run_parts, dictionaries, text)
@@ -157,8 +155,8 @@ pub fn join(take parts: List<Part>) -> (List<u8>, Numbers) {
     }
   }
 
-  (words, unordered) = merge(lexicons)
-  var renumbered = take unordered
+  var renumbered: List<List<u32>> = [List.filled_by(first_count, number => u32(number))]
+  renumbered.append(later_renumbered)
   order = hash_order(words)
   (vocabulary, _) = parallel.both_complete(
     () => encode_in_order(words, order),
@@ -169,20 +167,6 @@ pub fn join(take parts: List<Part>) -> (List<u8>, Numbers) {
 
   proof numbers_spell(numbers, dictionaries, dictionary, text, numbers.runs.size)
   (vocabulary, numbers)
-}
-
-// Returns a lexicon of all their words, and for each of them the numbers there of its own.
-fn merge(take lexicons: List<Lexicon>) -> (Lexicon, List<List<u32>>) {
-  claim result.1.size >= lexicons.size
-  claim every index, each in lexicons {
-    spell(result.1[index], result.0.dictionary(), each.dictionary())
-  }
-
-  var others = take lexicons
-  var words = if others.is_empty() { Lexicon.new(0) } else { others.remove(0) }
-  var renumbered: List<List<u32>> = [List.filled_by(words.word_count(), number => u32(number))]
-  renumbered.append(words.take_in(others))
-  (words, renumbered)
 }
 
 // Replaces each number with its place in the order.
