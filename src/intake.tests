@@ -1,4 +1,5 @@
 import ./model { Draft, Image }
+import ./numbering { words_of }
 import ./source { InMemory }
 
 // Other modules' tests learn a text with these, so it takes the path that a user's does.
@@ -10,20 +11,6 @@ pub fn draft(text: [u8]) -> Draft {
 
 pub fn learn(text: [u8]) -> Image { draft(text).finish() }
 
-fn words_of(take taken: Intake) -> List<List<u8>> {
-  var words = List<List<u8>>()
-  for part in taken.finish() {
-    same = List.filled_by(part.words.word_count(), number => u32(number))
-    for run in part.runs {
-      var numbers = List.filled(run.size(), u32(0))
-      run.read(0, same, edit numbers)
-      words.append(numbers.map(number => copy part.words.spelling(number)))
-    }
-  }
-
-  words
-}
-
 test "a word that spans a part's end, or whole parts, stays one word" {
   long = "x".repeat(each(3, 2 * least_part_bytes))
   text = "woe{" ".repeat(least_part_bytes / 2)}{long}{" ".repeat(least_part_bytes / 2 + 1)}unto"
@@ -31,7 +18,7 @@ test "a word that spans a part's end, or whole parts, stays one word" {
   taken.add(InMemory { file: "O" })
   taken.add_in_parts(InMemory { file: text }, 0, text.size)
   taken.add(InMemory { file: "you" })
-  expect words_of(taken) == ["O", "woe", long, "unto", "you"].map(word => copy word.bytes)
+  expect words_of(taken.finish()) == ["O", "woe", long, "unto", "you"].map(word => copy word.bytes)
 }
 
 test "many texts keep their order as their parts are merged" {
@@ -46,7 +33,7 @@ test "many texts keep their order as their parts are merged" {
     }
   }
 
-  expect words_of(taken) == words
+  expect words_of(taken.finish()) == words
 }
 
 test "the texts have to come to less than 4 GiB, with a newline for each" {

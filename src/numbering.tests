@@ -19,11 +19,16 @@ fn numbers_of(part: Part) -> List<u32> {
   })
 }
 
+pub fn words_of(parts: [Part]) -> List<List<u8>> {
+  parts.flat_map(part => numbers_of(part).map(number => copy part.words.spelling(number)))
+}
+
+fn plain_words(text: [u8]) -> List<List<u8>> { text.words().map(word => copy word) }
+
 fn expect_plain_numbers(text: [u8], piece_size: Int, seed: u64) {
   part = numbered(text, piece_size, seed)
-  numbers = numbers_of(part)
-  expect numbers == plain_numbers(text)
-  expect numbers.map(number => part.words.spelling(number)) == text.words().list()
+  expect numbers_of(part) == plain_numbers(text)
+  expect words_of([part]) == plain_words(text)
 }
 
 // With so few bytes, words often repeat, or differ only in their last byte or in their size.
@@ -64,8 +69,7 @@ test "a lexicon takes in another's words" {
 }
 
 fn expect_merged_words(text: [u8], part_count: Int) {
-  merged = merge(number_text(text, part_count, 1))
-  expect numbers_of(merged).map(number => merged.words.spelling(number)) == text.words().list()
+  expect words_of([merge(number_text(text, part_count, 1))]) == plain_words(text)
 }
 
 test "merged parts have the text's words" (parts: List<Bytes>, part_count: u8) {
