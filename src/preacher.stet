@@ -12,7 +12,7 @@ part proofs/preacher
 import random
 import ./followers { Followers }
 import ./lanes { Queue, max_lanes }
-import ./limit { Limit, MaxQuote, number_opening }
+import ./limit { Drawn, Limit, MaxQuote, number_opening }
 import ./model { Image, Model }
 import ./plain
 import ./sorting
@@ -115,13 +115,13 @@ pub simd fn preach(
     look_up(edit lanes, trie, edit queues)
     for id in reading.items() {
       edit lane = lanes[id]
-      word = trie.word_at(lane.position)
+      drawn = Drawn { word: trie.word_at(lane.position), length: lane.known }
       (lane.position, lane.known) = (lane.position + 1, lane.known + 1)
       lane.unique = min(lane.unique + 1, not_unique)
       if limits.is_empty() {
-        lane.words.push(word)
+        lane.say(drawn)
       } else {
-        lane.say_unless_barred(word, edit limits[id], trie, edit followers)
+        lane.say_unless_barred(drawn, edit limits[id], trie, edit followers)
       }
 
       said = lane.words[opening.size..]
@@ -237,21 +237,22 @@ inline fn Lane.step(edit self, id: u8, trie: Trie, edit queues: Queues) {
 }
 
 // Finds the context from the words alone.
-fn Lane.back_off(edit self, trie: Trie) -> Context {
-  context = trie.longest_context(@words.last_items(@length))
-  @back_offs += Int(context.length < @length)
-  context
-}
+fn Lane.back_off(self, trie: Trie) -> Context { trie.longest_context(@words.last_items(@length)) }
 
 inline fn Lane.choose(edit self, context: Context, trie: Trie) {
   @occurrence = trie.occurrence(context, @rng.below(context.count))
   (@known, @unique) = (context.length, not_unique)
 }
 
+inline fn Lane.say(edit self, drawn: Drawn) {
+  @words.push(drawn.word)
+  @back_offs += Int(drawn.length < @length)
+}
+
 // Says the word that the lane has just read from the text, or draws another if it's barred.
 fn Lane.say_unless_barred(
   edit self,
-  word: u32,
+  first: Drawn,
   edit limit: Limit,
   trie: Trie,
   edit followers: Followers,
@@ -275,24 +276,19 @@ fn Lane.say_unless_barred(
     }
   }
 
-  var next = word
-  if limit.bars(word, trie, edit followers) {
-    // The second draw decides whether this word counts as backing off.
-    drawn_from = @known - 1
-    @back_offs -= Int(drawn_from < @length)
-    drawn = limit.draw(drawn_from, trie, edit followers, edit @rng) else {
+  var drawn = first
+  if limit.bars(first.word, trie, edit followers) {
+    drawn = limit.draw(first.length, trie, edit followers, edit @rng) else {
       @is_cut_short = true
       return
     }
 
-    @back_offs += Int(drawn.length < @length)
     @known = 0  // It didn't come from any one place in the text.
-    next = drawn.word
   }
 
-  proof one_more_keeps_to(trie.numbers(), @words, next, limit.max_quote)
-  @words.push(next)
-  limit.add(next)
+  proof one_more_keeps_to(trie.numbers(), @words, drawn.word, limit.max_quote)
+  @say(drawn)
+  limit.add(drawn.word)
 }
 
 fn Plan.memory_after(self, words_said: Int) -> F64 {
