@@ -24,48 +24,51 @@ fn is_stray(vocabulary: Vocabulary, opening: [[u8]], words: [u32], at: Int) -> B
   at == 0 or ends_sentence(opening.get(at - 1) else vocabulary.spelling(words[at - 1]))
 }
 
-// Returns a sermon's words, less its stray Amens, except for any that its limit needs.
+pub data Trimmed {
+  words: List<u32>,
+  kept: Int = 0,  // how many stray Amens are still among them
+}
+
+// Takes out a sermon's stray Amens, except for any that its limit needs.
 pub fn trim(
   model: Model,
   opening: [[u8]],
   words: [u32],
   max_quote: MaxQuote?,
   edit followers: Followers,
-) -> List<u32> {
+) -> Trimmed {
   spec text = model.trie.numbers()
   spec was_right = model.trie.is_right() and (old followers).are_from(model.trie)
   spec wanted = less_strays(model.vocabulary, opening, words)
   claim if was_right { followers.are_from(model.trie) }
 
   // The opening stays, and so does every other word that isn't a stray Amen.
-  claim result.first_items(opening.size) == words.first_items(opening.size)
-  claim result == wanted or less_strays(model.vocabulary, opening, result) == wanted
+  claim result.words.first_items(opening.size) == words.first_items(opening.size)
+  claim less_strays(model.vocabulary, opening, result.words) == wanted
 
   // The stray ones all go, unless that would break the limit, and the limit is never broken.
-  claim if max_quote is none { result == wanted }
+  claim if max_quote is none { result.words == wanted }
   claim if was_right and max_quote is some(most) and keeps_to(text, wanted, opening.size, most) {
-    result == wanted
+    result.words == wanted
   }
 
   claim if was_right and max_quote is some(most) and keeps_to(text, words, opening.size, most) {
-    keeps_to(text, result, opening.size, most)
+    keeps_to(text, result.words, opening.size, most)
   }
 
+  claim result.kept == result.words.size - less_strays(model.vocabulary, opening, result.words).size
+
   left = trim_all(model.vocabulary, opening, words)
-  most = max_quote else return left
+  proof none_is_left(model.vocabulary, opening, words)
+  most = max_quote else return Trimmed { words: left }
 
   // The limit may allow them all to go, even if it wouldn't allow any one to go first.
   if left.size == words.size or limit.allows(most, left, opening.size, model.trie, edit followers) {
-    return left
+    return Trimmed { words: left }
   }
 
-  trim_within(most, model, opening, words, edit followers)
-}
-
-pub fn count_strays(vocabulary: Vocabulary, opening: [[u8]], words: [u32]) -> Int {
-  claim result == words.size - less_strays(vocabulary, opening, words).size
-
-  words.size - trim_all(vocabulary, opening, words).size
+  allowed = trim_within(most, model, opening, words, edit followers)
+  Trimmed { kept: allowed.size - left.size, words: allowed }
 }
 
 fn trim_all(vocabulary: Vocabulary, opening: [[u8]], words: [u32]) -> List<u32> {

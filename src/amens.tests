@@ -8,7 +8,8 @@ fn trimmed_for(text: Str, opening: Str, drawn: Str, max_quote: MaxQuote?) -> Tex
   given = opening.bytes.words().list()
   words = limit.number_opening(source, opening) + source.numbers(drawn)
   var followers = Followers()
-  left = trim(source, given, words, max_quote, edit followers)
+  Trimmed { words: left, kept } = trim(source, given, words, max_quote, edit followers)
+  expect kept == left.size - trim_all(source.vocabulary, given, left).size
   expect left.starts_with(words[..given.size])
   left[given.size..].map(word => source.vocabulary.spelling(word)).join(" ").utf8_lossy()
 }
@@ -35,18 +36,27 @@ test "an Amen that's spelled any other way stays" {
   expect trimmed("", words) == words
 }
 
+test "an opening's Amens aren't stray, and nor is one that finishes a sentence" {
+  expect trimmed("", "Amen. Say, Amen. Amen. Amen. Sit. Amen.") == "Say, Amen. Sit."
+  expect trimmed("Amen.", "Say, Amen. Amen. Amen. Sit. Amen.") == "Say, Amen. Sit."
+}
+
 test "an opening stays, and its last word decides the first that's drawn" {
   expect trimmed("Amen. Lo. Amen.", "Amen. Weep.") == "Weep."
   expect trimmed("Cheesemakers!", "Amen. Weep.") == "Weep."
   expect trimmed("Lo. Cheesemakers,", "Amen. Weep.") == "Amen. Weep."
 }
 
-test "the count of strays leaves out an opening's Amens, and those that finish a sentence" {
-  image = intake.learn("Amen. Say, Amen. Amen. Amen. Sit. Amen.")
-  source = image.model()
-  words = source.numbers("Amen. Say, Amen. Amen. Amen. Sit. Amen.")
-  expect count_strays(source.vocabulary, [], words) == 4
-  expect count_strays(source.vocabulary, ["Amen.".bytes], words) == 3
+test "the count of those that stay leaves out an opening's Amens, and those that finish a sentence" {
+  // The limit needs all three stray ones, since the text has each phrase that trimming one would
+  // make.
+  image = intake.learn("Amen. Say, - Sit. Rise. - Rise. Go. - Go. Weep.")
+  learned = image.model()
+  drawn = "Amen. Say, Amen. Sit. Amen. Rise. Amen. Go. Amen. Weep."
+  var followers = Followers()
+  words = learned.numbers(drawn)
+  expect trim(learned, ["Amen.".bytes, "Say,".bytes], words, 1, edit followers)
+    == Trimmed { words, kept: 3 }
 }
 
 test "an Amen stays if it's all that stops a quotation, and the others still go" {

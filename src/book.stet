@@ -72,11 +72,9 @@ fn write_batch(
   // Trimming can make a quotation or break one, so it has to come before they're found.
   if request.trims_amens {
     for edit sermon in sermons {
-      sermon.words =
-        amens.trim(model, opening, sermon.words, request.plan.max_quote, edit followers)
-      if request.plan.max_quote is not none {
-        tally.kept_amens += amens.count_strays(model.vocabulary, opening, sermon.words)
-      }
+      trimmed = amens.trim(model, opening, sermon.words, request.plan.max_quote, edit followers)
+      tally.kept_amens += trimmed.kept
+      sermon.words = take trimmed.words
     }
   }
 

@@ -43,3 +43,15 @@ proof fn one_more_word(
     differ_in_strays(vocabulary, opening, left, words[..at + 1])
   }
 }
+
+// Taking out the stray Amens doesn't make any other one stray.
+proof fn none_is_left(vocabulary: Vocabulary, opening: [[u8]], words: [u32]) {
+  decreases words.size
+  claim differ_in_strays(vocabulary, opening, less_strays(vocabulary, opening, words), words)
+
+  if words.size > 0 {
+    said = words[..words.size - 1]
+    none_is_left(vocabulary, opening, said)
+    one_more_word(vocabulary, opening, less_strays(vocabulary, opening, said), words, said.size)
+  }
+}
