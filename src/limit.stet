@@ -12,13 +12,8 @@ import ./trie as tries { Context, Trie }
 
 pub type MaxQuote = Int where 1 <= it <= max_depth, "has to be from 1 to 12"
 
-// What one sermon has said.
-pub type Limit {
-  pub readonly max_quote: MaxQuote,
-  pub readonly words: List<u32>,
-  after_run: Map<List<u32>, Said>,
-}
-  claim lists_each_run(@after_run, @words, @max_quote)
+// The runs that one sermon has said. Its methods are passed that sermon's words so far.
+pub type Limit { pub readonly max_quote: MaxQuote, after_run: Map<List<u32>, Said> }
 
 // The words that have followed a run in the sermon.
 type Said {
@@ -46,38 +41,43 @@ pub fn number_opening(model: Model, opening: [u8]) -> List<u32> {
 }
 
 pub fn Limit.new(max_quote: MaxQuote, opening: [u32]) -> Limit {
-  claim result.max_quote == max_quote and result.words == opening
+  claim result.max_quote == max_quote and result.is_of(opening)
   claim every text: List<u32> { result.is_for(text) }
 
-  var limit = Limit { max_quote, words: [], after_run: Map() }
-  for word in opening { limit.add(word) }
+  var limit = Limit { max_quote, after_run: Map() }
+  for at, word in opening {
+    invariant limit.is_of(opening[..at])
+
+    limit.add(opening[..at], word)
+  }
+
   limit
 }
 
-// Takes the sermon's next word.
-pub fn Limit.add(edit self, word: u32) {
-  claim @words == old @words + [word] and @max_quote == old @max_quote
+// Takes the word that the sermon says next.
+pub fn Limit.add(edit self, words: [u32], word: u32) {
+  claim @max_quote == old @max_quote
+  claim if (old self).is_of(words) { @is_of(words + [word]) }
   claim every text: List<u32> {
     if (old self).is_for(text) { @is_for(text) }
   }
 
-  if @words.size >= @max_quote {
-    @after_run.get_or_insert(@words.last_items(@max_quote), Said {}).words.push(word)
+  if words.size >= @max_quote {
+    @after_run.get_or_insert(words.last_items(@max_quote), Said {}).words.push(word)
   }
 
-  @words.push(word)
   prove every run: List<u32> {
     every other: u32 {
-      is_listed(@after_run, run, other)
-        == (run.size == @max_quote and comes_after(@words, run, @max_quote, other))
+      if (old self).is_of(words) {
+        is_listed(@after_run, run, other)
+          == (run.size == @max_quote and comes_after(words + [word], run, @max_quote, other))
+      }
     }
   } by {
     prove is_listed(@after_run, run, other)
       == (is_listed(old @after_run, run, other)
-        or (other == word
-          and run.size == @max_quote
-          and run == (old @words).last_items(@max_quote)))
-    if run.size == @max_quote { one_more_comes_after(old @words, word, run, other) }
+        or (other == word and run.size == @max_quote and run == words.last_items(@max_quote)))
+    if run.size == @max_quote { one_more_comes_after(words, word, run, other) }
   }
 }
 
@@ -92,14 +92,16 @@ fn find(trie: Trie, words: [u32], length: Int) -> Context? {
   if context.length == length { context } else { none }
 }
 
-pub fn Limit.bars(self, word: u32, trie: Trie, edit followers: Followers) -> Bool {
-  claim if trie.is_right() and (old followers).are_from(trie) {
-    followers.are_from(trie) and result == is_barred(trie.numbers(), @words, @max_quote, word)
+pub fn Limit.bars(self, words: [u32], word: u32, trie: Trie, edit followers: Followers) -> Bool {
+  spec was_right = trie.is_right() and (old followers).are_from(trie)
+  claim if was_right { followers.are_from(trie) }
+  claim if was_right and @is_of(words) {
+    result == is_barred(trie.numbers(), words, @max_quote, word)
   }
 
-  proof run_is_enough(@words, @words, @max_quote, @max_quote, word)
-  is_listed(@after_run, @words.last_items(@max_quote), word)
-    or (find(trie, @words, @max_quote) is some(run) and followers.after(trie, run).count(word) > 0)
+  proof run_is_enough(words, words, @max_quote, @max_quote, word)
+  is_listed(@after_run, words.last_items(@max_quote), word)
+    or (find(trie, words, @max_quote) is some(run) and followers.after(trie, run).count(word) > 0)
 }
 
 // Whether all but the first `given` of the words could have been said without being barred.
@@ -117,15 +119,15 @@ pub fn allows(
 
   var limit = Limit(max_quote, [])
   for at, word in words {
-    invariant limit.words == words[..at] and limit.max_quote == max_quote
+    invariant limit.is_of(words[..at]) and limit.max_quote == max_quote
     invariant if was_right {
       followers.are_from(trie) and every done in given..at {
         not is_barred(trie.numbers(), words[..done], max_quote, words[done])
       }
     }
 
-    if at >= given and limit.bars(word, trie, edit followers) { return false }
-    limit.add(word)
+    if at >= given and limit.bars(words[..at], word, trie, edit followers) { return false }
+    limit.add(words[..at], word)
   }
 
   true
@@ -138,38 +140,41 @@ pub data Drawn { word: u32, length: Int }
 // to `longest`. Returns none if every word is barred.
 pub fn Limit.draw(
   edit self,
+  words: [u32],
   longest: Int,
   trie: Trie,
   edit followers: Followers,
   edit rng: random.Rng,
 ) -> Drawn? {
-  require @words.size >= @max_quote, longest >= 0
+  require words.size >= @max_quote, longest >= 0
 
   spec text = trie.numbers()
   spec was_right = trie.is_right() and (old followers).are_from(trie) and (old self).is_for(text)
-  claim @words == old @words and @max_quote == old @max_quote
+  spec knew_all = was_right and (old self).is_of(words)
+  claim @max_quote == old @max_quote
+  claim if (old self).is_of(words) { @is_of(words) }
   claim if was_right { followers.are_from(trie) and @is_for(text) }
 
   // The word follows its context, and isn't barred.
-  claim if was_right and result is some(drawn) {
+  claim if knew_all and result is some(drawn) {
     drawn.length <= longest
-      and comes_after(text, @words, drawn.length, drawn.word)
-      and not is_barred(text, @words, @max_quote, drawn.word)
+      and comes_after(text, words, drawn.length, drawn.word)
+      and not is_barred(text, words, @max_quote, drawn.word)
   }
 
   // It only passes over a context, even the empty one, if all the words after it are barred.
-  claim if was_right {
+  claim if knew_all {
     every length in (result?.length else -1) + 1..longest + 1 {
-      plain.are_all_barred(text, @words, @max_quote, length)
+      plain.are_all_barred(text, words, @max_quote, length)
     }
   }
 
-  run = @words.last_items(@max_quote)
+  run = words.last_items(@max_quote)
   in_text = find(trie, run, run.size)
   edit said = @after_run.get_or_insert(run, Said {})
   drawn = said.draw(run, in_text, longest, trie, edit followers, edit rng)
-  proof if was_right {
-    drawn_is_for_sermon(text, @words, @max_quote, said.words, longest, drawn)
+  proof if knew_all {
+    drawn_is_for_sermon(text, words, @max_quote, said.words, longest, drawn)
   }
 
   drawn

@@ -277,8 +277,8 @@ fn Lane.say_unless_barred(
   }
 
   var drawn = first
-  if limit.bars(first.word, trie, edit followers) {
-    drawn = limit.draw(first.length, trie, edit followers, edit @rng) else {
+  if limit.bars(@words, first.word, trie, edit followers) {
+    drawn = limit.draw(@words, first.length, trie, edit followers, edit @rng) else {
       @is_cut_short = true
       return
     }
@@ -287,8 +287,8 @@ fn Lane.say_unless_barred(
   }
 
   proof one_more_keeps_to(trie.numbers(), @words, drawn.word, limit.max_quote)
+  limit.add(@words, drawn.word)
   @say(drawn)
-  limit.add(drawn.word)
 }
 
 fn Plan.memory_after(self, words_said: Int) -> F64 {

@@ -2,11 +2,12 @@ part of limit
 
 spec fn has(words: [u32], word: Int) -> Bool { words.any(other => other == word) }
 
-spec fn lists_each_run(after_run: Map<List<u32>, Said>, words: [u32], max_quote: Int) -> Bool {
+// Whether it lists just the words that have followed each run in this sermon.
+pub spec fn Limit.is_of(self, words: [u32]) -> Bool {
   every run: List<u32> {
     every word: u32 {
-      is_listed(after_run, run, word)
-        == (run.size == max_quote and comes_after(words, run, max_quote, word))
+      is_listed(@after_run, run, word)
+        == (run.size == @max_quote and comes_after(words, run, @max_quote, word))
     }
   }
 }

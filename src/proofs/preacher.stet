@@ -15,7 +15,7 @@ spec fn is_limited(
   given: Int,
 ) -> Bool {
   opaque
-  words == limit.words
+  limit.is_of(words)
     and limit.is_for(text)
     and plain.keeps_to(text, words, given, limit.max_quote)
     and (not is_cut_short or plain.are_all_barred(text, words, limit.max_quote, 0))
