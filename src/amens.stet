@@ -4,10 +4,10 @@
 // quoting bars. The limit comes first, so that Amen stays.
 part proofs/amens
 
+import ./cuts { has_phrases_of }
 import ./followers { Followers }
 import ./limit { MaxQuote }
 import ./model { Model }
-import ./phrases { Phrases }
 import ./plain { keeps_to }
 import ./preacher { ends_sentence }
 import ./vocabulary { Vocabulary }
@@ -97,11 +97,11 @@ fn trim_within(
   claim if was_kept { keeps_to(text, result, opening.size, max_quote) }
   claim differ_in_strays(model.vocabulary, opening, result, words)
 
-  var said = Phrases(max_quote, words), before = copy words
+  var said = cuts.limit_of(max_quote, words), before = copy words
   loop {
     invariant differ_in_strays(model.vocabulary, opening, before, words)
     invariant if was_kept {
-      said.are_of(before) and keeps_to(text, before, opening.size, max_quote)
+      has_phrases_of(said, before) and keeps_to(text, before, opening.size, max_quote)
     }
 
     var left = List<u32>(), at = 0
@@ -110,7 +110,7 @@ fn trim_within(
       invariant 0 <= at <= before.size and min(at, opening.size) <= left.size
       invariant differ_in_strays(model.vocabulary, opening, left, before[..at])
       invariant if was_kept {
-        said.are_of(left + before[at..])
+        has_phrases_of(said, left + before[at..])
           and keeps_to(text, left + before[at..], opening.size, max_quote)
       }
 
@@ -123,7 +123,15 @@ fn trim_within(
       }
 
       prove left + before[at..end] + before[end..] == left + before[at..]
-      if end > at and said.cut(left, before[at..end], before[end..], model.trie, edit followers) {
+      if end > at
+          and cuts.cut(
+            edit said,
+            left,
+            before[at..end],
+            before[end..],
+            model.trie,
+            edit followers,
+          ) {
         at = end
       } else {
         proof one_more_word(model.vocabulary, opening, left, before, at)

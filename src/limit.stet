@@ -12,7 +12,7 @@ import ./trie as tries { Context, Trie }
 
 pub type MaxQuote = Int where 1 <= it <= max_depth, "has to be from 1 to 12"
 
-// The runs that one sermon has said. Its methods are passed that sermon's words so far.
+// The phrases that one sermon has said, each as a run and a word. The sermon keeps its own words.
 pub type Limit { pub readonly max_quote: MaxQuote, after_run: Map<List<u32>, Said> }
 
 // The words that have followed a run in the sermon.
@@ -42,11 +42,13 @@ pub fn number_opening(model: Model, opening: [u8]) -> List<u32> {
 
 pub fn Limit.new(max_quote: MaxQuote, opening: [u32]) -> Limit {
   claim result.max_quote == max_quote and result.is_of(opening)
+  claim every at in max_quote..opening.size { result.lists(opening[at - max_quote..at + 1]) }
   claim every text: List<u32> { result.is_for(text) }
 
   var limit = Limit { max_quote, after_run: Map() }
   for at, word in opening {
     invariant limit.is_of(opening[..at])
+    invariant every done in max_quote..at { limit.lists(opening[done - max_quote..done + 1]) }
 
     limit.add(opening[..at], word)
   }
@@ -58,6 +60,8 @@ pub fn Limit.new(max_quote: MaxQuote, opening: [u32]) -> Limit {
 pub fn Limit.add(edit self, words: [u32], word: u32) {
   claim @max_quote == old @max_quote
   claim if (old self).is_of(words) { @is_of(words + [word]) }
+  claim if words.size >= @max_quote { @lists(words.last_items(@max_quote) + [word]) }
+  claim every phrase: List<u32> { @lists(phrase) or not (old self).lists(phrase) }
   claim every text: List<u32> {
     if (old self).is_for(text) { @is_for(text) }
   }
@@ -79,6 +83,29 @@ pub fn Limit.add(edit self, words: [u32], word: u32) {
         or (other == word and run.size == @max_quote and run == words.last_items(@max_quote)))
     if run.size == @max_quote { one_more_comes_after(words, word, run, other) }
   }
+}
+
+// Whether the sermon has said this run and word in a row.
+pub fn Limit.has(self, phrase: [u32]) -> Bool {
+  claim result == @lists(phrase)
+
+  phrase.last() is some(word) and is_listed(@after_run, phrase[..phrase.size - 1], word)
+}
+
+// Forgets a run and word that the sermon has only said once, and has now lost.
+pub fn Limit.remove(edit self, phrase: [u32]) {
+  claim @max_quote == old @max_quote
+  claim every other: List<u32> {
+    @lists(other) or other == phrase or not (old self).lists(other)
+  }
+
+  word = phrase.last() else return
+  run = phrase[..phrase.size - 1]
+  edit said = @after_run.get(run) else return
+  at = said.words.find(word) else return
+  _ = said.words.swap_remove(at)
+  said.repeats.clear()
+  if said.words.is_empty() { @after_run.swap_remove(run) }
 }
 
 // Returns the last `length` of the words as a context, if the text goes on from them.

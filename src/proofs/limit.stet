@@ -12,6 +12,13 @@ pub spec fn Limit.is_of(self, words: [u32]) -> Bool {
   }
 }
 
+// Whether it lists the phrase's last word after the rest of it.
+pub spec fn Limit.lists(self, phrase: [u32]) -> Bool {
+  phrase.size > 0
+    and @after_run.get(phrase[..phrase.size - 1]) is some(said)
+    and said.words.has(phrase[phrase.size - 1])
+}
+
 // How often a word comes after the last `length` of the run, or 0 if the text bars it.
 spec fn unquoted(text: [u32], run: [u32], length: Int, word: Int) -> Int {
   opaque

@@ -1,4 +1,4 @@
-part of phrases
+part of cuts
 
 // The word at `at`, with the `limit` words before it.
 spec fn phrase_at(words: [u32], limit: Int, at: Int) -> [u32] {
@@ -10,14 +10,14 @@ spec fn is_in(words: [u32], limit: Int, phrase: [u32]) -> Bool {
   any at in limit..words.size { phrase_at(words, limit, at) == phrase }
 }
 
-spec fn has_all(said: Set<List<u32>>, words: [u32], limit: Int) -> Bool {
-  every at in limit..words.size { said.has(phrase_at(words, limit, at)) }
+spec fn has_all(said: Limit, words: [u32], limit: Int) -> Bool {
+  every at in limit..words.size { said.lists(phrase_at(words, limit, at)) }
 }
 
 // Whether it has all of this sermon's phrases.
-pub spec fn Phrases.are_of(self, words: [u32]) -> Bool {
+pub spec fn has_phrases_of(said: Limit, words: [u32]) -> Bool {
   opaque
-  has_all(@said, words, @max_quote)
+  has_all(said, words, said.max_quote)
 }
 
 // `keeps_to`, in terms of phrases.
@@ -44,16 +44,10 @@ proof fn same_phrases(words: [u32], from: Int, to: Int, others: [u32], shift: In
 }
 
 // Whether `later` has the phrases of `joined` in place of those of `whole`, and none was elsewhere.
-spec fn is_replaced(
-  earlier: Set<List<u32>>,
-  later: Set<List<u32>>,
-  whole: [u32],
-  joined: [u32],
-  limit: Int,
-) -> Bool {
+spec fn is_replaced(earlier: Limit, later: Limit, whole: [u32], joined: [u32], limit: Int) -> Bool {
   has_all(later, joined, limit) and every phrase: List<u32> {
-    if earlier.has(phrase) and not is_in(whole, limit, phrase) {
-      later.has(phrase) and not is_in(joined, limit, phrase)
+    if earlier.lists(phrase) and not is_in(whole, limit, phrase) {
+      later.lists(phrase) and not is_in(joined, limit, phrase)
     }
   }
 }
@@ -64,8 +58,8 @@ proof fn cut_keeps_to(
   unwanted: [u32],
   after: [u32],
   limit: Int,
-  earlier: Set<List<u32>>,
-  later: Set<List<u32>>,
+  earlier: Limit,
+  later: Limit,
 ) {
   require 0 < limit
 
@@ -100,7 +94,7 @@ proof fn cut_keeps_to(
     if has_all(earlier, whole, limit) and keeps_to(text, whole, given, limit) {
       prove every at in limit..rest.size {
         if at < before.size or at >= before.size + limit {
-          earlier.has(phrase_at(rest, limit, at))
+          earlier.lists(phrase_at(rest, limit, at))
             and not is_in(left + unwanted + right, limit, phrase_at(rest, limit, at))
         } else {
           is_in(left + right, limit, phrase_at(rest, limit, at))
