@@ -1,5 +1,5 @@
 #!/usr/bin/env python3
-"""Times the load in TICKET.md: learning a text, and then preaching ten books from its model.
+"""Times learning a text, and then preaching ten books from its model.
 
     slow/load.py FOLDER PROGRAM...
 

@@ -4,14 +4,14 @@ import ./intake
 // The text needn't have the opening's words. Returns the words that are left after it.
 fn trimmed_for(text: Str, opening: Str, drawn: Str, max_quote: MaxQuote?) -> Text {
   image = intake.learn(text)
-  source = image.model()
+  learned = image.model()
   given = opening.bytes.words().list()
-  words = limit.number_opening(source, opening) + source.numbers(drawn)
+  words = limit.number_opening(learned, opening) + learned.numbers(drawn)
   var followers = Followers()
-  Trimmed { words: left, kept } = trim(source, given, words, max_quote, edit followers)
-  expect kept == left.size - trim_all(source.vocabulary, given, left).size
+  Trimmed { words: left, kept } = trim(learned, given, words, max_quote, edit followers)
+  expect kept == left.size - trim_all(learned.vocabulary, given, left).size
   expect left.starts_with(words[..given.size])
-  left[given.size..].map(word => source.vocabulary.spelling(word)).join(" ").utf8_lossy()
+  left[given.size..].map(word => learned.vocabulary.spelling(word)).join(" ").utf8_lossy()
 }
 
 fn trimmed(opening: Str, drawn: Str) -> Text { trimmed_for(drawn, opening, drawn, none) }

@@ -4,7 +4,7 @@ import ./amens
 import ./followers { Followers }
 import ./lanes { max_lanes }
 import ./model { Model }
-import ./page
+import ./typesetting
 import ./preacher { Plan }
 import ./quotation
 
@@ -90,7 +90,7 @@ fn write_batch(
     if index > 0 { text.extend("\n\n") }
     if request.sermon_count > 1 { text.extend("SERMON {index + 1}\n\n") }
     marked = if request.marks_quotes { is_quoted[..] } else { [] }
-    page.lay_out(model.vocabulary, opening, sermon.words, marked, edit text)
+    typesetting.lay_out(model.vocabulary, opening, sermon.words, marked, edit text)
   }
 
   (text, tally)

@@ -4,7 +4,7 @@ import ./sample
 import ./intake
 
 fn written(
-  source: Model,
+  learned: Model,
   plan: Plan,
   sermon_count: Int = 3,
   core_count: Int = 2,
@@ -12,15 +12,15 @@ fn written(
 ) -> (Text, Tally) {
   var text = List<u8>()
   request = Request { plan, sermon_count, seed: 1, marks_quotes: true, trims_amens }
-  tally = write(source, request, core_count, piece => text.extend(piece))
+  tally = write(learned, request, core_count, piece => text.extend(piece))
   (text.utf8_lossy(), tally)
 }
 
 test "the dial runs from word salad to quotation" {
   image = intake.learn(sample.text(5000, 1))
-  source = image.model()
+  learned = image.model()
   shares = [0.0, 1.0, 2.0, 3.0, 12.0].map(memory => {
-    (_, tally) = written(source, Plan { memory, word_count: 400 })
+    (_, tally) = written(learned, Plan { memory, word_count: 400 })
     100 * tally.quoted / tally.words
   })
 

@@ -8,12 +8,14 @@ import ./plain
 import ./source { Source }
 import ./vocabulary { max_text_bytes }
 
-// A file of this size is worth starting the other cores for.
-pub const large_bytes = 1 << 20
+// From this size on, a model or all the texts together are worth huge pages, and a model is worth
+// reading on every core.
+pub const least_parallel_bytes = 1 << 20
 
-// Each part of a text has a table of its words, which takes time to fill and megabytes to keep. So
-// smaller texts are joined, and the parts of earlier ones are merged.
-pub const large_text_bytes = 4 << 20
+// From this size on, a text is numbered by itself, as it's read a piece at a time. Each part of a
+// text has a table of its words, which takes time to fill and megabytes to keep. So smaller texts
+// are read whole and joined, and the parts of earlier ones are merged.
+pub const least_piecewise_bytes = 4 << 20
 const most_joined_bytes = 256 << 20
 const least_part_bytes = 1 << 18
 const most_parts = 8
@@ -36,7 +38,7 @@ pub type Intake {
   claim @joined.is_empty() or @joined[@joined.size - 1] == '\n'
   // However many texts there are, little is kept of them but their words' numbers.
   claim @parts.size <= 2 * most_parts
-  claim @joined.size <= most_joined_bytes + large_text_bytes
+  claim @joined.size <= most_joined_bytes + least_piecewise_bytes
 
 pub spec fn Intake.words(self) -> [[u8]] { spelled(@parts, @parts.size) + @joined.word_list() }
 
@@ -71,7 +73,7 @@ pub fn Intake.add<S: Source>(edit self, text: S) fails io.Error | Problem {
   check_start(first)
   start = if first.starts_with(byte_order_mark) { byte_order_mark.size } else { 0 }
   @make_room(size - start)
-  if size - start < large_text_bytes {
+  if size - start < least_piecewise_bytes {
     @join(text, start, size)
   } else {
     @add_in_parts(text, start, size)
@@ -107,11 +109,11 @@ fn Intake.make_room(edit self, size: Int) {
 
   @size += size + 1
   if @size > max_text_bytes { fail Problem.too_long }
-  if @size >= large_bytes { cores.use_huge_pages() }
+  if @size >= least_parallel_bytes { cores.use_huge_pages() }
 }
 
 fn Intake.join<S: Source>(edit self, text: S, start: Size, end: Size) fails io.Error {
-  require start <= end < start + large_text_bytes
+  require start <= end < start + least_piecewise_bytes
   claim if succeeds and text.contents() is some(bytes) and end == bytes.size {
     @words() == (old self).words() + bytes[start..].word_list()
   }

@@ -88,7 +88,7 @@ fn read_sample() -> Draft {
 }
 
 fn preach(options: Preach) {
-  source = model_for(options)
+  image = model_for(options)
   plan = Plan {
     memory: options.memory else if options.drift { drift_memory } else { steady_memory },
     word_count: options.words,
@@ -107,7 +107,7 @@ fn preach(options: Preach) {
 
   var tally = book.Tally {}
   io.with_stdout(add => {
-    tally = book.write(source.model(), request, cores.count(), add)
+    tally = book.write(image.model(), request, cores.count(), add)
   })
 
   if not options.quiet { io.print_error(tally.summary(request.seed)) }

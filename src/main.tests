@@ -1,6 +1,6 @@
 // Runs the real main on a simulated machine. Most such tests are in command_tests/, by subject.
 import server/scenarios { CommandResult, run_command }
-import ./intake { large_text_bytes }
+import ./intake { least_piecewise_bytes }
 
 pub const woes = "Woe unto you, scribes! Woe unto you, lawyers! Woe unto the world.\n"
 const blessings = "Blessed are the meek. Blessed are the merciful. Blessed are the peacemakers."
@@ -25,7 +25,7 @@ pub fn expect_sermons(arguments: Str, sermon: Str, count: Int, summary: Str) {
 }
 
 // It's nearly all spaces, which are quick to learn.
-pub fn large_text() -> Text { "Woe unto{" ".repeat(large_text_bytes)}you, scribes!" }
+pub fn large_text() -> Text { "Woe unto{" ".repeat(least_piecewise_bytes)}you, scribes!" }
 
 test "a model is learned, saved and asked for counts" with scenarios {
   with_texts(() => {

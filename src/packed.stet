@@ -91,44 +91,44 @@ pub fn all_within(bytes: [u8], width: Width, count: Size, low: u32, end: Int) ->
   claim terminates
 
   // The last group is left over too, since a vector would read past it.
-  groups = max(count / Lanes.count(width) - 1, 0)
+  groups = max(count / RangeMasks.count(width) - 1, 0)
   proof groups_fit(width, count)
-  for index in groups * Lanes.count(width)..count {
+  for index in groups * RangeMasks.count(width)..count {
     if not (low <= at(bytes, width, index) < end) { return false }
   }
 
   // A number that straddles two lanes is inside one lane of the vector that's four bytes on.
-  (even, odd) = (Lanes.of(0, width, low, end), Lanes.of(32, width, low, end))
+  (even, odd) = (RangeMasks.of(0, width, low, end), RangeMasks.of(32, width, low, end))
   proof groups_are_tested(bytes, groups, width, low, end, even, odd)
   even.none_carry(bytes, groups, width) and odd.none_carry(bytes[4..], groups, width)
 }
 
-// Constants for the numbers that lie wholly inside each lane of a vector.
-data Lanes { lows: [u64; 8], slack: [u64; 8], tops: [u64; 8] }
+// Constants for the numbers that lie wholly inside each 64-bit lane of a vector.
+data RangeMasks { lows: [u64; 8], slack: [u64; 8], tops: [u64; 8] }
 
 // How many numbers a vector tests.
-fn Lanes.count(width: Width) -> Int { 8 * (64 / width) }
+fn RangeMasks.count(width: Width) -> Int { 8 * (64 / width) }
 
-fn Lanes.group_bytes(width: Width) -> Int { 64 / width * width }
+fn RangeMasks.group_bytes(width: Width) -> Int { 64 / width * width }
 
-fn Lanes.of(first_bit: Int, width: Width, low: u32, end: Int) -> Lanes {
+fn RangeMasks.of(first_bit: Int, width: Width, low: u32, end: Int) -> RangeMasks {
   proved require 0 <= first_bit <= 32, low < end <= 1 << width
-  claim result.are_for(first_bit, width, low, end, Lanes.count(width))
+  claim result.are_for(first_bit, width, low, end, RangeMasks.count(width))
   claim never panics
   claim terminates
 
-  var lanes = Lanes { lows: [0; 8], slack: [0; 8], tops: [0; 8] }
-  for index in 0..Lanes.count(width) {
-    invariant lanes.are_for(first_bit, width, low, end, index)
+  var masks = RangeMasks { lows: [0; 8], slack: [0; 8], tops: [0; 8] }
+  for index in 0..RangeMasks.count(width) {
+    invariant masks.are_for(first_bit, width, low, end, index)
 
     bit = index * width - first_bit
     if bit < 0 or bit % 64 + width > 64 { continue }
-    lanes.lows[bit / 64] |= u64(low) << (bit % 64)
-    lanes.slack[bit / 64] |= u64((1 << width) - (end - low)) << (bit % 64)
-    lanes.tops[bit / 64] |= u64(1) << (bit % 64 + width - 1)
+    masks.lows[bit / 64] |= u64(low) << (bit % 64)
+    masks.slack[bit / 64] |= u64((1 << width) - (end - low)) << (bit % 64)
+    masks.tops[bit / 64] |= u64(1) << (bit % 64 + width - 1)
   }
 
-  lanes
+  masks
 }
 
 // The bits that carry when `lows` are taken from a word, and then `slack` is added.
@@ -137,13 +137,13 @@ inline fn carries_of(word: u64, lows: u64, slack: u64) -> u64 {
   (excess & slack) | ((excess | slack) & ~(excess +% slack))
 }
 
-simd fn Lanes.none_carry(self, bytes: [u8], groups: Size, width: Width) -> Bool {
-  proved require groups == 0 or (groups - 1) * Lanes.group_bytes(width) + 64 <= bytes.size
+simd fn RangeMasks.none_carry(self, bytes: [u8], groups: Size, width: Width) -> Bool {
+  proved require groups == 0 or (groups - 1) * RangeMasks.group_bytes(width) + 64 <= bytes.size
   claim result == every k in 0..8 { @lane_passes(k, bytes, groups, width) }
   claim never panics
   claim terminates
 
-  group_bytes = Lanes.group_bytes(width)
+  group_bytes = RangeMasks.group_bytes(width)
   var carries = [u64(0); 8]
   for group in 0..groups {
     invariant every k in 0..8 {

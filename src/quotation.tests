@@ -20,12 +20,12 @@ fn scan_is_quoted(text: [u32], words: [u32], at: Int) -> Bool {
 }
 
 test "the quoted words are those that a plain scan finds" (
-  source: Words,
+  original: Words,
   before: Words,
   after: Words,
   lifted: u8,
 ) {
-  text = source.map(word => u32(word))
+  text = original.map(word => u32(word))
   words =
     before.map(word => u32(word)) + text.last_items(lifted).list() + after.map(word => u32(word))
   with_trie(text, 2, trie => {

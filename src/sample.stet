@@ -11,8 +11,8 @@ type Grammar { names: List<Text>, rules: List<List<Choice>> }
 type Choice = List<Part>
 type Part = literal(Text) | fresh(Int) | capitalized(Int) | theme(Int)
 
-const source: [u8] = embed "sample.grammar"
-const grammar = parse(source.utf8_lossy())
+const grammar_file: [u8] = embed "sample.grammar"
+const grammar = parse(grammar_file.utf8_lossy())
 
 // This runs during the build, so a mistake in the grammar can't reach a user.
 fn parse(text: Str) -> Grammar {

@@ -91,12 +91,12 @@ type Hand { offsets: List<u16>, starts: List<u32> }
 // What a part of the text has been dealt into.
 type DealtPart { hands: List<Hand>, counts: List<u32> }
 
-pub fn deal<N: Numbered>(shape: Shape, source: N) -> Dealt {
-  proved require shape.text.is_for(source.numbers())
-  claim result.shape == shape and result.numbers == source.numbers()
+pub fn deal<N: Numbered>(shape: Shape, numbered: N) -> Dealt {
+  proved require shape.text.is_for(numbered.numbers())
+  claim result.shape == shape and result.numbers == numbered.numbers()
 
   layout = shape.text
-  spec text = source.numbers()
+  spec text = numbered.numbers()
   var whole = List.filled(layout.whole_size(), u8(0))
   parts = min(part_count, layout.page_count())
   first_pages = List.filled_by(parts + 1, part => layout.page_count() * part / parts)
@@ -107,7 +107,7 @@ pub fn deal<N: Numbered>(shape: Shape, source: N) -> Dealt {
 
   proof bounds_hold_pages(layout, first_pages, bounds)
   dealt = parallel.map_parts(edit whole, bounds, (part, edit bytes) => {
-    deal_pages(shape, first_pages[part], first_pages[part + 1], source, edit bytes)
+    deal_pages(shape, first_pages[part], first_pages[part + 1], numbered, edit bytes)
   })
 
   prove every part in 0..parts {
@@ -156,20 +156,20 @@ fn deal_pages<N: Numbered>(
   shape: Shape,
   first_page: Int,
   end_page: Int,
-  source: N,
+  numbered: N,
   edit bytes: [u8],
 ) -> DealtPart {
   require 0 <= first_page < end_page <= shape.text.page_count()
   require (shape.text.page_start(end_page) - shape.text.page_start(first_page)) * shape.text.width()
     <= 8 * bytes.size
 
-  spec is_text = shape.text.is_for(source.numbers())
+  spec is_text = shape.text.is_for(numbered.numbers())
   proved require is_text
-  claim are_packed(bytes, shape.text, source.numbers(), first_page, end_page)
-  claim result.is_for(shape, source.numbers(), first_page, end_page)
+  claim are_packed(bytes, shape.text, numbered.numbers(), first_page, end_page)
+  claim result.is_for(shape, numbered.numbers(), first_page, end_page)
 
   (layout, width) = (shape.text, shape.text.width())
-  spec (text, start) = (source.numbers(), layout.page_start(first_page))
+  spec (text, start) = (numbered.numbers(), layout.page_start(first_page))
   var hands = List<Hand>(), counts = List.filled(Int(layout.word_limit) + 1, u32(0))
   var scratch = List.filled(1 + layout.page_start(1), u32(0)), at = 0
   var page_bytes = List.filled(packed.byte_size(scratch.size, width), u8(0))
@@ -183,7 +183,7 @@ fn deal_pages<N: Numbered>(
     // The page's codes come after that of the word before it.
     (from, to) = (layout.page_start(page), layout.page_start(page + 1))
     proof page_fits(layout, first_page, page, end_page)
-    read_codes(source, from, edit scratch[..1 + to - from])
+    read_codes(numbered, from, edit scratch[..1 + to - from])
     codes = scratch[..1 + to - from]
     hands.push(Hand.of(codes[..to - from], shape, edit counts, proof_only(text), proof_only(from)))
     prove every code in 0..counts.size {
@@ -211,19 +211,19 @@ fn deal_pages<N: Numbered>(
 }
 
 // Starts with the word before `from`. At the text's start, it leaves the first code as it is.
-inline fn read_codes<N: Numbered>(source: N, from: Int, edit codes: [u32]) {
+inline fn read_codes<N: Numbered>(numbered: N, from: Int, edit codes: [u32]) {
   require 0 <= from, codes.size > 0
-  proved require from + codes.size - 1 <= source.numbers().size, from > 0 or codes[0] == 0
-  proved require every number in source.numbers() { number < u32.max_value() }
+  proved require from + codes.size - 1 <= numbered.numbers().size, from > 0 or codes[0] == 0
+  proved require every number in numbered.numbers() { number < u32.max_value() }
   claim every index in 0..codes.size {
-    codes[index] == code_before(source.numbers(), from + index, 0)
+    codes[index] == code_before(numbered.numbers(), from + index, 0)
   }
 
   skipped = Int(from == 0)
-  source.read(max(from - 1, 0), edit codes[skipped..])
+  numbered.read(max(from - 1, 0), edit codes[skipped..])
   for index in skipped..codes.size {
     invariant every other in 0..codes.size {
-      codes[other] == code_before(source.numbers(), from + other, 0) - Int(other >= index)
+      codes[other] == code_before(numbered.numbers(), from + other, 0) - Int(other >= index)
     }
 
     codes[index] += 1

@@ -1,7 +1,7 @@
 // How texts are read, even while something else is writing to them.
 import sim
 import server/scenarios { CommandResult, run_command }
-import /src/intake { large_text_bytes }
+import /src/intake { least_piecewise_bytes }
 import /src/kept { second_model }
 import /src/main { large_text, with_no_files, with_texts }
 import /src/numbering { piece_bytes }
@@ -80,7 +80,7 @@ test "a large text that changes while it's being learned is refused" with scenar
     }
 
     // A change only goes unnoticed before the reading starts, or after it ends.
-    expect outcomes.count(outcome => outcome == :refused) >= large_text_bytes / piece_bytes
+    expect outcomes.count(outcome => outcome == :refused) >= least_piecewise_bytes / piece_bytes
     outcomes.dedup()
     expect outcomes == [:later_text, :refused, :first_text]
   })
@@ -91,7 +91,7 @@ test "a large text that's rewritten halfway through, at the same size, is refuse
   with_no_files(() => {
     scenarios.write_file("large", text)
     (result, _) = sim.pause_at_file_operation(
-      large_text_bytes / piece_bytes / 2,
+      least_piecewise_bytes / piece_bytes / 2,
       1m,
       () => run_command("learn large -o model"),
       _ => scenarios.write_file("large", text.upper_ascii()),

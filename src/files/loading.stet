@@ -3,7 +3,7 @@ import cli
 import cores
 import io
 import /src/archive
-import /src/intake { large_bytes }
+import /src/intake { least_parallel_bytes }
 import /src/model { Image, Problem }
 import ./on_disk { OnDisk }
 import ./refusal { Refusal }
@@ -19,7 +19,7 @@ pub fn load(file: cli.File) -> Image {
 // Reads a model on every core. Returns none unless it's a large file in the current format.
 fn load_large(path: Path) -> Image? {
   stat = try io.stat(path)
-  if stat.kind != :file or stat.size < large_bytes { return none }
+  if stat.kind != :file or stat.size < least_parallel_bytes { return none }
   cores.use_huge_pages()
   file = io.open(path)
   if file.read_exact(0, archive.header.size) != archive.header.bytes.list() { return none }

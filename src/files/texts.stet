@@ -1,7 +1,7 @@
 // Reads the texts that a command names.
 import cli
 import io
-import /src/intake { Intake, large_text_bytes }
+import /src/intake { Intake, least_piecewise_bytes }
 import /src/model { Draft, Problem }
 import /src/source { InMemory }
 import /src/vocabulary { max_text_bytes }
@@ -33,7 +33,7 @@ fn add_text(text: cli.FileOrDash, output: io.Stat?, edit taken: Intake) {
 
   if opened.kind != :file or opened.size > max_text_bytes {
     add_stream(file.reader(), edit taken)
-  } else if opened.size < large_text_bytes {
+  } else if opened.size < least_piecewise_bytes {
     // Unlike a Reader, this starts again if the file is rewritten.
     taken.add(InMemory { file: file.read_all(max_bytes: max_text_bytes) })
   } else {

@@ -51,20 +51,20 @@ proof fn store_appends(
 }
 
 // One lane's constants.
-data Lane { lows: u64, slack: u64, tops: u64 }
+data LaneMasks { lows: u64, slack: u64, tops: u64 }
 
-spec fn Lanes.lane(self, k: Int) -> Lane {
+spec fn RangeMasks.lane(self, k: Int) -> LaneMasks {
   require 0 <= k < 8
 
-  Lane { lows: @lows[k], slack: @slack[k], tops: @tops[k] }
+  LaneMasks { lows: @lows[k], slack: @slack[k], tops: @tops[k] }
 }
 
-spec fn Lane.passes(self, word: u64) -> Bool { (carries_of(word, @lows, @slack) & @tops) == 0 }
+spec fn LaneMasks.passes(self, word: u64) -> Bool { (carries_of(word, @lows, @slack) & @tops) == 0 }
 
-spec fn Lane.with_field(self, start: Int, width: Width, low: u32, slack: u64) -> Lane {
+spec fn LaneMasks.with_field(self, start: Int, width: Width, low: u32, slack: u64) -> LaneMasks {
   require 0 <= start, start + width <= 64
 
-  Lane {
+  LaneMasks {
     lows: @lows | (u64(low) <<% start),
     slack: @slack | (slack <<% start),
     tops: @tops | (u64(1) <<% (start + width - 1)),
@@ -77,25 +77,32 @@ spec fn is_inside(index: Int, width: Width, lane_bit: Int) -> Bool {
 }
 
 // The constants that test those of the first `count` numbers that are inside a lane.
-spec fn lane_for(lane_bit: Int, width: Width, low: u32, end: Int, count: Int) -> Lane {
+spec fn lane_for(lane_bit: Int, width: Width, low: u32, end: Int, count: Int) -> LaneMasks {
   require low < end <= 1 << width
   decreases count
 
-  if count <= 0 { return Lane { lows: 0, slack: 0, tops: 0 } }
+  if count <= 0 { return LaneMasks { lows: 0, slack: 0, tops: 0 } }
   before = lane_for(lane_bit, width, low, end, count - 1)
   if not is_inside(count - 1, width, lane_bit) { return before }
   before.with_field((count - 1) * width - lane_bit, width, low, u64((1 << width) - (end - low)))
 }
 
-spec fn Lanes.are_for(self, first_bit: Int, width: Width, low: u32, end: Int, count: Int) -> Bool {
+spec fn RangeMasks.are_for(
+  self,
+  first_bit: Int,
+  width: Width,
+  low: u32,
+  end: Int,
+  count: Int,
+) -> Bool {
   low < end <= 1 << width and every k in 0..8 {
     @lane(k) == lane_for(first_bit + 64 * k, width, low, end, count)
   }
 }
 
-spec fn Lanes.lane_passes(self, k: Int, bytes: [u8], groups: Int, width: Width) -> Bool {
+spec fn RangeMasks.lane_passes(self, k: Int, bytes: [u8], groups: Int, width: Width) -> Bool {
   0 <= k < 8 and every group in 0..groups {
-    @lane(k).passes(low_bits.word_at(bytes, 8 * (group * Lanes.group_bytes(width) + 8 * k)))
+    @lane(k).passes(low_bits.word_at(bytes, 8 * (group * RangeMasks.group_bytes(width) + 8 * k)))
   }
 }
 
@@ -105,22 +112,24 @@ proof fn or_is_clear(a: u64, b: u64, mask: u64) {
 
 // Whether the constants are all below bit `top`, and a word that passes neither borrows from that
 // bit nor carries into it.
-spec fn Lane.stops_at(self, word: u64, top: Int) -> Bool { @stays_in(word, low_bits.low_mask(top)) }
+spec fn LaneMasks.stops_at(self, word: u64, top: Int) -> Bool {
+  @stays_in(word, low_bits.low_mask(top))
+}
 
-spec fn Lane.stays_in(self, word: u64, below: u64) -> Bool {
+spec fn LaneMasks.stays_in(self, word: u64, below: u64) -> Bool {
   (@lows | @slack | @tops) & ~below == 0
     and (not @passes(word)
       or ((word & below) >= @lows and (word -% @lows) & below <= below & ~@slack))
 }
 
-proof fn stops_higher(lane: Lane, word: u64, top: Int, higher: Int) {
+proof fn stops_higher(lane: LaneMasks, word: u64, top: Int, higher: Int) {
   require 0 <= top <= higher <= 64, lane.stops_at(word, top)
   claim lane.stops_at(word, higher) by bits
 }
 
 // These are for the bits of `up_to` that aren't in `below`, with `low` and `last` shifted there.
-spec fn Lane.with_bits(self, below: u64, up_to: u64, low: u64, last: u64) -> Lane {
-  Lane {
+spec fn LaneMasks.with_bits(self, below: u64, up_to: u64, low: u64, last: u64) -> LaneMasks {
+  LaneMasks {
     lows: @lows | low,
     slack: @slack | ((up_to & ~below) -% (last -% low)),
     tops: @tops | (up_to & ~(up_to >> 1)),
@@ -181,7 +190,7 @@ proof fn tops_join(carries: u64, before: u64, tops: u64, top: u64, below: u64) {
   claim (carries & (tops | top) == 0) == (before & tops == 0 and carries & top == 0) by bits
 }
 
-proof fn bits_are_tested(lane: Lane, word: u64, below: u64, up_to: u64, low: u64, last: u64) {
+proof fn bits_are_tested(lane: LaneMasks, word: u64, below: u64, up_to: u64, low: u64, last: u64) {
   spec field = up_to & ~below
   spec longer = lane.with_bits(below, up_to, low, last)
 
@@ -225,7 +234,14 @@ proof fn field_masks(word: u64, start: Int, width: Width) {
   claim word & (up_to & ~below) == ((word >> start) & low_bits.low_mask(width)) <<% start by bits
 }
 
-proof fn field_is_tested(lane: Lane, word: u64, start: Int, width: Width, low: u32, last: u32) {
+proof fn field_is_tested(
+  lane: LaneMasks,
+  word: u64,
+  start: Int,
+  width: Width,
+  low: u32,
+  last: u32,
+) {
   require 0 <= start, start + width <= 64, low <= last <= low_bits.low_mask(width)
   require lane.stops_at(word, start)
 
@@ -280,9 +296,9 @@ proof fn lane_is_tested(
 }
 
 proof fn groups_fit(width: Width, count: Size) {
-  spec groups = max(count / Lanes.count(width) - 1, 0)
-  claim 0 <= groups * Lanes.count(width) <= count
-  claim groups == 0 or (groups - 1) * Lanes.group_bytes(width) + 68 <= byte_size(count, width)
+  spec groups = max(count / RangeMasks.count(width) - 1, 0)
+  claim 0 <= groups * RangeMasks.count(width) <= count
+  claim groups == 0 or (groups - 1) * RangeMasks.group_bytes(width) + 68 <= byte_size(count, width)
 }
 
 proof fn group_is_tested(
@@ -291,11 +307,11 @@ proof fn group_is_tested(
   width: Width,
   low: u32,
   end: Int,
-  even: Lanes,
-  odd: Lanes,
+  even: RangeMasks,
+  odd: RangeMasks,
 ) {
-  spec count = Lanes.count(width)
-  spec from = 8 * (group * Lanes.group_bytes(width))
+  spec count = RangeMasks.count(width)
+  spec from = 8 * (group * RangeMasks.group_bytes(width))
 
   require even.are_for(0, width, low, end, count), odd.are_for(32, width, low, end, count)
 
@@ -341,10 +357,10 @@ proof fn groups_are_tested(
   width: Width,
   low: u32,
   end: Int,
-  even: Lanes,
-  odd: Lanes,
+  even: RangeMasks,
+  odd: RangeMasks,
 ) {
-  spec count = Lanes.count(width)
+  spec count = RangeMasks.count(width)
 
   require even.are_for(0, width, low, end, count), odd.are_for(32, width, low, end, count)
   require 0 <= groups, bytes.size >= 4
@@ -356,7 +372,7 @@ proof fn groups_are_tested(
 
   if groups > 0 {
     group = groups - 1
-    from = 8 * (group * Lanes.group_bytes(width))
+    from = 8 * (group * RangeMasks.group_bytes(width))
     groups_are_tested(bytes, group, width, low, end, even, odd)
     group_is_tested(bytes, group, width, low, end, even, odd)
     prove every k in 0..8 {

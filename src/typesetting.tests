@@ -5,45 +5,45 @@ import ./intake
 fn laid_out(text: [u8], is_quoted: [Bool] = [], opening_size: Size = 1) -> List<u8> {
   // The first space keeps any bytes from being refused or dropped as a start.
   image = intake.learn(concat([" ", text, " Amen."]))
-  source = image.model()
+  learned = image.model()
   opening = text.words().list()
-  var page = List<u8>()
+  var printed = List<u8>()
   lay_out(
-    source.vocabulary,
+    learned.vocabulary,
     opening.first_items(opening_size),
-    source.numbers(text),
+    learned.numbers(text),
     is_quoted,
-    edit page,
+    edit printed,
   )
-  page
+  printed
 }
 
 fn plain_laid_out(text: [u8], is_quoted: [Bool]) -> List<u8> {
-  var page = List<u8>(), column = 0, in_paragraph = 0
+  var printed = List<u8>(), column = 0, in_paragraph = 0
   for at, word in text.words().list() {
     opens = is_quoted.get(at) == true and is_quoted.get(at - 1) != true
     closes = is_quoted.get(at) == true and is_quoted.get(at + 1) != true
     width = (word.utf8()?.char_count() else word.size) + Int(opens) + Int(closes)
     if in_paragraph > 0 {
       fits = column + 1 + width <= 72
-      page.push(if fits { ' ' } else { '\n' })
+      printed.push(if fits { ' ' } else { '\n' })
       column = if fits { column + 1 } else { 0 }
     }
 
-    if opens { page.extend("«") }
-    page.extend(word)
-    if closes { page.extend("»") }
+    if opens { printed.extend("«") }
+    printed.extend(word)
+    if closes { printed.extend("»") }
     (column, in_paragraph) = (column + width, in_paragraph + 1)
     if in_paragraph >= 70 and preacher.ends_sentence(word) {
-      page.extend("\n\n")
+      printed.extend("\n\n")
       (column, in_paragraph) = (0, 0)
     }
   }
 
-  concat([page, if in_paragraph > 0 { "\n\nAmen.\n" } else { "Amen.\n" }])
+  concat([printed, if in_paragraph > 0 { "\n\nAmen.\n" } else { "Amen.\n" }])
 }
 
-test "the page is the plain one" (seed: u64, size: u8, has_marks: Bool) {
+test "the layout is the plain one" (seed: u64, size: u8, has_marks: Bool) {
   var rng = random.new(seed)
   words = List.filled_by(size, _ => {
     letter = rng.choice(["a", "é", "”"]) else panic("there are letters")
@@ -55,7 +55,7 @@ test "the page is the plain one" (seed: u64, size: u8, has_marks: Bool) {
   expect laid_out(text, is_quoted, rng.below(4)) == plain_laid_out(text, is_quoted)
 }
 
-test "the page is the plain one for words of any bytes" (seed: u64, size: u8) {
+test "the layout is the plain one for words of any bytes" (seed: u64, size: u8) {
   var rng = random.new(seed)
   words = List.filled_by(size, _ => {
     List.filled_by(1 + rng.below(1 + rng.below(40)), _ => u8(33 + rng.below(223)))
@@ -65,7 +65,7 @@ test "the page is the plain one for words of any bytes" (seed: u64, size: u8) {
   expect laid_out(text, [], rng.below(4)) == plain_laid_out(text, [])
 }
 
-test "the page has every word in order, and then Amen" (words: List<u8>) {
+test "the layout has every word in order, and then Amen" (words: List<u8>) {
   expect laid_out(words).words().list() == concat([words, " Amen."]).words().list()
 }
 
@@ -76,8 +76,8 @@ test "a line has up to 72 characters, unless one word is longer" {
 
 test "a line of a text that isn't UTF-8 has up to 72 bytes" {
   woe = concat([[u8(0x93)], "Woe!", [u8(0x94)]])  // This is “Woe!” in Windows-1252.
-  page = laid_out(List.filled(20, woe).join(" "))
-  expect page.split('\n').map(line => line.size) == [69, 69, 0, 5, 0]
+  printed = laid_out(List.filled(20, woe).join(" "))
+  expect printed.split('\n').map(line => line.size) == [69, 69, 0, 5, 0]
 }
 
 test "a long paragraph ends with its sentence" {

@@ -12,7 +12,7 @@ const paragraph_words = 70
 const most_extras = 7
 
 // `text` is filled up to `size`, and has room after that for whole vectors to be written.
-type Page { text: List<u8>, size: Size, column: Int = 0, words_in_paragraph: Int = 0 }
+type Typesetter { text: List<u8>, size: Size, column: Int = 0, words_in_paragraph: Int = 0 }
 
 // Adds a sermon to `text`. Its first words are spelled as in `opening`. Quoted passages are marked
 // unless `is_quoted` is empty.
@@ -23,20 +23,20 @@ pub simd fn lay_out(
   is_quoted: [Bool],
   edit text: List<u8>,
 ) {
-  var page = Page { size: text.size, text: text.take() }
+  var typesetter = Typesetter { size: text.size, text: text.take() }
   for at, word in opening {
-    page.add(concat([word, [u8(0); padding]]), word.size, marks_at(is_quoted, at))
+    typesetter.add(concat([word, [u8(0); padding]]), word.size, marks_at(is_quoted, at))
   }
 
   for at in opening.size..words.size {
     if at + 16 < words.size { vocabulary.prefetch(words[at + 8], words[at + 16]) }
     (letters, size) = vocabulary.padded_spelling(words[at])
-    page.add(letters, size, marks_at(is_quoted, at))
+    typesetter.add(letters, size, marks_at(is_quoted, at))
   }
 
-  text = take page.text
-  text.truncate(page.size)
-  text.extend(if page.words_in_paragraph > 0 { "\n\nAmen.\n" } else { "Amen.\n" })
+  text = take typesetter.text
+  text.truncate(typesetter.size)
+  text.extend(if typesetter.words_in_paragraph > 0 { "\n\nAmen.\n" } else { "Amen.\n" })
 }
 
 // Whether a word is the first of a quoted passage, or the last.
@@ -52,7 +52,7 @@ inline fn marks_at(is_quoted: [Bool], at: Int) -> Marks {
 
 // The word is the first `size` of the letters, and has padding after it. What may or may not be
 // needed is always written, and then written over, since a branch would be hard to predict.
-inline fn Page.add(edit self, letters: [u8], size: Size, marks: Marks) {
+inline fn Typesetter.add(edit self, letters: [u8], size: Size, marks: Marks) {
   require size + padding <= letters.size
 
   room = size + padding + most_extras
