@@ -214,7 +214,7 @@ pub proof fn shard_totals(shape: Shape, text: [u32], from: Int, to: Int, sizes: 
   decreases count
   claim sizes[..count].sum() == tally(text, 0, shape.first_code(count), from, to)
 
-  if count == 0 {} else {
+  if count > 0 {
     shard_totals(shape, text, from, to, sizes, count - 1)
     plain.tally_joins_codes(text, 0, shape.first_code(count - 1), shape.first_code(count), from, to)
   }
@@ -229,7 +229,7 @@ proof fn code_totals(text: [u32], first_code: Int, counts: [u32], count: Int) {
   decreases count
   claim counts[..count].sum() == tally(text, first_code, first_code + count, 0, text.size)
 
-  if count == 0 {} else {
+  if count > 0 {
     code_totals(text, first_code, counts, count - 1)
     plain.tally_joins_codes(
       text,

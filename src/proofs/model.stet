@@ -98,7 +98,7 @@ proof fn shards_have_positions(draft: Draft, sections: Sections, count: Int) {
   claim positions_in(sections, first_shard_slot(shape), first_shard_slot(shape) + count)
     == plain.tally(text, 0, shape.first_code(count), 0, text.size)
 
-  if count == 0 {} else {
+  if count > 0 {
     shards_have_positions(draft, sections, count - 1)
     plain.tally_joins_codes(
       text,

@@ -210,7 +210,7 @@ pub proof fn words_split(text: [u8], at: Int) {
   claim text.word_list() == text[..at].word_list() + text[at..].word_list()
 
   start = text.word_start(0)
-  if start >= at {} else {
+  if start < at {
     end = text.word_end(start + 1)
     words_split(text[end..], at - end)
   }
