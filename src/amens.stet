@@ -134,7 +134,6 @@ fn trim_within(
           ) {
         at = end
       } else {
-        proof one_more_word(model.vocabulary, opening, left, before, at)
         left.push(before[at])
         at += 1
       }

@@ -126,7 +126,6 @@ fn starts_up_to(entries: [Entry], end: Size) -> List<Size>? {
   var starts: List<Size> = [header.size]
   for place, entry in entries {
     invariant starts.size == place + 1
-    invariant every earlier in 0..place + 1 { starts[earlier] == start_of(entries, earlier) }
 
     if entry.size > end - starts[place] { return none }
     starts.push(starts[place] + entry.size)
@@ -168,7 +167,6 @@ fn Contents.stretches(self, count: Int) -> List<Stretch> {
   var stretches = List<Stretch>(), first: Size = 0
   for place, entry in @index.entries {
     invariant first <= place and divide(stretches, first)
-    invariant if count == 1 { stretches.is_empty() }
 
     if (@starts[place] - header.size + entry.size / 2) / share > stretches.size {
       stretches.push(Stretch { first, end: place })

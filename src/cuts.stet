@@ -55,10 +55,6 @@ pub fn cut(
   }
 
   for done, phrase in made {
-    invariant said.max_quote == max_quote and every other: List<u32> {
-      said.lists(other) or lost.has(other) or not earlier.lists(other)
-    }
-
     invariant every at in 0..done { said.lists(made[at]) }
 
     said.add(phrase[..max_quote], phrase[max_quote])

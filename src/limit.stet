@@ -46,12 +46,7 @@ pub fn Limit.new(max_quote: MaxQuote, opening: [u32]) -> Limit {
   claim every text: List<u32> { result.is_for(text) }
 
   var limit = Limit { max_quote, after_run: Map() }
-  for at, word in opening {
-    invariant limit.is_of(opening[..at])
-    invariant every done in max_quote..at { limit.lists(opening[done - max_quote..done + 1]) }
-
-    limit.add(opening[..at], word)
-  }
+  for at, word in opening { limit.add(opening[..at], word) }
 
   limit
 }

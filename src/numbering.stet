@@ -344,6 +344,7 @@ inline fn find_at_once(
 
   var count = 0
   for index, key in keys {
+    // Every word gets a number and a place in `misses`, but only one of the two is kept.
     invariant every done in 0..index {
       (any at in 0..count { misses[at] == done })
         or (is_hit(slots, keys[done])

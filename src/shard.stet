@@ -10,7 +10,6 @@
 part proofs/shard
 
 import masks
-import cursor/low_bits
 import ./interpolation { window }
 import ./packed
 import ./pages { Pages }
@@ -287,7 +286,6 @@ inline fn add_children(
   var first = parent.first
   spec var previous = Int(first)
   while first < parent.end {
-    invariant (spans.size == (old spans).size) == (first == parent.first)
     invariant first == parent.first
       or are_children(
         spans,

@@ -567,7 +567,7 @@ simd fn Ties.find(edit self, shared: [u8], depth: u8) -> Bool {
 
     // Each list has the ranks before `at` that belong in it.
     invariant bit_lists.lists(@edges[..edge_count], edge_flags, at)
-    invariant bit_lists.lists(@ranks[..rank_count], rank_flags, at)
+      and bit_lists.lists(@ranks[..rank_count], rank_flags, at)
 
     block = shared[at + 1..at + 65]
     tied_to_next = masks.bitmask_x64(k => block[k] == depth)

@@ -139,7 +139,6 @@ pub fn join(take parts: List<Part>) -> (List<u8>, Numbers) {
   for index, more_runs in take all_runs {
     invariant are_starts(run_starts, runs)
       and run_starts[runs.size] == numbering.spelled(all_parts, index).size
-    invariant runs_spell(runs, run_starts, run_parts, dictionaries, text)
 
     for count, run in take more_runs {
       invariant are_starts(run_starts, runs)
@@ -207,7 +206,6 @@ fn hash_order(words: Lexicon) -> List<u32> {
   // The keys have only half of each hash, so settle their few ties.
   var order = keys.map(key => u32.wrap(key)), first = 0
   spec numbers = unsorted.map(key => u32.wrap(key))
-  prove every place in 1..keys.size { keys[place - 1] >> 32 <= keys[place] >> 32 }
   for end in 1..keys.size + 1 {
     invariant 0 <= first < end and order.size == keys.size and is_permutation(order, numbers)
     invariant if end <= keys.size {
@@ -224,7 +222,6 @@ fn hash_order(words: Lexicon) -> List<u32> {
     if end - first > 1 {
       spec before = order
       settle(edit order[first..end], words)
-      prove every number in order[first..end] { has_half(dictionary, number, keys[first] >> 32) }
       prove every place in first..end { has_half(dictionary, order[place], keys[first] >> 32) }
 
       prove before == before[..first] + before[first..end] + before[end..]

@@ -122,7 +122,6 @@ proof fn longest_is_found(trie: Trie, words: [u32], length: Int, context: Contex
   claim is_found(trie, words, length, if context.length == length { some(context) } else { none })
 
   recent = words.last_items(length)
-  unfold trie.is_context(context, recent)
   if context.length == length {
     prove every word: Int {
       trie.times_after(context, word) == plain.times_after(trie.numbers(), words, length, word)
@@ -130,8 +129,6 @@ proof fn longest_is_found(trie: Trie, words: [u32], length: Int, context: Contex
       tries.followers_come_after(trie, context, recent, word)
       run_is_enough(trie.numbers(), words, length, length, word)
     }
-  } else {
-    prove every word: Int { not comes_after(trie.numbers(), words, length, word) }
   }
 }
 
@@ -169,28 +166,5 @@ proof fn drawn_is_for_sermon(
 
   claim every length in (outcome?.length else -1) + 1..longest + 1 {
     plain.are_all_barred(text, words, max_quote, length)
-  } by {
-    none_left_is_all_barred(text, words, max_quote, said, length)
   }
-
-  if outcome is some(drawn) {
-    run_is_enough(words, words, max_quote, max_quote, drawn.word)
-  }
-}
-
-proof fn none_left_is_all_barred(
-  text: [u32],
-  words: [u32],
-  max_quote: Int,
-  said: [u32],
-  length: Int,
-) {
-  require 0 < max_quote <= words.size, length >= 0
-
-  spec run = words.last_items(max_quote)
-
-  require length >= max_quote or has_none_left(text, run, said, length)
-  require every word: u32 { said.has(word) == comes_after(words, run, max_quote, word) }
-
-  claim plain.are_all_barred(text, words, max_quote, length)
 }

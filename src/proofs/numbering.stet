@@ -234,8 +234,6 @@ proof fn masked_load_is_key(bytes: [u8], size: Int, seed: u64) {
   spec high = (bytes.load_le32(8) ^ u32.wrap(spaces)) & u32.wrap(first_bytes(max(size - 8, 0)))
   claim is_key(low, high, bytes[..size], seed)
 
-  loaded_word_has_bytes(bytes, 0)
-
   prove every k in 0..short_bytes {
     key_byte(low, high, k) == if k < size { bytes[k] ^ ' ' } else { 0 }
   } by {
@@ -268,7 +266,6 @@ proof fn keys_are_of_words(a: Slot, first: [u8], b: Slot, second: [u8], seed: u6
 
   key_is_filled(a.low, a.high, first, seed)
   key_is_filled(b.low, b.high, second, seed)
-  unfold is_key(a.low, a.high, first, seed)
   unfold is_key(b.low, b.high, second, seed)
   if first == second and first.size <= short_bytes {
     prove every k in 0..4 {

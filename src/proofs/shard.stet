@@ -23,10 +23,6 @@ spec fn half_byte(bytes: [u8], rank: Int) -> u8 {
 proof fn position_is_item(bytes: [u8], position_bytes: PositionBytes, rank: Int) {
   require 0 <= rank
   claim packed.item(bytes, 8 * position_bytes, rank) == position_in(bytes, position_bytes, rank)
-
-  at = if position_bytes == 3 { 3 * rank } else { 4 * rank }
-
-  low_bits.number_splits(bytes, 8 * at, 24, 8)
 }
 
 spec fn offsets_in(bytes: [u8], position_bytes: PositionBytes) -> Offsets {
@@ -623,22 +619,6 @@ pub proof fn boundary_is_after_child(
 
     if boundary < parent.to and next.first <= rank {
       codes_rise(shard, text, parent, depth, next.first, rank)
-    }
-  }
-
-  if boundary > parent.from and not child.is_leaf() {
-    prove every rank in Int(child.first)..child.end {
-      shard.code_of(text, rank, depth) == shard.word_of(boundary - 1)
-    } by {
-      plain.run_agrees(
-        text,
-        shard.all_positions(),
-        shard.all_shared(),
-        max_depth,
-        child.first,
-        rank,
-        depth + 1,
-      )
     }
   }
 }

@@ -129,8 +129,6 @@ proof fn empty_context_is_right(trie: Trie, words: [u32]) {
   require trie.is_right()
   claim trie.is_context(trie.empty_context(), words)
   claim if words.size == 0 or words[words.size - 1] >= trie.word_limit { trie.lacks(words, 1) }
-
-  prove plain.places_after(trie.numbers(), words, 0).size == trie.numbers().size
 }
 
 proof fn ranks_are_context(trie: Trie, walk: Walk, node: Node, words: [u32], length: u8) {

@@ -95,9 +95,7 @@ proof fn neighbors_give_order(words: [[u8]], order: [u32]) {
   claim are_in_order(in_order(words, order))
 
   sorted = in_order(words, order)
-  prove every place in 1..sorted.size { is_before(sorted[place - 1], sorted[place]) } by {
-    prove order[place - 1] != order[place] and sorted[place - 1] != sorted[place]
-  }
+  prove every place in 1..sorted.size { is_before(sorted[place - 1], sorted[place]) }
 }
 
 pub proof fn words_in_order_differ(words: [[u8]]) {
