@@ -125,8 +125,6 @@ fn starts_up_to(entries: [Entry], end: Size) -> List<Size>? {
 
   var starts: List<Size> = [header.size]
   for place, entry in entries {
-    invariant starts.size == place + 1
-
     if entry.size > end - starts[place] { return none }
     starts.push(starts[place] + entry.size)
   }

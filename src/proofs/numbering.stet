@@ -221,12 +221,6 @@ spec fn is_hashed_key(key: Slot, word: [u8], seed: u64) -> Bool {
   is_key(key.low, key.high, word, seed) and key.number == hash(key.low, key.high, seed)
 }
 
-proof fn masked_byte(loaded: u64, size: Int, k: Int) {
-  require 0 <= size <= 8, 0 <= k < 8
-  claim byte_of((loaded ^ spaces) & first_bytes(size), k)
-    == if k < size { byte_of(loaded, k) ^ ' ' } else { 0 }
-}
-
 proof fn masked_load_is_key(bytes: [u8], size: Int, seed: u64) {
   require bytes.size == short_bytes, 0 < size <= short_bytes
 
@@ -236,8 +230,6 @@ proof fn masked_load_is_key(bytes: [u8], size: Int, seed: u64) {
 
   prove every k in 0..short_bytes {
     key_byte(low, high, k) == if k < size { bytes[k] ^ ' ' } else { 0 }
-  } by {
-    if k < 8 { masked_byte(bytes.load_le64(0), min(size, 8), k) }
   }
 }
 
@@ -267,14 +259,7 @@ proof fn keys_are_of_words(a: Slot, first: [u8], b: Slot, second: [u8], seed: u6
   key_is_filled(a.low, a.high, first, seed)
   key_is_filled(b.low, b.high, second, seed)
   unfold is_key(b.low, b.high, second, seed)
-  if first == second and first.size <= short_bytes {
-    prove every k in 0..4 {
-      key_byte(a.low, a.high, 8 + k) == key_byte(b.low, b.high, 8 + k)
-    }
-
-    prove every k in 0..8 { byte_of(a.high, k) == byte_of(b.high, k) }
-    same_bytes_are_equal(a.high, b.high)
-  }
+  if first == second and first.size <= short_bytes { same_bytes_are_equal(a.high, b.high) }
 
   if is_same and a.high != long_mark {
     prove every k in 0..short_bytes { (k < first.size) == (key_byte(a.low, a.high, k) != 0) }
