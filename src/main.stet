@@ -10,12 +10,12 @@ import ./files/refusal { Refusal }
 import ./files/saving { Unreported, learn }
 import ./files/texts { read_texts }
 import ./inspection
+import ./intake { Intake }
 import ./limit { MaxQuote }
 import ./model { Draft, Image, Problem }
 import ./preacher { Memory, Plan }
 import ./sample
 import ./source { InMemory }
-import ./intake { Intake }
 
 const steady_memory = 2.0
 const drift_memory = 5.0  // By here, nearly every word is quoted.
